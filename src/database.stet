@@ -1,0 +1,23 @@
+// The tables.
+import server/db
+
+pub type Migrations {}
+
+// At startup the server runs any of these that it hasn't run before. To change a table, add a step
+// at the end, and never edit one that has run.
+pub Migrations is db.Schema {
+  steps = [
+    db.app_id("55000e3a902a9b32"),
+    db.step(
+      "create_account",
+      """
+        create table account (
+          id bigserial primary key,
+          name text not null unique,
+          role text not null check (role in ('branch', 'printer', 'editor')),
+          token_hash bytea unique);
+        insert into account (name, role) values ('admin', 'editor')
+        """,
+    ),
+  ]
+}
