@@ -1,0 +1,71 @@
+// Finding and comparing wording. Characters are compared by their code points, and never
+// normalized, because two forms of one character are two different names in a genealogy.
+import diff
+
+// A stretch of a text, in bytes.
+pub data Span { start: Size, end: Size } where start <= end
+
+pub fn Span.is_empty(self) -> Bool { @start == @end }
+
+// An empty span overlaps only one that it's strictly inside.
+pub fn Span.overlaps(self, other: Span) -> Bool { @start < other.end and other.start < @end }
+
+pub fn Span.of(self, text: Str) -> Str { text[@start..@end] }
+
+// A variation selector is invisible, and chooses another form of the character before it.
+fn has_variation_selector(text: Str, at: Int) -> Bool {
+  (next, _) = text.bytes.decode_char(at) else return false
+  Int(next) is 0xFE00..=0xFE0F | 0xE0100..=0xE01EF
+}
+
+// Whether the text has exactly this wording at byte `at`, with its last character in the same form.
+pub fn is_at(text: Str, wording: Str, at: Int) -> Bool {
+  if at < 0 or at > text.size - wording.size { return false }
+  end = at + wording.size
+  text.bytes[at..end] == wording.bytes and not has_variation_selector(text, end)
+}
+
+// Returns each byte at which the wording starts, including those of places that overlap.
+pub fn places(text: Str, wording: Str) -> List<Size> {
+  var found = List<Size>()
+  for at in 0..=text.size {
+    if text.is_boundary(at) and is_at(text, wording, at) { found.push(at) }
+  }
+
+  found
+}
+
+pub data Difference { before: Span, after: Span }
+
+// Returns each run of characters in which the texts differ, in order.
+pub fn differences(before: Str, after: Str) -> List<Difference> {
+  if before == after { return [] }
+
+  (before_chars, after_chars) = (before.char_list(), after.char_list())
+  var found = List<Difference>()
+  var run = Difference { before: Span { start: 0, end: 0 }, after: Span { start: 0, end: 0 } }
+  for change in diff.items(before_chars, after_chars) {
+    match change {
+      :removed(at) => run.before.end += before_chars[at].utf8_size()
+      :added(at) => run.after.end += after_chars[at].utf8_size()
+      :same(at, _) => {
+        if not run.is_empty() { found.push(run) }
+        run = run.next(before_chars[at].utf8_size())
+      }
+    }
+  }
+
+  if not run.is_empty() { found.push(run) }
+  found
+}
+
+fn Difference.is_empty(self) -> Bool { @before.is_empty() and @after.is_empty() }
+
+// Returns an empty run that starts `gap` bytes after this one.
+fn Difference.next(self, gap: Int) -> Difference {
+  (before, after) = (@before.end + gap, @after.end + gap)
+  Difference {
+    before: Span { start: before, end: before },
+    after: Span { start: after, end: after },
+  }
+}
