@@ -1,0 +1,98 @@
+// Finds the passages of one text in another version of it.
+
+// A passage, with the ways in which it's likely to read, most likely first. A target is a passage
+// that a correction changes.
+pub data Part { readings: List<Text>, is_target: Bool }
+
+// Which side gets an extra character that stands at the edge of a target.
+pub type Strays = inside | outside
+
+// The fewest edits always win. Among those, `lean` favors the cut whose edits are in targets, and
+// after that the one with the likeliest readings wins.
+const one_edit = 100_000_000
+const lean = 1_000
+const unlikely_reading = 1
+
+data Costs { change: Int, extra: Int }
+
+fn costs_of(part: Part, strays: Strays) -> Costs {
+  if not part.is_target { return Costs { change: one_edit, extra: one_edit } }
+  extra = if strays == :inside { one_edit - lean } else { one_edit + lean }
+  Costs { change: one_edit - lean, extra }
+}
+
+// The cheapest way found for a part to end at some character, and where that has it start.
+data Way { cost: Int, start: Size }
+
+fn Way.plus(self, cost: Int) -> Way { Way { cost: @cost + cost, start: @start } }
+
+fn cheaper(a: Way, b: Way) -> Way {
+  if b.cost < a.cost { b } else { a }
+}
+
+// Cuts the text into one piece for each part, so that the pieces are as few edits as possible away
+// from the parts' readings. It takes time in proportion to the text's size times the readings'.
+pub fn cut(text: Str, parts: [Part], strays: Strays) -> List<Text> {
+  require not parts.is_empty(), every part in parts { not part.readings.is_empty() }
+
+  if parts.size == 1 { return [text] }
+
+  chars = text.char_list()
+  var ways = List<List<Way>>()
+  for part in parts { ways.push(ways_through(part, strays, chars, ways.last())) }
+
+  var pieces = List<Text>(), end = chars.size
+  for _, ending_at in reverse ways {
+    start = ending_at[end].start
+    pieces.push(Text.from_chars(chars[start..end]))
+    end = start
+  }
+
+  pieces.reversed()
+}
+
+// Returns the cheapest way for this part to end at each character, given those of the part before.
+fn ways_through(part: Part, strays: Strays, chars: [Char], before: [Way]?) -> List<Way> {
+  costs = costs_of(part, strays)
+  var best = List<Way>()
+  for rank, reading in part.readings {
+    if part.readings[..rank].has(reading) { continue }
+
+    var row = ways_in(before, chars.size, if rank == 0 { 0 } else { unlikely_reading }, costs)
+    for expected in reading.chars { advance(edit row, expected, chars, costs) }
+    if rank == 0 {
+      best = row
+    } else {
+      for at, way in row { best[at] = cheaper(best[at], way) }
+    }
+  }
+
+  best
+}
+
+// A part starts wherever the one before it ends, and the first starts with the text.
+fn ways_in(before: [Way]?, size: Size, entry_cost: Int, costs: Costs) -> List<Way> {
+  cost_so_far = if before is some(ended) { ended[0].cost } else { 0 }
+  var row: List<Way> = [Way { cost: cost_so_far + entry_cost, start: 0 }]
+  for at in 1..=size {
+    var way = row[at - 1].plus(costs.extra)
+    if before is some(ended) {
+      way = cheaper(Way { cost: ended[at].cost + entry_cost, start: at }, way)
+    }
+
+    row.push(way)
+  }
+
+  row
+}
+
+// Takes one more character of a reading into account, as in the usual table of edit distances.
+fn advance(edit row: [Way], expected: Char, chars: [Char], costs: Costs) {
+  var diagonal = row[0]
+  row[0] = diagonal.plus(costs.change)
+  for at, found in chars {
+    set = diagonal.plus(if found == expected { 0 } else { costs.change })
+    diagonal = row[at + 1]
+    row[at + 1] = cheaper(cheaper(set, diagonal.plus(costs.change)), row[at].plus(costs.extra))
+  }
+}
