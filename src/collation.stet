@@ -1,0 +1,148 @@
+// One entry's two texts side by side: the one that the clan has agreed to, and the one in the
+// latest proof. The agreed text is the manuscript, with each correction that has closed and each
+// change that an editor has accepted. Wherever else they differ, that's the printer's doing.
+//
+// Both are cut into the same passages, so that a correction keeps its place from proof to proof,
+// even through one that drops the whole entry.
+import json { Json }
+import ./align { Part }
+import ./wording { Span }
+
+// `marks` has the ids of the corrections that change this passage. A correction's passages are next
+// to each other, and it has only one unless another's overlap it. There's an unmarked passage,
+// which may be empty, on each side of a run of marked ones.
+data Passage { agreed: Text, printed: Text, marks: List<Int> = [] }
+
+pub type Collation { passages: List<Passage> } where not passages.is_empty()
+pub Collation is Json { is_saved = true }
+
+pub fn Collation.new(manuscript: Str) -> Collation {
+  Collation { passages: [Passage { agreed: manuscript, printed: manuscript }] }
+}
+
+pub fn Collation.agreed(self) -> Text { @passages.map(passage => passage.agreed[..]).join("") }
+
+pub fn Collation.printed(self) -> Text { @passages.map(passage => passage.printed[..]).join("") }
+
+// Where each passage is in the printed text.
+fn Collation.spans(self) -> List<Span> {
+  var spans = List<Span>(), start = 0
+  for passage in @passages {
+    spans.push(Span { start, end: start + passage.printed.size })
+    start += passage.printed.size
+  }
+
+  spans
+}
+
+// Where the characters that a correction changes are in the printed text.
+pub fn Collation.span_of(self, id: Int) -> Span {
+  first = @passages.find_where(passage => passage.marks.has(id)) else panic("it was never marked")
+  last = @passages.find_last_where(passage => passage.marks.has(id)) else panic("there's a first")
+  spans = @spans()
+  Span { start: spans[first].start, end: spans[last].end }
+}
+
+// ## Marking
+
+// Marks the printed characters that a correction would replace with `wanted`.
+pub fn Collation.mark(edit self, id: Int, span: Span, wanted: Str) {
+  spans = @spans()
+  (first, last) = @range_under(span)
+  var passages = copy @passages[..first]
+  for at in first..=last {
+    within = Span {
+      start: max(span.start, spans[at].start) - spans[at].start,
+      end: min(span.end, spans[at].end) - spans[at].start,
+    }
+
+    var (before, inside, after) = @passages[at].split(within, wanted)
+    inside.marks.push(id)
+    if at == first { passages.push(before) } else { inside.agreed = before.agreed + inside.agreed }
+    if at != last { inside.agreed += after.agreed }
+    passages.push(inside)
+    if at == last { passages.push(after) }
+  }
+
+  passages.extend(@passages[last + 1..])
+  @passages = passages
+}
+
+// Returns the first and the last passage that a span reaches into. An empty one between two
+// passages goes to the one with fewer marks.
+fn Collation.range_under(self, span: Span) -> (Int, Int) {
+  spans = @spans()
+  if spans.find_where(other => other.overlaps(span)) is some(first) {
+    return (first, spans.find_last_where(other => other.overlaps(span)) else first)
+  }
+
+  beside = List
+    .filled_by(spans.size, at => at)
+    .filter(at => spans[at].start <= span.start <= spans[at].end)
+  at = beside.min_by(at => @passages[at].marks.size) else panic("the span is outside the text")
+  (at, at)
+}
+
+// Agreed characters that the printer dropped beside the span stay outside it, unless they're what
+// is wanted, so that a correction can't hide their loss.
+fn Passage.split(self, span: Span, wanted: Str) -> (Passage, Passage, Passage) {
+  (before, inside, after) = (@printed[..span.start], span.of(@printed), @printed[span.end..])
+  parts = [
+    Part { readings: [before], is_target: false },
+    Part { readings: [inside, wanted], is_target: true },
+    Part { readings: [after], is_target: false },
+  ]
+
+  agreed = if @agreed == @printed {
+    parts.map(part => part.readings[0])
+  } else {
+    align.cut(@agreed, parts, :outside)
+  }
+
+  (
+    Passage { agreed: agreed[0], printed: before, marks: @marks },
+    Passage { agreed: agreed[1], printed: inside, marks: @marks },
+    Passage { agreed: agreed[2], printed: after, marks: @marks },
+  )
+}
+
+// ## A new proof
+
+// `wanted` has what each open correction would put in place of the characters that it marks.
+pub fn Collation.reprint(edit self, text: Str, wanted: Map<Int, Text>) {
+  if text == @printed() { return }
+
+  parts = @passages.map(passage => {
+    var readings: List<Text> = [passage.printed, passage.agreed]
+    readings.append(passage.marks.filter_map(id => wanted.get(id)))
+    Part { readings, is_target: not passage.marks.is_empty() }
+  })
+
+  for at, piece in align.cut(text, parts, :inside) { @passages[at].printed = piece }
+}
+
+// Makes a correction part of the agreed text. It changes only the characters in which `from` and
+// `to` differ, so an error of the printer's that it happened to quote is still an error.
+pub fn Collation.adopt(edit self, id: Int, from: Str, to: Str) {
+  edit passage = @passages.first_where(passage => passage.marks == [id])
+    else panic("a correction that closes has a passage to itself")
+  passage.agreed = carried_over(from, to, passage.agreed)
+}
+
+// Returns `text`, which resembles `from`, with the edits that turn `from` into `to`.
+fn carried_over(from: Str, to: Str, text: Str) -> Text {
+  if text == from or text == to { return to }
+
+  runs = wording.differences(from, to)
+  var parts = List<Part>(), done = 0
+  for run in runs {
+    parts.push(Part { readings: [from[done..run.before.start]], is_target: false })
+    parts.push(Part { readings: [run.before.of(from), run.after.of(to)], is_target: true })
+    done = run.before.end
+  }
+
+  parts.push(Part { readings: [from[done..]], is_target: false })
+  var pieces = align.cut(text, parts, :outside)
+  for at, run in runs { pieces[2 * at + 1] = run.after.of(to) }
+  pieces.join("")
+}
