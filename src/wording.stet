@@ -20,6 +20,10 @@ fn has_variation_selector(text: Str, at: Int) -> Bool {
 
 // Whether the text has exactly this wording at byte `at`, with its last character in the same form.
 pub fn is_at(text: Str, wording: Str, at: Int) -> Bool {
+  claim if result {
+    appears_at(text.bytes, wording.bytes, at) and text.contains(wording)
+  }
+
   if at < 0 or at > text.size - wording.size { return false }
   end = at + wording.size
   text.bytes[at..end] == wording.bytes and not has_variation_selector(text, end)

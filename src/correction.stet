@@ -1,0 +1,79 @@
+// A requested correction, and how a proof decides its status.
+import json { Json }
+import sql { Row }
+import ./wording { Span }
+
+// The proofs of a volume are numbered from 1. Its manuscript is round 0.
+pub type Round = Int where it >= 0
+
+// What a branch asked for. Both wordings may begin and end with the same characters, which say
+// where the change goes. What's left between those is the core.
+pub data Request is Row { old_wording: Text, replacement: Text }
+
+// The bytes that come before the core, and after it.
+pub fn Request.lead(self) -> Size { @old_wording.common_prefix(@replacement).size }
+
+pub fn Request.trail(self) -> Size {
+  lead = @lead()
+  @old_wording[lead..].common_suffix(@replacement[lead..]).size
+}
+
+pub fn Request.old_core(self) -> Str { @old_wording[@lead()..@old_wording.size - @trail()] }
+
+pub fn Request.new_core(self) -> Str { @replacement[@lead()..@replacement.size - @trail()] }
+
+// Whether the text has the whole replacement, with its core at `core`.
+pub fn Request.stands(self, text: Str, core: Span) -> Bool {
+  claim if result {
+    text.bytes[core.start - @lead()..core.end + @trail()] == @replacement.bytes
+  }
+
+  claim if result { text.contains(@replacement) }
+
+  start = core.start - @lead()
+  core.end + @trail() - start == @replacement.size and wording.is_at(text, @replacement, start)
+}
+
+// The printer has to work on a correction while it's open.
+pub table Status | is_open: Bool {
+  pending        | true  // No proof has come since it was requested.
+  missed         | true
+  partly_done    | true
+  done           | false
+}
+
+pub Status is Json
+pub Status is Row
+
+pub type Correction {
+  pub readonly id: Int,
+  pub readonly request: Request,
+  pub readonly status: Status = :pending,
+  pub readonly has_closed: Bool = false,
+  pub readonly worked_in: Round? = none,  // The first round in which the printer changed it.
+}
+
+pub Correction is Row
+
+pub fn Correction.new(id: Int, take request: Request) -> Correction { Correction { id, request } }
+
+pub fn Correction.is_reopened(self) -> Bool { @has_closed and @status.is_open }
+
+// Takes the status that a new proof gives it. `core` is where its core is in that proof.
+pub fn Correction.check(edit self, text: Str, core: Span, round: Round) {
+  claim (@status == :done) == @request.stands(text, core)
+  claim if old @has_closed or @status == :done { @has_closed }
+  claim if old @worked_in is not none { @worked_in == old @worked_in }
+  claim @id == old @id and @request == old @request
+
+  @status = if @request.stands(text, core) {
+    :done
+  } else if text.is_empty() or core.of(text) == @request.old_core() {
+    :missed
+  } else {
+    :partly_done
+  }
+
+  if @status == :done { @has_closed = true }
+  if @status != :missed and @worked_in is none { @worked_in = round }
+}
