@@ -43,6 +43,10 @@ pub fn Collation.span_of(self, id: Int) -> Span {
   Span { start: spans[first].start, end: spans[last].end }
 }
 
+pub fn Collation.share_a_passage(self, id: Int, other: Int) -> Bool {
+  @passages.any(passage => passage.marks.has(id) and passage.marks.has(other))
+}
+
 // ## Marking
 
 // Marks the printed characters that a correction would replace with `wanted`.

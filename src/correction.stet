@@ -40,6 +40,7 @@ pub table Status | is_open: Bool {
   missed         | true
   partly_done    | true
   done           | false
+  waiting        | false  // It conflicts with another, until an editor decides.
 }
 
 pub Status is Json
@@ -49,25 +50,47 @@ pub type Correction {
   pub readonly id: Int,
   pub readonly request: Request,
   pub readonly status: Status = :pending,
+  pub readonly rivals: List<Int> = [],  // The corrections that it conflicts with.
   pub readonly has_closed: Bool = false,
   pub readonly worked_in: Round? = none,  // The first round in which the printer changed it.
 }
+  // The printer is never asked for a correction that conflicts with another.
+  claim if @status.is_open { @rivals.is_empty() }
+  // Nothing waits without a reason.
+  claim if @status == :waiting { not @rivals.is_empty() }
 
 pub Correction is Row
 
 pub fn Correction.new(id: Int, take request: Request) -> Correction { Correction { id, request } }
 
-pub fn Correction.is_reopened(self) -> Bool { @has_closed and @status.is_open }
+pub fn Correction.is_reopened(self) -> Bool {
+  @has_closed and (@status.is_open or @status == :waiting)
+}
+
+// A correction that's done stays done, for as long as the proofs keep it.
+pub fn Correction.add_rival(edit self, rival: Int) {
+  @rivals.push(rival)
+  if @status.is_open { @status = :waiting }
+}
 
 // Takes the status that a new proof gives it. `core` is where its core is in that proof.
 pub fn Correction.check(edit self, text: Str, core: Span, round: Round) {
-  claim (@status == :done) == @request.stands(text, core)
-  claim if old @has_closed or @status == :done { @has_closed }
+  claim if old @status == :waiting {
+    self == old self
+  } else {
+    (@status == :done) == @request.stands(text, core)
+  }
+
+  claim if old @has_closed or (@status == :done) { @has_closed }
   claim if old @worked_in is not none { @worked_in == old @worked_in }
-  claim @id == old @id and @request == old @request
+  claim @id == old @id and @request == old @request and @rivals == old @rivals
+
+  if @status == :waiting { return }
 
   @status = if @request.stands(text, core) {
     :done
+  } else if not @rivals.is_empty() {
+    :waiting
   } else if text.is_empty() or core.of(text) == @request.old_core() {
     :missed
   } else {
@@ -75,5 +98,5 @@ pub fn Correction.check(edit self, text: Str, core: Span, round: Round) {
   }
 
   if @status == :done { @has_closed = true }
-  if @status != :missed and @worked_in is none { @worked_in = round }
+  if @status is :done | :partly_done and @worked_in is none { @worked_in = round }
 }

@@ -1,0 +1,137 @@
+// One entry of the book, with the corrections that are being followed in it.
+import ./collation { Collation }
+import ./correction { Correction, Request, Round }
+import ./wording { Span }
+
+// Following an entry's corrections takes time in proportion to the square of its size.
+pub const max_chars = 4_000
+pub const max_corrections = 200
+
+// An entry that a proof leaves out has an empty text.
+pub type Entry {
+  pub readonly printed: Text,
+  pub readonly collation: Collation,
+  pub readonly corrections: List<Correction> = [],
+}
+  // No correction is done unless the latest proof has its replacement.
+  claim every each in @corrections {
+    if each.status == :done { @printed.contains(each.request.replacement) }
+  }
+
+pub fn Entry.new(manuscript: Str) -> Entry {
+  Entry { printed: manuscript, collation: Collation(manuscript) }
+}
+
+// ## Requests
+
+pub table Refusal      | message: Literal {
+  no_change            | "the replacement is the same as the old wording"
+  wording_not_found    | "the entry doesn't have that wording in the latest proof"
+  wording_ambiguous    | "that wording could mean several places in the entry, so quote more of it"
+  already_printed      | "the entry already has the replacement there"
+  entry_too_long       | "the entry would be too long"
+  too_many_corrections | "the entry has too many corrections"
+}
+
+// A request, and where its core is in the printed text.
+data Placed { request: Request, core: Span }
+
+// Adds a correction with this id. If an unfinished one already asks for the same result, nothing is
+// added. Returns the id of the correction that stands for the request.
+pub fn Entry.request(edit self, id: Int, request: Request) -> Int {
+  new = place(@printed, request)
+  wanted = new.applied_to(@printed)
+  others = @corrections.map(other => {
+    Placed { request: other.request, core: @collation.span_of(other.id) }
+  })
+
+  if others.find_where(other => other.applied_to(@printed) == wanted) is some(at) {
+    return @corrections[at].id
+  }
+
+  if others.size >= max_corrections { fail Refusal.too_many_corrections }
+  growth = others.sum(other => max(other.growth(@printed), 0))
+  if wanted.char_count() + growth > max_chars { fail Refusal.entry_too_long }
+
+  @collation.mark(id, new.core, request.new_core())
+  var added = Correction(id, request)
+  for at, edit other in @corrections {
+    if @collation.share_a_passage(id, other.id) or conflict(@printed, new, others[at]) {
+      other.add_rival(id)
+      added.add_rival(other.id)
+    }
+  }
+
+  @corrections.push(added)
+  id
+}
+
+fn place(text: Str, request: Request) -> Placed {
+  if request.old_wording == request.replacement { fail Refusal.no_change }
+
+  places = wording.places(text, request.old_wording)
+  if places.is_empty() { fail Refusal.wording_not_found }
+  [start] = places else fail Refusal.wording_ambiguous
+
+  // Someone who reads an older proof would otherwise have an addition made twice.
+  if request.replacement.contains(request.old_wording)
+      and not wording.places(text, request.replacement).is_empty() {
+    fail Refusal.already_printed
+  }
+
+  core_start = start + request.lead()
+  Placed { request, core: Span { start: core_start, end: core_start + request.old_core().size } }
+}
+
+fn Placed.applied_to(self, text: Str) -> Text {
+  "{text[..@core.start]}{@request.new_core()}{text[@core.end..]}"
+}
+
+// How many characters longer the text gets.
+fn Placed.growth(self, text: Str) -> Int {
+  @request.new_core().char_count() - @core.of(text).char_count()
+}
+
+// The core, with the characters that are quoted around it.
+fn Placed.quote(self) -> Span {
+  Span { start: max(@core.start - @request.lead(), 0), end: @core.end + @request.trail() }
+}
+
+// Two requests conflict if they change the same place, or if they quote some of the same characters
+// and no proof could have both replacements.
+fn conflict(text: Str, a: Placed, b: Placed) -> Bool {
+  if a.core == b.core or a.core.overlaps(b.core) { return true }
+  if not a.quote().overlaps(b.quote()) { return false }
+  if a.core.end <= b.core.start {
+    not fit_together(text, a, b)
+  } else {
+    not fit_together(text, b, a)
+  }
+}
+
+fn fit_together(text: Str, first: Placed, second: Placed) -> Bool {
+  both = first.applied_to(second.applied_to(text))
+  first_end = first.core.start + first.request.new_core().size
+  second_start = first_end + second.core.start - first.core.end
+  second_end = second_start + second.request.new_core().size
+  first.request.stands(both, Span { start: first.core.start, end: first_end })
+    and second.request.stands(both, Span { start: second_start, end: second_end })
+}
+
+// ## Proofs
+
+// Checks each correction against the entry's text in a new proof.
+pub fn Entry.take_proof(edit self, text: Str, round: Round) {
+  claim @printed == text
+
+  open = @corrections.filter(each => each.status != :done)
+  @collation.reprint(text, Map.of(open, each => (each.id, copy each.request.new_core())))
+  @printed = text
+  for edit each in @corrections {
+    was_done = each.status == :done
+    each.check(text, @collation.span_of(each.id), round)
+    if each.status == :done and not was_done {
+      @collation.adopt(each.id, each.request.old_core(), each.request.new_core())
+    }
+  }
+}

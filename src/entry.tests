@@ -1,0 +1,122 @@
+// Its corrections are numbered from 1.
+fn Entry.ask(edit self, old_wording: Str, replacement: Str) -> Int {
+  id = (@corrections.last()?.id else 0) + 1
+  @request(id, Request { old_wording, replacement })
+}
+
+fn Entry.statuses(self) -> Text { @corrections.map(each => each.status.name).join(" ") }
+
+fn Entry.after(edit self, proof_text: Str) -> Text {
+  @take_proof(proof_text, 1)
+  @statuses()
+}
+
+// Each request is written "old>new".
+fn entry_with(manuscript: Str, requests: [Str]) -> Entry {
+  var entry = Entry(manuscript)
+  for request in requests {
+    (old_wording, replacement) = request.cut('>')
+    _ = entry.ask(old_wording, replacement else panic("a request has a >"))
+  }
+
+  entry
+}
+
+// ## Requests
+
+test "a request has to name one place in the latest proof, and change it" {
+  var entry = Entry("王明德，子王明，女一一一")
+  expect entry.ask("李", "季") fails :wording_not_found
+  expect entry.ask("王明", "王鸣") fails :wording_ambiguous
+  expect entry.ask("一一", "二") fails :wording_ambiguous
+  expect entry.ask("", "清") fails :wording_ambiguous
+  expect entry.ask("德", "德") fails :no_change
+  expect entry.ask("德，", "明德，") fails :already_printed
+  expect entry.ask("子王明", "子王鸣") == 1
+}
+
+test "an entry has room for only so much" {
+  var entry = entry_with("甲乙", ["甲>{"丙".repeat(max_chars - 2)}"])
+  expect entry.ask("乙", "丁丁丁") fails :entry_too_long
+  expect entry.ask("乙", "丁丁") == 2
+
+  var disputed = Entry("甲")
+  for n in 0..max_corrections { _ = disputed.ask("甲", "{n}") }
+  expect disputed.ask("甲", "乙") fails :too_many_corrections
+}
+
+test "a request for the same result is the same correction, however it's quoted" {
+  var entry = entry_with("王明生于光绪", ["王明>王鸣"])
+  expect entry.ask("明生", "鸣生") == 1
+  expect entry.after("王鸡生于光绪") == "partly_done"
+  expect entry.ask("鸡", "鸣") == 1
+}
+
+// ## Proofs
+
+test "each of an entry's corrections gets its own status" {
+  var entry = entry_with("王明生于光绪三年二月", ["明>鸣", "光绪>同治", "二月>六月"])
+  expect entry.statuses() == "pending pending pending"
+  expect entry.after("王鸣生于同绪三年二月") == "done partly_done missed"
+  expect entry.after("王明生于同治三年六月") == "missed done done"
+  expect entry.corrections.map(each => each.is_reopened()) == [true, false, false]
+}
+
+test "the old wording may be part of the replacement, or hold it" {
+  var entry = entry_with("王明，配李氏女", ["王明>王明德", "李氏女>李氏"])
+  expect entry.after("王明，配李氏女") == "missed missed"
+  expect entry.after("王明德德，配李氏妇") == "partly_done partly_done"
+  expect entry.after("王明德，配李氏") == "done done"
+  expect entry.after("王明，配李氏女") == "missed missed"
+}
+
+test "the replacement doesn't count in another place" {
+  var entry = entry_with("生于三年，卒于九年", ["三年>五年"])
+  expect entry.after("生于三年，卒于五年") == "missed"
+}
+
+test "a whole entry can be added, dropped by mistake, and deleted" {
+  var entry = entry_with("", [">王明"])
+  expect entry.after("王明") == "done"
+  expect entry.after("") == "missed"
+  expect entry.after("王明") == "done"
+
+  var doubled = entry_with("王明", ["王明>"])
+  expect doubled.after("王明") == "missed" and doubled.after("") == "done"
+}
+
+// ## Conflicts
+
+fn statuses_of(requests: [Str]) -> Text { entry_with("王明生于光绪三年", requests).statuses() }
+
+expect statuses_of(["王明>王鸣", "明生>铭生", "三>五"]) == "waiting waiting pending"
+expect statuses_of(["王明>王明德", "生于>义生于"]) == "waiting waiting"
+expect statuses_of(["光绪>同治", "绪三>绪五"]) == "waiting waiting"
+expect statuses_of(["光绪三>同治五", "光绪>光某绪"]) == "waiting waiting"
+expect statuses_of(["明生于>鸣生于", "生于光绪>生于同治"]) == "pending pending"
+expect statuses_of(["光>同", "绪>治"]) == "pending pending"
+
+test "no proof settles a conflict" {
+  var entry = entry_with("王明生", ["明>鸣", "明>铭"])
+  expect entry.after(each("王鸣生", "王铭生", "王明生", "")) == "waiting waiting"
+  expect entry.collation.agreed() == "王明生"
+}
+
+test "a request to undo a correction waits, and so does that one once it's lost" {
+  var entry = entry_with("王明生于光绪", ["王明>王鸣"])
+  expect entry.after("王鸣生于光绪") == "done"
+  _ = entry.ask("王鸣生于光绪", "王鸣生于同治")  // This leaves it alone.
+  expect entry.statuses() == "done pending"
+  expect entry.after("王鸣生于同治") == "done done"
+
+  _ = entry.ask("鸣", "明")
+  expect entry.after("王鸣生于同治") == "done done waiting"
+  expect entry.after("王明生于同治") == "waiting waiting waiting"
+}
+
+test "mending a character that another request quotes isn't a conflict" {
+  var entry = entry_with("生于光绪三年", ["光绪三年>光绪五年"])
+  expect entry.after("生于光诸五年") == "partly_done"
+  _ = entry.ask("诸", "绪")
+  expect entry.after("生于光绪五年") == "done done"
+}
