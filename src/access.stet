@@ -1,12 +1,15 @@
 // Who is calling, and which rows they may reach. A statement takes each table from one of these
 // functions.
 
+import error
 import json { Json }
 import keys
 import sql { Row }
 import server/auth
+import server/db { Tx }
 import server/http { Staff }
 import server/tables
+import ./correction { Round }
 
 // ## Callers
 
@@ -49,4 +52,41 @@ Accounts is tables.OfMember {
 
 pub fn accounts(editor: Editor) -> sql.Writable<Accounts, sql.Everyone> {
   Accounts.whole().for_staff(editor)
+}
+
+// The book is the whole clan's, so anyone who is signed in may read it.
+
+pub type Volumes {}
+Volumes is tables.Shared { name = "volume" }
+
+pub type Entries {}
+
+Entries is tables.Shared {
+  name = "entry"
+  fixed = ["volume_id", "key"]
+}
+
+pub fn volumes() -> sql.Rows<Volumes> { Volumes.rows().read_only() }
+
+pub fn volumes_to_add(_: Editor) -> sql.Writable<Volumes, sql.Everyone> { Volumes.rows() }
+
+pub fn entries(volume_id: Int) -> sql.Rows<Entries> {
+  Entries.rows().where("volume_id = {volume_id}").read_only()
+}
+
+// ## Changing a volume
+// Whatever changes a volume's rows has to lock it first. So those changes take turns, across all
+// copies of the server, and what each has read is still true when it commits.
+
+pub check LockedVolume { pub readonly id: Int, pub readonly round: Round }
+
+data LatestRound is Row { id: Int, round: Round }
+
+pub fn lock_volume(edit tx: Tx, id: Int) -> LockedVolume {
+  found = error.found(tx.find_for_update<LatestRound>(Volumes.rows(), id))
+  LockedVolume { id, round: found.round }
+}
+
+pub fn entries_to_change(volume: LockedVolume) -> sql.Writable<Entries, sql.Everyone> {
+  Entries.rows().where("volume_id = {volume.id}")
 }

@@ -19,5 +19,21 @@ pub Migrations is db.Schema {
         insert into account (name, role) values ('admin', 'editor')
         """,
     ),
+    db.step(
+      "create_volume",
+      """
+        create table volume (
+          id bigserial primary key,
+          title text not null unique,
+          round bigint not null default 0);
+        create table entry (
+          volume_id bigint not null references volume,
+          key text not null,
+          agreed text not null,
+          printed text not null,
+          passages jsonb not null,
+          primary key (volume_id, key))
+        """,
+    ),
   ]
 }

@@ -11,11 +11,13 @@ import server/http
 import ./access { Role }
 import ./accounts
 import ./database
+import ./volumes
 
 fn add_routes(edit router: http.Router<Text>) {
   // Everything that a client adds has a name or a number of its own, so a retry can't add it twice.
   router.ignore_idempotency_keys()
   accounts.add_routes(edit router)
+  volumes.add_routes(edit router)
   router.health("/healthz", () => true)
 }
 
@@ -34,6 +36,7 @@ fn main() {
   // Check the settings first, since a migration can't be undone.
   http_config.validate(host)
 
+  // access.stet has the lock that keeps a handler's checks true until it commits.
   var opened = db.open_from_settings(db.all_read_committed())
   opened.migrate<database.Migrations>()
 

@@ -49,3 +49,43 @@ test "only editors hand out tokens, and a new token ends the last one" {
     )
   })
 }
+
+// ## Volumes
+
+// Each entry is written "key=text".
+fn entries_json(entries: [Str]) -> Text {
+  objects = entries.map(written => {
+    (key, text) = written.cut('=')
+    json.object().put("key", key).put("text", text else panic("an entry has an =")).finish()
+  })
+
+  "[{objects.join(",")}]"
+}
+
+fn post_volume(title: Str, entries: [Str]) -> Reply {
+  editor().post("/volumes", "\{\"title\":{json.quote(title)},\"entries\":{entries_json(entries)}}")
+}
+
+test "an editor adds a volume with its manuscript, which everyone can read" {
+  with_server(() => {
+    east = add_account("east", "branch")
+    expect post_volume("卷一", ["1-2=王德", "1-1=王明\u{FA19}"]).status() == 201
+    expect east.get("/volumes").text_at("items.0.title") == "卷一"
+    expect east.get("/volumes/1").int_at("round") == 0
+    expect east.get("/volumes/1/entries").text_at("items.0.printed") == "王明\u{FA19}"
+    expect east.get("/volumes/1/entries?key=1-2").text_at("items.0.agreed") == "王德"
+    expect east.get(each("/volumes/2", "/volumes/2/entries")).status() == 404
+    expect east.post("/volumes", `{"title":"卷二","entries":[]}`).status() == 403
+  })
+}
+
+test "a volume needs a title of its own, and entries that differ in their keys" {
+  with_server(() => {
+    expect post_volume("卷一", ["1=王明"]).status() == 201
+    expect is_refused(post_volume("卷一", ["1=王明"]), 409, "title_taken")
+    expect post_volume("卷二", ["1=王明", "1=王德"]).status() == 400
+    expect post_volume("卷二", []).status() == 400
+    expect post_volume("卷二", ["1={"王".repeat(4_001)}"]).status() == 400
+    expect editor().get("/volumes").int_at("items.size") == 1
+  })
+}
