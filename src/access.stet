@@ -7,8 +7,9 @@ import keys
 import sql { Row }
 import server/auth
 import server/db { Tx }
-import server/http { Staff }
+import server/http { SignedIn, Staff }
 import server/tables
+import server/verbs
 import ./correction { Round }
 
 // ## Callers
@@ -19,6 +20,18 @@ pub Role is Json
 pub Role is Row
 
 pub type Editor = Staff<Text>
+
+// A branch or an editor. The printer can't ask for work that the clan would pay for.
+pub check ClanMember { pub readonly account_id: Int }
+
+pub ClanMember is verbs.Caller<Text> {
+  checks = ["not the printer"]
+
+  fn admit(take by: SignedIn<Text>, _given: (), edit _tx: verbs.NoDatabase) -> ClanMember {
+    if by.role == Int(Role.printer) { fail error.forbidden() }
+    ClanMember { account_id: by.id.to_int() else panic("sign_in gives a number") }
+  }
+}
 
 // The first migration adds this account, which is an editor's.
 const admin_id: Str = "1"
@@ -66,6 +79,13 @@ Entries is tables.Shared {
   fixed = ["volume_id", "key"]
 }
 
+pub type Corrections {}
+
+Corrections is tables.Shared {
+  name = "correction"
+  fixed = ["volume_id", "entry", "requested_by", "old_wording", "replacement"]
+}
+
 pub fn volumes() -> sql.Rows<Volumes> { Volumes.rows().read_only() }
 
 pub fn volumes_to_add(_: Editor) -> sql.Writable<Volumes, sql.Everyone> { Volumes.rows() }
@@ -73,6 +93,8 @@ pub fn volumes_to_add(_: Editor) -> sql.Writable<Volumes, sql.Everyone> { Volume
 pub fn entries(volume_id: Int) -> sql.Rows<Entries> {
   Entries.rows().where("volume_id = {volume_id}").read_only()
 }
+
+pub fn corrections() -> sql.Rows<Corrections> { Corrections.rows().read_only() }
 
 // ## Changing a volume
 // Whatever changes a volume's rows has to lock it first. So those changes take turns, across all
@@ -89,4 +111,8 @@ pub fn lock_volume(edit tx: Tx, id: Int) -> LockedVolume {
 
 pub fn entries_to_change(volume: LockedVolume) -> sql.Writable<Entries, sql.Everyone> {
   Entries.rows().where("volume_id = {volume.id}")
+}
+
+pub fn corrections_to_change(volume: LockedVolume) -> sql.Writable<Corrections, sql.Everyone> {
+  Corrections.rows().where("volume_id = {volume.id}")
 }

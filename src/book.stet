@@ -1,10 +1,11 @@
-// Loads and saves a volume's entries.
+// Loads and saves a volume's entries, with their corrections.
 import json { Json }
 import sql { Row }
 import server/db { Tx }
 import server/http
 import ./access { LockedVolume }
 import ./collation { Collation }
+import ./correction { Correction }
 import ./entry { Entry }
 
 // An entry's number or heading, which is the same in the manuscript and in every proof.
@@ -20,7 +21,8 @@ pub type VolumeText = List<EntryText>
   where 1 <= it.size <= max_entries, "must have 1 to 50,000 entries",
     Set.of(it.map(each => each.key[..])).size == it.size, "has two entries with the same key"
 
-// For the routes that take one.
+// The limits of the routes that compare texts.
+pub const one_entry = http.Options { cpu: 5s }
 pub const whole_volume = http.Options { max_body: 8 << 20, cpu: 60s, time_limit: 120s }
 
 // `agreed` and `printed` repeat what's in `passages`, so that statements can read them.
@@ -32,15 +34,54 @@ data EntryRow is Row {
   passages: json.AsText<Collation>,
 }
 
-// Adds or replaces each entry.
-pub fn save(edit tx: Tx, volume: LockedVolume, entries: Map<Text, Entry>) {
-  rows = entries.map((key, saved) => EntryRow {
-    volume_id: volume.id,
-    key,
-    agreed: saved.collation.agreed(),
-    printed: saved.printed,
-    passages: json.AsText(saved.collation),
-  })
+data SavedEntry is Row { key: Text, passages: json.AsText<Collation> }
+data SavedCorrection is Row { entry: Text, correction: Correction }
+
+// Returns an entry for each key. One that the volume doesn't have is empty.
+pub fn load(edit tx: Tx, volume_id: Int, keys: [Text]) -> Map<Text, Entry> {
+  var corrections = Map<Text, List<Correction>>()
+  for saved in tx.all<SavedCorrection>("""
+    select * from {access.corrections()}
+    where volume_id = {volume_id} and entry = any({keys}) order by id
+    """) {
+    corrections.get_or_insert(saved.entry, []).push(saved.correction)
+  }
+
+  var entries = Map.of(keys, key => (copy key, Entry("")))
+  for saved in tx.all<SavedEntry>(
+    "select * from {access.entries(volume_id)} where key = any({keys})"
+  ) {
+    entries[saved.key] = Entry.restore(saved.passages.value, corrections.get(saved.key) else [])
+  }
+
+  entries
+}
+
+pub fn load_one(edit tx: Tx, volume_id: Int, key: Str) -> Entry {
+  load(edit tx, volume_id, [copy key]).get(key) else panic("each key has an entry")
+}
+
+// An entry as it was loaded, and as it is now.
+pub data Revision { key: Text, before: Entry, after: Entry }
+
+// Saves what has changed in each entry, and in the corrections that it already had.
+pub fn save(edit tx: Tx, volume: LockedVolume, revisions: [Revision]) {
+  var rows = List<EntryRow>()
+  for Revision { key, before, after } in revisions {
+    for earlier in before.corrections {
+      later = after.corrections.first_where(each => each.id == earlier.id) else continue
+      tx.save(access.corrections_to_change(volume), earlier, later)
+    }
+
+    if after.collation == before.collation { continue }
+    rows.push(EntryRow {
+      volume_id: volume.id,
+      key,
+      agreed: after.collation.agreed(),
+      printed: after.printed,
+      passages: json.AsText(after.collation),
+    })
+  }
 
   _ = tx.insert_all(access.entries_to_change(volume), rows, on_conflict: """
     (volume_id, key) do update

@@ -35,5 +35,24 @@ pub Migrations is db.Schema {
           primary key (volume_id, key))
         """,
     ),
+    db.step(
+      "create_correction",
+      """
+        create table correction (
+          id bigserial primary key,
+          volume_id bigint not null,
+          entry text not null,
+          requested_by bigint not null references account,
+          old_wording text not null,
+          replacement text not null,
+          status text not null,
+          rivals bigint[] not null,
+          has_closed boolean not null,
+          worked_in bigint,
+          foreign key (volume_id, entry) references entry);
+        create index correction_by_entry on correction (volume_id, entry);
+        create index correction_by_volume on correction (volume_id, id)
+        """,
+    ),
   ]
 }

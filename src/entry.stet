@@ -1,4 +1,5 @@
 // One entry of the book, with the corrections that are being followed in it.
+import error
 import ./collation { Collation }
 import ./correction { Correction, Request, Round }
 import ./wording { Span }
@@ -22,9 +23,21 @@ pub fn Entry.new(manuscript: Str) -> Entry {
   Entry { printed: manuscript, collation: Collation(manuscript) }
 }
 
+// Puts together an entry that was saved in parts.
+pub fn Entry.restore(take collation: Collation, take corrections: List<Correction>) -> Entry {
+  printed = collation.printed()
+  if corrections.any(
+    each => each.status == :done and not printed.contains(each.request.replacement)
+  ) {
+    panic("a saved correction is done, but its entry doesn't have it")
+  }
+
+  Entry { printed, collation, corrections }
+}
+
 // ## Requests
 
-pub table Refusal      | message: Literal {
+pub table Refusal      | message: error.Sentence {
   no_change            | "the replacement is the same as the old wording"
   wording_not_found    | "the entry doesn't have that wording in the latest proof"
   wording_ambiguous    | "that wording could mean several places in the entry, so quote more of it"

@@ -1,6 +1,7 @@
 // These tests run the real server beside an empty database, on a simulated network and clock.
 import json
 import keys { FakeKeys }
+import tasks
 import server/db { Schema }
 import server/scenarios { Reply, TestClient, anonymous, as_user }
 import server/test_db
@@ -87,5 +88,60 @@ test "a volume needs a title of its own, and entries that differ in their keys" 
     expect post_volume("卷二", []).status() == 400
     expect post_volume("卷二", ["1={"王".repeat(4_001)}"]).status() == 400
     expect editor().get("/volumes").int_at("items.size") == 1
+  })
+}
+
+// ## Corrections
+
+fn ask(client: TestClient, key: Str, old_wording: Str, replacement: Str) -> Reply {
+  body =
+    json.object().put("entry", key).put("old_wording", old_wording).put("replacement", replacement)
+  client.post("/volumes/1/corrections", body.finish())
+}
+
+// The text of one field in each item of a list.
+fn column(reply: Reply, list: Str, field: Str) -> Text {
+  List.filled_by(reply.int_at("{list}.size"), at => reply.text_at("{list}.{at}.{field}")).join(" ")
+}
+
+fn statuses() -> Text {
+  column(editor().get("/volumes/1/corrections"), "items", "status")
+}
+
+// Volume 1 has these entries, and the scene gets a branch and a printer.
+fn with_volume(entries: [Str], scene: fn(TestClient, TestClient)) {
+  with_server(() => {
+    expect post_volume("卷一", entries).status() == 201
+    scene(add_account("east", "branch"), add_account("press", "printer"))
+  })
+}
+
+test "a branch requests a correction, and the printer can only read it" {
+  with_volume(["1=王明，子王明德"], (east, press) => {
+    expect ask(press, "1", "德", "得").status() == 403
+    added = ask(east, "1", "德", "得")
+    expect added.status() == 201 and added.int_at("requested_by") == 2
+    expect press.get("/corrections/{added.int_at("id")}").body == added.body
+    expect press.get("/volumes/1/corrections?open=true").text_at("items.0.replacement") == "得"
+
+    repeat = ask(editor(), "1", "明德", "明得")
+    expect repeat.status() == 200 and repeat.body == added.body
+
+    expect is_refused(ask(east, "1", "王明", "王鸣"), 409, "wording_ambiguous")
+    expect is_refused(ask(east, "2", "王明", "王鸣"), 409, "wording_not_found")
+    expect is_refused(ask(east, "1", "子", "子"), 400, "no_change")
+    expect ask(east, "2", "", "王新").status() == 201
+    expect statuses() == "pending pending"
+  })
+}
+
+test "conflicting requests that come at once both wait, out of the printer's list" {
+  with_volume(["1=王明"], (east, press) => {
+    (branches, names) = ([east, add_account("west", "branch")], ["鸣", "铭"])
+    expect tasks.map_index(2, at => ask(branches[at], "1", "明", names[at]).status()) == [201, 201]
+    expect statuses() == "waiting waiting"
+    expect east.get("/corrections/1").json_at("conflicts_with") == "[2]"
+    expect press.get("/volumes/1/corrections?open=true").int_at("items.size") == 0
+    expect east.get("/volumes/1/corrections?status=waiting&entry=1").int_at("items.size") == 2
   })
 }

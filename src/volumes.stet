@@ -7,7 +7,7 @@ import server/http { Created, SignedIn }
 import server/owned
 import server/verbs { Verbs }
 import ./access { Editor }
-import ./book { VolumeText }
+import ./book { Revision, VolumeText }
 import ./correction { Round }
 import ./entry { Entry }
 
@@ -37,8 +37,9 @@ fn add_volume(editor: Editor, edit tx: Tx, new: NewVolume) -> Created<Volume> {
     """)
     else fail error.conflict("a volume has that title", code: "title_taken")
 
-  entries: Map<Text, Entry> = Map.of(new.entries, each => (each.key, Entry(each.text)))
-  book.save(edit tx, access.lock_volume(edit tx, added.id), entries)
+  revisions =
+    new.entries.map(each => Revision { key: each.key, before: Entry(""), after: Entry(each.text) })
+  book.save(edit tx, access.lock_volume(edit tx, added.id), revisions)
   Created(added)
 }
 
