@@ -123,6 +123,13 @@ pub fn Collation.reprint(edit self, text: Str, wanted: Map<Int, Text>) {
   })
 
   for at, piece in align.cut(text, parts, :inside) { @passages[at].printed = piece }
+  @realign_if_equal()
+}
+
+// Equal texts could otherwise be cut in different places, and seem to differ in two passages.
+fn Collation.realign_if_equal(edit self) {
+  if @agreed() != @printed() { return }
+  for edit passage in @passages { passage.agreed = passage.printed }
 }
 
 // Makes a correction part of the agreed text. It changes only the characters in which `from` and
@@ -149,4 +156,51 @@ fn carried_over(from: Str, to: Str, text: Str) -> Text {
   var pieces = align.cut(text, parts, :outside)
   for at, run in runs { pieces[2 * at + 1] = run.after.of(to) }
   pieces.join("")
+}
+
+// ## Changes
+
+// The proof has `printed` in place of `agreed`, after `at` characters of the entry.
+pub data Change is Json { at: Size, agreed: Text, printed: Text }
+
+data Located { change: Change, passage: Size, in_agreed: Span }
+
+fn Collation.locate_changes(self, except: [Int]) -> List<Located> {
+  var found = List<Located>(), chars_before = 0
+  for index, passage in @passages {
+    if not passage.marks.any(id => except.has(id)) {
+      var at = chars_before, counted = 0
+      for run in wording.differences(passage.agreed, passage.printed) {
+        at += passage.printed[counted..run.after.start].char_count()
+        counted = run.after.start
+        change = Change {
+          at,
+          agreed: run.before.of(passage.agreed),
+          printed: run.after.of(passage.printed),
+        }
+
+        found.push(Located { change, passage: index, in_agreed: run.before })
+      }
+    }
+
+    chars_before += passage.printed.char_count()
+  }
+
+  found
+}
+
+// Returns where the texts differ, apart from the passages that the given corrections mark.
+pub fn Collation.changes(self, except: [Int]) -> List<Change> {
+  @locate_changes(except).map(each => each.change)
+}
+
+// Makes one of those changes part of the agreed text. Returns false if it isn't one.
+pub fn Collation.accept(edit self, change: Change, except: [Int]) -> Bool {
+  changes = @locate_changes(except)
+  found = changes.first_where(each => each.change == change) else return false
+  @passages[found.passage].agreed.replace_range(
+    found.in_agreed.start, found.in_agreed.end, change.printed,
+  )
+  @realign_if_equal()
+  true
 }

@@ -1,6 +1,6 @@
 // One entry of the book, with the corrections that are being followed in it.
 import error
-import ./collation { Collation }
+import ./collation { Change, Collation }
 import ./correction { Correction, Request, Round }
 import ./wording { Span }
 
@@ -43,6 +43,7 @@ pub table Refusal      | message: error.Sentence {
   wording_ambiguous    | "that wording could mean several places in the entry, so quote more of it"
   already_printed      | "the entry already has the replacement there"
   entry_too_long       | "the entry would be too long"
+  no_such_change       | "the latest proof doesn't have that unrequested change"
   too_many_corrections | "the entry has too many corrections"
 }
 
@@ -147,4 +148,18 @@ pub fn Entry.take_proof(edit self, text: Str, round: Round) {
       @collation.adopt(each.id, each.request.old_core(), each.request.new_core())
     }
   }
+}
+
+// ## Unrequested changes
+
+// What's in an open correction's passage is reported as that correction's status instead.
+fn Entry.open_ids(self) -> List<Int> {
+  @corrections.filter(each => each.status.is_open).map(each => each.id)
+}
+
+pub fn Entry.unrequested_changes(self) -> List<Change> { @collation.changes(except: @open_ids()) }
+
+// An editor keeps a change that the printer made, which is from then on the clan's own wording.
+pub fn Entry.accept(edit self, change: Change) {
+  if not @collation.accept(change, except: @open_ids()) { fail Refusal.no_such_change }
 }

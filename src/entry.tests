@@ -120,3 +120,48 @@ test "mending a character that another request quotes isn't a conflict" {
   _ = entry.ask("诸", "绪")
   expect entry.after("生于光绪五年") == "done done"
 }
+
+// ## Unrequested changes
+
+fn Entry.changes(self) -> Text {
+  @unrequested_changes().map(each => "{each.at}:{each.agreed}>{each.printed}").join(" ")
+}
+
+test "an unrequested change is reported in every proof until it's undone" {
+  var entry = entry_with("王明生于光绪三年", ["三>五"])
+  expect entry.after("玉明生于光绪五年卒") == "done" and entry.changes() == "0:王>玉 8:>卒"
+  expect entry.after("玉明生于光绪四年") == "partly_done" and entry.changes() == "0:王>玉"
+  expect entry.after("王明生于光绪五年") == "done" and entry.changes() == ""
+}
+
+test "a change isn't reported twice once its mend is requested" {
+  var entry = Entry("王明德")
+  _ = entry.after("王明")
+  expect entry.changes() == "2:德>"
+  _ = entry.ask("王明", "王明德")
+  expect entry.changes() == ""
+  expect entry.after("王明德") == "done" and entry.changes() == ""
+}
+
+test "quoting a printer's error doesn't make it the clan's wording" {
+  var entry = Entry("光绪三年二月")
+  _ = entry.after("光绪三牛二月")
+  _ = entry.ask("光绪三牛二月", "同治三牛五月")
+  expect entry.after("同治三牛五月") == "done" and entry.changes() == "3:年>牛"
+}
+
+test "working in a request that waits is an unrequested change" {
+  var entry = entry_with("王明生", ["明>鸣", "明>铭"])
+  _ = entry.after("王鸣生")
+  expect entry.changes() == "1:明>鸣"
+}
+
+test "an editor accepts one change, and then undoing it is a change" {
+  var entry = Entry("王明生于光绪")
+  _ = entry.after("玉明生於光绪")
+  expect entry.accept(Change { at: 3, agreed: "于", printed: "与" }) fails :no_such_change
+  entry.accept(Change { at: 3, agreed: "于", printed: "於" })
+  expect entry.changes() == "0:王>玉"
+  _ = entry.after("王明生于光绪")
+  expect entry.changes() == "3:於>于"
+}
