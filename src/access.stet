@@ -33,6 +33,11 @@ pub ClanMember is verbs.Caller<Text> {
   }
 }
 
+// The printer, or an editor who passes on what the printer sent.
+pub type PrinterOrEditor = verbs.HasRole<Text, 1>
+
+expect Role.all.filter(role => Int(role) >= 1) == [:printer, :editor]
+
 // The first migration adds this account, which is an editor's.
 const admin_id: Str = "1"
 
@@ -86,6 +91,12 @@ Corrections is tables.Shared {
   fixed = ["volume_id", "entry", "requested_by", "old_wording", "replacement"]
 }
 
+pub type Proofs {}
+Proofs is tables.Shared { name = "proof" }
+
+pub type Findings {}
+Findings is tables.Shared { name = "finding" }
+
 pub fn volumes() -> sql.Rows<Volumes> { Volumes.rows().read_only() }
 
 pub fn volumes_to_add(_: Editor) -> sql.Writable<Volumes, sql.Everyone> { Volumes.rows() }
@@ -95,6 +106,14 @@ pub fn entries(volume_id: Int) -> sql.Rows<Entries> {
 }
 
 pub fn corrections() -> sql.Rows<Corrections> { Corrections.rows().read_only() }
+
+pub fn proofs(volume_id: Int) -> sql.Rows<Proofs> {
+  Proofs.rows().where("volume_id = {volume_id}").read_only()
+}
+
+pub fn findings(volume_id: Int) -> sql.Rows<Findings> {
+  Findings.rows().where("volume_id = {volume_id}").read_only()
+}
 
 // ## Changing a volume
 // Whatever changes a volume's rows has to lock it first. So those changes take turns, across all
@@ -109,6 +128,10 @@ pub fn lock_volume(edit tx: Tx, id: Int) -> LockedVolume {
   LockedVolume { id, round: found.round }
 }
 
+pub fn volume_to_change(volume: LockedVolume) -> sql.Writable<Volumes, sql.Everyone> {
+  Volumes.rows().where("id = {volume.id}")
+}
+
 pub fn entries_to_change(volume: LockedVolume) -> sql.Writable<Entries, sql.Everyone> {
   Entries.rows().where("volume_id = {volume.id}")
 }
@@ -116,3 +139,7 @@ pub fn entries_to_change(volume: LockedVolume) -> sql.Writable<Entries, sql.Ever
 pub fn corrections_to_change(volume: LockedVolume) -> sql.Writable<Corrections, sql.Everyone> {
   Corrections.rows().where("volume_id = {volume.id}")
 }
+
+pub fn proofs_to_add(_: LockedVolume) -> sql.Writable<Proofs, sql.Everyone> { Proofs.rows() }
+
+pub fn findings_to_add(_: LockedVolume) -> sql.Writable<Findings, sql.Everyone> { Findings.rows() }

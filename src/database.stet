@@ -54,5 +54,26 @@ pub Migrations is db.Schema {
         create index correction_by_volume on correction (volume_id, id)
         """,
     ),
+    db.step(
+      "create_proof",
+      """
+        create table proof (
+          volume_id bigint not null references volume,
+          round bigint not null,
+          done bigint not null,
+          partly_done bigint not null,
+          missed bigint not null,
+          waiting bigint not null,
+          reopened bigint not null,
+          unrequested_changes bigint not null,
+          primary key (volume_id, round));
+        create table finding (
+          volume_id bigint not null references volume,
+          round bigint not null,
+          entry text not null,
+          finding jsonb not null,
+          primary key (volume_id, round, entry))
+        """,
+    ),
   ]
 }

@@ -12,6 +12,7 @@ import ./access { Role }
 import ./accounts
 import ./corrections
 import ./database
+import ./proofs
 import ./volumes
 
 fn add_routes(edit router: http.Router<Text>) {
@@ -20,6 +21,7 @@ fn add_routes(edit router: http.Router<Text>) {
   accounts.add_routes(edit router)
   volumes.add_routes(edit router)
   corrections.add_routes(edit router)
+  proofs.add_routes(edit router)
   router.health("/healthz", () => true)
 }
 

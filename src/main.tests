@@ -3,7 +3,7 @@ import json
 import keys { FakeKeys }
 import tasks
 import server/db { Schema }
-import server/scenarios { Reply, TestClient, anonymous, as_user }
+import server/scenarios { Reply, TestClient, anonymous, as_user, wait }
 import server/test_db
 
 with scenarios
@@ -143,5 +143,77 @@ test "conflicting requests that come at once both wait, out of the printer's lis
     expect east.get("/corrections/1").json_at("conflicts_with") == "[2]"
     expect press.get("/volumes/1/corrections?open=true").int_at("items.size") == 0
     expect east.get("/volumes/1/corrections?status=waiting&entry=1").int_at("items.size") == 2
+  })
+}
+
+// ## Proofs
+
+fn send_proof(client: TestClient, round: Int, entries: [Str]) -> Reply {
+  client.post("/volumes/1/proofs", "\{\"round\":{round},\"entries\":{entries_json(entries)}}")
+}
+
+fn totals(summary: Reply) -> List<Int> {
+  ["done", "partly_done", "missed", "reopened", "unrequested_changes"].map(
+    name => summary.int_at(name)
+  )
+}
+
+test "each proof is checked against the corrections, and its findings are kept" {
+  with_volume(["1=王明", "2=光绪三年二月", "3=配李氏", "4=子二", "5=女一"], (east, press) => {
+    _ = ask(east, "1", "王明", "王鸣")
+    _ = ask(east, "2", "三年二月", "五年六月")
+    _ = ask(east, "3", "李", "季")
+    first = send_proof(press, 1, ["1=王鸣", "2=光绪五年二月", "3=配李氏", "5=女一", "6=王某"])
+    expect first.status() == 201 and totals(first) == [1, 1, 1, 0, 2]
+    expect statuses() == "done partly_done missed"
+
+    second = send_proof(press, 2, ["1=王明", "2=光绪五年六月", "3=配季氏", "4=子二", "5=女一"])
+    expect totals(second) == [2, 0, 1, 1, 0]
+    expect statuses() == "missed done done"
+    expect east.get("/corrections/1").json_at("reopened") == "true"
+    expect east.get("/volumes/1/proofs").json_at("items.0") == first.body
+
+    findings = east.get("/volumes/1/proofs/1/findings")
+    expect column(findings, "items", "entry") == "1 2 3 4 6"
+    expect findings.text_at("items.1.before") == "光绪三年二月"
+    expect findings.text_at("items.1.corrections.0.status") == "partly_done"
+    expect findings.json_at("items.3.unrequested_changes")
+      == `[{"at":0,"agreed":"子二","printed":""}]`
+    expect east.get("/volumes/1/proofs/3/findings").status() == 404
+  })
+}
+
+test "proofs come in order, and not from a branch" {
+  with_volume(["1=王明"], (east, press) => {
+    expect send_proof(east, 1, ["1=王明"]).status() == 403
+    expect is_refused(send_proof(press, 2, ["1=王明"]), 409, "wrong_round")
+    senders = [press, editor()]
+    expect tasks.map_index(2, at => send_proof(senders[at], 1, ["1=王明"]).status()).sorted()
+      == [201, 409]
+  })
+}
+
+test "a correction that comes with a proof is checked by it or against it" {
+  with_volume(["1=王明"], (east, press) => {
+    replies = tasks.map_index(2, at => {
+      if at == 0 { ask(east, "1", "明", "鸣") } else { send_proof(press, 1, ["1=清王明"]) }
+    })
+
+    expect replies.all(reply => reply.status() == 201)
+    expect statuses() == if replies[1].int_at("missed") == 1 { "missed" } else { "pending" }
+    expect totals(send_proof(press, 2, ["1=清王鸣"])) == [1, 0, 0, 0, 1]
+  })
+}
+
+test "a proof is saved whole or not at all, whatever fails" {
+  set_time_limit(5m)
+  with_volume(["1=王明", "2=王德"], (east, press) => {
+    _ = ask(east, "1", "明", "鸣")
+    _ = simulate(() => send_proof(press, 1, ["1=王鸣", "2=王得"]))
+    wait(10s)  // A write goes on after its client is cut off, and could commit between these reads.
+    proofs_saved = east.get("/volumes/1/proofs").int_at("items.size")
+    printed = column(east.get("/volumes/1/entries"), "items", "printed")
+    expect (statuses(), printed)
+      == if proofs_saved == 1 { ("done", "王鸣 王得") } else { ("pending", "王明 王德") }
   })
 }
