@@ -5,7 +5,7 @@ import server/db { Tx }
 import server/http
 import ./access { LockedVolume }
 import ./collation { Collation }
-import ./correction { Correction }
+import ./correction { Correction, Status }
 import ./entry { Entry }
 
 // An entry's number or heading, which is the same in the manuscript and in every proof.
@@ -39,10 +39,12 @@ data SavedCorrection is Row { entry: Text, correction: Correction }
 
 // Returns an entry for each key. One that the volume doesn't have is empty.
 pub fn load(edit tx: Tx, volume_id: Int, keys: [Text]) -> Map<Text, Entry> {
+  followed = Status.all.filter(status => status.is_followed())
   var corrections = Map<Text, List<Correction>>()
   for saved in tx.all<SavedCorrection>("""
     select * from {access.corrections()}
-    where volume_id = {volume_id} and entry = any({keys}) order by id
+    where volume_id = {volume_id} and entry = any({keys}) and status = any({followed})
+    order by id
     """) {
     corrections.get_or_insert(saved.entry, []).push(saved.correction)
   }
@@ -61,15 +63,17 @@ pub fn load_one(edit tx: Tx, volume_id: Int, key: Str) -> Entry {
   load(edit tx, volume_id, [copy key]).get(key) else panic("each key has an entry")
 }
 
-// An entry as it was loaded, and as it is now.
-pub data Revision { key: Text, before: Entry, after: Entry }
+// An entry as it was loaded and as it is now, with the corrections that have left it since.
+pub data Revision { key: Text, before: Entry, after: Entry, set_aside: List<Correction> = [] }
 
 // Saves what has changed in each entry, and in the corrections that it already had.
 pub fn save(edit tx: Tx, volume: LockedVolume, revisions: [Revision]) {
   var rows = List<EntryRow>()
-  for Revision { key, before, after } in revisions {
+  for Revision { key, before, after, set_aside } in revisions {
     for earlier in before.corrections {
-      later = after.corrections.first_where(each => each.id == earlier.id) else continue
+      later = after.corrections.first_where(each => each.id == earlier.id)
+        else set_aside.first_where(each => each.id == earlier.id)
+        else panic("a correction is never lost")
       tx.save(access.corrections_to_change(volume), earlier, later)
     }
 

@@ -110,6 +110,21 @@ fn Passage.split(self, span: Span, wanted: Str) -> (Passage, Passage, Passage) {
   )
 }
 
+pub fn Collation.unmark(edit self, ids: [Int]) {
+  var passages = List<Passage>()
+  for passage in @passages {
+    marks = passage.marks.filter(id => not ids.has(id))
+    if edit passages.last() is some(previous) and previous.marks == marks {
+      previous.agreed += passage.agreed
+      previous.printed += passage.printed
+    } else {
+      passages.push(Passage { ..copy passage, marks })
+    }
+  }
+
+  @passages = passages
+}
+
 // ## A new proof
 
 // `wanted` has what each open correction would put in place of the characters that it marks.

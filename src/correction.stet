@@ -41,10 +41,15 @@ pub table Status | is_open: Bool {
   partly_done    | true
   done           | false
   waiting        | false  // It conflicts with another, until an editor decides.
+  rejected       | false
+  superseded     | false  // An editor upheld one that it conflicted with.
 }
 
 pub Status is Json
 pub Status is Row
+
+// Whether each new proof is checked against it.
+pub fn Status.is_followed(self) -> Bool { self is not :rejected | :superseded }
 
 pub type Correction {
   pub readonly id: Int,
@@ -73,6 +78,37 @@ pub fn Correction.add_rival(edit self, rival: Int) {
   if @status.is_open { @status = :waiting }
 }
 
+// Forgets the rivals that an editor has set aside. If none is left, it stops waiting, and it's done
+// at once if the latest proof has it.
+pub fn Correction.drop_rivals(edit self, gone: [Int], text: Str, core: Span, round: Round) {
+  claim @rivals == (old @rivals).filter(id => not gone.has(id))
+  claim if old @status != :waiting {
+    @status == old @status
+  } else if @rivals.is_empty() {
+    @status == if @request.stands(text, core) { :done } else { :pending }
+  } else {
+    @status == :waiting
+  }
+
+  claim @id == old @id and @request == old @request
+
+  @rivals = @rivals.filter(id => not gone.has(id))
+  if @status != :waiting or not @rivals.is_empty() { return }
+
+  @status = if @request.stands(text, core) { :done } else { :pending }
+  @note_progress(round)
+}
+
+pub fn Correction.reject(edit self) {
+  @status = :rejected
+  @rivals = []
+}
+
+pub fn Correction.supersede(edit self) {
+  @status = :superseded
+  @rivals = []
+}
+
 // Takes the status that a new proof gives it. `core` is where its core is in that proof.
 pub fn Correction.check(edit self, text: Str, core: Span, round: Round) {
   claim if old @status == :waiting {
@@ -97,6 +133,10 @@ pub fn Correction.check(edit self, text: Str, core: Span, round: Round) {
     :partly_done
   }
 
+  @note_progress(round)
+}
+
+fn Correction.note_progress(edit self, round: Round) {
   if @status == :done { @has_closed = true }
   if @status is :done | :partly_done and @worked_in is none { @worked_in = round }
 }

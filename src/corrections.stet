@@ -6,15 +6,17 @@ import server/db { Page, Tx }
 import server/http { SignedIn }
 import server/row
 import server/verbs { Verbs }
-import ./access { ClanMember }
+import ./access { ClanMember, Editor }
 import ./book { EntryKey, Revision, Wording }
-import ./correction { Correction, Request, Status }
-import ./entry { Refusal }
+import ./correction { Correction, Request, Round, Status }
+import ./entry { Entry, Refusal }
 import ./volumes { Paging }
 
 pub fn add_routes(edit router: http.Router<Text>) {
   router.with(book.one_entry, group => {
     group.change("POST /volumes/:id/corrections", request_correction)
+    group.change("POST /corrections/:id/uphold", uphold)
+    group.change("POST /corrections/:id/reject", reject)
   })
 
   router.query("GET /volumes/:id/corrections", list_corrections)
@@ -86,6 +88,29 @@ fn request_correction(
   book.save(edit tx, volume, [Revision { key: new.entry, before, after }])
   tx.insert(access.corrections_to_change(volume), added)
   http.json(201, json.encode(added.view()))
+}
+
+fn uphold(_: Editor, edit tx: Tx, id: Int) -> CorrectionView {
+  decide(edit tx, id, (entry, round) => entry.uphold(id, round))
+}
+
+fn reject(_: Editor, edit tx: Tx, id: Int) -> CorrectionView {
+  decide(edit tx, id, (entry, round) => entry.reject(id, round))
+}
+
+fn decide(
+  edit tx: Tx,
+  id: Int,
+  decision: fn(edit Entry, Round) -> List<Correction> fails Refusal,
+) -> CorrectionView {
+  // A correction never moves, so its place can be read before the lock.
+  CorrectionRow { volume_id, entry: key, .. } = find(edit tx, id)
+  volume = access.lock_volume(edit tx, volume_id)
+  before = book.load_one(edit tx, volume_id, key)
+  var after = copy before
+  set_aside = decision(edit after, volume.round) catch refusal { fail refused(refusal) }
+  book.save(edit tx, volume, [Revision { key, before, after, set_aside }])
+  find(edit tx, id).view()
 }
 
 // `?open=true` gives the printer's list of what to work in.

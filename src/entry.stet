@@ -43,6 +43,9 @@ pub table Refusal      | message: error.Sentence {
   wording_ambiguous    | "that wording could mean several places in the entry, so quote more of it"
   already_printed      | "the entry already has the replacement there"
   entry_too_long       | "the entry would be too long"
+  no_conflict          | "the correction doesn't conflict with another"
+  already_done         | "the correction is done, so request another to undo it"
+  already_decided      | "the correction has been rejected or superseded"
   no_such_change       | "the latest proof doesn't have that unrequested change"
   too_many_corrections | "the entry has too many corrections"
 }
@@ -144,10 +147,49 @@ pub fn Entry.take_proof(edit self, text: Str, round: Round) {
   for edit each in @corrections {
     was_done = each.status == :done
     each.check(text, @collation.span_of(each.id), round)
-    if each.status == :done and not was_done {
-      @collation.adopt(each.id, each.request.old_core(), each.request.new_core())
-    }
+    if not was_done { adopt_if_done(edit @collation, each) }
   }
+}
+
+fn adopt_if_done(edit collation: Collation, checked: Correction) {
+  if checked.status != :done { return }
+  collation.adopt(checked.id, checked.request.old_core(), checked.request.new_core())
+}
+
+// ## An editor's decisions
+// Each returns the corrections that it sets aside, which the entry no longer follows. `round` is
+// that of the latest proof.
+
+// Settles a conflict in favor of one correction.
+pub fn Entry.uphold(edit self, id: Int, round: Round) -> List<Correction> {
+  upheld = @corrections.first_where(each => each.id == id) else fail Refusal.already_decided
+  if upheld.rivals.is_empty() { fail Refusal.no_conflict }
+
+  var rivals = @set_aside(copy upheld.rivals, round)
+  for edit rival in rivals { rival.supersede() }
+  rivals
+}
+
+pub fn Entry.reject(edit self, id: Int, round: Round) -> List<Correction> {
+  found = @corrections.first_where(each => each.id == id) else fail Refusal.already_decided
+  if found.status == :done { fail Refusal.already_done }
+
+  var rejected = @set_aside([id], round)
+  for edit each in rejected { each.reject() }
+  rejected
+}
+
+fn Entry.set_aside(edit self, ids: [Int], round: Round) -> List<Correction> {
+  gone = @corrections.filter(each => ids.has(each.id))
+  @corrections.retain(each => not ids.has(each.id))
+  @collation.unmark(ids)
+  for edit each in @corrections {
+    was_done = each.status == :done
+    each.drop_rivals(ids, @printed, @collation.span_of(each.id), round)
+    if not was_done { adopt_if_done(edit @collation, each) }
+  }
+
+  gone
 }
 
 // ## Unrequested changes

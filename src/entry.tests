@@ -121,6 +121,51 @@ test "mending a character that another request quotes isn't a conflict" {
   expect entry.after("生于光绪五年") == "done done"
 }
 
+// ## An editor's decisions
+
+fn shown(corrections: [Correction]) -> Text {
+  corrections.map(each => "{each.id} {each.status}").join(", ")
+}
+
+test "upholding one request supersedes its rivals, and frees those that only waited for them" {
+  var entry = entry_with("生于光绪三年", ["光>同", "光绪三>宣统元", "三>五"])
+  expect shown(entry.uphold(1, 0)) == "2 superseded"
+  expect shown(entry.corrections) == "1 pending, 3 pending"
+  expect entry.uphold(1, 0) fails :no_conflict
+  expect entry.uphold(2, 0) fails :already_decided
+  expect entry.after("生于同绪五年") == "done done" and entry.changes() == ""
+}
+
+test "rejecting one of three rivals leaves two waiting" {
+  var entry = entry_with("王明", ["明>鸣", "明>铭", "明>名"])
+  expect shown(entry.reject(1, 0)) == "1 rejected" and entry.statuses() == "waiting waiting"
+  _ = entry.reject(2, 0)
+  expect entry.statuses() == "pending"
+}
+
+test "a request that the proof already has is done once it's upheld" {
+  var entry = entry_with("王明生", ["明>鸣", "明>铭"])
+  _ = entry.after("王鸣生")
+  _ = entry.uphold(1, 1)
+  expect entry.statuses() == "done" and entry.changes() == ""
+  expect entry.reject(1, 1) fails :already_done
+}
+
+test "what a superseded correction did is still the clan's wording" {
+  var entry = entry_with("光绪三年", ["光绪三年>光绪五年"])
+  _ = entry.after("光绪五年")
+  _ = entry.ask("光绪", "同治")
+  expect shown(entry.uphold(2, 1)) == "1 superseded"
+  expect entry.after("同治三年") == "done" and entry.changes() == "2:五>三"
+}
+
+test "a request to put back a dropped entry leaves nothing over" {
+  var entry = entry_with("王明生于光绪", ["明>鸣"])
+  for text in ["王鸣生于光绪", ""] { _ = entry.after(text) }
+  _ = entry.uphold(entry.ask("", "王鸣生于光绪"), 1)
+  expect entry.after("王鸣生于光绪") == "done" and entry.changes() == ""
+}
+
 // ## Unrequested changes
 
 fn Entry.changes(self) -> Text {

@@ -217,3 +217,32 @@ test "a proof is saved whole or not at all, whatever fails" {
       == if proofs_saved == 1 { ("done", "王鸣 王得") } else { ("pending", "王明 王德") }
   })
 }
+
+// ## Conflicts
+
+test "only an editor settles a conflict" {
+  with_volume(["1=王明"], (east, press) => {
+    for name in ["鸣", "铭", "名"] { _ = ask(east, "1", "明", name) }
+    expect send_proof(press, 1, ["1=王铭"]).int_at("waiting") == 3
+    for client in [east, press] {
+      expect client.post("/corrections/1/{each("uphold", "reject")}", "").status() == 403
+    }
+
+    expect editor().post("/corrections/3/reject", "").text_at("status") == "rejected"
+    expect editor().post("/corrections/1/uphold", "").text_at("status") == "pending"
+    expect is_refused(editor().post("/corrections/2/uphold", ""), 409, "already_decided")
+    expect totals(send_proof(press, 2, ["1=王鸣"])) == [1, 0, 0, 0, 0]
+    expect statuses() == "done superseded rejected"
+  })
+}
+
+test "when two editors uphold rivals at once, only one does" {
+  with_volume(["1=王明"], (east, _) => {
+    for name in ["鸣", "铭"] { _ = ask(east, "1", "明", name) }
+    editors = [editor(), add_account("wen", "editor")]
+    replies =
+      tasks.map_index(2, at => editors[at].post("/corrections/{at + 1}/uphold", "").status())
+    expect replies.sorted() == [200, 409]
+    expect statuses() == if replies[0] == 200 { "pending superseded" } else { "superseded pending" }
+  })
+}

@@ -32,7 +32,7 @@ Finding is Json { is_saved = true }
 
 // There's none if the entry is as it was, with nothing wrong.
 fn finding_of(revision: Revision) -> Finding? {
-  Revision { key, before, after } = revision
+  Revision { key, before, after, .. } = revision
   var corrections = List<Outcome>()
   for at, each in after.corrections {
     if each.status == :done and before.corrections[at].status == :done { continue }
