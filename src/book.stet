@@ -22,15 +22,16 @@ pub type VolumeText = List<EntryText>
     Set.of(it.map(each => each.key[..])).size == it.size, "has two entries with the same key"
 
 // The limits of the routes that compare texts.
-pub const one_entry = http.Options { cpu: 5s }
+pub const comparing = http.Options { cpu: 5s }
 pub const whole_volume = http.Options { max_body: 8 << 20, cpu: 60s, time_limit: 120s }
 
-// `agreed` and `printed` repeat what's in `passages`, so that statements can read them.
+// The two texts and the count are worked out from the passages, so that statements can read them.
 data EntryRow is Row {
   volume_id: Int,
   key: Text,
   agreed: Text,
   printed: Text,
+  unrequested_changes: Int,
   passages: json.AsText<Collation>,
 }
 
@@ -77,18 +78,20 @@ pub fn save(edit tx: Tx, volume: LockedVolume, revisions: [Revision]) {
       tx.save(access.corrections_to_change(volume), earlier, later)
     }
 
-    if after.collation == before.collation { continue }
+    if after == before { continue }
     rows.push(EntryRow {
       volume_id: volume.id,
       key,
       agreed: after.collation.agreed(),
       printed: after.printed,
+      unrequested_changes: after.unrequested_changes().size,
       passages: json.AsText(after.collation),
     })
   }
 
   _ = tx.insert_all(access.entries_to_change(volume), rows, on_conflict: """
     (volume_id, key) do update
-    set agreed = excluded.agreed, printed = excluded.printed, passages = excluded.passages
+    set agreed = excluded.agreed, printed = excluded.printed, passages = excluded.passages,
+        unrequested_changes = excluded.unrequested_changes
     """)
 }

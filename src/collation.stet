@@ -153,6 +153,7 @@ pub fn Collation.adopt(edit self, id: Int, from: Str, to: Str) {
   edit passage = @passages.first_where(passage => passage.marks == [id])
     else panic("a correction that closes has a passage to itself")
   passage.agreed = carried_over(from, to, passage.agreed)
+  @realign_if_equal()
 }
 
 // Returns `text`, which resembles `from`, with the edits that turn `from` into `to`.

@@ -13,7 +13,7 @@ import ./entry { Entry, Refusal }
 import ./volumes { Paging }
 
 pub fn add_routes(edit router: http.Router<Text>) {
-  router.with(book.one_entry, group => {
+  router.with(book.comparing, group => {
     group.change("POST /volumes/:id/corrections", request_correction)
     group.change("POST /corrections/:id/uphold", uphold)
     group.change("POST /corrections/:id/reject", reject)
@@ -55,10 +55,6 @@ fn find(edit tx: Tx, id: Int) -> CorrectionRow {
   error.found(tx.find<CorrectionRow>(access.corrections(), id))
 }
 
-fn refused(refusal: Refusal) -> error.Error {
-  error.new(if refusal == :no_change { 400 } else { 409 }, refusal.message, code: "{refusal}")
-}
-
 data NewCorrection is Json { entry: EntryKey, old_wording: Wording, replacement: Wording }
 
 // The reply is 200, with the earlier correction, if one already asks for the same result.
@@ -73,7 +69,7 @@ fn request_correction(
   before = book.load_one(edit tx, id, new.entry)
   var after = copy before
   request = Request { old_wording: new.old_wording, replacement: new.replacement }
-  kept_id = after.request(new_id, request) catch refusal { fail refused(refusal) }
+  kept_id = after.request(new_id, request) catch refusal { fail refusal.to_error() }
   if kept_id != new_id {
     return http.json(200, json.encode(find(edit tx, kept_id).view()))
   }
@@ -108,7 +104,7 @@ fn decide(
   volume = access.lock_volume(edit tx, volume_id)
   before = book.load_one(edit tx, volume_id, key)
   var after = copy before
-  set_aside = decision(edit after, volume.round) catch refusal { fail refused(refusal) }
+  set_aside = decision(edit after, volume.round) catch refusal { fail refusal.to_error() }
   book.save(edit tx, volume, [Revision { key, before, after, set_aside }])
   find(edit tx, id).view()
 }

@@ -75,5 +75,12 @@ pub Migrations is db.Schema {
           primary key (volume_id, round, entry))
         """,
     ),
+    db.step(
+      "count_unrequested_changes",
+      """
+        alter table entry add column unrequested_changes bigint not null default 0;
+        create index entry_with_changes on entry (volume_id, key) where unrequested_changes > 0
+        """,
+    ),
   ]
 }

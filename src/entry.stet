@@ -50,6 +50,10 @@ pub table Refusal      | message: error.Sentence {
   too_many_corrections | "the entry has too many corrections"
 }
 
+pub fn Refusal.to_error(self) -> error.Error {
+  error.new(if self == :no_change { 400 } else { 409 }, @message, code: "{self}")
+}
+
 // A request, and where its core is in the printed text.
 data Placed { request: Request, core: Span }
 

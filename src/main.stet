@@ -10,6 +10,7 @@ import server/db { Db }
 import server/http
 import ./access { Role }
 import ./accounts
+import ./changes
 import ./corrections
 import ./database
 import ./proofs
@@ -22,6 +23,7 @@ fn add_routes(edit router: http.Router<Text>) {
   volumes.add_routes(edit router)
   corrections.add_routes(edit router)
   proofs.add_routes(edit router)
+  changes.add_routes(edit router)
   router.health("/healthz", () => true)
 }
 

@@ -246,3 +246,32 @@ test "when two editors uphold rivals at once, only one does" {
     expect statuses() == if replies[0] == 200 { "pending superseded" } else { "superseded pending" }
   })
 }
+
+// ## Unrequested changes
+
+// Accepts the first change that's listed.
+fn accept_first(client: TestClient) -> Reply {
+  listed = editor().get("/volumes/1/changes")
+  body = "\{\"entry\":{listed.json_at("items.0.entry")},\"change\":{listed.json_at("items.0.changes.0")}}"
+  client.post("/volumes/1/changes/accept", body)
+}
+
+fn changed_entries() -> Text { column(editor().get("/volumes/1/changes"), "items", "entry") }
+
+test "a change is listed until it's undone, accepted or covered by a correction" {
+  with_volume(["1=生于", "2=王明", "3=王德", "4=王义"], (east, press) => {
+    _ = send_proof(press, 1, ["1=生於", "2=玉明", "3=王得", "4=王义"])
+    expect changed_entries() == "1 2 3"
+    expect accept_first(east).status() == 403 and accept_first(press).status() == 403
+    expect accept_first(editor()).int_at("changes.size") == 0
+    _ = ask(east, "2", "玉", "王")
+    expect changed_entries() == "3"
+    _ = editor().post("/corrections/1/reject", "")
+    expect changed_entries() == "2 3"
+
+    _ = send_proof(press, 2, ["1=生於", "2=玉明", "3=王德", "4=王义"])
+    expect changed_entries() == "2"
+    gone = `{"entry":"3","change":{"at":1,"agreed":"德","printed":"得"}}`
+    expect is_refused(editor().post("/volumes/1/changes/accept", gone), 409, "no_such_change")
+  })
+}
