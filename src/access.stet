@@ -101,8 +101,10 @@ pub fn volumes() -> sql.Rows<Volumes> { Volumes.rows().read_only() }
 
 pub fn volumes_to_add(_: Editor) -> sql.Writable<Volumes, sql.Everyone> { Volumes.rows() }
 
+pub fn all_entries() -> sql.Rows<Entries> { Entries.rows().read_only() }
+
 pub fn entries(volume_id: Int) -> sql.Rows<Entries> {
-  Entries.rows().where("volume_id = {volume_id}").read_only()
+  all_entries().where("volume_id = {volume_id}")
 }
 
 pub fn corrections() -> sql.Rows<Corrections> { Corrections.rows().read_only() }

@@ -82,5 +82,12 @@ pub Migrations is db.Schema {
         create index entry_with_changes on entry (volume_id, key) where unrequested_changes > 0
         """,
     ),
+    db.step(
+      "index_readiness",
+      """
+        create index entry_that_differs on entry (volume_id) where agreed <> printed;
+        create index correction_by_status on correction (volume_id, status)
+        """,
+    ),
   ]
 }

@@ -275,3 +275,41 @@ test "a change is listed until it's undone, accepted or covered by a correction"
     expect is_refused(editor().post("/volumes/1/changes/accept", gone), 409, "no_such_change")
   })
 }
+
+// ## Readiness
+
+fn is_ready() -> Bool { editor().get("/volumes/1").json_at("ready") == "true" }
+
+test "a volume is ready once it has a proof with nothing left to do" {
+  with_volume(["1=王明", "2=生于"], (east, press) => {
+    expect not is_ready()
+    _ = send_proof(press, 1, ["1=王明", "2=生于"])
+    expect is_ready()
+
+    _ = ask(east, "1", "明", "鸣")
+    expect not is_ready() and east.get("/volumes/1").int_at("open_corrections") == 1
+    _ = ask(east, "1", "明", "铭")
+    expect not is_ready() and east.get("/volumes/1").int_at("waiting_corrections") == 2
+    _ = editor().post("/corrections/1/uphold", "")
+
+    _ = send_proof(press, 2, ["1=王鸣", "2=生於"])
+    expect not is_ready() and east.get("/volumes/1").int_at("unrequested_changes") == 1
+    _ = accept_first(editor())
+    expect is_ready()
+
+    _ = send_proof(press, 3, each(["1=王明", "2=生於"], ["1=王鸣", "2="], ["1=王鸣", "3=生於"]))
+    expect not is_ready()
+  })
+}
+
+test "volumes don't affect each other" {
+  with_volume(["1=王明"], (east, press) => {
+    _ = post_volume("卷二", ["1=王明"])
+    _ = ask(east, "1", "明", "鸣")
+    _ = send_proof(press, 1, ["1=玉明"])
+    clean = press.post("/volumes/2/proofs", `{"round":1,"entries":[{"key":"1","text":"王明"}]}`)
+    expect totals(clean) == [0, 0, 0, 0, 0]
+    listed = east.get("/volumes")
+    expect listed.json_at("items.0.ready") == "false" and listed.json_at("items.1.ready") == "true"
+  })
+}

@@ -1,5 +1,6 @@
 // The routes for volumes and their entries.
 import error
+import format
 import json { Json }
 import sql { Row }
 import server/db { Page, Tx }
@@ -8,7 +9,7 @@ import server/owned
 import server/verbs { Verbs }
 import ./access { Editor }
 import ./book { Revision, VolumeText }
-import ./correction { Round }
+import ./correction { Round, Status }
 import ./entry { Entry }
 
 pub fn add_routes(edit router: http.Router<Text>) {
@@ -23,7 +24,45 @@ pub type Paging = owned.Wanted<100>
 
 type Title = Text where 1 <= it.char_count() <= 200
 data NewVolume is Json { title: Title, entries: VolumeText }
-data Volume is Json, Row { id: Int, title: Text, round: Round }
+
+// A volume, and what's left to do in it.
+data Progress is Json, Row {
+  id: Int,
+  title: Text,
+  round: Round,
+  open_corrections: Int,
+  waiting_corrections: Int,
+  unrequested_changes: Int,
+  differing_entries: Int,  // Those whose latest proof isn't the agreed text.
+}
+
+fn progress() -> sql.Rows<Progress> {
+  (entries, corrections) = (access.all_entries(), access.corrections())
+  open = Status.all.filter(status => status.is_open)
+  """
+    select id, title, round,
+      (select count(*) from {corrections}
+        where volume_id = volume.id and status = any({open})) as open_corrections,
+      (select count(*) from {corrections}
+        where volume_id = volume.id and status = {Status.waiting}) as waiting_corrections,
+      (select coalesce(sum(unrequested_changes), 0)::bigint from {entries}
+        where volume_id = volume.id and unrequested_changes > 0) as unrequested_changes,
+      (select count(*) from {entries}
+        where volume_id = volume.id and agreed <> printed) as differing_entries
+    from {access.volumes()}
+    """
+}
+
+// This compares the texts themselves, so it doesn't depend on how their differences were found.
+fn Progress.is_ready(self) -> Bool {
+  @round >= 1 and @differing_entries == 0 and @open_corrections == 0 and @waiting_corrections == 0
+}
+
+data Volume is Json { progress: format.Flat<Progress>, ready: Bool }
+
+fn Progress.view(self) -> Volume { Volume { progress: format.Flat(self), ready: @is_ready() } }
+
+fn find(edit tx: Tx, id: Int) -> Volume { error.found(tx.find<Progress>(progress(), id)).view() }
 
 // Fails with 404 if there's no such volume.
 pub fn must_exist(edit tx: Tx, id: Int) {
@@ -31,25 +70,24 @@ pub fn must_exist(edit tx: Tx, id: Int) {
 }
 
 fn add_volume(editor: Editor, edit tx: Tx, new: NewVolume) -> Created<Volume> {
-  added = tx.execute_one<Volume>("""
+  id = tx.execute_one<Int>("""
     insert into {access.volumes_to_add(editor)} (title) values ({new.title})
-    on conflict (title) do nothing returning *
+    on conflict (title) do nothing returning id
     """)
     else fail error.conflict("a volume has that title", code: "title_taken")
 
   revisions =
     new.entries.map(each => Revision { key: each.key, before: Entry(""), after: Entry(each.text) })
-  book.save(edit tx, access.lock_volume(edit tx, added.id), revisions)
-  Created(added)
+  book.save(edit tx, access.lock_volume(edit tx, id), revisions)
+  Created(find(edit tx, id))
 }
 
 fn list_volumes(_: SignedIn<Text>, edit tx: Tx, paging: Paging) -> Page<Volume> {
-  tx.page<Volume>(access.volumes(), "id", paging.page())
+  page = tx.page<Progress>(progress(), "id", paging.page())
+  Page { items: page.items.map(each => each.view()), next: page.next }
 }
 
-fn show_volume(_: SignedIn<Text>, edit tx: Tx, id: Int) -> Volume {
-  error.found(tx.find<Volume>(access.volumes(), id))
-}
+fn show_volume(_: SignedIn<Text>, edit tx: Tx, id: Int) -> Volume { find(edit tx, id) }
 
 data EntryFilter is http.Query { key: Text? = none }
 data EntryView is Json, Row { key: Text, agreed: Text, printed: Text }
