@@ -88,7 +88,7 @@ pub type Corrections {}
 
 Corrections is tables.Shared {
   name = "correction"
-  fixed = ["volume_id", "entry", "requested_by", "old_wording", "replacement"]
+  fixed = ["volume_id", "entry", "requested_by", "old_wording", "replacement", "cause"]
 }
 
 pub type Proofs {}

@@ -1,6 +1,7 @@
 // A requested correction, and how a proof decides its status.
 import json { Json }
 import sql { Row }
+import ./cause { Cause }
 import ./wording { Span }
 
 // The proofs of a volume are numbered from 1. Its manuscript is round 0.
@@ -54,6 +55,7 @@ pub fn Status.is_followed(self) -> Bool { self is not :rejected | :superseded }
 pub type Correction {
   pub readonly id: Int,
   pub readonly request: Request,
+  pub readonly cause: Cause,
   pub readonly status: Status = :pending,
   pub readonly rivals: List<Int> = [],  // The corrections that it conflicts with.
   pub readonly has_closed: Bool = false,
@@ -66,7 +68,9 @@ pub type Correction {
 
 pub Correction is Row
 
-pub fn Correction.new(id: Int, take request: Request) -> Correction { Correction { id, request } }
+pub fn Correction.new(id: Int, take request: Request, cause: Cause) -> Correction {
+  Correction { id, request, cause }
+}
 
 pub fn Correction.is_reopened(self) -> Bool {
   @has_closed and (@status.is_open or @status == :waiting)

@@ -17,7 +17,7 @@ fn Correction.read(edit self, proof_text: Str, round: Round) -> Status {
 }
 
 fn year() -> Correction {
-  Correction(1, Request { old_wording: "三年二月", replacement: "五年六月" })
+  Correction(1, Request { old_wording: "三年二月", replacement: "五年六月" }, :alteration)
 }
 
 test "a correction is done only with exactly the requested characters" {

@@ -8,6 +8,7 @@ import server/row
 import server/verbs { Verbs }
 import ./access { ClanMember, Editor }
 import ./book { EntryKey, Revision, Wording }
+import ./cause { Cause, Payer }
 import ./correction { Correction, Request, Round, Status }
 import ./entry { Entry, Refusal }
 import ./volumes { Paging }
@@ -35,6 +36,8 @@ data CorrectionView is Json {
   status: Status,
   reopened: Bool,
   conflicts_with: List<Int>,
+  cause: Cause,
+  payer: Payer,
 }
 
 fn CorrectionRow.view(self) -> CorrectionView {
@@ -48,6 +51,8 @@ fn CorrectionRow.view(self) -> CorrectionView {
     status: @correction.status,
     reopened: @correction.is_reopened(),
     conflicts_with: @correction.rivals,
+    cause: @correction.cause,
+    payer: @correction.cause.payer,
   }
 }
 

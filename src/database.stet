@@ -89,5 +89,6 @@ pub Migrations is db.Schema {
         create index correction_by_status on correction (volume_id, status)
         """,
     ),
+    db.step("add_cause", "alter table correction add column cause text not null"),
   ]
 }

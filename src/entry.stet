@@ -1,5 +1,6 @@
 // One entry of the book, with the corrections that are being followed in it.
 import error
+import ./cause
 import ./collation { Change, Collation }
 import ./correction { Correction, Request, Round }
 import ./wording { Span }
@@ -74,8 +75,9 @@ pub fn Entry.request(edit self, id: Int, request: Request) -> Int {
   growth = others.sum(other => max(other.growth(@printed), 0))
   if wanted.char_count() + growth > max_chars { fail Refusal.entry_too_long }
 
+  why = cause.of(@collation.agreed().char_list(), @printed.char_list(), wanted.char_list())
+  var added = Correction(id, request, why)
   @collation.mark(id, new.core, request.new_core())
-  var added = Correction(id, request)
   for at, edit other in @corrections {
     if @collation.share_a_passage(id, other.id) or conflict(@printed, new, others[at]) {
       other.add_rival(id)

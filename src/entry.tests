@@ -210,3 +210,32 @@ test "an editor accepts one change, and then undoing it is a change" {
   _ = entry.after("王明生于光绪")
   expect entry.changes() == "3:於>于"
 }
+
+// ## Causes
+
+fn Entry.cause_of(edit self, old_wording: Str, replacement: Str) -> cause.Cause {
+  id = @ask(old_wording, replacement)
+  (@corrections.first_where(each => each.id == id) else panic("it was added")).cause
+}
+
+test "a printer's error stays the printer's, however many proofs it survives" {
+  var entry = entry_with("王明生于光绪三年", ["三>五"])
+  for text in ["玉明生于光绪三年", "玉明生于光绪五年", "玉明生于光绪五年"] { _ = entry.after(text) }
+  expect entry.cause_of("玉", "王") == :printer_error
+  expect entry.cause_of("五", "三") == :alteration  // The clan changes its mind.
+}
+
+test "an error that a closed correction quoted is still the printer's" {
+  var entry = Entry("光绪三年二月")
+  _ = entry.after("光绪三牛二月")
+  expect entry.cause_of("光绪三牛二月", "同治三牛五月") == :alteration
+  _ = entry.after("同治三牛五月")
+  expect entry.cause_of("牛", "年") == :printer_error
+}
+
+test "a change that an editor accepted is the clan's to undo" {
+  var entry = Entry("生于")
+  _ = entry.after("生於")
+  entry.accept(Change { at: 1, agreed: "于", printed: "於" })
+  expect entry.cause_of("於", "于") == :alteration
+}

@@ -313,3 +313,15 @@ test "volumes don't affect each other" {
     expect listed.json_at("items.0.ready") == "false" and listed.json_at("items.1.ready") == "true"
   })
 }
+
+// ## Who pays
+
+test "an error in the first proof is the printer's, and one in the manuscript the clan's" {
+  with_volume(["1=王明生于"], (east, press) => {
+    _ = send_proof(press, 1, ["1=玉明生于"])
+    expect ask(east, "1", "玉", "王").text_at("payer") == "printer"
+    expect ask(east, "1", "明", "鸣").text_at("payer") == "clan"
+    expect column(east.get("/volumes/1/corrections"), "items", "cause")
+      == "printer_error alteration"
+  })
+}
