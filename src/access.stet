@@ -117,6 +117,18 @@ pub fn findings(volume_id: Int) -> sql.Rows<Findings> {
   Findings.rows().where("volume_id = {volume_id}").read_only()
 }
 
+// Bills are between the printer and the editors.
+
+pub type Bills {}
+Bills is tables.Shared { name = "bill" }
+
+pub type BillLines {}
+BillLines is tables.Shared { name = "bill_line" }
+
+pub fn bills(_: PrinterOrEditor) -> sql.Rows<Bills> { Bills.rows().read_only() }
+
+pub fn bill_lines(_: PrinterOrEditor) -> sql.Rows<BillLines> { BillLines.rows().read_only() }
+
 // ## Changing a volume
 // Whatever changes a volume's rows has to lock it first. So those changes take turns, across all
 // copies of the server, and what each has read is still true when it commits.
@@ -128,6 +140,11 @@ data LatestRound is Row { id: Int, round: Round }
 pub fn lock_volume(edit tx: Tx, id: Int) -> LockedVolume {
   found = error.found(tx.find_for_update<LatestRound>(Volumes.rows(), id))
   LockedVolume { id, round: found.round }
+}
+
+pub fn lock_volume_of_bill(edit tx: Tx, _: Editor, bill_id: Int) -> LockedVolume {
+  id = error.found(tx.one<Int>("select volume_id from {Bills.rows()} where id = {bill_id}"))
+  lock_volume(edit tx, id)
 }
 
 pub fn volume_to_change(volume: LockedVolume) -> sql.Writable<Volumes, sql.Everyone> {
@@ -145,3 +162,11 @@ pub fn corrections_to_change(volume: LockedVolume) -> sql.Writable<Corrections, 
 pub fn proofs_to_add(_: LockedVolume) -> sql.Writable<Proofs, sql.Everyone> { Proofs.rows() }
 
 pub fn findings_to_add(_: LockedVolume) -> sql.Writable<Findings, sql.Everyone> { Findings.rows() }
+
+pub fn bills_to_change(volume: LockedVolume) -> sql.Writable<Bills, sql.Everyone> {
+  Bills.rows().where("volume_id = {volume.id}")
+}
+
+pub fn bill_lines_to_add(_: LockedVolume) -> sql.Writable<BillLines, sql.Everyone> {
+  BillLines.rows()
+}

@@ -1,5 +1,6 @@
 // The tables.
 import server/db
+import server/db_rules
 
 pub type Migrations {}
 
@@ -90,5 +91,38 @@ pub Migrations is db.Schema {
         """,
     ),
     db.step("add_cause", "alter table correction add column cause text not null"),
+    db.step(
+      "create_bill",
+      """
+        create table bill (
+          id bigserial primary key,
+          volume_id bigint not null,
+          number text not null,
+          round bigint not null,
+          clan_total numeric(20, 2) not null,
+          printer_total numeric(20, 2) not null,
+          unique (volume_id, number),
+          foreign key (volume_id, round) references proof);
+        create table bill_line (
+          bill_id bigint not null references bill on delete cascade,
+          position bigint not null,
+          correction_id bigint not null references correction,
+          amount numeric(20, 2) not null check (amount >= 0),
+          payer text not null,
+          reason text not null,
+          primary key (bill_id, position));
+        create unique index clan_pays_once on bill_line (correction_id) where payer = 'clan'
+        """,
+    ),
+    db_rules.on_insert(
+      "clan_pays_for_its_own",
+      "bill_line",
+      """
+        new.payer <> 'clan' or exists (
+          select 1 from correction join bill on bill.id = new.bill_id
+          where correction.id = new.correction_id
+            and correction.cause = 'alteration' and correction.worked_in = bill.round)
+        """,
+    ),
   ]
 }

@@ -10,6 +10,7 @@ import server/db { Db }
 import server/http
 import ./access { Role }
 import ./accounts
+import ./bills
 import ./changes
 import ./corrections
 import ./database
@@ -24,6 +25,7 @@ fn add_routes(edit router: http.Router<Text>) {
   corrections.add_routes(edit router)
   proofs.add_routes(edit router)
   changes.add_routes(edit router)
+  bills.add_routes(edit router)
   router.health("/healthz", () => true)
 }
 

@@ -1,4 +1,5 @@
 // These tests run the real server beside an empty database, on a simulated network and clock.
+import error
 import json
 import keys { FakeKeys }
 import tasks
@@ -323,5 +324,102 @@ test "an error in the first proof is the printer's, and one in the manuscript th
     expect ask(east, "1", "明", "鸣").text_at("payer") == "clan"
     expect column(east.get("/volumes/1/corrections"), "items", "cause")
       == "printer_error alteration"
+  })
+}
+
+// Bills 2.50 for each correction.
+fn bill(client: TestClient, number: Str, round: Int, ids: [Int]) -> Reply {
+  lines = ids.map(id => "\{\"correction_id\":{id},\"amount\":2.50}").join(",")
+  client.post(
+    "/volumes/1/bills",
+    "\{\"number\":\"{number}\",\"round\":{round},\"lines\":[{lines}]}",
+  )
+}
+
+// After round 2, correction 1 mends a printer's error, 2 is done, 3 is partly done and 4 is missed.
+fn with_second_proof(scene: fn(TestClient, TestClient)) {
+  with_volume(["1=王明生于光绪三年"], (east, press) => {
+    _ = send_proof(press, 1, ["1=玉明生于光绪三年"])
+    for (old_wording, replacement) in [("玉", "王"), ("明", "鸣"), ("光绪", "同治"), ("三", "五")] {
+      _ = ask(east, "1", old_wording, replacement)
+    }
+
+    _ = send_proof(press, 2, ["1=王鸣生于同绪三年"])
+    scene(east, press)
+  })
+}
+
+test "each line of a bill says who pays, and why" {
+  with_second_proof((east, press) => {
+    first = bill(press, "A", 2, [1, 2, 3, 4])
+    expect column(first, "lines", "reason") == "printer_error alteration alteration not_worked_in"
+    expect column(first, "lines", "payer") == "printer clan clan printer"
+    expect editor().get("/bills/{first.int_at("id")}").body == first.body
+
+    _ = send_proof(press, 3, ["1=王明生于同治五年"])
+    _ = send_proof(press, 4, ["1=王鸣生于同治五年"])
+    expect column(bill(press, "B", 3, [3, 4, 4]), "lines", "reason")
+      == "rework alteration already_charged"
+    expect column(bill(press, "C", 4, [2]), "lines", "reason") == "rework"
+
+    listed = editor().get("/volumes/1/bills")
+    expect listed.contains(`"number":"B","round":3,"clan_total":2.50,"printer_total":5.00`)
+    expect east.get("/volumes/1/bills").status() == 403 and east.get("/bills/1").status() == 403
+  })
+}
+
+test "a bill has to be for the volume's own proofs and corrections" {
+  with_second_proof((east, press) => {
+    _ = post_volume("卷二", ["1=王明"])
+    other =
+      east.post("/volumes/2/corrections", `{"entry":"1","old_wording":"明","replacement":"鸣"}`)
+    expect is_refused(bill(press, "A", 2, [2, other.int_at("id")]), 409, "no_such_correction")
+    for round in [0, 3] {
+      expect is_refused(bill(press, "A", round, [2]), 409, "wrong_round")
+    }
+
+    expect bill(east, "A", 2, [2]).status() == 403
+    for amount in ["-1", "0.001", "100000000.01"] {
+      body =
+        `{"number":"A","round":2,"lines":[{"correction_id":2,"amount":N}]}`.replace("N", amount)
+      expect press.post("/volumes/1/bills", body).status() == 400
+    }
+
+    expect bill(press, "A", 2, [2]).status() == 201
+    expect is_refused(bill(press, "A", 2, [3]), 409, "number_taken")
+  })
+}
+
+test "two bills at once charge the clan once, and deleting that one frees its corrections" {
+  with_second_proof((_, press) => {
+    senders = [copy press, editor()]
+    replies = tasks.map_index(2, at => bill(senders[at], "{at}", 2, [2]))
+    expect replies.map(reply => reply.text_at("lines.0.payer")).sorted() == ["clan", "printer"]
+
+    charged =
+      replies.first_where(reply => reply.text_at("lines.0.payer") == "clan") else panic("one is")
+    expect press.delete("/bills/{charged.int_at("id")}").status() == 403
+    expect editor().delete("/bills/{charged.int_at("id")}").status() == 204
+    expect bill(press, "again", 2, [2]).text_at("lines.0.payer") == "clan"
+  })
+}
+
+fn charge_the_clan(correction_id: Int) {
+  with db.Pool = db.new_pool(), db.Db = test_db.of_scene() {
+    db.transaction(tx => {
+      lines = access.bill_lines_to_add(access.lock_volume(edit tx, 1))
+      tx.execute("""
+        insert into {lines} (bill_id, position, correction_id, amount, payer, reason)
+        values (1, {correction_id}, {correction_id}, 1, 'clan', 'alteration')
+        """)
+    })
+  }
+}
+
+test "the database itself refuses a wrong charge to the clan" {
+  with_second_proof((_, press) => {
+    _ = bill(press, "A", 2, [2])
+    for id in [1, 2, 4] { expect charge_the_clan(id) fails error.Error { .. } }
+    charge_the_clan(3)
   })
 }
