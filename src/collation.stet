@@ -62,14 +62,21 @@ pub fn Collation.mark(edit self, id: Int, span: Span, wanted: Str) {
 
     var (before, inside, after) = @passages[at].split(within, wanted)
     inside.marks.push(id)
-    if at == first { passages.push(before) } else { inside.agreed = before.agreed + inside.agreed }
+    if at != first { inside.agreed = before.agreed + inside.agreed }
     if at != last { inside.agreed += after.agreed }
+
+    if at == first and not before.is_empty_end() { passages.push(before) }
     passages.push(inside)
-    if at == last { passages.push(after) }
+    if at == last and not after.is_empty_end() { passages.push(after) }
   }
 
   passages.extend(@passages[last + 1..])
   @passages = passages
+}
+
+// If this were kept, it would draw characters away from the rival's passage beside it.
+fn Passage.is_empty_end(self) -> Bool {
+  not @marks.is_empty() and @agreed.is_empty() and @printed.is_empty()
 }
 
 // Returns the first and the last passage that a span reaches into. An empty one between two
@@ -97,8 +104,10 @@ fn Passage.split(self, span: Span, wanted: Str) -> (Passage, Passage, Passage) {
     Part { readings: [after], is_target: false },
   ]
 
-  agreed = if @agreed == @printed {
-    parts.map(part => part.readings[0])
+  agreed: List<Text> = if @agreed == @printed {
+    [before, inside, after]
+  } else if not @marks.is_empty() and inside == @printed {
+    ["", @agreed, ""]  // A rival for just the same place would replace all of it.
   } else {
     align.cut(@agreed, parts, :outside)
   }
@@ -117,12 +126,21 @@ pub fn Collation.unmark(edit self, ids: [Int]) {
     if edit passages.last() is some(previous) and previous.marks == marks {
       previous.agreed += passage.agreed
       previous.printed += passage.printed
-    } else {
-      passages.push(Passage { ..copy passage, marks })
+      continue
     }
+
+    if passages.last() is some(previous) and are_separate_runs(previous.marks, marks) {
+      passages.push(Passage { agreed: "", printed: "" })
+    }
+
+    passages.push(Passage { ..copy passage, marks })
   }
 
   @passages = passages
+}
+
+fn are_separate_runs(marks: [Int], next: [Int]) -> Bool {
+  not marks.is_empty() and not next.is_empty() and not marks.any(id => next.has(id))
 }
 
 // ## A new proof
@@ -150,27 +168,32 @@ fn Collation.realign_if_equal(edit self) {
 // Makes a correction part of the agreed text. It changes only the characters in which `from` and
 // `to` differ, so an error of the printer's that it happened to quote is still an error.
 pub fn Collation.adopt(edit self, id: Int, from: Str, to: Str) {
+  require from != to
+
   edit passage = @passages.first_where(passage => passage.marks == [id])
     else panic("a correction that closes has a passage to itself")
   passage.agreed = carried_over(from, to, passage.agreed)
   @realign_if_equal()
 }
 
-// Returns `text`, which resembles `from`, with the edits that turn `from` into `to`.
+// Returns `text`, which resembles `from`, with the edits that turn `from` into `to`. Those two
+// differ at both ends.
 fn carried_over(from: Str, to: Str, text: Str) -> Text {
   if text == from or text == to { return to }
 
   runs = wording.differences(from, to)
-  var parts = List<Part>(), done = 0
-  for run in runs {
-    parts.push(Part { readings: [from[done..run.before.start]], is_target: false })
+  var parts = List<Part>()
+  for at, run in runs {
+    if at > 0 {
+      between = from[runs[at - 1].before.end..run.before.start]
+      parts.push(Part { readings: [between], is_target: false })
+    }
+
     parts.push(Part { readings: [run.before.of(from), run.after.of(to)], is_target: true })
-    done = run.before.end
   }
 
-  parts.push(Part { readings: [from[done..]], is_target: false })
   var pieces = align.cut(text, parts, :outside)
-  for at, run in runs { pieces[2 * at + 1] = run.after.of(to) }
+  for at, run in runs { pieces[2 * at] = run.after.of(to) }
   pieces.join("")
 }
 

@@ -120,25 +120,33 @@ fn Placed.quote(self) -> Span {
   Span { start: max(@core.start - @request.lead(), 0), end: @core.end + @request.trail() }
 }
 
-// Two requests conflict if they change the same place, or if they quote some of the same characters
-// and no proof could have both replacements.
+// Two requests conflict if they change the same place, or if one changes what the other quotes.
 fn conflict(text: Str, a: Placed, b: Placed) -> Bool {
-  if a.core == b.core or a.core.overlaps(b.core) { return true }
-  if not a.quote().overlaps(b.quote()) { return false }
-  if a.core.end <= b.core.start {
-    not fit_together(text, a, b)
+  a.core == b.core or a.core.overlaps(b.core) or a.disturbs(b, text) or b.disturbs(a, text)
+}
+
+// It's no disturbance to put back what the other quotes, after the printer has spoiled it.
+fn Placed.disturbs(self, other: Placed, text: Str) -> Bool {
+  if @core.of(text) == @request.new_core() or not @core.overlaps(other.quote()) { return false }
+  if other.fits_alone(text) { return true }
+  not if @core.end <= other.core.start {
+    fit_together(text, self, other)
   } else {
-    not fit_together(text, b, a)
+    fit_together(text, other, self)
   }
 }
 
+fn Placed.fits_alone(self, text: Str) -> Bool { @stands_at(@applied_to(text), @core.start) }
+
 fn fit_together(text: Str, first: Placed, second: Placed) -> Bool {
   both = first.applied_to(second.applied_to(text))
-  first_end = first.core.start + first.request.new_core().size
-  second_start = first_end + second.core.start - first.core.end
-  second_end = second_start + second.request.new_core().size
-  first.request.stands(both, Span { start: first.core.start, end: first_end })
-    and second.request.stands(both, Span { start: second_start, end: second_end })
+  second_start =
+    first.core.start + first.request.new_core().size + second.core.start - first.core.end
+  first.stands_at(both, first.core.start) and second.stands_at(both, second_start)
+}
+
+fn Placed.stands_at(self, text: Str, core_start: Size) -> Bool {
+  @request.stands(text, Span { start: core_start, end: core_start + @request.new_core().size })
 }
 
 // ## Proofs

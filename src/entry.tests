@@ -1,3 +1,7 @@
+import json
+import random
+import ./correction { Status }
+
 // Its corrections are numbered from 1.
 fn Entry.ask(edit self, old_wording: Str, replacement: Str) -> Int {
   id = (@corrections.last()?.id else 0) + 1
@@ -96,6 +100,9 @@ expect statuses_of(["光绪三>同治五", "光绪>光某绪"]) == "waiting wait
 expect statuses_of(["明生于>鸣生于", "生于光绪>生于同治"]) == "pending pending"
 expect statuses_of(["光>同", "绪>治"]) == "pending pending"
 
+// The other 十 would take the deleted one's place, but only until something came between them.
+expect entry_with("二十十日", ["十日>十一日", "十十日>十日"]).statuses() == "waiting waiting"
+
 test "no proof settles a conflict" {
   var entry = entry_with("王明生", ["明>鸣", "明>铭"])
   expect entry.after(each("王鸣生", "王铭生", "王明生", "")) == "waiting waiting"
@@ -159,6 +166,18 @@ test "what a superseded correction did is still the clan's wording" {
   expect entry.after("同治三年") == "done" and entry.changes() == "2:五>三"
 }
 
+test "an upheld request takes all of the place that it shared with a rival" {
+  var lost = entry_with("子一", ["一>三四五"])
+  for text in ["子三四五", "子一"] { _ = lost.after(text) }
+  _ = lost.uphold(lost.ask("一", "二"), 1)
+  expect lost.after("子二") == "done" and lost.changes() == ""
+
+  var disputed = entry_with("名铭德，", ["铭德>鸣", "铭德>明"])
+  for text in ["名明，", "名铭德，"] { _ = disputed.after(text) }
+  _ = disputed.uphold(2, 1)
+  expect disputed.after("名铭德，") == "missed"
+}
+
 test "a request to put back a dropped entry leaves nothing over" {
   var entry = entry_with("王明生于光绪", ["明>鸣"])
   for text in ["王鸣生于光绪", ""] { _ = entry.after(text) }
@@ -193,6 +212,14 @@ test "quoting a printer's error doesn't make it the clan's wording" {
   _ = entry.after("光绪三牛二月")
   _ = entry.ask("光绪三牛二月", "同治三牛五月")
   expect entry.after("同治三牛五月") == "done" and entry.changes() == "3:年>牛"
+}
+
+test "a request doesn't hide what the printer dropped beside it" {
+  var entry = Entry("王明生于光绪")
+  _ = entry.after("王朋")
+  _ = entry.ask("朋", each("明", "鸣"))
+  _ = entry.after("王{entry.corrections[0].request.replacement}")
+  expect entry.statuses() == "done" and entry.collation.agreed().char_count() == 6
 }
 
 test "working in a request that waits is an unrequested change" {
@@ -238,4 +265,255 @@ test "a change that an editor accepted is the clan's to undo" {
   _ = entry.after("生於")
   entry.accept(Change { at: 1, agreed: "于", printed: "於" })
   expect entry.cause_of("於", "于") == :alteration
+}
+
+// ## Against a model
+// The model's entry is a row of fields, each with characters of its own and a label that never
+// changes, so it has nothing to align. It's written from the spec, and calls none of the code.
+
+data Field { label: Text, values: List<Text>, agreed: Text, printed: Text }
+
+data Asked { field: Int, from: Text, to: Text, is_alteration: Bool, status: Status = :pending }
+
+type Model { fields: List<Field>, asked: List<Asked> = [] }
+
+fn Model.new() -> Model {
+  rows = [("名", "明 鸣 铭𠮷"), ("，生", "光绪 同治 宣"), ("，子", "一 二 三四五")]
+  Model {
+    fields: rows.map(((label, words)) => {
+      values = words.words().map(word => copy word)
+      Field { label, agreed: values[0], printed: values[0], values }
+    }),
+  }
+}
+
+fn Model.printed(self) -> Text { @fields.map(field => field.label + field.printed).join("") }
+
+fn Model.agreed(self) -> Text { @fields.map(field => field.label + field.agreed).join("") }
+
+fn Model.followed_in(self, field: Int) -> List<Int> {
+  List
+    .filled_by(@asked.size, at => at)
+    .filter(at => @asked[at].field == field and @asked[at].status is not :rejected | :superseded)
+}
+
+// Gives a field's corrections their statuses, after a proof or after anything else.
+fn Model.judge(edit self, at: Int, is_new_proof: Bool) {
+  followed = @followed_in(at)
+  edit field = @fields[at]
+  for index in followed {
+    edit asked = @asked[index]
+    is_printed = field.printed == asked.to
+    if followed.size > 1 {
+      if not (asked.status == :done and is_printed) { asked.status = :waiting }
+    } else if is_printed {
+      asked.status = :done
+      field.agreed = asked.to
+    } else if is_new_proof {
+      asked.status = if field.printed == asked.from { :missed } else { :partly_done }
+    } else if asked.status == :waiting {
+      asked.status = :pending
+    }
+  }
+}
+
+fn Model.has_unrequested_change(self) -> Bool {
+  List.filled_by(@fields.size, at => at).any(at => {
+    is_covered =
+      @followed_in(at).any(index => @asked[index].status is :pending | :missed | :partly_done)
+    @fields[at].printed != @fields[at].agreed and not is_covered
+  })
+}
+
+type Three = Int where 0 <= it < 3
+
+type Step =
+  | ask(Three, Three)
+  | print(Three, Three, Three)
+  | uphold(Three, Three)
+  | reject(Three, Three)
+
+// If the printer shortened a field, and a request doesn't make up for that, the rest is still
+// missing.
+fn accept_losses(edit field: Field, edit entry: Entry, to: Str) {
+  covered = max(field.printed.char_count(), to.char_count())
+  while field.agreed.char_count() > covered {
+    loss = entry.unrequested_changes()
+        .first_where(each => field.agreed.contains(each.agreed) and each.printed == "")
+      else panic("the loss isn't reported")
+    entry.accept(loss)
+    field.agreed = field.agreed.replace(loss.agreed, "")
+  }
+}
+
+fn take_step(edit model: Model, edit entry: Entry, step: Step) {
+  match step {
+    :ask(at, value) => {
+      field = copy model.fields[at]
+      to = field.values[value]
+      if to == field.printed { return }
+
+      request = Request { old_wording: field.label + field.printed, replacement: field.label + to }
+      id = entry.request(model.asked.size, request)
+      same = model.followed_in(at).first_where(index => model.asked[index].to == to)
+      expect id == (same else model.asked.size)
+      if same is none {
+        is_alteration = field.printed == field.agreed
+        model.asked.push(Asked { field: at, from: field.printed, to, is_alteration })
+        model.judge(at, false)
+        if model.followed_in(at).size == 1 { accept_losses(edit model.fields[at], edit entry, to) }
+      }
+    }
+    :print(a, b, c) => {
+      for at, value in [a, b, c] {
+        model.fields[at].printed = model.fields[at].values[value]
+        model.judge(at, true)
+      }
+
+      entry.take_proof(model.printed(), 1)
+    }
+    :uphold(at, which) => {
+      followed = model.followed_in(at)
+      id = followed.get(which) else return
+      if followed.size == 1 { return }
+
+      _ = entry.uphold(id, 1)
+      for other in followed {
+        if other != id { model.asked[other].status = :superseded }
+      }
+
+      model.judge(at, false)
+    }
+    :reject(at, which) => {
+      id = model.followed_in(at).get(which) else return
+      if model.asked[id].status == :done { return }
+
+      _ = entry.reject(id, 1)
+      model.asked[id].status = :rejected
+      model.judge(at, false)
+    }
+  }
+}
+
+test "an entry agrees with the model" (steps: List<Step>) {
+  var model = Model.new()
+  var entry = Entry(model.printed())
+  for step in steps {
+    take_step(edit model, edit entry, step)
+    expect entry.collation.agreed() == model.agreed()
+    expect entry.unrequested_changes().is_empty() != model.has_unrequested_change()
+    expect entry.corrections.size == [0, 1, 2].sum(at => model.followed_in(at).size)
+    for each in entry.corrections {
+      expect each.status == model.asked[each.id].status
+      expect (each.cause == :alteration) == model.asked[each.id].is_alteration
+    }
+  }
+}
+
+// ## Texts that are hard to align
+// These have only a few different characters, so nearly every place looks like another.
+
+fn any_text(edit rng: random.Rng, most: Int) -> Text {
+  var text = ""
+  for _ in 0..rng.below(most + 1) { text += ["一", "二", "十", "a"][rng.below(4)] }
+  text
+}
+
+data Edit { start: Int, end: Int, text: Text }
+
+fn any_edit(edit rng: random.Rng, text: Str) -> Edit {
+  size = text.char_count()
+  start = rng.below(size + 1)
+  end = start + rng.below(min(size - start, 2) + 1)
+  Edit {
+    start: text.first_chars(start).size,
+    end: text.first_chars(end).size,
+    text: any_text(edit rng, 2),
+  }
+}
+
+fn Edit.made_in(self, text: Str) -> Text { "{text[..@start]}{@text}{text[@end..]}" }
+
+// Requests some edit, with a character or two quoted on each side. It may be refused.
+fn Entry.ask_anything(edit self, edit rng: random.Rng, id: Int) {
+  change = any_edit(edit rng, @printed)
+  before = Text.from_chars(@printed[..change.start].char_list().last_items(rng.below(3)))
+  after = @printed[change.end..].first_chars(rng.below(3))
+  request = Request {
+    old_wording: "{before}{@printed[change.start..change.end]}{after}",
+    replacement: "{before}{change.text}{after}",
+  }
+
+  _ = @request(id, request) catch _ {}
+}
+
+fn Entry.settle_conflicts(edit self) {
+  while @corrections.find_where(each => each.status == :waiting) is some(at) {
+    _ = @uphold(@corrections[at].id, 1)
+  }
+}
+
+test "a printer who does all that's asked is never faulted" (seed: Int) {
+  var rng = random.new(seed)
+  for _ in 0..20 {
+    var entry = Entry(any_text(edit rng, 16))
+    for round in 1..=3 {
+      for n in 0..3 { entry.ask_anything(edit rng, round * 3 + n) }
+      entry.settle_conflicts()
+      expect entry.corrections.all(each => each.cause == :alteration)
+
+      edits = entry.corrections.filter(each => each.status != :done).map(each => {
+        start = wording.places(entry.printed, each.request.old_wording)[0] + each.request.lead()
+        Edit { start, end: start + each.request.old_core().size, text: each.request.new_core() }
+      })
+
+      var text = copy entry.printed
+      for each in edits.sorted_by(each => (-each.start, -each.end)) { text = each.made_in(text) }
+      entry.take_proof(text, round)
+      expect entry.corrections.all(each => each.status == :done)
+      expect entry.collation.agreed() == text
+    }
+  }
+}
+
+test "no difference goes unreported, and only a closing correction changes the agreed text" (
+  seed: Int,
+) {
+  var rng = random.new(seed)
+  var entry = Entry(any_text(edit rng, 12))
+  for id in 0..60 {
+    before = copy entry
+    match rng.below(5) {
+      0 | 1 => entry.ask_anything(edit rng, id)
+      2 => entry.take_proof(any_edit(edit rng, entry.printed).made_in(entry.printed), 1)
+      3 => entry.take_proof(
+        rng.choice([entry.collation.agreed(), any_text(edit rng, 12)]) else "",
+        1,
+      )
+      else => if rng.choice(entry.corrections.map(each => each.id)) is some(chosen) {
+        _ = (if rng.below(2) == 0 {
+          entry.uphold(chosen, 1)
+        } else {
+          entry.reject(chosen, 1)
+        }) catch _ {}
+      }
+    }
+
+    has_closed_one = entry.corrections.any(each => {
+      each.status == :done
+        and not before.corrections.any(was => was.id == each.id and was.status == :done)
+    })
+
+    expect has_closed_one or entry.collation.agreed() == before.collation.agreed()
+    saved = json.decode<Collation>(json.encode(entry.collation))
+    expect Entry.restore(saved, entry.corrections) == entry
+  }
+
+  // With nothing open, the reported changes are the whole difference between the texts.
+  for each in copy entry.corrections {
+    _ = entry.reject(each.id, 1) catch _ {}
+  }
+
+  while entry.unrequested_changes().first() is some(change) { entry.accept(change) }
+  expect entry.collation.agreed() == entry.printed
 }
