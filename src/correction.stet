@@ -65,6 +65,8 @@ pub type Correction {
   claim if @status.is_open { @rivals.is_empty() }
   // Nothing waits without a reason.
   claim if @status == :waiting { not @rivals.is_empty() }
+  // So it counts as reopened if it's ever anything else.
+  claim if @status == :done { @has_closed }
 
 pub Correction is Row
 
@@ -99,8 +101,8 @@ pub fn Correction.drop_rivals(edit self, gone: [Int], text: Str, core: Span, rou
   @rivals = @rivals.filter(id => not gone.has(id))
   if @status != :waiting or not @rivals.is_empty() { return }
 
-  @status = if @request.stands(text, core) { :done } else { :pending }
-  @note_progress(round)
+  @status = :pending
+  if @request.stands(text, core) { @set_status(:done, round) }
 }
 
 pub fn Correction.reject(edit self) {
@@ -121,13 +123,20 @@ pub fn Correction.check(edit self, text: Str, core: Span, round: Round) {
     (@status == :done) == @request.stands(text, core)
   }
 
-  claim if old @has_closed or (@status == :done) { @has_closed }
-  claim if old @worked_in is not none { @worked_in == old @worked_in }
+  claim if old @has_closed { @has_closed }
+  claim @worked_in
+    == if old @worked_in is none and @status is :done | :partly_done {
+      some(round)
+    } else {
+      old @worked_in
+    }
+
+  claim if @has_closed and @status != :done { @is_reopened() }
   claim @id == old @id and @request == old @request and @rivals == old @rivals
 
   if @status == :waiting { return }
 
-  @status = if @request.stands(text, core) {
+  status: Status = if @request.stands(text, core) {
     :done
   } else if not @rivals.is_empty() {
     :waiting
@@ -137,10 +146,14 @@ pub fn Correction.check(edit self, text: Str, core: Span, round: Round) {
     :partly_done
   }
 
-  @note_progress(round)
+  @set_status(status, round)
 }
 
-fn Correction.note_progress(edit self, round: Round) {
-  if @status == :done { @has_closed = true }
-  if @status is :done | :partly_done and @worked_in is none { @worked_in = round }
+fn Correction.set_status(edit self, status: Status, round: Round) {
+  proved require if status.is_open { @rivals.is_empty() }
+  proved require if status == :waiting { not @rivals.is_empty() }
+
+  @status = status
+  if status == :done { @has_closed = true }
+  if status is :done | :partly_done and @worked_in is none { @worked_in = round }
 }

@@ -154,6 +154,19 @@ fn Placed.stands_at(self, text: Str, core_start: Size) -> Bool {
 // Checks each correction against the entry's text in a new proof.
 pub fn Entry.take_proof(edit self, text: Str, round: Round) {
   claim @printed == text
+  claim @corrections.size == (old @corrections).size
+
+  // No proof settles a conflict.
+  claim every at, was in old @corrections {
+    if was.status == :waiting { @corrections[at] == was }
+  }
+
+  // A correction that has closed reopens if the proof doesn't have its replacement.
+  claim every at, was in old @corrections {
+    if was.has_closed and not text.contains(was.request.replacement) {
+      @corrections[at].is_reopened()
+    }
+  }
 
   open = @corrections.filter(each => each.status != :done)
   @collation.reprint(text, Map.of(open, each => (each.id, copy each.request.new_core())))
