@@ -30,19 +30,33 @@ fn cheaper(a: Way, b: Way) -> Way {
   if b.cost < a.cost { b } else { a }
 }
 
+// Nearly every proof is within this many edits of what's expected, and a search that gives up on
+// dearer ways takes time in proportion to the text's size, and not to its square.
+const usual_cost = 50 * one_edit
+
 // Cuts the text into one piece for each part, so that the pieces are as few edits as possible away
-// from the parts' readings. It takes time in proportion to the text's size times the readings'.
+// from the parts' readings.
 pub fn cut(text: Str, parts: [Part], strays: Strays) -> List<Text> {
   require not parts.is_empty(), every part in parts { not part.readings.is_empty() }
 
   if parts.size == 1 { return [text] }
 
   chars = text.char_list()
+  cut_within(usual_cost, chars, parts, strays)
+    else cut_within(Int.max_value(), chars, parts, strays)
+    else panic("some cut has a cost")
+}
+
+// Returns none if the best cut costs more than `limit`.
+fn cut_within(limit: Int, chars: [Char], parts: [Part], strays: Strays) -> List<Text>? {
   var ways = List<List<Way>>()
-  for part in parts { ways.push(ways_through(part, strays, chars, ways.last())) }
+  for part in parts {
+    ways.push(ways_through(part, strays, chars, ways.last(), limit))
+  }
 
   var pieces = List<Text>(), end = chars.size
   for _, ending_at in reverse ways {
+    if ending_at[end].cost > limit { return none }
     start = ending_at[end].start
     pieces.push(Text.from_chars(chars[start..end]))
     end = start
@@ -52,14 +66,29 @@ pub fn cut(text: Str, parts: [Part], strays: Strays) -> List<Text> {
 }
 
 // Returns the cheapest way for this part to end at each character, given those of the part before.
-fn ways_through(part: Part, strays: Strays, chars: [Char], before: [Way]?) -> List<Way> {
+// A cost that's over the limit may not be exact.
+fn ways_through(
+  part: Part,
+  strays: Strays,
+  chars: [Char],
+  before: [Way]?,
+  limit: Int,
+) -> List<Way> {
   costs = costs_of(part, strays)
   var best = List<Way>()
   for rank, reading in part.readings {
     if part.readings[..rank].has(reading) { continue }
 
     var row = ways_in(before, chars.size, if rank == 0 { 0 } else { unlikely_reading }, costs)
-    for expected in reading.chars { advance(edit row, expected, chars, costs) }
+    var first = 0, end = row.size  // The ways outside these are over the limit.
+    for expected in reading.chars {
+      while first < end and row[first].cost > limit { first += 1 }
+      while first < end and row[end - 1].cost > limit { end -= 1 }
+      if first == end { break }
+
+      end = first + advance(edit row[first..], expected, chars[first..], costs, end - first, limit)
+    }
+
     if rank == 0 {
       best = row
     } else {
@@ -86,13 +115,26 @@ fn ways_in(before: [Way]?, size: Size, entry_cost: Int, costs: Costs) -> List<Wa
   row
 }
 
-// Takes one more character of a reading into account, as in the usual table of edit distances.
-fn advance(edit row: [Way], expected: Char, chars: [Char], costs: Costs) {
-  var diagonal = row[0]
-  row[0] = diagonal.plus(costs.change)
+// Takes one more character of a reading into account, as in the usual table of edit distances. Only
+// the first `live` ways are within the limit. Returns how many may be now.
+fn advance(
+  edit row: [Way],
+  expected: Char,
+  chars: [Char],
+  costs: Costs,
+  live: Int,
+  limit: Int,
+) -> Int {
+  var diagonal = row[0], left = row[0].plus(costs.change)
+  row[0] = left
   for at, found in chars {
+    if at >= live and left.cost > limit { return at + 1 }
+
     set = diagonal.plus(if found == expected { 0 } else { costs.change })
     diagonal = row[at + 1]
-    row[at + 1] = cheaper(cheaper(set, diagonal.plus(costs.change)), row[at].plus(costs.extra))
+    left = cheaper(cheaper(set, diagonal.plus(costs.change)), left.plus(costs.extra))
+    row[at + 1] = left
   }
+
+  row.size
 }

@@ -36,3 +36,29 @@ test "the pieces make up the text" (text: Text, a: Text, b: Text, c: Text, stray
   expect pieces.size == 2 and pieces.join("") == text
   expect cut("{a}{c}", parts, strays) == [a, c]
 }
+
+type Letter = a | b | c
+
+fn spelled(letters: [Letter]) -> Text { letters.map(letter => letter.name).join("") }
+
+type Few = Int where 0 <= it <= 5
+
+test "a limit doesn't change the cut that's found" (
+  text: List<Letter>,
+  readings: List<(List<Letter>, List<Letter>, Bool)>,
+  edits: Few,
+) {
+  var parts: List<Part> = [Part { readings: [""], is_target: false }]
+  for (likely, other, is_target) in readings {
+    parts.push(Part { readings: [spelled(likely), spelled(other)], is_target })
+  }
+
+  chars = spelled(text).char_list()
+  found = cut_within(edits * one_edit, chars, parts, :inside) else return
+  expect found == cut_within(Int.max_value(), chars, parts, :inside)
+}
+
+test "a text that's far from what's expected is still cut" {
+  extra = "某".repeat(200)
+  expect cut_by("光绪|三>五|年", "{extra}光绪五年{extra}") == "{extra}光绪|五|年{extra}"
+}

@@ -22,8 +22,8 @@ pub type VolumeText = List<EntryText>
     Set.of(it.map(each => each.key[..])).size == it.size, "has two entries with the same key"
 
 // The limits of the routes that compare texts.
-pub const comparing = http.Options { cpu: 5s }
-pub const whole_volume = http.Options { max_body: 8 << 20, cpu: 60s, time_limit: 120s }
+pub const comparing = http.Options { max_body: 256 << 10, cpu: 5s }
+pub const whole_volume = http.Options { max_body: 8 << 20, cpu: 60s, time_limit: 5m }
 
 // The two texts and the count are worked out from the passages, so that statements can read them.
 data EntryRow is Row {

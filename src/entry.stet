@@ -5,7 +5,7 @@ import ./collation { Change, Collation }
 import ./correction { Correction, Request, Round }
 import ./wording { Span }
 
-// Following an entry's corrections takes time in proportion to the square of its size.
+// Following an entry's corrections can take time in proportion to the square of its size.
 pub const max_chars = 4_000
 pub const max_corrections = 200
 
@@ -168,7 +168,7 @@ pub fn Entry.take_proof(edit self, text: Str, round: Round) {
     }
   }
 
-  open = @corrections.filter(each => each.status != :done)
+  open = @corrections.filter(each => each.status.is_open)
   @collation.reprint(text, Map.of(open, each => (each.id, copy each.request.new_core())))
   @printed = text
   for edit each in @corrections {

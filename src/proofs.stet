@@ -14,7 +14,9 @@ import ./volumes { Paging }
 pub fn add_routes(edit router: http.Router<Text>) {
   router.with(book.whole_volume, group => group.change("POST /volumes/:id/proofs", add_proof))
   router.query("GET /volumes/:id/proofs", list_proofs)
-  router.query("GET /volumes/:id/proofs/:round/findings", list_findings)
+  router.with(book.comparing, group => {
+    group.query("GET /volumes/:id/proofs/:round/findings", list_findings)
+  })
 }
 
 data Outcome is Json { id: Int, status: Status, reopened: Bool }
@@ -76,8 +78,26 @@ fn Summary.add(edit self, finding: Finding) {
 
 data NewProof is Json { round: Round, entries: VolumeText }
 
-// This many entries are in memory at once, and other requests get a turn between batches.
-const batch_size = 100
+// Entries are checked a batch at a time. That limits how many are in memory, and how long the
+// transaction and the core's other requests have to wait.
+const batch_entries = 100
+const batch_bytes = 30_000
+
+fn batches(texts: Map<Text, Str>) -> List<List<Text>> {
+  var full = List<List<Text>>(), keys = List<Text>(), bytes = 0
+  for key, text in texts {
+    if keys.size == batch_entries or bytes >= batch_bytes {
+      full.push(replace(edit keys, []))
+      bytes = 0
+    }
+
+    keys.push(key)
+    bytes += text.size
+  }
+
+  full.push(keys)
+  full
+}
 
 fn add_proof(_: PrinterOrEditor, edit tx: Tx, id: Int, new: NewProof) -> Created<Summary> {
   volume = access.lock_volume(edit tx, id)
@@ -92,7 +112,7 @@ fn add_proof(_: PrinterOrEditor, edit tx: Tx, id: Int, new: NewProof) -> Created
   for each in new.entries { texts[each.key] = each.text }
 
   var summary = Summary { volume_id: id, round: new.round }
-  for keys in texts.keys().chunks(batch_size) {
+  for keys in batches(texts) {
     for finding in check_entries(edit tx, volume, new.round, keys, texts) { summary.add(finding) }
   }
 
