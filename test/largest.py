@@ -1,0 +1,94 @@
+#!/usr/bin/env python3
+"""Sends the largest requests that the limits allow to the built program, and checks its replies."""
+import json
+import os
+import random
+import subprocess
+import time
+import urllib.error
+import urllib.request
+
+TOKEN = "the admin's token for this script"
+rng = random.Random(1)
+
+
+def call(method, path, body=None):
+    data = None if body is None else json.dumps(body, ensure_ascii=False, separators=(",", ":")).encode()
+    headers = {"authorization": f"Bearer {TOKEN}", "content-type": "application/json"}
+    request = urllib.request.Request(os.environ["URL"] + path, data, headers, method=method)
+    started = time.monotonic()
+    try:
+        with urllib.request.urlopen(request, timeout=150) as reply:
+            result = json.load(reply)
+    except urllib.error.HTTPError as error:
+        raise SystemExit(f"{method} {path}: {error.code} {error.read().decode()}")
+    if time.monotonic() - started > 0.5:
+        print(f"{method} {path}: {time.monotonic() - started:.1f} s", flush=True)
+    return result
+
+
+def wait_until_up():
+    for _ in range(300):
+        try:
+            return urllib.request.urlopen(os.environ["URL"] + "/healthz").close()
+        except OSError:
+            time.sleep(0.1)
+    raise SystemExit("the server didn't start")
+
+
+def any_text(size):
+    return "".join(chr(0x4E00 + rng.randrange(3000)) for _ in range(size))
+
+
+def entries(texts):
+    return [{"key": str(at), "text": text} for at, text in enumerate(texts)]
+
+
+def garbled(text):
+    """Gets every other character wrong, which makes the most changes."""
+    return "".join("鼎" if at % 2 else char for at, char in enumerate(text))
+
+
+def check_volume(title, count, size, places):
+    """Corrects these places of the first entry and the start of 120 others, through a ruined proof
+    and then a good one."""
+    texts = [any_text(size) for _ in range(count)]
+    path = f"/volumes/{call('POST', '/volumes', {'title': title, 'entries': entries(texts)})['id']}"
+
+    ids, wanted = [], list(texts)
+    for key, at in [(0, at) for at in places] + [(key, 0) for key in range(2, 122)]:
+        quoted = texts[key][at : at + 4]
+        request = {"entry": str(key), "old_wording": quoted, "replacement": "龍" + quoted[1:]}
+        ids.append(call("POST", f"{path}/corrections", request)["id"])
+        wanted[key] = wanted[key][:at] + "龍" + wanted[key][at + 1 :]
+
+    ruined = call("POST", f"{path}/proofs", {"round": 1, "entries": entries(map(garbled, texts))})
+    assert ruined["done"] == 0 and ruined["unrequested_changes"] >= count, ruined
+    assert len(call("GET", f"{path}/changes")["items"]) == 100
+    assert len(call("GET", f"{path}/proofs/1/findings")["items"]) == 100
+    mend = {"entry": "1", "old_wording": garbled(texts[1]), "replacement": texts[1]}
+    assert call("POST", f"{path}/corrections", mend)["payer"] == "printer"
+    assert not call("GET", path)["ready"]
+
+    good = call("POST", f"{path}/proofs", {"round": 2, "entries": entries(wanted)})
+    assert good["missed"] == good["partly_done"] == good["unrequested_changes"] == 0, good
+    assert call("GET", path)["ready"]
+
+    lines = [{"correction_id": ids[at % len(ids)], "amount": 100_000_000} for at in range(10_000)]
+    bills = [
+        call("POST", f"{path}/bills", {"number": str(round), "round": round, "lines": lines})
+        for round in (1, 2)
+    ]
+    assert sum(bill["clan_total"] for bill in bills) == len(ids) * 100_000_000
+    assert call("GET", f"/bills/{bills[0]['id']}") == bills[0]
+
+
+log = open("server.log", "w")
+server = subprocess.Popen([os.environ["PROGRAM"]], env={**os.environ, "ADMIN_TOKEN": TOKEN}, stderr=log)
+try:
+    wait_until_up()
+    check_volume("the most entries", 50_000, 46, range(0, 40, 10))
+    check_volume("the longest entries", 690, 4_000, range(0, 4_000, 20))
+finally:
+    server.terminate()
+    server.wait()
