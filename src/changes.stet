@@ -6,6 +6,7 @@ import server/http { SignedIn }
 import server/verbs { Verbs }
 import ./access { Editor }
 import ./book { EntryKey, Revision }
+import ./cause { Payer }
 import ./collation { Change }
 import ./entry { Entry }
 import ./volumes { Paging }
@@ -17,10 +18,16 @@ pub fn add_routes(edit router: http.Router<Text>) {
   })
 }
 
-data EntryChanges is Json { entry: Text, printed: Text, changes: List<Change> }
+// Undoing what nobody asked for is always at the printer's cost.
+data EntryChanges is Json { entry: Text, printed: Text, changes: List<Change>, payer: Payer }
 
 fn changes_in(key: Str, found: Entry) -> EntryChanges {
-  EntryChanges { entry: key, printed: found.printed, changes: found.unrequested_changes() }
+  EntryChanges {
+    entry: key,
+    printed: found.printed,
+    changes: found.unrequested_changes(),
+    payer: :printer,
+  }
 }
 
 data Listed is Row { key: Text }

@@ -263,6 +263,7 @@ test "a change is listed until it's undone, accepted or covered by a correction"
   with_volume(["1=生于", "2=王明", "3=王德", "4=王义"], (east, press) => {
     _ = send_proof(press, 1, ["1=生於", "2=玉明", "3=王得", "4=王义"])
     expect changed_entries() == "1 2 3"
+    expect press.get("/volumes/1/changes").text_at("items.0.payer") == "printer"
     expect accept_first(east).status() == 403 and accept_first(press).status() == 403
     expect accept_first(editor()).int_at("changes.size") == 0
     _ = ask(east, "2", "玉", "王")
