@@ -3,7 +3,9 @@ import error
 import json
 import keys { FakeKeys }
 import tasks
+import server/access_test { Customer }
 import server/db { Schema }
+import server/request_search
 import server/scenarios { Reply, TestClient, anonymous, as_user, wait }
 import server/test_db
 
@@ -423,4 +425,54 @@ test "the database itself refuses a wrong charge to the clan" {
     for id in [1, 2, 4] { expect charge_the_clan(id) fails error.Error { .. } }
     charge_the_clan(3)
   })
+}
+
+// ## Every route
+
+// Takes a volume of its own through each kind of request.
+fn set_up_committee(name: Str) -> Customer {
+  chief = add_account("{name} editor", "editor")
+  (branch, press) = (add_account("{name} branch", "branch"), add_account("{name} press", "printer"))
+  entries = entries_json(["1=王明生于光绪三年"])
+  volume = "/volumes/{chief.post("/volumes", "\{\"title\":\"{name}\",\"entries\":{entries}}").int_at("id")}"
+
+  ids = ["鸣", "铭", "名", "民"].map(to => {
+    body = json.object().put("entry", "1").put("old_wording", "明").put("replacement", to)
+    branch.post("{volume}/corrections", body.finish()).int_at("id")
+  })
+
+  _ = chief.post("/corrections/{ids[3]}/reject", "")
+  _ = chief.post("/corrections/{ids[0]}/uphold", "")
+  _ = press.post("{volume}/proofs", `{"round":1,"entries":[{"key":"1","text":"玉鸣生於光绪三年"}]}`)
+  _ = chief.post(
+    "{volume}/changes/accept",
+    `{"entry":"1","change":{"at":3,"agreed":"于","printed":"於"}}`,
+  )
+  _ = press.post(
+    "{volume}/bills",
+    "\{\"number\":\"A\",\"round\":1,\"lines\":[\{\"correction_id\":{ids[0]},\"amount\":2}]}",
+  )
+  Customer {
+    people: [chief, copy branch, copy press],
+    refused: [
+      (branch, "POST DELETE /* except /volumes/:id/corrections"),
+      (copy branch, "GET /accounts /bills/* /volumes/:id/bills"),
+      (press, "POST DELETE /* except /volumes/:id/proofs /volumes/:id/bills"),
+      (copy press, "GET /accounts"),
+    ],
+  }
+}
+
+// Replacing a token would sign the set-up's people out.
+const token_route: Str = "/accounts/:id/token"
+
+// This finds each route by itself, so a new write is closed to branches and the printer by default.
+test "each route refuses the roles that it isn't for" {
+  set_time_limit(5m)
+  access_test.run(with_server, set_up_committee, [:shared("/*"), :untested(token_route)])
+}
+
+test "no sequence of requests makes the server fail" (seed: request_search.Seed) {
+  set_time_limit(5m)
+  request_search.run(with_server, seed, set_up_committee)
 }
