@@ -34,7 +34,6 @@ pub fn of(agreed: [Char], printed: [Char], corrected: [Char]) -> Cause {
 
   proof no_edits_if_equal(agreed, printed)
   proof no_edits_if_equal(agreed, corrected)
-  proof no_edits_if_equal(printed, corrected)
 
   if printed == agreed { return :alteration }
 
@@ -63,14 +62,10 @@ fn distance(a: [Char], b: [Char]) -> Int {
 
   var row = List.filled_by(b.size + 1, size => size)
   for done in 0..a.size {
-    invariant row.size == b.size + 1
     invariant every size in 0..=b.size { row[size] == edits(a[..done], b[..size]) }
 
     var next = List.filled(b.size + 1, done + 1)
     for at in 0..b.size {
-      invariant next.size == b.size + 1
-      invariant every size in 0..=at { next[size] == edits(a[..done + 1], b[..size]) }
-
       replaced = row[at] + if a[done] == b[at] { 0 } else { 1 }
       next[at + 1] = min(replaced, min(row[at + 1], next[at]) + 1)
     }

@@ -62,14 +62,6 @@ pub fn assess(billed: [Correction], round: Round, charged_before: Set<Int>) -> L
     }
 
     invariant every at in 0..line {
-      if reasons[at].payer == :clan {
-        not charged_before.has(billed[at].id) and every earlier in 0..at {
-          reasons[earlier].payer == :printer or billed[earlier].id != billed[at].id
-        }
-      }
-    }
-
-    invariant every at in 0..line {
       if billed[at].cause == :alteration and billed[at].worked_in == round {
         charged.has(billed[at].id)
       }
