@@ -96,6 +96,13 @@ pub fn Correction.drop_rivals(edit self, gone: [Int], text: Str, core: Span, rou
     @status == :waiting
   }
 
+  claim @worked_in
+    == if old @worked_in is none and old @status == :waiting and @status == :done {
+      some(round)
+    } else {
+      old @worked_in
+    }
+
   claim @id == old @id and @request == old @request
 
   @rivals = @rivals.filter(id => not gone.has(id))
