@@ -330,9 +330,9 @@ test "an error in the first proof is the printer's, and one in the manuscript th
   })
 }
 
-// Bills 2.50 for each correction.
-fn bill(client: TestClient, number: Str, round: Int, ids: [Int]) -> Reply {
-  lines = ids.map(id => "\{\"correction_id\":{id},\"amount\":2.50}").join(",")
+// Bills the same amount for each correction.
+fn bill(client: TestClient, number: Str, round: Int, ids: [Int], amount: Str = "2.50") -> Reply {
+  lines = ids.map(id => "\{\"correction_id\":{id},\"amount\":{amount}}").join(",")
   client.post(
     "/volumes/1/bills",
     "\{\"number\":\"{number}\",\"round\":{round},\"lines\":[{lines}]}",
@@ -424,6 +424,118 @@ test "the database itself refuses a wrong charge to the clan" {
     _ = bill(press, "A", 2, [2])
     for id in [1, 2, 4] { expect charge_the_clan(id) fails error.Error { .. } }
     charge_the_clan(3)
+  })
+}
+
+// ## What the printer left out of a correction, or left in
+
+const couple: Str = "12-3=德明，配李氏。"
+
+fn whose(correction: Reply) -> Text {
+  "{correction.text_at("cause")} {correction.text_at("payer")}"
+}
+
+const the_printers: Str = "printer_error printer"
+const the_clans: Str = "alteration clan"
+
+// Bills 5 for each correction, and gives the reasons, the clan's total and the printer's.
+fn billed(round: Int, ids: [Int]) -> Text {
+  added = bill(editor(), "{round}", round, ids, "5")
+  totals_due = ["clan_total", "printer_total"].map(name => added.json_at(name))
+  "{column(added, "lines", "reason")} {totals_due.join(" ")}"
+}
+
+// After round 1, correction 1 adds a daughter.
+fn with_daughter(scene: fn(TestClient, TestClient)) {
+  with_volume([couple], (east, press) => {
+    _ = send_proof(press, 1, [couple])
+    expect whose(ask(east, "12-3", "李氏。", "李氏。女一：淑英，适张门。")) == the_clans
+    scene(east, press)
+  })
+}
+
+test "the printer pays for the characters that it dropped from an addition" {
+  with_daughter((east, press) => {
+    _ = send_proof(press, 2, ["{couple}女一：英，适门。"])
+    expect billed(2, [1]) == "alteration 5.00 0.00"
+    expect whose(ask(east, "12-3", "：英", "：淑英")) == the_printers
+    expect whose(ask(east, "12-3", "适门", "适张门")) == the_printers
+    expect statuses() == "waiting waiting waiting"
+
+    _ = editor().post("/corrections/2/uphold", "")
+    _ = send_proof(press, 3, ["{couple}女一：淑英，适张门。"])
+    expect statuses() == "superseded done done"
+    expect billed(3, [2, 3]) == "printer_error printer_error 0.00 10.00"
+  })
+}
+
+test "what's dropped from an addition is the printer's after that's superseded" {
+  with_daughter((east, press) => {
+    _ = send_proof(press, 2, ["{couple}女一：英，适门。"])
+    _ = ask(east, "12-3", "：英", "：淑英")
+    _ = editor().post("/corrections/2/uphold", "")
+    _ = send_proof(press, 3, ["{couple}女一：淑英，适门。"])
+    expect statuses() == "superseded done"
+    expect whose(ask(east, "12-3", "适门", "适张门")) == the_printers
+    _ = send_proof(press, 4, ["{couple}女一：淑英，适张门。"])
+    expect billed(4, [3]) == "printer_error 0.00 5.00"
+  })
+}
+
+test "what's dropped from an addition is the printer's after that's rejected" {
+  with_daughter((east, press) => {
+    _ = send_proof(press, 2, ["{couple}女一：英，适张门。"])
+    expect billed(2, [1]) == "alteration 5.00 0.00"
+    _ = editor().post("/corrections/1/reject", "")
+    expect whose(ask(east, "12-3", "：英", "：淑英")) == the_printers
+    _ = send_proof(press, 3, ["{couple}女一：淑英，适张门。"])
+    expect billed(3, [2]) == "printer_error 0.00 5.00"
+  })
+}
+
+test "what's dropped from a new entry is the printer's" {
+  with_volume([couple], (east, press) => {
+    _ = send_proof(press, 1, [couple])
+    _ = ask(east, "12-4", "", "文富，生于二〇〇三年，配陈氏。")
+    _ = send_proof(press, 2, [couple, "12-4=文，生于二〇三年，配陈氏。"])
+    expect whose(ask(east, "12-4", "文，", "文富，")) == the_printers
+    expect whose(ask(east, "12-4", "二〇三", "二〇〇三")) == the_printers
+  })
+}
+
+test "what's left over from a deletion is the printer's" {
+  with_volume(["12-3=德明，字子厚，号东山，配李氏。"], (east, press) => {
+    _ = send_proof(press, 1, ["12-3=德明，字子厚，号东山，配李氏。"])
+    expect whose(ask(east, "12-3", "字子厚，号东山，", "")) == the_clans
+    _ = send_proof(press, 2, ["12-3=德明，厚，山，配李氏。"])
+    expect whose(ask(east, "12-3", "厚，", "")) == the_printers
+  })
+}
+
+test "new wording beside a spoiled addition is the clan's" {
+  with_daughter((east, press) => {
+    _ = send_proof(press, 2, ["{couple}女一：英，适门。"])
+    expect whose(ask(east, "12-3", "德明", "德鸣")) == the_clans
+    expect whose(ask(east, "12-3", "门。", "门。生子一。")) == the_clans
+  })
+}
+
+test "a rival to an addition that the printer hasn't worked on is the clan's" {
+  with_daughter((_, _) => {
+    expect whose(ask(add_account("west", "branch"), "12-3", "李氏。", "李氏。女一：淑英。"))
+      == the_clans
+    expect statuses() == "waiting waiting"
+  })
+}
+
+test "the clan pays for an addition that was missed, rejected and requested again" {
+  with_daughter((east, press) => {
+    _ = send_proof(press, 2, [couple])
+    expect statuses() == "missed"
+    _ = editor().post("/corrections/1/reject", "")
+    expect whose(ask(east, "12-3", "李氏。", "李氏。女一：淑英，适张门。")) == the_clans
+    _ = send_proof(press, 3, ["{couple}女一：淑英，适张门。"])
+    expect billed(3, [2]) == "alteration 5.00 0.00"
   })
 }
 
