@@ -191,6 +191,10 @@ fn Entry.changes(self) -> Text {
   @unrequested_changes().map(each => "{each.at}:{each.agreed}>{each.printed}").join(" ")
 }
 
+fn Entry.accept_all(edit self) {
+  while @unrequested_changes().first() is some(change) { @accept(change) }
+}
+
 test "an unrequested change is reported in every proof until it's undone" {
   var entry = entry_with("王明生于光绪三年", ["三>五"])
   expect entry.after("玉明生于光绪五年卒") == "done" and entry.changes() == "0:王>玉 8:>卒"
@@ -267,13 +271,131 @@ test "a change that an editor accepted is the clan's to undo" {
   expect entry.cause_of("於", "于") == :alteration
 }
 
+// ## A correction that the printer spoils
+// No character occurs twice in these entries, so it's plain which were left out or left in.
+
+data Slot { char: Text, is_wanted: Bool, is_printed: Bool, is_in_correction: Bool }
+
+// An addition, a deletion or a replacement, with or without the rest of an entry around it.
+fn any_correction(edit rng: random.Rng) -> List<Slot> {
+  (margin, removed) = (3 * rng.below(2), rng.below(2) * rng.below(7))
+  added = if removed < 2 { 2 + rng.below(7) } else { rng.below(2) * rng.below(7) }
+  var slots = List<Slot>()
+  for (count, is_printed, is_wanted) in [
+    (margin, true, true),
+    (removed, true, false),
+    (added, false, true),
+    (margin, true, true),
+  ] {
+    for _ in 0..count {
+      char = Char.of(u32(0x4E00 + slots.size)) else panic("it's a Chinese character")
+      slots.push(Slot {
+        char: "{char}",
+        is_wanted,
+        is_printed,
+        is_in_correction: is_wanted != is_printed,
+      })
+    }
+  }
+
+  slots
+}
+
+fn text_of(slots: [Slot], has: fn(Slot) -> Bool) -> Text {
+  slots.filter(has).map(slot => slot.char).join("")
+}
+
+fn set_carelessly(edit slots: List<Slot>, edit rng: random.Rng) -> Text {
+  for edit slot in slots {
+    if slot.is_in_correction { slot.is_printed = rng.below(2) == 0 }
+  }
+
+  text_of(slots, slot => slot.is_printed)
+}
+
+// For each character that's left out or left in, the entry with just that one put right.
+fn mends_of(slots: [Slot]) -> List<Text> {
+  slots.filter(slot => slot.is_printed != slot.is_wanted).map(wrong => {
+    text_of(slots, slot => if slot == wrong { slot.is_wanted } else { slot.is_printed })
+  })
+}
+
+// It's none if an unfinished correction already asks for this text.
+fn Entry.payer_for(self, text: Str) -> cause.Payer? {
+  var tried = copy self
+  id = tried.request(-1, Request { old_wording: @printed, replacement: text }) catch refusal {
+    panic("{refusal}")
+  }
+
+  if id != -1 { return none }
+  (try tried.corrections.last()).cause.payer
+}
+
+test "the printer pays to make good its work, whatever follows, and the clan for the rest" (
+  seed: Int,
+) {
+  var rng = random.new(seed)
+  for _ in 0..10 {
+    var slots = any_correction(edit rng)
+    var entry = Entry(text_of(slots, slot => slot.is_printed))
+    _ = entry.ask(entry.printed, text_of(slots, slot => slot.is_wanted))
+    while entry.corrections[0].worked_in is none {
+      for text in mends_of(slots) {
+        if not entry.printed.is_empty() { expect entry.payer_for(text) != :printer }
+      }
+
+      entry.take_proof(set_carelessly(edit slots, edit rng), 1)
+    }
+
+    for id in 2..10 {
+      for text in mends_of(slots) {
+        expect entry.payer_for(text) != :clan
+        expect entry.payer_for("某{text}") == :printer
+      }
+
+      if not slots[0].is_in_correction {
+        expect entry.payer_for("某{entry.printed}") == :clan
+        expect entry.payer_for(entry.printed.replace(slots[0].char, "某")) == :clan
+      }
+
+      chosen = rng.choice(entry.corrections.map(each => each.id)) else 0
+      match rng.below(4) {
+        0 => entry.take_proof(set_carelessly(edit slots, edit rng), id)
+        1 => if rng.choice(mends_of(slots)) is some(text) {
+          _ = entry.request(id, Request { old_wording: entry.printed, replacement: text })
+        }
+        2 => _ = entry.uphold(chosen, id) catch _ {}
+        else => _ = entry.reject(chosen, id) catch _ {}
+      }
+    }
+  }
+}
+
 // ## Against a model
 // The model's entry is a row of fields, each with characters of its own and a label that never
 // changes, so it has nothing to align. It's written from the spec, and calls none of the code.
 
-data Field { label: Text, values: List<Text>, agreed: Text, printed: Text }
+data Field {
+  label: Text,
+  values: List<Text>,
+  agreed: Text,
+  printed: Text,
+  unfinished: Text? = none,  // Wording that the printer has worked on, and not got right.
+  is_unclear: Bool = false,  // Other wording came over that, and some of it may still be left out.
+}
 
-data Asked { field: Int, from: Text, to: Text, is_alteration: Bool, status: Status = :pending }
+// Whether a request is the clan's. It's none if that depends on what's still left out.
+fn Field.takes_alteration(self) -> Bool? {
+  if @printed != @agreed or @unfinished is not none { return false }
+  if @is_unclear { none } else { true }
+}
+
+fn Field.work_on(edit self, to: Str) {
+  if @unfinished is some(earlier) and earlier != to { @is_unclear = true }
+  @unfinished = if @agreed == to { none } else { copy to }
+}
+
+data Asked { field: Int, from: Text, to: Text, is_alteration: Bool?, status: Status = :pending }
 
 type Model { fields: List<Field>, asked: List<Asked> = [] }
 
@@ -309,8 +431,10 @@ fn Model.judge(edit self, at: Int, is_new_proof: Bool) {
     } else if is_printed {
       asked.status = :done
       field.agreed = asked.to
+      field.work_on(asked.to)
     } else if is_new_proof {
       asked.status = if field.printed == asked.from { :missed } else { :partly_done }
+      if asked.status == :partly_done { field.work_on(asked.to) }
     } else if asked.status == :waiting {
       asked.status = :pending
     }
@@ -358,7 +482,7 @@ fn take_step(edit model: Model, edit entry: Entry, step: Step) {
       same = model.followed_in(at).first_where(index => model.asked[index].to == to)
       expect id == (same else model.asked.size)
       if same is none {
-        is_alteration = field.printed == field.agreed
+        is_alteration = field.takes_alteration()
         model.asked.push(Asked { field: at, from: field.printed, to, is_alteration })
         model.judge(at, false)
         if model.followed_in(at).size == 1 { accept_losses(edit model.fields[at], edit entry, to) }
@@ -405,7 +529,9 @@ test "an entry agrees with the model" (steps: List<Step>) {
     expect entry.corrections.size == [0, 1, 2].sum(at => model.followed_in(at).size)
     for each in entry.corrections {
       expect each.status == model.asked[each.id].status
-      expect (each.cause == :alteration) == model.asked[each.id].is_alteration
+      if model.asked[each.id].is_alteration is some(is_alteration) {
+        expect (each.cause == :alteration) == is_alteration
+      }
     }
   }
 }
@@ -453,6 +579,17 @@ fn Entry.settle_conflicts(edit self) {
   }
 }
 
+fn Entry.with_all_worked_in(self) -> Text {
+  edits = @corrections.filter(each => each.status != :done).map(each => {
+    start = wording.places(@printed, each.request.old_wording)[0] + each.request.lead()
+    Edit { start, end: start + each.request.old_core().size, text: each.request.new_core() }
+  })
+
+  var text = copy @printed
+  for each in edits.sorted_by(each => (-each.start, -each.end)) { text = each.made_in(text) }
+  text
+}
+
 test "a printer who does all that's asked is never faulted" (seed: Int) {
   var rng = random.new(seed)
   for _ in 0..20 {
@@ -462,13 +599,7 @@ test "a printer who does all that's asked is never faulted" (seed: Int) {
       entry.settle_conflicts()
       expect entry.corrections.all(each => each.cause == :alteration)
 
-      edits = entry.corrections.filter(each => each.status != :done).map(each => {
-        start = wording.places(entry.printed, each.request.old_wording)[0] + each.request.lead()
-        Edit { start, end: start + each.request.old_core().size, text: each.request.new_core() }
-      })
-
-      var text = copy entry.printed
-      for each in edits.sorted_by(each => (-each.start, -each.end)) { text = each.made_in(text) }
+      text = entry.with_all_worked_in()
       entry.take_proof(text, round)
       expect entry.corrections.all(each => each.status == :done)
       expect entry.collation.agreed() == text
@@ -514,6 +645,27 @@ test "no difference goes unreported, and only a closing correction changes the a
     _ = entry.reject(each.id, 1) catch _ {}
   }
 
-  while entry.unrequested_changes().first() is some(change) { entry.accept(change) }
+  entry.accept_all()
   expect entry.collation.agreed() == entry.printed
+}
+
+test "the printer pays to put a spoiled correction right, and then owes nothing" (seed: Int) {
+  var rng = random.new(seed)
+  for _ in 0..20 {
+    var entry = Entry(any_text(edit rng, 16))
+    entry.ask_anything(edit rng, 1)
+    right = entry.with_all_worked_in()
+    entry.take_proof(any_edit(edit rng, right).made_in(right), 1)
+    if entry.statuses() != "partly_done" { continue }
+
+    if rng.below(2) == 0 {
+      _ = entry.reject(1, 1)
+      if entry.printed == right { continue }
+      expect entry.cause_of(entry.printed, right) == :printer_error
+    }
+
+    entry.take_proof(right, 2)
+    entry.accept_all()
+    expect entry.payer_for("{right}某") == :clan and entry.payer_for("某{right}") == :clan
+  }
 }
