@@ -14,60 +14,100 @@ pub table Cause | payer: Payer {
 pub Cause is Json
 pub Cause is Row
 
-// Takes an entry as the clan agreed it, as it's printed, and as a correction would leave it.
-//
-// An alteration takes the entry as much further from the agreed text as it has edits. If any of its
-// edits undoes or overwrites one of the printer's, the entry ends up nearer than that. Distances
-// don't depend on how the texts are lined up, which repeated characters leave open.
-pub fn of(agreed: [Char], printed: [Char], corrected: [Char]) -> Cause {
+// Takes an entry as the clan agreed it, as it would be if the printer had finished each correction
+// that it has worked on, as it's printed, and as a new correction would leave it.
+pub fn of(agreed: [Char], intended: [Char], printed: [Char], corrected: [Char]) -> Cause {
   claim (result == :alteration)
-    == (edits(agreed, corrected) >= edits(agreed, printed) + edits(printed, corrected))
+    == (only_departs(agreed, printed, corrected, plain)
+      and only_departs(intended, printed, corrected, in_place))
 
   // The clan doesn't pay to get its own text back, or to get any nearer to it.
   claim if corrected != printed and corrected == agreed { result.payer == :printer }
-  claim if corrected != printed and edits(agreed, corrected) <= edits(agreed, printed) {
+  claim if corrected != printed
+      and edits(agreed, corrected, plain) <= edits(agreed, printed, plain) {
+    result.payer == :printer
+  }
+
+  // Nor does it pay to get, or get any nearer to, wording that the printer has worked on.
+  claim if corrected != printed and corrected == intended { result.payer == :printer }
+  claim if corrected != printed
+      and edits(intended, corrected, in_place) <= edits(intended, printed, in_place) {
     result.payer == :printer
   }
 
   // The printer doesn't pay for a change to an entry that it set correctly.
-  claim if printed == agreed { result.payer == :clan }
+  claim if printed == agreed and printed == intended { result.payer == :clan }
 
-  proof no_edits_if_equal(agreed, printed)
-  proof no_edits_if_equal(agreed, corrected)
+  proof no_edits_if_equal(printed, corrected, plain)
+  proof no_edits_if_equal(printed, corrected, in_place)
+  proof no_edits_if_equal(agreed, corrected, plain)
+  proof no_edits_if_equal(intended, corrected, in_place)
 
-  if printed == agreed { return :alteration }
-
-  if_untouched = distance(agreed, printed) + distance(printed, corrected)
-  if distance(agreed, corrected) < if_untouched { :printer_error } else { :alteration }
+  is_mend =
+    mends(agreed, printed, corrected, plain) or mends(intended, printed, corrected, in_place)
+  if is_mend { :printer_error } else { :alteration }
 }
 
-// The fewest characters that have to be added, removed or replaced to turn `a` into `b`.
-spec fn edits(a: [Char], b: [Char]) -> Int {
-  claim 0 <= result <= a.size + b.size
+// Adding or removing a character costs this much, and replacing one costs 1 less than doing both.
+type Weight = Int where 1 <= it <= 1_000_000
 
-  if a.size == 0 or b.size == 0 { return a.size + b.size }
+// Every edit costs the same.
+const plain: Weight = 1
+
+// One more character in common outweighs all that an entry's replacements can save. So a new clause
+// isn't taken for one that's missing a few characters away, but only for one in its very place.
+const in_place: Weight = 1_000_000
+
+// An alteration takes the entry as much further from the right text as it has edits. If any of its
+// edits undoes or overwrites one of the printer's, the entry ends up nearer than that. Distances
+// don't depend on how the texts are lined up, which repeated characters leave open.
+spec fn only_departs(right: [Char], printed: [Char], corrected: [Char], weight: Weight) -> Bool {
+  edits(right, corrected, weight)
+    >= edits(right, printed, weight) + edits(printed, corrected, weight)
+}
+
+fn mends(right: [Char], printed: [Char], corrected: [Char], weight: Weight) -> Bool {
+  claim result != only_departs(right, printed, corrected, weight)
+  claim if printed == right { not result }
+
+  proof no_edits_if_equal(right, printed, weight)
+
+  if printed == right { return false }
+
+  if_untouched = distance(right, printed, weight) + distance(printed, corrected, weight)
+  distance(right, corrected, weight) < if_untouched
+}
+
+// The least that it costs to turn `a` into `b`, by adding, removing and replacing characters.
+spec fn edits(a: [Char], b: [Char], weight: Weight) -> Int {
+  claim 0 <= result
+
+  if a.size == 0 or b.size == 0 { return (a.size + b.size) * weight }
   (a_rest, b_rest) = (a[..a.size - 1], b[..b.size - 1])
-  last = if a[a.size - 1] == b[b.size - 1] { 0 } else { 1 }
-  min(edits(a_rest, b_rest) + last, min(edits(a_rest, b), edits(a, b_rest)) + 1)
+  last = if a[a.size - 1] == b[b.size - 1] { 0 } else { 2 * weight - 1 }
+  min(
+    edits(a_rest, b_rest, weight) + last,
+    min(edits(a_rest, b, weight), edits(a, b_rest, weight)) + weight,
+  )
 }
 
-proof fn no_edits_if_equal(a: [Char], b: [Char]) {
-  claim (edits(a, b) == 0) == (a == b)
+proof fn no_edits_if_equal(a: [Char], b: [Char], weight: Weight) {
+  claim (edits(a, b, weight) == 0) == (a == b)
 
-  if a.size > 0 and b.size > 0 { no_edits_if_equal(a[..a.size - 1], b[..b.size - 1]) }
+  if a.size > 0 and b.size > 0 { no_edits_if_equal(a[..a.size - 1], b[..b.size - 1], weight) }
 }
 
-fn distance(a: [Char], b: [Char]) -> Int {
-  claim result == edits(a, b)
+fn distance(a: [Char], b: [Char], weight: Weight) -> Int {
+  claim result == edits(a, b, weight)
 
-  var row = List.filled_by(b.size + 1, size => size)
+  var row = List.filled_by(b.size + 1, size => size * weight)
   for done in 0..a.size {
-    invariant every size in 0..=b.size { row[size] == edits(a[..done], b[..size]) }
+    invariant every size in 0..=b.size { row[size] == edits(a[..done], b[..size], weight) }
 
-    var next = List.filled(b.size + 1, done + 1)
+    var next = List.filled(b.size + 1, (done + 1) * weight)
     for at in 0..b.size {
-      replaced = row[at] + if a[done] == b[at] { 0 } else { 1 }
-      next[at + 1] = min(replaced, min(row[at + 1], next[at]) + 1)
+      replaced = row[at] + if a[done] == b[at] { 0 } else { 2 * weight - 1 }
+      next[at + 1] = min(replaced, min(row[at + 1], next[at]) + weight)
     }
 
     row = next

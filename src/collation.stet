@@ -4,8 +4,12 @@
 //
 // Both are cut into the same passages, so that a correction keeps its place from proof to proof,
 // even through one that drops the whole entry.
+//
+// A third text, the intended one, also has each correction that the printer has worked on but not
+// closed. It shows what the printer left out of those or left in, and only decides who pays.
 import json { Json }
 import ./align { Part }
+import ./correction { Correction }
 import ./wording { Span }
 
 // `marks` has the ids of the corrections that change this passage. A correction's passages are next
@@ -13,16 +17,25 @@ import ./wording { Span }
 // which may be empty, on each side of a run of marked ones.
 data Passage { agreed: Text, printed: Text, marks: List<Int> = [] }
 
-pub type Collation { passages: List<Passage> } where not passages.is_empty()
+pub type Collation {
+  passages: List<Passage>,
+  // The agreed text with the corrections that were set aside unfinished, if that differs from it.
+  owed: Text? = none,
+} where not passages.is_empty()
+
 pub Collation is Json { is_saved = true }
 
 pub fn Collation.new(manuscript: Str) -> Collation {
   Collation { passages: [Passage { agreed: manuscript, printed: manuscript }] }
 }
 
-pub fn Collation.agreed(self) -> Text { @passages.map(passage => passage.agreed[..]).join("") }
+fn agreed_in(passages: [Passage]) -> Text { passages.map(passage => passage.agreed[..]).join("") }
 
-pub fn Collation.printed(self) -> Text { @passages.map(passage => passage.printed[..]).join("") }
+fn printed_in(passages: [Passage]) -> Text { passages.map(passage => passage.printed[..]).join("") }
+
+pub fn Collation.agreed(self) -> Text { agreed_in(@passages) }
+
+pub fn Collation.printed(self) -> Text { printed_in(@passages) }
 
 // Where each passage is in the printed text.
 fn Collation.spans(self) -> List<Span> {
@@ -165,9 +178,19 @@ fn Collation.realign_if_equal(edit self) {
   for edit passage in @passages { passage.agreed = passage.printed }
 }
 
+// Takes the corrections that have just closed.
+pub fn Collation.close(edit self, closed: [Correction]) {
+  owed = @owed.map(text => if text == @printed() { copy text } else { @corrected(text, closed) })
+  for each in closed {
+    @adopt(each.id, each.request.old_core(), each.request.new_core())
+  }
+
+  if owed is some(text) { @set_owed(text) }
+}
+
 // Makes a correction part of the agreed text. It changes only the characters in which `from` and
 // `to` differ, so an error of the printer's that it happened to quote is still an error.
-pub fn Collation.adopt(edit self, id: Int, from: Str, to: Str) {
+fn Collation.adopt(edit self, id: Int, from: Str, to: Str) {
   require from != to
 
   edit passage = @passages.first_where(passage => passage.marks == [id])
@@ -197,15 +220,96 @@ fn carried_over(from: Str, to: Str, text: Str) -> Text {
   pieces.join("")
 }
 
+// ## The intended text
+// Each list of corrections here has ones that are marked, and that aren't each other's rivals.
+// While `owed` is just what's printed, it already has whatever closes or is accepted. Repeated
+// characters could otherwise have that made in it twice.
+
+// Takes the corrections that the printer has worked on and not closed.
+pub fn Collation.intended(self, unfinished: [Correction]) -> Text {
+  @corrected(@owed else @agreed(), unfinished)
+}
+
+// Keeps unfinished corrections in the intended text, before their marks go.
+pub fn Collation.remember(edit self, unfinished: [Correction]) {
+  if not unfinished.is_empty() { @set_owed(@intended(unfinished)) }
+}
+
+// Keeps up with an accepted change. That also settles what the printer left out or left in there,
+// once no other change is left beside it.
+fn Collation.follow_acceptance(edit self, accepted: Span, agreed_before: Str) {
+  owed = @owed else return
+  (printed, others) = (@printed(), @locate_changes([]))
+  var text = if owed == printed {
+    copy owed
+  } else {
+    wording.merged(agreed_before, owed, @agreed())
+  }
+
+  for _, run in reverse wording.differences(text, printed) {
+    if run.after.touches(accepted) and not others.any(each => run.after.touches(each.in_printed)) {
+      text.replace_range(run.before.start, run.before.end, run.after.of(printed))
+    }
+  }
+
+  @set_owed(text)
+}
+
+fn Collation.set_owed(edit self, take text: Text) {
+  @owed = if text == @agreed() { none } else { text }
+}
+
+// Makes the corrections in a version of the entry. What that has and the agreed text lacks is kept,
+// unless a correction removes those very characters, so that an omission isn't forgotten.
+fn Collation.corrected(self, text: Str, corrections: [Correction]) -> Text {
+  if corrections.is_empty() { return text }
+
+  runs = @passages.chunks_by(passage => {
+    if passage.owner(corrections) is some(owner) { [owner.id] } else { copy passage.marks }
+  })
+
+  var pieces = if text == @agreed() {
+    runs.map(run => agreed_in(run))
+  } else {
+    align.cut(text, runs.map(run => part_for(run, corrections)), :inside)
+  }
+
+  for at, edit piece in pieces {
+    owner = runs[at][0].owner(corrections) else continue
+    (from, to) = (owner.request.old_core(), owner.request.new_core())
+    piece = if piece == agreed_in(runs[at]) {
+      carried_over(from, to, piece)
+    } else {
+      wording.merged(from, piece, to)
+    }
+  }
+
+  pieces.join("")
+}
+
+fn Passage.owner(self, corrections: [Correction]) -> read Correction? {
+  corrections.first_where(each => @marks.has(each.id))
+}
+
+fn part_for(run: [Passage], corrections: [Correction]) -> Part {
+  owner = run[0].owner(corrections)
+    else return Part { readings: [printed_in(run), agreed_in(run)], is_target: false }
+  Part {
+    readings: [owner.request.old_core(), owner.request.new_core(), agreed_in(run)],
+    is_target: true,
+  }
+}
+
 // ## Changes
 
 // The proof has `printed` in place of `agreed`, after `at` characters of the entry.
 pub data Change is Json { at: Size, agreed: Text, printed: Text }
 
-data Located { change: Change, passage: Size, in_agreed: Span }
+// `in_agreed` is within the passage, and `in_printed` within the entry.
+data Located { change: Change, passage: Size, in_agreed: Span, in_printed: Span }
 
 fn Collation.locate_changes(self, except: [Int]) -> List<Located> {
-  var found = List<Located>(), chars_before = 0
+  var found = List<Located>(), chars_before = 0, bytes_before = 0
   for index, passage in @passages {
     if not passage.marks.any(id => except.has(id)) {
       var at = chars_before, counted = 0
@@ -218,11 +322,17 @@ fn Collation.locate_changes(self, except: [Int]) -> List<Located> {
           printed: run.after.of(passage.printed),
         }
 
-        found.push(Located { change, passage: index, in_agreed: run.before })
+        in_printed = Span {
+          start: bytes_before + run.after.start,
+          end: bytes_before + run.after.end,
+        }
+
+        found.push(Located { change, passage: index, in_agreed: run.before, in_printed })
       }
     }
 
     chars_before += passage.printed.char_count()
+    bytes_before += passage.printed.size
   }
 
   found
@@ -237,9 +347,11 @@ pub fn Collation.changes(self, except: [Int]) -> List<Change> {
 pub fn Collation.accept(edit self, change: Change, except: [Int]) -> Bool {
   changes = @locate_changes(except)
   found = changes.first_where(each => each.change == change) else return false
+  agreed_before = @agreed()
   @passages[found.passage].agreed.replace_range(
     found.in_agreed.start, found.in_agreed.end, change.printed,
   )
   @realign_if_equal()
+  @follow_acceptance(found.in_printed, agreed_before)
   true
 }

@@ -75,7 +75,13 @@ pub fn Entry.request(edit self, id: Int, request: Request) -> Int {
   growth = others.sum(other => max(other.growth(@printed), 0))
   if wanted.char_count() + growth > max_chars { fail Refusal.entry_too_long }
 
-  why = cause.of(@collation.agreed().char_list(), @printed.char_list(), wanted.char_list())
+  why = cause.of(
+    agreed: @collation.agreed().char_list(),
+    intended: @collation.intended(@unfinished_work()).char_list(),
+    printed: @printed.char_list(),
+    corrected: wanted.char_list(),
+  )
+
   var added = Correction(id, request, why)
   @collation.mark(id, new.core, request.new_core())
   for at, edit other in @corrections {
@@ -87,6 +93,11 @@ pub fn Entry.request(edit self, id: Int, request: Request) -> Int {
 
   @corrections.push(added)
   id
+}
+
+// The corrections that the printer has worked on, and that have never closed.
+fn Entry.unfinished_work(self) -> List<Correction> {
+  @corrections.filter(each => each.worked_in is not none and not each.has_closed)
 }
 
 fn place(text: Str, request: Request) -> Placed {
@@ -170,17 +181,19 @@ pub fn Entry.take_proof(edit self, text: Str, round: Round) {
 
   open = @corrections.filter(each => each.status.is_open)
   @collation.reprint(text, Map.of(open, each => (each.id, copy each.request.new_core())))
+  were_done = done_ids(@corrections)
   @printed = text
-  for edit each in @corrections {
-    was_done = each.status == :done
-    each.check(text, @collation.span_of(each.id), round)
-    if not was_done { adopt_if_done(edit @collation, each) }
-  }
+  for edit each in @corrections { each.check(text, @collation.span_of(each.id), round) }
+
+  @collation.close(closed(@corrections, were_done))
 }
 
-fn adopt_if_done(edit collation: Collation, checked: Correction) {
-  if checked.status != :done { return }
-  collation.adopt(checked.id, checked.request.old_core(), checked.request.new_core())
+fn done_ids(corrections: [Correction]) -> List<Int> {
+  corrections.filter(each => each.status == :done).map(each => each.id)
+}
+
+fn closed(corrections: [Correction], were_done: [Int]) -> List<Correction> {
+  corrections.filter(each => each.status == :done and not were_done.has(each.id))
 }
 
 // ## An editor's decisions
@@ -207,15 +220,16 @@ pub fn Entry.reject(edit self, id: Int, round: Round) -> List<Correction> {
 }
 
 fn Entry.set_aside(edit self, ids: [Int], round: Round) -> List<Correction> {
+  @collation.remember(@unfinished_work().filter(each => ids.has(each.id)))
   gone = @corrections.filter(each => ids.has(each.id))
   @corrections.retain(each => not ids.has(each.id))
   @collation.unmark(ids)
+  were_done = done_ids(@corrections)
   for edit each in @corrections {
-    was_done = each.status == :done
     each.drop_rivals(ids, @printed, @collation.span_of(each.id), round)
-    if not was_done { adopt_if_done(edit @collation, each) }
   }
 
+  @collation.close(closed(@corrections, were_done))
   gone
 }
 

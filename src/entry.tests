@@ -271,6 +271,83 @@ test "a change that an editor accepted is the clan's to undo" {
   expect entry.cause_of("於", "于") == :alteration
 }
 
+// The printer has set `text` in place of an added daughter, and an editor has rejected that
+// request.
+fn spoiled_addition(text: Str) -> Entry {
+  var entry = entry_with("德明，配李氏。", ["李氏。>李氏。女一：淑英，适张门。"])
+  _ = entry.after("德明，配李氏。{text}")
+  _ = entry.reject(1, 1)
+  entry
+}
+
+// Requests a correction, which the printer then gets right.
+fn Entry.carry_out(edit self, old_wording: Str, replacement: Str) -> cause.Cause {
+  why = @cause_of(old_wording, replacement)
+  added = @corrections.last() else panic("one was just added")
+  if added.status == :waiting { _ = @uphold(added.id, 1) }
+  @take_proof(@printed.replace(old_wording, replacement), 1)
+  why
+}
+
+test "an omission outlasts other corrections, and a proof without the entry" {
+  var entry = spoiled_addition("女一：淑英，")
+  expect entry.carry_out("德明", "德鸣，字子厚") == :alteration
+  _ = entry.carry_out("淑英，", "淑英，生于二〇〇三年，")
+  for text in ["", copy entry.printed] { _ = entry.after(text) }
+  expect entry.cause_of("年，", "年，适张门。") == :printer_error
+  expect entry.cause_of("英，", "英，适张门。") == :printer_error
+}
+
+test "removing what the printer left in doesn't excuse what it left out there" {
+  var entry = entry_with("生于光绪年间", ["光绪>同治"])
+  _ = entry.after("生于光治年间")
+  expect entry.carry_out("光", "") == :printer_error
+  expect entry.cause_of("于治", "于同治") == :printer_error
+}
+
+test "putting back part of a correction that was lost is the printer's, beside any old wording" {
+  var entry = entry_with("生于光绪年间", ["光绪>同治"])
+  for text in ["生于同治年间", "生于光绪年间"] { _ = entry.after(text) }
+  expect entry.cause_of("绪年", "绪同年") == :printer_error
+}
+
+test "the clan doesn't pay again for an addition that was worked on and then taken out" {
+  var entry = spoiled_addition("女一：英，适门。")
+  _ = entry.after("德明，配李氏。")
+  expect entry.cause_of("德明", "德明，字子厚") == :alteration
+  expect entry.cause_of("氏。", "氏。女一：淑英，适张门。") == :printer_error
+}
+
+test "an omission that was made good is the clan's to ask for again" {
+  var entry = spoiled_addition("女一：英，适门。")
+  expect entry.carry_out("：英", "：淑英") == :printer_error
+  _ = entry.carry_out("：淑英", "：英")
+  expect entry.carry_out("：英", "：淑英") == :alteration
+  expect entry.carry_out("适门", "适张门") == :printer_error
+}
+
+test "a spoiled correction that an editor accepts is the clan's to change" {
+  var added = spoiled_addition(each("女一：英，适张门。", "女一：淑英，", "淑英，适张门。"))
+  added.accept_all()
+  expect added.payer_for("德明，配李氏。女一：淑英，适张门。") == :clan
+
+  var deleted = entry_with("德明，字子厚，号东山，配李氏。", ["字子厚，号东山，>"])
+  _ = deleted.after("德明，厚，山，配李氏。")
+  _ = deleted.reject(1, 1)
+  deleted.accept_all()
+  expect deleted.cause_of("厚，", "") == :alteration
+}
+
+test "accepting one change excuses no omission elsewhere" {
+  var entry = spoiled_addition("女一：英，适门。")
+  _ = entry.carry_out("：英", "：淑英")
+  _ = entry.after("得明，配李氏。女一：淑英，适门。")
+  for _ in 0..2 { entry.accept(entry.unrequested_changes()[0]) }
+  expect entry.changes() == "11:>英，适门"
+  expect entry.cause_of("得", "德") == :alteration
+  expect entry.cause_of("适门", "适张门") == :printer_error
+}
+
 // ## A correction that the printer spoils
 // No character occurs twice in these entries, so it's plain which were left out or left in.
 
@@ -385,9 +462,9 @@ data Field {
 }
 
 // Whether a request is the clan's. It's none if that depends on what's still left out.
-fn Field.takes_alteration(self) -> Bool? {
-  if @printed != @agreed or @unfinished is not none { return false }
-  if @is_unclear { none } else { true }
+fn Field.takes_alteration(self, to: Str) -> Bool? {
+  if @printed != @agreed or (@unfinished is some(wanted) and wanted == to) { return false }
+  if @is_unclear { none } else { @unfinished is none }
 }
 
 fn Field.work_on(edit self, to: Str) {
@@ -482,7 +559,7 @@ fn take_step(edit model: Model, edit entry: Entry, step: Step) {
       same = model.followed_in(at).first_where(index => model.asked[index].to == to)
       expect id == (same else model.asked.size)
       if same is none {
-        is_alteration = field.takes_alteration()
+        is_alteration = field.takes_alteration(to)
         model.asked.push(Asked { field: at, from: field.printed, to, is_alteration })
         model.judge(at, false)
         if model.followed_in(at).size == 1 { accept_losses(edit model.fields[at], edit entry, to) }
@@ -665,6 +742,7 @@ test "the printer pays to put a spoiled correction right, and then owes nothing"
     }
 
     entry.take_proof(right, 2)
+    _ = entry.reject(1, 2) catch :already_done | :already_decided {}
     entry.accept_all()
     expect entry.payer_for("{right}某") == :clan and entry.payer_for("某{right}") == :clan
   }

@@ -10,6 +10,8 @@ pub fn Span.is_empty(self) -> Bool { @start == @end }
 // An empty span overlaps only one that it's strictly inside.
 pub fn Span.overlaps(self, other: Span) -> Bool { @start < other.end and other.start < @end }
 
+pub fn Span.touches(self, other: Span) -> Bool { @start <= other.end and other.start <= @end }
+
 pub fn Span.of(self, text: Str) -> Str { text[@start..@end] }
 
 // A variation selector is invisible, and chooses another form of the character before it.
@@ -72,4 +74,45 @@ fn Difference.next(self, gap: Int) -> Difference {
     before: Span { start: before, end: before },
     after: Span { start: after, end: after },
   }
+}
+
+// Returns `base` without the characters that either version removes, and with those that either
+// adds.
+pub fn merged(base: Str, first: Str, second: Str) -> Text {
+  chars = base.char_list()
+  (ours, theirs) = (edits_to(chars, first), edits_to(chars, second))
+  var text = ""
+  for at in 0..=chars.size {
+    if ours[at].keeps and theirs[at].keeps { text.push_char(chars[at - 1]) }
+    text += both_added(ours[at].adds, theirs[at].adds)
+  }
+
+  text
+}
+
+// If neither holds the other, nothing says which comes first. So what only the first has goes on
+// each side of the second.
+fn both_added(first: Str, second: Str) -> Text {
+  runs = differences(first, second)
+  if runs.all(run => run.after.is_empty()) { return first }
+  rest = runs.map(run => run.before.of(first)).join("")
+  "{rest}{second}{rest}"
+}
+
+// Whether a version keeps one character of its base, and what it adds after that.
+data Edit { keeps: Bool = false, adds: Text = "" }
+
+// Returns an edit for the start of the base, and then one for each character.
+fn edits_to(base: [Char], version: Str) -> List<Edit> {
+  chars = version.char_list()
+  var edits: List<Edit> = [Edit {}]
+  for change in diff.items(base, chars) {
+    match change {
+      :same(_, _) => edits.push(Edit { keeps: true })
+      :removed(_) => edits.push(Edit {})
+      :added(at) => edits[edits.size - 1].adds.push_char(chars[at])
+    }
+  }
+
+  edits
 }

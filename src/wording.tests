@@ -27,3 +27,11 @@ test "the differences turn one text into the other" (before: Text, after: Text) 
 
   expect "{rebuilt}{before[done..]}" == after
 }
+
+test merged {
+  "王明生于", "王鸣生于", "王明生" => "王鸣生"
+  "字子厚", "", "字厚"             => ""
+  "英", "淑英", "淑英女"           => "淑英女"
+  "", "女淑英", "女英"             => "女淑英"
+  "", "适张门", "生子"             => "适张门生子适张门"
+}
