@@ -19,7 +19,7 @@ data Passage { agreed: Text, printed: Text, marks: List<Int> = [] }
 
 pub type Collation {
   passages: List<Passage>,
-  // The agreed text with the corrections that were set aside unfinished, if that differs from it.
+  // The agreed text with the unfinished corrections that were remembered, if that differs from it.
   owed: Text? = none,
 } where not passages.is_empty()
 
@@ -230,7 +230,7 @@ pub fn Collation.intended(self, unfinished: [Correction]) -> Text {
   @corrected(@owed else @agreed(), unfinished)
 }
 
-// Keeps unfinished corrections in the intended text, before their marks go.
+// Keeps unfinished corrections in the intended text, whatever becomes of them and their marks.
 pub fn Collation.remember(edit self, unfinished: [Correction]) {
   if not unfinished.is_empty() { @set_owed(@intended(unfinished)) }
 }

@@ -179,6 +179,7 @@ pub fn Entry.take_proof(edit self, text: Str, round: Round) {
     }
   }
 
+  spoiled = @spoiled_while_waiting(text)
   open = @corrections.filter(each => each.status.is_open)
   @collation.reprint(text, Map.of(open, each => (each.id, copy each.request.new_core())))
   were_done = done_ids(@corrections)
@@ -186,6 +187,43 @@ pub fn Entry.take_proof(edit self, text: Str, round: Round) {
   for edit each in @corrections { each.check(text, @collation.span_of(each.id), round) }
 
   @collation.close(closed(@corrections, were_done))
+  @collation.remember(spoiled)
+}
+
+// How much of a correction's edits a new text has, and how much it lacks, in bytes.
+data Attempt { correction: Correction, made: Int, left: Int }
+
+// A proof doesn't check a request that waits, but the printer may have had it before its rival
+// came. Of rivals, it has worked on the one that the new text has the most of.
+fn Entry.spoiled_while_waiting(self, text: Str) -> List<Correction> {
+  waiting = @corrections.filter(each => each.status == :waiting and each.worked_in is none)
+  if waiting.is_empty() or text.is_empty() or text == @printed { return [] }
+
+  attempts =
+    waiting.filter_map(each => attempt_at(each, @collation.span_of(each.id), @printed, text))
+  var taken = @unfinished_work().map(each => each.id), spoiled = List<Correction>()
+  for Attempt { correction, left, .. } in attempts.sorted_by(each => (-each.made, each.left)) {
+    if correction.rivals.any(id => taken.has(id)) { continue }
+    taken.push(correction.id)
+    if left > 0 { spoiled.push(correction) }
+  }
+
+  spoiled
+}
+
+// It's none unless the text has begun to change from the old wording to the replacement.
+fn attempt_at(correction: Correction, core: Span, before: Str, text: Str) -> Attempt? {
+  if core.of(before) != correction.request.old_core() { return none }
+
+  wanted = Placed { request: correction.request, core }.applied_to(before)
+  (asked, made) =
+    (wording.edits_between(before, wanted), wording.edits_shared(before, wanted, text))
+
+  // Any misprint loses some of the old characters, so that alone is work only on a deletion.
+  is_deletion = asked == before.size - wanted.size
+  lost = wording.edits_shared(before, "{before[..core.start]}{before[core.end..]}", text)
+  if made <= if is_deletion { 0 } else { lost } { return none }
+  Attempt { correction, made, left: asked - made }
 }
 
 fn done_ids(corrections: [Correction]) -> List<Int> {

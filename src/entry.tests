@@ -318,6 +318,32 @@ test "the clan doesn't pay again for an addition that was worked on and then tak
   expect entry.cause_of("氏。", "氏。女一：淑英，适张门。") == :printer_error
 }
 
+fn disputed_addition(text: Str) -> Entry {
+  var entry =
+    entry_with("德明，配李氏。", ["李氏。>李氏。女一：淑英，适张门。", "李氏。>李氏。女一：淑英。"])
+  expect entry.after("德明，配李氏。{text}") == "waiting waiting"
+  entry
+}
+
+test "the printer pays for what it left out of a request that it set while that waited" {
+  var entry = disputed_addition("女一：英，适门。")
+  expect entry.carry_out("：英", "：淑英") == :printer_error
+  expect entry.cause_of("适门", "适张门") == :printer_error
+}
+
+test "a misprint isn't work on a request that waits" {
+  var entry = entry_with("王明生", ["明>鸣", "明>铭"])
+  for text in ["王朋生", "王明生"] { _ = entry.after(text) }
+  for id in [1, 2] { _ = entry.reject(id, 1) }
+  expect entry.cause_of("明", each("鸣", "铭")) == :alteration
+}
+
+test "setting one rival isn't work on another" {
+  var entry = disputed_addition("女一：淑英。")
+  _ = entry.uphold(2, 1)
+  expect entry.cause_of("英。", "英，适张门。") == :alteration
+}
+
 test "an omission that was made good is the clan's to ask for again" {
   var entry = spoiled_addition("女一：英，适门。")
   expect entry.carry_out("：英", "：淑英") == :printer_error
@@ -444,6 +470,32 @@ test "the printer pays to make good its work, whatever follows, and the clan for
         2 => _ = entry.uphold(chosen, id) catch _ {}
         else => _ = entry.reject(chosen, id) catch _ {}
       }
+    }
+  }
+}
+
+test "that holds for a request that waited while the printer set it" (seed: Int) {
+  var rng = random.new(seed)
+  for _ in 0..10 {
+    var slots = any_correction(edit rng)
+    manuscript = text_of(slots, slot => slot.is_printed)
+    var entry = Entry(manuscript)
+    _ = entry.ask(manuscript, text_of(slots, slot => slot.is_wanted))
+    _ = entry.ask(manuscript, "某".repeat(30))
+    text = set_carelessly(edit slots, edit rng)
+    added = slots.filter(slot => slot.is_in_correction and slot.is_wanted)
+    is_begun = if added.is_empty() {
+      text != manuscript
+    } else {
+      added.any(slot => slot.is_printed)
+    }
+
+    if not is_begun or text.is_empty() { continue }
+
+    expect entry.after(text) == "waiting waiting"
+    for id in 1..=3 {
+      for mend in mends_of(slots) { expect entry.payer_for(mend) != :clan }
+      _ = entry.reject(id, 1) catch :already_decided {}
     }
   }
 }

@@ -65,6 +65,16 @@ pub fn differences(before: Str, after: Str) -> List<Difference> {
   found
 }
 
+// How many bytes are removed or added to turn one text into the other.
+pub fn edits_between(a: Str, b: Str) -> Int {
+  differences(a, b).sum(run => run.before.of(a).size + run.after.of(b).size)
+}
+
+// How many of those two versions of a text both make.
+pub fn edits_shared(base: Str, a: Str, b: Str) -> Int {
+  (edits_between(base, a) + edits_between(base, b) - edits_between(a, b)) / 2
+}
+
 fn Difference.is_empty(self) -> Bool { @before.is_empty() and @after.is_empty() }
 
 // Returns an empty run that starts `gap` bytes after this one.
