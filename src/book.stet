@@ -35,7 +35,7 @@ data EntryRow is Row {
   passages: json.AsText<Collation>,
 }
 
-data SavedEntry is Row { key: Text, passages: json.AsText<Collation> }
+data SavedEntry is Row { key: Text, passages: json.AsText<Collation>, has_forgotten_work: Bool }
 data SavedCorrection is Row { entry: Text, correction: Correction }
 
 // Returns an entry for each key. One that the volume doesn't have is empty.
@@ -55,9 +55,35 @@ pub fn load(edit tx: Tx, volume_id: Int, keys: [Text]) -> Map<Text, Entry> {
     "select * from {access.entries(volume_id)} where key = any({keys})"
   ) {
     entries[saved.key] = Entry.restore(saved.passages.value, corrections.get(saved.key) else [])
+    if saved.has_forgotten_work {
+      recall_work(edit tx, volume_id, saved.key, edit entries[saved.key])
+    }
   }
 
   entries
+}
+
+// A correction, and its entry before and after the proof that first worked on it.
+data EarlierWork is Row { correction: Correction, before: Text, after: Text }
+
+// Finds the corrections that an earlier build set aside unfinished. Saving the entry keeps them.
+fn recall_work(edit tx: Tx, volume_id: Int, key: Str, edit loaded: Entry) {
+  set_aside = Status.all.filter(status => not status.is_followed())
+  found = tx.all<EarlierWork>("""
+    select correction.*, finding.finding->>'before' as before, finding.finding->>'after' as after
+    from {access.corrections()} join {access.findings(volume_id)}
+      on finding.entry = correction.entry and finding.round = correction.worked_in
+    where correction.volume_id = {volume_id} and correction.entry = {key}
+      and status = any({set_aside}) and not has_closed
+    order by worked_in, id
+    """)
+
+  for round in found.chunks_by(each => each.correction.worked_in) {
+    is_accepted = round[0].after == loaded.collation.agreed()
+    if not is_accepted {
+      loaded.recall(round.map(each => each.correction), round[0].before)
+    }
+  }
 }
 
 pub fn load_one(edit tx: Tx, volume_id: Int, key: Str) -> Entry {
@@ -92,6 +118,6 @@ pub fn save(edit tx: Tx, volume: LockedVolume, revisions: [Revision]) {
   _ = tx.insert_all(access.entries_to_change(volume), rows, on_conflict: """
     (volume_id, key) do update
     set agreed = excluded.agreed, printed = excluded.printed, passages = excluded.passages,
-        unrequested_changes = excluded.unrequested_changes
+        unrequested_changes = excluded.unrequested_changes, has_forgotten_work = false
     """)
 }

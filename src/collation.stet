@@ -235,6 +235,11 @@ pub fn Collation.remember(edit self, unfinished: [Correction]) {
   if not unfinished.is_empty() { @set_owed(@intended(unfinished)) }
 }
 
+// Does the same for corrections that only an earlier collation of the entry has marks for.
+pub fn Collation.recall(edit self, unfinished: [Correction], earlier: Collation) {
+  @set_owed(earlier.corrected(@owed else @agreed(), unfinished))
+}
+
 // Keeps up with an accepted change. That also settles what the printer left out or left in there,
 // once no other change is left beside it.
 fn Collation.follow_acceptance(edit self, accepted: Span, agreed_before: Str) {

@@ -124,5 +124,16 @@ pub Migrations is db.Schema {
             and correction.cause = 'alteration' and correction.worked_in = bill.round)
         """,
     ),
+    // These entries' passages were saved without the corrections that were set aside unfinished.
+    db.step(
+      "flag_forgotten_work",
+      """
+        alter table entry add column has_forgotten_work boolean not null default false;
+        update entry set has_forgotten_work = true
+        where (volume_id, key) in (
+          select volume_id, entry from correction
+          where status in ('rejected', 'superseded') and worked_in is not null and not has_closed)
+        """,
+    ),
   ]
 }

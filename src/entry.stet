@@ -36,6 +36,18 @@ pub fn Entry.restore(take collation: Collation, take corrections: List<Correctio
   Entry { printed, collation, corrections }
 }
 
+// Takes corrections that were set aside unfinished, and the text in which the printer worked on
+// them.
+pub fn Entry.recall(edit self, unfinished: [Correction], text: Str) {
+  var earlier = Collation(text)
+  for each in unfinished {
+    placed = place(text, each.request) catch _ { continue }  // A proof had changed its old wording.
+    earlier.mark(each.id, placed.core, each.request.new_core())
+  }
+
+  @collation.recall(unfinished, earlier)
+}
+
 // ## Requests
 
 pub table Refusal      | message: error.Sentence {

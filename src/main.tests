@@ -2,6 +2,7 @@
 import error
 import json
 import keys { FakeKeys }
+import sql
 import tasks
 import server/access_test { Customer }
 import server/db { Schema }
@@ -536,6 +537,52 @@ test "the clan pays for an addition that was missed, rejected and requested agai
     expect whose(ask(east, "12-3", "李氏。", "李氏。女一：淑英，适张门。")) == the_clans
     _ = send_proof(press, 3, ["{couple}女一：淑英，适张门。"])
     expect billed(3, [2]) == "alteration 5.00 0.00"
+  })
+}
+
+// The rows that the build before "flag_forgotten_work" saved. In each entry the printer spoiled an
+// addition in round 1. That was then left open, rejected, superseded by a mend that closed in round
+// 2, or rejected with what was printed accepted.
+const older_rows: Sql = """
+  insert into volume (title, round) values ('卷一', 2);
+  insert into entry (volume_id, key, agreed, printed, unrequested_changes, passages) values
+    (1, 'open', '李氏。', '李氏。女英适门', 0, '\{"passages":[
+      \{"agreed":"李氏。","printed":"李氏。","marks":[]},
+      \{"agreed":"","printed":"女英适门","marks":[1]},
+      \{"agreed":"","printed":"","marks":[]}]}'),
+    (1, 'rejected', '李氏。', '李氏。女英适门', 1, '\{"passages":[
+      \{"agreed":"李氏。","printed":"李氏。女英适门","marks":[]}]}'),
+    (1, 'superseded', '李氏。淑', '李氏。女淑英适门', 2, '\{"passages":[
+      \{"agreed":"李氏。","printed":"李氏。女","marks":[]},
+      \{"agreed":"淑","printed":"淑","marks":[5]},
+      \{"agreed":"","printed":"英适门","marks":[]}]}'),
+    (1, 'accepted', '李氏。女英适门', '李氏。女英适门', 0, '\{"passages":[
+      \{"agreed":"李氏。女英适门","printed":"李氏。女英适门","marks":[]}]}');
+  insert into correction (
+    volume_id, entry, requested_by, old_wording, replacement, status, rivals, has_closed, worked_in, cause
+  ) values
+    (1, 'open', 1, '氏。', '氏。女淑英适张门', 'partly_done', '\{}', false, 1, 'alteration'),
+    (1, 'rejected', 1, '氏。', '氏。女淑英适张门', 'rejected', '\{}', false, 1, 'alteration'),
+    (1, 'superseded', 1, '氏。', '氏。女淑英适张门', 'superseded', '\{}', false, 1, 'alteration'),
+    (1, 'accepted', 1, '氏。', '氏。女淑英适张门', 'rejected', '\{}', false, 1, 'alteration'),
+    (1, 'superseded', 1, '女英', '女淑英', 'done', '\{}', true, 2, 'alteration');
+  insert into finding (volume_id, round, entry, finding)
+    select 1, 1, entry, jsonb_build_object(
+      'entry', entry, 'before', '李氏。', 'after', '李氏。女英适门', 'unrequested_changes', '[]'::jsonb,
+      'corrections', jsonb_build_array(
+        jsonb_build_object('id', id, 'status', 'partly_done', 'reopened', false)))
+    from correction where worked_in = 1
+  """
+
+test "the printer pays for what it left out before the service kept track of that" {
+  test_db.run(main, database.Migrations.steps[..10], inserts: [older_rows], () => {
+    for key in ["open", "rejected", "superseded"] {
+      expect whose(ask(editor(), key, "门", "门生子")) == the_clans
+      expect whose(ask(editor(), key, "适门", "适张门")) == the_printers
+    }
+
+    expect whose(ask(editor(), "accepted", "适门", "适张门")) == the_clans
+    expect test_db.rows("select key from entry where has_forgotten_work").is_empty()
   })
 }
 
