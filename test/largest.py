@@ -83,12 +83,45 @@ def check_volume(title, count, size, places):
     assert call("GET", f"/bills/{bills[0]['id']}") == bills[0]
 
 
+def check_spoiled(count):
+    """Has the printer drop half of a long addition to each entry, and part of one of 199 rival
+    additions to the first, which it also garbles."""
+    texts, added = [any_text(2_000) for _ in range(count)], [any_text(1_990) for _ in range(count)]
+    path = f"/volumes/{call('POST', '/volumes', {'title': 'spoiled', 'entries': entries(texts)})['id']}"
+
+    def ask(key, old_wording, replacement):
+        request = {"entry": str(key), "old_wording": old_wording, "replacement": replacement}
+        return call("POST", f"{path}/corrections", request)
+
+    def send(round, texts):
+        return call("POST", f"{path}/proofs", {"round": round, "entries": entries(texts)})
+
+    rivals = [any_text(9) for _ in range(199)]
+    for rival in rivals:
+        ask(0, texts[0][-9:], texts[0][-9:] + rival)
+    ids = [ask(key, texts[key][-9:], texts[key][-9:] + added[key])["id"] for key in range(1, count)]
+    printed = [garbled(texts[0]) + rivals[0][1:]] + [text + more[::2] for text, more in zip(texts, added)][1:]
+    assert send(1, printed)["partly_done"] == count - 1
+    assert ask(0, rivals[0][1:], rivals[0])["payer"] == "printer"
+
+    for key, id in enumerate(ids, 1):
+        call("POST", f"/corrections/{id}/reject", {})
+        assert ask(key, added[key][:20:2], added[key][:19])["payer"] == "printer"
+        printed[key] = printed[key].replace(added[key][:20:2], added[key][:19])
+    assert send(2, printed)["done"] == count - 1
+    assert ask(1, added[1][20:40:2], added[1][20:39])["payer"] == "printer"
+    assert ask(1, texts[1][:9], "龍" + texts[1][:9])["payer"] == "clan"
+    change = call("GET", f"{path}/changes")["items"][1]
+    call("POST", f"{path}/changes/accept", {"entry": change["entry"], "change": change["changes"][0]})
+
+
 log = open("server.log", "w")
 server = subprocess.Popen([os.environ["PROGRAM"]], env={**os.environ, "ADMIN_TOKEN": TOKEN}, stderr=log)
 try:
     wait_until_up()
     check_volume("the most entries", 50_000, 46, range(0, 40, 10))
     check_volume("the longest entries", 690, 4_000, range(0, 4_000, 20))
+    check_spoiled(10)
 finally:
     server.terminate()
     server.wait()
