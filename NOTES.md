@@ -1,21 +1,26 @@
 # Notes
 
 ## Open questions
-- **Who pays when one correction both mends a printer's error and alters the wording?** The spec doesn't say how to split a bill's line. For now the printer pays all of it, so that the clan never pays for any part of a mend.
-- **Which round does the clan pay for, if its alteration took several?** For now it's the first in which the printer changed the passage, even if the result was wrong. The later ones mend the printer's own work.
-- **Is a printer's change still an error after an editor accepts it?** For now it becomes the clan's wording, so changing it back is the clan's alteration.
-- **Should the order of entries be checked?** For now an entry's key gives its place in the book, and the order in which a proof lists them is ignored.
+- **Who pays to alter what the printer got right in a correction that never closed?** For now it's the printer, until the correction closes or an editor accepts what's printed, because that passage still isn't the agreed text.
+- **Should requests from before the rule on what's left out be judged again?** For now a correction keeps the cause that it was given, even if it isn't billed yet. An editor can reject one that isn't done, and have it requested again.
 
 ## Rules that must always hold
 1. A correction is done only while the latest proof has exactly the requested characters, at the place that was asked for.
 2. A correction reopens if a later proof loses those characters.
 3. Conflicting requests for one passage wait for an editor. No proof settles them.
 4. A change that nobody requested is reported until the printer undoes it, a correction replaces it or an editor accepts it.
-5. The clan is never charged for fixing an error that the printer introduced, nor twice for one correction.
+5. The clan is never charged for fixing an error that the printer introduced, including one made while working in a correction, nor twice for one correction.
 6. A volume is ready only if its latest proof is the clan's text, with no correction open or waiting.
+7. The clan still pays, once, for wording that the printer has never worked on. Where the texts can't tell whose it is, README.md's rule spares the clan.
 
 ## Other rules
 - The clan's agreed text is the manuscript, with each correction that has closed and each change that an editor accepted.
+- Wording that an editor has accepted is the clan's own from then on. Accepting all the changes in a spoiled correction's place also accepts what was left out or left in there.
+- The printer pays all of a correction that both mends and alters.
+- The clan pays for the first round in which its alteration was worked on, even if that came out wrong.
+- Once the printer has worked on a correction, a request that makes good any of what it left out or left in is the printer's. That holds in any later round, and whether the correction is open, waiting, superseded or rejected.
+- For that rule, the printer has worked on a correction once it's done or partly done. It has also worked on a request that waits, if a proof has some but not all of it, and has no more of a rival.
+- An entry's key gives its place, and the order in a proof is ignored.
 - Nothing is normalized. Simplified, traditional and compatibility forms, variation selectors, punctuation and spaces all count.
 - The old wording has to occur exactly once in the entry's latest proof, or in the manuscript before the first.
 - An entry that a proof leaves out has an empty text. An empty old wording adds an entry, and an empty replacement deletes the wording.

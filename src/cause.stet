@@ -15,7 +15,8 @@ pub Cause is Json
 pub Cause is Row
 
 // Takes an entry as the clan agreed it, as it would be if the printer had finished each correction
-// that it has worked on, as it's printed, and as a new correction would leave it.
+// that it has worked on, as it's printed, and as a new correction would leave it. The correction is
+// the printer's if it mends the entry by either of the first two.
 pub fn of(agreed: [Char], intended: [Char], printed: [Char], corrected: [Char]) -> Cause {
   claim (result == :alteration)
     == (only_departs(agreed, printed, corrected, plain)
