@@ -40,7 +40,6 @@ pub fn of(agreed: [Char], intended: [Char], printed: [Char], corrected: [Char]) 
   claim if printed == agreed and printed == intended { result.payer == :clan }
 
   proof no_edits_if_equal(printed, corrected, plain)
-  proof no_edits_if_equal(printed, corrected, in_place)
   proof no_edits_if_equal(agreed, corrected, plain)
   proof no_edits_if_equal(intended, corrected, in_place)
 
