@@ -80,7 +80,7 @@ fn mends(right: [Char], printed: [Char], corrected: [Char], weight: Weight) -> B
 
 // The least that it costs to turn `a` into `b`, by adding, removing and replacing characters.
 spec fn edits(a: [Char], b: [Char], weight: Weight) -> Int {
-  claim 0 <= result
+  claim 0 <= result <= (a.size + b.size) * weight
 
   if a.size == 0 or b.size == 0 { return (a.size + b.size) * weight }
   (a_rest, b_rest) = (a[..a.size - 1], b[..b.size - 1])
