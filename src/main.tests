@@ -586,6 +586,107 @@ test "the printer pays for what it left out before the service kept track of tha
   })
 }
 
+// ## A request that's freed from waiting
+
+// Each is an entry's key, the old wording and the replacement.
+type Rival = (Str, Str, Str)
+
+const daughter: Rival = ("12-3", "李氏。", "李氏。女一：淑英。")
+const burial: Rival = ("12-3", "李氏。", "李氏。葬东山。")
+
+// Makes the requests after round 1, in each possible order. The scene gets their ids as they're
+// listed here.
+fn with_rivals(manuscript: Str, rivals: [Rival], scene: fn(TestClient, List<Int>)) {
+  var order = List<Int>()
+  for at in 0..rivals.size { order.insert(each(0..=at), at) }
+  with_volume([manuscript], (east, press) => {
+    _ = send_proof(press, 1, [manuscript])
+    var ids = List.filled(rivals.size, 0)
+    for at in order {
+      (key, old_wording, replacement) = rivals[at]
+      ids[at] = ask(east, key, old_wording, replacement).int_at("id")
+    }
+
+    scene(press, ids)
+  })
+}
+
+fn status_of(id: Int) -> Text { editor().get("/corrections/{id}").text_at("status") }
+
+fn upheld(id: Int) -> Text {
+  editor().post("/corrections/{id}/uphold", "").text_at("status")
+}
+
+test "an upheld addition that the proof has is done, and reopens only if it's lost" {
+  with_rivals(couple, [daughter, burial], (press, ids) => {
+    _ = send_proof(press, 2, ["{couple}女一：淑英。"])
+    expect statuses() == "waiting waiting"
+    expect press.get("/volumes/1/changes").json_at("items.0.changes")
+      == `[{"at":7,"agreed":"","printed":"女一：淑英。"}]`
+
+    expect upheld(ids[0]) == "done" and status_of(ids[1]) == "superseded"
+    expect press.get("/volumes/1/entries").text_at("items.0.agreed") == "德明，配李氏。女一：淑英。"
+    expect changed_entries() == "" and is_ready()
+    expect billed(2, [ids[0]]) == "alteration 5.00 0.00"
+
+    _ = send_proof(press, 3, ["{couple}女一：淑英。"])
+    expect status_of(ids[0]) == "done"
+    _ = send_proof(press, 4, [couple])
+    expect status_of(ids[0]) == "missed"
+    expect press.get("/corrections/{ids[0]}").json_at("reopened") == "true"
+  })
+}
+
+test "an addition that the proof has is done once its last rival is rejected" {
+  with_rivals(couple, [daughter, burial, ("12-3", "李氏。", "李氏。继配王氏。")], (press, ids) => {
+    _ = send_proof(press, 2, ["{couple}葬东山。"])
+    _ = editor().post("/corrections/{ids[0]}/reject", "")
+    expect ids.map(id => status_of(id)) == ["rejected", "waiting", "waiting"]
+    _ = editor().post("/corrections/{ids[2]}/reject", "")
+    expect status_of(ids[1]) == "done" and is_ready()
+  })
+}
+
+test "an upheld new entry that the proof has is done" {
+  with_rivals(
+    couple,
+    [("12-4", "", "文富，配陈氏。"), ("12-4", "", "文贵，早卒。")],
+    (press, ids) => {
+      _ = send_proof(press, 2, [couple, "12-4=文富，配陈氏。"])
+      expect upheld(ids[0]) == "done" and is_ready()
+    },
+  )
+}
+
+test "an upheld replacement that the proof has is done, though its rival was an addition" {
+  rivals = [("12-3", "三年", "廿八年"), ("12-3", "三年", "十三年")]
+  with_rivals("12-3=德明，生于光绪三年，配李氏。", rivals, (press, ids) => {
+    _ = send_proof(press, 2, ["12-3=德明，生于光绪廿八年，配李氏。"])
+    expect upheld(ids[0]) == "done" and changed_entries() == "" and is_ready()
+  })
+}
+
+test "an upheld addition that's spoiled, or has its rival beside it, is checked like any other" {
+  printed = each("{couple}女一：英。", "{couple}女一：淑英。葬东山。")
+  with_rivals(couple, [daughter, burial], (press, ids) => {
+    _ = send_proof(press, 2, [printed])
+    expect upheld(ids[0]) == "pending" and not is_ready()
+    _ = send_proof(press, 3, [printed])
+    expect status_of(ids[0]) == "partly_done"
+    _ = send_proof(press, 4, ["{couple}女一：淑英。"])
+    expect status_of(ids[0]) == "done" and is_ready()
+  })
+}
+
+test "an upheld addition is pending if the proof has its rival" {
+  with_rivals(couple, [daughter, burial], (press, ids) => {
+    _ = send_proof(press, 2, ["{couple}女一：淑英。"])
+    expect upheld(ids[1]) == "pending" and not is_ready()
+    _ = send_proof(press, 3, ["{couple}葬东山。"])
+    expect status_of(ids[1]) == "done" and is_ready()
+  })
+}
+
 // ## Every route
 
 // Takes a volume of its own through each kind of request.
