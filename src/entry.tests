@@ -15,14 +15,15 @@ fn Entry.after(edit self, proof_text: Str) -> Text {
   @statuses()
 }
 
-// Each request is written "old>new".
+// The request is written "old>new".
+fn Entry.ask_for(edit self, request: Str) -> Int {
+  (old_wording, replacement) = request.cut('>')
+  @ask(old_wording, replacement else panic("a request has a >"))
+}
+
 fn entry_with(manuscript: Str, requests: [Str]) -> Entry {
   var entry = Entry(manuscript)
-  for request in requests {
-    (old_wording, replacement) = request.cut('>')
-    _ = entry.ask(old_wording, replacement else panic("a request has a >"))
-  }
-
+  for request in requests { _ = entry.ask_for(request) }
   entry
 }
 
@@ -689,16 +690,19 @@ fn any_edit(edit rng: random.Rng, text: Str) -> Edit {
 
 fn Edit.made_in(self, text: Str) -> Text { "{text[..@start]}{@text}{text[@end..]}" }
 
-// Requests some edit, with a character or two quoted on each side. It may be refused.
-fn Entry.ask_anything(edit self, edit rng: random.Rng, id: Int) {
-  change = any_edit(edit rng, @printed)
-  before = Text.from_chars(@printed[..change.start].char_list().last_items(rng.below(3)))
-  after = @printed[change.end..].first_chars(rng.below(3))
-  request = Request {
-    old_wording: "{before}{@printed[change.start..change.end]}{after}",
-    replacement: "{before}{change.text}{after}",
+// Asks for the edit, with a character or two quoted on each side.
+fn Edit.request_in(self, text: Str, edit rng: random.Rng) -> Request {
+  before = Text.from_chars(text[..@start].char_list().last_items(rng.below(3)))
+  after = text[@end..].first_chars(rng.below(3))
+  Request {
+    old_wording: "{before}{text[@start..@end]}{after}",
+    replacement: "{before}{@text}{after}",
   }
+}
 
+// Requests some edit. It may be refused.
+fn Entry.ask_anything(edit self, edit rng: random.Rng, id: Int) {
+  request = any_edit(edit rng, @printed).request_in(@printed, edit rng)
   _ = @request(id, request) catch _ {}
 }
 
@@ -798,4 +802,132 @@ test "the printer pays to put a spoiled correction right, and then owes nothing"
     entry.accept_all()
     expect entry.payer_for("{right}某") == :clan and entry.payer_for("某{right}") == :clan
   }
+}
+
+// ## A request that's freed from waiting
+
+// An entry in which request 0 waits, among rivals that came before it or after it.
+data Dispute {
+  entry: Entry,
+  alone: Entry,  // The same entry, if that had been its only request.
+  right: Text,   // What it asks for.
+}
+
+fn any_dispute(edit rng: random.Rng, is_after_misprint: Bool) -> Dispute {
+  loop {
+    var entry = Entry(any_text(edit rng, 8))
+    if is_after_misprint { entry.take_proof(entry.misprinted(edit rng), 1) }
+
+    change = any_edit(edit rng, entry.printed)
+    request = change.request_in(entry.printed, edit rng)
+    var alone = copy entry
+    _ = alone.request(0, request) catch _ { continue }
+
+    var ids = List.filled_by(2 + rng.below(4), id => id)
+    rng.shuffle(edit ids)
+    for id in ids {
+      if id == 0 { _ = entry.request(0, request) } else { entry.ask_anything(edit rng, id) }
+    }
+
+    if entry.corrections.any(each => each.id == 0 and each.status == :waiting)
+        and entry.corrections.all(each => each.id == 0 or each.rivals.has(0)) {
+      return Dispute { right: change.made_in(entry.printed), entry, alone }
+    }
+  }
+}
+
+fn Entry.misprinted(self, edit rng: random.Rng) -> Text {
+  any_edit(edit rng, @printed).made_in(@printed)
+}
+
+fn Entry.disputed(self) -> Correction {
+  @corrections.first_where(each => each.id == 0) else panic("it's never set aside")
+}
+
+// Upholds request 0, or rejects its rivals one by one.
+fn Entry.free_disputed(edit self, edit rng: random.Rng, round: Round) {
+  while rng.choice(@disputed().rivals) is some(rival) {
+    expect @disputed().status == :waiting
+    _ = if rng.below(2) == 0 { @uphold(0, round) } else { @reject(rival, round) }
+  }
+}
+
+test "a freed request is done if the proof is just what it asked for, whatever came before" (
+  seed: Int,
+) {
+  var rng = random.new(seed)
+  for _ in 0..20 {
+    is_after_misprint = rng.below(2) == 0
+    Dispute { entry: waiting, right, .. } = any_dispute(edit rng, is_after_misprint)
+    var entry = copy waiting
+    for _ in 0..rng.below(3) {
+      entry.take_proof(if rng.below(4) == 0 { "" } else { entry.misprinted(edit rng) }, 2)
+    }
+
+    entry.take_proof(right, 3)
+    entry.free_disputed(edit rng, 3)
+    expect entry.disputed().status == :done and entry.disputed().worked_in == 3
+    if not is_after_misprint {
+      expect entry.collation.agreed() == right and entry.changes() == ""
+    }
+
+    expect entry.after(right) == "done"
+  }
+}
+
+// After an earlier misprint, a wrong proof can often be read in two ways that are just as good. So
+// the next test tries those on plain wording.
+test "a freed request is judged as if it had never had a rival" (seed: Int) {
+  var rng = random.new(seed)
+  for _ in 0..20 {
+    Dispute { entry: waiting, alone: unopposed, right } =
+      any_dispute(edit rng, is_after_misprint: false)
+    var entry = copy waiting, alone = copy unopposed
+    text = if rng.below(2) == 0 {
+      entry.misprinted(edit rng)
+    } else {
+      any_edit(edit rng, right).made_in(right)
+    }
+
+    entry.take_proof(text, 2)
+    entry.free_disputed(edit rng, 2)
+    expect entry.statuses() == if alone.after(text) == "done" { "done" } else { "pending" }
+    expect entry.after(text) == alone.statuses()
+  }
+}
+
+test "extra characters beside a freed request count against it, unless they were there first" {
+  var requests: List<Str> = [
+    "李氏。>李氏。女一。",
+    each("李氏。>李氏。葬东山。", "。>，", "李氏。>季"),
+  ]
+  if each(false, true) { requests.reverse() }
+  var entry = Entry("德明，配李氏。")
+  is_there_first = each(false, true)
+  if is_there_first { _ = entry.after("德明，配李氏。某某") }
+  ids = requests.map(written => entry.ask_for(written))
+
+  // Another correction closes in the meantime.
+  _ = entry.ask("德明", "德明，字子厚")
+  _ = entry.after("德明，字子厚，配李氏。女一。某某")
+  _ = entry.uphold(ids[requests.find("李氏。>李氏。女一。") else panic("it's there")], 1)
+  expect (entry.statuses(), entry.changes())
+    == if is_there_first { ("done done", "14:>某某") } else { ("pending done", "") }
+}
+
+// Another error stays in the entry, so the texts aren't just equal once the mend is printed.
+test "a freed mend gives the clan its own text back, whatever its rival took" {
+  var requests: List<Str> = [
+    each("：。>：淑英。", "：>：淑英", "。葬>淑英。葬"),
+    each("：>：淑", "：>：英", "：>：淑贞", "：>：某某某", "：。>，"),
+  ]
+  if each(false, true) { requests.reverse() }
+  var entry = Entry("德明，女一：淑英。葬东山")
+  _ = entry.after("得明，女一：。葬东山")
+  ids = requests.map(written => entry.ask_for(written))
+  mend = ids[requests.find_where(written => written.contains("淑英")) else panic("one is")]
+  if each(false, true) { _ = entry.after("得明，女一：淑英。葬东山") }
+  _ = entry.uphold(mend, 1)
+  expect entry.after("得明，女一：淑英。葬东山") == "done"
+  expect entry.collation.agreed() == "德明，女一：淑英。葬东山" and entry.changes() == "0:德>得"
 }
