@@ -17,10 +17,18 @@ import ./wording { Span }
 // which may be empty, on each side of a run of marked ones.
 data Passage { agreed: Text, printed: Text, marks: List<Int> = [] }
 
+// The printed text in which some corrections were marked. Rivals' passages draw characters from
+// each other, so this is what says where one of them belongs once the others have gone.
+data Origin { printed: Text, places: List<Place> }
+
+// `agreed` is what the correction's passage would have had, if it were the only one.
+data Place { id: Int, span: Span, agreed: Text }
+
 pub type Collation {
   passages: List<Passage>,
   // The agreed text with the unfinished corrections that were remembered, if that differs from it.
   owed: Text? = none,
+  origins: List<Origin> = [],  // There's none for a correction that an earlier build marked.
 } where not passages.is_empty()
 
 pub Collation is Json { is_saved = true }
@@ -64,6 +72,7 @@ pub fn Collation.share_a_passage(self, id: Int, other: Int) -> Bool {
 
 // Marks the printed characters that a correction would replace with `wanted`.
 pub fn Collation.mark(edit self, id: Int, span: Span, wanted: Str) {
+  @note_origin(id, span, wanted)
   spans = @spans()
   (first, last) = @range_under(span)
   var passages = copy @passages[..first]
@@ -85,6 +94,17 @@ pub fn Collation.mark(edit self, id: Int, span: Span, wanted: Str) {
 
   passages.extend(@passages[last + 1..])
   @passages = passages
+}
+
+fn Collation.note_origin(edit self, id: Int, span: Span, wanted: Str) {
+  whole = Passage { agreed: @agreed(), printed: @printed() }
+  (_, inside, _) = whole.split(span, wanted)
+  place = Place { id, span, agreed: inside.agreed }
+  if edit @origins.last() is some(origin) and origin.printed == whole.printed {
+    origin.places.push(place)
+  } else {
+    @origins.push(Origin { printed: whole.printed, places: [place] })
+  }
 }
 
 // If this were kept, it would draw characters away from the rival's passage beside it.
@@ -150,10 +170,85 @@ pub fn Collation.unmark(edit self, ids: [Int]) {
   }
 
   @passages = passages
+  for edit origin in @origins { origin.places.retain(place => not ids.has(place.id)) }
+  @origins.retain(origin => not origin.places.is_empty())
 }
 
 fn are_separate_runs(marks: [Int], next: [Int]) -> Bool {
   not marks.is_empty() and not next.is_empty() and not marks.any(id => next.has(id))
+}
+
+// ## Freeing
+// A correction whose rivals are unmarked has one passage, between two unmarked ones.
+
+fn Collation.own_passage(self, id: Int) -> Int {
+  @passages.find_where(passage => passage.marks == [id]) else panic("it still has a rival")
+}
+
+// Gives each of these corrections the characters that it would have had with no rival.
+pub fn Collation.free(edit self, freed: [Correction]) {
+  found = @as_found(freed)
+  for each in freed {
+    was = found.get(each.id) else continue
+    at = @own_passage(each.id)
+    edit three = @passages[at - 1..at + 2]
+    if not each.has_closed and was.agreed != was.printed[1] { reclaim(edit three, was.agreed) }
+    for index, piece in recut(three, was.printed, each.request.new_core()) {
+      three[index].printed = piece
+    }
+  }
+
+  @realign_if_equal()
+}
+
+// What a correction found when it was marked: in its own passage of the agreed text, and in its
+// three of the printed one.
+data Found { agreed: Text, printed: List<Text> }
+
+fn Collation.as_found(self, freed: [Correction]) -> Map<Int, Found> {
+  var found = Map<Int, Found>()
+  for Origin { printed, places } in @origins {
+    own = places.filter(place => freed.any(each => each.id == place.id))
+    if own.is_empty() { continue }
+
+    var then = Collation { passages: @passages, origins: [] }
+    then.reprint(printed, Map())
+    spans = then.spans()
+    for Place { id, span, agreed } in own {
+      at = @own_passage(id)
+      (start, end) = (min(spans[at - 1].start, span.start), max(spans[at + 1].end, span.end))
+      found[id] = Found {
+        agreed,
+        printed: [printed[start..span.start], span.of(printed), printed[span.end..end]],
+      }
+    }
+  }
+
+  found
+}
+
+// A rival that came first may have taken the dropped characters that the correction puts back.
+fn reclaim(edit three: [Passage], own: Str) {
+  if three[1].agreed.contains(own) { return }
+
+  agreed = agreed_in(three)
+  held = Span { start: three[0].agreed.size, end: agreed.size - three[2].agreed.size }
+  start = wording.places(agreed, own)
+      .first_where(start => held.touches(Span { start, end: start + own.size }))
+    else return
+  for at, piece in [agreed[..start], own, agreed[start + own.size..]] { three[at].agreed = piece }
+}
+
+// Cuts the printed text as if it came straight after a proof in which the passages read `was`.
+fn recut(three: [Passage], was: [Text], wanted: Str) -> List<Text> {
+  text = printed_in(three)
+  var parts =
+    List.filled_by(3, at => Part { readings: [was[at], three[at].agreed], is_target: at == 1 })
+
+  // Repeated characters could otherwise explain exact wording away.
+  is_there = three[1].printed == wanted or text == "{was[0]}{wanted}{was[2]}"
+  parts[1].readings.insert(if is_there { 0 } else { 2 }, wanted)
+  align.cut(text, parts, :inside)
 }
 
 // ## A new proof
@@ -193,8 +288,7 @@ pub fn Collation.close(edit self, closed: [Correction]) {
 fn Collation.adopt(edit self, id: Int, from: Str, to: Str) {
   require from != to
 
-  edit passage = @passages.first_where(passage => passage.marks == [id])
-    else panic("a correction that closes has a passage to itself")
+  edit passage = @passages[@own_passage(id)]
   passage.agreed = carried_over(from, to, passage.agreed)
   @realign_if_equal()
 }
