@@ -915,6 +915,32 @@ test "extra characters beside a freed request count against it, unless they were
     == if is_there_first { ("done done", "14:>某某") } else { ("pending done", "") }
 }
 
+test "a freed request gets its characters back from the correction beside it" {
+  var requests: List<Str> = ["三>廿八", "三>九", "绪>绪皇帝"]
+  if each(false, true) { requests.reverse() }
+  var entry = entry_with("光绪三年", requests)
+  (text, beside) = each(("光绪廿八年", "missed"), ("光绪皇帝廿八年", "done"))
+  _ = entry.after(text)
+  year = if requests[0] == "三>廿八" { 1 } else { 3 }
+  _ = entry.uphold(year, 1)
+  expect entry.corrections.any(each => each.id == year and each.status == :done)
+  _ = entry.after(text)
+  expect entry.corrections.map(each => each.status.name).sorted() == ["done", beside]
+}
+
+// If one of those closes, repeated characters have made the text its own just as much.
+test "a freed request is done if the proof has it, whatever else is requested" (seed: Int) {
+  var rng = random.new(seed)
+  for _ in 0..20 {
+    Dispute { entry: waiting, right, .. } = any_dispute(edit rng, is_after_misprint: false)
+    var entry = copy waiting
+    for id in 10..13 { entry.ask_anything(edit rng, id) }
+    entry.take_proof(right, 2)
+    entry.free_disputed(edit rng, 2)
+    expect entry.disputed().status == :done or entry.corrections.any(each => each.status == :done)
+  }
+}
+
 // Another error stays in the entry, so the texts aren't just equal once the mend is printed.
 test "a freed mend gives the clan its own text back, whatever its rival took" {
   var requests: List<Str> = [
