@@ -185,46 +185,83 @@ fn Collation.own_passage(self, id: Int) -> Int {
   @passages.find_where(passage => passage.marks == [id]) else panic("it still has a rival")
 }
 
-// Gives each of these corrections the characters that it would have had with no rival.
-pub fn Collation.free(edit self, freed: [Correction]) {
-  found = @as_found(freed)
-  for each in freed {
-    was = found.get(each.id) else continue
-    at = @own_passage(each.id)
-    edit three = @passages[at - 1..at + 2]
-    if not each.has_closed and was.agreed != was.printed[1] { reclaim(edit three, was.agreed) }
-    for index, piece in recut(three, was.printed, each.request.new_core()) {
-      three[index].printed = piece
-    }
+// Gives each freed correction the characters that it would have had with no rival. `marked` has
+// all the corrections that are left.
+pub fn Collation.free(edit self, freed: [Int], marked: [Correction]) {
+  for at, origin in copy @origins {
+    places = origin.places.filter(place => freed.has(place.id))
+    if places.is_empty() { continue }
+
+    later = @origins[at + 1..].flat_map(each => each.places.map(place => place.id))
+    @replay(Origin { printed: origin.printed, places }, later, marked)
   }
 
   @realign_if_equal()
 }
 
-// What a correction found when it was marked: in its own passage of the agreed text, and in its
-// three of the printed one.
-data Found { agreed: Text, printed: List<Text> }
+// Cuts the latest proof again as if it had come straight after the origin. What a passage has now
+// only counts if it can't have come from a rival, or if it was marked later.
+fn Collation.replay(edit self, origin: Origin, later: [Int], marked: [Correction]) {
+  (text, was) = (@printed(), @rewound(origin))
+  var parts = List.filled_by(was.size, at => {
+    Passage { agreed, printed, marks } = @passages[at]
+    var readings: List<Text> = [was[at], agreed]
+    if marks.is_empty() or marks.any(id => later.has(id)) { readings.push(printed) }
+    readings.append(
+      marked.filter(each => marks == [each.id]).map(each => copy each.request.new_core())
+    )
+    Part { readings, is_target: not marks.is_empty() }
+  })
 
-fn Collation.as_found(self, freed: [Correction]) -> Map<Int, Found> {
-  var found = Map<Int, Found>()
-  for Origin { printed, places } in @origins {
-    own = places.filter(place => freed.any(each => each.id == place.id))
-    if own.is_empty() { continue }
-
-    var then = Collation { passages: @passages, origins: [] }
-    then.reprint(printed, Map())
-    spans = then.spans()
-    for Place { id, span, agreed } in own {
-      at = @own_passage(id)
-      (start, end) = (min(spans[at - 1].start, span.start), max(spans[at + 1].end, span.end))
-      found[id] = Found {
-        agreed,
-        printed: [printed[start..span.start], span.of(printed), printed[span.end..end]],
-      }
+  for Place { id, span, agreed } in origin.places {
+    at = @own_passage(id)
+    freed = marked.first_where(each => each.id == id) else panic("it's marked")
+    if not freed.has_closed and agreed != was[at] {
+      reclaim(edit @passages[at - 1..at + 2], agreed)
     }
+
+    for near in at - 1..=at + 1 { parts[near].readings = [was[near], @passages[near].agreed] }
+
+    // Repeated characters could otherwise explain exact wording away.
+    wanted = freed.request.new_core()
+    is_there = @passages[at].printed == wanted
+      or text == "{origin.printed[..span.start]}{wanted}{origin.printed[span.end..]}"
+    parts[at].readings.insert(if is_there { 0 } else { 2 }, wanted)
   }
 
-  found
+  @recut(
+    parts,
+    origin.places.map(place => place.id),
+    done: marked.filter(each => each.status == :done).map(each => each.id),
+  )
+}
+
+// Cuts an origin's text into the present passages, with each of its places just where it was.
+fn Collation.rewound(self, origin: Origin) -> List<Text> {
+  var then = Collation { passages: @passages, origins: [] }
+  then.reprint(origin.printed, Map())
+  var starts = then.spans().map(span => span.start) + [origin.printed.size]
+  for Place { id, span, .. } in origin.places {
+    at = @own_passage(id)
+    for edit start in starts[..at] { start = min(start, span.start) }
+    (starts[at], starts[at + 1]) = (span.start, span.end)
+    for edit start in starts[at + 2..] { start = max(start, span.end) }
+  }
+
+  List.filled_by(@passages.size, at => copy origin.printed[starts[at]..starts[at + 1]])
+}
+
+// Cuts the printed text around these corrections, as far as the nearest that's done on each side.
+fn Collation.recut(edit self, parts: [Part], around: [Int], done: [Int]) {
+  var start = 0
+  for run in (copy @passages).chunks_by(passage => passage.marks.any(id => done.has(id))) {
+    if run.any(passage => passage.marks.any(id => around.has(id))) {
+      pieces = align.cut(printed_in(run), parts[start..start + run.size], :inside)
+      for at, piece in pieces { @passages[start + at].printed = piece }
+    }
+
+    start += run.size
+  }
 }
 
 // A rival that came first may have taken the dropped characters that the correction puts back.
@@ -237,18 +274,6 @@ fn reclaim(edit three: [Passage], own: Str) {
       .first_where(start => held.touches(Span { start, end: start + own.size }))
     else return
   for at, piece in [agreed[..start], own, agreed[start + own.size..]] { three[at].agreed = piece }
-}
-
-// Cuts the printed text as if it came straight after a proof in which the passages read `was`.
-fn recut(three: [Passage], was: [Text], wanted: Str) -> List<Text> {
-  text = printed_in(three)
-  var parts =
-    List.filled_by(3, at => Part { readings: [was[at], three[at].agreed], is_target: at == 1 })
-
-  // Repeated characters could otherwise explain exact wording away.
-  is_there = three[1].printed == wanted or text == "{was[0]}{wanted}{was[2]}"
-  parts[1].readings.insert(if is_there { 0 } else { 2 }, wanted)
-  align.cut(text, parts, :inside)
 }
 
 // ## A new proof

@@ -274,9 +274,9 @@ fn Entry.set_aside(edit self, ids: [Int], round: Round) -> List<Correction> {
   gone = @corrections.filter(each => ids.has(each.id))
   @corrections.retain(each => not ids.has(each.id))
   @collation.unmark(ids)
-  @collation.free(
+  freed =
     @corrections.filter(each => each.status == :waiting and each.rivals.all(id => ids.has(id)))
-  )
+  @collation.free(freed.map(each => each.id), @corrections)
   were_done = done_ids(@corrections)
   for edit each in @corrections {
     each.drop_rivals(ids, @printed, @collation.span_of(each.id), round)
