@@ -216,14 +216,17 @@ fn Collation.replay(edit self, origin: Origin, later: [Int], marked: [Correction
   for Place { id, span, agreed } in origin.places {
     at = @own_passage(id)
     freed = marked.first_where(each => each.id == id) else panic("it's marked")
-    if not freed.has_closed and agreed != was[at] {
-      reclaim(edit @passages[at - 1..at + 2], agreed)
+    wanted = freed.request.new_core()
+    replacement = freed.request.replacement
+    if @agreed().contains(replacement) and not origin.printed.contains(replacement) {
+      @reclaim(at, wanted)
+    } else if not freed.has_closed and agreed != was[at] {
+      @reclaim(at, agreed)
     }
 
     for near in at - 1..=at + 1 { parts[near].readings = [was[near], @passages[near].agreed] }
 
     // Repeated characters could otherwise explain exact wording away.
-    wanted = freed.request.new_core()
     is_there = @passages[at].printed == wanted
       or text == "{origin.printed[..span.start]}{wanted}{origin.printed[span.end..]}"
     parts[at].readings.insert(if is_there { 0 } else { 2 }, wanted)
@@ -264,8 +267,11 @@ fn Collation.recut(edit self, parts: [Part], around: [Int], done: [Int]) {
   }
 }
 
-// A rival that came first may have taken the dropped characters that the correction puts back.
-fn reclaim(edit three: [Passage], own: Str) {
+// Gives a passage its own part of the agreed text, if that's right beside it. A rival may have
+// taken the dropped characters that a correction puts back, or its wording, which an editor then
+// accepted.
+fn Collation.reclaim(edit self, at: Int, own: Str) {
+  edit three = @passages[at - 1..at + 2]
   if three[1].agreed.contains(own) { return }
 
   agreed = agreed_in(three)
@@ -273,7 +279,9 @@ fn reclaim(edit three: [Passage], own: Str) {
   start = wording.places(agreed, own)
       .first_where(start => held.touches(Span { start, end: start + own.size }))
     else return
-  for at, piece in [agreed[..start], own, agreed[start + own.size..]] { three[at].agreed = piece }
+  for near, piece in [agreed[..start], own, agreed[start + own.size..]] {
+    three[near].agreed = piece
+  }
 }
 
 // ## A new proof

@@ -941,6 +941,24 @@ test "a freed request is done if the proof has it, whatever else is requested" (
   }
 }
 
+// The daughter's request is the first or the second, and the result has its id.
+fn disputed_daughter(edit entry: Entry) -> Int {
+  is_first = each(true, false)
+  if not is_first { _ = entry.ask("李氏。", "李氏。葬东山。") }
+  id = entry.ask("李氏。", "李氏。女一：淑英，适张门。")
+  if is_first { _ = entry.ask("李氏。", "李氏。葬东山。") }
+  id
+}
+
+test "wording that an editor accepted while it waited isn't added again when it's upheld" {
+  var entry = Entry("德明，配李氏。")
+  daughter = disputed_daughter(edit entry)
+  _ = entry.after("得明，配李氏。女一：淑英，适张门。")
+  entry.accept(entry.unrequested_changes()[1])
+  _ = entry.uphold(daughter, 1)
+  expect entry.statuses() == "done" and entry.changes() == "0:德>得"
+}
+
 // Another error stays in the entry, so the texts aren't just equal once the mend is printed.
 test "a freed mend gives the clan its own text back, whatever its rival took" {
   var requests: List<Str> = [
