@@ -959,6 +959,42 @@ test "wording that an editor accepted while it waited isn't added again when it'
   expect entry.statuses() == "done" and entry.changes() == "0:德>得"
 }
 
+test "a request to change what's printed of one that waits is its rival, in either order" {
+  var entry = Entry("德明，配李氏。")
+  daughter = disputed_daughter(edit entry)
+  (printed, request) =
+    each(("女一：淑英，适张门。", "女一>女二"), ("女一：英，适门。", "：英>：淑英"))
+  _ = entry.after("德明，配李氏。{printed}")
+  _ = entry.ask_for(request)
+  expect entry.corrections[2].rivals.has(daughter)
+  _ = entry.after("德明，配李氏。女一：淑英，适张门。")
+  _ = entry.uphold(daughter, 1)
+  expect entry.statuses() == "done" and entry.changes() == ""
+}
+
+test "mending an error that was there before a dispute is no conflict, even right beside it" {
+  var entry = Entry("生于三年")
+  _ = entry.after("生十三年")
+  for request in ["三>二十", "三>五", "十>于"] { _ = entry.ask_for(request) }
+  expect entry.statuses() == "waiting waiting pending"
+}
+
+test "no request that comes after the proof keeps a freed one open" (seed: Int) {
+  var rng = random.new(seed)
+  for _ in 0..20 {
+    Dispute { entry: waiting, right, .. } = any_dispute(edit rng, is_after_misprint: false)
+    var entry = copy waiting
+    entry.take_proof(right, 2)
+    if entry.disputed().rivals.size > 1 and rng.below(2) == 0 {
+      _ = entry.reject(entry.disputed().rivals[0], 2)
+    }
+
+    for id in 10..12 { entry.ask_anything(edit rng, id) }
+    entry.free_disputed(edit rng, 2)
+    expect entry.disputed().status == :done
+  }
+}
+
 // Another error stays in the entry, so the texts aren't just equal once the mend is printed.
 test "a freed mend gives the clan its own text back, whatever its rival took" {
   var requests: List<Str> = [
