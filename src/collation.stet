@@ -24,6 +24,8 @@ data Origin { printed: Text, places: List<Place> }
 // `agreed` is what the correction's passage would have had, if it were the only one.
 data Place { id: Int, span: Span, agreed: Text }
 
+fn Origin.ids(self) -> List<Int> { @places.map(place => place.id) }
+
 pub type Collation {
   passages: List<Passage>,
   // The agreed text with the unfinished corrections that were remembered, if that differs from it.
@@ -192,7 +194,7 @@ pub fn Collation.free(edit self, freed: [Int], marked: [Correction]) {
     places = origin.places.filter(place => freed.has(place.id))
     if places.is_empty() { continue }
 
-    later = @origins[at + 1..].flat_map(each => each.places.map(place => place.id))
+    later = @origins[at + 1..].flat_map(each => each.ids())
     @replay(Origin { printed: origin.printed, places }, later, marked)
   }
 
@@ -234,7 +236,7 @@ fn Collation.replay(edit self, origin: Origin, later: [Int], marked: [Correction
 
   @recut(
     parts,
-    origin.places.map(place => place.id),
+    origin.ids(),
     done: marked.filter(each => each.status == :done).map(each => each.id),
   )
 }
@@ -473,6 +475,39 @@ fn Collation.locate_changes(self, except: [Int]) -> List<Located> {
 // Returns where the texts differ, apart from the passages that the given corrections mark.
 pub fn Collation.changes(self, except: [Int]) -> List<Change> {
   @locate_changes(except).map(each => each.change)
+}
+
+// Where the printed text isn't the agreed one, whichever passages that's in.
+fn Collation.changed_runs(self) -> List<Span> {
+  var runs = List<Span>()
+  for Located { in_printed, .. } in @locate_changes([]) {
+    if edit runs.last() is some(run) and run.touches(in_printed) {
+      run.end = in_printed.end
+    } else {
+      runs.push(in_printed)
+    }
+  }
+
+  runs
+}
+
+// Returns the waiting requests that have some of their wording printed in this span. A proof can
+// give that to a rival's passage, and then it's right beside their own.
+pub fn Collation.printed_at(self, span: Span, waiting: [Correction]) -> List<Int> {
+  if waiting.is_empty() { return [] }
+
+  (text, runs) = (@printed(), @changed_runs())
+  not_reprinted = @origins.filter(origin => origin.printed == text).flat_map(origin => origin.ids())
+  waiting
+    .filter(each => not not_reprinted.has(each.id))
+    .filter(each => {
+      (own, wanted) = (@span_of(each.id), Set.of(each.request.new_core().char_list()))
+      begun = runs.filter(run => run.of(text).char_list().any(char => wanted.has(char)))
+      (begun + each.request.cores_in(text)).any(
+        run => own.touches(run) and span.overlaps(own.joined(run))
+      )
+    })
+    .map(each => each.id)
 }
 
 // Makes one of those changes part of the agreed text. Returns false if it isn't one.

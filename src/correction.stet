@@ -35,6 +35,14 @@ pub fn Request.stands(self, text: Str, core: Span) -> Bool {
   core.end + @trail() - start == @replacement.size and wording.is_at(text, @replacement, start)
 }
 
+// Where the core is, in each place that a text has the replacement instead of the old wording.
+pub fn Request.cores_in(self, text: Str) -> List<Span> {
+  if text.contains(@old_wording) and not @replacement.contains(@old_wording) { return [] }
+
+  (lead, size) = (@lead(), @new_core().size)
+  wording.places(text, @replacement).map(at => Span { start: at + lead, end: at + lead + size })
+}
+
 // The printer has to work on a correction while it's open.
 pub table Status | is_open: Bool {
   pending        | true  // No proof has come since it was requested.

@@ -94,10 +94,13 @@ pub fn Entry.request(edit self, id: Int, request: Request) -> Int {
     corrected: wanted.char_list(),
   )
 
+  altered = @collation.printed_at(new.core, @corrections.filter(each => each.status == :waiting))
   var added = Correction(id, request, why)
   @collation.mark(id, new.core, request.new_core())
   for at, edit other in @corrections {
-    if @collation.share_a_passage(id, other.id) or conflict(@printed, new, others[at]) {
+    if @collation.share_a_passage(id, other.id)
+        or altered.has(other.id)
+        or conflict(@printed, new, others[at]) {
       other.add_rival(id)
       added.add_rival(other.id)
     }

@@ -12,6 +12,10 @@ pub fn Span.overlaps(self, other: Span) -> Bool { @start < other.end and other.s
 
 pub fn Span.touches(self, other: Span) -> Bool { @start <= other.end and other.start <= @end }
 
+pub fn Span.joined(self, other: Span) -> Span {
+  Span { start: min(@start, other.start), end: max(@end, other.end) }
+}
+
 pub fn Span.of(self, text: Str) -> Str { text[@start..@end] }
 
 // A variation selector is invisible, and chooses another form of the character before it.
