@@ -198,6 +198,11 @@ pub fn Collation.free(edit self, freed: [Int], marked: [Correction]) {
     @replay(Origin { printed: origin.printed, places }, later, marked)
   }
 
+  known = @origins.flat_map(origin => origin.ids())
+  for each in marked {
+    if freed.has(each.id) and not known.has(each.id) { @seek(each.id, each.request.new_core()) }
+  }
+
   @realign_if_equal()
 }
 
@@ -267,6 +272,19 @@ fn Collation.recut(edit self, parts: [Part], around: [Int], done: [Int]) {
 
     start += run.size
   }
+}
+
+// With no origin, a rival's characters can't be told from the printer's earlier errors. So a
+// correction only takes them if they're exactly what it wants.
+fn Collation.seek(edit self, id: Int, wanted: Str) {
+  at = @own_passage(id)
+  edit three = @passages[at - 1..at + 2]
+  var parts =
+    three.map(each => Part { readings: [each.agreed], is_target: not each.marks.is_empty() })
+  parts[1].readings.push(wanted)
+  pieces = align.cut(printed_in(three), parts, :inside)
+  if pieces[1] != wanted or wanted.is_empty() { return }
+  for near, piece in pieces { three[near].printed = piece }
 }
 
 // Gives a passage its own part of the agreed text, if that's right beside it. A rival may have

@@ -687,6 +687,36 @@ test "an upheld addition is pending if the proof has its rival" {
   })
 }
 
+// The build that kept no origins saved these. In each entry two additions wait, and the second
+// one's passage has what round 1 added. One entry has a misprint too.
+const older_rivals: Sql = """
+  insert into volume (title, round) values ('卷一', 1);
+  insert into entry (volume_id, key, agreed, printed, unrequested_changes, passages) values
+    (1, 'exact', '配李氏。', '妃李氏。女一。', 2, '\{"passages":[
+      \{"agreed":"配李氏。","printed":"妃李氏。","marks":[]},
+      \{"agreed":"","printed":"女一。","marks":[2]}, \{"agreed":"","printed":"","marks":[]},
+      \{"agreed":"","printed":"","marks":[1]}, \{"agreed":"","printed":"","marks":[]}]}'),
+    (1, 'both', '配李氏。', '配李氏。女一。早卒。', 1, '\{"passages":[
+      \{"agreed":"配李氏。","printed":"配李氏。","marks":[]},
+      \{"agreed":"","printed":"女一。早卒。","marks":[4]}, \{"agreed":"","printed":"","marks":[]},
+      \{"agreed":"","printed":"","marks":[3]}, \{"agreed":"","printed":"","marks":[]}]}');
+  insert into correction (
+    volume_id, entry, requested_by, old_wording, replacement, status, rivals, has_closed, cause
+  ) values
+    (1, 'exact', 1, '氏。', '氏。女一。', 'waiting', '\{2}', false, 'alteration'),
+    (1, 'exact', 1, '氏。', '氏。早卒。', 'waiting', '\{1}', false, 'alteration'),
+    (1, 'both', 1, '氏。', '氏。女一。', 'waiting', '\{4}', false, 'alteration'),
+    (1, 'both', 1, '氏。', '氏。早卒。', 'waiting', '\{3}', false, 'alteration')
+  """
+
+test "a request that an earlier build left waiting is done if the proof has it exactly" {
+  test_db.run(main, database.Migrations.steps, inserts: [older_rivals], () => {
+    expect upheld(1) == "done" and upheld(3) == "pending"
+    expect column(editor().get("/volumes/1/entries"), "items", "agreed")
+      == "配李氏。 配李氏。女一。"
+  })
+}
+
 // ## Every route
 
 // Takes a volume of its own through each kind of request.
