@@ -110,9 +110,9 @@ fn Collation.note_origin(edit self, id: Int, span: Span, wanted: Str) {
 }
 
 // If this were kept, it would draw characters away from the rival's passage beside it.
-fn Passage.is_empty_end(self) -> Bool {
-  not @marks.is_empty() and @agreed.is_empty() and @printed.is_empty()
-}
+fn Passage.is_empty_end(self) -> Bool { not @marks.is_empty() and @is_empty() }
+
+fn Passage.is_empty(self) -> Bool { @agreed.is_empty() and @printed.is_empty() }
 
 // Returns the first and the last passage that a span reaches into. An empty one between two
 // passages goes to the one with fewer marks.
@@ -187,97 +187,109 @@ fn Collation.own_passage(self, id: Int) -> Int {
   @passages.find_where(passage => passage.marks == [id]) else panic("it still has a rival")
 }
 
-// Gives each freed correction the characters that it would have had with no rival. `marked` has
-// all the corrections that are left.
-pub fn Collation.free(edit self, freed: [Int], marked: [Correction]) {
-  for at, origin in copy @origins {
-    places = origin.places.filter(place => freed.has(place.id))
-    if places.is_empty() { continue }
-
+// Gives a freed correction the characters that it would have had with no rival. `marked` has all
+// the corrections that are left.
+pub fn Collation.free(edit self, freed: Correction, marked: [Correction]) {
+  if @origins.find_where(origin => origin.ids().has(freed.id)) is some(at) {
+    origin = copy @origins[at]
+    place = origin.places.first_where(place => place.id == freed.id) else panic("it has that id")
+    @reclaim(freed, place, origin.printed)
     later = @origins[at + 1..].flat_map(each => each.ids())
-    @replay(Origin { printed: origin.printed, places }, later, marked)
-  }
-
-  known = @origins.flat_map(origin => origin.ids())
-  for each in marked {
-    if freed.has(each.id) and not known.has(each.id) { @seek(each.id, each.request.new_core()) }
+    @replay(freed, place.span, origin.printed, marked, later)
+  } else {
+    @seek(freed)
   }
 
   @realign_if_equal()
 }
 
-// Cuts the latest proof again as if it had come straight after the origin. What a passage has now
-// only counts if it can't have come from a rival, or if it was marked later.
-fn Collation.replay(edit self, origin: Origin, later: [Int], marked: [Correction]) {
-  (text, was) = (@printed(), @rewound(origin))
-  var parts = List.filled_by(was.size, at => {
+// Returns the range that has five passages with some text on each side of one. Characters don't
+// stray far, and cutting the whole entry again for each of 200 corrections would take too long.
+fn Collation.near(self, own: Int) -> (Int, Int) {
+  var start = own, last = own
+  for _ in 0..5 {
+    start = @passages[..start].find_last_where(each => not each.is_empty()) else 0
+    after = @passages[last + 1..]
+    last += 1 + (after.find_where(each => not each.is_empty()) else after.size - 1)
+  }
+
+  (start, last + 1)
+}
+
+// Cuts the latest proof again around a correction, as if it had come straight after the origin.
+// What a passage has now only counts if that can't be the correction's, or if it was marked later.
+fn Collation.replay(
+  edit self,
+  freed: Correction,
+  span: Span,
+  origin: Str,
+  marked: [Correction],
+  later: [Int],
+) {
+  (own, wanted) = (@own_passage(freed.id), freed.request.new_core())
+  was = @rewound(own, origin, span)
+  (start, end) = @movable_around(own, marked)
+  var parts = List<Part>()
+  for at in start..end {
     Passage { agreed, printed, marks } = @passages[at]
     var readings: List<Text> = [was[at], agreed]
-    if marks.is_empty() or marks.any(id => later.has(id)) { readings.push(printed) }
+    is_apart = marks.is_empty() and (at - own).abs() > 1
+    if is_apart or marks.any(id => later.has(id)) { readings.push(printed) }
     readings.append(
       marked.filter(each => marks == [each.id]).map(each => copy each.request.new_core())
     )
-    Part { readings, is_target: not marks.is_empty() }
-  })
-
-  for Place { id, span, agreed } in origin.places {
-    at = @own_passage(id)
-    freed = marked.first_where(each => each.id == id) else panic("it's marked")
-    wanted = freed.request.new_core()
-    replacement = freed.request.replacement
-    if @agreed().contains(replacement) and not origin.printed.contains(replacement) {
-      @reclaim(at, wanted)
-    } else if not freed.has_closed and agreed != was[at] {
-      @reclaim(at, agreed)
-    }
-
-    for near in at - 1..=at + 1 { parts[near].readings = [was[near], @passages[near].agreed] }
-
-    // Repeated characters could otherwise explain exact wording away.
-    is_there = @passages[at].printed == wanted
-      or text == "{origin.printed[..span.start]}{wanted}{origin.printed[span.end..]}"
-    parts[at].readings.insert(if is_there { 0 } else { 2 }, wanted)
+    parts.push(Part { readings, is_target: not marks.is_empty() })
   }
 
-  @recut(
-    parts,
-    origin.ids(),
-    done: marked.filter(each => each.status == :done).map(each => each.id),
-  )
+  // Repeated characters could otherwise explain exact wording away.
+  if @passages[own].printed == wanted
+      or @printed() == "{origin[..span.start]}{wanted}{origin[span.end..]}" {
+    parts[own - start].readings.insert(0, wanted)
+  }
+
+  edit near = @passages[start..end]
+  for at, piece in align.cut(printed_in(near), parts, :inside) { near[at].printed = piece }
 }
 
-// Cuts an origin's text into the present passages, with each of its places just where it was.
-fn Collation.rewound(self, origin: Origin) -> List<Text> {
-  var then = Collation { passages: @passages, origins: [] }
-  then.reprint(origin.printed, Map())
-  var starts = then.spans().map(span => span.start) + [origin.printed.size]
-  for Place { id, span, .. } in origin.places {
-    at = @own_passage(id)
-    for edit start in starts[..at] { start = min(start, span.start) }
-    (starts[at], starts[at + 1]) = (span.start, span.end)
-    for edit start in starts[at + 2..] { start = max(start, span.end) }
+// Returns the range of passages near one, short of any correction that's done, which keeps its own.
+fn Collation.movable_around(self, own: Int, marked: [Correction]) -> (Int, Int) {
+  done = marked.filter(each => each.status == :done).map(each => each.id)
+  var (start, end) = @near(own)
+  for at in start..end {
+    if not @passages[at].marks.any(id => done.has(id)) { continue }
+    if at < own { start = at + 1 } else { return (start, at) }
   }
 
-  List.filled_by(@passages.size, at => copy origin.printed[starts[at]..starts[at + 1]])
+  (start, end)
 }
 
-// Cuts the printed text around these corrections, as far as the nearest that's done on each side.
-fn Collation.recut(edit self, parts: [Part], around: [Int], done: [Int]) {
-  var start = 0
-  for run in (copy @passages).chunks_by(passage => passage.marks.any(id => done.has(id))) {
-    if run.any(passage => passage.marks.any(id => around.has(id))) {
-      pieces = align.cut(printed_in(run), parts[start..start + run.size], :inside)
-      for at, piece in pieces { @passages[start + at].printed = piece }
-    }
-
-    start += run.size
+// Returns what each passage near one read in an origin, where that one had the span.
+fn Collation.rewound(self, own: Int, origin: Str, span: Span) -> Map<Int, Text> {
+  (start, end) = @near(own)
+  parts = @passages.map(each => Part { readings: [each.printed, each.agreed], is_target: false })
+  reach = @passages[start..end].sum(each => each.printed.size + each.agreed.size)
+  rest = Part { readings: [""], is_target: true }
+  (before, after) = (origin[..span.start], origin[span.end..])
+  left = if start == 0 {
+    align.cut(before, parts[..own], :inside)
+  } else {
+    align.cut(before.last_bytes(reach), [rest] + parts[start..own], :inside)
   }
+
+  right = if end == parts.size {
+    align.cut(after, parts[own + 1..], :inside)
+  } else {
+    align.cut(after.first_bytes(reach), parts[own + 1..end] + [rest], :inside)
+  }
+
+  pieces = left.last_items(own - start) + [copy span.of(origin)] + right
+  Map.of(List.filled_by(end - start, at => at), at => (start + at, pieces[at]))
 }
 
 // With no origin, a rival's characters can't be told from the printer's earlier errors. So a
 // correction only takes them if they're exactly what it wants.
-fn Collation.seek(edit self, id: Int, wanted: Str) {
-  at = @own_passage(id)
+fn Collation.seek(edit self, freed: Correction) {
+  (at, wanted) = (@own_passage(freed.id), freed.request.new_core())
   edit three = @passages[at - 1..at + 2]
   var parts =
     three.map(each => Part { readings: [each.agreed], is_target: not each.marks.is_empty() })
@@ -290,7 +302,17 @@ fn Collation.seek(edit self, id: Int, wanted: Str) {
 // Gives a passage its own part of the agreed text, if that's right beside it. A rival may have
 // taken the dropped characters that a correction puts back, or its wording, which an editor then
 // accepted.
-fn Collation.reclaim(edit self, at: Int, own: Str) {
+fn Collation.reclaim(edit self, freed: Correction, place: Place, origin: Str) {
+  replacement = freed.request.replacement
+  own = if @agreed().contains(replacement) and not origin.contains(replacement) {
+    freed.request.new_core()
+  } else if not freed.has_closed and place.agreed != place.span.of(origin) {
+    place.agreed[..]
+  } else {
+    return
+  }
+
+  at = @own_passage(freed.id)
   edit three = @passages[at - 1..at + 2]
   if three[1].agreed.contains(own) { return }
 

@@ -277,12 +277,14 @@ fn Entry.set_aside(edit self, ids: [Int], round: Round) -> List<Correction> {
   gone = @corrections.filter(each => ids.has(each.id))
   @corrections.retain(each => not ids.has(each.id))
   @collation.unmark(ids)
-  freed =
-    @corrections.filter(each => each.status == :waiting and each.rivals.all(id => ids.has(id)))
-  @collation.free(freed.map(each => each.id), @corrections)
   were_done = done_ids(@corrections)
-  for edit each in @corrections {
-    each.drop_rivals(ids, @printed, @collation.span_of(each.id), round)
+  for at in 0..@corrections.size {
+    each = @corrections[at]
+    is_freed = each.status == :waiting and each.rivals.all(id => ids.has(id))
+    if is_freed { @collation.free(each, @corrections) }
+
+    core = @collation.span_of(each.id)
+    @corrections[at].drop_rivals(ids, @printed, core, round)
   }
 
   @collation.close(closed(@corrections, were_done))
