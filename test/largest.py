@@ -1,5 +1,6 @@
 #!/usr/bin/env python3
 """Sends the largest requests that the limits allow to the built program, and checks its replies."""
+import contextlib
 import json
 import os
 import random
@@ -115,13 +116,48 @@ def check_spoiled(count):
     call("POST", f"{path}/changes/accept", {"entry": change["entry"], "change": change["changes"][0]})
 
 
-log = open("server.log", "w")
-server = subprocess.Popen([os.environ["PROGRAM"]], env={**os.environ, "ADMIN_TOKEN": TOKEN}, stderr=log)
-try:
-    wait_until_up()
-    check_volume("the most entries", 50_000, 46, range(0, 40, 10))
-    check_volume("the longest entries", 690, 4_000, range(0, 4_000, 20))
-    check_spoiled(10)
-finally:
-    server.terminate()
-    server.wait()
+def check_freed(misprinted):
+    """Has 199 additions to the longest entry wait for one rival that rewrites all of it. Each is
+    requested in a proof of its own, which has so many pieces misprinted. Then all are printed, and
+    freed at once."""
+    text = any_text(3_600)
+    path = f"/volumes/{call('POST', '/volumes', {'title': 'freed', 'entries': entries([text])})['id']}"
+
+    def ask(old_wording, replacement):
+        request = {"entry": "0", "old_wording": old_wording, "replacement": replacement}
+        return call("POST", f"{path}/corrections", request)
+
+    def send(round, text):
+        return call("POST", f"{path}/proofs", {"round": round, "entries": entries([text])})
+
+    pieces = [text[at : at + 18] for at in range(0, 3_600, 18)]
+    for round, piece in enumerate(pieces[1:], 1):
+        printed = "".join([each[:10] + any_text(8) for each in pieces[:misprinted]] + pieces[misprinted:])
+        send(round, printed)
+        ask(piece[2:6], piece[2:6] + "龍龍")
+
+    rival = ask(printed, "鼎" + text[1:-1] + "鼎")
+    assert len(rival["conflicts_with"]) == 199
+    send(200, pieces[0] + "".join(piece[:6] + "龍龍" + piece[6:] for piece in pieces[1:]))
+    call("POST", f"/corrections/{rival['id']}/reject", {})
+    assert call("GET", path)["ready"]
+
+
+@contextlib.contextmanager
+def running_server():
+    log = open("server.log", "w")
+    server = subprocess.Popen([os.environ["PROGRAM"]], env={**os.environ, "ADMIN_TOKEN": TOKEN}, stderr=log)
+    try:
+        wait_until_up()
+        yield
+    finally:
+        server.terminate()
+        server.wait()
+
+
+if __name__ == "__main__":
+    with running_server():
+        check_volume("the most entries", 50_000, 46, range(0, 40, 10))
+        check_volume("the longest entries", 690, 4_000, range(0, 4_000, 20))
+        check_spoiled(10)
+        check_freed(misprinted=0)
