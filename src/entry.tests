@@ -290,6 +290,14 @@ fn Entry.carry_out(edit self, old_wording: Str, replacement: Str) -> cause.Cause
   why
 }
 
+test "altering what the printer got right in an unclosed correction is the printer's, and stays so" {
+  var entry = spoiled_addition("女一：英，适门。")
+  expect entry.cause_of("女一", "女二") == :printer_error
+  entry.accept_all()
+  expect entry.after("德明，配李氏。女二：英，适门。") == "done"
+  expect entry.corrections[0].cause == :printer_error
+}
+
 test "an omission outlasts other corrections, and a proof without the entry" {
   var entry = spoiled_addition("女一：淑英，")
   expect entry.carry_out("德明", "德鸣，字子厚") == :alteration
@@ -993,6 +1001,18 @@ test "no request that comes after the proof keeps a freed one open" (seed: Int) 
     entry.free_disputed(edit rng, 2)
     expect entry.disputed().status == :done
   }
+}
+
+test "a correction that was lost while it had a rival is done again, from its first round" {
+  var entry = entry_with("德明，配李氏。", ["李氏。>李氏。女一：淑英。"])
+  entry.take_proof("德明，配李氏。女一：淑英。", 1)
+  _ = entry.ask_for(each("李氏。>李氏。葬东山。", "淑英>淑贞", "。女一：淑英。>，"))
+  entry.take_proof(each("德明，配李氏。", "德明，配李氏。女一：英。", ""), 2)
+  entry.take_proof("德明，配李氏。女一：淑英。", 3)
+  expect entry.statuses() == "waiting waiting"
+  _ = entry.reject(2, 3)
+  expect entry.statuses() == "done" and entry.changes() == ""
+  expect entry.corrections[0].worked_in == 1
 }
 
 // Another error stays in the entry, so the texts aren't just equal once the mend is printed.
