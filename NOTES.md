@@ -1,8 +1,7 @@
 # Notes
 
 ## Open questions
-- **Who pays to alter what the printer got right in a correction that never closed?** For now it's the printer, until the correction closes or an editor accepts what's printed, because that passage still isn't the agreed text.
-- **Should requests from before the rule on what's left out be judged again?** For now a correction keeps the cause that it was given, even if it isn't billed yet. An editor can reject one that isn't done, and have it requested again.
+- **Should a request that comes after a proof conflict with every rival beside the wording that's printed?** It always conflicts with a waiting request whose printed wording it changes. If it only touches that wording, or the rival's wording isn't printed, the answer can depend on the order in which the rivals came. That's as it has always been.
 
 ## Rules that must always hold
 1. A correction is done only while the latest proof has exactly the requested characters, at the place that was asked for.
@@ -12,10 +11,13 @@
 5. The clan is never charged for fixing an error that the printer introduced, including one made while working in a correction, nor twice for one correction.
 6. A volume is ready only if its latest proof is the clan's text, with no correction open or waiting.
 7. The clan still pays, once, for wording that the printer has never worked on. Where the texts can't tell whose it is, README.md's rule spares the clan.
+8. Having once had a rival never keeps a correction open when the latest proof has exactly what it asked for.
 
 ## Other rules
 - The clan's agreed text is the manuscript, with each correction that has closed and each change that an editor accepted.
 - Wording that an editor has accepted is the clan's own from then on. Accepting all the changes in a spoiled correction's place also accepts what was left out or left in there.
+- A correction keeps the cause that it was given when it was requested.
+- Altering what the printer got right, inside a correction that never closed, is the printer's.
 - The printer pays all of a correction that both mends and alters.
 - The clan pays for the first round in which its alteration was worked on, even if that came out wrong.
 - Once the printer has worked on a correction, a request that makes good any of what it left out or left in is the printer's. That holds in any later round, and whether the correction is open, waiting, superseded or rejected.
@@ -29,8 +31,11 @@
 - A correction is missed if the characters that it changes are as they were, or its entry is left out. Anything else that isn't exact is partly done, including an extra character right beside them.
 - The characters that a replacement quotes unchanged count too. If the printer mends an error among them, the correction stays partly done, until an editor rejects it and accepts the change.
 - Two requests conflict if they change the same place, or if one changes characters that the other quotes. Sharing unchanged characters is no conflict.
+- A request also conflicts with one that waits if it changes what the printer has set of that one's wording.
 - A correction that's done stays done while a later rival waits. If a proof loses it, it waits too.
-- A request that's freed from waiting is done at once if the latest proof has it, and counts as worked in that round. Until then, printing it is an unrequested change.
+- A request that's freed from waiting, by an uphold or by the rejection of its rivals, is done at once if the latest proof has exactly what it asked for, in its place. It counts as worked in that round. Otherwise it's pending, and the next proof checks it like any other. The order and the number of its rivals make no difference.
+- Until a request is freed, printing it is an unrequested change.
+- Extra characters right beside a freed request count against it, even a rival's, unless they were there when it was requested or an editor has accepted them.
 - Characters that the printer dropped beside a correction are still reported, unless the correction puts them back.
 - A volume needs at least one proof to be ready, and stops being ready if a request or a proof brings more to do.
 - A bill's payers are fixed when it's added. Amounts have two decimal places, and no currency.
