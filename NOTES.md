@@ -36,7 +36,8 @@
 - A request that's freed from waiting, by an uphold or by the rejection of its rivals, is done at once if the latest proof has exactly what it asked for, in its place. It counts as worked in that round. Otherwise it's pending, and the next proof checks it like any other. The order and the number of its rivals make no difference.
 - Until a request is freed, printing it is an unrequested change.
 - Extra characters right beside a freed request count against it, even a rival's, unless they were there when it was requested or an editor has accepted them.
-- Characters that the printer dropped beside a correction are still reported, unless the correction puts them back.
+- Characters that the printer dropped beside a correction are still reported, unless the correction puts them back. Other wording in their very place replaces them if it has a character for each, or if it stands between two that are put back.
+- A correction that closes doesn't add to the agreed text what's already there: what it puts back, or what an editor accepted of it while it waited. A rival's addition that was accepted stays, unless the two share half their characters.
 - A volume needs at least one proof to be ready, and stops being ready if a request or a proof brings more to do.
 - A bill's payers are fixed when it's added. Amounts have two decimal places, and no currency.
 - Account names and volume titles are unique, and so are a volume's bill numbers.

@@ -4,7 +4,8 @@
 // that a correction changes.
 pub data Part { readings: List<Text>, is_target: Bool }
 
-// Which side gets an extra character that stands at the edge of a target.
+// Which side gets an extra character that stands at the edge of a target. With `outside`, a changed
+// character also counts as nearly two edits, so that the cut keeps the most characters in common.
 pub type Strays = inside | outside
 
 // The fewest edits always win. Among those, `lean` favors the cut whose edits are in targets, and
@@ -13,12 +14,15 @@ const one_edit = 100_000_000
 const lean = 1_000
 const unlikely_reading = 1
 
-data Costs { change: Int, extra: Int }
+data Costs { change: Int, missing: Int, extra: Int }
 
 fn costs_of(part: Part, strays: Strays) -> Costs {
-  if not part.is_target { return Costs { change: one_edit, extra: one_edit } }
-  extra = if strays == :inside { one_edit - lean } else { one_edit + lean }
-  Costs { change: one_edit - lean, extra }
+  bias = if part.is_target { lean } else { 0 }
+  missing = one_edit - bias
+  match strays {
+    :inside => Costs { change: missing, missing, extra: missing }
+    :outside => Costs { change: 2 * one_edit - 3 * lean - bias, missing, extra: one_edit + bias }
+  }
 }
 
 // The cheapest way found for a part to end at some character, and where that has it start.
@@ -125,14 +129,14 @@ fn advance(
   live: Int,
   limit: Int,
 ) -> Int {
-  var diagonal = row[0], left = row[0].plus(costs.change)
+  var diagonal = row[0], left = row[0].plus(costs.missing)
   row[0] = left
   for at, found in chars {
     if at >= live and left.cost > limit { return at + 1 }
 
     set = diagonal.plus(if found == expected { 0 } else { costs.change })
     diagonal = row[at + 1]
-    left = cheaper(cheaper(set, diagonal.plus(costs.change)), left.plus(costs.extra))
+    left = cheaper(cheaper(set, diagonal.plus(costs.missing)), left.plus(costs.extra))
     row[at + 1] = left
   }
 

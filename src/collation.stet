@@ -8,8 +8,9 @@
 // A third text, the intended one, also has each correction that the printer has worked on but not
 // closed. It shows what the printer left out of those or left in, and only decides who pays.
 import json { Json }
+import ./adoption { Site }
 import ./align { Part }
-import ./correction { Correction }
+import ./correction { Correction, Request }
 import ./wording { Span }
 
 // `marks` has the ids of the corrections that change this passage. A correction's passages are next
@@ -19,9 +20,13 @@ data Passage { agreed: Text, printed: Text, marks: List<Int> = [] }
 
 // The printed text in which some corrections were marked. Rivals' passages draw characters from
 // each other, so this is what says where one of them belongs once the others have gone.
-data Origin { printed: Text, places: List<Place> }
+data Origin {
+  printed: Text,
+  places: List<Place>,
+  was_agreed: Bool = false,  // The agreed text was the same, when the first of them was marked.
+}
 
-// `agreed` is what the correction's passage would have had, if it were the only one.
+// `agreed` is the part of the agreed text that the correction would have replaced then.
 data Place { id: Int, span: Span, agreed: Text }
 
 fn Origin.ids(self) -> List<Int> { @places.map(place => place.id) }
@@ -66,15 +71,20 @@ pub fn Collation.span_of(self, id: Int) -> Span {
   Span { start: spans[first].start, end: spans[last].end }
 }
 
+fn Collation.origin_of(self, id: Int) -> (read Origin, read Place)? {
+  origin = try @origins.first_where(origin => origin.ids().has(id))
+  (origin, try origin.places.first_where(place => place.id == id))
+}
+
 pub fn Collation.share_a_passage(self, id: Int, other: Int) -> Bool {
   @passages.any(passage => passage.marks.has(id) and passage.marks.has(other))
 }
 
 // ## Marking
 
-// Marks the printed characters that a correction would replace with `wanted`.
-pub fn Collation.mark(edit self, id: Int, span: Span, wanted: Str) {
-  @note_origin(id, span, wanted)
+// Marks the printed characters that a request would replace.
+pub fn Collation.mark(edit self, id: Int, span: Span, request: Request) {
+  @note_origin(id, span, request)
   spans = @spans()
   (first, last) = @range_under(span)
   var passages = copy @passages[..first]
@@ -84,7 +94,7 @@ pub fn Collation.mark(edit self, id: Int, span: Span, wanted: Str) {
       end: min(span.end, spans[at].end) - spans[at].start,
     }
 
-    var (before, inside, after) = @passages[at].split(within, wanted)
+    var (before, inside, after) = @passages[at].split(within, request)
     inside.marks.push(id)
     if at != first { inside.agreed = before.agreed + inside.agreed }
     if at != last { inside.agreed += after.agreed }
@@ -98,14 +108,24 @@ pub fn Collation.mark(edit self, id: Int, span: Span, wanted: Str) {
   @passages = passages
 }
 
-fn Collation.note_origin(edit self, id: Int, span: Span, wanted: Str) {
+fn Collation.note_origin(edit self, id: Int, span: Span, request: Request) {
   whole = Passage { agreed: @agreed(), printed: @printed() }
-  (_, inside, _) = whole.split(span, wanted)
-  place = Place { id, span, agreed: inside.agreed }
+  same = if span.is_empty() { none } else { @spans().find(span) }
+  own = if same is some(at) and not @passages[at].marks.is_empty() {
+    @passages[at].agreed[..]
+  } else {
+    whole.agreed_part(span, request).of(whole.agreed)
+  }
+
+  place = Place { id, span, agreed: own }
   if edit @origins.last() is some(origin) and origin.printed == whole.printed {
     origin.places.push(place)
   } else {
-    @origins.push(Origin { printed: whole.printed, places: [place] })
+    @origins.push(Origin {
+      printed: whole.printed,
+      places: [place],
+      was_agreed: whole.agreed == whole.printed,
+    })
   }
 }
 
@@ -131,26 +151,29 @@ fn Collation.range_under(self, span: Span) -> (Int, Int) {
 
 // Agreed characters that the printer dropped beside the span stay outside it, unless they're what
 // is wanted, so that a correction can't hide their loss.
-fn Passage.split(self, span: Span, wanted: Str) -> (Passage, Passage, Passage) {
-  (before, inside, after) = (@printed[..span.start], span.of(@printed), @printed[span.end..])
-  parts = [
-    Part { readings: [before], is_target: false },
-    Part { readings: [inside, wanted], is_target: true },
-    Part { readings: [after], is_target: false },
-  ]
+fn Passage.agreed_part(self, span: Span, request: Request) -> Span {
+  if @agreed == @printed { return span }
 
-  agreed: List<Text> = if @agreed == @printed {
-    [before, inside, after]
-  } else if not @marks.is_empty() and inside == @printed {
-    ["", @agreed, ""]  // A rival for just the same place would replace all of it.
-  } else {
-    align.cut(@agreed, parts, :outside)
+  // A rival for just the same place would replace all of it.
+  if not @marks.is_empty() and span.of(@printed) == @printed {
+    return Span { start: 0, end: @agreed.size }
   }
 
+  // The span may be only part of the request's core, if a rival has the rest.
+  site = Site {
+    ..Site(request, @printed[..span.start], @printed[span.end..]),
+    from: span.of(@printed),
+  }
+
+  site.part_of(@agreed, [site.from], :replaceable)
+}
+
+fn Passage.split(self, span: Span, request: Request) -> (Passage, Passage, Passage) {
+  own = @agreed_part(span, request)
   (
-    Passage { agreed: agreed[0], printed: before, marks: @marks },
-    Passage { agreed: agreed[1], printed: inside, marks: @marks },
-    Passage { agreed: agreed[2], printed: after, marks: @marks },
+    Passage { agreed: @agreed[..own.start], printed: @printed[..span.start], marks: @marks },
+    Passage { agreed: own.of(@agreed), printed: span.of(@printed), marks: @marks },
+    Passage { agreed: @agreed[own.end..], printed: @printed[span.end..], marks: @marks },
   )
 }
 
@@ -193,9 +216,10 @@ pub fn Collation.free(edit self, freed: Correction, marked: [Correction]) {
   if @origins.find_where(origin => origin.ids().has(freed.id)) is some(at) {
     origin = copy @origins[at]
     place = origin.places.first_where(place => place.id == freed.id) else panic("it has that id")
-    @reclaim(freed, place, origin.printed)
+    was = @rewound(@own_passage(freed.id), origin.printed, place.span)
+    @reclaim(freed, place, was)
     later = @origins[at + 1..].flat_map(each => each.ids())
-    @replay(freed, place.span, origin.printed, marked, later)
+    @replay(freed, place.span, origin.printed, was, marked, later)
   } else {
     @seek(freed)
   }
@@ -223,12 +247,12 @@ fn Collation.replay(
   freed: Correction,
   span: Span,
   origin: Str,
+  was: Map<Int, Text>,
   marked: [Correction],
   later: [Int],
 ) {
   (own, wanted) = (@own_passage(freed.id), freed.request.new_core())
-  was = @rewound(own, origin, span)
-  (start, end) = @movable_around(own, marked)
+  (start, end) = @movable_around(own, was.keys(), marked)
   var parts = List<Part>()
   for at in start..end {
     Passage { agreed, printed, marks } = @passages[at]
@@ -242,8 +266,7 @@ fn Collation.replay(
   }
 
   // Repeated characters could otherwise explain exact wording away.
-  if @passages[own].printed == wanted
-      or @printed() == "{origin[..span.start]}{wanted}{origin[span.end..]}" {
+  if @passages[own].printed == wanted or @printed() == span.replaced_in(origin, wanted) {
     parts[own - start].readings.insert(0, wanted)
   }
 
@@ -252,15 +275,15 @@ fn Collation.replay(
 }
 
 // Returns the range of passages near one, short of any correction that's done, which keeps its own.
-fn Collation.movable_around(self, own: Int, marked: [Correction]) -> (Int, Int) {
+fn Collation.movable_around(self, own: Int, near: [Int], marked: [Correction]) -> (Int, Int) {
   done = marked.filter(each => each.status == :done).map(each => each.id)
-  var (start, end) = @near(own)
-  for at in start..end {
+  var start = near[0]
+  for at in near {
     if not @passages[at].marks.any(id => done.has(id)) { continue }
     if at < own { start = at + 1 } else { return (start, at) }
   }
 
-  (start, end)
+  (start, near[0] + near.size)
 }
 
 // Returns what each passage near one read in an origin, where that one had the span.
@@ -299,31 +322,21 @@ fn Collation.seek(edit self, freed: Correction) {
   for near, piece in pieces { three[near].printed = piece }
 }
 
-// Gives a passage its own part of the agreed text, if that's right beside it. A rival may have
-// taken the dropped characters that a correction puts back, or its wording, which an editor then
-// accepted.
-fn Collation.reclaim(edit self, freed: Correction, place: Place, origin: Str) {
-  replacement = freed.request.replacement
-  own = if @agreed().contains(replacement) and not origin.contains(replacement) {
-    freed.request.new_core()
-  } else if not freed.has_closed and place.agreed != place.span.of(origin) {
-    place.agreed[..]
-  } else {
-    return
-  }
-
+// Gives a passage its own part of the agreed text. A rival may have taken the dropped characters
+// that a correction puts back, or some of its wording, which an editor then accepted.
+fn Collation.reclaim(edit self, freed: Correction, place: Place, was: Map<Int, Text>) {
   at = @own_passage(freed.id)
+  site = Site(freed.request, was[at - 1], was[at + 1])
   edit three = @passages[at - 1..at + 2]
-  if three[1].agreed.contains(own) { return }
-
   agreed = agreed_in(three)
-  held = Span { start: three[0].agreed.size, end: agreed.size - three[2].agreed.size }
-  start = wording.places(agreed, own)
-      .first_where(start => held.touches(Span { start, end: start + own.size }))
-    else return
-  for near, piece in [agreed[..start], own, agreed[start + own.size..]] {
-    three[near].agreed = piece
-  }
+  own = site.part_of(
+    agreed,
+    [if freed.has_closed { site.to } else { place.agreed }, site.from],
+    :kept,
+  )
+  three[0].agreed = agreed[..own.start]
+  three[1].agreed = own.of(agreed)
+  three[2].agreed = agreed[own.end..]
 }
 
 // ## A new proof
@@ -351,11 +364,25 @@ fn Collation.realign_if_equal(edit self) {
 // Takes the corrections that have just closed.
 pub fn Collation.close(edit self, closed: [Correction]) {
   owed = @owed.map(text => if text == @printed() { copy text } else { @corrected(text, closed) })
-  for each in closed {
-    @adopt(each.id, each.request.old_core(), each.request.new_core())
+  if closed is [only] and @is_all_that_changed(only) {
+    for edit passage in @passages { passage.agreed = passage.printed }
+  } else {
+    for each in closed {
+      @adopt(each.id, each.request.old_core(), each.request.new_core())
+    }
   }
 
   if owed is some(text) { @set_owed(text) }
+}
+
+// Whether the proof is an agreed text with just this correction made, of which an editor may have
+// accepted some. Among repeated characters, what was accepted needn't be in the correction's place.
+fn Collation.is_all_that_changed(self, closed: Correction) -> Bool {
+  (origin, place) = @origin_of(closed.id) else return false
+  (agreed, printed) = (@agreed(), @printed())
+  origin.was_agreed
+    and printed == place.span.replaced_in(origin.printed, closed.request.new_core())
+    and wording.is_between(origin.printed, agreed, printed)
 }
 
 // Makes a correction part of the agreed text. It changes only the characters in which `from` and
@@ -363,30 +390,19 @@ pub fn Collation.close(edit self, closed: [Correction]) {
 fn Collation.adopt(edit self, id: Int, from: Str, to: Str) {
   require from != to
 
-  edit passage = @passages[@own_passage(id)]
-  passage.agreed = carried_over(from, to, passage.agreed)
+  at = @own_passage(id)
+  @passages[at].agreed = @adopted(id, from, to, @passages[at].agreed)
   @realign_if_equal()
 }
 
-// Returns `text`, which resembles `from`, with the edits that turn `from` into `to`. Those two
-// differ at both ends.
-fn carried_over(from: Str, to: Str, text: Str) -> Text {
-  if text == from or text == to { return to }
-
-  runs = wording.differences(from, to)
-  var parts = List<Part>()
-  for at, run in runs {
-    if at > 0 {
-      between = from[runs[at - 1].before.end..run.before.start]
-      parts.push(Part { readings: [between], is_target: false })
-    }
-
-    parts.push(Part { readings: [run.before.of(from), run.after.of(to)], is_target: true })
+// If the correction was requested against the agreed text, it quotes no error. So whatever else is
+// in its place was accepted since, and gives way to it.
+fn Collation.adopted(self, id: Int, from: Str, to: Str, text: Str) -> Text {
+  if @origin_of(id) is some((_, place)) and place.agreed == from {
+    to
+  } else {
+    adoption.carried_over(from, to, text)
   }
-
-  var pieces = align.cut(text, parts, :outside)
-  for at, run in runs { pieces[2 * at] = run.after.of(to) }
-  pieces.join("")
 }
 
 // ## The intended text
@@ -452,7 +468,7 @@ fn Collation.corrected(self, text: Str, corrections: [Correction]) -> Text {
     owner = runs[at][0].owner(corrections) else continue
     (from, to) = (owner.request.old_core(), owner.request.new_core())
     piece = if piece == agreed_in(runs[at]) {
-      carried_over(from, to, piece)
+      @adopted(owner.id, from, to, piece)
     } else {
       wording.merged(from, piece, to)
     }

@@ -42,7 +42,7 @@ pub fn Entry.recall(edit self, unfinished: [Correction], text: Str) {
   var earlier = Collation(text)
   for each in unfinished {
     placed = place(text, each.request) catch _ { continue }  // A proof had changed its old wording.
-    earlier.mark(each.id, placed.core, each.request.new_core())
+    earlier.mark(each.id, placed.core, each.request)
   }
 
   @collation.recall(unfinished, earlier)
@@ -96,7 +96,7 @@ pub fn Entry.request(edit self, id: Int, request: Request) -> Int {
 
   altered = @collation.printed_at(new.core, @corrections.filter(each => each.status == :waiting))
   var added = Correction(id, request, why)
-  @collation.mark(id, new.core, request.new_core())
+  @collation.mark(id, new.core, request)
   for at, edit other in @corrections {
     if @collation.share_a_passage(id, other.id)
         or altered.has(other.id)
@@ -132,9 +132,7 @@ fn place(text: Str, request: Request) -> Placed {
   Placed { request, core: Span { start: core_start, end: core_start + request.old_core().size } }
 }
 
-fn Placed.applied_to(self, text: Str) -> Text {
-  "{text[..@core.start]}{@request.new_core()}{text[@core.end..]}"
-}
+fn Placed.applied_to(self, text: Str) -> Text { @core.replaced_in(text, @request.new_core()) }
 
 // How many characters longer the text gets.
 fn Placed.growth(self, text: Str) -> Int {
@@ -236,7 +234,7 @@ fn attempt_at(correction: Correction, core: Span, before: Str, text: Str) -> Att
 
   // Any misprint loses some of the old characters, so that alone is work only on a deletion.
   is_deletion = asked == before.size - wanted.size
-  lost = wording.edits_shared(before, "{before[..core.start]}{before[core.end..]}", text)
+  lost = wording.edits_shared(before, core.replaced_in(before, ""), text)
   if made <= if is_deletion { 0 } else { lost } { return none }
   Attempt { correction, made, left: asked - made }
 }

@@ -1031,3 +1031,98 @@ test "a freed mend gives the clan its own text back, whatever its rival took" {
   expect entry.after("得明，女一：淑英。葬东山") == "done"
   expect entry.collation.agreed() == "德明，女一：淑英。葬东山" and entry.changes() == "0:德>得"
 }
+
+// ## The agreed text
+
+test "accepting part of a request that waits doesn't put that part in the agreed text twice" {
+  var requests: List<Str> = [
+    "三年>廿八年",
+    each("三年>十三年", "三年>三十年", "三年>年", "绪三>绪五"),
+  ]
+  if each(false, true) { requests.reverse() }
+  var entry = entry_with("德明，生于光绪三年，配李氏。", requests)
+  right = "德明，生于光绪廿八年，配李氏。"
+  _ = entry.after(each(right, "{right}某"))
+  changes = entry.unrequested_changes().filter(change => change.printed != "某")
+  entry.accept(changes[each(0..changes.size)])
+  if each(false, true) { _ = entry.after("德明，生于光绪三年，配李氏。") }
+  _ = entry.uphold(if requests[0] == "三年>廿八年" { 1 } else { 2 }, 1)
+  expect entry.after(right) == "done"
+  expect entry.collation.agreed() == right and entry.changes() == ""
+}
+
+test "whatever an editor accepted of a request that waited, closing it gives what it asked for" (
+  seed: Int,
+) {
+  var rng = random.new(seed)
+  for _ in 0..20 {
+    Dispute { entry: waiting, right, .. } = any_dispute(edit rng, is_after_misprint: false)
+    var entry = copy waiting
+    entry.take_proof(right, 2)
+    for _ in 0..=rng.below(2) {
+      changes = entry.unrequested_changes()
+      entry.accept(rng.choice(changes) else break)
+    }
+
+    entry.free_disputed(edit rng, 2)
+    expect entry.disputed().status == :done
+    expect entry.collation.agreed() == right and entry.changes() == ""
+  }
+}
+
+test "accepting the loss of another copy of a character doesn't take it out twice" {
+  var entry = entry_with("二十二", ["十二>", "二十>三十"])
+  _ = entry.after("二")
+  entry.accept(Change { at: 0, agreed: "二", printed: "" })
+  _ = entry.uphold(1, 1)
+  expect entry.collation.agreed() == "二"
+}
+
+test "a rival's addition that an editor accepted stays, beside the one that's upheld" {
+  var entry = Entry("德明，配李氏。")
+  daughter = disputed_daughter(edit entry)
+  _ = entry.after("德明，配李氏。葬东山。")
+  entry.accept_all()
+  _ = entry.uphold(daughter, 1)
+  expect entry.after("德明，配李氏。女一：淑英，适张门。葬东山。") == "done"
+  expect entry.changes() == ""
+}
+
+test "a deletion closes again after an editor accepted its undoing" {
+  var entry = entry_with("德明，字子厚，配李氏。", ["明，字子厚，配>明，配"])
+  _ = entry.after("德明，配李氏。")
+  _ = entry.ask("明，", "明，字子厚，")
+  _ = entry.after("德明，字子厚，配李氏。")
+  entry.accept_all()
+  _ = entry.uphold(1, 1)
+  expect entry.after("德明，配李氏。") == "done" and entry.changes() == ""
+}
+
+// Returns the agreed text once the printer has carried out one request after a faulty proof.
+fn agreed_after(manuscript: Str, faulty: Str, request: Str) -> Text {
+  var entry = Entry(manuscript)
+  _ = entry.after(faulty)
+  (old_wording, replacement) = request.cut('>')
+  _ = entry.carry_out(old_wording, replacement else panic("a request has a >"))
+  expect entry.statuses() == "done"
+  entry.collation.agreed()
+}
+
+test agreed_after {
+  // Characters that are put back aren't doubled, even beside a misprint or among new ones.
+  "王明德", "王朋德", "王>王明"             => "王明德"
+  "王明德", "王明得", "得>得德"             => "王明德"
+  "生于三年", "生于年", "于>于光绪三十"     => "生于光绪三十年"
+  "女一：淑英。", "女。", "女>女一英"       => "女一：淑英。"
+  "配李氏。葬东山", "配李氏。", "氏。>氏山" => "配李氏葬东山"
+
+  // What was dropped is written over only if the correction has a character for each.
+  "名淑英。", "名。", "名>名秀贞"           => "名秀贞。"
+  "生于光绪", "生于宣", "宣>同治"           => "生于同治"
+  "王明生于光绪", "王明", "明>明德"         => "王明德生于光绪"
+  "女一，适张门。", "女一", "一>一早卒。"   => "女一早卒。，适张门。"
+  "王明生于光绪", "光绪", "光>清光"         => "王明生于清光绪"
+
+  // An error beside a deletion doesn't keep the deleted character.
+  "王明德", "王某某明德", "某某明>某"       => "王德"
+}

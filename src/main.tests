@@ -666,6 +666,17 @@ test "an upheld replacement that the proof has is done, though its rival was an 
   })
 }
 
+test "a volume is ready once a replacement is upheld, though part of it was accepted first" {
+  rivals = [("12-3", "三年", "廿八年"), ("12-3", "三年", "十三年")]
+  with_rivals("12-3=德明，生于光绪三年，配李氏。", rivals, (press, ids) => {
+    _ = send_proof(press, 2, ["12-3=德明，生于光绪廿八年，配李氏。"])
+    expect accept_first(editor()).status() == 200
+    expect upheld(ids[0]) == "done" and is_ready()
+    expect press.get("/volumes/1/entries").text_at("items.0.agreed")
+      == "德明，生于光绪廿八年，配李氏。"
+  })
+}
+
 test "an upheld addition that's spoiled, or has its rival beside it, is checked like any other" {
   printed = each("{couple}女一：英。", "{couple}女一：淑英。葬东山。")
   with_rivals(couple, [daughter, burial], (press, ids) => {

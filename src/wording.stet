@@ -18,6 +18,10 @@ pub fn Span.joined(self, other: Span) -> Span {
 
 pub fn Span.of(self, text: Str) -> Str { text[@start..@end] }
 
+pub fn Span.replaced_in(self, text: Str, wording: Str) -> Text {
+  "{text[..@start]}{wording}{text[@end..]}"
+}
+
 // A variation selector is invisible, and chooses another form of the character before it.
 fn has_variation_selector(text: Str, at: Int) -> Bool {
   (next, _) = text.bytes.decode_char(at) else return false
@@ -69,12 +73,48 @@ pub fn differences(before: Str, after: Str) -> List<Difference> {
   found
 }
 
+// Returns the run in which the texts differ at their ends, which may be empty.
+pub fn difference_at_end(before: Str, after: Str) -> Difference {
+  same = before.common_prefix(after).size
+  last = differences(before[same..], after[same..]).last()
+  (a, b) = if last is some(run) and same + run.before.end == before.size {
+    (same + run.before.start, same + run.after.start)
+  } else {
+    (before.size, after.size)
+  }
+
+  Difference {
+    before: Span { start: a, end: before.size },
+    after: Span { start: b, end: after.size },
+  }
+}
+
+// The same at their starts.
+pub fn difference_at_start(before: Str, after: Str) -> Difference {
+  same = before.common_suffix(after).size
+  runs = differences(before[..before.size - same], after[..after.size - same])
+  if runs.first() is some(run) and run.before.start == 0 { return run }
+  Difference { before: Span { start: 0, end: 0 }, after: Span { start: 0, end: 0 } }
+}
+
+// The stretch of a text from the first character that it shares with another to the last.
+pub fn shared_span(text: Str, other: Str) -> Span? {
+  start = difference_at_start(text, other).before.end
+  end = difference_at_end(text, other).before.start
+  if start < end { Span { start, end } } else { none }
+}
+
 // How many bytes are removed or added to turn one text into the other.
 pub fn edits_between(a: Str, b: Str) -> Int {
   differences(a, b).sum(run => run.before.of(a).size + run.after.of(b).size)
 }
 
-// How many of those two versions of a text both make.
+// Whether `middle` is `first` with some of the edits that turn it into `last`, and no others.
+pub fn is_between(first: Str, middle: Str, last: Str) -> Bool {
+  edits_between(first, middle) + edits_between(middle, last) == edits_between(first, last)
+}
+
+// How many bytes of edits two versions of a text both make.
 pub fn edits_shared(base: Str, a: Str, b: Str) -> Int {
   (edits_between(base, a) + edits_between(base, b) - edits_between(a, b)) / 2
 }

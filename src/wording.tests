@@ -35,3 +35,18 @@ test merged {
   "", "女淑英", "女英"             => "女淑英"
   "", "适张门", "生子"             => "适张门生子适张门"
 }
+
+fn edges(before: Str, after: Str) -> Text {
+  [difference_at_start(before, after), difference_at_end(before, after)]
+    .map(run => "{run.before.of(before)}>{run.after.of(after)}")
+    .join(" ")
+}
+
+test edges {
+  "王明生于", "玉明生"   => "王>玉 于>"
+  "王明生于", "王鸣生于" => "> >"
+  "〇〇", "〇"           => "〇> 〇>"
+}
+
+expect shared_span("女一：淑英。", "一英") == Span { start: 3, end: 15 }
+expect shared_span("女一", "子二") is none
