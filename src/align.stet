@@ -1,4 +1,5 @@
 // Finds the passages of one text in another version of it.
+import ./wording
 
 // A passage, with the ways in which it's likely to read, most likely first. A target is a passage
 // that a correction changes.
@@ -9,20 +10,29 @@ pub data Part { readings: List<Text>, is_target: Bool }
 pub type Strays = inside | outside
 
 // The fewest edits always win. Among those, `lean` favors the cut whose edits are in targets, and
-// after that the one with the likeliest readings wins.
-const one_edit = 100_000_000
-const lean = 1_000
-const unlikely_reading = 1
+// after that the one with the likeliest readings wins. A target is expected to change, so all the
+// targets together take another reading more readily than any other part does.
+const one_edit = 100_000_000_000
+const lean = 2_000_000
+const unlikely_in_target = 1
+const unlikely_elsewhere = 500
 
-data Costs { change: Int, missing: Int, extra: Int }
+data Costs { change: Int, missing: Int, extra: Int, unlikely: Int }
 
 fn costs_of(part: Part, strays: Strays) -> Costs {
-  bias = if part.is_target { lean } else { 0 }
-  missing = one_edit - bias
-  match strays {
-    :inside => Costs { change: missing, missing, extra: missing }
-    :outside => Costs { change: 2 * one_edit - 3 * lean - bias, missing, extra: one_edit + bias }
+  (bias, unlikely) = if part.is_target {
+    (lean, unlikely_in_target)
+  } else {
+    (0, unlikely_elsewhere)
   }
+
+  missing = one_edit - bias
+  (change, extra) = match strays {
+    :inside => (missing, missing)
+    :outside => (2 * one_edit - 3 * lean - bias, one_edit + bias)
+  }
+
+  Costs { change, missing, extra, unlikely }
 }
 
 // The cheapest way found for a part to end at some character, and where that has it start.
@@ -45,28 +55,69 @@ pub fn cut(text: Str, parts: [Part], strays: Strays) -> List<Text> {
 
   if parts.size == 1 { return [text] }
 
-  chars = text.char_list()
-  cut_within(usual_cost, chars, parts, strays)
-    else cut_within(Int.max_value(), chars, parts, strays)
+  groups = List.filled_by(parts.size, at => {
+    is_after = at > 0 and parts[at - 1].is_target
+    is_before = at + 1 < parts.size and parts[at + 1].is_target
+    parts[at].with_edges_apart(is_after, is_before)
+  })
+
+  (chars, finer) = (text.char_list(), groups.flat_map(group => copy group))
+  sizes = cut_within(usual_cost, chars, finer, strays)
+    else cut_within(Int.max_value(), chars, finer, strays)
     else panic("some cut has a cost")
+
+  var pieces = List<Text>(), start = 0, next = 0
+  for group in groups[..groups.size - 1] {
+    end = start + sizes[next..next + group.size].sum()
+    pieces.push(text[start..end])
+    (start, next) = (end, next + group.size)
+  }
+
+  pieces.push(text[start..])
+  pieces
 }
 
-// Returns none if the best cut costs more than `limit`.
-fn cut_within(limit: Int, chars: [Char], parts: [Part], strays: Strays) -> List<Text>? {
+// Where two readings differ right beside a target, that becomes a part of its own. The text can
+// then have it either way, whichever way it has the rest, and the target isn't blamed for it.
+fn Part.with_edges_apart(self, is_after_target: Bool, is_before_target: Bool) -> List<Part> {
+  [a, b] = @readings else return [self]
+  if @is_target or a == b { return [self] }
+
+  (a_start, b_start) = if is_after_target {
+    head = wording.difference_at_start(a, b)
+    (head.before.end, head.after.end)
+  } else {
+    (0, 0)
+  }
+
+  (a_end, b_end) = if is_before_target {
+    tail = wording.difference_at_end(a[a_start..], b[b_start..])
+    (a_start + tail.before.start, b_start + tail.after.start)
+  } else {
+    (a.size, b.size)
+  }
+
+  [(a[..a_start], b[..b_start]), (a[a_start..a_end], b[b_start..b_end]), (a[a_end..], b[b_end..])]
+    .filter(((first, second)) => not (first.is_empty() and second.is_empty()))
+    .map(((first, second)) => Part { readings: [first, second], is_target: false })
+}
+
+// Returns each piece's size in bytes, or none if the best cut costs more than `limit`.
+fn cut_within(limit: Int, chars: [Char], parts: [Part], strays: Strays) -> List<Int>? {
   var ways = List<List<Way>>()
   for part in parts {
     ways.push(ways_through(part, strays, chars, ways.last(), limit))
   }
 
-  var pieces = List<Text>(), end = chars.size
+  var sizes = List<Int>(), end = chars.size
   for _, ending_at in reverse ways {
     if ending_at[end].cost > limit { return none }
     start = ending_at[end].start
-    pieces.push(Text.from_chars(chars[start..end]))
+    sizes.push(chars[start..end].sum(char => char.utf8_size()))
     end = start
   }
 
-  pieces.reversed()
+  sizes.reversed()
 }
 
 // Returns the cheapest way for this part to end at each character, given those of the part before.
@@ -83,7 +134,7 @@ fn ways_through(
   for rank, reading in part.readings {
     if part.readings[..rank].has(reading) { continue }
 
-    var row = ways_in(before, chars.size, if rank == 0 { 0 } else { unlikely_reading }, costs)
+    var row = ways_in(before, chars.size, rank * costs.unlikely, costs)
     var first = 0, end = row.size  // The ways outside these are over the limit.
     for expected in reading.chars {
       while first < end and row[first].cost > limit { first += 1 }

@@ -341,18 +341,55 @@ fn Collation.reclaim(edit self, freed: Correction, place: Place, was: Map<Int, T
 
 // ## A new proof
 
-// `wanted` has what each open correction would put in place of the characters that it marks.
-pub fn Collation.reprint(edit self, text: Str, wanted: Map<Int, Text>) {
+// `marked` has all of the entry's corrections.
+pub fn Collation.reprint(edit self, text: Str, marked: [Correction]) {
   if text == @printed() { return }
 
+  for at, piece in @pieces_of(text, marked) { @passages[at].printed = piece }
+  @realign_if_equal()
+}
+
+// A proof with every open correction made is cut just so, whether the printer's errors are all
+// still there or all gone. Repeated characters could otherwise explain a correction away.
+fn Collation.pieces_of(self, text: Str, marked: [Correction]) -> List<Text> {
+  open = marked.filter(each => each.status.is_open)
+  requested = @passages.map(each => each.as_wanted(open, each.printed))
+  if requested.join("") == text { return requested }
+
+  right = @passages.map(each => each.as_wanted(open, each.agreed))
+  if right.join("") == text and @all_stand(open, right) { return right }
+
+  // If a proof undoes one of these, the old wording could pass for its rival's.
+  disputed = marked.filter(each => each.status == :done and not each.rivals.is_empty())
   parts = @passages.map(passage => {
-    var readings: List<Text> = [passage.printed, passage.agreed]
-    readings.append(passage.marks.filter_map(id => wanted.get(id)))
+    var readings: List<Text> = [passage.printed]
+    if passage.owner(open) is some(owner) { readings.push(owner.request.new_core()) }
+    readings.push(passage.agreed)
+    if passage.owner(disputed) is some(owner) { readings.push(owner.request.old_core()) }
     Part { readings, is_target: not passage.marks.is_empty() }
   })
 
-  for at, piece in align.cut(text, parts, :inside) { @passages[at].printed = piece }
-  @realign_if_equal()
+  align.cut(text, parts, :inside)
+}
+
+// Whether each correction would have what it quotes around it, if the passages had these pieces.
+fn Collation.all_stand(self, corrections: [Correction], pieces: [Text]) -> Bool {
+  text = pieces.join("")
+  var start = 0
+  for at, piece in pieces {
+    core = Span { start, end: start + piece.size }
+    if @passages[at].owner(corrections) is some(owner) and not owner.request.stands(text, core) {
+      return false
+    }
+
+    start = core.end
+  }
+
+  true
+}
+
+fn Passage.as_wanted(self, open: [Correction], otherwise: Str) -> Text {
+  if @owner(open) is some(owner) { owner.request.new_core() } else { otherwise }
 }
 
 // Equal texts could otherwise be cut in different places, and seem to differ in two passages.

@@ -193,8 +193,7 @@ pub fn Entry.take_proof(edit self, text: Str, round: Round) {
   }
 
   spoiled = @spoiled_while_waiting(text)
-  open = @corrections.filter(each => each.status.is_open)
-  @collation.reprint(text, Map.of(open, each => (each.id, copy each.request.new_core())))
+  @collation.reprint(text, @corrections)
   were_done = done_ids(@corrections)
   @printed = text
   for edit each in @corrections { each.check(text, @collation.span_of(each.id), round) }

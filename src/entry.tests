@@ -80,6 +80,42 @@ test "the replacement doesn't count in another place" {
   expect entry.after("生于三年，卒于五年") == "missed"
 }
 
+test "an exact mend is done, though the printer could have undone its own error instead" {
+  var entry = Entry("二二a")
+  _ = entry.after("a")
+  _ = entry.ask("a", each("二a", "二二a"))
+  expect entry.after(entry.corrections[0].request.replacement) == "done"
+  expect entry.collation.agreed() == "二二a"
+}
+
+test "one of two corrections is done, though the proof could nearly be read as having both" {
+  var entry = Entry("一十a一十一一")
+  _ = entry.after("一十a一一一")
+  for request in ["a一一一>一一", "一十>一"] { _ = entry.ask_for(request) }
+  expect entry.after("一十一一") == "done missed"
+}
+
+test "an error beside a correction isn't counted against it when another is mended, or isn't" {
+  var extra = Entry("德明，配李氏。")
+  _ = extra.after("得明，配某李氏。")
+  _ = extra.ask("李", "季")
+  expect extra.after("德明，配某季氏。") == "done" and extra.changes() == "4:>某"
+
+  var dropped = Entry("德明，配李氏。")
+  _ = dropped.after("得明，李氏。")
+  _ = dropped.ask("李", "季")
+  expect dropped.after("得明，配季氏。") == "done" and dropped.changes() == "0:德>得"
+}
+
+test "a deletion is lost when its wording comes back, even if a rival asks for that" {
+  var entry = entry_with("德明，字子厚，配李氏。", ["字子厚，>"])
+  _ = entry.after("德明，配李氏。")
+  _ = entry.ask("明，", "明，字子厚，")
+  expect entry.after("德明，字子厚，配李氏。") == "waiting waiting"
+  _ = entry.uphold(2, 1)
+  expect entry.statuses() == "done" and entry.changes() == ""
+}
+
 test "a whole entry can be added, dropped by mistake, and deleted" {
   var entry = entry_with("", [">王明"])
   expect entry.after("王明") == "done"
@@ -748,6 +784,25 @@ test "a printer who does all that's asked is never faulted" (seed: Int) {
   }
 }
 
+test "a request is done by a proof that has just that, whatever errors came before" (seed: Int) {
+  var rng = random.new(seed)
+  for _ in 0..20 {
+    var entry = Entry(any_text(edit rng, 12))
+    for _ in 0..=rng.below(3) { entry.take_proof(entry.misprinted(edit rng), 1) }
+    for id in 0..3 { entry.ask_anything(edit rng, id) }
+    entry.settle_conflicts()
+    open = entry.corrections.filter(each => each.status.is_open)
+    chosen = rng.choice(open) else continue
+    alone = Entry { ..copy entry, corrections: [chosen] }.with_all_worked_in()
+    entry.take_proof(alone, 2)
+    done = done_ids(entry.corrections)
+
+    // By chance it can also be the agreed text with all of them made.
+    is_all_right = done.size == open.size and entry.collation.agreed() == alone
+    expect done == [chosen.id] or is_all_right
+  }
+}
+
 test "no difference goes unreported, and only a closing correction changes the agreed text" (
   seed: Int,
 ) {
@@ -805,8 +860,7 @@ test "the printer pays to put a spoiled correction right, and then owes nothing"
       expect entry.cause_of(entry.printed, right) == :printer_error
     }
 
-    entry.take_proof(right, 2)
-    _ = entry.reject(1, 2) catch :already_done | :already_decided {}
+    expect entry.after(right) == "done"
     entry.accept_all()
     expect entry.payer_for("{right}某") == :clan and entry.payer_for("某{right}") == :clan
   }

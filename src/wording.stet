@@ -99,8 +99,14 @@ pub fn difference_at_start(before: Str, after: Str) -> Difference {
 
 // The stretch of a text from the first character that it shares with another to the last.
 pub fn shared_span(text: Str, other: Str) -> Span? {
-  start = difference_at_start(text, other).before.end
-  end = difference_at_end(text, other).before.start
+  runs = differences(text, other)
+  start = if runs.first() is some(run) and run.before.start == 0 { run.before.end } else { 0 }
+  end = if runs.last() is some(run) and run.before.end == text.size {
+    run.before.start
+  } else {
+    text.size
+  }
+
   if start < end { Span { start, end } } else { none }
 }
 

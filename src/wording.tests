@@ -50,3 +50,4 @@ test edges {
 
 expect shared_span("女一：淑英。", "一英") == Span { start: 3, end: 15 }
 expect shared_span("女一", "子二") is none
+expect shared_span("二二", "二") is some(span) and span.of("二二") == "二"
