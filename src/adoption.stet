@@ -24,12 +24,19 @@ pub fn Site.new(request: Request, before: Str, after: Str) -> Site {
   }
 }
 
-// What becomes of agreed characters in a correction's place that are in neither of its wordings.
-// Those that the printer dropped can be written over, but not those that an editor has accepted.
-pub type Others = replaceable | kept
+// Returns the correction's part of the agreed text when it's requested.
+pub fn Site.part_of(self, text: Str) -> Span { @widened(text, @nearest(text, [@from])) }
 
-// Returns the correction's part of an agreed text, which is likely to be one of `readings`.
-pub fn Site.part_of(self, text: Str, take readings: List<Text>, others: Others) -> Span {
+// Returns its part after it has waited, which was `earlier` before. Whatever an editor has accepted
+// in place of that is its part too, but not a rival's addition beside it.
+pub fn Site.part_after_waiting(self, text: Str, earlier: Str) -> Span {
+  reach = @reach(text, @nearest(text, [earlier, @from]))
+  loose = reach.loose.of(text)
+  is_replaced = not loose.contains(@from) and (earlier.is_empty() or not loose.contains(earlier))
+  if is_replaced and not reach.is_beside_misprint { reach.loose } else { @gathered(text, reach) }
+}
+
+fn Site.nearest(self, text: Str, take readings: List<Text>) -> Span {
   parts = [
     Part { readings: [@before], is_target: false },
     Part { readings, is_target: true },
@@ -37,22 +44,33 @@ pub fn Site.part_of(self, text: Str, take readings: List<Text>, others: Others) 
   ]
 
   pieces = align.cut(text, parts, :outside)
-  @widened(text, Span { start: pieces[0].size, end: text.size - pieces[2].size }, others)
+  Span { start: pieces[0].size, end: text.size - pieces[2].size }
 }
 
-// Takes in the characters beside a span that aren't printed and that the correction puts in, so
-// that closing it doesn't add those again. It takes any others only if it has a character for each.
-fn Site.widened(self, text: Str, own: Span, others: Others) -> Span {
+// `loose` is `own` with the agreed characters right beside it that aren't printed.
+data Reach { own: Span, loose: Span, is_beside_misprint: Bool }
+
+fn Site.reach(self, text: Str, own: Span) -> Reach {
   left = wording.difference_at_end(text[..own.start], @before)
   right = wording.difference_at_start(text[own.end..], @after)
-  loose = Span { start: left.before.start, end: own.end + right.before.end }
-  is_beside_misprint = not (left.after.is_empty() and right.after.is_empty())
-  if others == :replaceable
-      and not is_beside_misprint
-      and loose.of(text).char_count() <= @to.char_count() {
-    return loose
+  Reach {
+    own,
+    loose: Span { start: left.before.start, end: own.end + right.before.end },
+    is_beside_misprint: not (left.after.is_empty() and right.after.is_empty()),
   }
+}
 
+// A correction writes over what the printer dropped beside it only if it has a character for each.
+fn Site.widened(self, text: Str, own: Span) -> Span {
+  reach = @reach(text, own)
+  fits = reach.loose.of(text).char_count() <= @to.char_count()
+  if fits and not reach.is_beside_misprint { reach.loose } else { @gathered(text, reach) }
+}
+
+// Takes in the loose characters that the correction puts in, so that closing it doesn't add those
+// again.
+fn Site.gathered(self, text: Str, reach: Reach) -> Span {
+  Reach { own, loose, is_beside_misprint } = reach
   shared = @wording_in(loose.of(text), own.of(text).char_count()) else {
     if not own.is_empty() or is_beside_misprint { return own }
     at = if @quotes_before { loose.start } else { loose.end }
@@ -94,7 +112,7 @@ pub fn carried_over(from: Str, to: Str, text: Str) -> Text {
   for at, site in sites {
     own = Span { start: rest.size, end: rest.size + pieces[2 * at].size }
     near = "{rest}{pieces[2 * at]}{pieces.get(2 * at + 1) else ""}"
-    span = site.widened(near, own, :replaceable)
+    span = site.widened(near, own)
     made += "{near[..span.start]}{site.made_in(span.of(near))}"
     rest = near[span.end..]
   }

@@ -17,6 +17,9 @@ const lean = 2_000_000
 const unlikely_in_target = 1
 const unlikely_elsewhere = 500
 
+// A run of changes could otherwise tie with a cut that has more characters in common.
+const not_in_common = 2
+
 data Costs { change: Int, missing: Int, extra: Int, unlikely: Int }
 
 fn costs_of(part: Part, strays: Strays) -> Costs {
@@ -28,7 +31,7 @@ fn costs_of(part: Part, strays: Strays) -> Costs {
 
   missing = one_edit - bias
   (change, extra) = match strays {
-    :inside => (missing, missing)
+    :inside => (missing + not_in_common, missing)
     :outside => (2 * one_edit - 3 * lean - bias, one_edit + bias)
   }
 

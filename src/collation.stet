@@ -76,6 +76,10 @@ fn Collation.origin_of(self, id: Int) -> (read Origin, read Place)? {
   (origin, try origin.places.first_where(place => place.id == id))
 }
 
+fn Collation.is_in_one_passage(self, id: Int) -> Bool {
+  @passages.count(passage => passage.marks.has(id)) == 1
+}
+
 pub fn Collation.share_a_passage(self, id: Int, other: Int) -> Bool {
   @passages.any(passage => passage.marks.has(id) and passage.marks.has(other))
 }
@@ -165,7 +169,7 @@ fn Passage.agreed_part(self, span: Span, request: Request) -> Span {
     from: span.of(@printed),
   }
 
-  site.part_of(@agreed, [site.from], :replaceable)
+  site.part_of(@agreed)
 }
 
 fn Passage.split(self, span: Span, request: Request) -> (Passage, Passage, Passage) {
@@ -253,15 +257,22 @@ fn Collation.replay(
 ) {
   (own, wanted) = (@own_passage(freed.id), freed.request.new_core())
   (start, end) = @movable_around(own, was.keys(), marked)
+  all_agreed = @agreed()
   var parts = List<Part>()
   for at in start..end {
     Passage { agreed, printed, marks } = @passages[at]
     var readings: List<Text> = [was[at], agreed]
+    if marked.first_where(each => marks == [each.id]) is some(owner) {
+      if at == own or owner.status.is_open {
+        readings.insert(1, owner.request.new_core())
+      } else if not all_agreed.contains(owner.request.replacement) {
+        // If it's accepted, it's where the agreed text has it.
+        readings.push(owner.request.new_core())
+      }
+    }
+
     is_apart = marks.is_empty() and (at - own).abs() > 1
     if is_apart or marks.any(id => later.has(id)) { readings.push(printed) }
-    readings.append(
-      marked.filter(each => marks == [each.id]).map(each => copy each.request.new_core())
-    )
     parts.push(Part { readings, is_target: not marks.is_empty() })
   }
 
@@ -329,11 +340,7 @@ fn Collation.reclaim(edit self, freed: Correction, place: Place, was: Map<Int, T
   site = Site(freed.request, was[at - 1], was[at + 1])
   edit three = @passages[at - 1..at + 2]
   agreed = agreed_in(three)
-  own = site.part_of(
-    agreed,
-    [if freed.has_closed { site.to } else { place.agreed }, site.from],
-    :kept,
-  )
+  own = site.part_after_waiting(agreed, if freed.has_closed { site.to } else { place.agreed })
   three[0].agreed = agreed[..own.start]
   three[1].agreed = own.of(agreed)
   three[2].agreed = agreed[own.end..]
@@ -359,8 +366,8 @@ fn Collation.pieces_of(self, text: Str, marked: [Correction]) -> List<Text> {
   right = @passages.map(each => each.as_wanted(open, each.agreed))
   if right.join("") == text and @all_stand(open, right) { return right }
 
-  // If a proof undoes one of these, the old wording could pass for its rival's.
-  disputed = marked.filter(each => each.status == :done and not each.rivals.is_empty())
+  // If a proof goes back to the old wording of one of these, that could pass for its rival's.
+  disputed = marked.filter(each => not each.rivals.is_empty() and @is_in_one_passage(each.id))
   parts = @passages.map(passage => {
     var readings: List<Text> = [passage.printed]
     if passage.owner(open) is some(owner) { readings.push(owner.request.new_core()) }
@@ -504,10 +511,15 @@ fn Collation.corrected(self, text: Str, corrections: [Correction]) -> Text {
   for at, edit piece in pieces {
     owner = runs[at][0].owner(corrections) else continue
     (from, to) = (owner.request.old_core(), owner.request.new_core())
-    piece = if piece == agreed_in(runs[at]) {
-      @adopted(owner.id, from, to, piece)
-    } else {
+    agreed = agreed_in(runs[at])
+    made = @adopted(owner.id, from, to, agreed)
+    piece = if piece == agreed {
+      made
+    } else if agreed == from {
       wording.merged(from, piece, to)
+    } else {
+      // It replaces a misprint, and so also the agreed characters that the misprint stands for.
+      wording.merged(agreed, wording.merged(from, piece, to), made)
     }
   }
 

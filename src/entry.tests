@@ -1,6 +1,7 @@
 import json
 import random
-import ./correction { Status }
+import ./charges
+import ./model { Four, Model, Seen, Step, Subject, Three }
 
 // Its corrections are numbered from 1.
 fn Entry.ask(edit self, old_wording: Str, replacement: Str) -> Int {
@@ -93,6 +94,12 @@ test "one of two corrections is done, though the proof could nearly be read as h
   _ = entry.after("一十a一一一")
   for request in ["a一一一>一一", "一十>一"] { _ = entry.ask_for(request) }
   expect entry.after("一十一一") == "done missed"
+}
+
+test "a shorter wording doesn't draw in the next field's label" {
+  var entry = entry_with("子一，女。", ["一>三四五"])
+  for text in ["子三四五，女。", "子二，女淑英。"] { _ = entry.after(text) }
+  expect entry.changes() == "4:>淑英"
 }
 
 test "an error beside a correction isn't counted against it when another is mended, or isn't" {
@@ -350,6 +357,17 @@ test "removing what the printer left in doesn't excuse what it left out there" {
   expect entry.cause_of("于治", "于同治") == :printer_error
 }
 
+test "removing what the printer left in is the printer's, in a place that had an omission too" {
+  var entry = entry_with("名明，生", ["明>铭𠮷"])
+  for text in ["名朋，生", "名明，生"] { _ = entry.after(text) }
+  _ = entry.reject(1, 1)
+  _ = entry.carry_out("明", "鸣")
+  _ = entry.after("名明，生")
+  _ = entry.uphold(entry.ask("明", "铭𠮷"), 1)
+  expect entry.after("名鸣，生") == "partly_done"
+  expect entry.cause_of("鸣", "明") == :printer_error
+}
+
 test "putting back part of a correction that was lost is the printer's, beside any old wording" {
   var entry = entry_with("生于光绪年间", ["光绪>同治"])
   for text in ["生于同治年间", "生于光绪年间"] { _ = entry.after(text) }
@@ -545,169 +563,101 @@ test "that holds for a request that waited while the printer set it" (seed: Int)
   }
 }
 
-// ## Against a model
-// The model's entry is a row of fields, each with characters of its own and a label that never
-// changes, so it has nothing to align. It's written from the spec, and calls none of the code.
+// ## Against the model
 
-data Field {
-  label: Text,
-  values: List<Text>,
-  agreed: Text,
-  printed: Text,
-  unfinished: Text? = none,  // Wording that the printer has worked on, and not got right.
-  is_unclear: Bool = false,  // Other wording came over that, and some of it may still be left out.
+// An entry, with what the server would keep beside it.
+data Kept {
+  entry: Entry,
+  round: Int = 0,
+  next_id: Int = 0,
+  set_aside: List<Correction> = [],
+  charged: Set<Int> = Set(),
 }
 
-// Whether a request is the clan's. It's none if that depends on what's still left out.
-fn Field.takes_alteration(self, to: Str) -> Bool? {
-  if @printed != @agreed or (@unfinished is some(wanted) and wanted == to) { return false }
-  if @is_unclear { none } else { @unfinished is none }
-}
+Kept is Subject {
+  fn request(edit self, request: Request) -> Int {
+    @next_id += 1
+    @entry.request(@next_id, request) catch refusal { panic("{refusal}") }
+  }
 
-fn Field.work_on(edit self, to: Str) {
-  if @unfinished is some(earlier) and earlier != to { @is_unclear = true }
-  @unfinished = if @agreed == to { none } else { copy to }
-}
+  fn take_proof(edit self, text: Str, round: Int) {
+    @round = round
+    @entry.take_proof(text, round)
+  }
 
-data Asked { field: Int, from: Text, to: Text, is_alteration: Bool?, status: Status = :pending }
+  fn uphold(edit self, id: Int) {
+    @set_aside += @entry.uphold(id, @round) catch refusal { panic("{refusal}") }
+  }
 
-type Model { fields: List<Field>, asked: List<Asked> = [] }
+  fn reject(edit self, id: Int) {
+    @set_aside += @entry.reject(id, @round) catch refusal { panic("{refusal}") }
+  }
 
-fn Model.new() -> Model {
-  rows = [("名", "明 鸣 铭𠮷"), ("，生", "光绪 同治 宣"), ("，子", "一 二 三四五")]
-  Model {
-    fields: rows.map(((label, words)) => {
-      values = words.words().map(word => copy word)
-      Field { label, agreed: values[0], printed: values[0], values }
-    }),
+  fn accept(edit self, change: Change) {
+    @entry.accept(change) catch refusal { panic("{refusal}") }
+  }
+
+  fn bill(edit self, round: Int, ids: [Int]) -> List<cause.Payer> {
+    by_id = Map.of(@entry.corrections + @set_aside, each => (each.id, copy each))
+    payers = charges.assess(ids.map(id => copy by_id[id]), round, @charged).map(each => each.payer)
+    for at, id in ids {
+      if payers[at] == :clan { @charged.add(id) }
+    }
+
+    payers
+  }
+
+  fn corrections(self) -> List<Seen> {
+    @entry.corrections.map(each => Seen {
+      id: each.id,
+      status: each.status,
+      is_reopened: each.is_reopened(),
+      payer: each.cause.payer,
+    })
+  }
+
+  fn changes(self) -> List<Change> { @entry.unrequested_changes() }
+
+  fn agreed(self) -> Text { @entry.collation.agreed() }
+
+  fn is_ready(self) -> Bool {
+    @round >= 1 and @changes().is_empty() and @entry.corrections.all(each => each.status == :done)
   }
 }
 
-fn Model.printed(self) -> Text { @fields.map(field => field.label + field.printed).join("") }
-
-fn Model.agreed(self) -> Text { @fields.map(field => field.label + field.agreed).join("") }
-
-fn Model.followed_in(self, field: Int) -> List<Int> {
-  List
-    .filled_by(@asked.size, at => at)
-    .filter(at => @asked[at].field == field and @asked[at].status is not :rejected | :superseded)
-}
-
-// Gives a field's corrections their statuses, after a proof or after anything else.
-fn Model.judge(edit self, at: Int, is_new_proof: Bool) {
-  followed = @followed_in(at)
-  edit field = @fields[at]
-  for index in followed {
-    edit asked = @asked[index]
-    is_printed = field.printed == asked.to
-    if followed.size > 1 {
-      if not (asked.status == :done and is_printed) { asked.status = :waiting }
-    } else if is_printed {
-      asked.status = :done
-      field.agreed = asked.to
-      field.work_on(asked.to)
-    } else if is_new_proof {
-      asked.status = if field.printed == asked.from { :missed } else { :partly_done }
-      if asked.status == :partly_done { field.work_on(asked.to) }
-    } else if asked.status == :waiting {
-      asked.status = :pending
-    }
-  }
-}
-
-fn Model.has_unrequested_change(self) -> Bool {
-  List.filled_by(@fields.size, at => at).any(at => {
-    is_covered =
-      @followed_in(at).any(index => @asked[index].status is :pending | :missed | :partly_done)
-    @fields[at].printed != @fields[at].agreed and not is_covered
-  })
-}
-
-type Three = Int where 0 <= it < 3
-
-type Step =
-  | ask(Three, Three)
-  | print(Three, Three, Three)
-  | uphold(Three, Three)
-  | reject(Three, Three)
-
-// If the printer shortened a field, and a request doesn't make up for that, the rest is still
-// missing.
-fn accept_losses(edit field: Field, edit entry: Entry, to: Str) {
-  covered = max(field.printed.char_count(), to.char_count())
-  while field.agreed.char_count() > covered {
-    loss = entry.unrequested_changes()
-        .first_where(each => field.agreed.contains(each.agreed) and each.printed == "")
-      else panic("the loss isn't reported")
-    entry.accept(loss)
-    field.agreed = field.agreed.replace(loss.agreed, "")
-  }
-}
-
-fn take_step(edit model: Model, edit entry: Entry, step: Step) {
-  match step {
-    :ask(at, value) => {
-      field = copy model.fields[at]
-      to = field.values[value]
-      if to == field.printed { return }
-
-      request = Request { old_wording: field.label + field.printed, replacement: field.label + to }
-      id = entry.request(model.asked.size, request)
-      same = model.followed_in(at).first_where(index => model.asked[index].to == to)
-      expect id == (same else model.asked.size)
-      if same is none {
-        is_alteration = field.takes_alteration(to)
-        model.asked.push(Asked { field: at, from: field.printed, to, is_alteration })
-        model.judge(at, false)
-        if model.followed_in(at).size == 1 { accept_losses(edit model.fields[at], edit entry, to) }
-      }
-    }
-    :print(a, b, c) => {
-      for at, value in [a, b, c] {
-        model.fields[at].printed = model.fields[at].values[value]
-        model.judge(at, true)
-      }
-
-      entry.take_proof(model.printed(), 1)
-    }
-    :uphold(at, which) => {
-      followed = model.followed_in(at)
-      id = followed.get(which) else return
-      if followed.size == 1 { return }
-
-      _ = entry.uphold(id, 1)
-      for other in followed {
-        if other != id { model.asked[other].status = :superseded }
-      }
-
-      model.judge(at, false)
-    }
-    :reject(at, which) => {
-      id = model.followed_in(at).get(which) else return
-      if model.asked[id].status == :done { return }
-
-      _ = entry.reject(id, 1)
-      model.asked[id].status = :rejected
-      model.judge(at, false)
-    }
-  }
-}
-
-test "an entry agrees with the model" (steps: List<Step>) {
+fn compare_with_model(steps: [Step]) {
   var model = Model.new()
-  var entry = Entry(model.printed())
-  for step in steps {
-    take_step(edit model, edit entry, step)
-    expect entry.collation.agreed() == model.agreed()
-    expect entry.unrequested_changes().is_empty() != model.has_unrequested_change()
-    expect entry.corrections.size == [0, 1, 2].sum(at => model.followed_in(at).size)
-    for each in entry.corrections {
-      expect each.status == model.asked[each.id].status
-      if model.asked[each.id].is_alteration is some(is_alteration) {
-        expect (each.cause == :alteration) == is_alteration
-      }
-    }
-  }
+  var kept = Kept { entry: Entry(model.printed()) }
+  model.compare(edit kept, steps)
+}
+
+test "an entry agrees with the model" (steps: List<Step>) { compare_with_model(steps) }
+
+test "freeing a request lists no change in accepted wording nearby" {
+  compare_with_model([
+    :print_one(3, 1),
+    :accept(3),
+    :ask(0, 1),
+    :ask(3, 0),
+    :print_one(3, 0),
+    :ask(3, 2),
+    :ask(0, 2),
+    :ask(3, 1),
+    :print(0, 0, 1, 2),
+    :reject(3, 2),
+    :accept(3),
+    :reject(0, 0),
+  ])
+}
+
+// Disputes get deep only if the steps keep to one field.
+test "a long dispute agrees with the model" (field: Four, moves: List<(Four, Three)>) {
+  compare_with_model(moves.map(((kind, n)) => match kind {
+    0 => Step.ask(field, n)
+    1 => :print_one(field, n)
+    2 => if n == 2 { :accept(field) } else { :uphold(field, n) }
+    else => if n == 2 { :bill(0) } else { :reject(field, n) }
+  }))
 }
 
 // ## Texts that are hard to align
@@ -1140,6 +1090,14 @@ test "a rival's addition that an editor accepted stays, beside the one that's up
   _ = entry.uphold(daughter, 1)
   expect entry.after("德明，配李氏。女一：淑英，适张门。葬东山。") == "done"
   expect entry.changes() == ""
+}
+
+test "an upheld request replaces all of a rival's replacement that an editor accepted" {
+  var entry = entry_with("光绪三年", ["三>五", "三>廿八"])
+  _ = entry.after("光绪廿八年")
+  entry.accept_all()
+  _ = entry.uphold(1, 1)
+  expect entry.after("光绪五年") == "done" and entry.changes() == ""
 }
 
 test "a deletion closes again after an editor accepted its undoing" {
