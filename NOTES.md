@@ -18,6 +18,7 @@
 - Wording that an editor has accepted is the clan's own from then on. Accepting all the changes in a spoiled correction's place also accepts what was left out or left in there.
 - A correction keeps the cause that it was given when it was requested.
 - Altering what the printer got right, inside a correction that never closed, is the printer's.
+- Deleting a misprint also deletes the agreed characters that it stood for. The printer pays if they're put back.
 - The printer pays all of a correction that both mends and alters.
 - The clan pays for the first round in which its alteration was worked on, even if that came out wrong.
 - Once the printer has worked on a correction, a request that makes good any of what it left out or left in is the printer's. That holds in any later round, and whether the correction is open, waiting, superseded or rejected.

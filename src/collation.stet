@@ -407,7 +407,7 @@ fn Collation.realign_if_equal(edit self) {
 
 // Takes the corrections that have just closed.
 pub fn Collation.close(edit self, closed: [Correction]) {
-  owed = @owed.map(text => if text == @printed() { copy text } else { @corrected(text, closed) })
+  owed = @owed_after(closed)
   if closed is [only] and @is_all_that_changed(only) {
     for edit passage in @passages { passage.agreed = passage.printed }
   } else {
@@ -469,6 +469,23 @@ pub fn Collation.recall(edit self, unfinished: [Correction], earlier: Collation)
   @set_owed(earlier.corrected(@owed else @agreed(), unfinished))
 }
 
+// Returns the intended text once these have closed, or none if that's just the agreed text.
+fn Collation.owed_after(self, closed: [Correction]) -> Text? {
+  if @owed is some(text) and text == @printed() { return text }
+
+  if @owed is none and not closed.any(each => @deletes_only_a_misprint(each)) { return none }
+  @corrected(@owed else @agreed(), closed)
+}
+
+// The agreed characters that the misprint stood for go with it, but it was the printer who lost
+// them.
+fn Collation.deletes_only_a_misprint(self, closed: Correction) -> Bool {
+  agreed = @passages[@own_passage(closed.id)].agreed
+  closed.request.new_core().is_empty()
+    and not agreed.is_empty()
+    and wording.shared_span(agreed, closed.request.old_core()) is none
+}
+
 // Keeps up with an accepted change. That also settles what the printer left out or left in there,
 // once no other change is left beside it.
 fn Collation.follow_acceptance(edit self, accepted: Span, agreed_before: Str) {
@@ -513,7 +530,9 @@ fn Collation.corrected(self, text: Str, corrections: [Correction]) -> Text {
     (from, to) = (owner.request.old_core(), owner.request.new_core())
     agreed = agreed_in(runs[at])
     made = @adopted(owner.id, from, to, agreed)
-    piece = if piece == agreed {
+    piece = if owner.status == :done and @deletes_only_a_misprint(owner) {
+      wording.merged(from, piece, to)
+    } else if piece == agreed {
       made
     } else if agreed == from {
       wording.merged(from, piece, to)

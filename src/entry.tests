@@ -368,6 +368,14 @@ test "removing what the printer left in is the printer's, in a place that had an
   expect entry.cause_of("鸣", "明") == :printer_error
 }
 
+test "deleting a misprint doesn't make it the clan's to put back the right character" {
+  var entry = Entry("王明德，配李氏。")
+  _ = entry.after("王朋德，配李氏。")
+  expect entry.carry_out("朋", "") == :printer_error and entry.changes() == ""
+  expect entry.cause_of("李", "季") == :alteration
+  expect entry.cause_of("王德", "王明德") == :printer_error
+}
+
 test "putting back part of a correction that was lost is the printer's, beside any old wording" {
   var entry = entry_with("生于光绪年间", ["光绪>同治"])
   for text in ["生于同治年间", "生于光绪年间"] { _ = entry.after(text) }
