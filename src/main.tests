@@ -1,6 +1,6 @@
 // These tests run the real server beside an empty database, on a simulated network and clock.
 import error
-import json
+import json { Json }
 import keys { FakeKeys }
 import sql
 import tasks
@@ -9,6 +9,10 @@ import server/db { Schema }
 import server/request_search
 import server/scenarios { Reply, TestClient, anonymous, as_user, wait }
 import server/test_db
+import ./cause { Payer }
+import ./collation { Change }
+import ./correction { Request, Status }
+import ./model { Model, Seen, Step, Subject }
 
 with scenarios
 
@@ -725,6 +729,79 @@ test "a request that an earlier build left waiting is done if the proof has it e
     expect upheld(1) == "done" and upheld(3) == "pending"
     expect column(editor().get("/volumes/1/entries"), "items", "agreed")
       == "配李氏。 配李氏。女一。"
+  })
+}
+
+// ## Against the model
+
+// Volume 1, whose only entry is "1".
+data Served { east: TestClient, press: TestClient, bills: Int = 0 }
+
+fn read_list<T: Json + Owned>(reply: Reply, list: Str) -> List<T> {
+  json.decode<List<T>>(reply.json_at(list)) catch e { panic("{e}") }
+}
+
+data ShownCorrection is Json { id: Int, status: Status, reopened: Bool, payer: Payer }
+data ShownLine is Json { payer: Payer }
+
+Served is Subject {
+  fn request(edit self, request: Request) -> Int {
+    ask(@east, "1", request.old_wording, request.replacement).int_at("id")
+  }
+
+  fn take_proof(edit self, text: Str, round: Int) {
+    expect send_proof(@press, round, ["1={text}"]).status() == 201
+  }
+
+  fn uphold(edit self, id: Int) { expect upheld(id) != "waiting" }
+
+  fn reject(edit self, id: Int) {
+    expect editor().post("/corrections/{id}/reject", "").text_at("status") == "rejected"
+  }
+
+  fn accept(edit self, change: Change) {
+    body = "\{\"entry\":\"1\",\"change\":{json.encode(change)}}"
+    expect editor().post("/volumes/1/changes/accept", body).status() == 200
+  }
+
+  fn bill(edit self, round: Int, ids: [Int]) -> List<Payer> {
+    @bills += 1
+    added = bill(@press, "{@bills}", round, ids, "1")
+    payers = read_list<ShownLine>(added, "lines").map(line => line.payer)
+    expect added.json_at("clan_total") == "{payers.count(payer => payer == :clan)}.00"
+    expect added.json_at("printer_total") == "{payers.count(payer => payer == :printer)}.00"
+    payers
+  }
+
+  fn corrections(self) -> List<Seen> {
+    read_list<ShownCorrection>(@east.get("/volumes/1/corrections"), "items")
+      .filter(each => each.status is not :rejected | :superseded)
+      .map(each => Seen {
+        id: each.id,
+        status: each.status,
+        is_reopened: each.reopened,
+        payer: each.payer,
+      })
+  }
+
+  fn changes(self) -> List<Change> {
+    listed = @east.get("/volumes/1/changes")
+    if listed.int_at("items.size") == 0 { [] } else { read_list<Change>(listed, "items.0.changes") }
+  }
+
+  fn agreed(self) -> Text { @east.get("/volumes/1/entries").text_at("items.0.agreed") }
+
+  fn is_ready(self) -> Bool { is_ready() }
+}
+
+type Steps = List<Step> where it.size <= 40
+
+test "the server agrees with the model" (steps: Steps) {
+  set_time_limit(5m)
+  var model = Model.new()
+  with_volume(["1={model.printed()}"], (east, press) => {
+    var served = Served { east, press }
+    model.compare(edit served, steps)
   })
 }
 
