@@ -55,6 +55,7 @@ const usual_cost = 50 * one_edit
 // from the parts' readings.
 pub fn cut(text: Str, parts: [Part], strays: Strays) -> List<Text> {
   require not parts.is_empty(), every part in parts { not part.readings.is_empty() }
+  claim result.size == parts.size and result.join("") == text
 
   if parts.size == 1 { return [text] }
 
@@ -70,7 +71,11 @@ pub fn cut(text: Str, parts: [Part], strays: Strays) -> List<Text> {
     else panic("some cut has a cost")
 
   var pieces = List<Text>(), start = 0, next = 0
-  for group in groups[..groups.size - 1] {
+  for done, group in groups[..groups.size - 1] {
+    invariant pieces.size == done
+      and 0 <= start <= text.size
+      and pieces.join("") == text.bytes[..start]
+
     end = start + sizes[next..next + group.size].sum()
     pieces.push(text[start..end])
     (start, next) = (end, next + group.size)

@@ -7,6 +7,8 @@
 //
 // A third text, the intended one, also has each correction that the printer has worked on but not
 // closed. It shows what the printer left out of those or left in, and only decides who pays.
+part collation_lemmas
+
 import json { Json }
 import ./adoption { Site }
 import ./align { Part }
@@ -41,21 +43,96 @@ pub type Collation {
 pub Collation is Json { is_saved = true }
 
 pub fn Collation.new(manuscript: Str) -> Collation {
+  claim result.agreed_text() == manuscript and result.printed_text() == manuscript
+
   Collation { passages: [Passage { agreed: manuscript, printed: manuscript }] }
 }
 
-fn agreed_in(passages: [Passage]) -> Text { passages.map(passage => passage.agreed[..]).join("") }
+spec fn agreed_of(passages: [Passage]) -> [u8] { passages.flat_map(each => each.agreed.bytes) }
 
-fn printed_in(passages: [Passage]) -> Text { passages.map(passage => passage.printed[..]).join("") }
+spec fn printed_of(passages: [Passage]) -> [u8] { passages.flat_map(each => each.printed.bytes) }
 
-pub fn Collation.agreed(self) -> Text { agreed_in(@passages) }
+pub spec fn Collation.agreed_text(self) -> [u8] { agreed_of(@passages) }
 
-pub fn Collation.printed(self) -> Text { printed_in(@passages) }
+pub spec fn Collation.printed_text(self) -> [u8] { printed_of(@passages) }
+
+// Whether all three texts are the same, however they're cut.
+pub spec fn Collation.reads_as(self, other: Collation) -> Bool {
+  @agreed_text() == other.agreed_text()
+    and @printed_text() == other.printed_text()
+    and @owed == other.owed
+}
+
+// Whether the same proof is cut in the same places, for the same corrections.
+pub spec fn Collation.is_cut_as(self, other: Collation) -> Bool {
+  @passages.size == other.passages.size and every at in 0..@passages.size {
+    @passages[at].printed == other.passages[at].printed
+      and @passages[at].marks == other.passages[at].marks
+  }
+}
+
+fn agreed_in(passages: [Passage]) -> Text {
+  claim result == agreed_of(passages)
+
+  var text = ""
+  for passage in passages { text += passage.agreed }
+  text
+}
+
+fn printed_in(passages: [Passage]) -> Text {
+  claim result == printed_of(passages)
+
+  var text = ""
+  for passage in passages { text += passage.printed }
+  text
+}
+
+pub fn Collation.agreed(self) -> Text {
+  claim result == @agreed_text()
+
+  agreed_in(@passages)
+}
+
+pub fn Collation.printed(self) -> Text {
+  claim result == @printed_text()
+
+  printed_in(@passages)
+}
+
+// Gives the passages from `start` on these pieces of a proof.
+fn Collation.set_printed(edit self, start: Int, pieces: [Text]) {
+  require 0 <= start <= @passages.size - pieces.size
+  spec was = old @passages
+  spec end = start + pieces.size
+  claim @printed_text() == printed_of(was[..start]) + pieces.join("") + printed_of(was[end..])
+  claim @agreed_text() == (old self).agreed_text() and @owed == old @owed
+  claim @passages.size == was.size and every at in 0..was.size {
+    @passages[at].marks == was[at].marks
+      and @passages[at].agreed == was[at].agreed
+      and @passages[at].printed
+        == if start <= at < end { pieces[at - start] } else { was[at].printed }
+  }
+
+  for at, piece in pieces { @passages[start + at].printed = piece }
+
+  proof same_agreed(@passages, was)
+  proof splits_around(@passages, start, end)
+  proof same_printed(@passages[..start], was[..start])
+  proof same_printed(@passages[end..], was[end..])
+  proof printed_as_pieces(@passages[start..end], pieces)
+}
 
 // Where each passage is in the printed text.
 fn Collation.spans(self) -> List<Span> {
+  claim result.size == @passages.size and every at in 0..result.size {
+    result[at].start == printed_of(@passages[..at]).size
+      and result[at].end == printed_of(@passages[..at + 1]).size
+  }
+
   var spans = List<Span>(), start = 0
-  for passage in @passages {
+  for at, passage in @passages {
+    invariant start == printed_of(@passages[..at]).size
+
     spans.push(Span { start, end: start + passage.printed.size })
     start += passage.printed.size
   }
@@ -88,31 +165,39 @@ pub fn Collation.share_a_passage(self, id: Int, other: Int) -> Bool {
 
 // Marks the printed characters that a request would replace.
 pub fn Collation.mark(edit self, id: Int, span: Span, request: Request) {
+  claim @reads_as(old self)
+
   @note_origin(id, span, request)
   spans = @spans()
   (first, last) = @range_under(span)
   var passages = copy @passages[..first]
-  for at in first..=last {
+  for at in first..last + 1 {
+    invariant agreed_of(passages) == agreed_of(@passages[..at])
+    invariant printed_of(passages) == printed_of(@passages[..at])
+
     within = Span {
       start: max(span.start, spans[at].start) - spans[at].start,
       end: min(span.end, spans[at].end) - spans[at].start,
     }
 
     var (before, inside, after) = @passages[at].split(within, request)
+    if at != first { inside = before.followed_by(inside) }
+    if at != last { inside = inside.followed_by(after) }
     inside.marks.push(id)
-    if at != first { inside.agreed = before.agreed + inside.agreed }
-    if at != last { inside.agreed += after.agreed }
 
     if at == first and not before.is_empty_end() { passages.push(before) }
     passages.push(inside)
     if at == last and not after.is_empty_end() { passages.push(after) }
   }
 
+  proof splits_at(@passages, last + 1)
   passages.extend(@passages[last + 1..])
   @passages = passages
 }
 
 fn Collation.note_origin(edit self, id: Int, span: Span, request: Request) {
+  claim @passages == old @passages and @owed == old @owed
+
   whole = Passage { agreed: @agreed(), printed: @printed() }
   same = if span.is_empty() { none } else { @spans().find(span) }
   own = if same is some(at) and not @passages[at].marks.is_empty() {
@@ -133,6 +218,12 @@ fn Collation.note_origin(edit self, id: Int, span: Span, request: Request) {
   }
 }
 
+fn Passage.followed_by(take self, next: Passage) -> Passage {
+  @agreed += next.agreed
+  @printed += next.printed
+  self
+}
+
 // If this were kept, it would draw characters away from the rival's passage beside it.
 fn Passage.is_empty_end(self) -> Bool { not @marks.is_empty() and @is_empty() }
 
@@ -141,6 +232,8 @@ fn Passage.is_empty(self) -> Bool { @agreed.is_empty() and @printed.is_empty() }
 // Returns the first and the last passage that a span reaches into. An empty one between two
 // passages goes to the one with fewer marks.
 fn Collation.range_under(self, span: Span) -> (Int, Int) {
+  claim 0 <= result.0 <= result.1 < @passages.size
+
   spans = @spans()
   if spans.find_where(other => other.overlaps(span)) is some(first) {
     return (first, spans.find_last_where(other => other.overlaps(span)) else first)
@@ -173,6 +266,11 @@ fn Passage.agreed_part(self, span: Span, request: Request) -> Span {
 }
 
 fn Passage.split(self, span: Span, request: Request) -> (Passage, Passage, Passage) {
+  claim result.0.agreed + result.1.agreed + result.2.agreed == @agreed
+  claim result.0.printed + result.1.printed + result.2.printed == @printed
+  claim result.0.printed.size == span.start and result.1.printed.size == span.end - span.start
+  claim result.0.marks == @marks and result.1.marks == @marks and result.2.marks == @marks
+
   own = @agreed_part(span, request)
   (
     Passage { agreed: @agreed[..own.start], printed: @printed[..span.start], marks: @marks },
@@ -182,8 +280,13 @@ fn Passage.split(self, span: Span, request: Request) -> (Passage, Passage, Passa
 }
 
 pub fn Collation.unmark(edit self, ids: [Int]) {
+  claim @reads_as(old self)
+
   var passages = List<Passage>()
-  for passage in @passages {
+  for at, passage in @passages {
+    invariant agreed_of(passages) == agreed_of(@passages[..at])
+    invariant printed_of(passages) == printed_of(@passages[..at])
+
     marks = passage.marks.filter(id => not ids.has(id))
     if edit passages.last() is some(previous) and previous.marks == marks {
       previous.agreed += passage.agreed
@@ -217,6 +320,8 @@ fn Collation.own_passage(self, id: Int) -> Int {
 // Gives a freed correction the characters that it would have had with no rival. `marked` has all
 // the corrections that are left.
 pub fn Collation.free(edit self, freed: Correction, marked: [Correction]) {
+  claim @reads_as(old self)
+
   if @origins.find_where(origin => origin.ids().has(freed.id)) is some(at) {
     origin = copy @origins[at]
     place = origin.places.first_where(place => place.id == freed.id) else panic("it has that id")
@@ -255,6 +360,8 @@ fn Collation.replay(
   marked: [Correction],
   later: [Int],
 ) {
+  claim @reads_as(old self)
+
   (own, wanted) = (@own_passage(freed.id), freed.request.new_core())
   (start, end) = @movable_around(own, was.keys(), marked)
   all_agreed = @agreed()
@@ -281,8 +388,9 @@ fn Collation.replay(
     parts[own - start].readings.insert(0, wanted)
   }
 
-  edit near = @passages[start..end]
-  for at, piece in align.cut(printed_in(near), parts, :inside) { near[at].printed = piece }
+  pieces = align.cut(printed_in(@passages[start..end]), parts, :inside)
+  proof splits_around(@passages, start, end)
+  @set_printed(start, pieces)
 }
 
 // Returns the range of passages near one, short of any correction that's done, which keeps its own.
@@ -323,42 +431,68 @@ fn Collation.rewound(self, own: Int, origin: Str, span: Span) -> Map<Int, Text> 
 // With no origin, a rival's characters can't be told from the printer's earlier errors. So a
 // correction only takes them if they're exactly what it wants.
 fn Collation.seek(edit self, freed: Correction) {
+  claim @reads_as(old self)
+
   (at, wanted) = (@own_passage(freed.id), freed.request.new_core())
-  edit three = @passages[at - 1..at + 2]
+  three = @passages[at - 1..at + 2]
   var parts =
     three.map(each => Part { readings: [each.agreed], is_target: not each.marks.is_empty() })
   parts[1].readings.push(wanted)
   pieces = align.cut(printed_in(three), parts, :inside)
   if pieces[1] != wanted or wanted.is_empty() { return }
-  for near, piece in pieces { three[near].printed = piece }
+
+  proof splits_around(@passages, at - 1, at + 2)
+  @set_printed(at - 1, pieces)
 }
 
 // Gives a passage its own part of the agreed text. A rival may have taken the dropped characters
 // that a correction puts back, or some of its wording, which an editor then accepted.
 fn Collation.reclaim(edit self, freed: Correction, place: Place, was: Map<Int, Text>) {
+  claim @reads_as(old self)
+
   at = @own_passage(freed.id)
   site = Site(freed.request, was[at - 1], was[at + 1])
-  edit three = @passages[at - 1..at + 2]
-  agreed = agreed_in(three)
+  agreed = agreed_in(@passages[at - 1..at + 2])
   own = site.part_after_waiting(agreed, if freed.has_closed { site.to } else { place.agreed })
-  three[0].agreed = agreed[..own.start]
-  three[1].agreed = own.of(agreed)
-  three[2].agreed = agreed[own.end..]
+  @set_agreed(at, agreed[..own.start], own.of(agreed), agreed[own.end..])
+}
+
+// Cuts the agreed text of a passage and its two neighbors in other places.
+fn Collation.set_agreed(edit self, at: Int, before: Str, own: Str, after: Str) {
+  require 1 <= at < @passages.size - 1
+  proved require before.bytes + own.bytes + after.bytes == agreed_of(@passages[at - 1..at + 2])
+  claim @reads_as(old self)
+
+  @passages[at - 1].agreed = before
+  @passages[at].agreed = own
+  @passages[at + 1].agreed = after
+
+  proof same_printed(@passages, old @passages)
+  proof splits_around(old @passages, at - 1, at + 2)
+  proof splits_around(@passages, at - 1, at + 2)
+  proof same_agreed(@passages[..at - 1], (old @passages)[..at - 1])
+  proof same_agreed(@passages[at + 2..], (old @passages)[at + 2..])
+  prove @passages[at - 1..at + 2] == [@passages[at - 1], @passages[at], @passages[at + 1]]
 }
 
 // ## A new proof
 
 // `marked` has all of the entry's corrections.
 pub fn Collation.reprint(edit self, text: Str, marked: [Correction]) {
+  claim @printed_text() == text
+  claim @agreed_text() == (old self).agreed_text() and @owed == old @owed
+
   if text == @printed() { return }
 
-  for at, piece in @pieces_of(text, marked) { @passages[at].printed = piece }
+  @set_printed(0, @pieces_of(text, marked))
   @realign_if_equal()
 }
 
 // A proof with every open correction made is cut just so, whether the printer's errors are all
 // still there or all gone. Repeated characters could otherwise explain a correction away.
 fn Collation.pieces_of(self, text: Str, marked: [Correction]) -> List<Text> {
+  claim result.size == @passages.size and result.join("") == text
+
   open = marked.filter(each => each.status.is_open)
   requested = @passages.map(each => each.as_wanted(open, each.printed))
   if requested.join("") == text { return requested }
@@ -401,22 +535,47 @@ fn Passage.as_wanted(self, open: [Correction], otherwise: Str) -> Text {
 
 // Equal texts could otherwise be cut in different places, and seem to differ in two passages.
 fn Collation.realign_if_equal(edit self) {
-  if @agreed() != @printed() { return }
+  claim @reads_as(old self) and @is_cut_as(old self)
+  claim @agreed_text() == @printed_text() or @passages == old @passages
+
+  if @agreed() == @printed() { @agree_to_all() }
+}
+
+fn Collation.agree_to_all(edit self) {
+  claim @agreed_text() == (old self).printed_text() and @printed_text() == (old self).printed_text()
+  claim @is_cut_as(old self) and @owed == old @owed
+
   for edit passage in @passages { passage.agreed = passage.printed }
+
+  proof same_texts(@passages)
+  proof same_printed(@passages, old @passages)
 }
 
 // Takes the corrections that have just closed.
 pub fn Collation.close(edit self, closed: [Correction]) {
+  claim @printed_text() == (old self).printed_text() and @is_cut_as(old self)
+  claim if closed.is_empty() { @agreed_text() == (old self).agreed_text() }
+
+  // Unless that makes the proof right, the agreed text changes only in their own passages.
+  claim @agreed_text() == @printed_text() or @is_agreed_as(old self, except: closed)
+
   owed = @owed_after(closed)
   if closed is [only] and @is_all_that_changed(only) {
-    for edit passage in @passages { passage.agreed = passage.printed }
+    @agree_to_all()
   } else {
     for each in closed {
+      if @agreed() == @printed() { break }
       @adopt(each.id, each.request.old_core(), each.request.new_core())
     }
   }
 
   if owed is some(text) { @set_owed(text) }
+}
+
+spec fn Collation.is_agreed_as(self, other: Collation, except: [Correction]) -> Bool {
+  @passages.size == other.passages.size and every at, was in other.passages {
+    @passages[at].agreed == was.agreed or any each in except { was.marks == [each.id] }
+  }
 }
 
 // Whether the proof is an agreed text with just this correction made, of which an editor may have
@@ -433,9 +592,20 @@ fn Collation.is_all_that_changed(self, closed: Correction) -> Bool {
 // `to` differ, so an error of the printer's that it happened to quote is still an error.
 fn Collation.adopt(edit self, id: Int, from: Str, to: Str) {
   require from != to
+  claim @printed_text() == (old self).printed_text() and @is_cut_as(old self)
+  claim @agreed_text() == @printed_text()
+    or every at, was in old @passages { @passages[at].agreed == was.agreed or was.marks == [id] }
+
+  // Where the agreed text has the old wording, it gets exactly the new.
+  claim if (old @passages).find_where(each => each.marks == [id]) is some(at)
+      and (old @passages)[at].agreed == from {
+    @agreed_text()
+      == agreed_of((old @passages)[..at]) + to.bytes + agreed_of((old @passages)[at + 1..])
+  }
 
   at = @own_passage(id)
   @passages[at].agreed = @adopted(id, from, to, @passages[at].agreed)
+  proof one_agreed_changed(@passages, old @passages, at)
   @realign_if_equal()
 }
 
@@ -461,6 +631,10 @@ pub fn Collation.intended(self, unfinished: [Correction]) -> Text {
 
 // Keeps unfinished corrections in the intended text, whatever becomes of them and their marks.
 pub fn Collation.remember(edit self, unfinished: [Correction]) {
+  claim @is_cut_as(old self)
+    and @agreed_text() == (old self).agreed_text()
+    and @printed_text() == (old self).printed_text()
+
   if not unfinished.is_empty() { @set_owed(@intended(unfinished)) }
 }
 
@@ -489,6 +663,8 @@ fn Collation.deletes_only_a_misprint(self, closed: Correction) -> Bool {
 // Keeps up with an accepted change. That also settles what the printer left out or left in there,
 // once no other change is left beside it.
 fn Collation.follow_acceptance(edit self, accepted: Span, agreed_before: Str) {
+  claim @passages == old @passages
+
   owed = @owed else return
   (printed, others) = (@printed(), @locate_changes([]))
   var text = if owed == printed {
@@ -566,7 +742,23 @@ pub data Change is Json { at: Size, agreed: Text, printed: Text }
 // `in_agreed` is within the passage, and `in_printed` within the entry.
 data Located { change: Change, passage: Size, in_agreed: Span, in_printed: Span }
 
+spec fn Collation.has_located(self, found: Located) -> Bool {
+  found.passage < @passages.size
+    and found.in_agreed.end <= @passages[found.passage].agreed.size
+    and @passages[found.passage].agreed.bytes[found.in_agreed.start..found.in_agreed.end]
+      == found.change.agreed
+}
+
+// Whether `after` is `before` with just this change made, at byte `at`.
+pub spec fn Change.makes(self, before: [u8], at: Int, after: [u8]) -> Bool {
+  0 <= at <= before.size - @agreed.size
+    and before[at..at + @agreed.size] == @agreed
+    and after == before[..at] + @printed.bytes + before[at + @agreed.size..]
+}
+
 fn Collation.locate_changes(self, except: [Int]) -> List<Located> {
+  claim every each in result { @has_located(each) }
+
   var found = List<Located>(), chars_before = 0, bytes_before = 0
   for index, passage in @passages {
     if not passage.marks.any(id => except.has(id)) {
@@ -636,11 +828,26 @@ pub fn Collation.printed_at(self, span: Span, waiting: [Correction]) -> List<Int
 
 // Makes one of those changes part of the agreed text. Returns false if it isn't one.
 pub fn Collation.accept(edit self, change: Change, except: [Int]) -> Bool {
+  spec was = (old self).agreed_text()
+  claim @printed_text() == (old self).printed_text() and @is_cut_as(old self)
+  claim result == (old self).changes(except).has(change)
+  claim if result {
+    any at in 0..=was.size { change.makes(was, at, @agreed_text()) }
+  } else {
+    self == old self
+  }
+
   changes = @locate_changes(except)
   found = changes.first_where(each => each.change == change) else return false
   agreed_before = @agreed()
   @passages[found.passage].agreed.replace_range(
     found.in_agreed.start, found.in_agreed.end, change.printed,
+  )
+  proof one_agreed_changed(@passages, old @passages, found.passage)
+  prove change.makes(
+    was,
+    agreed_of((old @passages)[..found.passage]).size + found.in_agreed.start,
+    @agreed_text(),
   )
   @realign_if_equal()
   @follow_acceptance(found.in_printed, agreed_before)

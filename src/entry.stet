@@ -15,13 +15,27 @@ pub type Entry {
   pub readonly collation: Collation,
   pub readonly corrections: List<Correction> = [],
 }
+  // Every change is found in the text of the latest proof.
+  claim @printed == @collation.printed_text()
   // No correction is done unless the latest proof has its replacement.
   claim every each in @corrections {
     if each.status == :done { @printed.contains(each.request.replacement) }
   }
 
 pub fn Entry.new(manuscript: Str) -> Entry {
+  claim result.printed == manuscript and result.agreed() == manuscript
+
   Entry { printed: manuscript, collation: Collation(manuscript) }
+}
+
+pub spec fn Entry.agreed(self) -> [u8] { @collation.agreed_text() }
+
+// Whether any correction is done that wasn't before.
+spec fn Entry.has_closed_one_since(self, before: Entry) -> Bool {
+  any each in @corrections {
+    each.status == :done
+      and not any was in before.corrections { was.id == each.id and was.status == :done }
+  }
 }
 
 // Puts together an entry that was saved in parts.
@@ -73,6 +87,8 @@ data Placed { request: Request, core: Span }
 // Adds a correction with this id. If an unfinished one already asks for the same result, nothing is
 // added. Returns the id of the correction that stands for the request.
 pub fn Entry.request(edit self, id: Int, request: Request) -> Int {
+  claim @printed == old @printed and @agreed() == (old self).agreed()
+
   new = place(@printed, request)
   wanted = new.applied_to(@printed)
   others = @corrections.map(other => {
@@ -180,6 +196,9 @@ pub fn Entry.take_proof(edit self, text: Str, round: Round) {
   claim @printed == text
   claim @corrections.size == (old @corrections).size
 
+  // The printer can't change the clan's text, except by carrying out a correction.
+  claim @agreed() == (old self).agreed() or @has_closed_one_since(old self)
+
   // No proof settles a conflict.
   claim every at, was in old @corrections {
     if was.status == :waiting { @corrections[at] == was }
@@ -252,6 +271,9 @@ fn closed(corrections: [Correction], were_done: [Int]) -> List<Correction> {
 
 // Settles a conflict in favor of one correction.
 pub fn Entry.uphold(edit self, id: Int, round: Round) -> List<Correction> {
+  claim @printed == old @printed
+  claim @agreed() == (old self).agreed() or @has_closed_one_since(old self)
+
   upheld = @corrections.first_where(each => each.id == id) else fail Refusal.already_decided
   if upheld.rivals.is_empty() { fail Refusal.no_conflict }
 
@@ -261,6 +283,9 @@ pub fn Entry.uphold(edit self, id: Int, round: Round) -> List<Correction> {
 }
 
 pub fn Entry.reject(edit self, id: Int, round: Round) -> List<Correction> {
+  claim @printed == old @printed
+  claim @agreed() == (old self).agreed() or @has_closed_one_since(old self)
+
   found = @corrections.first_where(each => each.id == id) else fail Refusal.already_decided
   if found.status == :done { fail Refusal.already_done }
 
@@ -270,18 +295,31 @@ pub fn Entry.reject(edit self, id: Int, round: Round) -> List<Correction> {
 }
 
 fn Entry.set_aside(edit self, ids: [Int], round: Round) -> List<Correction> {
+  claim @printed == old @printed
+  claim @agreed() == (old self).agreed() or @has_closed_one_since(old self)
+
   @collation.remember(@unfinished_work().filter(each => ids.has(each.id)))
   gone = @corrections.filter(each => ids.has(each.id))
   @corrections.retain(each => not ids.has(each.id))
   @collation.unmark(ids)
   were_done = done_ids(@corrections)
+  spec kept = @corrections
   for at in 0..@corrections.size {
+    invariant @agreed() == (old self).agreed()
+    invariant @corrections.size == kept.size
+      and every other in 0..kept.size { @corrections[other].id == kept[other].id }
+
     each = @corrections[at]
     is_freed = each.status == :waiting and each.rivals.all(id => ids.has(id))
     if is_freed { @collation.free(each, @corrections) }
 
     core = @collation.span_of(each.id)
     @corrections[at].drop_rivals(ids, @printed, core, round)
+  }
+
+  prove every each in @corrections { not ids.has(each.id) }
+  prove every was in old @corrections {
+    if was.status == :done and not ids.has(was.id) { were_done.has(was.id) }
   }
 
   @collation.close(closed(@corrections, were_done))
@@ -299,5 +337,16 @@ pub fn Entry.unrequested_changes(self) -> List<Change> { @collation.changes(exce
 
 // An editor keeps a change that the printer made, which is from then on the clan's own wording.
 pub fn Entry.accept(edit self, change: Change) {
+  spec was = (old self).agreed()
+  claim @printed == old @printed and @corrections == old @corrections
+
+  // Any change that's listed can be accepted, and the agreed text then has just that made in it.
+  claim succeeds == (old self).unrequested_changes().has(change)
+  claim if succeeds {
+    any at in 0..=was.size { change.makes(was, at, @agreed()) }
+  } else {
+    self == old self
+  }
+
   if not @collation.accept(change, except: @open_ids()) { fail Refusal.no_such_change }
 }
