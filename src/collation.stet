@@ -140,8 +140,27 @@ fn Collation.spans(self) -> List<Span> {
   spans
 }
 
+pub spec fn Collation.has_mark(self, id: Int) -> Bool {
+  any passage in @passages { passage.marks.has(id) }
+}
+
+spec fn start_in(passages: [Passage], id: Int) -> Int {
+  printed_of(passages[..passages.find_where(passage => passage.marks.has(id)) else 0]).size
+}
+
+spec fn end_in(passages: [Passage], id: Int) -> Int {
+  last = passages.find_last_where(passage => passage.marks.has(id)) else return 0
+  printed_of(passages[..last + 1]).size
+}
+
+pub spec fn Collation.start_of(self, id: Int) -> Int { start_in(@passages, id) }
+
+pub spec fn Collation.end_of(self, id: Int) -> Int { end_in(@passages, id) }
+
 // Where the characters that a correction changes are in the printed text.
 pub fn Collation.span_of(self, id: Int) -> Span {
+  claim result.start == @start_of(id) and result.end == @end_of(id)
+
   first = @passages.find_where(passage => passage.marks.has(id)) else panic("it was never marked")
   last = @passages.find_last_where(passage => passage.marks.has(id)) else panic("there's a first")
   spans = @spans()
@@ -166,14 +185,27 @@ pub fn Collation.share_a_passage(self, id: Int, other: Int) -> Bool {
 // Marks the printed characters that a request would replace.
 pub fn Collation.mark(edit self, id: Int, span: Span, request: Request) {
   claim @reads_as(old self)
+  claim if not (old self).has_mark(id) and span.end <= @printed_text().size {
+    @start_of(id) == span.start and @end_of(id) == span.end
+  }
 
   @note_origin(id, span, request)
   spans = @spans()
   (first, last) = @range_under(span)
-  var passages = copy @passages[..first]
+  var head = copy @passages[..first], own = List<Passage>(), tail = List<Passage>()
   for at in first..last + 1 {
-    invariant agreed_of(passages) == agreed_of(@passages[..at])
-    invariant printed_of(passages) == printed_of(@passages[..at])
+    invariant agreed_of(head) + agreed_of(own) + agreed_of(tail) == agreed_of(@passages[..at])
+    invariant printed_of(head) + printed_of(own) + printed_of(tail) == printed_of(@passages[..at])
+    invariant own.size == at - first and (at > last or tail.is_empty())
+    invariant every passage in own { passage.marks.has(id) }
+    invariant if not @has_mark(id) { lacks(head, id) and lacks(tail, id) }
+    invariant if at > first and span.end <= @printed_text().size {
+      printed_of(head).size == span.start
+    }
+
+    invariant if at > last and span.end <= @printed_text().size {
+      printed_of(head).size + printed_of(own).size == span.end
+    }
 
     within = Span {
       start: max(span.start, spans[at].start) - spans[at].start,
@@ -181,18 +213,26 @@ pub fn Collation.mark(edit self, id: Int, span: Span, request: Request) {
     }
 
     var (before, inside, after) = @passages[at].split(within, request)
-    if at != first { inside = before.followed_by(inside) }
-    if at != last { inside = inside.followed_by(after) }
-    inside.marks.push(id)
+    if at != first {
+      inside = before.followed_by(inside)
+    } else if not before.is_empty_end() {
+      head.push(before)
+    }
 
-    if at == first and not before.is_empty_end() { passages.push(before) }
-    passages.push(inside)
-    if at == last and not after.is_empty_end() { passages.push(after) }
+    if at != last {
+      inside = inside.followed_by(after)
+    } else if not after.is_empty_end() {
+      tail.push(after)
+    }
+
+    inside.marks.push(id)
+    own.push(inside)
   }
 
   proof splits_at(@passages, last + 1)
-  passages.extend(@passages[last + 1..])
-  @passages = passages
+  tail.extend(@passages[last + 1..])
+  proof marked_between(head, own, tail, id)
+  @passages = head + own + tail
 }
 
 fn Collation.note_origin(edit self, id: Int, span: Span, request: Request) {
@@ -233,6 +273,10 @@ fn Passage.is_empty(self) -> Bool { @agreed.is_empty() and @printed.is_empty() }
 // passages goes to the one with fewer marks.
 fn Collation.range_under(self, span: Span) -> (Int, Int) {
   claim 0 <= result.0 <= result.1 < @passages.size
+  claim if span.end <= @printed_text().size {
+    printed_of(@passages[..result.0]).size <= span.start
+      and span.end <= printed_of(@passages[..result.1 + 1]).size
+  }
 
   spans = @spans()
   if spans.find_where(other => other.overlaps(span)) is some(first) {
@@ -241,7 +285,7 @@ fn Collation.range_under(self, span: Span) -> (Int, Int) {
 
   beside = List
     .filled_by(spans.size, at => at)
-    .filter(at => spans[at].start <= span.start <= spans[at].end)
+    .filter(at => spans[at].start <= span.start and span.end <= spans[at].end)
   at = beside.min_by(at => @passages[at].marks.size) else panic("the span is outside the text")
   (at, at)
 }
@@ -477,10 +521,53 @@ fn Collation.set_agreed(edit self, at: Int, before: Str, own: Str, after: Str) {
 
 // ## A new proof
 
+spec fn Passage.requested(self, open: [Correction]) -> [u8] {
+  if open.first_where(each => @marks.has(each.id)) is some(owner) {
+    owner.request.new_core().bytes
+  } else {
+    @printed.bytes
+  }
+}
+
+spec fn requested_of(passages: [Passage], open: [Correction]) -> [u8] {
+  passages.flat_map(each => each.requested(open))
+}
+
+// The latest proof with these corrections made, and nothing else.
+pub spec fn Collation.with_made(self, open: [Correction]) -> [u8] { requested_of(@passages, open) }
+
+// Where one of them starts in that.
+pub spec fn Collation.start_with_made(self, open: [Correction], id: Int) -> Int {
+  requested_of(
+    @passages[..@passages.find_where(passage => passage.marks.has(id)) else 0],
+    open,
+  ).size
+}
+
+// Whether a correction has one passage, which it shares with none of the others.
+pub spec fn Collation.has_own_passage(self, own: Correction, open: [Correction]) -> Bool {
+  at = @passages.find_where(passage => passage.marks.has(own.id)) else return false
+  @passages.find_last_where(passage => passage.marks.has(own.id)) == some(at)
+    and open.first_where(each => @passages[at].marks.has(each.id)) == some(own)
+}
+
 // `marked` has all of the entry's corrections.
 pub fn Collation.reprint(edit self, text: Str, marked: [Correction]) {
+  spec was = old self
+  spec open = marked.filter(each => each.status.is_open)
   claim @printed_text() == text
-  claim @agreed_text() == (old self).agreed_text() and @owed == old @owed
+  claim @agreed_text() == was.agreed_text() and @owed == was.owed
+  claim if text == was.printed_text() { self == was }
+  claim every each in marked {
+    if text != was.printed_text()
+        and text == was.with_made(open)
+        and was.has_own_passage(each, open) {
+      @start_of(each.id) == was.start_with_made(open, each.id)
+        and @end_of(each.id) == @start_of(each.id) + each.request.new_core().size
+    }
+  } by {
+    placed_as_requested(self, was, open, each)
+  }
 
   if text == @printed() { return }
 
@@ -491,10 +578,15 @@ pub fn Collation.reprint(edit self, text: Str, marked: [Correction]) {
 // A proof with every open correction made is cut just so, whether the printer's errors are all
 // still there or all gone. Repeated characters could otherwise explain a correction away.
 fn Collation.pieces_of(self, text: Str, marked: [Correction]) -> List<Text> {
+  spec made = marked.filter(each => each.status.is_open)
   claim result.size == @passages.size and result.join("") == text
+  claim if text == @with_made(made) {
+    every at, passage in @passages { result[at] == passage.requested(made) }
+  }
 
   open = marked.filter(each => each.status.is_open)
   requested = @passages.map(each => each.as_wanted(open, each.printed))
+  proof requested_as_pieces(@passages, open, requested)
   if requested.join("") == text { return requested }
 
   right = @passages.map(each => each.as_wanted(open, each.agreed))

@@ -58,3 +58,99 @@ proof fn one_agreed_changed(now: [Passage], was: [Passage], at: Int) {
   same_agreed(now[..at], was[..at])
   same_agreed(now[at + 1..], was[at + 1..])
 }
+
+spec fn lacks(passages: [Passage], id: Int) -> Bool {
+  every passage in passages { not passage.marks.has(id) }
+}
+
+proof fn marked_between(head: [Passage], own: [Passage], tail: [Passage], id: Int) {
+  require own.size > 0, every passage in own { passage.marks.has(id) }
+
+  spec whole = head + own + tail
+  claim agreed_of(whole) == agreed_of(head) + agreed_of(own) + agreed_of(tail)
+  claim printed_of(whole) == printed_of(head) + printed_of(own) + printed_of(tail)
+  claim if lacks(head, id) and lacks(tail, id) {
+    start_in(whole, id) == printed_of(head).size
+      and end_in(whole, id) == printed_of(head).size + printed_of(own).size
+  }
+
+  if lacks(head, id) and lacks(tail, id) {
+    prove whole[head.size].marks.has(id) and whole[head.size + own.size - 1].marks.has(id)
+    prove whole.find_where(passage => passage.marks.has(id)) == some(head.size)
+    prove whole.find_last_where(passage => passage.marks.has(id)) == some(head.size + own.size - 1)
+    prove whole[..head.size] == head and whole[..head.size + own.size] == head + own
+  }
+}
+
+// Corrections keep their places while only the agreed text changes.
+pub proof fn same_places(a: Collation, b: Collation, id: Int) {
+  require a.is_cut_as(b)
+  claim a.start_of(id) == b.start_of(id) and a.end_of(id) == b.end_of(id)
+
+  prove a.passages.find_where(passage => passage.marks.has(id))
+    == b.passages.find_where(passage => passage.marks.has(id))
+  prove a.passages.find_last_where(passage => passage.marks.has(id))
+    == b.passages.find_last_where(passage => passage.marks.has(id))
+  prove every end in 0..=a.passages.size {
+    printed_of(a.passages[..end]) == printed_of(b.passages[..end])
+  } by {
+    same_printed(a.passages[..end], b.passages[..end])
+  }
+}
+
+proof fn requested_as_pieces(passages: [Passage], open: [Correction], pieces: [Text]) {
+  require passages.size == pieces.size,
+    every at in 0..pieces.size { passages[at].requested(open) == pieces[at] }
+  claim requested_of(passages, open) == pieces.join("")
+
+  if pieces.size > 0 {
+    requested_as_pieces(passages[..pieces.size - 1], open, pieces[..pieces.size - 1])
+  }
+}
+
+spec fn is_as_requested(now: [Passage], was: [Passage], open: [Correction]) -> Bool {
+  now.size == was.size and every at in 0..was.size {
+    now[at].marks == was[at].marks and now[at].printed == was[at].requested(open)
+  }
+}
+
+proof fn printed_as_requested(now: [Passage], was: [Passage], open: [Correction]) {
+  require is_as_requested(now, was, open)
+  claim printed_of(now) == requested_of(was, open)
+
+  if was.size > 0 {
+    printed_as_requested(now[..was.size - 1], was[..was.size - 1], open)
+  }
+}
+
+proof fn placed_as_requested(now: Collation, was: Collation, open: [Correction], own: Correction) {
+  claim if is_as_requested(now.passages, was.passages, open) and was.has_own_passage(own, open) {
+    now.start_of(own.id) == was.start_with_made(open, own.id)
+      and now.end_of(own.id) == now.start_of(own.id) + own.request.new_core().size
+  }
+
+  if is_as_requested(now.passages, was.passages, open) and was.has_own_passage(own, open) {
+    at = was.passages.find_where(passage => passage.marks.has(own.id)) else return
+    prove now.passages.find_where(passage => passage.marks.has(own.id)) == some(at)
+    prove now.passages.find_last_where(passage => passage.marks.has(own.id)) == some(at)
+    printed_as_requested(now.passages[..at], was.passages[..at], open)
+  }
+}
+
+// With one open correction, `with_made` is the latest proof with just its characters replaced.
+pub proof fn one_made(collation: Collation, own: Correction) {
+  require collation.has_own_passage(own, [own])
+
+  spec text = collation.printed_text()
+  spec start = collation.start_of(own.id)
+  spec end = collation.end_of(own.id)
+  claim collation.start_with_made([own], own.id) == start and 0 <= start <= end <= text.size
+  claim collation.with_made([own]) == text[..start] + own.request.new_core().bytes + text[end..]
+
+  passages = collation.passages
+  at = passages.find_where(passage => passage.marks.has(own.id)) else return
+  printed_as_requested(passages[..at], passages[..at], [own])
+  printed_as_requested(passages[at + 1..], passages[at + 1..], [own])
+  splits_around(passages, at, at + 1)
+  prove passages == passages[..at] + [passages[at]] + passages[at + 1..]
+}

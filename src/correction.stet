@@ -23,14 +23,32 @@ pub fn Request.old_core(self) -> Str { @old_wording[@lead()..@old_wording.size -
 
 pub fn Request.new_core(self) -> Str { @replacement[@lead()..@replacement.size - @trail()] }
 
-// Whether the text has the whole replacement, with its core at `core`.
+// Changing the core is all that it takes to turn the old wording into the replacement.
+pub proof fn differs_only_in_its_core(request: Request) {
+  spec was = request.old_wording.bytes
+  claim request.lead() + request.old_core().size + request.trail() == was.size
+  claim request.replacement
+    == was[..request.lead()] + request.new_core().bytes + was[was.size - request.trail()..]
+}
+
+// Whether the text has the whole replacement, with its core from `start` to `end`.
+pub spec fn Request.is_set(self, text: Str, start: Int, end: Int) -> Bool {
+  opaque
+  end - start == @new_core().size
+    and appears_at(text.bytes, @replacement.bytes, start - @lead())
+    and end + @trail() <= text.size
+    and not wording.has_variation_selector(text, end + @trail())
+}
+
 pub fn Request.stands(self, text: Str, core: Span) -> Bool {
+  claim result == @is_set(text, core.start, core.end)
   claim if result {
     text.bytes[core.start - @lead()..core.end + @trail()] == @replacement.bytes
   }
 
   claim if result { text.contains(@replacement) }
 
+  proof differs_only_in_its_core(self)
   start = core.start - @lead()
   core.end + @trail() - start == @replacement.size and wording.is_at(text, @replacement, start)
 }
@@ -135,7 +153,7 @@ pub fn Correction.check(edit self, text: Str, core: Span, round: Round) {
   claim if old @status == :waiting {
     self == old self
   } else {
-    (@status == :done) == @request.stands(text, core)
+    (@status == :done) == @request.is_set(text, core.start, core.end)
   }
 
   claim if old @has_closed { @has_closed }

@@ -30,12 +30,13 @@ pub fn Entry.new(manuscript: Str) -> Entry {
 
 pub spec fn Entry.agreed(self) -> [u8] { @collation.agreed_text() }
 
-// Whether any correction is done that wasn't before.
+spec fn is_newly_done(correction: Correction, before: [Correction]) -> Bool {
+  correction.status == :done
+    and not any was in before { was.id == correction.id and was.status == :done }
+}
+
 spec fn Entry.has_closed_one_since(self, before: Entry) -> Bool {
-  any each in @corrections {
-    each.status == :done
-      and not any was in before.corrections { was.id == each.id and was.status == :done }
-  }
+  any each in @corrections { is_newly_done(each, before.corrections) }
 }
 
 // Puts together an entry that was saved in parts.
@@ -89,6 +90,11 @@ data Placed { request: Request, core: Span }
 pub fn Entry.request(edit self, id: Int, request: Request) -> Int {
   claim @printed == old @printed and @agreed() == (old self).agreed()
 
+  // A new correction is followed at the one place that has its old wording.
+  claim if @corrections.size > (old @corrections).size and not (old @collation).has_mark(id) {
+    is_its_place(@printed, request, @collation.start_of(id), @collation.end_of(id))
+  }
+
   new = place(@printed, request)
   wanted = new.applied_to(@printed)
   others = @corrections.map(other => {
@@ -131,7 +137,31 @@ fn Entry.unfinished_work(self) -> List<Correction> {
   @corrections.filter(each => each.worked_in is not none and not each.has_closed)
 }
 
+// Whether the text has the old wording just once, with its core from `start` to `end`.
+spec fn is_its_place(text: Str, request: Request, start: Int, end: Int) -> Bool {
+  at = start - request.lead()
+  end == start + request.old_core().size
+    and end <= text.size
+    and appears_at(text.bytes, request.old_wording.bytes, at)
+    and every other in 0..=text.size {
+      if text.is_boundary(other) and wording.is_at(text, request.old_wording, other) { other == at }
+    }
+}
+
 fn place(text: Str, request: Request) -> Placed {
+  claim if succeeds {
+    result.request == request and is_its_place(text, request, result.core.start, result.core.end)
+  }
+
+  // Any change to wording that occurs once is taken, unless it's an addition that's there already.
+  claim if request.old_wording != request.replacement
+      and wording.places(text, request.old_wording).size == 1
+      and not text.contains(request.replacement) {
+    succeeds
+  }
+
+  proof correction.differs_only_in_its_core(request)
+
   if request.old_wording == request.replacement { fail Refusal.no_change }
 
   places = wording.places(text, request.old_wording)
@@ -191,6 +221,16 @@ fn Placed.stands_at(self, text: Str, core_start: Size) -> Bool {
 
 // ## Proofs
 
+// Whether a text is the latest proof with every open correction made, and has all that this one
+// quotes.
+spec fn Entry.is_carried_out(self, own: Correction, text: Str) -> Bool {
+  open = @corrections.filter(each => each.status.is_open)
+  start = @collation.start_with_made(open, own.id)
+  text == @collation.with_made(open)
+    and @collation.has_own_passage(own, open)
+    and own.request.is_set(text, start, start + own.request.new_core().size)
+}
+
 // Checks each correction against the entry's text in a new proof.
 pub fn Entry.take_proof(edit self, text: Str, round: Round) {
   claim @printed == text
@@ -198,6 +238,21 @@ pub fn Entry.take_proof(edit self, text: Str, round: Round) {
 
   // The printer can't change the clan's text, except by carrying out a correction.
   claim @agreed() == (old self).agreed() or @has_closed_one_since(old self)
+
+  // Any other correction is done just when the proof has it exactly, in its own place.
+  claim every at, was in old @corrections {
+    if was.status != :waiting {
+      (@corrections[at].status == :done)
+        == was.request.is_set(text, @collation.start_of(was.id), @collation.end_of(was.id))
+    }
+  }
+
+  // That place is the right one, if the printer has made every open correction and no other change.
+  claim every at, was in old @corrections {
+    if was.status.is_open and text != old @printed and (old self).is_carried_out(was, text) {
+      @corrections[at].status == :done
+    }
+  }
 
   // No proof settles a conflict.
   claim every at, was in old @corrections {
@@ -217,8 +272,31 @@ pub fn Entry.take_proof(edit self, text: Str, round: Round) {
   @printed = text
   for edit each in @corrections { each.check(text, @collation.span_of(each.id), round) }
 
-  @collation.close(closed(@corrections, were_done))
+  spec checked = @collation
+  prove every at, was in old @corrections {
+    @corrections[at].id == was.id
+      and if was.status != :waiting {
+        (@corrections[at].status == :done)
+          == was.request.is_set(text, checked.start_of(was.id), checked.end_of(was.id))
+      }
+  }
+
+  just_closed = closed(@corrections, were_done)
+  prove just_closed.is_empty()
+      or any each in @corrections { is_newly_done(each, old @corrections) } by {
+    if just_closed.first() is some(first) {
+      prove @corrections.has(first) and is_newly_done(first, old @corrections)
+    }
+  }
+
+  @collation.close(just_closed)
   @collation.remember(spoiled)
+  prove every was in old @corrections {
+    @collation.start_of(was.id) == checked.start_of(was.id)
+      and @collation.end_of(was.id) == checked.end_of(was.id)
+  } by {
+    collation.same_places(@collation, checked, was.id)
+  }
 }
 
 // How much of a correction's edits a new text has, and how much it lacks, in bytes.
@@ -258,6 +336,10 @@ fn attempt_at(correction: Correction, core: Span, before: Str, text: Str) -> Att
 }
 
 fn done_ids(corrections: [Correction]) -> List<Int> {
+  claim every each in corrections {
+    if each.status == :done { result.has(each.id) }
+  }
+
   corrections.filter(each => each.status == :done).map(each => each.id)
 }
 

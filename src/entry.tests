@@ -761,6 +761,19 @@ test "a request is done by a proof that has just that, whatever errors came befo
   }
 }
 
+// What the claims take for granted, or say only of a new proof.
+fn Entry.expect_places_are_kept(self) {
+  for each in @corrections {
+    core = @collation.span_of(each.id)
+    if each.status == :done { expect each.request.stands(@printed, core) }
+    for other in @corrections {
+      expect each.rivals.has(other.id) == other.rivals.has(each.id)
+    }
+
+    expect each.rivals.all(id => id != each.id and @corrections.any(other => other.id == id))
+  }
+}
+
 test "no difference goes unreported, and only a closing correction changes the agreed text" (
   seed: Int,
 ) {
@@ -790,6 +803,11 @@ test "no difference goes unreported, and only a closing correction changes the a
     })
 
     expect has_closed_one or entry.collation.agreed() == before.collation.agreed()
+    entry.expect_places_are_kept()
+    open = entry.corrections.filter(each => each.status.is_open)
+    claim every each in open { entry.collation.has_own_passage(each, open) }
+    claim not entry.collation.has_mark(id + 1)
+
     saved = json.decode<Collation>(json.encode(entry.collation))
     expect Entry.restore(saved, entry.corrections) == entry
   }

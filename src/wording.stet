@@ -23,7 +23,7 @@ pub fn Span.replaced_in(self, text: Str, wording: Str) -> Text {
 }
 
 // A variation selector is invisible, and chooses another form of the character before it.
-fn has_variation_selector(text: Str, at: Int) -> Bool {
+pub fn has_variation_selector(text: Str, at: Int) -> Bool {
   (next, _) = text.bytes.decode_char(at) else return false
   Int(next) is 0xFE00..=0xFE0F | 0xE0100..=0xE01EF
 }
@@ -41,6 +41,11 @@ pub fn is_at(text: Str, wording: Str, at: Int) -> Bool {
 
 // Returns each byte at which the wording starts, including those of places that overlap.
 pub fn places(text: Str, wording: Str) -> List<Size> {
+  claim every at in result { at <= text.size and is_at(text, wording, at) }
+  claim every at in 0..=text.size {
+    if text.is_boundary(at) and is_at(text, wording, at) { result.has(at) }
+  }
+
   var found = List<Size>()
   for at in 0..=text.size {
     if text.is_boundary(at) and is_at(text, wording, at) { found.push(at) }
