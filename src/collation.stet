@@ -834,6 +834,10 @@ pub data Change is Json { at: Size, agreed: Text, printed: Text }
 // `in_agreed` is within the passage, and `in_printed` within the entry.
 data Located { change: Change, passage: Size, in_agreed: Span, in_printed: Span }
 
+spec fn Passage.is_changed(self, except: [Int]) -> Bool {
+  @agreed != @printed and not @marks.any(id => except.has(id))
+}
+
 spec fn Collation.has_located(self, found: Located) -> Bool {
   found.passage < @passages.size
     and found.in_agreed.end <= @passages[found.passage].agreed.size
@@ -851,11 +855,34 @@ pub spec fn Change.makes(self, before: [u8], at: Int, after: [u8]) -> Bool {
 fn Collation.locate_changes(self, except: [Int]) -> List<Located> {
   claim every each in result { @has_located(each) }
 
+  // A passage has a change just when its texts differ, unless it's one of those corrections'.
+  claim every index, passage in @passages {
+    result.any(each => each.passage == index) == passage.is_changed(except)
+  }
+
   var found = List<Located>(), chars_before = 0, bytes_before = 0
   for index, passage in @passages {
+    invariant every each in found {
+      each.passage < index and @passages[each.passage].is_changed(except)
+    }
+
+    invariant every done in 0..index {
+      if @passages[done].is_changed(except) { found.any(each => each.passage == done) }
+    }
+
     if not passage.marks.any(id => except.has(id)) {
       var at = chars_before, counted = 0
-      for run in wording.differences(passage.agreed, passage.printed) {
+      for runs_done, run in wording.differences(passage.agreed, passage.printed) {
+        invariant every each in found {
+          each.passage <= index and @passages[each.passage].is_changed(except)
+        }
+
+        invariant every done in 0..index {
+          if @passages[done].is_changed(except) { found.any(each => each.passage == done) }
+        }
+
+        invariant runs_done == 0 or found.any(each => each.passage == index)
+
         at += passage.printed[counted..run.after.start].char_count()
         counted = run.after.start
         change = Change {
@@ -882,7 +909,14 @@ fn Collation.locate_changes(self, except: [Int]) -> List<Located> {
 
 // Returns where the texts differ, apart from the passages that the given corrections mark.
 pub fn Collation.changes(self, except: [Int]) -> List<Change> {
-  @locate_changes(except).map(each => each.change)
+  claim if result.is_empty() and except.is_empty() { @agreed_text() == @printed_text() }
+
+  found = @locate_changes(except)
+  prove if found.is_empty() and except.is_empty() { @agreed_text() == @printed_text() } by {
+    same_texts(@passages)
+  }
+
+  found.map(each => each.change)
 }
 
 // Where the printed text isn't the agreed one, whichever passages that's in.

@@ -104,8 +104,20 @@ pub fn Correction.is_reopened(self) -> Bool {
   @has_closed and (@status.is_open or @status == :waiting)
 }
 
+// Whether it's the same correction, with the same payer and the same work done on it.
+pub spec fn Correction.has_history_of(self, other: Correction) -> Bool {
+  @id == other.id
+    and @request == other.request
+    and @cause == other.cause
+    and @has_closed == other.has_closed
+    and @worked_in == other.worked_in
+}
+
 // A correction that's done stays done, for as long as the proofs keep it.
 pub fn Correction.add_rival(edit self, rival: Int) {
+  claim @rivals == old @rivals + [rival] and @has_history_of(old self)
+  claim @status == if (old @status).is_open { :waiting } else { old @status }
+
   @rivals.push(rival)
   if @status.is_open { @status = :waiting }
 }
@@ -129,7 +141,7 @@ pub fn Correction.drop_rivals(edit self, gone: [Int], text: Str, core: Span, rou
       old @worked_in
     }
 
-  claim @id == old @id and @request == old @request
+  claim @id == old @id and @request == old @request and @cause == old @cause
 
   @rivals = @rivals.filter(id => not gone.has(id))
   if @status != :waiting or not @rivals.is_empty() { return }
@@ -165,7 +177,10 @@ pub fn Correction.check(edit self, text: Str, core: Span, round: Round) {
     }
 
   claim if @has_closed and @status != :done { @is_reopened() }
-  claim @id == old @id and @request == old @request and @rivals == old @rivals
+  claim @id == old @id
+    and @request == old @request
+    and @cause == old @cause
+    and @rivals == old @rivals
 
   if @status == :waiting { return }
 

@@ -2,7 +2,7 @@
 import error
 import ./cause
 import ./collation { Change, Collation }
-import ./correction { Correction, Request, Round }
+import ./correction { Correction, Request, Round, Status }
 import ./wording { Span }
 
 // Following an entry's corrections can take time in proportion to the square of its size.
@@ -85,10 +85,58 @@ pub fn Refusal.to_error(self) -> error.Error {
 // A request, and where its core is in the printed text.
 data Placed { request: Request, core: Span }
 
+spec fn is_rivaled(now: Correction, was: Correction, rival: Int) -> Bool {
+  now.has_history_of(was)
+    and now.rivals == was.rivals + [rival]
+    and now.status == if was.status.is_open { :waiting } else { was.status }
+}
+
+// Whether two stretches of a text are the same place, or have a byte in common, or one is a point
+// inside the other.
+spec fn clash(start: Int, end: Int, other_start: Int, other_end: Int) -> Bool {
+  (start == other_start and end == other_end)
+    or max(start, other_start) < min(end, other_end)
+    or other_start < start <= end < other_end
+    or start < other_start <= other_end < end
+}
+
 // Adds a correction with this id. If an unfinished one already asks for the same result, nothing is
 // added. Returns the id of the correction that stands for the request.
 pub fn Entry.request(edit self, id: Int, request: Request) -> Int {
   claim @printed == old @printed and @agreed() == (old self).agreed()
+
+  // A request that's refused, or that repeats another, changes nothing.
+  claim if @corrections.size == (old @corrections).size { self == old self }
+  claim if fails { self == old self }
+  claim if succeeds { @corrections.any(each => each.id == result) }
+
+  // A request never closes, reopens or drops a correction. At most it makes one wait.
+  claim (old @corrections).size <= @corrections.size <= (old @corrections).size + 1
+  claim every at, was in old @corrections {
+    @corrections[at] == was or is_rivaled(@corrections[at], was, id)
+  }
+
+  // Two requests for the same characters are rivals, so the printer gets neither.
+  claim if @corrections.get((old @corrections).size) is some(added) {
+    added.id == id
+      and added.request == request
+      and added.worked_in is none
+      and added.status == if added.rivals.is_empty() { :pending } else { :waiting }
+  }
+
+  claim if @corrections.get((old @corrections).size) is some(added)
+      and not (old @collation).has_mark(id) {
+    every at, was in old @corrections {
+      if clash(
+        @collation.start_of(id),
+        @collation.end_of(id),
+        (old @collation).start_of(was.id),
+        (old @collation).end_of(was.id),
+      ) {
+        added.rivals.has(was.id) and @corrections[at].rivals.has(id)
+      }
+    }
+  }
 
   // A new correction is followed at the one place that has its old wording.
   claim if @corrections.size > (old @corrections).size and not (old @collation).has_mark(id) {
@@ -117,19 +165,39 @@ pub fn Entry.request(edit self, id: Int, request: Request) -> Int {
   )
 
   altered = @collation.printed_at(new.core, @corrections.filter(each => each.status == :waiting))
-  var added = Correction(id, request, why)
   @collation.mark(id, new.core, request)
-  for at, edit other in @corrections {
-    if @collation.share_a_passage(id, other.id)
-        or altered.has(other.id)
-        or conflict(@printed, new, others[at]) {
-      other.add_rival(id)
-      added.add_rival(other.id)
+  is_rival = List.filled_by(others.size, at => {
+    other = @corrections[at].id
+    @collation.share_a_passage(id, other)
+      or altered.has(other)
+      or conflict(@printed, new, others[at])
+  })
+
+  add_among_rivals(edit @corrections, Correction(id, request, why), is_rival)
+  id
+}
+
+fn add_among_rivals(edit corrections: List<Correction>, take added: Correction, is_rival: [Bool]) {
+  require is_rival.size == corrections.size, added.status == :pending, added.rivals.is_empty()
+  spec size = is_rival.size
+  claim corrections.size == size + 1 and corrections[size].has_history_of(old added)
+  claim corrections[size].status
+    == if corrections[size].rivals.is_empty() { :pending } else { :waiting }
+  claim every at, was in old corrections {
+    if is_rival[at] {
+      is_rivaled(corrections[at], was, (old added).id) and corrections[size].rivals.has(was.id)
+    } else {
+      corrections[at] == was
     }
   }
 
-  @corrections.push(added)
-  id
+  for at, edit other in corrections {
+    if not is_rival[at] { continue }
+    other.add_rival(added.id)
+    added.add_rival(other.id)
+  }
+
+  corrections.push(added)
 }
 
 // The corrections that the printer has worked on, and that have never closed.
@@ -190,8 +258,18 @@ fn Placed.quote(self) -> Span {
   Span { start: max(@core.start - @request.lead(), 0), end: @core.end + @request.trail() }
 }
 
+spec fn Placed.is_clear_of(self, other: Placed) -> Bool {
+  @core.end <= other.core.start - other.request.lead()
+    or @core.start >= other.core.end + other.request.trail()
+}
+
 // Two requests conflict if they change the same place, or if one changes what the other quotes.
 fn conflict(text: Str, a: Placed, b: Placed) -> Bool {
+  claim if clash(a.core.start, a.core.end, b.core.start, b.core.end) { result }
+
+  // Requests that keep clear of what each other quote don't hold each other up.
+  claim if a.is_clear_of(b) and b.is_clear_of(a) and a.core != b.core { not result }
+
   a.core == b.core or a.core.overlaps(b.core) or a.disturbs(b, text) or b.disturbs(a, text)
 }
 
@@ -351,10 +429,45 @@ fn closed(corrections: [Correction], were_done: [Int]) -> List<Correction> {
 // Each returns the corrections that it sets aside, which the entry no longer follows. `round` is
 // that of the latest proof.
 
+// Whether this is the entry `before`, with just those corrections gone from it and from its
+// conflicts.
+spec fn Entry.follows(self, before: Entry, without: [Int]) -> Bool {
+  kept = before.corrections.filter(each => not without.has(each.id))
+  @printed == before.printed
+    and (@agreed() == before.agreed() or @has_closed_one_since(before))
+    and @corrections.size == kept.size
+    and every at, was in kept { is_relieved(@corrections[at], was, without) }
+}
+
+// Only a correction that waited gets a new status, and only once it has no rival left.
+spec fn is_relieved(now: Correction, was: Correction, gone: [Int]) -> Bool {
+  now.id == was.id
+    and now.request == was.request
+    and now.cause == was.cause
+    and now.rivals == was.rivals.filter(id => not gone.has(id))
+    and if was.status == :waiting and now.rivals.is_empty() {
+      now.status is :done | :pending
+    } else {
+      now.status == was.status
+    }
+}
+
+// They keep what decides who pays for them.
+spec fn are_set_aside(now: [Correction], all: [Correction], ids: [Int], status: Status) -> Bool {
+  gone = all.filter(each => ids.has(each.id))
+  now.size == gone.size
+    and every at, was in gone { now[at].has_history_of(was) and now[at].status == status }
+}
+
 // Settles a conflict in favor of one correction.
 pub fn Entry.uphold(edit self, id: Int, round: Round) -> List<Correction> {
-  claim @printed == old @printed
-  claim @agreed() == (old self).agreed() or @has_closed_one_since(old self)
+  spec chosen = (old @corrections).first_where(each => each.id == id)
+  claim succeeds == (chosen is some(found) and not found.rivals.is_empty())
+  claim if fails { self == old self }
+  claim if succeeds and chosen is some(found) {
+    @follows(old self, without: found.rivals)
+      and are_set_aside(result, old @corrections, found.rivals, :superseded)
+  }
 
   upheld = @corrections.first_where(each => each.id == id) else fail Refusal.already_decided
   if upheld.rivals.is_empty() { fail Refusal.no_conflict }
@@ -365,8 +478,12 @@ pub fn Entry.uphold(edit self, id: Int, round: Round) -> List<Correction> {
 }
 
 pub fn Entry.reject(edit self, id: Int, round: Round) -> List<Correction> {
-  claim @printed == old @printed
-  claim @agreed() == (old self).agreed() or @has_closed_one_since(old self)
+  spec chosen = (old @corrections).first_where(each => each.id == id)
+  claim succeeds == (chosen is some(each) and each.status != :done)
+  claim if fails { self == old self }
+  claim if succeeds {
+    @follows(old self, without: [id]) and are_set_aside(result, old @corrections, [id], :rejected)
+  }
 
   found = @corrections.first_where(each => each.id == id) else fail Refusal.already_decided
   if found.status == :done { fail Refusal.already_done }
@@ -377,8 +494,8 @@ pub fn Entry.reject(edit self, id: Int, round: Round) -> List<Correction> {
 }
 
 fn Entry.set_aside(edit self, ids: [Int], round: Round) -> List<Correction> {
-  claim @printed == old @printed
-  claim @agreed() == (old self).agreed() or @has_closed_one_since(old self)
+  claim @follows(old self, without: ids)
+  claim result == (old @corrections).filter(each => ids.has(each.id))
 
   @collation.remember(@unfinished_work().filter(each => ids.has(each.id)))
   gone = @corrections.filter(each => ids.has(each.id))
@@ -388,8 +505,8 @@ fn Entry.set_aside(edit self, ids: [Int], round: Round) -> List<Correction> {
   spec kept = @corrections
   for at in 0..@corrections.size {
     invariant @agreed() == (old self).agreed()
-    invariant @corrections.size == kept.size
-      and every other in 0..kept.size { @corrections[other].id == kept[other].id }
+    invariant @corrections.size == kept.size and @corrections[at..] == kept[at..]
+    invariant every other in 0..at { is_relieved(@corrections[other], kept[other], ids) }
 
     each = @corrections[at]
     is_freed = each.status == :waiting and each.rivals.all(id => ids.has(id))
@@ -415,7 +532,14 @@ fn Entry.open_ids(self) -> List<Int> {
   @corrections.filter(each => each.status.is_open).map(each => each.id)
 }
 
-pub fn Entry.unrequested_changes(self) -> List<Change> { @collation.changes(except: @open_ids()) }
+pub fn Entry.unrequested_changes(self) -> List<Change> {
+  // Only an open correction can keep a difference from being listed.
+  claim if result.is_empty() and not @corrections.any(each => each.status.is_open) {
+    @printed == @agreed()
+  }
+
+  @collation.changes(except: @open_ids())
+}
 
 // An editor keeps a change that the printer made, which is from then on the clan's own wording.
 pub fn Entry.accept(edit self, change: Change) {

@@ -58,6 +58,8 @@ pub data Difference { before: Span, after: Span }
 
 // Returns each run of characters in which the texts differ, in order.
 pub fn differences(before: Str, after: Str) -> List<Difference> {
+  claim result.is_empty() == (before == after)
+
   if before == after { return [] }
 
   (before_chars, after_chars) = (before.char_list(), after.char_list())
@@ -75,6 +77,7 @@ pub fn differences(before: Str, after: Str) -> List<Difference> {
   }
 
   if not run.is_empty() { found.push(run) }
+  if found.is_empty() { panic("texts that aren't equal differ somewhere") }
   found
 }
 
