@@ -24,8 +24,7 @@ pub fn of(agreed: [Char], intended: [Char], printed: [Char], corrected: [Char]) 
 
   // The clan doesn't pay to get its own text back, or to get any nearer to it.
   claim if corrected != printed and corrected == agreed { result.payer == :printer }
-  claim if corrected != printed
-      and edits(agreed, corrected, plain) <= edits(agreed, printed, plain) {
+  claim if corrected != printed and is_no_further(agreed, printed, corrected) {
     result.payer == :printer
   }
 
@@ -95,6 +94,70 @@ proof fn no_edits_if_equal(a: [Char], b: [Char], weight: Weight) {
   claim (edits(a, b, weight) == 0) == (a == b)
 
   if a.size > 0 and b.size > 0 { no_edits_if_equal(a[..a.size - 1], b[..b.size - 1], weight) }
+}
+
+// Whether the corrected entry is no more edits from the right text than the printed one is.
+pub spec fn is_no_further(right: [Char], printed: [Char], corrected: [Char]) -> Bool {
+  edits(right, corrected, plain) <= edits(right, printed, plain)
+}
+
+// The clan doesn't pay to take out a character that its own text has nowhere, wherever that is and
+// whatever else is wrong with the entry.
+pub proof fn a_stray_is_the_printers(
+  agreed: [Char],
+  intended: [Char],
+  printed: [Char],
+  at: Int,
+  corrected: [Char],
+) {
+  require 0 <= at < printed.size, corrected == printed[..at] + printed[at + 1..]
+  require not agreed.has(printed[at])
+  claim of(agreed, intended, printed, corrected).payer == :printer
+
+  no_further_without(agreed, printed[..at], printed[at], printed[at + 1..], plain)
+  prove printed == printed[..at] + [printed[at]] + printed[at + 1..]
+}
+
+// Nor does it pay to take out one that it had asked the printer to take out.
+pub proof fn a_leftover_is_the_printers(
+  agreed: [Char],
+  intended: [Char],
+  printed: [Char],
+  at: Int,
+  corrected: [Char],
+) {
+  require 0 <= at < printed.size, corrected == printed[..at] + printed[at + 1..]
+  require not intended.has(printed[at])
+  claim of(agreed, intended, printed, corrected).payer == :printer
+
+  no_further_without(intended, printed[..at], printed[at], printed[at + 1..], in_place)
+  prove printed == printed[..at] + [printed[at]] + printed[at + 1..]
+}
+
+proof fn no_further_without(
+  right: [Char],
+  before: [Char],
+  stray: Char,
+  after: [Char],
+  weight: Weight,
+) {
+  require not right.has(stray)
+  decreases right.size + after.size
+  claim edits(right, before + after, weight) <= edits(right, before + [stray] + after, weight)
+
+  if right.size == 0 { return }
+  shorter = right[..right.size - 1]
+  no_further_without(shorter, before, stray, after, weight)
+  if after.size > 0 {
+    rest = after[..after.size - 1]
+    no_further_without(shorter, before, stray, rest, weight)
+    no_further_without(right, before, stray, rest, weight)
+    prove (before + after)[..before.size + rest.size] == before + rest
+    prove (before + [stray] + after)[..before.size + after.size] == before + [stray] + rest
+  } else {
+    prove before + after == before and (before + [stray] + after)[..before.size] == before
+    prove edits(right, before, weight) <= edits(shorter, before, weight) + weight
+  }
 }
 
 fn distance(a: [Char], b: [Char], weight: Weight) -> Int {

@@ -646,7 +646,9 @@ fn Collation.agree_to_all(edit self) {
 // Takes the corrections that have just closed.
 pub fn Collation.close(edit self, closed: [Correction]) {
   claim @printed_text() == (old self).printed_text() and @is_cut_as(old self)
-  claim if closed.is_empty() { @agreed_text() == (old self).agreed_text() }
+  claim if closed.is_empty() {
+    @agreed_text() == (old self).agreed_text() and @remembered() == (old self).remembered()
+  }
 
   // Unless that makes the proof right, the agreed text changes only in their own passages.
   claim @agreed_text() == @printed_text() or @is_agreed_as(old self, except: closed)
@@ -716,13 +718,26 @@ fn Collation.adopted(self, id: Int, from: Str, to: Str, text: Str) -> Text {
 // While `owed` is just what's printed, it already has whatever closes or is accepted. Repeated
 // characters could otherwise have that made in it twice.
 
+// The intended text, apart from the unfinished corrections that are still marked.
+pub spec fn Collation.remembered(self) -> [u8] {
+  if @owed is some(text) { text.bytes } else { @agreed_text() }
+}
+
 // Takes the corrections that the printer has worked on and not closed.
 pub fn Collation.intended(self, unfinished: [Correction]) -> Text {
+  claim if unfinished.is_empty() { result == @remembered() }
+
   @corrected(@owed else @agreed(), unfinished)
 }
 
 // Keeps unfinished corrections in the intended text, whatever becomes of them and their marks.
 pub fn Collation.remember(edit self, unfinished: [Correction]) {
+  claim if unfinished.is_empty() {
+    self == old self
+  } else {
+    @remembered() == (old self).intended(unfinished)
+  }
+
   claim @is_cut_as(old self)
     and @agreed_text() == (old self).agreed_text()
     and @printed_text() == (old self).printed_text()
@@ -775,12 +790,16 @@ fn Collation.follow_acceptance(edit self, accepted: Span, agreed_before: Str) {
 }
 
 fn Collation.set_owed(edit self, take text: Text) {
+  claim @remembered() == old text and @passages == old @passages
+
   @owed = if text == @agreed() { none } else { text }
 }
 
 // Makes the corrections in a version of the entry. What that has and the agreed text lacks is kept,
 // unless a correction removes those very characters, so that an omission isn't forgotten.
 fn Collation.corrected(self, text: Str, corrections: [Correction]) -> Text {
+  claim if corrections.is_empty() { result == text }
+
   if corrections.is_empty() { return text }
 
   runs = @passages.chunks_by(passage => {

@@ -1,6 +1,6 @@
 // One entry of the book, with the corrections that are being followed in it.
 import error
-import ./cause
+import ./cause { Cause }
 import ./collation { Change, Collation }
 import ./correction { Correction, Request, Round, Status }
 import ./wording { Span }
@@ -103,7 +103,7 @@ spec fn clash(start: Int, end: Int, other_start: Int, other_end: Int) -> Bool {
 // Adds a correction with this id. If an unfinished one already asks for the same result, nothing is
 // added. Returns the id of the correction that stands for the request.
 pub fn Entry.request(edit self, id: Int, request: Request) -> Int {
-  claim @printed == old @printed and @agreed() == (old self).agreed()
+  claim @printed == old @printed and @collation.reads_as(old @collation)
 
   // A request that's refused, or that repeats another, changes nothing.
   claim if @corrections.size == (old @corrections).size { self == old self }
@@ -138,6 +138,13 @@ pub fn Entry.request(edit self, id: Int, request: Request) -> Int {
     }
   }
 
+  // Who pays goes by the texts as they were, and by what the request would make of the latest
+  // proof.
+  claim if @corrections.get((old @corrections).size) is some(added)
+      and place(@printed, request) returns placed {
+    added.cause == (old self).cause_of_change_to(placed.applied_to(@printed))
+  }
+
   // A new correction is followed at the one place that has its old wording.
   claim if @corrections.size > (old @corrections).size and not (old @collation).has_mark(id) {
     is_its_place(@printed, request, @collation.start_of(id), @collation.end_of(id))
@@ -157,13 +164,7 @@ pub fn Entry.request(edit self, id: Int, request: Request) -> Int {
   growth = others.sum(other => max(other.growth(@printed), 0))
   if wanted.char_count() + growth > max_chars { fail Refusal.entry_too_long }
 
-  why = cause.of(
-    agreed: @collation.agreed().char_list(),
-    intended: @collation.intended(@unfinished_work()).char_list(),
-    printed: @printed.char_list(),
-    corrected: wanted.char_list(),
-  )
-
+  why = @cause_of_change_to(wanted)
   altered = @collation.printed_at(new.core, @corrections.filter(each => each.status == :waiting))
   @collation.mark(id, new.core, request)
   is_rival = List.filled_by(others.size, at => {
@@ -176,6 +177,40 @@ pub fn Entry.request(edit self, id: Int, request: Request) -> Int {
   add_among_rivals(edit @corrections, Correction(id, request, why), is_rival)
   id
 }
+
+fn Entry.cause_of_change_to(self, wanted: Str) -> Cause {
+  claim @is_fair(result, wanted)
+  claim if wanted != @printed and wanted == @intended() { result == :printer_error }
+  claim if wanted != @printed
+      and cause.is_no_further(
+        @collation.agreed().char_list(),
+        @printed.char_list(),
+        wanted.char_list(),
+      ) {
+    result == :printer_error
+  }
+
+  proof utf8_back(wanted.bytes, @printed.bytes)
+
+  cause.of(
+    agreed: @collation.agreed().char_list(),
+    intended: @intended().char_list(),
+    printed: @printed.char_list(),
+    corrected: wanted.char_list(),
+  )
+}
+
+// The printer pays to restore the clan's text, and the clan to change an entry that's right and has
+// no unfinished work.
+spec fn Entry.is_fair(self, why: Cause, wanted: Str) -> Bool {
+  is_right = @printed == @agreed()
+    and @printed == @collation.remembered()
+    and every each in @corrections { each.worked_in is none or each.has_closed }
+  (if wanted != @printed and wanted == @agreed() { why == :printer_error })
+    and (if is_right { why == :alteration })
+}
+
+fn Entry.intended(self) -> Text { @collation.intended(@unfinished_work()) }
 
 fn add_among_rivals(edit corrections: List<Correction>, take added: Correction, is_rival: [Bool]) {
   require is_rival.size == corrections.size, added.status == :pending, added.rivals.is_empty()
@@ -332,6 +367,12 @@ pub fn Entry.take_proof(edit self, text: Str, round: Round) {
     }
   }
 
+  // No proof changes who pays for a correction, or wipes out what the printer owes.
+  claim every at, was in old @corrections { @corrections[at].cause == was.cause }
+  claim @collation.remembered() == (old @collation).remembered()
+    or @has_closed_one_since(old self)
+    or (old @corrections).any(each => each.status == :waiting)
+
   // No proof settles a conflict.
   claim every at, was in old @corrections {
     if was.status == :waiting { @corrections[at] == was }
@@ -383,6 +424,8 @@ data Attempt { correction: Correction, made: Int, left: Int }
 // A proof doesn't check a request that waits, but the printer may have had it before its rival
 // came. Of rivals, it has worked on the one that the new text has the most of.
 fn Entry.spoiled_while_waiting(self, text: Str) -> List<Correction> {
+  claim result.is_empty() or @corrections.any(each => each.status == :waiting)
+
   waiting = @corrections.filter(each => each.status == :waiting and each.worked_in is none)
   if waiting.is_empty() or text.is_empty() or text == @printed { return [] }
 
@@ -493,18 +536,37 @@ pub fn Entry.reject(edit self, id: Int, round: Round) -> List<Correction> {
   rejected
 }
 
+fn Entry.unfinished_among(self, ids: [Int]) -> List<Correction> {
+  claim every each in @corrections {
+    if ids.has(each.id) and each.worked_in is not none and not each.has_closed { result.has(each) }
+  }
+
+  @unfinished_work().filter(each => ids.has(each.id))
+}
+
 fn Entry.set_aside(edit self, ids: [Int], round: Round) -> List<Correction> {
   claim @follows(old self, without: ids)
   claim result == (old @corrections).filter(each => ids.has(each.id))
 
-  @collation.remember(@unfinished_work().filter(each => ids.has(each.id)))
+  // What the printer has worked on stays in the intended text.
+  spec unfinished = (old self).unfinished_among(ids)
+  claim @has_closed_one_since(old self)
+    or @collation.remembered()
+      == if unfinished.is_empty() {
+        (old @collation).remembered()
+      } else {
+        (old @collation).intended(unfinished).bytes
+      }
+
+  @collation.remember(@unfinished_among(ids))
+  spec remembered = @collation.remembered()
   gone = @corrections.filter(each => ids.has(each.id))
   @corrections.retain(each => not ids.has(each.id))
   @collation.unmark(ids)
   were_done = done_ids(@corrections)
   spec kept = @corrections
   for at in 0..@corrections.size {
-    invariant @agreed() == (old self).agreed()
+    invariant @agreed() == (old self).agreed() and @collation.remembered() == remembered
     invariant @corrections.size == kept.size and @corrections[at..] == kept[at..]
     invariant every other in 0..at { is_relieved(@corrections[other], kept[other], ids) }
 
