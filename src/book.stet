@@ -35,6 +35,23 @@ data EntryRow is Row {
   passages: json.AsText<Collation>,
 }
 
+// A volume's readiness and its list of changes go by these columns.
+fn row_of(volume_id: Int, key: Str, saved: Entry) -> EntryRow {
+  claim result.agreed == saved.agreed() and result.printed == saved.printed
+  claim if result.agreed != result.printed {
+    result.unrequested_changes > 0 or saved.corrections.any(each => each.status.is_open)
+  }
+
+  EntryRow {
+    volume_id,
+    key,
+    agreed: saved.collation.agreed(),
+    printed: saved.printed,
+    unrequested_changes: saved.unrequested_changes().size,
+    passages: json.AsText(saved.collation),
+  }
+}
+
 data SavedEntry is Row { key: Text, passages: json.AsText<Collation>, has_forgotten_work: Bool }
 data SavedCorrection is Row { entry: Text, correction: Correction }
 
@@ -104,15 +121,7 @@ pub fn save(edit tx: Tx, volume: LockedVolume, revisions: [Revision]) {
       tx.save(access.corrections_to_change(volume), earlier, later)
     }
 
-    if after == before { continue }
-    rows.push(EntryRow {
-      volume_id: volume.id,
-      key,
-      agreed: after.collation.agreed(),
-      printed: after.printed,
-      unrequested_changes: after.unrequested_changes().size,
-      passages: json.AsText(after.collation),
-    })
+    if after != before { rows.push(row_of(volume.id, key, after)) }
   }
 
   _ = tx.insert_all(access.entries_to_change(volume), rows, on_conflict: """

@@ -53,6 +53,11 @@ fn progress() -> sql.Rows<Progress> {
     """
 }
 
+// So a new status can't slip past those counts.
+claim every status: Status {
+  status.is_open or status is :waiting | :done or not status.is_followed()
+}
+
 // This compares the texts themselves, so it doesn't depend on how their differences were found.
 fn Progress.is_ready(self) -> Bool {
   @round >= 1 and @differing_entries == 0 and @open_corrections == 0 and @waiting_corrections == 0
@@ -60,7 +65,20 @@ fn Progress.is_ready(self) -> Bool {
 
 data Volume is Json { progress: format.Flat<Progress>, ready: Bool }
 
-fn Progress.view(self) -> Volume { Volume { progress: format.Flat(self), ready: @is_ready() } }
+fn Progress.view(self) -> Volume {
+  // A volume doesn't go to press unproofed, or with anything wrong or undecided in it.
+  claim if result.ready {
+    @round > 0
+      and every left in [@differing_entries, @open_corrections, @waiting_corrections] { left == 0 }
+  }
+
+  // Nothing else holds it back.
+  claim result.ready
+    or @round == 0
+    or any left in [@differing_entries, @open_corrections, @waiting_corrections] { left != 0 }
+
+  Volume { progress: format.Flat(self), ready: @is_ready() }
+}
 
 fn find(edit tx: Tx, id: Int) -> Volume { error.found(tx.find<Progress>(progress(), id)).view() }
 
