@@ -38,7 +38,7 @@
 - Until a request is freed, printing it is an unrequested change.
 - Extra characters right beside a freed request count against it, even a rival's, unless they were there when it was requested or an editor has accepted them.
 - Characters that the printer dropped beside a correction are still reported, unless the correction puts them back. Other wording in their very place replaces them if it has a character for each, or if it stands between two that are put back.
-- A correction that closes doesn't add to the agreed text what's already there: what it puts back, or what an editor accepted of it while it waited. A rival's addition that was accepted stays, unless the two share half their characters.
+- A correction that closes doesn't add to the agreed text what's already there: what it puts back, or what an editor accepted of it while it waited. Wording that shares less than half its characters with what's there is taken to be new, so a rival's addition that was accepted stays beside it. A rival's replacement that was accepted gives way to it.
 - A volume needs at least one proof to be ready, and stops being ready if a request or a proof brings more to do.
 - A bill's payers are fixed when it's added. Amounts have two decimal places, and no currency.
 - Account names and volume titles are unique, and so are a volume's bill numbers.

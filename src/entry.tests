@@ -797,12 +797,15 @@ test "no difference goes unreported, and only a closing correction changes the a
       }
     }
 
-    has_closed_one = entry.corrections.any(each => {
-      each.status == :done
-        and not before.corrections.any(was => was.id == each.id and was.status == :done)
-    })
+    // The agreed text gains no more of any character than the closing corrections have.
+    just_closed = closed(entry.corrections, done_ids(before.corrections))
+    (was, now) = (before.collation.agreed(), entry.collation.agreed())
+    expect not just_closed.is_empty() or now == was
+    for char in ["一", "二", "十", "a"] {
+      gained = now.count(char) - was.count(char)
+      expect gained <= just_closed.sum(each => each.request.new_core().count(char))
+    }
 
-    expect has_closed_one or entry.collation.agreed() == before.collation.agreed()
     entry.expect_places_are_kept()
     open = entry.corrections.filter(each => each.status.is_open)
     claim every each in open { entry.collation.has_own_passage(each, open) }
@@ -1134,6 +1137,52 @@ test "a deletion closes again after an editor accepted its undoing" {
   entry.accept_all()
   _ = entry.uphold(1, 1)
   expect entry.after("德明，配李氏。") == "done" and entry.changes() == ""
+}
+
+// No character occurs twice in these texts, and they keep to one order. This draws afresh which of
+// a few neighbors are there.
+fn redrawn(text: Str, edit rng: random.Rng, start: Int, size: Int) -> Text {
+  var drawn = ""
+  for at, char in "甲乙丙丁戊己庚辛壬癸子丑".char_list() {
+    is_there = if start <= at < start + size { rng.below(2) == 0 } else { text.contains("{char}") }
+    if is_there { drawn.push_char(char) }
+  }
+
+  drawn
+}
+
+fn chars_in(text: Str) -> Set<Char> { Set.of(text.char_list()) }
+
+test "a closing correction changes the agreed text just where it says, whatever errors are there" (
+  seed: Int,
+) {
+  var rng = random.new(seed)
+  for _ in 0..20 {
+    manuscript = redrawn("", edit rng, 0, 12)
+    faulty = redrawn(manuscript, edit rng, rng.below(12), 4)
+    wanted = redrawn(faulty, edit rng, rng.below(12), 4)
+    var entry = Entry(manuscript)
+    entry.take_proof(faulty, 1)
+    _ = entry.request(1, Request { old_wording: faulty, replacement: wanted }) catch _ { continue }
+    expect entry.after(wanted) == "done"
+
+    agreed = entry.collation.agreed()
+    (was, now) = (chars_in(manuscript), chars_in(agreed))
+    added = chars_in(wanted).difference(chars_in(faulty))
+    removed = chars_in(faulty).difference(chars_in(wanted))
+
+    // New wording that shares less than half with what was dropped isn't putting that back.
+    dropped = was.difference(chars_in(faulty))
+    is_by_chance = 2 * added.intersection(dropped).size < min(added.size, dropped.size)
+    doubled = agreed.char_count() - now.size
+    expect doubled == 0 or (is_by_chance and doubled <= added.intersection(dropped).size)
+    expect now.difference(was) == added.difference(was) and not now.has_any(removed)
+
+    // It loses only characters that weren't printed, and no more than it writes over.
+    lost = was.difference(now).difference(removed)
+    expect not lost.has_any(chars_in(wanted))
+    expect lost.size <= max(added.size, removed.size)
+  }
 }
 
 // Returns the agreed text once the printer has carried out one request after a faulty proof.
