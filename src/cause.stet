@@ -38,7 +38,6 @@ pub fn of(agreed: [Char], intended: [Char], printed: [Char], corrected: [Char]) 
   // The printer doesn't pay for a change to an entry that it set correctly.
   claim if printed == agreed and printed == intended { result.payer == :clan }
 
-  proof no_edits_if_equal(printed, corrected, plain)
   proof no_edits_if_equal(agreed, corrected, plain)
   proof no_edits_if_equal(intended, corrected, in_place)
 
@@ -115,7 +114,6 @@ pub proof fn a_stray_is_the_printers(
   claim of(agreed, intended, printed, corrected).payer == :printer
 
   no_further_without(agreed, printed[..at], printed[at], printed[at + 1..], plain)
-  prove printed == printed[..at] + [printed[at]] + printed[at + 1..]
 }
 
 // Nor does it pay to take out one that it had asked the printer to take out.
@@ -131,7 +129,6 @@ pub proof fn a_leftover_is_the_printers(
   claim of(agreed, intended, printed, corrected).payer == :printer
 
   no_further_without(intended, printed[..at], printed[at], printed[at + 1..], in_place)
-  prove printed == printed[..at] + [printed[at]] + printed[at + 1..]
 }
 
 proof fn no_further_without(
@@ -152,11 +149,6 @@ proof fn no_further_without(
     rest = after[..after.size - 1]
     no_further_without(shorter, before, stray, rest, weight)
     no_further_without(right, before, stray, rest, weight)
-    prove (before + after)[..before.size + rest.size] == before + rest
-    prove (before + [stray] + after)[..before.size + after.size] == before + [stray] + rest
-  } else {
-    prove before + after == before and (before + [stray] + after)[..before.size] == before
-    prove edits(right, before, weight) <= edits(shorter, before, weight) + weight
   }
 }
 

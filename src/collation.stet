@@ -115,10 +115,7 @@ fn Collation.set_printed(edit self, start: Int, pieces: [Text]) {
 
   for at, piece in pieces { @passages[start + at].printed = piece }
 
-  proof same_agreed(@passages, was)
   proof splits_around(@passages, start, end)
-  proof same_printed(@passages[..start], was[..start])
-  proof same_printed(@passages[end..], was[end..])
   proof printed_as_pieces(@passages[start..end], pieces)
 }
 
@@ -516,7 +513,6 @@ fn Collation.set_agreed(edit self, at: Int, before: Str, own: Str, after: Str) {
   proof splits_around(@passages, at - 1, at + 2)
   proof same_agreed(@passages[..at - 1], (old @passages)[..at - 1])
   proof same_agreed(@passages[at + 2..], (old @passages)[at + 2..])
-  prove @passages[at - 1..at + 2] == [@passages[at - 1], @passages[at], @passages[at + 1]]
 }
 
 // ## A new proof
@@ -640,7 +636,6 @@ fn Collation.agree_to_all(edit self) {
   for edit passage in @passages { passage.agreed = passage.printed }
 
   proof same_texts(@passages)
-  proof same_printed(@passages, old @passages)
 }
 
 // Takes the corrections that have just closed.
@@ -881,23 +876,11 @@ fn Collation.locate_changes(self, except: [Int]) -> List<Located> {
 
   var found = List<Located>(), chars_before = 0, bytes_before = 0
   for index, passage in @passages {
-    invariant every each in found {
-      each.passage < index and @passages[each.passage].is_changed(except)
-    }
-
-    invariant every done in 0..index {
-      if @passages[done].is_changed(except) { found.any(each => each.passage == done) }
-    }
-
     if not passage.marks.any(id => except.has(id)) {
       var at = chars_before, counted = 0
       for runs_done, run in wording.differences(passage.agreed, passage.printed) {
         invariant every each in found {
           each.passage <= index and @passages[each.passage].is_changed(except)
-        }
-
-        invariant every done in 0..index {
-          if @passages[done].is_changed(except) { found.any(each => each.passage == done) }
         }
 
         invariant runs_done == 0 or found.any(each => each.passage == index)

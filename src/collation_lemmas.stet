@@ -15,9 +15,6 @@ proof fn splits_around(passages: [Passage], start: Int, end: Int) {
     == printed_of(passages[..start])
       + printed_of(passages[start..end])
       + printed_of(passages[end..])
-
-  splits_at(passages, end)
-  splits_at(passages[..end], start)
 }
 
 proof fn same_agreed(a: [Passage], b: [Passage]) {
@@ -52,11 +49,8 @@ proof fn one_agreed_changed(now: [Passage], was: [Passage], at: Int) {
   claim agreed_of(was) == agreed_of(was[..at]) + was[at].agreed.bytes + agreed_of(was[at + 1..])
   claim agreed_of(now) == agreed_of(was[..at]) + now[at].agreed.bytes + agreed_of(was[at + 1..])
 
-  same_printed(now, was)
   splits_around(was, at, at + 1)
   splits_around(now, at, at + 1)
-  same_agreed(now[..at], was[..at])
-  same_agreed(now[at + 1..], was[at + 1..])
 }
 
 spec fn lacks(passages: [Passage], id: Int) -> Bool {
@@ -76,8 +70,6 @@ proof fn marked_between(head: [Passage], own: [Passage], tail: [Passage], id: In
 
   if lacks(head, id) and lacks(tail, id) {
     prove whole[head.size].marks.has(id) and whole[head.size + own.size - 1].marks.has(id)
-    prove whole.find_where(passage => passage.marks.has(id)) == some(head.size)
-    prove whole.find_last_where(passage => passage.marks.has(id)) == some(head.size + own.size - 1)
     prove whole[..head.size] == head and whole[..head.size + own.size] == head + own
   }
 }
@@ -87,14 +79,8 @@ pub proof fn same_places(a: Collation, b: Collation, id: Int) {
   require a.is_cut_as(b)
   claim a.start_of(id) == b.start_of(id) and a.end_of(id) == b.end_of(id)
 
-  prove a.passages.find_where(passage => passage.marks.has(id))
-    == b.passages.find_where(passage => passage.marks.has(id))
-  prove a.passages.find_last_where(passage => passage.marks.has(id))
-    == b.passages.find_last_where(passage => passage.marks.has(id))
   prove every end in 0..=a.passages.size {
     printed_of(a.passages[..end]) == printed_of(b.passages[..end])
-  } by {
-    same_printed(a.passages[..end], b.passages[..end])
   }
 }
 
@@ -131,8 +117,6 @@ proof fn placed_as_requested(now: Collation, was: Collation, open: [Correction],
 
   if is_as_requested(now.passages, was.passages, open) and was.has_own_passage(own, open) {
     at = was.passages.find_where(passage => passage.marks.has(own.id)) else return
-    prove now.passages.find_where(passage => passage.marks.has(own.id)) == some(at)
-    prove now.passages.find_last_where(passage => passage.marks.has(own.id)) == some(at)
     printed_as_requested(now.passages[..at], was.passages[..at], open)
   }
 }

@@ -48,7 +48,6 @@ pub fn Request.stands(self, text: Str, core: Span) -> Bool {
 
   claim if result { text.contains(@replacement) }
 
-  proof differs_only_in_its_core(self)
   start = core.start - @lead()
   core.end + @trail() - start == @replacement.size and wording.is_at(text, @replacement, start)
 }

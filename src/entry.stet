@@ -263,8 +263,6 @@ fn place(text: Str, request: Request) -> Placed {
     succeeds
   }
 
-  proof correction.differs_only_in_its_core(request)
-
   if request.old_wording == request.replacement { fail Refusal.no_change }
 
   places = wording.places(text, request.old_wording)
@@ -401,12 +399,7 @@ pub fn Entry.take_proof(edit self, text: Str, round: Round) {
   }
 
   just_closed = closed(@corrections, were_done)
-  prove just_closed.is_empty()
-      or any each in @corrections { is_newly_done(each, old @corrections) } by {
-    if just_closed.first() is some(first) {
-      prove @corrections.has(first) and is_newly_done(first, old @corrections)
-    }
-  }
+  prove just_closed.is_empty() or any each in @corrections { is_newly_done(each, old @corrections) }
 
   @collation.close(just_closed)
   @collation.remember(spoiled)
