@@ -15,7 +15,7 @@ pub type Entry {
   pub readonly collation: Collation,
   pub readonly corrections: List<Correction> = [],
 }
-  // Every change is found in the text of the latest proof.
+  // The passages that places and changes are found in add up to the latest proof.
   claim @printed == @collation.printed_text()
   // No correction is done unless the latest proof has its replacement.
   claim every each in @corrections {
@@ -109,6 +109,13 @@ pub fn Entry.request(edit self, id: Int, request: Request) -> Int {
   claim if @corrections.size == (old @corrections).size { self == old self }
   claim if fails { self == old self }
   claim if succeeds { @corrections.any(each => each.id == result) }
+
+  // An entry's first request is taken, if it has a place and there's room for it.
+  claim if (old @corrections).is_empty()
+      and place(@printed, request) returns placed
+      and placed.applied_to(@printed).char_count() <= max_chars {
+    succeeds and @corrections.size == 1 and @corrections[0].status == :pending
+  }
 
   // A request never closes, reopens or drops a correction. At most it makes one wait.
   claim (old @corrections).size <= @corrections.size <= (old @corrections).size + 1
@@ -218,6 +225,7 @@ fn add_among_rivals(edit corrections: List<Correction>, take added: Correction, 
   claim corrections.size == size + 1 and corrections[size].has_history_of(old added)
   claim corrections[size].status
     == if corrections[size].rivals.is_empty() { :pending } else { :waiting }
+  claim corrections[size].rivals.size == is_rival.count(each => each)
   claim every at, was in old corrections {
     if is_rival[at] {
       is_rivaled(corrections[at], was, (old added).id) and corrections[size].rivals.has(was.id)
@@ -227,6 +235,8 @@ fn add_among_rivals(edit corrections: List<Correction>, take added: Correction, 
   }
 
   for at, edit other in corrections {
+    invariant added.rivals.size == is_rival[..at].count(each => each)
+
     if not is_rival[at] { continue }
     other.add_rival(added.id)
     added.add_rival(other.id)
@@ -256,7 +266,7 @@ fn place(text: Str, request: Request) -> Placed {
     result.request == request and is_its_place(text, request, result.core.start, result.core.end)
   }
 
-  // Any change to wording that occurs once is taken, unless it's an addition that's there already.
+  // Any change to wording that occurs once has a place, unless the replacement is there already.
   claim if request.old_wording != request.replacement
       and wording.places(text, request.old_wording).size == 1
       and not text.contains(request.replacement) {
