@@ -186,6 +186,14 @@ pub fn Entry.request(edit self, id: Int, request: Request) -> Int {
 }
 
 fn Entry.cause_of_change_to(self, wanted: Str) -> Cause {
+  claim result == cause.of(
+    @collation.agreed().char_list(),
+    @intended().char_list(),
+    @printed.char_list(),
+    wanted.char_list(),
+  )
+
+  // These would fail if that had the texts in the wrong order.
   claim @is_fair(result, wanted)
   claim if wanted != @printed and wanted == @intended() { result == :printer_error }
   claim if wanted != @printed
