@@ -2,6 +2,7 @@
 
 ## Open questions
 - **Should a request that comes after a proof conflict with every rival beside the wording that's printed?** It always conflicts with a waiting request whose printed wording it changes. If it only touches that wording, or the rival's wording isn't printed, the answer can depend on the order in which the rivals came. That's as it has always been.
+- **Should the printer also pay to remove what it left in, after three wordings have come over each other in one place?** It doesn't always today. The intended text can then hold a spare copy of an earlier wording, which makes the leftover look wanted. Dropping the spare copies could charge the clan for a repeated character that was left out, so they stay.
 
 ## Rules that must always hold
 1. A correction is done only while the latest proof has exactly the requested characters, at the place that was asked for.
@@ -28,6 +29,7 @@
 - The old wording has to occur exactly once in the entry's latest proof, or in the manuscript before the first.
 - An entry that a proof leaves out has an empty text. An empty old wording adds an entry, and an empty replacement deletes the wording.
 - A request for the same result as an unfinished correction gets that one back, with 200. An addition that's already printed there is refused.
+- A proof that's the agreed text with every open correction made closes them all, however the last one was spoiled, if it has what they quote.
 - Every open correction is checked by the next proof, even one that came just before it.
 - A correction is missed if the characters that it changes are as they were, or its entry is left out. Anything else that isn't exact is partly done, including an extra character right beside them.
 - The characters that a replacement quotes unchanged count too. If the printer mends an error among them, the correction stays partly done, until an editor rejects it and accepts the change.
