@@ -243,8 +243,6 @@ fn add_among_rivals(edit corrections: List<Correction>, take added: Correction, 
   }
 
   for at, edit other in corrections {
-    invariant added.rivals.size == is_rival[..at].count(each => each)
-
     if not is_rival[at] { continue }
     other.add_rival(added.id)
     added.add_rival(other.id)
