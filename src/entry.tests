@@ -123,6 +123,25 @@ test "a deletion is lost when its wording comes back, even if a rival asks for t
   expect entry.statuses() == "done" and entry.changes() == ""
 }
 
+test "a deletion is missed if the printer takes out the clause beside it instead" {
+  var entry = entry_with("德明，子一：文富，子二：文贵，配李氏。", [
+    each("子一：文富，>", "明，子一：文富，>明，"),
+  ])
+  expect entry.after("德明，子一：文富，配李氏。") == "missed"
+    and entry.changes() == "9:子二：文贵，>"
+  expect entry.corrections[0].worked_in is none
+
+  // It reopens for the same slip.
+  expect entry.after("德明，子二：文贵，配李氏。") == "done"
+  expect entry.after("德明，子一：文富，配李氏。") == "missed"
+}
+
+test "deleting one of two like clauses is missed while both are there" {
+  var entry = entry_with("德明，配李氏，配李氏，葬东山。", ["明，配李氏，>明，"])
+  expect entry.after("德明，配李氏，配李氏。") == "missed"
+  expect entry.after("得明，配李氏，葬东山。") == "done"
+}
+
 test "a whole entry can be added, dropped by mistake, and deleted" {
   var entry = entry_with("", [">王明"])
   expect entry.after("王明") == "done"
