@@ -1084,6 +1084,68 @@ test "a freed mend gives the clan its own text back, whatever its rival took" {
   expect entry.collation.agreed() == "德明，女一：淑英。葬东山" and entry.changes() == "0:德>得"
 }
 
+// ## Clauses that look alike
+
+const like_clauses: List<Text> = [
+  "字子厚，", "号子厚，", "字东山，", "葬东山，", "配李氏，", "继配李氏，", "配王氏，",
+  "子一：文富，", "子二：文贵，", "女一：淑英，", "生于光绪三年，", "卒于光绪二十三年，", "早卒，",
+]
+
+// A name, and then from two to five different clauses.
+fn any_clauses(edit rng: random.Rng) -> List<Text> {
+  var clauses = copy like_clauses
+  rng.shuffle(edit clauses)
+  ["德明，"] + clauses[..2 + rng.below(4)]
+}
+
+fn without(clauses: [Text], at: Int) -> Text { (clauses[..at] + clauses[at + 1..]).join("") }
+
+// Asks to have `to` in place of the clauses from `start` to `end`, with any quotation that's
+// enough.
+fn Entry.ask_among(
+  edit self,
+  edit rng: random.Rng,
+  clauses: [Text],
+  start: Int,
+  end: Int,
+  to: Str,
+) -> Int {
+  (head, tail) = (clauses[..start].join(""), clauses[end..].join(""))
+  loop {
+    before = Text.from_chars(head.char_list().last_items(rng.below(3) * rng.below(6)))
+    after = tail.first_chars(rng.below(3) * rng.below(6))
+    old_wording = "{before}{clauses[start..end].join("")}{after}"
+    return @ask(old_wording, "{before}{to}{after}") catch :wording_ambiguous | :already_printed {
+      continue
+    }
+  }
+}
+
+test "a deletion is done only while its own clause is the one that's gone" (seed: Int) {
+  var rng = random.new(seed)
+  for _ in 0..20 {
+    clauses = any_clauses(edit rng)
+    own = 1 + rng.below(clauses.size - 1)
+    var entry = Entry(clauses.join(""))
+    _ = entry.ask_among(edit rng, clauses, own, own + 1, "")
+    old_wording = copy entry.corrections[0].request.old_wording
+    if rng.below(2) == 0 {
+      _ = entry.ask_among(edit rng, clauses, own, own + 1, "某某，")
+    }
+
+    for round in 1..=3 {
+      gone = 1 + rng.below(clauses.size - 1)
+      entry.take_proof(without(clauses, gone), round)
+      entry.settle_conflicts()
+      is_done = entry.statuses() == "done"
+      if gone == own { expect is_done }
+      if entry.printed.count(old_wording) > without(clauses, own).count(old_wording) {
+        expect not is_done
+      }
+    }
+  }
+}
+
 // ## The agreed text
 
 test "accepting part of a request that waits doesn't put that part in the agreed text twice" {
