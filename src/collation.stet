@@ -374,6 +374,8 @@ pub fn Collation.free(edit self, freed: Correction, marked: [Correction]) {
     @seek(freed)
   }
 
+  pieces = @passages.map(each => copy each.printed)
+  @set_printed(0, @with_wording_found(pieces, freed, marked))
   @realign_if_equal()
 }
 
@@ -598,7 +600,92 @@ fn Collation.pieces_of(self, text: Str, marked: [Correction]) -> List<Text> {
     Part { readings, is_target: not passage.marks.is_empty() }
   })
 
-  align.cut(text, parts, :inside)
+  var pieces = align.cut(text, parts, :inside)
+  for each in marked {
+    if each.status != :waiting { pieces = @with_wording_found(pieces, each, marked) }
+  }
+
+  pieces
+}
+
+// A deletion leaves nothing to find. So if the printer takes out the clause beside it instead, the
+// fewest edits can be to have it made, with that clause misprinted as the one that was to go. This
+// gives a deletion its old wording, if that's still there.
+fn Collation.with_wording_found(
+  self,
+  pieces: [Text],
+  own: Correction,
+  marked: [Correction],
+) -> List<Text> {
+  require pieces.size == @passages.size
+  claim result.size == pieces.size and result.join("") == pieces.join("")
+
+  if not own.request.new_core().is_empty() { return pieces }
+
+  at = @passages.find_where(each => each.marks.has(own.id)) else panic("it was never marked")
+  if pieces[at] == own.request.old_core() { return pieces }
+
+  text = pieces.join("")
+  core = own.request.old_core_nearest(text, start_among(pieces, at)) else return pieces
+  if not @is_left_in(own, at, marked, text, core) { return pieces }
+
+  moved = with_piece_at(pieces, at, core)
+  is_anothers = marked.any(each => {
+    each.id != own.id
+      and each.status == :done
+      and @all_stand([each], pieces)
+      and not @all_stand([each], moved)
+  })
+
+  if is_anothers { pieces } else { moved }
+}
+
+// That has to hold by the agreed text, and by the one in which the deletion was requested.
+fn Collation.is_left_in(
+  self,
+  own: Correction,
+  at: Int,
+  marked: [Correction],
+  text: Str,
+  core: Span,
+) -> Bool {
+  made = marked.filter(each => each.status.is_open or each.id == own.id)
+  right = @passages.map(each => each.as_wanted(made, each.agreed))
+  if not own.request.is_left_in(text, core, right.join(""), start_among(right, at)) { return false }
+
+  (origin, place) = @origin_of(own.id) else return true
+  own.request.is_left_in(text, core, place.span.replaced_in(origin.printed, ""), place.span.start)
+}
+
+fn start_among(pieces: [Text], at: Int) -> Size { pieces[..at].sum(piece => piece.size) }
+
+// Cuts the same text so that one piece has this span. The others give up only what they have to.
+fn with_piece_at(pieces: [Text], own: Int, span: Span) -> List<Text> {
+  require not pieces.is_empty()
+  claim result.size == pieces.size and result.join("") == pieces.join("")
+
+  text = pieces.join("")
+  var moved = List<Text>(), start = 0, old_end = 0
+  for at, piece in pieces[..pieces.size - 1] {
+    invariant moved.size == at and 0 <= start <= text.size and moved.join("") == text.bytes[..start]
+
+    old_end += piece.size
+    end = if at == own - 1 {
+      span.start
+    } else if at == own {
+      span.end
+    } else if at < own {
+      min(old_end, span.start)
+    } else {
+      max(old_end, span.end)
+    }
+
+    moved.push(text[start..end])
+    start = end
+  }
+
+  moved.push(text[start..])
+  moved
 }
 
 // Whether each correction would have what it quotes around it, if the passages had these pieces.

@@ -60,6 +60,25 @@ pub fn Request.cores_in(self, text: Str) -> List<Span> {
   wording.places(text, @replacement).map(at => Span { start: at + lead, end: at + lead + size })
 }
 
+// Where the core is, in the text's copy of the old wording that's nearest to this byte.
+pub fn Request.old_core_nearest(self, text: Str, at: Int) -> Span? {
+  lead = @lead()
+  start = lead + try wording.places(text, @old_wording).min_by(other => (other + lead - at).abs())
+  Span { start, end: start + @old_core().size }
+}
+
+// Whether `core` is what this deletion was to take out of a proof, and not another copy or a
+// misprint. It is if that accounts for more of the proof. `made` is the entry with the deletion
+// made, at byte `at`.
+pub fn Request.is_left_in(self, text: Str, core: Span, made: Str, at: Size) -> Bool {
+  if_left = wording.in_common(made[..at], text[..core.start])
+    + core.of(text).char_count()
+    + wording.in_common(made[at..], text[core.end..])
+  if_made = wording.in_common(made, text)
+  if if_left != if_made { return if_left > if_made }
+  wording.places(text, @old_wording).size > wording.places(made, @old_wording).size
+}
+
 // The printer has to work on a correction while it's open.
 pub table Status | is_open: Bool {
   pending        | true  // No proof has come since it was requested.

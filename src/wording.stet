@@ -123,6 +123,11 @@ pub fn edits_between(a: Str, b: Str) -> Int {
   differences(a, b).sum(run => run.before.of(a).size + run.after.of(b).size)
 }
 
+// How many characters the texts have in common, in order.
+pub fn in_common(a: Str, b: Str) -> Int {
+  a.char_count() - differences(a, b).sum(run => run.before.of(a).char_count())
+}
+
 // Whether `middle` is `first` with some of the edits that turn it into `last`, and no others.
 pub fn is_between(first: Str, middle: Str, last: Str) -> Bool {
   edits_between(first, middle) + edits_between(middle, last) == edits_between(first, last)
