@@ -1146,6 +1146,22 @@ test "a deletion is done only while its own clause is the one that's gone" (seed
   }
 }
 
+test "the printer pays for both halves of moving a clause back" {
+  var entry = Entry("德明，生于光绪三年，配李氏，葬东山。")
+  _ = entry.after("德明，配李氏，生于光绪三年，葬东山。")
+  expect entry.carry_out("生于光绪三年，", "") == :printer_error
+  expect entry.carry_out("德明，", "德明，生于光绪三年，") == :printer_error
+}
+
+test "putting two swapped clauses back leaves the agreed text as it was" {
+  manuscript = "德明，子一：文富，子二：文贵，配李氏。"
+  var entry = Entry(manuscript)
+  _ = entry.after("德明，子二：文贵，子一：文富，配李氏。")
+  _ = entry.carry_out("德明，", "德明，子一：文富，")
+  _ = entry.carry_out("子一：文富，配", "配")
+  expect entry.printed == manuscript and entry.collation.agreed() == manuscript
+}
+
 // ## The agreed text
 
 test "accepting part of a request that waits doesn't put that part in the agreed text twice" {
