@@ -1162,6 +1162,46 @@ test "putting two swapped clauses back leaves the agreed text as it was" {
   expect entry.printed == manuscript and entry.collation.agreed() == manuscript
 }
 
+test "asking for the manuscript back costs the clan nothing, and never changes its text" (
+  seed: Int,
+) {
+  var rng = random.new(seed)
+  for _ in 0..20 {
+    right = any_clauses(edit rng)
+    (from, to) = (1 + rng.below(right.size - 1), 1 + rng.below(right.size - 1))
+    if from == to { continue }
+
+    var printed = copy right
+    moved = printed.remove(from)
+    printed.insert(to, moved)
+    var entry = Entry(right.join(""))
+    entry.take_proof(printed.join(""), 1)
+
+    // To swap these two is also to move just one character, which is an open question in NOTES.md.
+    is_in_doubt = right.has("配李氏，") and right.has("继配李氏，")
+    var stray = to, home = if from < to { from } else { from + 1 }
+    for is_deletion in if rng.below(2) == 0 { [true, false] } else { [false, true] } {
+      if is_deletion {
+        _ = entry.ask_among(edit rng, printed, stray, stray + 1, "")
+        _ = printed.remove(stray)
+        home = from
+      } else {
+        _ = entry.ask_among(edit rng, printed, home, home, moved)
+        printed.insert(home, moved)
+        if home <= stray { stray += 1 }
+      }
+
+      added = entry.corrections.last() else panic("one was just added")
+      expect added.cause == :printer_error
+      if added.status == :waiting { _ = entry.uphold(added.id, 1) }
+      entry.take_proof(printed.join(""), 2)
+      expect entry.collation.agreed() == right.join("") or is_in_doubt
+    }
+
+    expect printed == right and (entry.changes() == "" or is_in_doubt)
+  }
+}
+
 // ## The agreed text
 
 test "accepting part of a request that waits doesn't put that part in the agreed text twice" {
