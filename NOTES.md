@@ -3,6 +3,7 @@
 ## Open questions
 - **Should a request that comes after a proof conflict with every rival beside the wording that's printed?** It always conflicts with a waiting request whose printed wording it changes. If it only touches that wording, or the rival's wording isn't printed, the answer can depend on the order in which the rivals came. That's as it has always been.
 - **Should the printer also pay to remove what it left in, after three wordings have come over each other in one place?** It doesn't always today. The intended text can then hold a spare copy of an earlier wording, which makes the leftover look wanted. Dropping the spare copies could charge the clan for a repeated character that was left out, so they stay.
+- **Should an editor be able to set an entry's agreed text?** None can today, except by accepting what's printed. It matters if the printer swaps two clauses of which one is the other with a character added, as with `配李氏，继配李氏，`. That's also a slip of one character, so moving a whole clause back can lose or double it in the agreed text. The right proof then has a change listed, which an editor has to accept.
 
 ## Rules that must always hold
 1. A correction is done only while the latest proof has exactly the requested characters, at the place that was asked for.
@@ -41,6 +42,7 @@
 - Until a request is freed, printing it is an unrequested change.
 - Extra characters right beside a freed request count against it, even a rival's, unless they were there when it was requested or an editor has accepted them.
 - Characters that the printer dropped beside a correction are still reported, unless the correction puts them back. Other wording in their very place replaces them if it has a character for each, or if it stands between two that are put back.
+- Taking out wording that the printer moved, or adding it in its right place, leaves the agreed text as it is. The other half of the move is still listed as a change.
 - A correction that closes doesn't add to the agreed text what's already there: what it puts back, or what an editor accepted of it while it waited. Wording that shares less than half its characters with what's there is taken to be new, so a rival's addition that was accepted stays beside it. A rival's replacement that was accepted gives way to it.
 - A volume needs at least one proof to be ready, and stops being ready if a request or a proof brings more to do.
 - A bill's payers are fixed when it's added. Amounts have two decimal places, and no currency.

@@ -1,7 +1,7 @@
 // Which characters of the agreed text are a correction's, and what it makes of them when it closes.
 // That's only a question where the agreed text isn't what the correction was requested against: the
 // printer had made an error there, or an editor has accepted a change since.
-import ./align { Part }
+import ./align { Part, Strays }
 import ./correction { Request }
 import ./wording { Span }
 
@@ -25,25 +25,44 @@ pub fn Site.new(request: Request, before: Str, after: Str) -> Site {
 }
 
 // Returns the correction's part of the agreed text when it's requested.
-pub fn Site.part_of(self, text: Str) -> Span { @widened(text, @nearest(text, [@from])) }
+pub fn Site.part_of(self, text: Str) -> Span {
+  own = @piece_of(text, [@from], :outside)
+  @restored_in(text, rather_than: own) else @widened(text, own)
+}
 
 // Returns its part after it has waited, which was `earlier` before. Whatever an editor has accepted
 // in place of that is its part too, but not a rival's addition beside it.
 pub fn Site.part_after_waiting(self, text: Str, earlier: Str) -> Span {
-  reach = @reach(text, @nearest(text, [earlier, @from]))
+  own = @piece_of(text, [earlier, @from], :outside)
+  if @restored_in(text, rather_than: own) is some(restored) { return restored }
+
+  reach = @reach(text, own)
   loose = reach.loose.of(text)
   is_replaced = not loose.contains(@from) and (earlier.is_empty() or not loose.contains(earlier))
   if is_replaced and not reach.is_beside_misprint { reach.loose } else { @gathered(text, reach) }
 }
 
-fn Site.nearest(self, text: Str, take readings: List<Text>) -> Span {
+// Wording that the printer moved can be lined up in either of its places. This returns where the
+// agreed text already reads as the correction would leave it, if its surroundings fit better there.
+fn Site.restored_in(self, text: Str, rather_than: Span) -> Span? {
+  own = @piece_of(text, [@to], :inside)
+  is_exact = own.of(text) == @to and @reach(text, own).loose == own
+  if is_exact and @fit(text, own) > @fit(text, rather_than) { own } else { none }
+}
+
+// How many bytes right beside a span are as they were printed beside the correction.
+fn Site.fit(self, text: Str, own: Span) -> Int {
+  text[..own.start].common_suffix(@before).size + text[own.end..].common_prefix(@after).size
+}
+
+fn Site.piece_of(self, text: Str, take readings: List<Text>, strays: Strays) -> Span {
   parts = [
     Part { readings: [@before], is_target: false },
     Part { readings, is_target: true },
     Part { readings: [@after], is_target: false },
   ]
 
-  pieces = align.cut(text, parts, :outside)
+  pieces = align.cut(text, parts, strays)
   Span { start: pieces[0].size, end: text.size - pieces[2].size }
 }
 
