@@ -1350,3 +1350,23 @@ test agreed_after {
   // An error beside a deletion doesn't keep the deleted character.
   "王明德", "王某某明德", "某某明>某"       => "王德"
 }
+
+// ## A correction that's lost, and printed again
+
+test "closing a second time doesn't hide what the printer dropped" {
+  var entry = Entry("德明，字子厚，配李氏，葬东山。")
+  _ = entry.after("德明，字子厚氏，葬东山。")
+  _ = entry.ask("子厚氏，葬东山", "子和氏")
+  for _ in 0..2 {
+    expect entry.after("德明，字子和氏。") == "done" and entry.changes() == "6:，配李>"
+    expect entry.after("德明，字子厚氏，葬东山。") == "missed"
+  }
+}
+
+test "the proof that closed a correction closes it again, after one without the entry" {
+  var entry = Entry("德明，字子厚，配李氏，葬东山。")
+  _ = entry.after("德明，葬东山。")
+  _ = entry.ask("德明", "德鸣")
+  for text in ["德鸣，葬东山。", ""] { _ = entry.after(text) }
+  expect entry.after("德鸣，葬东山。") == "done"
+}
