@@ -1370,3 +1370,38 @@ test "the proof that closed a correction closes it again, after one without the 
   for text in ["德鸣，葬东山。", ""] { _ = entry.after(text) }
   expect entry.after("德鸣，葬东山。") == "done"
 }
+
+// Drops, doubles or replaces a few characters.
+fn slip_in(text: Str, edit rng: random.Rng) -> Text {
+  chars = text.char_list()
+  start = rng.below(chars.size + 1)
+  end = min(start + rng.below(6), chars.size)
+  (head, middle, tail) = (
+    Text.from_chars(chars[..start]),
+    Text.from_chars(chars[start..end]),
+    Text.from_chars(chars[end..]),
+  )
+  head + (rng.choice(["", middle + middle, "某"]) else "") + tail
+}
+
+test "whatever comes between, the same proof gives a correction the same status and agreed text" (
+  seed: Int,
+) {
+  var rng = random.new(seed)
+  for _ in 0..20 {
+    var entry = Entry(any_clauses(edit rng).join(""))
+    faulty = slip_in(entry.printed, edit rng)
+    entry.take_proof(faulty, 1)
+    made = slip_in(slip_in(faulty, edit rng), edit rng)
+    _ = entry.ask(faulty, made) catch _ { continue }
+    expect entry.after(made) == "done"
+
+    agreed = entry.collation.agreed()
+    for _ in 0..2 {
+      _ = entry.after(rng.choice(["", faulty, slip_in(made, edit rng)]) else "")
+      if entry.printed == faulty { expect entry.corrections[0].is_reopened() }
+    }
+
+    expect entry.after(made) == "done" and entry.collation.agreed() == agreed
+  }
+}
