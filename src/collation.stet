@@ -592,8 +592,9 @@ fn Collation.pieces_of(self, text: Str, marked: [Correction]) -> List<Text> {
 
   // If a proof goes back to the old wording of one of these, that could pass for its rival's.
   disputed = marked.filter(each => not each.rivals.is_empty() and @is_in_one_passage(each.id))
+  was_left_out = @printed().is_empty()  // That proof says nothing of how this one will read.
   parts = @passages.map(passage => {
-    var readings: List<Text> = [passage.printed]
+    var readings: List<Text> = if was_left_out { [] } else { [passage.printed] }
     if passage.owner(open) is some(owner) { readings.push(owner.request.new_core()) }
     readings.push(passage.agreed)
     if passage.owner(disputed) is some(owner) { readings.push(owner.request.old_core()) }
@@ -608,9 +609,8 @@ fn Collation.pieces_of(self, text: Str, marked: [Correction]) -> List<Text> {
   pieces
 }
 
-// A deletion leaves nothing to find. So if the printer takes out the clause beside it instead, the
-// fewest edits can be to have it made, with that clause misprinted as the one that was to go. This
-// gives a deletion its old wording, if that's still there.
+// The fewest edits can mislead. This moves a correction to its own wording, where it's plain that the
+// proof has that in another place.
 fn Collation.with_wording_found(
   self,
   pieces: [Text],
@@ -620,14 +620,11 @@ fn Collation.with_wording_found(
   require pieces.size == @passages.size
   claim result.size == pieces.size and result.join("") == pieces.join("")
 
-  if not own.request.new_core().is_empty() { return pieces }
+  if not @is_in_one_passage(own.id) { return pieces }
 
-  at = @passages.find_where(each => each.marks.has(own.id)) else panic("it was never marked")
-  if pieces[at] == own.request.old_core() { return pieces }
-
-  text = pieces.join("")
-  core = own.request.old_core_nearest(text, start_among(pieces, at)) else return pieces
-  if not @is_left_in(own, at, marked, text, core) { return pieces }
+  at = @passages.find_where(each => each.marks.has(own.id)) else panic("it's in one")
+  core = @core_by_origin(own, pieces.join("")) else @core_left_in(own, at, pieces, marked) else return pieces
+  if core.start == start_among(pieces, at) and core.end == start_among(pieces, at + 1) { return pieces }
 
   moved = with_piece_at(pieces, at, core)
   is_anothers = marked.any(each => {
@@ -640,21 +637,32 @@ fn Collation.with_wording_found(
   if is_anothers { pieces } else { moved }
 }
 
-// That has to hold by the agreed text, and by the one in which the deletion was requested.
-fn Collation.is_left_in(
-  self,
-  own: Correction,
-  at: Int,
-  marked: [Correction],
-  text: Str,
-  core: Span,
-) -> Bool {
+// Where a correction is, if a proof is the text in which it was requested, with it made or not.
+// The agreed text keeps its own cut.
+fn Collation.core_by_origin(self, own: Correction, text: Str) -> Span? {
+  (origin, place) = try @origin_of(own.id)
+  if text == origin.printed and text != @agreed() { return place.span }
+
+  (start, wanted) = (place.span.start, own.request.new_core())
+  if text != place.span.replaced_in(origin.printed, wanted) { return none }
+  Span { start, end: start + wanted.size }
+}
+
+// Where a proof still has what a deletion was to take out. If the printer took out the clause beside
+// it instead, the fewest edits can be to have it made, and that clause misprinted as this one. So the
+// agreed text is asked too, and the one in which it was requested.
+fn Collation.core_left_in(self, own: Correction, at: Int, pieces: [Text], marked: [Correction]) -> Span? {
+  if not own.request.new_core().is_empty() or pieces[at] == own.request.old_core() { return none }
+
+  text = pieces.join("")
+  core = try own.request.old_core_nearest(text, start_among(pieces, at))
   made = marked.filter(each => each.status.is_open or each.id == own.id)
   right = @passages.map(each => each.as_wanted(made, each.agreed))
-  if not own.request.is_left_in(text, core, right.join(""), start_among(right, at)) { return false }
+  if not own.request.is_left_in(text, core, right.join(""), start_among(right, at)) { return none }
 
-  (origin, place) = @origin_of(own.id) else return true
-  own.request.is_left_in(text, core, place.span.replaced_in(origin.printed, ""), place.span.start)
+  (origin, place) = @origin_of(own.id) else return core
+  deleted = place.span.replaced_in(origin.printed, "")
+  if own.request.is_left_in(text, core, deleted, place.span.start) { core } else { none }
 }
 
 fn start_among(pieces: [Text], at: Int) -> Size { pieces[..at].sum(piece => piece.size) }
@@ -788,11 +796,14 @@ fn Collation.adopt(edit self, id: Int, from: Str, to: Str) {
 // If the correction was requested against the agreed text, it quotes no error. So whatever else is
 // in its place was accepted since, and gives way to it.
 fn Collation.adopted(self, id: Int, from: Str, to: Str, text: Str) -> Text {
-  if @origin_of(id) is some((_, place)) and place.agreed == from {
-    to
-  } else {
-    adoption.carried_over(from, to, text)
+  if @origin_of(id) is some((_, place)) {
+    if place.agreed == from { return to }
+
+    // It has closed before, and mustn't be made twice.
+    if text == adoption.carried_over(from, to, place.agreed) { return text }
   }
+
+  adoption.carried_over(from, to, text)
 }
 
 // ## The intended text
