@@ -609,8 +609,8 @@ fn Collation.pieces_of(self, text: Str, marked: [Correction]) -> List<Text> {
   pieces
 }
 
-// The fewest edits can mislead. This moves a correction to its own wording, where it's plain that the
-// proof has that in another place.
+// The fewest edits can mislead. This moves a correction to its own wording, where it's plain that
+// the proof has that in another place.
 fn Collation.with_wording_found(
   self,
   pieces: [Text],
@@ -623,8 +623,12 @@ fn Collation.with_wording_found(
   if not @is_in_one_passage(own.id) { return pieces }
 
   at = @passages.find_where(each => each.marks.has(own.id)) else panic("it's in one")
-  core = @core_by_origin(own, pieces.join("")) else @core_left_in(own, at, pieces, marked) else return pieces
-  if core.start == start_among(pieces, at) and core.end == start_among(pieces, at + 1) { return pieces }
+  core = @core_by_origin(own, pieces.join(""))
+    else @core_left_in(own, at, pieces, marked)
+    else return pieces
+  if core.start == start_among(pieces, at) and core.end == start_among(pieces, at + 1) {
+    return pieces
+  }
 
   moved = with_piece_at(pieces, at, core)
   is_anothers = marked.any(each => {
@@ -648,10 +652,16 @@ fn Collation.core_by_origin(self, own: Correction, text: Str) -> Span? {
   Span { start, end: start + wanted.size }
 }
 
-// Where a proof still has what a deletion was to take out. If the printer took out the clause beside
-// it instead, the fewest edits can be to have it made, and that clause misprinted as this one. So the
-// agreed text is asked too, and the one in which it was requested.
-fn Collation.core_left_in(self, own: Correction, at: Int, pieces: [Text], marked: [Correction]) -> Span? {
+// Where a proof still has what a deletion was to take out. If the printer took out the clause
+// beside it instead, the fewest edits can be to have it made, and that clause misprinted as this
+// one. So the agreed text is asked too, and the one in which it was requested.
+fn Collation.core_left_in(
+  self,
+  own: Correction,
+  at: Int,
+  pieces: [Text],
+  marked: [Correction],
+) -> Span? {
   if not own.request.new_core().is_empty() or pieces[at] == own.request.old_core() { return none }
 
   text = pieces.join("")

@@ -376,6 +376,16 @@ test "each line of a bill says who pays, and why" {
   })
 }
 
+test "the clan isn't charged for a deletion in a proof that leaves its entry out" {
+  with_volume(["1=德明，字子厚，配李氏。", "2=文富"], (east, press) => {
+    _ = ask(east, "1", "字子厚，", "")
+    _ = send_proof(press, 1, ["2=文富"])
+    expect statuses() == "missed" and billed(1, [1]) == "not_worked_in 0.00 5.00"
+    _ = send_proof(press, 2, ["1=德明，配李氏。", "2=文富"])
+    expect is_ready() and billed(2, [1]) == "alteration 5.00 0.00"
+  })
+}
+
 test "a bill has to be for the volume's own proofs and corrections" {
   with_second_proof((east, press) => {
     _ = post_volume("卷二", ["1=王明"])
