@@ -1405,3 +1405,34 @@ test "whatever comes between, the same proof gives a correction the same status 
     expect entry.after(made) == "done" and entry.collation.agreed() == agreed
   }
 }
+
+// ## An entry that's left out
+
+test "leaving an entry out is no work on any correction, unless that was asked for" (seed: Int) {
+  var rng = random.new(seed)
+  for _ in 0..20 {
+    clauses = any_clauses(edit rng)
+    var entry = Entry(clauses.join(""))
+    if rng.below(2) == 0 { entry.take_proof(clauses.join("") + "某", 1) }
+    for _ in 0..=rng.below(3) {
+      start = 1 + rng.below(clauses.size - 1)
+      _ = entry.ask_among(edit rng, clauses, start, start + 1, rng.choice(["", "某某，"]) else "")
+    }
+
+    for round in 2..=3 {
+      entry.take_proof("", round)
+      entry.settle_conflicts()
+      expect entry.corrections.all(each => each.status.is_open and each.worked_in is none)
+      expect entry.collation.agreed() == clauses.join("")
+    }
+  }
+}
+
+test "an entry is deleted by requests that cover all of it, as it's agreed or as it's printed" {
+  var entry = Entry("德明，配李氏。")
+  (printed, first) =
+    each(("德明，配李氏。", "德明，"), ("明，配李氏。", "明，"), ("某德明，配李氏。", "德明，"))
+  _ = entry.after(printed)
+  for old_wording in [first, "配李氏。"] { _ = entry.ask(old_wording, "") }
+  for _ in 0..2 { expect entry.after("") == "done done" }
+}
