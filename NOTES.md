@@ -33,6 +33,7 @@
 - A proof that's the agreed text with every open correction made closes them all, however the last one was spoiled, if it has what they quote.
 - Every open correction is checked by the next proof, even one that came just before it.
 - A correction is missed if the characters that it changes are as they were, or its entry is left out. Anything else that isn't exact is partly done, including an extra character right beside them.
+- A proof that leaves an entry out closes no deletion in it, unless the requests delete the whole entry. One that was done and quotes nothing stays done.
 - A deletion is missed if its old wording is still in its place, even if the printer took out a clause that looks like it.
 - The characters that a replacement quotes unchanged count too. If the printer mends an error among them, the correction stays partly done, until an editor rejects it and accepts the change.
 - Two requests conflict if they change the same place, or if one changes characters that the other quotes. Sharing unchanged characters is no conflict.

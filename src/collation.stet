@@ -549,6 +549,25 @@ pub spec fn Collation.has_own_passage(self, own: Correction, open: [Correction])
     and open.first_where(each => @passages[at].marks.has(each.id)) == some(own)
 }
 
+// Whether a proof has no text for the entry, though these corrections don't delete all of it.
+pub fn Collation.is_left_out(self, text: Str, made: [Correction]) -> Bool {
+  claim if result { text.is_empty() and (text == @printed_text() or text != @with_made(made)) }
+
+  if not text.is_empty() { return false }
+
+  requested = @passages.map(each => each.as_wanted(made, each.printed))
+  proof requested_as_pieces(@passages, made, requested)
+  if text != @printed() and text == requested.join("") { return false }
+
+  @passages.any(each => not each.as_wanted(made, each.agreed).is_empty())
+    and not made.any(each => @deletes_its_origin(each))
+}
+
+fn Collation.deletes_its_origin(self, own: Correction) -> Bool {
+  (origin, _) = @origin_of(own.id) else return false
+  own.request == Request { old_wording: origin.printed, replacement: "" }
+}
+
 // `marked` has all of the entry's corrections.
 pub fn Collation.reprint(edit self, text: Str, marked: [Correction]) {
   spec was = old self

@@ -142,12 +142,12 @@ pub fn Correction.add_rival(edit self, rival: Int) {
 
 // Forgets the rivals that an editor has set aside. If none is left, it stops waiting, and it's done
 // at once if the latest proof has it.
-pub fn Correction.drop_rivals(edit self, gone: [Int], text: Str, core: Span, round: Round) {
+pub fn Correction.drop_rivals(edit self, gone: [Int], text: Str, core: Span, is_left_out: Bool, round: Round) {
   claim @rivals == (old @rivals).filter(id => not gone.has(id))
   claim if old @status != :waiting {
     @status == old @status
   } else if @rivals.is_empty() {
-    @status == if @request.stands(text, core) { :done } else { :pending }
+    @status == if @request.stands(text, core) and not is_left_out { :done } else { :pending }
   } else {
     @status == :waiting
   }
@@ -165,7 +165,7 @@ pub fn Correction.drop_rivals(edit self, gone: [Int], text: Str, core: Span, rou
   if @status != :waiting or not @rivals.is_empty() { return }
 
   @status = :pending
-  if @request.stands(text, core) { @set_status(:done, round) }
+  if @request.stands(text, core) and not is_left_out { @set_status(:done, round) }
 }
 
 pub fn Correction.reject(edit self) {
@@ -178,12 +178,13 @@ pub fn Correction.supersede(edit self) {
   @rivals = []
 }
 
-// Takes the status that a new proof gives it. `core` is where its core is in that proof.
-pub fn Correction.check(edit self, text: Str, core: Span, round: Round) {
+// Takes the status that a new proof gives it. `core` is where its core is in that proof. One that
+// leaves the entry out closes nothing, though a deletion's wording is gone with the rest.
+pub fn Correction.check(edit self, text: Str, core: Span, is_left_out: Bool, round: Round) {
   claim if old @status == :waiting {
     self == old self
   } else {
-    (@status == :done) == @request.is_set(text, core.start, core.end)
+    (@status == :done) == (@request.is_set(text, core.start, core.end) and (old @status == :done or not is_left_out))
   }
 
   claim if old @has_closed { @has_closed }
@@ -202,7 +203,7 @@ pub fn Correction.check(edit self, text: Str, core: Span, round: Round) {
 
   if @status == :waiting { return }
 
-  status: Status = if @request.stands(text, core) {
+  status: Status = if @request.stands(text, core) and (@status == :done or not is_left_out) {
     :done
   } else if not @rivals.is_empty() {
     :waiting

@@ -358,6 +358,10 @@ spec fn Entry.is_carried_out(self, own: Correction, text: Str) -> Bool {
     and own.request.is_set(text, start, start + own.request.new_core().size)
 }
 
+fn Entry.is_left_out_of(self, text: Str) -> Bool {
+  @collation.is_left_out(text, made: @corrections.filter(each => each.status.is_open))
+}
+
 // Checks each correction against the entry's text in a new proof.
 pub fn Entry.take_proof(edit self, text: Str, round: Round) {
   claim @printed == text
@@ -366,11 +370,13 @@ pub fn Entry.take_proof(edit self, text: Str, round: Round) {
   // The printer can't change the clan's text, except by carrying out a correction.
   claim @agreed() == (old self).agreed() or @has_closed_one_since(old self)
 
-  // Any other correction is done just when the proof has it exactly, in its own place.
+  // Any other correction is done just when the proof has it exactly, in its own place. But a
+  // proof that leaves the entry out closes none.
   claim every at, was in old @corrections {
     if was.status != :waiting {
       (@corrections[at].status == :done)
-        == was.request.is_set(text, @collation.start_of(was.id), @collation.end_of(was.id))
+        == (was.request.is_set(text, @collation.start_of(was.id), @collation.end_of(was.id))
+          and (was.status == :done or not (old self).is_left_out_of(text)))
     }
   }
 
@@ -400,17 +406,21 @@ pub fn Entry.take_proof(edit self, text: Str, round: Round) {
   }
 
   spoiled = @spoiled_while_waiting(text)
+  is_left_out = @is_left_out_of(text)
   @collation.reprint(text, @corrections)
   were_done = done_ids(@corrections)
   @printed = text
-  for edit each in @corrections { each.check(text, @collation.span_of(each.id), round) }
+  for edit each in @corrections {
+    each.check(text, @collation.span_of(each.id), is_left_out, round)
+  }
 
   spec checked = @collation
   prove every at, was in old @corrections {
     @corrections[at].id == was.id
       and if was.status != :waiting {
         (@corrections[at].status == :done)
-          == was.request.is_set(text, checked.start_of(was.id), checked.end_of(was.id))
+          == (was.request.is_set(text, checked.start_of(was.id), checked.end_of(was.id))
+            and (was.status == :done or not is_left_out))
       }
   }
 
@@ -573,6 +583,8 @@ fn Entry.set_aside(edit self, ids: [Int], round: Round) -> List<Correction> {
   @corrections.retain(each => not ids.has(each.id))
   @collation.unmark(ids)
   were_done = done_ids(@corrections)
+  unopposed = @corrections.filter(each => each.rivals.all(id => ids.has(id)))
+  is_left_out = @collation.is_left_out(@printed, made: unopposed)
   spec kept = @corrections
   for at in 0..@corrections.size {
     invariant @agreed() == (old self).agreed() and @collation.remembered() == remembered
@@ -584,7 +596,7 @@ fn Entry.set_aside(edit self, ids: [Int], round: Round) -> List<Correction> {
     if is_freed { @collation.free(each, @corrections) }
 
     core = @collation.span_of(each.id)
-    @corrections[at].drop_rivals(ids, @printed, core, round)
+    @corrections[at].drop_rivals(ids, @printed, core, is_left_out, round)
   }
 
   prove every each in @corrections { not ids.has(each.id) }
