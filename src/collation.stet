@@ -375,6 +375,7 @@ pub fn Collation.free(edit self, freed: Correction, marked: [Correction]) {
   }
 
   pieces = @passages.map(each => copy each.printed)
+  proof printed_as_pieces(@passages, pieces)
   @set_printed(0, @with_wording_found(pieces, freed, marked))
   @realign_if_equal()
 }
@@ -825,6 +826,9 @@ fn Collation.adopt(edit self, id: Int, from: Str, to: Str) {
 // If the correction was requested against the agreed text, it quotes no error. So whatever else is
 // in its place was accepted since, and gives way to it.
 fn Collation.adopted(self, id: Int, from: Str, to: Str, text: Str) -> Text {
+  claim if text == from { result == to }
+
+  if text == from { return to }
   if @origin_of(id) is some((_, place)) {
     if place.agreed == from { return to }
 
