@@ -1032,6 +1032,14 @@ test "a request to change what's printed of one that waits is its rival, in eith
   expect entry.statuses() == "done" and entry.changes() == ""
 }
 
+test "a request to change what a waiting one quotes is its rival, though another is printed there" {
+  var entry = Entry("德明，配李氏。")
+  daughter = disputed_daughter(edit entry)
+  _ = entry.after("德明，配李氏。葬东山。")
+  _ = entry.ask("李", "季")
+  expect entry.corrections[2].rivals.has(daughter)
+}
+
 test "mending an error that was there before a dispute is no conflict, even right beside it" {
   var entry = Entry("生于三年")
   _ = entry.after("生十三年")
