@@ -1154,6 +1154,31 @@ test "a deletion is done only while its own clause is the one that's gone" (seed
   }
 }
 
+test "a request conflicts with the waiting ones whose quoted characters it changes, whichever is printed" (
+  seed: Int,
+) {
+  var rng = random.new(seed)
+  for _ in 0..20 {
+    (head, tail) = ("甲乙丙丁".char_list(), "戊己庚辛".char_list())
+    var entry = Entry(Text.from_chars(head + tail))
+    var additions: List<Text> = ["子", "丑寅", "卯辰巳"]
+    rng.shuffle(edit additions)
+    for addition in additions {
+      lead = rng.below(4)
+      before = Text.from_chars(head.last_items(lead))
+      after = Text.from_chars(tail.first_items(rng.below(3) + if lead == 0 { 1 } else { 0 }))
+      _ = entry.ask(before + after, before + addition + after)
+    }
+
+    printed = rng.choice(additions) else ""
+    entry.take_proof(Text.from_chars(head) + printed + Text.from_chars(tail), 1)
+    changed = "{(head + tail)[rng.below(8)]}"
+    quoting = entry.corrections.filter(each => each.request.old_wording.contains(changed))
+    _ = entry.ask(changed, "某")
+    expect entry.corrections[3].rivals == quoting.map(each => each.id)
+  }
+}
+
 test "the printer pays for both halves of moving a clause back" {
   var entry = Entry("德明，生于光绪三年，配李氏，葬东山。")
   _ = entry.after("德明，配李氏，生于光绪三年，葬东山。")
