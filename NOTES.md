@@ -1,7 +1,7 @@
 # Notes
 
 ## Open questions
-- **Should a request that comes after a proof conflict with every rival beside the wording that's printed?** It always conflicts with a waiting request whose printed wording it changes. If it only touches that wording, or the rival's wording isn't printed, the answer can depend on the order in which the rivals came. That's as it has always been.
+- **Should a request that comes after a proof conflict with every rival beside the wording that's printed?** It always conflicts with a waiting request whose printed wording or quoted characters it changes. If it only touches or quotes that place, the answer can depend on the order in which the rivals came.
 - **Should the printer also pay to remove what it left in, after three wordings have come over each other in one place?** It doesn't always today. The intended text can then hold a spare copy of an earlier wording, which makes the leftover look wanted. Dropping the spare copies could charge the clan for a repeated character that was left out, so they stay.
 - **Should an editor be able to set an entry's agreed text?** None can today, except by accepting what's printed. It matters if the printer swaps two clauses of which one is the other with a character added, as with `配李氏，继配李氏，`. That's also a slip of one character, so moving a whole clause back can lose or double it in the agreed text. The right proof then has a change listed, which an editor has to accept.
 

@@ -179,10 +179,37 @@ pub fn Entry.request(edit self, id: Int, request: Request) -> Int {
     @collation.share_a_passage(id, other)
       or altered.has(other)
       or conflict(@printed, new, others[at])
+      or @changes_quote_beyond_rivals(new, others, at)
   })
 
   add_among_rivals(edit @corrections, Correction(id, request, why), is_rival)
   id
+}
+
+// A proof can put a rival's wording between a waiting request and the characters that it quotes.
+// `placed` has each of the entry's corrections.
+fn Entry.changes_quote_beyond_rivals(self, new: Placed, placed: [Placed], at: Int) -> Bool {
+  (waiting, own) = (@corrections[at], placed[at].core)
+  if waiting.status != :waiting { return false }
+
+  var run = own
+  for index, other in @corrections {
+    core = placed[index].core
+    if core.touches(own) and waiting.rivals.has(other.id) { run = run.joined(core) }
+  }
+
+  Request { old_wording, .. } = waiting.request
+  lead = old_wording[..waiting.request.lead()]
+  trail = old_wording[old_wording.size - waiting.request.trail()..]
+  (run.start < own.start and new.changes(@printed, lead, at: run.start - lead.size))
+    or (run.end > own.end and new.changes(@printed, trail, at: run.end))
+}
+
+// Whether the text has this wording at byte `at`, and the request changes it.
+fn Placed.changes(self, text: Str, quoted: Str, at: Int) -> Bool {
+  wording.is_at(text, quoted, at)
+    and not quoted.is_empty()
+    and @core.overlaps(Span { start: at, end: at + quoted.size })
 }
 
 fn Entry.cause_of_change_to(self, wanted: Str) -> Cause {
