@@ -552,7 +552,9 @@ pub spec fn Collation.has_own_passage(self, own: Correction, open: [Correction])
 
 // Whether a proof has no text for the entry, though these corrections don't delete all of it.
 pub fn Collation.is_left_out(self, text: Str, made: [Correction]) -> Bool {
-  claim if result { text.is_empty() and (text == @printed_text() or text != @with_made(made)) }
+  claim if result {
+    text.is_empty() and (text == @printed_text() or text != @with_made(made))
+  }
 
   if not text.is_empty() { return false }
 

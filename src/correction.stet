@@ -142,7 +142,14 @@ pub fn Correction.add_rival(edit self, rival: Int) {
 
 // Forgets the rivals that an editor has set aside. If none is left, it stops waiting, and it's done
 // at once if the latest proof has it.
-pub fn Correction.drop_rivals(edit self, gone: [Int], text: Str, core: Span, is_left_out: Bool, round: Round) {
+pub fn Correction.drop_rivals(
+  edit self,
+  gone: [Int],
+  text: Str,
+  core: Span,
+  is_left_out: Bool,
+  round: Round,
+) {
   claim @rivals == (old @rivals).filter(id => not gone.has(id))
   claim if old @status != :waiting {
     @status == old @status
@@ -184,7 +191,8 @@ pub fn Correction.check(edit self, text: Str, core: Span, is_left_out: Bool, rou
   claim if old @status == :waiting {
     self == old self
   } else {
-    (@status == :done) == (@request.is_set(text, core.start, core.end) and (old @status == :done or not is_left_out))
+    (@status == :done)
+      == (@request.is_set(text, core.start, core.end) and (old @status == :done or not is_left_out))
   }
 
   claim if old @has_closed { @has_closed }
