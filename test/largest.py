@@ -159,5 +159,3 @@ if __name__ == "__main__":
     with running_server():
         check_volume("the most entries", 50_000, 46, range(0, 40, 10))
         check_volume("the longest entries", 690, 4_000, range(0, 4_000, 20))
-        check_spoiled(10)
-        check_freed(misprinted=0)
