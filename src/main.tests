@@ -742,6 +742,75 @@ test "a request that an earlier build left waiting is done if the proof has it e
   })
 }
 
+// ## Wording that the printer doubled
+
+fn send_entry(round: Int, text: Str) {
+  expect send_proof(editor(), round, ["12-3={text}"]).status() == 201
+}
+
+fn request(old_wording: Str, replacement: Str) -> Reply {
+  ask(editor(), "12-3", old_wording, replacement)
+}
+
+fn agreed_text() -> Text { editor().get("/volumes/1/entries").text_at("items.0.agreed") }
+
+const altered: Str = "德明，生于光绪三年，配王氏，葬东山。"
+const second_altered: Str = "德明，生于光绪三年，配李氏，配王氏，葬东山。"
+
+fn with_doubled_wife(scene: fn()) {
+  with_volume(["12-3=德明，生于光绪三年，配李氏，葬东山。"], (_, _) => {
+    send_entry(1, "德明，生于光绪三年，配李氏，配李氏，葬东山。")
+    scene()
+  })
+}
+
+test "the copy that a correction changes is the clan's, and the other is an unrequested change" {
+  (old_wording, replacement, printed) = each(
+    ("配李氏，葬", "配王氏，葬", second_altered),
+    ("年，配李氏", "年，配王氏", "德明，生于光绪三年，配王氏，配李氏，葬东山。"),
+  )
+  with_doubled_wife(() => {
+    _ = request(old_wording, replacement)
+    send_entry(2, printed)
+    expect statuses() == "done" and agreed_text() == altered
+    [change] = read_list<Change>(editor().get("/volumes/1/changes"), "items.0.changes")
+      else panic("just one change is listed")
+    expect change.agreed == "" and change.printed.char_count() == 4
+
+    send_entry(3, altered)
+    expect statuses() == "done" and is_ready()
+  })
+}
+
+test "an editor can accept the other copy" {
+  with_doubled_wife(() => {
+    _ = request("配李氏，葬", "配王氏，葬")
+    send_entry(2, second_altered)
+    _ = accept_first(editor())
+    expect agreed_text() == second_altered and is_ready()
+  })
+}
+
+test "one copy is changed and the other taken out, in one round or two" {
+  is_in_two_rounds = each(false, true)
+  with_doubled_wife(() => {
+    expect whose(request("李氏，葬", "王氏，葬")) == the_printers
+    if is_in_two_rounds { send_entry(2, second_altered) }
+    expect whose(request("年，配李氏，", "年，")) == the_printers
+    send_entry(if is_in_two_rounds { 3 } else { 2 }, altered)
+    expect statuses() == "done done" and is_ready()
+  })
+}
+
+test "a correction that keeps nothing of one copy leaves the other as the clan's" {
+  with_volume([couple], (_, _) => {
+    send_entry(1, "德明明，配李氏。")
+    _ = request("明明", "明亮")
+    send_entry(2, "德明亮，配李氏。")
+    expect statuses() == "done" and is_ready()
+  })
+}
+
 // ## Against the model
 
 // Volume 1, whose only entry is "1".
