@@ -1384,6 +1384,59 @@ test agreed_after {
   "王明德", "王某某明德", "某某明>某"       => "王德"
 }
 
+// ## Wording that the printer doubled
+
+// Five clauses, which have only their commas in common.
+fn plain_clauses(edit rng: random.Rng) -> List<Text> {
+  ["甲乙丙丁", "戊己庚辛", "壬癸子丑", "寅卯辰巳", "午未申酉"].map(
+    clause => clause.first_chars(2 + rng.below(3)) + "，"
+  )
+}
+
+// Puts new wording in a clause, in place of any of its characters but the comma, or between two.
+fn reworded(clause: Str, edit rng: random.Rng, new: Str) -> Text {
+  size = clause.char_count() - 1
+  start = rng.below(size + 1)
+  end = max(start + rng.below(size - start + 1), 1)
+  "{clause.first_chars(start)}{new}{clause[clause.first_chars(end).size..]}"
+}
+
+test "whichever copy is corrected, the agreed text gains just that change" (seed: Int) {
+  var rng = random.new(seed)
+  for _ in 0..20 {
+    var right = plain_clauses(edit rng)
+    var entry = Entry(right.join("")), printed = copy right
+    (doubled, copies) = (1 + rng.below(3), 2 + rng.below(5) / 4)
+    for _ in 1..copies { printed.insert(doubled, copy right[doubled]) }
+    if rng.below(2) == 0 { printed[0] = "某{printed[0]}" }
+    entry.take_proof(printed.join(""), 1)
+
+    // The copy may be corrected twice, and a correction may wait, or go on into the last clause.
+    own = doubled + rng.below(copies)
+    for new in ["王", "张陈"].first_items(1 + rng.below(2)) {
+      var wanted = copy printed
+      wanted[own] = reworded(printed[own], edit rng, new)
+      if printed[own].contains("王") and not wanted[own].contains("王") { break }
+      end = if rng.below(4) == 0 { printed.size } else { own + 1 }
+      if end == printed.size {
+        right[4] = "{new}{right[4]}"
+        wanted[end - 1] = right[4]
+      }
+
+      if rng.below(3) == 0 {
+        _ = entry.ask_among(edit rng, printed, own, own + 1, reworded(printed[own], edit rng, "李"))
+      }
+
+      id = entry.ask_among(edit rng, printed, own, end, wanted[own..end].join(""))
+      _ = entry.uphold(id, 1) catch :no_conflict {}
+      (right[doubled], printed) = (wanted[own], wanted)
+      entry.take_proof(printed.join(""), 2)
+      expect entry.corrections.any(each => each.id == id and each.status == :done)
+      expect entry.collation.agreed() == right.join("")
+    }
+  }
+}
+
 // ## A correction that's lost, and printed again
 
 test "closing a second time doesn't hide what the printer dropped" {
