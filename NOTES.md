@@ -45,6 +45,7 @@
 - Until a request is freed, printing it is an unrequested change.
 - Extra characters right beside a freed request count against it, even a rival's, unless they were there when it was requested or an editor has accepted them.
 - Characters that the printer dropped beside a correction are still reported, unless the correction puts them back. Other wording in their very place replaces them if it has a character for each, or if it stands between two that are put back.
+- If the printer sets wording twice running, and a correction puts new characters in one copy and keeps some of it, that copy is the clan's. On closing, the agreed text gains just that change, and the other copy is an unrequested change. Where the copies meet, a punctuation mark ends the first, and an addition starts the second unless it quotes only the first.
 - Taking out wording that the printer moved, or adding it in its right place, leaves the agreed text as it is. The other half of the move is still listed as a change.
 - A correction that closes doesn't add to the agreed text what's already there: what it puts back, or what an editor accepted of it while it waited. Wording that shares less than half its characters with what's there is taken to be new, so a rival's addition that was accepted stays beside it. A rival's replacement that was accepted gives way to it.
 - A volume needs at least one proof to be ready, and stops being ready if a request or a proof brings more to do.

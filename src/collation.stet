@@ -495,8 +495,8 @@ fn Collation.reclaim(edit self, freed: Correction, place: Place, was: Map<Int, T
   claim @reads_as(old self)
 
   at = @own_passage(freed.id)
-  site = Site(freed.request, was[at - 1], was[at + 1])
   agreed = agreed_in(@passages[at - 1..at + 2])
+  site = Site(freed.request, was[at - 1], was[at + 1]).undoubled(agreed)
   own = site.part_after_waiting(agreed, if freed.has_closed { site.to } else { place.agreed })
   @set_agreed(at, agreed[..own.start], own.of(agreed), agreed[own.end..])
 }
@@ -505,7 +505,7 @@ fn Collation.reclaim(edit self, freed: Correction, place: Place, was: Map<Int, T
 fn Collation.set_agreed(edit self, at: Int, before: Str, own: Str, after: Str) {
   require 1 <= at < @passages.size - 1
   proved require before.bytes + own.bytes + after.bytes == agreed_of(@passages[at - 1..at + 2])
-  claim @reads_as(old self)
+  claim @reads_as(old self) and @is_cut_as(old self)
 
   @passages[at - 1].agreed = before
   @passages[at].agreed = own
@@ -591,8 +591,27 @@ pub fn Collation.reprint(edit self, text: Str, marked: [Correction]) {
 
   if text == @printed() { return }
 
-  @set_printed(0, @pieces_of(text, marked))
+  pieces = @pieces_of(text, marked)
+  for each in marked {
+    if each.status.is_open and each.worked_in is none { @take_own_copy(each) }
+  }
+
+  @set_printed(0, pieces)
   @realign_if_equal()
+}
+
+// An earlier build lined up the agreed text with the spare copy of wording that the printer
+// doubled.
+fn Collation.take_own_copy(edit self, open: Correction) {
+  claim @reads_as(old self) and @is_cut_as(old self)
+
+  at = @own_passage(open.id)
+  agreed = agreed_in(@passages[at - 1..at + 2])
+  site = Site(open.request, @passages[at - 1].printed, @passages[at + 1].printed)
+  if @passages[at].printed != site.from or site.undoubled(agreed) == site { return }
+
+  own = site.part_of(agreed)
+  @set_agreed(at, agreed[..own.start], own.of(agreed), agreed[own.end..])
 }
 
 // A proof with every open correction made is cut just so, whether the printer's errors are all

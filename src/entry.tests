@@ -1437,6 +1437,26 @@ test "whichever copy is corrected, the agreed text gains just that change" (seed
   }
 }
 
+test "the agreed text gains just the change, whatever the copies have in common with their neighbors" {
+  sons = "子一：文富，子一：文富，子二：文贵，"
+  manuscript = "德明，子一：文富，子二：文贵，"
+  (request, clause) = each(
+    ("，子一：文富，子二>，女一：文富，子二", "女一：文富，"),
+    ("明，子>明，女", "女一：文富，"),
+    ("富，子一>富，继子一", "继子一：文富，"),
+    ("富，子一>富。子一", "子一：文富。"),
+    ("富，子一>富公，子一", "子一：文富公，"),
+    ("明，子一：文富，>明，子一：文富，早卒，", "子一：文富，早卒，"),
+  )
+  expect agreed_after(manuscript, "德明，{sons}", request) == "德明，{clause}子二：文贵，"
+}
+
+test "a second copy that stands for what the printer dropped is no spare" {
+  manuscript = "德明，配李氏，早卒，葬东山。"
+  expect agreed_after(manuscript, "德明，配李氏，配李氏，葬东山。", "配李氏，葬>早卒，葬")
+    == manuscript
+}
+
 // ## A correction that's lost, and printed again
 
 test "closing a second time doesn't hide what the printer dropped" {

@@ -811,6 +811,27 @@ test "a correction that keeps nothing of one copy leaves the other as the clan's
   })
 }
 
+// The earlier build saved this for the request 李氏，葬 to 王氏，葬.
+const older_doubling: Sql = """
+  insert into volume (title, round) values ('卷一', 1);
+  insert into entry (volume_id, key, agreed, printed, unrequested_changes, passages) values
+    (1, '12-3', '配李氏，葬', '配李氏，配李氏，葬', 1, '\{"passages":[
+      \{"agreed":"配李","printed":"配李氏，配","marks":[]},
+      \{"agreed":"","printed":"李","marks":[1]},
+      \{"agreed":"氏，葬","printed":"氏，葬","marks":[]}]}');
+  insert into correction (
+    volume_id, entry, requested_by, old_wording, replacement, status, rivals, has_closed, cause
+  ) values (1, '12-3', 1, '李氏，葬', '王氏，葬', 'pending', '\{}', false, 'printer_error')
+  """
+
+test "a correction to one copy that an earlier build left open closes in the same way" {
+  printed = each("配李氏，配王氏，葬", "配王氏，葬")
+  test_db.run(main, database.Migrations.steps, inserts: [older_doubling], () => {
+    send_entry(2, printed)
+    expect statuses() == "done" and agreed_text() == "配王氏，葬"
+  })
+}
+
 // ## Against the model
 
 // Volume 1, whose only entry is "1".

@@ -7,6 +7,8 @@ pub data Span { start: Size, end: Size } where start <= end
 
 pub fn Span.is_empty(self) -> Bool { @start == @end }
 
+pub fn Span.size(self) -> Size { @end - @start }
+
 // An empty span overlaps only one that it's strictly inside.
 pub fn Span.overlaps(self, other: Span) -> Bool { @start < other.end and other.start < @end }
 
@@ -15,6 +17,8 @@ pub fn Span.touches(self, other: Span) -> Bool { @start <= other.end and other.s
 pub fn Span.joined(self, other: Span) -> Span {
   Span { start: min(@start, other.start), end: max(@end, other.end) }
 }
+
+pub fn Span.shifted(self, bytes: Int) -> Span { Span { start: @start + bytes, end: @end + bytes } }
 
 pub fn Span.of(self, text: Str) -> Str { text[@start..@end] }
 
