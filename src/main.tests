@@ -832,6 +832,25 @@ test "a correction to one copy that an earlier build left open closes in the sam
   })
 }
 
+// ## A deletion whose wording is still printed
+
+test "deletions are missed, and not charged, if the printer takes out other clauses instead" {
+  manuscript = "德明，卒于光绪二十三年，早卒，字子厚，生于光绪三年，配李氏。"
+  with_volume(["12-3={manuscript}"], (_, _) => {
+    send_entry(1, manuscript)
+    for old_wording in ["卒于光绪二十三年，", "字子厚，"] { _ = request(old_wording, "") }
+    send_entry(2, "德明，卒于光绪二十三年，字子厚，配李氏。")
+    expect statuses() == "missed missed"
+    expect billed(2, [1, 2]) == "not_worked_in not_worked_in 0.00 10.00"
+    expect column(editor().get("/volumes/1/changes"), "items.0.changes", "agreed")
+      == "早卒， 生于光绪三年，"
+
+    send_entry(3, "德明，早卒，生于光绪三年，配李氏。")
+    expect statuses() == "done done" and is_ready()
+    expect billed(3, [1, 2]) == "alteration alteration 10.00 0.00"
+  })
+}
+
 // ## Against the model
 
 // Volume 1, whose only entry is "1".
