@@ -1154,6 +1154,49 @@ test "a deletion is done only while its own clause is the one that's gone" (seed
   }
 }
 
+test "no deletion is done or charged while its clause is printed, whichever others are gone" (
+  seed: Int,
+) {
+  var rng = random.new(seed)
+  for _ in 0..20 {
+    // No clause here is part of another.
+    var clauses = like_clauses.filter(clause => clause != "继配李氏，")
+    rng.shuffle(edit clauses)
+    clauses = ["德明，"] + clauses[..4 + rng.below(4)]
+    var entry = Entry(clauses.join("")), deleted = Map<Int, Text>()
+    for at in 1..clauses.size {
+      if rng.below(2) == 0 { continue }
+      deleted[entry.ask_among(edit rng, clauses, at, at + 1, "")] = clauses[at]
+    }
+
+    for round in 1..=2 {
+      printed = clauses.filter(clause => clause == "德明，" or rng.below(2) == 0)
+      before = copy entry
+      entry.take_proof(printed.join(""), round)
+      entry.settle_conflicts()
+      for each in entry.corrections {
+        if not printed.has(deleted[each.id]) { continue }
+        expect each.status is :missed | :pending
+        expect before.corrections.any(was => was.id == each.id and was.worked_in == each.worked_in)
+      }
+    }
+  }
+}
+
+test "a deletion isn't done while the printer has its wording elsewhere, unless that's wanted" {
+  var moved = entry_with("德明，字子厚，生于光绪三年，配李氏。", ["字子厚，>"])
+  if each(false, true) { expect moved.after("德明，生于光绪三年，配李氏。") == "done" }
+  text = "德明，生于光绪三年，配李氏。字子厚，"
+  expect moved.after(text) == "missed" and moved.changes() == "14:>字子厚，"
+  moved.accept_all()
+  expect moved.after(text) == "done" and moved.changes() == ""
+
+  var asked = entry_with("德明，字子厚，生于光绪三年，配李氏。", ["字子厚，>", "氏。>氏。字子厚，"])
+  is_disputed = each(false, true)
+  if is_disputed { _ = asked.ask("氏。", "氏。葬东山。") }
+  expect asked.after(text) == if is_disputed { "done waiting waiting" } else { "done done" }
+}
+
 test "a request conflicts with the waiting ones whose quoted characters it changes, whichever is printed" (
   seed: Int,
 ) {
