@@ -16,6 +16,7 @@
 6. A volume is ready only if its latest proof is the clan's text, with no correction open or waiting.
 7. The clan still pays, once, for wording that the printer has never worked on. Where the texts can't tell whose it is, README.md's rule spares the clan.
 8. Having once had a rival never keeps a correction open when the latest proof has exactly what it asked for.
+9. A deletion is never done, or charged to the clan, by a proof that left its wording untouched.
 
 ## Other rules
 - The clan's agreed text is the manuscript, with each correction that has closed and each change that an editor accepted.
@@ -36,7 +37,8 @@
 - Every open correction is checked by the next proof, even one that came just before it.
 - A correction is missed if the characters that it changes are as they were, or its entry is left out. Anything else that isn't exact is partly done, including an extra character right beside them.
 - A proof that leaves an entry out closes no deletion in it, unless the requests delete the whole entry. One that was done and quotes nothing stays done.
-- A deletion is missed if its old wording is still in its place, even if the printer took out a clause that looks like it.
+- A deletion is missed while its old wording is anywhere in the entry, except in a copy that it was meant to leave, or that the clan has asked for or accepted. Once an editor accepts such a copy, the next proof can close it.
+- It's missed, too, if what it takes out is still in its place and the printer changed only what it quotes, or took out a clause that looks like it.
 - The characters that a replacement quotes unchanged count too. If the printer mends an error among them, the correction stays partly done, until an editor rejects it and accepts the change.
 - Two requests conflict if they change the same place, or if one changes characters that the other quotes. Sharing unchanged characters is no conflict.
 - A request also conflicts with one that waits if it changes what the printer has set of that one's wording.

@@ -4,7 +4,7 @@ import ./wording { Span }
 fn after_proofs(id: Int, why: cause.Cause, texts: [Str]) -> Correction {
   var followed = Correction(id, correction.Request { old_wording: "明", replacement: "鸣" }, why)
   for at, text in texts {
-    followed.check(text, Span { start: 0, end: text.size }, false, at + 1)
+    followed.check(text, Span { start: 0, end: text.size }, :place_alone, at + 1)
   }
 
   followed

@@ -494,7 +494,11 @@ fn Collation.seek(edit self, freed: Correction) {
 fn Collation.reclaim(edit self, freed: Correction, place: Place, was: Map<Int, Text>) {
   claim @reads_as(old self)
 
-  at = @own_passage(freed.id)
+  // A deletion that still has its own wording keeps it, though the clause beside it may have gone.
+  (at, request) = (@own_passage(freed.id), freed.request)
+  is_whole = place.agreed == request.old_core() and @passages[at].agreed == place.agreed
+  if request.new_core().is_empty() and is_whole { return }
+
   agreed = agreed_in(@passages[at - 1..at + 2])
   site = Site(freed.request, was[at - 1], was[at + 1]).undoubled(agreed)
   own = site.part_after_waiting(agreed, if freed.has_closed { site.to } else { place.agreed })
@@ -709,11 +713,21 @@ fn Collation.core_left_in(
   core = try own.request.old_core_nearest(text, start_among(pieces, at))
   made = marked.filter(each => each.status.is_open or each.id == own.id)
   right = @passages.map(each => each.as_wanted(made, each.agreed))
-  if not own.request.is_left_in(text, core, right.join(""), start_among(right, at)) { return none }
+  by_agreed = own.request.is_left_in(text, core, right.join(""), start_among(right, at))
+  by_origin = if @as_requested(own) is some((deleted, start)) {
+    own.request.is_left_in(text, core, deleted, start)
+  } else {
+    by_agreed
+  }
 
-  (origin, place) = @origin_of(own.id) else return core
-  deleted = place.span.replaced_in(origin.printed, "")
-  if own.request.is_left_in(text, core, deleted, place.span.start) { core } else { none }
+  is_unwanted = not right.join("").contains(own.request.old_wording)
+  if (by_agreed and by_origin) or (is_unwanted and (by_agreed or by_origin)) { core } else { none }
+}
+
+// The text in which a correction was requested, with it made, and the byte at which that is.
+fn Collation.as_requested(self, own: Correction) -> (Text, Size)? {
+  (origin, place) = try @origin_of(own.id)
+  (place.span.replaced_in(origin.printed, own.request.new_core()), place.span.start)
 }
 
 fn start_among(pieces: [Text], at: Int) -> Size { pieces[..at].sum(piece => piece.size) }
@@ -858,6 +872,92 @@ fn Collation.adopted(self, id: Int, from: Str, to: Str, text: Str) -> Text {
   }
 
   adoption.carried_over(from, to, text)
+}
+
+// ## Wording that a deletion left in
+// This goes by counting copies, since lining up the texts can mislead.
+
+// Whether the latest proof still has what a deletion was to take out.
+pub fn Collation.keeps_deleted(self, own: Correction, marked: [Correction]) -> Bool {
+  claim if result {
+    own.request.new_core().is_empty() and own.request.has_some_deleted(@printed())
+  }
+
+  claim if own.request.new_core().is_empty() and @has_spare(own.request.old_wording, own, marked) {
+    result
+  }
+
+  if not own.request.new_core().is_empty() { return false }
+
+  // The printer may have changed only what the request quotes.
+  @has_spare(own.request.old_wording, own, marked)
+    or own.request.deleted_spans().any(span => @is_untouched(span, own, marked))
+}
+
+// Whether the latest proof has more copies of some wording than a deletion was meant to leave, or
+// than the clan has asked for or accepted.
+pub fn Collation.has_spare(self, deleted: Str, own: Correction, marked: [Correction]) -> Bool {
+  claim if result { @printed().contains(deleted) }
+
+  text = @printed()
+  if not text.contains(deleted) { return false }
+
+  printed = wording.places(text, deleted).size
+  if @as_requested(own) is some((made, _)) and printed <= wording.places(made, deleted).size {
+    return false
+  }
+
+  (before, after) = @wanted_around(own, marked)
+  disputed = marked.filter(each => {
+    each.status == :waiting
+      and not own.rivals.has(each.id)
+      and text.contains(each.request.replacement)
+  })
+
+  asked_for = disputed.sum(each => each.request.copies_added(deleted))
+  printed > wording.places(before + after, deleted).size + asked_for
+}
+
+// Whether the proof has lost no copy of this part of the old wording, and has one in its place.
+fn Collation.is_untouched(self, span: Span, own: Correction, marked: [Correction]) -> Bool {
+  (request, deleted) = (own.request, span.of(own.request.old_wording))
+  if not @has_spare(deleted, own, marked) { return false }
+
+  (text, core) = (@printed(), @span_of(own.id))
+  (before, after) = @wanted_around(own, marked)
+  starts = wording.places(text, deleted)
+  if starts.size < wording.places(before + request.old_core() + after, deleted).size {
+    return false
+  }
+
+  // Taking out just the end of the core also leaves a wording that starts earlier.
+  earlier = request.old_wording[span.start..request.lead()]
+  if not earlier.is_empty() and text.ends_with(deleted + after) { return false }
+  if not request.stands(text, core) { return true }
+
+  start = starts.min_by(other => (other - core.start).abs()) else panic("there's a spare")
+  nearest = Span { start, end: start + deleted.size }
+  wording.gain_if_left(text, nearest, before + after, before.trim_suffix(earlier).size) >= 0
+    or (@as_requested(own) is some((made, at))
+      and wording.gain_if_left(text, nearest, made, at - earlier.size) >= 0)
+}
+
+// The agreed text on each side of a correction, with the open ones that the latest proof has begun.
+fn Collation.wanted_around(self, own: Correction, marked: [Correction]) -> (Text, Text) {
+  open = marked.filter(each => each.status.is_open)
+  var before = "", after = "", is_past = false
+  for passage in @passages {
+    if passage.marks.has(own.id) {
+      is_past = true
+      continue
+    }
+
+    is_begun = passage.owner(open) is some(owner) and passage.printed != owner.request.old_core()
+    wanted = if is_begun { passage.as_wanted(open, passage.agreed) } else { copy passage.agreed }
+    if is_past { after += wanted } else { before += wanted }
+  }
+
+  (before, after)
 }
 
 // ## The intended text

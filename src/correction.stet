@@ -71,12 +71,43 @@ pub fn Request.old_core_nearest(self, text: Str, at: Int) -> Span? {
 // misprint. It is if that accounts for more of the proof. `made` is the entry with the deletion
 // made, at byte `at`.
 pub fn Request.is_left_in(self, text: Str, core: Span, made: Str, at: Size) -> Bool {
-  if_left = wording.in_common(made[..at], text[..core.start])
-    + core.of(text).char_count()
-    + wording.in_common(made[at..], text[core.end..])
-  if_made = wording.in_common(made, text)
-  if if_left != if_made { return if_left > if_made }
+  gain = wording.gain_if_left(text, core, made, at)
+  if gain != 0 { return gain > 0 }
   wording.places(text, @old_wording).size > wording.places(made, @old_wording).size
+}
+
+// How many more copies of some wording the replacement has than the old wording.
+pub fn Request.copies_added(self, of: Str) -> Int {
+  max(wording.places(@replacement, of).size - wording.places(@old_wording, of).size, 0)
+}
+
+// What a deletion takes out could start earlier, if it ends as the characters before it do. This
+// returns each stretch of the old wording that it could be, starting with the core.
+pub fn Request.deleted_spans(self) -> List<Span> {
+  size = @old_core().size
+  var found = List<Span>()
+  for start in reverse 0..=@lead() {
+    if not @old_wording.is_boundary(start) { continue }
+    if @old_wording.bytes[start + size..] != @replacement.bytes[start..] { break }
+    found.push(Span { start, end: start + size })
+  }
+
+  found
+}
+
+pub spec fn Request.has_some_deleted(self, text: Str) -> Bool {
+  text.contains(@old_wording) or @deleted_spans().any(span => text.contains(span.of(@old_wording)))
+}
+
+// What a proof shows of a correction, whatever is in its place.
+pub type Evidence =
+  | place_alone
+  | entry_left_out   // It closes nothing, though a deletion's wording is gone with the rest.
+  | wording_left_in  // It still has what a deletion was to take out.
+
+// Whether a correction that's exactly in its place counts as done.
+pub fn Evidence.allows_done(self, was_done: Bool) -> Bool {
+  self == :place_alone or (self == :entry_left_out and was_done)
 }
 
 // The printer has to work on a correction while it's open.
@@ -147,14 +178,15 @@ pub fn Correction.drop_rivals(
   gone: [Int],
   text: Str,
   core: Span,
-  is_left_out: Bool,
+  evidence: Evidence,
   round: Round,
 ) {
   claim @rivals == (old @rivals).filter(id => not gone.has(id))
   claim if old @status != :waiting {
     @status == old @status
   } else if @rivals.is_empty() {
-    @status == if @request.stands(text, core) and not is_left_out { :done } else { :pending }
+    @status
+      == if @request.stands(text, core) and evidence == :place_alone { :done } else { :pending }
   } else {
     @status == :waiting
   }
@@ -172,7 +204,7 @@ pub fn Correction.drop_rivals(
   if @status != :waiting or not @rivals.is_empty() { return }
 
   @status = :pending
-  if @request.stands(text, core) and not is_left_out { @set_status(:done, round) }
+  if @request.stands(text, core) and evidence == :place_alone { @set_status(:done, round) }
 }
 
 pub fn Correction.reject(edit self) {
@@ -185,14 +217,19 @@ pub fn Correction.supersede(edit self) {
   @rivals = []
 }
 
-// Takes the status that a new proof gives it. `core` is where its core is in that proof. One that
-// leaves the entry out closes nothing, though a deletion's wording is gone with the rest.
-pub fn Correction.check(edit self, text: Str, core: Span, is_left_out: Bool, round: Round) {
+// Takes the status that a new proof gives it. `core` is where its core is in that proof.
+pub fn Correction.check(edit self, text: Str, core: Span, evidence: Evidence, round: Round) {
   claim if old @status == :waiting {
     self == old self
   } else {
     (@status == :done)
-      == (@request.is_set(text, core.start, core.end) and (old @status == :done or not is_left_out))
+      == (@request.is_set(text, core.start, core.end)
+        and evidence.allows_done(old @status == :done))
+  }
+
+  // Leaving a deletion's wording in is no work on it, so no bill can charge for that.
+  claim if evidence == :wording_left_in {
+    @status is :missed | :waiting and @worked_in == old @worked_in
   }
 
   claim if old @has_closed { @has_closed }
@@ -211,11 +248,13 @@ pub fn Correction.check(edit self, text: Str, core: Span, is_left_out: Bool, rou
 
   if @status == :waiting { return }
 
-  status: Status = if @request.stands(text, core) and (@status == :done or not is_left_out) {
+  status: Status = if @request.stands(text, core) and evidence.allows_done(@status == :done) {
     :done
   } else if not @rivals.is_empty() {
     :waiting
-  } else if text.is_empty() or core.of(text) == @request.old_core() {
+  } else if text.is_empty()
+      or evidence == :wording_left_in
+      or core.of(text) == @request.old_core() {
     :missed
   } else {
     :partly_done

@@ -12,7 +12,7 @@ expect cores("丁", "七") == "丁>七"  // These begin with the same bytes.
 fn Correction.read(edit self, proof_text: Str, round: Round) -> Status {
   parts = proof_text.split('|').list()
   core = Span { start: parts[0].size, end: parts[0].size + parts[1].size }
-  @check(parts.join(""), core, false, round)
+  @check(parts.join(""), core, :place_alone, round)
   @status
 }
 

@@ -2,7 +2,7 @@
 import error
 import ./cause { Cause }
 import ./collation { Change, Collation }
-import ./correction { Correction, Request, Round, Status }
+import ./correction { Correction, Evidence, Request, Round, Status }
 import ./wording { Span }
 
 // Following an entry's corrections can take time in proportion to the square of its size.
@@ -389,6 +389,28 @@ fn Entry.is_left_out_of(self, text: Str) -> Bool {
   @collation.is_left_out(text, made: @corrections.filter(each => each.status.is_open))
 }
 
+// The collation once it has a new proof, before anything closes.
+spec fn Entry.reprinted(self, text: Str) -> Collation {
+  var collation = copy @collation
+  collation.reprint(text, @corrections)
+  collation
+}
+
+// Whether it's a deletion, and a new proof still has what it was to take out.
+spec fn Entry.is_left_in(self, own: Correction, text: Str) -> Bool {
+  @reprinted(text).keeps_deleted(own, @corrections)
+}
+
+fn evidence_for(
+  own: Correction,
+  collation: Collation,
+  all: [Correction],
+  is_left_out: Bool,
+) -> Evidence {
+  if collation.keeps_deleted(own, all) { return :wording_left_in }
+  if is_left_out { :entry_left_out } else { :place_alone }
+}
+
 // Checks each correction against the entry's text in a new proof.
 pub fn Entry.take_proof(edit self, text: Str, round: Round) {
   claim @printed == text
@@ -398,19 +420,28 @@ pub fn Entry.take_proof(edit self, text: Str, round: Round) {
   claim @agreed() == (old self).agreed() or @has_closed_one_since(old self)
 
   // Any other correction is done just when the proof has it exactly, in its own place. But a
-  // proof that leaves the entry out closes none.
+  // proof that leaves the entry out closes none, and a deletion's wording has to be gone.
   claim every at, was in old @corrections {
     if was.status != :waiting {
       (@corrections[at].status == :done)
         == (was.request.is_set(text, @collation.start_of(was.id), @collation.end_of(was.id))
-          and (was.status == :done or not (old self).is_left_out_of(text)))
+          and (was.status == :done or not (old self).is_left_out_of(text))
+          and not (old self).is_left_in(was, text))
+    }
+  }
+
+  // A deletion isn't done, or charged for, by a proof with an unwanted copy of its old wording.
+  claim every at, was in old @corrections {
+    if was.request.new_core().is_empty()
+        and (old self).reprinted(text).has_spare(was.request.old_wording, was, old @corrections) {
+      @corrections[at].status != :done and @corrections[at].worked_in == was.worked_in
     }
   }
 
   // That place is the right one, if the printer has made every open correction and no other change.
   claim every at, was in old @corrections {
     if was.status.is_open and text != old @printed and (old self).is_carried_out(was, text) {
-      @corrections[at].status == :done
+      @corrections[at].status == :done or (old self).is_left_in(was, text)
     }
   }
 
@@ -437,8 +468,13 @@ pub fn Entry.take_proof(edit self, text: Str, round: Round) {
   @collation.reprint(text, @corrections)
   were_done = done_ids(@corrections)
   @printed = text
-  for edit each in @corrections {
-    each.check(text, @collation.span_of(each.id), is_left_out, round)
+  evidence = @corrections.map(each => {
+    if each.status == :waiting { return Evidence.place_alone }
+    evidence_for(each, @collation, @corrections, is_left_out)
+  })
+
+  for at, edit each in @corrections {
+    each.check(text, @collation.span_of(each.id), evidence[at], round)
   }
 
   spec checked = @collation
@@ -447,7 +483,7 @@ pub fn Entry.take_proof(edit self, text: Str, round: Round) {
       and if was.status != :waiting {
         (@corrections[at].status == :done)
           == (was.request.is_set(text, checked.start_of(was.id), checked.end_of(was.id))
-            and (was.status == :done or not is_left_out))
+            and evidence[at].allows_done(was.status == :done))
       }
   }
 
@@ -623,7 +659,13 @@ fn Entry.set_aside(edit self, ids: [Int], round: Round) -> List<Correction> {
     if is_freed { @collation.free(each, @corrections) }
 
     core = @collation.span_of(each.id)
-    @corrections[at].drop_rivals(ids, @printed, core, is_left_out, round)
+    evidence: Evidence = if is_freed {
+      evidence_for(each, @collation, @corrections, is_left_out)
+    } else {
+      :place_alone
+    }
+
+    @corrections[at].drop_rivals(ids, @printed, core, evidence, round)
   }
 
   prove every each in @corrections { not ids.has(each.id) }

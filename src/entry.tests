@@ -1197,6 +1197,21 @@ test "a deletion isn't done while the printer has its wording elsewhere, unless 
   expect asked.after(text) == if is_disputed { "done waiting waiting" } else { "done done" }
 }
 
+test "a deletion goes by its own place if what it quotes tells the copies apart" {
+  var entry = entry_with("德明，字子厚，生于光绪三年，配李氏。", ["明，字子厚，生>明，生"])
+  expect entry.after("德明，字子厚生于光绪三年，配李氏。") == "partly_done"
+  expect entry.after("德明，生于光绪三年，配李氏。字子厚，") == "done"
+}
+
+test "a freed deletion keeps its own wording, though the clause beside it has gone" {
+  var entry = entry_with("德明，号子厚，早卒，字东山，字子厚，", [
+    "号子厚，早卒>早卒", "号子厚，早卒，字东山，>号子厚，字东山，", "字东山，>", "字子厚，>",
+  ])
+  _ = entry.after("德明，早卒，字东山，")
+  _ = entry.uphold(1, 1)
+  expect entry.statuses() == "done pending done" and entry.changes() == ""
+}
+
 test "a request conflicts with the waiting ones whose quoted characters it changes, whichever is printed" (
   seed: Int,
 ) {

@@ -132,6 +132,15 @@ pub fn in_common(a: Str, b: Str) -> Int {
   a.char_count() - differences(a, b).sum(run => run.before.of(a).char_count())
 }
 
+// `shorter` has had something taken out at byte `at`. This returns how many more of a text's
+// characters are accounted for if the span is what was taken out.
+pub fn gain_if_left(text: Str, span: Span, shorter: Str, at: Size) -> Int {
+  in_common(shorter[..at], text[..span.start])
+    + span.of(text).char_count()
+    + in_common(shorter[at..], text[span.end..])
+    - in_common(shorter, text)
+}
+
 // Whether `middle` is `first` with some of the edits that turn it into `last`, and no others.
 pub fn is_between(first: Str, middle: Str, last: Str) -> Bool {
   edits_between(first, middle) + edits_between(middle, last) == edits_between(first, last)
