@@ -851,6 +851,36 @@ test "deletions are missed, and not charged, if the printer takes out other clau
   })
 }
 
+// ## A place that's spoiled again and again
+
+// Each request is printed wrongly, and then rejected.
+fn spoil(steps: [(Str, Str, Str)]) {
+  send_entry(1, "德明，配李氏。")
+  for at, (old_wording, replacement, name) in steps {
+    id = request(old_wording, replacement).int_at("id")
+    send_entry(at + 2, "{name}，配李氏。")
+    expect editor().post("/corrections/{id}/reject", "").status() == 200
+  }
+}
+
+test "the printer pays when a name that it spoiled is asked for again, and the clan for the rest" {
+  with_volume([couple], (_, _) => {
+    spoil([("德明", "德名", "德鸣"), ("德鸣", "德明", "德铭"), ("德铭", "德永铭", "德永明")])
+    expect whose(request("德永明", "德永铭")) == the_printers
+    expect whose(request("李氏", "王氏")) == the_clans
+    send_entry(5, "德永铭，配王氏。")
+    expect statuses() == "rejected rejected rejected done done"
+    expect billed(5, [4, 5]) == "printer_error alteration 5.00 5.00"
+  })
+}
+
+test "the printer pays to replace its misprint, though that happens to be the manuscript's name" {
+  with_volume([couple], (_, _) => {
+    spoil([("明", "铭𠮷", "德鸣"), ("鸣", "明", "德铭𠮷"), ("铭𠮷", "甲乙丙", "德明")])
+    expect whose(request("明", "鸣")) == the_printers
+  })
+}
+
 // ## Against the model
 
 // Volume 1, whose only entry is "1".
