@@ -590,6 +590,45 @@ test "that holds for a request that waited while the printer set it" (seed: Int)
   }
 }
 
+const names: List<Text> = ["明", "名", "鸣", "铭", "永明", "永铭", "明远", "铭𠮷", "甲乙丙", ""]
+
+fn named(name: Str) -> Text { "德{name}，生于光绪三年，配李氏。" }
+
+test "the printer pays to take out its wrong characters, however many wordings came before" (
+  seed: Int,
+) {
+  var rng = random.new(seed)
+  for _ in 0..10 {
+    var entry = Entry(named("明")), name = "明"
+    for id in 1..=6 {
+      (wanted, set) = (rng.choice(names) else "", rng.choice(names) else "")
+      if wanted == name or set == name { continue }
+
+      request = Request { old_wording: "德{name}，", replacement: "德{wanted}，" }
+      if entry.request(id, request) != id { continue }
+      _ = entry.uphold(id, id) catch :no_conflict {}
+      entry.take_proof(named(set), id)
+      name = set
+      is_spoiled = entry.corrections.any(each => each.id == id and each.status == :partly_done)
+      if not is_spoiled { continue }
+
+      if rng.below(2) == 0 { _ = entry.reject(id, id) }
+      if rng.below(4) == 0 {
+        for text in [rng.choice(["", "德。"]) else "", named(set)] { entry.take_proof(text, id) }
+      }
+
+      for wrong in set.char_list().filter(char => not wanted.contains("{char}")) {
+        for other in ["", "某", "名", "铭", "明"].filter(other => other != "{wrong}") {
+          expect entry.payer_for(named(set.replace("{wrong}", other))) != :clan
+        }
+      }
+
+      expect entry.payer_for(entry.printed.replace("李", "王")) == :clan
+      expect entry.payer_for(entry.printed.replace("光", "")) == :clan
+    }
+  }
+}
+
 // ## Against the model
 
 // An entry, with what the server would keep beside it.

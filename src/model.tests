@@ -30,6 +30,7 @@ data Field {
   intended: Set<Char>,  // What it would have, if the printer had finished all that it worked on.
   // Wording that came over other wording, or that other wording came over.
   covered: Set<Char> = Set(),
+  is_spoiled: Bool = false,  // The printer set what's printed in spoiling a correction.
 }
 
 fn chars_of(text: Str) -> Set<Char> { Set.of(text.char_list()) }
@@ -37,6 +38,8 @@ fn chars_of(text: Str) -> Set<Char> { Set.of(text.char_list()) }
 // The printer pays to remove what shouldn't be there, and to make good an omission. It's none only
 // where README.md says that one "can last" after it's made good, since other wording came over it.
 fn Field.payer_for(self, to: Str) -> Payer? {
+  if @is_spoiled and not @printed.is_empty() { return :printer }
+
   unwanted = chars_of(@printed).difference(@intended)
   left_in = unwanted.difference(@covered)
   left_out = @intended.difference(chars_of(@printed))
@@ -122,10 +125,11 @@ fn Model.judge(edit self, at: Int, is_new_proof: Bool) {
       }
 
       (asked.status, asked.has_closed) = (:done, true)
-      field.agreed = asked.to
+      (field.agreed, field.is_spoiled) = (asked.to, false)
     } else if is_new_proof {
       asked.status = if field.printed == asked.from { :missed } else { :partly_done }
       if asked.status == :partly_done and asked.worked_in is none { field.work_on(asked) }
+      if asked.status == :partly_done and not asked.has_closed { field.is_spoiled = true }
     } else if asked.status == :waiting {
       asked.status = :pending
     }
@@ -216,6 +220,7 @@ fn Model.accept_losses(edit self, edit subject: any Subject, at: Int, to: Str) {
 fn Model.print(edit self, edit subject: any Subject, values: [Text]) {
   @round += 1
   for at, value in values {
+    if value != @fields[at].printed { @fields[at].is_spoiled = false }
     @fields[at].printed = value
     @judge(at, true)
   }
@@ -241,7 +246,7 @@ fn Model.accept(edit self, edit subject: any Subject, at: Int) {
   // If some of the field was agreed already, an omission can last on the far side of that.
   is_whole = not chars_of(field.agreed).has_any(chars_of(printed))
   field.covered = if is_whole { Set() } else { field.covered.union(field.intended) }
-  (field.agreed, field.intended) = (printed, chars_of(printed))
+  (field.agreed, field.intended, field.is_spoiled) = (printed, chars_of(printed), false)
 
   // That doesn't settle a spoiled correction that could still be upheld.
   for each in waiting {
