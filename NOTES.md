@@ -2,7 +2,6 @@
 
 ## Open questions
 - **Should a request that comes after a proof conflict with every rival beside the wording that's printed?** It always conflicts with a waiting request whose printed wording or quoted characters it changes. If it only touches or quotes that place, the answer can depend on the order in which the rivals came.
-- **Should the printer also pay to remove what it left in, after three wordings have come over each other in one place?** It doesn't always today. The intended text can then hold a spare copy of an earlier wording, which makes the leftover look wanted. Dropping the spare copies could charge the clan for a repeated character that was left out, so they stay. For example, `明` is to become `铭𠮷` and is printed `鸣`. That's rejected, and a request for `明` is printed `铭𠮷`. That's rejected too, and a request for `甲乙丙` is printed `明`. A request for `鸣` is then the clan's, against rule 5.
 - **Should the printer pay for a long alteration that's only near one of its errors?** It does today, against rule 7. If it drops `，葬东山之阳` from `德明，配李氏，葬东山之阳。`, it also pays to add `公字子厚号南溪` after `德明`. Judging by characters in common would charge the clan for that, but would give up the proof that the clan never pays for a request that leaves an entry no more edits from its agreed text.
 - **Should an editor be able to withdraw a proof?** None can today. If a proof has another entry's text under a key, that entry's corrections usually count as partly done, so the clan pays for its alterations in that round, and the real work counts as rework.
 - **Should an editor be able to set an entry's agreed text?** None can today, except by accepting what's printed. It matters if the printer swaps two clauses of which one is the other with a character added, as with `配李氏，继配李氏，`. That's also a slip of one character, so moving a whole clause back can lose or double it in the agreed text. The right proof then has a change listed, which an editor has to accept.
@@ -28,6 +27,7 @@
 - The clan pays for the first round in which its alteration was worked on, even if that came out wrong.
 - Once the printer has worked on a correction, a request that makes good any of what it left out or left in is the printer's. That holds in any later round, and whether the correction is open, waiting, superseded or rejected.
 - For that rule, the printer has worked on a correction once it's done or partly done. It has also worked on a request that waits, if a proof has some but not all of it, and has no more of a rival.
+- While a place holds wrong characters that the printer set in spoiling a correction, a request that replaces or removes any of them is the printer's. That holds however many wordings came before, and even if the correction was rejected. A quoted character that the printer changed is wrong too.
 - An entry's key gives its place, and the order in a proof is ignored.
 - Nothing is normalized. Simplified, traditional and compatibility forms, variation selectors, punctuation and spaces all count.
 - The old wording has to occur exactly once in the entry's latest proof, or in the manuscript before the first.

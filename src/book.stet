@@ -52,7 +52,13 @@ fn row_of(volume_id: Int, key: Str, saved: Entry) -> EntryRow {
   }
 }
 
-data SavedEntry is Row { key: Text, passages: json.AsText<Collation>, has_forgotten_work: Bool }
+data SavedEntry is Row {
+  key: Text,
+  passages: json.AsText<Collation>,
+  has_forgotten_work: Bool,
+  has_forgotten_misprints: Bool,
+}
+
 data SavedCorrection is Row { entry: Text, correction: Correction }
 
 // Returns an entry for each key. One that the volume doesn't have is empty.
@@ -74,6 +80,10 @@ pub fn load(edit tx: Tx, volume_id: Int, keys: [Text]) -> Map<Text, Entry> {
     entries[saved.key] = Entry.restore(saved.passages.value, corrections.get(saved.key) else [])
     if saved.has_forgotten_work {
       recall_work(edit tx, volume_id, saved.key, edit entries[saved.key])
+    }
+
+    if saved.has_forgotten_misprints {
+      recall_misprints(edit tx, volume_id, saved.key, edit entries[saved.key])
     }
   }
 
@@ -103,6 +113,25 @@ fn recall_work(edit tx: Tx, volume_id: Int, key: Str, edit loaded: Entry) {
   }
 }
 
+// Finds what was wrong with each correction that an earlier build found spoiled. Here `after` is
+// the last proof that spoiled it.
+fn recall_misprints(edit tx: Tx, volume_id: Int, key: Str, edit loaded: Entry) {
+  found = tx.all<EarlierWork>("""
+    select distinct on (correction.id) correction.*, finding.finding->>'after' as after,
+      first_value(finding.finding->>'before')
+        over (partition by correction.id order by finding.round) as before
+    from {access.corrections()} join {access.findings(volume_id)}
+      on finding.entry = correction.entry and finding.finding->'corrections'
+        @> jsonb_build_array(jsonb_build_object('id', correction.id, 'status', 'partly_done'))
+    where correction.volume_id = {volume_id} and correction.entry = {key} and not has_closed
+    order by correction.id, finding.round desc
+    """)
+
+  for each in found {
+    loaded.recall_misprints(each.correction, each.before, each.after)
+  }
+}
+
 pub fn load_one(edit tx: Tx, volume_id: Int, key: Str) -> Entry {
   load(edit tx, volume_id, [copy key]).get(key) else panic("each key has an entry")
 }
@@ -127,6 +156,7 @@ pub fn save(edit tx: Tx, volume: LockedVolume, revisions: [Revision]) {
   _ = tx.insert_all(access.entries_to_change(volume), rows, on_conflict: """
     (volume_id, key) do update
     set agreed = excluded.agreed, printed = excluded.printed, passages = excluded.passages,
-        unrequested_changes = excluded.unrequested_changes, has_forgotten_work = false
+        unrequested_changes = excluded.unrequested_changes, has_forgotten_work = false,
+        has_forgotten_misprints = false
     """)
 }

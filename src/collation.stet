@@ -13,6 +13,7 @@ import json { Json }
 import ./adoption { Site }
 import ./align { Part }
 import ./correction { Correction, Request }
+import ./misprints { Misprints }
 import ./wording { Span }
 
 // `marks` has the ids of the corrections that change this passage. A correction's passages are next
@@ -38,6 +39,7 @@ pub type Collation {
   // The agreed text with the unfinished corrections that were remembered, if that differs from it.
   owed: Text? = none,
   origins: List<Origin> = [],  // There's none for a correction that an earlier build marked.
+  pub readonly misprints: Misprints = Misprints.new(),
 } where not passages.is_empty()
 
 pub Collation is Json { is_saved = true }
@@ -819,6 +821,9 @@ pub fn Collation.close(edit self, closed: [Correction]) {
   }
 
   if owed is some(text) { @set_owed(text) }
+  for each in closed {
+    if not @misprints.is_empty() { @misprints.close(each, @span_of(each.id), @printed()) }
+  }
 }
 
 spec fn Collation.is_agreed_as(self, other: Collation, except: [Correction]) -> Bool {
@@ -997,6 +1002,23 @@ pub fn Collation.recall(edit self, unfinished: [Correction], earlier: Collation)
   @set_owed(earlier.corrected(@owed else @agreed(), unfinished))
 }
 
+// Takes a correction that the latest proof spoils.
+pub fn Collation.note_misprints(edit self, spoiled: Correction) {
+  claim @reads_as(old self) and @is_cut_as(old self)
+
+  (text, core) = (@printed(), @span_of(spoiled.id))
+  (wanted, at) =
+    @as_requested(spoiled) else (core.replaced_in(text, spoiled.request.new_core()), core.start)
+  @misprints.note(spoiled, wanted, at, text, core)
+}
+
+// Takes the wrong characters that only an earlier collation of the entry has noted.
+pub fn Collation.recall_misprints(edit self, earlier: Collation, intended: Str) {
+  claim @reads_as(old self)
+
+  @misprints.recall(earlier.misprints, @printed(), intended)
+}
+
 // Returns the intended text once these have closed, or none if that's just the agreed text.
 fn Collation.owed_after(self, closed: [Correction]) -> Text? {
   if @owed is some(text) and text == @printed() { return text }
@@ -1019,8 +1041,11 @@ fn Collation.deletes_only_a_misprint(self, closed: Correction) -> Bool {
 fn Collation.follow_acceptance(edit self, accepted: Span, agreed_before: Str) {
   claim @passages == old @passages
 
+  if @owed is none and @misprints.is_empty() { return }
+
+  (printed, others) = (@printed(), @locate_changes([]).map(each => each.in_printed))
+  @misprints.accept(accepted, others, printed)
   owed = @owed else return
-  (printed, others) = (@printed(), @locate_changes([]))
   var text = if owed == printed {
     copy owed
   } else {
@@ -1028,7 +1053,7 @@ fn Collation.follow_acceptance(edit self, accepted: Span, agreed_before: Str) {
   }
 
   for _, run in reverse wording.differences(text, printed) {
-    if run.after.touches(accepted) and not others.any(each => run.after.touches(each.in_printed)) {
+    if run.after.touches(accepted) and not others.any(each => run.after.touches(each)) {
       text.replace_range(run.before.start, run.before.end, run.after.of(printed))
     }
   }

@@ -135,5 +135,15 @@ pub Migrations is db.Schema {
           where status in ('rejected', 'superseded') and worked_in is not null and not has_closed)
         """,
     ),
+    // These were saved without the wrong characters that the printer set in spoiling corrections.
+    db.step(
+      "flag_forgotten_misprints",
+      """
+        alter table entry add column has_forgotten_misprints boolean not null default false;
+        update entry set has_forgotten_misprints = true
+        where (volume_id, key) in (
+          select volume_id, entry from correction where worked_in is not null and not has_closed)
+        """,
+    ),
   ]
 }

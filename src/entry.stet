@@ -63,6 +63,18 @@ pub fn Entry.recall(edit self, unfinished: [Correction], text: Str) {
   @collation.recall(unfinished, earlier)
 }
 
+// Takes a correction that an earlier build found spoiled, the text in which the printer first
+// worked on it, and the last proof that spoiled it.
+pub fn Entry.recall_misprints(edit self, spoiled: Correction, before: Str, after: Str) {
+  // A proof had changed its old wording.
+  placed = place(before, spoiled.request) catch _ { return }
+  var earlier = Collation(before)
+  earlier.mark(spoiled.id, placed.core, spoiled.request)
+  earlier.reprint(after, [Correction(spoiled.id, spoiled.request, spoiled.cause)])
+  earlier.note_misprints(spoiled)
+  @collation.recall_misprints(earlier, @intended())
+}
+
 // ## Requests
 
 pub table Refusal      | message: error.Sentence {
@@ -213,12 +225,17 @@ fn Placed.changes(self, text: Str, quoted: Str, at: Int) -> Bool {
 }
 
 fn Entry.cause_of_change_to(self, wanted: Str) -> Cause {
-  claim result == cause.of(
-    @collation.agreed().char_list(),
-    @intended().char_list(),
-    @printed.char_list(),
-    wanted.char_list(),
-  )
+  claim result
+    == if @collation.misprints.are_changed_by(@printed, wanted) {
+      Cause.printer_error
+    } else {
+      cause.of(
+        @collation.agreed().char_list(),
+        @intended().char_list(),
+        @printed.char_list(),
+        wanted.char_list(),
+      )
+    }
 
   // These would fail if that had the texts in the wrong order.
   claim @is_fair(result, wanted)
@@ -234,6 +251,8 @@ fn Entry.cause_of_change_to(self, wanted: Str) -> Cause {
 
   proof utf8_back(wanted.bytes, @printed.bytes)
 
+  if @collation.misprints.are_changed_by(@printed, wanted) { return :printer_error }
+
   cause.of(
     agreed: @collation.agreed().char_list(),
     intended: @intended().char_list(),
@@ -243,10 +262,11 @@ fn Entry.cause_of_change_to(self, wanted: Str) -> Cause {
 }
 
 // The printer pays to restore the clan's text, and the clan to change an entry that's right and has
-// no unfinished work.
+// no unfinished or spoiled work.
 spec fn Entry.is_fair(self, why: Cause, wanted: Str) -> Bool {
   is_right = @printed == @agreed()
     and @printed == @collation.remembered()
+    and @collation.misprints.is_empty()
     and every each in @corrections { each.worked_in is none or each.has_closed }
   (if wanted != @printed and wanted == @agreed() { why == :printer_error })
     and (if is_right { why == :alteration })
@@ -465,6 +485,12 @@ pub fn Entry.take_proof(edit self, text: Str, round: Round) {
 
   spoiled = @spoiled_while_waiting(text)
   is_left_out = @is_left_out_of(text)
+  already_noted = if text == @printed {
+    @corrections.filter(each => each.status == :partly_done).map(each => each.id)
+  } else {
+    []
+  }
+
   @collation.reprint(text, @corrections)
   were_done = done_ids(@corrections)
   @printed = text
@@ -489,6 +515,11 @@ pub fn Entry.take_proof(edit self, text: Str, round: Round) {
 
   just_closed = closed(@corrections, were_done)
   prove just_closed.is_empty() or any each in @corrections { is_newly_done(each, old @corrections) }
+
+  for each in @corrections {
+    is_spoiled = (each.status == :partly_done and not each.has_closed) or spoiled.has(each)
+    if is_spoiled and not already_noted.has(each.id) { @collation.note_misprints(each) }
+  }
 
   @collation.close(just_closed)
   @collation.remember(spoiled)

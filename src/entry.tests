@@ -629,6 +629,50 @@ test "the printer pays to take out its wrong characters, however many wordings c
   }
 }
 
+// The printer has set 德永明 for correction 0's 德永铭, and the manuscript has 德明.
+fn spoiled_name() -> Entry {
+  var entry = Entry("德明，配李氏。")
+  _ = entry.after("德铭，配李氏。")
+  _ = entry.request(0, Request { old_wording: "德铭", replacement: "德永铭" })
+  _ = entry.after("德永明，配李氏。")
+  entry
+}
+
+test "a wrong character stays the printer's while other corrections close around it" {
+  var entry = spoiled_name()
+  _ = entry.reject(0, 1)
+  (old_wording, replacement) = each(("德", "王德"), ("明，", "明远，"), ("李", "王"))
+  expect entry.carry_out(old_wording, replacement) == :alteration
+  expect entry.cause_of("明", "铭") == :printer_error
+}
+
+test "a character is the clan's again once it's accepted, or asked for and set" {
+  var accepted = spoiled_name()
+  _ = accepted.reject(0, 1)
+  accepted.accept_all()
+  expect accepted.cause_of("明", "铭") == :alteration
+
+  var asked = spoiled_name()
+  _ = asked.after("德永铭，配李氏。")
+  asked.accept_all()
+  _ = asked.carry_out("永铭", "永明")
+  expect asked.cause_of("明", "铭") == :alteration
+}
+
+test "mending a doubled character leaves the other one the clan's" {
+  var entry = Entry("德明，配李氏。")
+  _ = entry.request(0, Request { old_wording: "德明", replacement: "德名" })
+  _ = entry.after("德名名，配李氏。")
+  if each(false, true) {
+    _ = entry.reject(0, 1)
+    _ = entry.ask_for(each("德名>德", "名，>，"))
+  }
+
+  _ = entry.after("德名，配李氏。")
+  entry.accept_all()
+  expect entry.cause_of("名", "鸣") == :alteration
+}
+
 // ## Against the model
 
 // An entry, with what the server would keep beside it.

@@ -881,6 +881,36 @@ test "the printer pays to replace its misprint, though that happens to be the ma
   })
 }
 
+// The build before "flag_forgotten_misprints" saved these. In each entry the printer set 德永铭 as
+// 德永 in round 2, and as 德永明 in round 3. That was rejected, and in one of them accepted.
+const older_misprints: Sql = """
+  insert into volume (title, round) values ('卷一', 3);
+  insert into entry (volume_id, key, agreed, printed, unrequested_changes, passages) values
+    (1, 'rejected', '德明，配', '德永明，配', 1, '\{"owed":"德名永明名，配","passages":[
+      \{"agreed":"德明，配","printed":"德永明，配","marks":[]}]}'),
+    (1, 'accepted', '德永明，配', '德永明，配', 0, '\{"passages":[
+      \{"agreed":"德永明，配","printed":"德永明，配","marks":[]}]}');
+  insert into correction (
+    volume_id, entry, requested_by, old_wording, replacement, status, rivals, has_closed, worked_in, cause
+  ) select 1, key, 1, '德铭', '德永铭', 'rejected', '\{}', false, 2, 'printer_error' from entry;
+  insert into finding (volume_id, round, entry, finding)
+    select 1, round, entry, jsonb_build_object(
+      'entry', entry, 'before', before, 'after', after, 'unrequested_changes', '[]'::jsonb,
+      'corrections', jsonb_build_array(
+        jsonb_build_object('id', id, 'status', 'partly_done', 'reopened', false)))
+    from correction,
+      (values (2, '德铭，配', '德永，配'), (3, '德永，配', '德永明，配')) as proofs (round, before, after)
+  """
+
+test "the printer pays for the wrong characters that it set before the service noted those" {
+  test_db.run(main, database.Migrations.steps[..11], inserts: [older_misprints], () => {
+    expect whose(ask(editor(), "rejected", "配", "娶")) == the_clans
+    expect whose(ask(editor(), "rejected", "永明", "永铭")) == the_printers
+    expect whose(ask(editor(), "accepted", "永明", "永铭")) == the_clans
+    expect test_db.rows("select key from entry where has_forgotten_misprints").is_empty()
+  })
+}
+
 // ## Against the model
 
 // Volume 1, whose only entry is "1".
