@@ -911,6 +911,35 @@ test "the printer pays for the wrong characters that it set before the service n
   })
 }
 
+// ## A request that comes after one of two rivals is printed
+
+fn conflicts_of(added: Reply) -> List<Int> { read_list<Int>(added, "conflicts_with").sorted() }
+
+test "a marriage that's added after a disputed daughter survives when she's upheld" {
+  with_rivals(couple, [daughter, burial], (_, ids) => {
+    send_entry(2, "德明，配李氏。女一：淑英。")
+    marriage = request("淑英。", "淑英。适王。")
+    expect conflicts_of(marriage) == [ids[1]]
+    expect upheld(ids[0]) == "done" and status_of(ids[1]) == "superseded"
+    expect status_of(marriage.int_at("id")) == "pending"
+
+    send_entry(3, "德明，配李氏。女一：淑英。适王。")
+    expect status_of(ids[0]) == "done" and status_of(marriage.int_at("id")) == "done" and is_ready()
+  })
+}
+
+test "a rival that's printed counts as done, and the other as replacing it" {
+  (old_wording, replacement, first_rival) = each(
+    ("李氏。", "李氏。早卒。", 0),
+    ("明，配李氏。女一", "鸣，配李氏。女一", 1),
+    ("德明", "德鸣", 2),
+  )
+  with_rivals(couple, [daughter, burial], (_, ids) => {
+    send_entry(2, "德明，配李氏。女一：淑英。")
+    expect conflicts_of(request(old_wording, replacement)) == ids[first_rival..].sorted()
+  })
+}
+
 // ## Against the model
 
 // Volume 1, whose only entry is "1".
