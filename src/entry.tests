@@ -1175,6 +1175,111 @@ test "a freed mend gives the clan its own text back, whatever its rival took" {
   expect entry.collation.agreed() == "德明，女一：淑英。葬东山" and entry.changes() == "0:德>得"
 }
 
+// ## A request that comes after a dispute is printed
+
+// Makes the requests in any order, each with its position as its id.
+fn in_any_order(manuscript: Str, requests: [Request], edit rng: random.Rng) -> Entry {
+  var entry = Entry(manuscript), ids = List.filled_by(requests.size, id => id)
+  rng.shuffle(edit ids)
+  for id in ids { _ = entry.request(id, requests[id]) }
+  entry
+}
+
+// Replaces, adds or removes a character or two, and quotes enough to say where.
+fn any_later_request(text: Str, edit rng: random.Rng) -> Request {
+  loop {
+    change = Edit { ..any_edit(edit rng, text), text: "某".repeat(rng.below(2)) }
+    request = change.request_in(text, edit rng)
+    _ = place(text, request) catch _ { continue }
+    return request
+  }
+}
+
+fn Entry.rivals_of(self, id: Int) -> List<Int> {
+  (@corrections.first_where(each => each.id == id) else panic("it's followed")).rivals.sorted()
+}
+
+// It's none if the request repeats the entry's only correction.
+fn Entry.would_conflict(self, later: Request) -> Bool? {
+  var tried = copy self
+  if tried.request(9, later) != 9 { return none }
+  not tried.rivals_of(9).is_empty()
+}
+
+test "a printed rival counts as done, and each other as replacing what's there" (seed: Int) {
+  var rng = random.new(seed)
+  for _ in 0..20 {
+    (head, tail, middle) = ("甲乙丙丁", "戊己庚辛", "壬癸".first_chars(rng.below(2) * rng.below(3)))
+    wordings = ["子", "丑寅", "卯辰巳"].first_items(2 + rng.below(2))
+    quotes = wordings.map(_ => {
+      lead = Text.from_chars(head.char_list().last_items(rng.below(4)))
+      (lead, copy tail.first_chars(rng.below(3) + if lead.is_empty() { 1 } else { 0 }))
+    })
+
+    requests = List.filled_by(wordings.size, at => {
+      (lead, trail) = quotes[at]
+      Request { old_wording: lead + middle + trail, replacement: lead + wordings[at] + trail }
+    })
+
+    set = rng.choice(wordings.map(each => copy each) + ["午未"]) else ""
+    (text, printed) = (head + set + tail, wordings.find(set))
+    var entry = in_any_order(head + middle + tail, requests, edit rng)
+    entry.take_proof(text, 1)
+
+    // Each is compared with an entry in which it's the only correction.
+    later = any_later_request(text, edit rng)
+    id = entry.request(9, later) catch _ { continue }
+    for at, (lead, trail) in quotes {
+      var alone = Entry(if at == printed { head + middle + tail } else { text })
+      _ = alone.ask(
+        lead + (if at == printed { middle } else { set }) + trail,
+        requests[at].replacement,
+      )
+      if at == printed { expect alone.after(text) == "done" }
+      expect id != 9 or entry.rivals_of(9).has(at) == alone.would_conflict(later)
+    }
+
+    // If it survives the uphold of the one that's printed, the printer can carry it out.
+    upheld = printed else continue
+    if id != 9 or entry.rivals_of(9).has(upheld) { continue }
+    _ = entry.uphold(upheld, 1)
+    expect entry.statuses() == "done pending"
+    right = place(text, later).applied_to(text)
+    expect entry.after(right) == "done done" and entry.collation.agreed() == right
+  }
+}
+
+// Who pays for a later request, and what it conflicts with.
+fn Entry.outcome_of(take self, later: Request) -> Text {
+  id = @request(9, later) catch refusal { return "{refusal}" }
+  if id != 9 { return "a repeat" }
+
+  added = @corrections.last() else panic("one was just added")
+  "{added.cause} {@rivals_of(9)}"
+}
+
+test "the order of rivals makes no difference to a later request" (seed: Int) {
+  var rng = random.new(seed)
+  for _ in 0..20 {
+    Dispute { entry: waiting, right, .. } = any_dispute(edit rng, is_after_misprint: false)
+    requests = waiting.corrections.map(each => copy each.request)
+    var proofs = List<Text>()
+    for _ in 0..=rng.below(2) {
+      proofs.push(if rng.below(2) == 0 { right } else { any_edit(edit rng, right).made_in(right) })
+    }
+
+    later = any_later_request(proofs[proofs.size - 1], edit rng)
+    var outcomes = Set<Text>()
+    for _ in 0..3 {
+      var entry = in_any_order(waiting.printed, requests, edit rng)
+      for text in proofs { entry.take_proof(text, 1) }
+      outcomes.add(entry.outcome_of(later))
+    }
+
+    expect outcomes.size == 1
+  }
+}
+
 // ## Clauses that look alike
 
 const like_clauses: List<Text> = [
