@@ -1,7 +1,6 @@
 # Notes
 
 ## Open questions
-- **Should a request that comes after a proof conflict with every rival beside the wording that's printed?** It always conflicts with a waiting request whose printed wording or quoted characters it changes. If it only touches or quotes that place, the answer can depend on the order in which the rivals came.
 - **Should the printer pay for a long alteration that's only near one of its errors?** It does today, against rule 7. If it drops `，葬东山之阳` from `德明，配李氏，葬东山之阳。`, it also pays to add `公字子厚号南溪` after `德明`. Judging by characters in common would charge the clan for that, but would give up the proof that the clan never pays for a request that leaves an entry no more edits from its agreed text.
 - **Should an editor be able to withdraw a proof?** None can today. If a proof has another entry's text under a key, that entry's corrections usually count as partly done, so the clan pays for its alterations in that round, and the real work counts as rework.
 - **Should an editor be able to set an entry's agreed text?** None can today, except by accepting what's printed. It matters if the printer swaps two clauses of which one is the other with a character added, as with `配李氏，继配李氏，`. That's also a slip of one character, so moving a whole clause back can lose or double it in the agreed text. The right proof then has a change listed, which an editor has to accept.
@@ -16,6 +15,7 @@
 7. The clan still pays, once, for wording that the printer has never worked on. Where the texts can't tell whose it is, README.md's rule spares the clan.
 8. Having once had a rival never keeps a correction open when the latest proof has exactly what it asked for.
 9. A deletion is never done, or charged to the clan, by a proof that left its wording untouched.
+10. The order in which rivals were requested makes no difference to a later request.
 
 ## Other rules
 - The clan's agreed text is the manuscript, with each correction that has closed and each change that an editor accepted.
@@ -41,7 +41,7 @@
 - It's missed, too, if what it takes out is still in its place and the printer changed only what it quotes, or took out a clause that looks like it.
 - The characters that a replacement quotes unchanged count too. If the printer mends an error among them, the correction stays partly done, until an editor rejects it and accepts the change.
 - Two requests conflict if they change the same place, or if one changes characters that the other quotes. Sharing unchanged characters is no conflict.
-- A request also conflicts with one that waits if it changes what the printer has set of that one's wording.
+- For that rule, a waiting request that's printed exactly counts as if it were done. Each other one that waits there counts as replacing whatever the printer has set in that place, with its quoted characters on either side. If extra characters are right beside it, even accepted ones, it isn't exact. A request for the same result as that replacement is a repeat of it.
 - A correction that's done stays done while a later rival waits. If a proof loses it, it waits too.
 - A request that's freed from waiting, by an uphold or by the rejection of its rivals, is done at once if the latest proof has exactly what it asked for, in its place. It counts as worked in that round. Otherwise it's pending, and the next proof checks it like any other. The order and the number of its rivals make no difference.
 - Until a request is freed, printing it is an unrequested change.

@@ -179,6 +179,105 @@ pub fn Collation.share_a_passage(self, id: Int, other: Int) -> Bool {
   @passages.any(passage => passage.marks.has(id) and passage.marks.has(other))
 }
 
+// ## A request that waits
+// A proof can give its wording to a rival's passage, and which one depends on their order. So its
+// place is worked out from all of theirs.
+
+// Where a correction's core is, and how many bytes it quotes on each side of that.
+pub data Standing { core: Span, lead: Size, trail: Size }
+
+// A waiting request that's printed exactly stands where it would if it were done. Any other has
+// whatever the printer has set in its place.
+pub fn Collation.standing_of(self, own: Correction) -> Standing {
+  claim if own.status != :waiting {
+    result.core.start == @start_of(own.id) and result.core.end == @end_of(own.id)
+  }
+
+  // It has at least its own passages, unless the proof shows it to be somewhere else.
+  claim if own.request.cores_in(@printed()).is_empty()
+      and @core_by_origin(own, @printed()) is none {
+    result.core.start <= @start_of(own.id) and @end_of(own.id) <= result.core.end
+  }
+
+  request = own.request
+  whole = Standing { core: @span_of(own.id), lead: request.lead(), trail: request.trail() }
+  if own.status != :waiting { return whole }
+
+  text = @printed()
+  if @core_by_origin(own, text) is some(core) { return Standing { ..whole, core } }
+
+  first = @passages.find_where(each => each.marks.has(own.id)) else panic("it has a span")
+  last = @passages.find_last_where(each => each.marks.has(own.id)) else panic("there's a first")
+  before = @set_beside(own, @passages[..first].reversed(), is_before: true)
+  after = @set_beside(own, @passages[last + 1..], is_before: false)
+  core = Span {
+    start: whole.core.start - printed_in(before).size,
+    end: whole.core.end + printed_in(after).size,
+  }
+
+  // It's exact only if no extra characters are beside it.
+  (replaced_before, replaced_after) = (@replaced_in(before), @replaced_in(after))
+  room = "{replaced_before}{request.new_core()}{replaced_after}".char_count()
+  for each in request.cores_in(text) {
+    if each.touches(core) and each.joined(core).of(text).char_count() <= room {
+      return Standing { ..whole, core: each }
+    }
+  }
+
+  // A rival may have replaced some of what it quotes.
+  Standing {
+    core,
+    lead: max(whole.lead - replaced_before.size, 0),
+    trail: max(whole.trail - replaced_after.size, 0),
+  }
+}
+
+// Takes the passages on one side of a request, nearest first. Returns those of its rivals in which
+// the printer has set something right beside it since.
+fn Collation.set_beside(self, own: Correction, side: [Passage], is_before: Bool) -> List<Passage> {
+  end = side.find_where(passage => {
+    if passage.is_empty() { return false }
+    if not own.rivals.any(id => @is_place_of(passage, id)) { return true }
+
+    Passage { agreed, printed, .. } = passage
+    unchanged = if is_before {
+      agreed.common_suffix(printed)
+    } else {
+      agreed.common_prefix(printed)
+    }
+
+    if not unchanged.is_empty() and not @is_addition(passage) { return true }
+
+    (origin, place) = @origin_of(own.id) else return false
+    was_there = if is_before {
+      origin.printed[..place.span.start].ends_with(printed)
+    } else {
+      origin.printed[place.span.end..].starts_with(printed)
+    }
+
+    was_there and not printed.is_empty() and not @is_place_of(passage, own.id)
+  })
+
+  side[..end else side.size]
+}
+
+// Additions that were requested at one point have a passage each, and all of those are their place.
+fn Collation.is_place_of(self, passage: Passage, id: Int) -> Bool {
+  if passage.marks.has(id) { return true }
+
+  (origin, place) = @origin_of(id) else return false
+  origin.places.any(other => other.span == place.span and passage.marks.has(other.id))
+}
+
+// Whether a passage is the place of a request that only adds to the text.
+fn Collation.is_addition(self, passage: Passage) -> Bool {
+  passage.marks.any(id => @origin_of(id) is some((_, place)) and place.span.is_empty())
+}
+
+fn Collation.replaced_in(self, passages: [Passage]) -> Text {
+  agreed_in(passages.filter(each => not each.agreed.is_empty() and not @is_addition(each)))
+}
+
 // ## Marking
 
 // Marks the printed characters that a request would replace.
@@ -214,13 +313,13 @@ pub fn Collation.mark(edit self, id: Int, span: Span, request: Request) {
     var (before, inside, after) = @passages[at].split(within, request)
     if at != first {
       inside = before.followed_by(inside)
-    } else if not before.is_empty_end() {
+    } else if not before.is_empty_end(@passages.get(at - 1)) {
       head.push(before)
     }
 
     if at != last {
       inside = inside.followed_by(after)
-    } else if not after.is_empty_end() {
+    } else if not after.is_empty_end(@passages.get(at + 1)) {
       tail.push(after)
     }
 
@@ -263,13 +362,19 @@ fn Passage.followed_by(take self, next: Passage) -> Passage {
   self
 }
 
-// If this were kept, it would draw characters away from the rival's passage beside it.
-fn Passage.is_empty_end(self) -> Bool { not @marks.is_empty() and @is_empty() }
+// If this were kept, it would draw characters away from the rival's passage beside it. But it's
+// needed where another correction ends, as it would be there had they come in another order.
+fn Passage.is_empty_end(self, beyond: read Passage?) -> Bool {
+  not @marks.is_empty()
+    and @is_empty()
+    and not (beyond is some(next) and next.marks.any(id => not @marks.has(id)))
+}
 
 fn Passage.is_empty(self) -> Bool { @agreed.is_empty() and @printed.is_empty() }
 
 // Returns the first and the last passage that a span reaches into. An empty one between two
-// passages goes to the one with fewer marks.
+// passages goes to the one with fewer marks. If it follows marked wording, it also goes past the
+// empty passages there, since that wording may be theirs.
 fn Collation.range_under(self, span: Span) -> (Int, Int) {
   claim 0 <= result.0 <= result.1 < @passages.size
   claim if span.end <= @printed_text().size {
@@ -282,9 +387,10 @@ fn Collation.range_under(self, span: Span) -> (Int, Int) {
     return (first, spans.find_last_where(other => other.overlaps(span)) else first)
   }
 
-  beside = List
+  var beside = List
     .filled_by(spans.size, at => at)
     .filter(at => spans[at].start <= span.start and span.end <= spans[at].end)
+  if beside.first() is some(first) and not @passages[first].marks.is_empty() { beside.reverse() }
   at = beside.min_by(at => @passages[at].marks.size) else panic("the span is outside the text")
   (at, at)
 }
@@ -1006,7 +1112,7 @@ pub fn Collation.recall(edit self, unfinished: [Correction], earlier: Collation)
 pub fn Collation.note_misprints(edit self, spoiled: Correction) {
   claim @reads_as(old self) and @is_cut_as(old self)
 
-  (text, core) = (@printed(), @span_of(spoiled.id))
+  (text, core) = (@printed(), @standing_of(spoiled).core)
   (wanted, at) =
     @as_requested(spoiled) else (core.replaced_in(text, spoiled.request.new_core()), core.start)
   @misprints.note(spoiled, wanted, at, text, core)
@@ -1081,7 +1187,7 @@ fn Collation.corrected(self, text: Str, corrections: [Correction]) -> Text {
   var pieces = if text == @agreed() {
     runs.map(run => agreed_in(run))
   } else {
-    align.cut(text, runs.map(run => part_for(run, corrections)), :inside)
+    align.cut(text, runs.map(run => @part_for(run, corrections)), :inside)
   }
 
   for at, edit piece in pieces {
@@ -1108,9 +1214,14 @@ fn Passage.owner(self, corrections: [Correction]) -> read Correction? {
   corrections.first_where(each => @marks.has(each.id))
 }
 
-fn part_for(run: [Passage], corrections: [Correction]) -> Part {
-  owner = run[0].owner(corrections)
-    else return Part { readings: [printed_in(run), agreed_in(run)], is_target: false }
+fn Collation.part_for(self, run: [Passage], corrections: [Correction]) -> Part {
+  owner = run[0].owner(corrections) else {
+    // What's printed in a rival addition's passage may be the correction's.
+    is_its_place = corrections.any(each => @is_place_of(run[0], each.id))
+    likeliest = if is_its_place { agreed_in(run) } else { printed_in(run) }
+    return Part { readings: [likeliest, agreed_in(run)], is_target: false }
+  }
+
   Part {
     readings: [owner.request.old_core(), owner.request.new_core(), agreed_in(run)],
     is_target: true,
@@ -1196,39 +1307,6 @@ pub fn Collation.changes(self, except: [Int]) -> List<Change> {
   }
 
   found.map(each => each.change)
-}
-
-// Where the printed text isn't the agreed one, whichever passages that's in.
-fn Collation.changed_runs(self) -> List<Span> {
-  var runs = List<Span>()
-  for Located { in_printed, .. } in @locate_changes([]) {
-    if edit runs.last() is some(run) and run.touches(in_printed) {
-      run.end = in_printed.end
-    } else {
-      runs.push(in_printed)
-    }
-  }
-
-  runs
-}
-
-// Returns the waiting requests that have some of their wording printed in this span. A proof can
-// give that to a rival's passage, and then it's right beside their own.
-pub fn Collation.printed_at(self, span: Span, waiting: [Correction]) -> List<Int> {
-  if waiting.is_empty() { return [] }
-
-  (text, runs) = (@printed(), @changed_runs())
-  not_reprinted = @origins.filter(origin => origin.printed == text).flat_map(origin => origin.ids())
-  waiting
-    .filter(each => not not_reprinted.has(each.id))
-    .filter(each => {
-      (own, wanted) = (@span_of(each.id), Set.of(each.request.new_core().char_list()))
-      begun = runs.filter(run => run.of(text).char_list().any(char => wanted.has(char)))
-      (begun + each.request.cores_in(text)).any(
-        run => own.touches(run) and span.overlaps(own.joined(run))
-      )
-    })
-    .map(each => each.id)
 }
 
 // Makes one of those changes part of the agreed text. Returns false if it isn't one.

@@ -1,7 +1,7 @@
 // One entry of the book, with the corrections that are being followed in it.
 import error
 import ./cause { Cause }
-import ./collation { Change, Collation }
+import ./collation { Change, Collation, Standing }
 import ./correction { Correction, Evidence, Request, Round, Status }
 import ./wording { Span }
 
@@ -94,8 +94,12 @@ pub fn Refusal.to_error(self) -> error.Error {
   error.new(if self == :no_change { 400 } else { 409 }, @message, code: "{self}")
 }
 
-// A request, and where its core is in the printed text.
-data Placed { request: Request, core: Span }
+// A request, where its core is in the printed text, and the bytes that it quotes on each side.
+data Placed { request: Request, core: Span, lead: Size, trail: Size }
+
+fn Placed.new(take request: Request, core: Span) -> Placed {
+  Placed { core, lead: request.lead(), trail: request.trail(), request }
+}
 
 spec fn is_rivaled(now: Correction, was: Correction, rival: Int) -> Bool {
   now.has_history_of(was)
@@ -149,8 +153,8 @@ pub fn Entry.request(edit self, id: Int, request: Request) -> Int {
       if clash(
         @collation.start_of(id),
         @collation.end_of(id),
-        (old @collation).start_of(was.id),
-        (old @collation).end_of(was.id),
+        (old @collation).standing_of(was).core.start,
+        (old @collation).standing_of(was).core.end,
       ) {
         added.rivals.has(was.id) and @corrections[at].rivals.has(id)
       }
@@ -172,7 +176,8 @@ pub fn Entry.request(edit self, id: Int, request: Request) -> Int {
   new = place(@printed, request)
   wanted = new.applied_to(@printed)
   others = @corrections.map(other => {
-    Placed { request: other.request, core: @collation.span_of(other.id) }
+    Standing { core, lead, trail } = @collation.standing_of(other)
+    Placed { request: other.request, core, lead, trail }
   })
 
   if others.find_where(other => other.applied_to(@printed) == wanted) is some(at) {
@@ -184,44 +189,13 @@ pub fn Entry.request(edit self, id: Int, request: Request) -> Int {
   if wanted.char_count() + growth > max_chars { fail Refusal.entry_too_long }
 
   why = @cause_of_change_to(wanted)
-  altered = @collation.printed_at(new.core, @corrections.filter(each => each.status == :waiting))
   @collation.mark(id, new.core, request)
   is_rival = List.filled_by(others.size, at => {
-    other = @corrections[at].id
-    @collation.share_a_passage(id, other)
-      or altered.has(other)
-      or conflict(@printed, new, others[at])
-      or @changes_quote_beyond_rivals(new, others, at)
+    @collation.share_a_passage(id, @corrections[at].id) or conflict(@printed, new, others[at])
   })
 
   add_among_rivals(edit @corrections, Correction(id, request, why), is_rival)
   id
-}
-
-// A proof can put a rival's wording between a waiting request and the characters that it quotes.
-// `placed` has each of the entry's corrections.
-fn Entry.changes_quote_beyond_rivals(self, new: Placed, placed: [Placed], at: Int) -> Bool {
-  (waiting, own) = (@corrections[at], placed[at].core)
-  if waiting.status != :waiting { return false }
-
-  var run = own
-  for index, other in @corrections {
-    core = placed[index].core
-    if core.touches(own) and waiting.rivals.has(other.id) { run = run.joined(core) }
-  }
-
-  Request { old_wording, .. } = waiting.request
-  lead = old_wording[..waiting.request.lead()]
-  trail = old_wording[old_wording.size - waiting.request.trail()..]
-  (run.start < own.start and new.changes(@printed, lead, at: run.start - lead.size))
-    or (run.end > own.end and new.changes(@printed, trail, at: run.end))
-}
-
-// Whether the text has this wording at byte `at`, and the request changes it.
-fn Placed.changes(self, text: Str, quoted: Str, at: Int) -> Bool {
-  wording.is_at(text, quoted, at)
-    and not quoted.is_empty()
-    and @core.overlaps(Span { start: at, end: at + quoted.size })
 }
 
 fn Entry.cause_of_change_to(self, wanted: Str) -> Cause {
@@ -339,7 +313,7 @@ fn place(text: Str, request: Request) -> Placed {
   }
 
   core_start = start + request.lead()
-  Placed { request, core: Span { start: core_start, end: core_start + request.old_core().size } }
+  Placed(request, Span { start: core_start, end: core_start + request.old_core().size })
 }
 
 fn Placed.applied_to(self, text: Str) -> Text { @core.replaced_in(text, @request.new_core()) }
@@ -351,12 +325,11 @@ fn Placed.growth(self, text: Str) -> Int {
 
 // The core, with the characters that are quoted around it.
 fn Placed.quote(self) -> Span {
-  Span { start: max(@core.start - @request.lead(), 0), end: @core.end + @request.trail() }
+  Span { start: max(@core.start - @lead, 0), end: @core.end + @trail }
 }
 
 spec fn Placed.is_clear_of(self, other: Placed) -> Bool {
-  @core.end <= other.core.start - other.request.lead()
-    or @core.start >= other.core.end + other.request.trail()
+  @core.end <= other.core.start - other.lead or @core.start >= other.core.end + other.trail
 }
 
 // Two requests conflict if they change the same place, or if one changes what the other quotes.
@@ -534,6 +507,11 @@ pub fn Entry.take_proof(edit self, text: Str, round: Round) {
 // How much of a correction's edits a new text has, and how much it lacks, in bytes.
 data Attempt { correction: Correction, made: Int, left: Int }
 
+// A tie goes by the wording, so that the order of the requests doesn't matter.
+fn Attempt.rank(self) -> (Int, Int, Text, Text) {
+  (-@made, @left, @correction.request.replacement, @correction.request.old_wording)
+}
+
 // A proof doesn't check a request that waits, but the printer may have had it before its rival
 // came. Of rivals, it has worked on the one that the new text has the most of.
 fn Entry.spoiled_while_waiting(self, text: Str) -> List<Correction> {
@@ -542,10 +520,14 @@ fn Entry.spoiled_while_waiting(self, text: Str) -> List<Correction> {
   waiting = @corrections.filter(each => each.status == :waiting and each.worked_in is none)
   if waiting.is_empty() or text.is_empty() or text == @printed { return [] }
 
-  attempts =
-    waiting.filter_map(each => attempt_at(each, @collation.span_of(each.id), @printed, text))
+  attempts = waiting.filter_map(each => {
+    is_addition = each.request.old_core().is_empty()
+    core = if is_addition { @collation.standing_of(each).core } else { @collation.span_of(each.id) }
+    attempt_at(each, core, @printed, text)
+  })
+
   var taken = @unfinished_work().map(each => each.id), spoiled = List<Correction>()
-  for Attempt { correction, left, .. } in attempts.sorted_by(each => (-each.made, each.left)) {
+  for Attempt { correction, left, .. } in attempts.sorted_by(each => each.rank()) {
     if correction.rivals.any(id => taken.has(id)) { continue }
     taken.push(correction.id)
     if left > 0 { spoiled.push(correction) }
@@ -554,16 +536,18 @@ fn Entry.spoiled_while_waiting(self, text: Str) -> List<Correction> {
   spoiled
 }
 
-// It's none unless the text has begun to change from the old wording to the replacement.
+// It's none unless the text has begun to change from the old wording to the replacement. An
+// addition has no old wording, so it may also come in place of whatever was set there.
 fn attempt_at(correction: Correction, core: Span, before: Str, text: Str) -> Attempt? {
-  if core.of(before) != correction.request.old_core() { return none }
+  is_as_it_was = core.of(before) == correction.request.old_core()
+  if not is_as_it_was and not correction.request.old_core().is_empty() { return none }
 
-  wanted = Placed { request: correction.request, core }.applied_to(before)
+  wanted = core.replaced_in(before, correction.request.new_core())
   (asked, made) =
     (wording.edits_between(before, wanted), wording.edits_shared(before, wanted, text))
 
   // Any misprint loses some of the old characters, so that alone is work only on a deletion.
-  is_deletion = asked == before.size - wanted.size
+  is_deletion = is_as_it_was and asked == before.size - wanted.size
   lost = wording.edits_shared(before, core.replaced_in(before, ""), text)
   if made <= if is_deletion { 0 } else { lost } { return none }
   Attempt { correction, made, left: asked - made }

@@ -1189,9 +1189,11 @@ fn in_any_order(manuscript: Str, requests: [Request], edit rng: random.Rng) -> E
 fn any_later_request(text: Str, edit rng: random.Rng) -> Request {
   loop {
     change = Edit { ..any_edit(edit rng, text), text: "某".repeat(rng.below(2)) }
-    request = change.request_in(text, edit rng)
-    _ = place(text, request) catch _ { continue }
-    return request
+    whole = Request { old_wording: text, replacement: change.made_in(text) }
+    for request in [change.request_in(text, edit rng), whole] {
+      _ = place(text, request) catch _ { continue }
+      return request
+    }
   }
 }
 
@@ -1247,6 +1249,25 @@ test "a printed rival counts as done, and each other as replacing what's there" 
     right = place(text, later).applied_to(text)
     expect entry.after(right) == "done done" and entry.collation.agreed() == right
   }
+}
+
+test "a printed rival is found beside its passage, and another's quotation is followed past it" {
+  var sons =
+    entry_with("德明，子二：文贵。", ["子二>子一：文富，子二", "明，子二>明，配李氏，子二"])
+  _ = sons.after("得明，子一：文富，子二：文贵。")
+  expect sons.rivals_of(sons.ask("文富", "文福")) == [1, 2]
+
+  var year = entry_with("生于光绪三年，配李氏。", ["三>廿八", "三年>十三年"])
+  _ = year.after(each("生于光绪廿八年，配李氏。", "生十光绪廿八年，配李氏。"))
+  (request, rivals) = each(("年>载", "[2]"), ("，>。", "[]"), ("八年，配>八年，娶", "[2]"))
+  expect "{year.rivals_of(year.ask_for(request))}" == rivals
+}
+
+test "the printer's work on a rival addition counts in either order, after it has set the other" {
+  var entry = Entry("德明，配李氏。")
+  _ = disputed_daughter(edit entry)
+  for text in ["葬东山。", "女一：英，适门。"] { _ = entry.after("德明，配李氏。{text}") }
+  expect entry.cause_of("适门", "适张门") == :printer_error
 }
 
 // Who pays for a later request, and what it conflicts with.
