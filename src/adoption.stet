@@ -27,37 +27,9 @@ pub fn Site.new(request: Request, before: Str, after: Str) -> Site {
   }
 }
 
-// Returns the site as it would be if the printer hadn't doubled the wording that it alters.
-pub fn Site.undoubled(self, agreed: Str) -> Site {
-  var site = copy self
-  while site.without_spare(agreed) is some(shorter) { site = shorter }
-  site
-}
-
-fn Site.without_spare(self, agreed: Str) -> Site? {
-  core = Span { start: @before.size, end: @before.size + @from.size }
-  spare = try doubling.spare_copy(agreed, "{@before}{@from}{@after}", core, @to, @quotes_after)
-  if spare.end <= core.start {
-    return Site { ..copy self, before: spare.replaced_in(@before, "") }
-  }
-
-  if spare.start >= core.end {
-    return Site { ..copy self, after: spare.shifted(-core.end).replaced_in(@after, "") }
-  }
-
-  // The correction leaves it alone, so both wordings have it.
-  if spare.start < core.start or spare.end > core.end { return none }
-  in_from = spare.shifted(-core.start)
-  run = try wording.differences(@from, @to).last_where(run => run.before.end <= in_from.start)
-  from = in_from.replaced_in(@from, "")
-  to = in_from.shifted(run.after.end - run.before.end).replaced_in(@to, "")
-  differs_at_both_ends = from.common_prefix(to).is_empty() and from.common_suffix(to).is_empty()
-  if differs_at_both_ends { Site { ..copy self, from, to } } else { none }
-}
-
 // Returns the correction's part of the agreed text when it's requested.
 pub fn Site.part_of(self, text: Str) -> Span {
-  site = @undoubled(text)
+  site = doubling.undoubled(self, text)
   own = site.piece_of(text, [site.from], :outside)
   site.restored_in(text, rather_than: own) else site.widened(text, own)
 }
@@ -148,7 +120,7 @@ fn Site.wording_in(self, stretch: Str, taken: Int) -> Span? {
 pub fn carried_over(from: Str, to: Str, text: Str) -> Text {
   if text == from or text == to { return to }
 
-  whole = Site { before: "", from, to, after: "" }.undoubled(text)
+  whole = doubling.undoubled(Site { before: "", from, to, after: "" }, text)
   sites = sites_in(whole.from, whole.to)
   var parts = List<Part>()
   for at, site in sites {

@@ -13,6 +13,7 @@ import json { Json }
 import ./adoption { Site }
 import ./align { Part }
 import ./correction { Correction, Request }
+import ./doubling
 import ./misprints { Misprints }
 import ./wording { Span }
 
@@ -608,7 +609,7 @@ fn Collation.reclaim(edit self, freed: Correction, place: Place, was: Map<Int, T
   if request.new_core().is_empty() and is_whole { return }
 
   agreed = agreed_in(@passages[at - 1..at + 2])
-  site = Site(freed.request, was[at - 1], was[at + 1]).undoubled(agreed)
+  site = doubling.undoubled(Site(freed.request, was[at - 1], was[at + 1]), agreed)
   own = site.part_after_waiting(agreed, if freed.has_closed { site.to } else { place.agreed })
   @set_agreed(at, agreed[..own.start], own.of(agreed), agreed[own.end..])
 }
@@ -720,7 +721,7 @@ fn Collation.take_own_copy(edit self, open: Correction) {
   at = @own_passage(open.id)
   agreed = agreed_in(@passages[at - 1..at + 2])
   site = Site(open.request, @passages[at - 1].printed, @passages[at + 1].printed)
-  if @passages[at].printed != site.from or site.undoubled(agreed) == site { return }
+  if @passages[at].printed != site.from or doubling.undoubled(site, agreed) == site { return }
 
   own = site.part_of(agreed)
   @set_agreed(at, agreed[..own.start], own.of(agreed), agreed[own.end..])

@@ -1,70 +1,123 @@
 // Wording that the printer set twice running. Either copy can be lined up with the agreed text, so
 // the one that a correction alters is taken to be the clan's, and the other is the spare.
 import unicode
+import ./adoption { Site }
 import ./wording { Span }
 
 // Taking `one` out leaves the same text as taking out as much from anywhere else in the stretch.
 data Repeat { one: Span, stretch: Span }
 
-// A run of characters that a correction changes.
-data Edit { span: Span, adds: Bool }
+// A run of characters that a correction changes. What follows it moves by `shift` bytes.
+data Edit { span: Span, adds: Bool, shift: Int }
 
-// Finds the spare copy in `printed`, if the correction that replaces `core` with `to` puts new
-// characters in the other copy and keeps some of it.
-pub fn spare_copy(agreed: Str, printed: Str, core: Span, to: Str, quotes_after: Bool) -> Span? {
+// Returns the site without the spare copies of wording in which its correction puts new characters,
+// and of which it keeps some.
+pub fn undoubled(site: Site, agreed: Str) -> Site {
+  var shortest = copy site
+  while without_spares(shortest, agreed) is some(shorter) { shortest = shorter }
+  shortest
+}
+
+fn without_spares(site: Site, agreed: Str) -> Site? {
+  Site { before, from, to, after, .. } = site
+  (printed, corrected) = ("{before}{from}{after}", "{before}{to}{after}")
   if to.is_empty() or printed == agreed { return none }
 
-  edits = wording.differences(core.of(printed), to).map(run => {
-    Edit { span: run.before.shifted(core.start), adds: not run.after.is_empty() }
+  edits = wording.differences(from, to).map(run => Edit {
+    span: run.before.shifted(before.size),
+    adds: not run.after.is_empty(),
+    shift: run.after.end - run.before.end,
   })
 
   added = wording.differences(agreed, printed).map(run => run.after.of(printed)).join("")
-  spare = try likely_spare(agreed, printed, edits, Set.of(added.char_list()), quotes_after)
+  spares = likely_spares(agreed, printed, edits, added, site.quotes_after)
+  if spares.is_empty() { return none }
 
-  // It's no spare if the agreed text needs it, or if it stands for what the correction puts back.
+  var single = copy printed, made = copy corrected, head = before.size, tail = after.size
+  for _, spare in reverse spares {
+    shift = edits.last_where(each => each.span.end <= spare.start)?.shift else 0
+    (single, made) = (spare.replaced_in(single, ""), spare.shifted(shift).replaced_in(made, ""))
+    head -= max(min(spare.end, before.size) - spare.start, 0)
+    tail -= max(spare.end - max(spare.start, printed.size - after.size), 0)
+  }
+
+  // They're no spares if the agreed text needs them, or if the correction puts back what they stand
+  // for.
   shared = printed.char_count() - added.char_count()
-  is_spare = wording.in_common(agreed, spare.replaced_in(printed, "")) >= shared
-    and wording.in_common(agreed, core.replaced_in(printed, to)) <= shared
-  if is_spare { spare } else { none }
+  if wording.in_common(agreed, single) < shared or wording.in_common(agreed, corrected) > shared {
+    return none
+  }
+
+  (old_core, new_core) = (single[head..single.size - tail], made[head..made.size - tail])
+  if not old_core.common_prefix(new_core).is_empty()
+      or not old_core.common_suffix(new_core).is_empty() {
+    return none
+  }
+
+  Site {
+    ..copy site,
+    before: single[..head],
+    from: old_core,
+    to: new_core,
+    after: single[single.size - tail..],
+  }
 }
 
-// Tries the unchanged wording that runs up to each edit or on from it, starting with the shortest
-// that has a whole copy. `added` has the characters that the printer put in.
-fn likely_spare(
+// Returns at most one for each edit, in order. `added` has the characters that the printer put in.
+fn likely_spares(
   agreed: Str,
   printed: Str,
   edits: [Edit],
-  added: Set<Char>,
+  added: Str,
   quotes_after: Bool,
-) -> Span? {
+) -> List<Span> {
+  var counts = Map<Char, Int>(), spares = List<Span>(), taken = 0
+  for char in added.chars { counts.increment(char) }
+
   for at, Edit { span, .. } in edits {
-    before = printed[(edits.get(at - 1)?.span.end else 0)..span.start].char_list().reversed()
-    after = printed[span.end..(edits.get(at + 1)?.span.start else printed.size)].char_list()
-    beside = run_sizes(before, added)
-        .map(size => Span { start: span.start - size, end: span.start })
-      + run_sizes(after, added).map(size => Span { start: span.end, end: span.end + size })
-    repeats = beside.filter_map(one => repeat_at(printed, one))
+    repeats = beside(at, edits, printed, counts).filter_map(one => repeat_at(printed, one))
     repeat = repeats
         .sorted_by(each => (each.stretch.size() < 2 * each.one.size(), each.one.size()))
-        .first_where(
-          each => each.is_altered_by(edits) and not agreed.contains(each.stretch.of(printed))
-        )
+        .first_where(each => {
+          each.stretch.start >= taken
+            and each.is_altered_by(edits)
+            and not agreed.contains(each.stretch.of(printed))
+        })
       else continue
 
-    seam = repeat.seam(printed)
-    ends = repeat.ends(span.start >= seam and (span.end > seam or quotes_after))
-    return ends.first_where(spare => not edits.any(each => each.span.overlaps(spare)))
-      else repeat.one
+    // Taking out thousands of copies one at a time would be slow, so half of them go at once.
+    alike =
+      repeats.filter(each => each.stretch == repeat.stretch).sorted_by(each => each.one.size())
+    half = alike[(alike.size - 1) / 2].one
+    spares.push(
+      if half.size() > repeat.one.size() {
+        half
+      } else {
+        repeat.spare_for(span, edits, printed, quotes_after)
+      }
+    )
+
+    taken = repeat.stretch.end
   }
 
-  none
+  spares
 }
 
-// The size of each run that these characters start with, and that has only ones in the set.
-fn run_sizes(chars: [Char], allowed: Set<Char>) -> List<Size> {
-  var sizes = List<Size>()
+// Returns each unchanged wording that runs up to an edit or on from it, and that the printer's
+// added characters could spell.
+fn beside(at: Int, edits: [Edit], printed: Str, counts: Map<Char, Int>) -> List<Span> {
+  Span { start, end } = edits[at].span
+  before = printed[(edits.get(at - 1)?.span.end else 0)..start].char_list().reversed()
+  after = printed[end..(edits.get(at + 1)?.span.start else printed.size)].char_list()
+  spelled_sizes(before, counts).map(size => Span { start: start - size, end: start })
+    + spelled_sizes(after, counts).map(size => Span { start: end, end: end + size })
+}
+
+fn spelled_sizes(chars: [Char], counts: Map<Char, Int>) -> List<Size> {
+  var sizes = List<Size>(), used = Map<Char, Int>()
   for char in chars {
-    if not allowed.has(char) { break }
+    used.increment(char)
+    if used[char] > (counts.get(char) else 0) { break }
     sizes.push((sizes.last() else 0) + char.utf8_size())
   }
 
@@ -99,10 +152,13 @@ fn Repeat.seam(self, text: Str) -> Int {
   latest
 }
 
-// The two copies, with the one that isn't altered first.
-fn Repeat.ends(self, is_second_altered: Bool) -> List<Span> {
-  Span { start, end } = @stretch
+// Returns the copy that isn't edited. Where the two meet, an addition is in the second, unless it
+// quotes nothing of that.
+fn Repeat.spare_for(self, edited: Span, edits: [Edit], text: Str, quotes_after: Bool) -> Span {
+  (Span { start, end }, seam) = (@stretch, @seam(text))
   (first, second) =
     (Span { start, end: start + @one.size() }, Span { start: end - @one.size(), end })
-  if is_second_altered { [first, second] } else { [second, first] }
+  is_in_second = edited.start >= seam and (edited.end > seam or quotes_after)
+  copies = if is_in_second { [first, second] } else { [second, first] }
+  copies.first_where(spare => not edits.any(each => each.span.overlaps(spare))) else @one
 }
