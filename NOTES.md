@@ -32,7 +32,7 @@
 - Nothing is normalized. Simplified, traditional and compatibility forms, variation selectors, punctuation and spaces all count.
 - The old wording has to occur exactly once in the entry's latest proof, or in the manuscript before the first.
 - An entry that a proof leaves out has an empty text. An empty old wording adds an entry, and an empty replacement deletes the wording.
-- A request for the same result as an unfinished correction gets that one back, with 200. An addition that's already printed there is refused.
+- A request for the same result as an unfinished correction gets that one back, with 200. An addition that's already printed there is refused. One that waits isn't given back once other wording is printed in its place.
 - A proof that's the agreed text with every open correction made closes them all, however the last one was spoiled, if it has what they quote.
 - Every open correction is checked by the next proof, even one that came just before it.
 - A correction is missed if the characters that it changes are as they were, or its entry is left out. Anything else that isn't exact is partly done, including an extra character right beside them.
@@ -41,7 +41,7 @@
 - It's missed, too, if what it takes out is still in its place and the printer changed only what it quotes, or took out a clause that looks like it.
 - The characters that a replacement quotes unchanged count too. If the printer mends an error among them, the correction stays partly done, until an editor rejects it and accepts the change.
 - Two requests conflict if they change the same place, or if one changes characters that the other quotes. Sharing unchanged characters is no conflict.
-- For that rule, a waiting request that's printed exactly counts as if it were done. Each other one that waits there counts as replacing whatever the printer has set in that place, with its quoted characters on either side. If extra characters are right beside it, even accepted ones, it isn't exact. A request for the same result as that replacement is a repeat of it.
+- For that rule, a waiting request that's printed exactly counts as if it were done. Each other one that waits there counts as replacing whatever the printer has set in that place, with its quoted characters on either side. If extra characters are right beside it, even accepted ones, it isn't exact.
 - A correction that's done stays done while a later rival waits. If a proof loses it, it waits too.
 - A request that's freed from waiting, by an uphold or by the rejection of its rivals, is done at once if the latest proof has exactly what it asked for, in its place. It counts as worked in that round. Otherwise it's pending, and the next proof checks it like any other. The order and the number of its rivals make no difference.
 - Until a request is freed, printing it is an unrequested change.

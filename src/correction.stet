@@ -153,6 +153,12 @@ pub fn Correction.is_reopened(self) -> Bool {
   @has_closed and (@status.is_open or @status == :waiting)
 }
 
+// An addition that waits could replace what's printed in its place or go beside that, so no other
+// request is known to have the same result.
+pub fn Correction.may_go_beside(self, printed: Span) -> Bool {
+  @status == :waiting and @request.old_core().is_empty() and not printed.is_empty()
+}
+
 // Whether it's the same correction, with the same payer and the same work done on it.
 pub spec fn Correction.has_history_of(self, other: Correction) -> Bool {
   @id == other.id

@@ -180,8 +180,10 @@ pub fn Entry.request(edit self, id: Int, request: Request) -> Int {
     Placed { request: other.request, core, lead, trail }
   })
 
-  if others.find_where(other => other.applied_to(@printed) == wanted) is some(at) {
-    return @corrections[at].id
+  for at, other in others {
+    if other.applied_to(@printed) == wanted and not @corrections[at].may_go_beside(other.core) {
+      return @corrections[at].id
+    }
   }
 
   if others.size >= max_corrections { fail Refusal.too_many_corrections }

@@ -1270,6 +1270,13 @@ test "the printer's work on a rival addition counts in either order, after it ha
   expect entry.cause_of("适门", "适张门") == :printer_error
 }
 
+test "mending all of an addition that waits is a request of the printer's, in either order" {
+  var entry = Entry("德明，配李氏。")
+  _ = disputed_daughter(edit entry)
+  _ = entry.after("德明，配李氏。女一：英，适张门。")
+  expect entry.cause_of("：英", "：淑英") == :printer_error and entry.rivals_of(3) == [1, 2]
+}
+
 // Who pays for a later request, and what it conflicts with.
 fn Entry.outcome_of(take self, later: Request) -> Text {
   id = @request(9, later) catch refusal { return "{refusal}" }
