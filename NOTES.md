@@ -1,9 +1,7 @@
 # Notes
 
 ## Open questions
-- **Should the printer pay for a long alteration that's only near one of its errors?** It does today, against rule 7. If it drops `，葬东山之阳` from `德明，配李氏，葬东山之阳。`, it also pays to add `公字子厚号南溪` after `德明`. Judging by characters in common would charge the clan for that, but would give up the proof that the clan never pays for a request that leaves an entry no more edits from its agreed text.
-- **Should an editor be able to withdraw a proof?** None can today. If a proof has another entry's text under a key, that entry's corrections usually count as partly done, so the clan pays for its alterations in that round, and the real work counts as rework.
-- **Should an editor be able to set an entry's agreed text?** None can today, except by accepting what's printed. It matters if the printer swaps two clauses of which one is the other with a character added, as with `配李氏，继配李氏，`. That's also a slip of one character, so moving a whole clause back can lose or double it in the agreed text. The right proof then has a change listed, which an editor has to accept.
+- **Which copy is the clan's if both copies of doubled wording are corrected?** The rule below names only one. Today the agreed text gains both changes in one copy, so changing `李` to `王` in each of `配李氏，配李氏，` gives `配王王氏，`. The difference is listed, and the right proof then has a change to accept. The same goes for correcting a stray copy that has other wording between it and the first.
 
 ## Rules that must always hold
 1. A correction is done only while the latest proof has exactly the requested characters, at the place that was asked for.
@@ -12,13 +10,15 @@
 4. A change that nobody requested is reported until the printer undoes it, a correction replaces it or an editor accepts it.
 5. The clan is never charged for fixing an error that the printer introduced, including one made while working in a correction, nor twice for one correction.
 6. A volume is ready only if its latest proof is the clan's text, with no correction open or waiting.
-7. The clan still pays, once, for wording that the printer has never worked on. Where the texts can't tell whose it is, README.md's rule spares the clan.
+7. The clan still pays, once, for wording that the printer has never worked on. Where the texts can't tell whose it is, README.md's rule spares the clan. As part of that, the printer pays for a long alteration near one of its errors.
 8. Having once had a rival never keeps a correction open when the latest proof has exactly what it asked for.
 9. A deletion is never done, or charged to the clan, by a proof that left its wording untouched.
 10. The order in which rivals were requested makes no difference to a later request.
 
 ## Other rules
 - The clan's agreed text is the manuscript, with each correction that has closed and each change that an editor accepted.
+- An editor changes the agreed text only through corrections and acceptances.
+- A proof can't be withdrawn. The next round replaces it.
 - Wording that an editor has accepted is the clan's own from then on. Accepting all the changes in a spoiled correction's place also accepts what was left out or left in there.
 - A correction keeps the cause that it was given when it was requested.
 - Altering what the printer got right, inside a correction that never closed, is the printer's.

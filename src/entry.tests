@@ -1484,7 +1484,7 @@ test "asking for the manuscript back costs the clan nothing, and never changes i
     var entry = Entry(right.join(""))
     entry.take_proof(printed.join(""), 1)
 
-    // To swap these two is also to move just one character, which is an open question in NOTES.md.
+    // To swap these two is also to move just one character, which is a limit in README.md.
     is_in_doubt = right.has("配李氏，") and right.has("继配李氏，")
     var stray = to, home = if from < to { from } else { from + 1 }
     for is_deletion in if rng.below(2) == 0 { [true, false] } else { [false, true] } {
