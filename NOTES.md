@@ -1,7 +1,7 @@
 # Notes
 
 ## Open questions
-- **Which copy is the clan's if both copies of doubled wording are corrected?** The rule below names only one. Today the agreed text gains both changes in one copy, so changing `李` to `王` in each of `配李氏，配李氏，` gives `配王王氏，`. The difference is listed, and the right proof then has a change to accept. The same goes for correcting a stray copy that has other wording between it and the first.
+None.
 
 ## Rules that must always hold
 1. A correction is done only while the latest proof has exactly the requested characters, at the place that was asked for.
@@ -14,6 +14,9 @@
 8. Having once had a rival never keeps a correction open when the latest proof has exactly what it asked for.
 9. A deletion is never done, or charged to the clan, by a proof that left its wording untouched.
 10. The order in which rivals were requested makes no difference to a later request.
+11. Corrections that a ruling keeps never work against each other: once they're open, a proof that makes all their changes, and nothing else, closes them all.
+12. A ruling takes effect whole or not at all, and changes the agreed text only by closing a correction.
+13. No ruling makes the clan pay twice for one correction, or for fixing the printer's error.
 
 ## Other rules
 - The clan's agreed text is the manuscript, with each correction that has closed and each change that an editor accepted.
@@ -43,13 +46,17 @@
 - Two requests conflict if they change the same place, or if one changes characters that the other quotes. Sharing unchanged characters is no conflict.
 - For that rule, a waiting request that's printed exactly counts as if it were done. Each other one that waits there counts as replacing whatever the printer has set in that place, with its quoted characters on either side. If extra characters are right beside it, even accepted ones, it isn't exact.
 - A correction that's done stays done while a later rival waits. If a proof loses it, it waits too.
-- A request that's freed from waiting, by an uphold or by the rejection of its rivals, is done at once if the latest proof has exactly what it asked for, in its place. It counts as worked in that round. Otherwise it's pending, and the next proof checks it like any other. The order and the number of its rivals make no difference.
+- A request that's freed from waiting, by an uphold, a ruling or the rejection of its rivals, is done at once if the latest proof has exactly what it asked for, in its place. It counts as worked in that round. Otherwise it's pending, and the next proof checks it like any other. The order and the number of its rivals make no difference.
 - Until a request is freed, printing it is an unrequested change.
 - Extra characters right beside a freed request count against it, even a rival's, unless they were there when it was requested or an editor has accepted them.
 - Characters that the printer dropped beside a correction are still reported, unless the correction puts them back. Other wording in their very place replaces them if it has a character for each, or if it stands between two that are put back.
 - If the printer sets wording twice running, and a correction puts new characters in one copy and keeps some of it, that copy is the clan's. On closing, the agreed text gains just that change, and the other copy is an unrequested change. Where the copies meet, a punctuation mark ends the first, and an addition starts the second unless it quotes only the first.
 - Taking out wording that the printer moved, or adding it in its right place, leaves the agreed text as it is. The other half of the move is still listed as a change.
 - A correction that closes doesn't add to the agreed text what's already there: what it puts back, or what an editor accepted of it while it waited. Wording that shares less than half its characters with what's there is taken to be new, so a rival's addition that was accepted stays beside it. A rival's replacement that was accepted gives way to it.
+- A ruling that keeps corrections needs each to be the rival of another that it names, and no two to change the same place or characters. Each keeps its id, requester, cause and record of work, and its conflicts with unnamed corrections.
+- A kept correction's quotation is cut back to stop just short of the nearest other named change on each side. It then has to be at its place in the latest proof, as its replacement, or as old wording that occurs once.
+- A ruling in new wording supersedes the corrections that it names, none of which may be done. The wording is then the editor's own request, but is refused if it repeats another.
+- When that closes, whatever its replacement has in the superseded corrections' places becomes the agreed text there, even what the printer had set already. An error that it quotes anywhere else is still listed.
 - A volume needs at least one proof to be ready, and stops being ready if a request or a proof brings more to do.
 - A bill's payers are fixed when it's added. Amounts have two decimal places, and no currency.
 - Account names and volume titles are unique, and so are a volume's bill numbers.
