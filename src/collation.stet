@@ -7,7 +7,7 @@
 //
 // A third text, the intended one, also has each correction that the printer has worked on but not
 // closed. It shows what the printer left out of those or left in, and only decides who pays.
-part collation_lemmas
+part collation_lemmas, collation_rulings
 
 import json { Json }
 import ./adoption { Site }

@@ -23,12 +23,27 @@ pub fn Request.old_core(self) -> Str { @old_wording[@lead()..@old_wording.size -
 
 pub fn Request.new_core(self) -> Str { @replacement[@lead()..@replacement.size - @trail()] }
 
+pub fn Request.is_core(self, text: Str) -> Bool { text == @old_core() or text == @new_core() }
+
 // Changing the core is all that it takes to turn the old wording into the replacement.
 pub proof fn differs_only_in_its_core(request: Request) {
   spec was = request.old_wording.bytes
   claim request.lead() + request.old_core().size + request.trail() == was.size
   claim request.replacement
     == was[..request.lead()] + request.new_core().bytes + was[was.size - request.trail()..]
+}
+
+// The same change, with no more than so many bytes quoted on each side.
+pub fn Request.cut_to(self, lead: Size, trail: Size) -> Request {
+  before = @old_wording[..@lead()].last_bytes(lead)
+  after = @old_wording[@old_wording.size - @trail()..].first_bytes(trail)
+  Request { old_wording: before + @old_core() + after, replacement: before + @new_core() + after }
+}
+
+// Whether it changes which form the character before its core has.
+pub fn Request.changes_a_form(self) -> Bool {
+  wording.has_variation_selector(@old_wording, @lead())
+    or wording.has_variation_selector(@replacement, @lead())
 }
 
 // Whether the text has the whole replacement, with its core from `start` to `end`.
@@ -211,6 +226,13 @@ pub fn Correction.drop_rivals(
 
   @status = :pending
   if @request.stands(text, core) and evidence == :place_alone { @set_status(:done, round) }
+}
+
+// A ruling keeps it with these others, in wordings that stay clear of their changes.
+pub fn Correction.keep(edit self, take cut: Request, named: [Int]) {
+  @request = cut
+  @rivals = @rivals.filter(id => not named.has(id))
+  if @status == :waiting and @rivals.is_empty() { @status = :pending }
 }
 
 pub fn Correction.reject(edit self) {

@@ -1,4 +1,6 @@
 // One entry of the book, with the corrections that are being followed in it.
+part entry_rulings
+
 import error
 import ./cause { Cause }
 import ./collation { Change, Collation, Standing }
@@ -84,6 +86,7 @@ pub table Refusal      | message: error.Sentence {
   already_printed      | "the entry already has the replacement there"
   entry_too_long       | "the entry would be too long"
   no_conflict          | "the correction doesn't conflict with another"
+  same_place           | "two of the corrections change the same place, so they need new wording"
   already_done         | "the correction is done, so request another to undo it"
   already_decided      | "the correction has been rejected or superseded"
   no_such_change       | "the latest proof doesn't have that unrequested change"

@@ -1816,3 +1816,226 @@ test "an entry is deleted by requests that cover all of it, as it's agreed or as
   for old_wording in [first, "配李氏。"] { _ = entry.ask(old_wording, "") }
   for _ in 0..2 { expect entry.after("") == "done done" }
 }
+
+// ## A ruling that keeps corrections
+
+fn Entry.wordings(self) -> Text {
+  @corrections.map(each => "{each.request.old_wording}>{each.request.replacement}").join(" ")
+}
+
+// Makes the requests in either order, each with its position as its id.
+fn in_either_order(manuscript: Str, requests: [Str]) -> Entry {
+  var entry = Entry(manuscript), ids = List.filled_by(requests.size, id => id)
+  if each(false, true) { ids.reverse() }
+  for id in ids {
+    (old_wording, replacement) = requests[id].cut('>')
+    _ = entry.request(id, Request {
+      old_wording,
+      replacement: replacement else panic("it has a >"),
+    })
+  }
+
+  entry.corrections.sort_by(each => each.id)
+  entry
+}
+
+test "a kept correction's quotation stops just short of the nearest other change on each side" {
+  var entry = in_either_order("生于光绪三年二月", [
+    "生于光绪三年二月>卒于光绪三年二月", "于光绪三年二月>于光绪廿八年二月", "年二月>年六月",
+  ])
+  entry.keep([0, 1, 2], 1)
+  expect entry.wordings() == "生于光绪>卒于光绪 于光绪三年>于光绪廿八年 年二月>年六月"
+  expect entry.statuses() == "pending pending pending"
+  expect entry.after("卒于光绪廿八年六月") == "done done done" and entry.changes() == ""
+}
+
+test "corrections to the same place or characters can't both be kept, whatever is printed" {
+  var entry = Entry("德明，配李氏。")
+  _ = entry.ask_for(each("李氏。>李氏。女一。", "配李氏。>配李氏，女一。"))
+  if each(false, true) { _ = entry.after("得明，配李氏。") }
+  _ = entry.ask_for(
+    if entry.wordings().starts_with("李") { "。>。葬东山。" } else { "李氏。>李氏，早卒。" }
+  )
+  _ = entry.after(each("德明，配李氏。", "德明，配李氏。女一。", "德明，配李氏。女一。葬东山。"))
+  expect entry.keep([1, 2], 1) fails :same_place
+
+  var overlapping = in_either_order("光绪三年", ["光绪>同治", each("绪三>武五", "光绪>光某绪")])
+  expect overlapping.keep([0, 1], 1) fails :same_place
+}
+
+test "a kept correction has to be at its own place, exactly" {
+  var entry = in_either_order("生于三年，配李氏，卒于九年", ["三年，配李>五年，配李", "李>季"])
+  _ = entry.after(
+    each(
+      "生于四年，配李氏，卒于九年",
+      "生于三年，妃李氏，卒于九年",
+      "生于三年，李氏，卒于九年",
+      "生于三年，配黎氏，卒于李年",
+      "生于三年，配某季氏，卒于九年",
+      "",
+    )
+  )
+  expect entry.keep([0, 1], 1) fails :wording_not_found
+}
+
+test "a cut wording may occur twice once the correction is printed" {
+  var entry = in_either_order("生于三年，卒于三年", ["生于三年>生于五年", "生于>诞于"])
+  expect entry.keep([0, 1], 1) fails :wording_ambiguous
+  _ = entry.after("生于五年，卒于三年")
+  entry.keep([0, 1], 1)
+  expect entry.statuses() == "done pending" and entry.changes() == ""
+}
+
+test "an extra character beside a kept correction's old wording doesn't keep it open" {
+  var entry = in_either_order("三年，配李氏。", ["三年，配李>五年，配李", "李氏>季氏"])
+  _ = entry.after("三年，配某李氏。")
+  entry.keep([0, 1], 1)
+  expect entry.changes() == "4:>某"
+  expect entry.after(each("五年，配某季氏。", "五年，配季氏。")) == "done done"
+}
+
+test "a kept addition that the printer has begun is still there to be finished" {
+  var entry = in_either_order("配李氏。", ["李氏。>李氏。女一：淑英。", "李>季"])
+  _ = entry.after("配李氏。女一：英。")
+  entry.keep([0, 1], 1)
+  expect entry.changes() == "" and entry.ask("：英", "：淑英") == 0
+  expect entry.after("配季氏。女一：英。") == "partly_done done"
+}
+
+test "a kept correction doesn't quote a character whose form another changes" {
+  var entry = in_either_order("三年，配李氏", ["三年，配李氏>五年，配李氏", "李氏>李\u{E0100}氏"])
+  entry.keep([0, 1], 1)
+  expect entry.corrections[0].request.replacement == "五年，配"
+  expect entry.after("五年，配李\u{E0100}氏") == "done done"
+
+  var one = in_either_order("配李氏", ["李>季", "李氏>李\u{E0100}氏"])
+  expect one.keep([0, 1], 1) fails :same_place
+}
+
+// A text cut into pieces, in which a request changes each odd one to what's `wanted` there.
+data Line { pieces: List<Text>, wanted: List<Text>, leads: List<Int>, trails: List<Int> }
+
+// If it's plain, no character occurs twice.
+fn any_line(edit rng: random.Rng, is_plain: Bool) -> Line {
+  var unused = List.filled_by(60, at => Char.of(u32(0x4E00 + at)) else panic("it's a character"))
+  var line = Line { pieces: [], wanted: [], leads: [], trails: [] }
+  for at in 0..5 + 2 * rng.below(3) {
+    var texts = List<Text>()
+    for _ in 0..2 {
+      plain = Text.from_chars(unused.split_off(unused.size - rng.below(4)))
+      texts.push(if is_plain { plain } else { any_text(edit rng, 3) })
+    }
+
+    line.pieces.push(texts[0])
+    line.wanted.push(texts[at % 2])
+    line.leads.push(rng.below(9))
+    line.trails.push(rng.below(9))
+  }
+
+  line
+}
+
+fn Line.with_made(self, made: [Int]) -> Text {
+  List
+    .filled_by(@pieces.size, at => {
+      if made.has(at) { copy @wanted[at] } else { copy @pieces[at] }
+    })
+    .join("")
+}
+
+// The request for one piece, which quotes only the pieces from `start` to `end`.
+fn Line.request(self, at: Int, start: Int, end: Int) -> Request {
+  before = Text.from_chars(@pieces[start..at].join("").char_list().last_items(@leads[at]))
+  after = Text.from_chars(@pieces[at + 1..end].join("").char_list().first_items(@trails[at]))
+  Request { old_wording: before + @pieces[at] + after, replacement: before + @wanted[at] + after }
+}
+
+// Requests each change in any order, with its position as its id. It's none unless the ticket's
+// first two conditions for keeping them all are met.
+fn Line.disputed(self, edit entry: Entry, edit rng: random.Rng) -> List<Int>? {
+  ids = List.filled_by(@pieces.size / 2, at => 2 * at + 1)
+  var order = copy ids
+  rng.shuffle(edit order)
+  for id in order {
+    request = @request(id, 0, @pieces.size)
+    if (request.old_core(), request.new_core()) != (@pieces[id][..], @wanted[id][..]) {
+      return none
+    }
+
+    if (entry.request(id, request) catch _ { return none }) != id { return none }
+    if entry.collation.span_of(id).start != @pieces[..id].join("").size { return none }
+  }
+
+  if ids.any(id => not entry.rivals_of(id).any(other => ids.has(other))) { return none }
+  if ids[1..].any(id => @pieces[id - 2..id + 1].join("").is_empty()) { return none }
+  ids
+}
+
+// The manuscript may differ from the line, which is then a faulty first proof.
+fn Line.first_proof(self, edit rng: random.Rng) -> Entry {
+  text = @with_made([])
+  var entry = Entry(if rng.below(2) == 0 { any_edit(edit rng, text).made_in(text) } else { text })
+  entry.take_proof(text, 1)
+  entry
+}
+
+// Sends up to two proofs, each with any of the changes made. Returns those that the last has.
+fn Line.print_some(self, edit entry: Entry, ids: [Int], edit rng: random.Rng) -> List<Int> {
+  var made = List<Int>()
+  for _ in 0..rng.below(3) {
+    made = ids.filter(_ => rng.below(2) == 0)
+    entry.take_proof(@with_made(made), 2)
+  }
+
+  made
+}
+
+test "kept corrections are cut as the ticket says, and are done if they're printed" (seed: Int) {
+  var rng = random.new(seed)
+  for _ in 0..10 {
+    line = any_line(edit rng, is_plain: true)
+    var entry = line.first_proof(edit rng)
+    ids = line.disputed(edit entry, edit rng) else continue
+    made = line.print_some(edit entry, ids, edit rng)
+    before = copy entry
+    if ids.any(id => not made.has(id) and line.request(id, id - 1, id + 2).old_wording.is_empty()) {
+      expect entry.keep(ids, 2) fails :wording_ambiguous
+      expect entry == before
+      continue
+    }
+
+    entry.keep(ids, 2)
+    for at, each in entry.corrections {
+      expect each.request == line.request(each.id, each.id - 1, each.id + 2)
+      expect each.cause == before.corrections[at].cause
+      expect (each.status, each.worked_in)
+        == if made.has(each.id) { (Status.done, some(2)) } else { (Status.pending, none) }
+    }
+
+    if made.is_empty() { expect entry.collation.agreed() == before.collation.agreed() }
+    entry.take_proof(line.with_made(ids), 3)
+    expect done_ids(entry.corrections).sorted() == ids
+    if before.collation.agreed() == line.with_made([]) { expect entry.changes() == "" }
+  }
+}
+
+test "a proof with all the kept changes closes them all, among any characters" (seed: Int) {
+  var rng = random.new(seed)
+  for _ in 0..40 {
+    line = any_line(edit rng, is_plain: false)
+    var entry = line.first_proof(edit rng)
+    is_faulty = entry.changes() != ""
+    ids = line.disputed(edit entry, edit rng) else continue
+    _ = line.print_some(edit entry, ids, edit rng)
+    entry.keep(ids, 2) catch :wording_ambiguous { continue }
+    entry.expect_places_are_kept()
+    entry.take_proof(line.with_made(ids), 3)
+    expect done_ids(entry.corrections).sorted() == ids
+    if not is_faulty { expect entry.changes() == "" }
+  }
+}
+
+test "two changes that cancel out aren't kept, since no proof could show them" {
+  var entry = in_either_order("配李氏。", ["配李氏>配氏", "李氏。>李李氏。"])
+  expect entry.keep([0, 1], 1) fails :wording_ambiguous
+}
