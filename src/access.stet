@@ -21,6 +21,8 @@ pub Role is Row
 
 pub type Editor = Staff<Text>
 
+pub fn account_of(editor: Editor) -> Int { editor.id.to_int() else panic("sign_in gives a number") }
+
 // A branch or an editor. The printer can't ask for work that the clan would pay for.
 pub check ClanMember { pub readonly account_id: Int }
 
@@ -88,8 +90,11 @@ pub type Corrections {}
 
 Corrections is tables.Shared {
   name = "correction"
-  fixed = ["volume_id", "entry", "requested_by", "old_wording", "replacement", "cause"]
+  fixed = ["volume_id", "entry", "requested_by", "cause"]
 }
+
+pub type Rulings {}
+Rulings is tables.Shared { name = "ruling" }
 
 pub type Proofs {}
 Proofs is tables.Shared { name = "proof" }
@@ -108,6 +113,10 @@ pub fn entries(volume_id: Int) -> sql.Rows<Entries> {
 }
 
 pub fn corrections() -> sql.Rows<Corrections> { Corrections.rows().read_only() }
+
+pub fn rulings(volume_id: Int) -> sql.Rows<Rulings> {
+  Rulings.rows().where("volume_id = {volume_id}").read_only()
+}
 
 pub fn proofs(volume_id: Int) -> sql.Rows<Proofs> {
   Proofs.rows().where("volume_id = {volume_id}").read_only()
@@ -157,6 +166,10 @@ pub fn entries_to_change(volume: LockedVolume) -> sql.Writable<Entries, sql.Ever
 
 pub fn corrections_to_change(volume: LockedVolume) -> sql.Writable<Corrections, sql.Everyone> {
   Corrections.rows().where("volume_id = {volume.id}")
+}
+
+pub fn rulings_to_add(_: Editor, _: LockedVolume) -> sql.Writable<Rulings, sql.Everyone> {
+  Rulings.rows()
 }
 
 pub fn proofs_to_add(_: LockedVolume) -> sql.Writable<Proofs, sql.Everyone> { Proofs.rows() }

@@ -24,7 +24,13 @@ pub fn add_routes(edit router: http.Router<Text>) {
   router.query("GET /corrections/:id", show_correction)
 }
 
-data CorrectionRow is Row { volume_id: Int, entry: Text, requested_by: Int, correction: Correction }
+data CorrectionRow is Row {
+  volume_id: Int,
+  entry: Text,
+  requested_by: Int,
+  correction: Correction,
+  rulings: List<Int> = [],  // Those that named or made it.
+}
 
 data CorrectionView is Json {
   id: Int,
@@ -38,6 +44,7 @@ data CorrectionView is Json {
   conflicts_with: List<Int>,
   cause: Cause,
   payer: Payer,
+  rulings: List<Int>,
 }
 
 fn CorrectionRow.view(self) -> CorrectionView {
@@ -53,6 +60,7 @@ fn CorrectionRow.view(self) -> CorrectionView {
     conflicts_with: @correction.rivals,
     cause: @correction.cause,
     payer: @correction.cause.payer,
+    rulings: @rulings,
   }
 }
 

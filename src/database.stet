@@ -145,5 +145,23 @@ pub Migrations is db.Schema {
           select volume_id, entry from correction where worked_in is not null and not has_closed)
         """,
     ),
+    db.step(
+      "create_ruling",
+      """
+        create table ruling (
+          id bigserial primary key,
+          volume_id bigint not null,
+          entry text not null,
+          round bigint not null,
+          ruled_by bigint not null references account,
+          note text not null,
+          new_correction bigint references correction,
+          corrections jsonb not null,
+          foreign key (volume_id, entry) references entry);
+        create index ruling_by_entry on ruling (volume_id, entry, id);
+        create index ruling_by_volume on ruling (volume_id, id);
+        alter table correction add column rulings bigint[] not null default array[]::bigint[]
+        """,
+    ),
   ]
 }

@@ -15,14 +15,18 @@ import ./changes
 import ./corrections
 import ./database
 import ./proofs
+import ./rulings
 import ./volumes
 
 fn add_routes(edit router: http.Router<Text>) {
   // Everything that a client adds has a name or a number of its own, so a retry can't add it twice.
+  // A ruling can't be made twice either, since it ends the conflict or the corrections that it
+  // names.
   router.ignore_idempotency_keys()
   accounts.add_routes(edit router)
   volumes.add_routes(edit router)
   corrections.add_routes(edit router)
+  rulings.add_routes(edit router)
   proofs.add_routes(edit router)
   changes.add_routes(edit router)
   bills.add_routes(edit router)

@@ -940,6 +940,215 @@ test "a rival that's printed counts as done, and the other as replacing it" {
   })
 }
 
+// ## Rulings
+
+fn rule(client: TestClient, ids: [Int]) -> Reply {
+  body = json.object().put("corrections", ids.map(id => id)).put("note", "两房都对")
+  client.post("/volumes/1/rulings", body.finish())
+}
+
+fn shown(id: Int, field: Str) -> Text { editor().get("/corrections/{id}").json_at(field) }
+
+fn wordings_of(id: Int) -> Text {
+  found = editor().get("/corrections/{id}")
+  "{found.text_at("old_wording")}>{found.text_at("replacement")}"
+}
+
+// The request is written "old>new".
+fn ask_for(client: TestClient, request: Str) -> Int {
+  (old_wording, replacement) = request.cut('>')
+  ask(client, "12-3", old_wording, replacement else panic("a request has a >")).int_at("id")
+}
+
+fn print_round(round: Int, text: Str) {
+  expect send_proof(editor(), round, ["12-3={text}"]).status() == 201
+}
+
+// After round 1, account 2 requests A and account 4 requests B, in either order. The scene gets the
+// first of those branches, and the two ids.
+fn with_two_sides(
+  manuscript: Str,
+  first_proof: Str,
+  a: Str,
+  b: Str,
+  scene: fn(TestClient, Int, Int),
+) {
+  with_volume(["12-3={manuscript}"], (east, _) => {
+    west = add_account("west", "branch")
+    print_round(1, first_proof)
+    if each(true, false) { return scene(east, ask_for(east, a), ask_for(west, b)) }
+    b_id = ask_for(west, b)
+    scene(east, ask_for(east, a), b_id)
+  })
+}
+
+const full_entry: Str = "德明，生于光绪三年，配李氏，葬东山。"
+const with_year: Str = "德明，生于光绪五年，配李氏，葬东山。"
+const with_wife: Str = "德明，生于光绪三年，配季氏，葬东山。"
+const with_both: Str = "德明，生于光绪五年，配季氏，葬东山。"
+const year_cut: Str = "德明，生于光绪三年，配>德明，生于光绪五年，配"
+const wife_cut: Str = "年，配李氏，葬东山。>年，配季氏，葬东山。"
+
+fn with_whole_lines(scene: fn(TestClient, Int, Int)) {
+  with_two_sides(
+    full_entry,
+    full_entry,
+    "{full_entry}>{with_year}",
+    "{full_entry}>{with_wife}",
+    scene,
+  )
+}
+
+test "two requests that quote a whole line are both kept, and go their own ways" {
+  with_whole_lines((east, a, b) => {
+    ruling = rule(editor(), [a, b])
+    named = [(a, with_year), (b, with_wife)].sorted_by(each => each.0).map(((id, replacement)) => {
+      json.object()
+        .put("id", id)
+        .put("old_wording", full_entry)
+        .put("replacement", replacement)
+        .finish()
+    })
+
+    expect ruling.status() == 201
+    expect ruling.body
+      == `{"id":1,"volume_id":1,"entry":"12-3","round":1,"ruled_by":1,"note":"两房都对",`
+        + `"new_correction":null,"corrections":[`
+        + "{named.join(",")}]}"
+    expect east.get("/volumes/1/rulings").json_at("items.0") == ruling.body
+    expect (wordings_of(a), wordings_of(b)) == (year_cut, wife_cut)
+    expect statuses() == "pending pending"
+    expect [a, b].map(id => shown(id, "requested_by")) == ["2", "4"]
+    expect [a, b].map(id => shown(id, "rulings")) == ["[1]", "[1]"]
+
+    print_round(2, with_year)
+    expect (status_of(a), status_of(b)) == ("done", "missed")
+    print_round(3, with_both)
+    expect is_ready() and billed(3, [a, b]) == "rework alteration 5.00 5.00"
+  })
+}
+
+test "kept corrections still wait for a rival that isn't named" {
+  with_whole_lines((east, a, b) => {
+    third = ask_for(east, "李氏>黎氏")
+    expect rule(editor(), [a, b]).status() == 201
+    expect (wordings_of(a), wordings_of(b)) == (year_cut, wife_cut)
+    expect statuses() == "waiting waiting waiting" and shown(third, "rulings") == "[]"
+    expect [a, b].all(id => shown(id, "conflicts_with") == "[{third}]")
+
+    _ = editor().post("/corrections/{third}/reject", "")
+    print_round(2, with_both)
+    expect is_ready()
+  })
+}
+
+test "kept corrections that the proof has are done at once" {
+  with_whole_lines((_, a, b) => {
+    print_round(2, with_both)
+    expect rule(editor(), [a, b]).int_at("round") == 2
+    expect statuses() == "done done" and is_ready()
+    expect billed(2, [a, b]) == "alteration alteration 10.00 0.00"
+  })
+}
+
+test "a kept correction that's done stays done, and isn't charged again" {
+  with_volume(["12-3={full_entry}"], (east, press) => {
+    print_round(1, full_entry)
+    a = ask_for(east, "{full_entry}>{with_year}")
+    print_round(2, with_year)
+    expect billed(2, [a]) == "alteration 5.00 0.00"
+    b = ask_for(add_account("west", "branch"), "李氏>季氏")
+    expect statuses() == "done waiting"
+
+    expect rule(editor(), [b, a]).status() == 201
+    expect statuses() == "done pending"
+    expect (wordings_of(a), wordings_of(b)) == (year_cut, "李氏>季氏")
+    expect bill(press, "again", 2, [a], "5").text_at("lines.0.reason") == "already_charged"
+    print_round(3, with_both)
+    expect is_ready()
+    print_round(4, with_wife)
+    expect statuses() == "missed done" and shown(a, "reopened") == "true"
+  })
+}
+
+test "an alteration and the mend of a misprint that it quotes are kept, with their own payers" {
+  misprinted = "德明，生于光诸三年，配李氏，葬东山。"
+  with_two_sides(full_entry, misprinted, "光诸三年>光诸五年", "光诸>光绪", (_, a, b) => {
+    expect rule(editor(), [a, b]).status() == 201
+    expect (wordings_of(a), wordings_of(b)) == ("三年>五年", "光诸>光绪")
+    print_round(2, with_year)
+    expect statuses() == "done done" and is_ready()
+    expect billed(2, [a, b]) == "alteration printer_error 5.00 5.00"
+  })
+}
+
+test "a ruling has to name live corrections of one entry, and has a note" {
+  with_volume(["1=王明", "2=王德"], (east, press) => {
+    for (key, name, to) in [("1", "明", "鸣"), ("1", "明", "铭"), ("2", "德", "得")] {
+      _ = ask(east, key, name, to)
+    }
+
+    _ = editor().post("/corrections/2/reject", "")
+    _ = post_volume("卷二", ["1=王明"])
+    _ = east.post("/volumes/2/corrections", `{"entry":"1","old_wording":"明","replacement":"鸣"}`)
+    expect [east, press].all(client => rule(client, [1]).status() == 403)
+    expect rule(editor(), []).status() == 400 and rule(editor(), [9, 9]).status() == 400
+    for note in ["", "注".repeat(1_001)] {
+      body = "\{\"corrections\":[9],\"note\":\"{note}\"}"
+      expect editor().post("/volumes/1/rulings", body).status() == 400
+    }
+
+    expect is_refused(rule(editor(), [1, 2, 3, 4]), 409, "no_such_correction")
+    expect is_refused(rule(editor(), [1, 2, 3]), 409, "different_entries")
+    expect is_refused(rule(editor(), [1, 2]), 409, "already_decided")
+    expect is_refused(rule(editor(), [1]), 409, "no_conflict")
+    expect editor().post("/volumes/3/rulings", `{"corrections":[1],"note":"注"}`).status() == 404
+    expect east.get("/volumes/3/rulings").status() == 404
+  })
+}
+
+test "rulings are listed oldest first, in pages, and by entry" {
+  with_volume(["1=王明德", "2=王明德"], (east, press) => {
+    for key in ["1", "2"] {
+      for to in ["玉明德", "王鸣德", "王明得"] { _ = ask(east, key, "王明德", to) }
+    }
+
+    for ids in [[4, 5], [1, 3], [5, 6]] { expect rule(editor(), ids).status() == 201 }
+    first = press.get("/volumes/1/rulings?limit=2")
+    expect column(first, "items", "entry") == "2 1"
+    expect press.get("/volumes/1/rulings?after={first.text_at("next")}").int_at("items.0.id") == 3
+    of_entry = press.get("/volumes/1/rulings?entry=2")
+    expect of_entry.int_at("items.size") == 2 and shown(5, "rulings") == "[1,3]"
+    expect of_entry.text_at("items.1.corrections.0.old_wording") == "明德"
+  })
+}
+
+test "when a ruling and another decision come at once, only one takes effect" {
+  with_whole_lines((_, a, b) => {
+    (wen, is_uphold) = (add_account("wen", "editor"), each(true, false))
+    replies = tasks.map_index(2, at => {
+      if at == 0 { return rule(editor(), [a, b]).status() }
+      (if is_uphold { wen.post("/corrections/{a}/uphold", "") } else { rule(wen, [b, a]) }).status()
+    })
+
+    expect replies.count(status => status == 409) == 1
+    is_ruled = replies.has(201)
+    expect editor().get("/volumes/1/rulings").int_at("items.size") == if is_ruled { 1 } else { 0 }
+    expect status_of(b) == if is_ruled { "pending" } else { "superseded" }
+  })
+}
+
+test "corrections that an earlier build left waiting can be kept" {
+  test_db.run(main, database.Migrations.steps[..12], inserts: [older_rivals], () => {
+    expect shown(1, "rulings") == "[]"
+    expect is_refused(rule(editor(), each([1, 2], [3, 4])), 409, "same_place")
+    wife = ask(editor(), "exact", "氏。女", "氏，女").int_at("id")
+    _ = editor().post("/corrections/2/reject", "")
+    expect rule(editor(), [1, wife]).status() == 201
+    expect (status_of(1), status_of(wife)) == ("done", "pending")
+  })
+}
+
 // ## Against the model
 
 // Volume 1, whose only entry is "1".
@@ -1019,7 +1228,7 @@ test "the server agrees with the model" (steps: Steps) {
 fn set_up_committee(name: Str) -> Customer {
   chief = add_account("{name} editor", "editor")
   (branch, press) = (add_account("{name} branch", "branch"), add_account("{name} press", "printer"))
-  entries = entries_json(["1=王明生于光绪三年"])
+  entries = entries_json(["1=王明生于光绪三年", "2=生于光绪三年"])
   volume = "/volumes/{chief.post("/volumes", "\{\"title\":\"{name}\",\"entries\":{entries}}").int_at("id")}"
 
   ids = ["鸣", "铭", "名", "民"].map(to => {
@@ -1027,6 +1236,15 @@ fn set_up_committee(name: Str) -> Customer {
     branch.post("{volume}/corrections", body.finish()).int_at("id")
   })
 
+  kept = ["生于光绪五年", "生于同治三年"].map(to => {
+    body = json.object().put("entry", "2").put("old_wording", "生于光绪三年").put("replacement", to)
+    branch.post("{volume}/corrections", body.finish()).int_at("id")
+  })
+
+  _ = chief.post(
+    "{volume}/rulings",
+    json.object().put("corrections", kept).put("note", "注").finish(),
+  )
   _ = chief.post("/corrections/{ids[3]}/reject", "")
   _ = chief.post("/corrections/{ids[0]}/uphold", "")
   _ = press.post("{volume}/proofs", `{"round":1,"entries":[{"key":"1","text":"玉鸣生於光绪三年"}]}`)
