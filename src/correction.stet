@@ -133,7 +133,7 @@ pub table Status | is_open: Bool {
   done           | false
   waiting        | false  // It conflicts with another, until an editor decides.
   rejected       | false
-  superseded     | false  // An editor upheld one that it conflicted with.
+  superseded     | false  // An editor upheld a rival, or ruled in new wording.
 }
 
 pub Status is Json

@@ -24,7 +24,7 @@ pub fn add_routes(edit router: http.Router<Text>) {
   router.query("GET /corrections/:id", show_correction)
 }
 
-data CorrectionRow is Row {
+pub data CorrectionRow is Row {
   volume_id: Int,
   entry: Text,
   requested_by: Int,
@@ -68,6 +68,10 @@ fn find(edit tx: Tx, id: Int) -> CorrectionRow {
   error.found(tx.find<CorrectionRow>(access.corrections(), id))
 }
 
+pub fn next_id(edit tx: Tx) -> Int {
+  row.required(tx.execute_one<Int>("select nextval('correction_id_seq')"))
+}
+
 data NewCorrection is Json { entry: EntryKey, old_wording: Wording, replacement: Wording }
 
 // The reply is 200, with the earlier correction, if one already asks for the same result.
@@ -78,7 +82,7 @@ fn request_correction(
   new: NewCorrection,
 ) -> http.Response {
   volume = access.lock_volume(edit tx, id)
-  new_id = row.required(tx.execute_one<Int>("select nextval('correction_id_seq')"))
+  new_id = next_id(edit tx)
   before = book.load_one(edit tx, id, new.entry)
   var after = copy before
   request = Request { old_wording: new.old_wording, replacement: new.replacement }

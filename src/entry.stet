@@ -89,6 +89,7 @@ pub table Refusal      | message: error.Sentence {
   same_place           | "two of the corrections change the same place, so they need new wording"
   already_done         | "the correction is done, so request another to undo it"
   already_decided      | "the correction has been rejected or superseded"
+  already_requested    | "another correction already asks for the same result"
   no_such_change       | "the latest proof doesn't have that unrequested change"
   too_many_corrections | "the entry has too many corrections"
 }

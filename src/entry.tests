@@ -2039,3 +2039,34 @@ test "two changes that cancel out aren't kept, since no proof could show them" {
   var entry = in_either_order("配李氏。", ["配李氏>配氏", "李氏。>李李氏。"])
   expect entry.keep([0, 1], 1) fails :wording_ambiguous
 }
+
+// ## A ruling in new wording
+
+// The new correction's id is one more than the last one's.
+fn Entry.rule(edit self, ids: [Int], request: Str) -> Correction {
+  (old_wording, replacement) = request.cut('>')
+  id = (@corrections.last()?.id else 0) + 1
+  _ = @reword(
+    ids,
+    id,
+    Request { old_wording, replacement: replacement else panic("it has a >") },
+    1,
+  )
+  @corrections.last() else panic("one was just added")
+}
+
+test "new wording may replace one correction that had no rival, and conflicts as any request does" {
+  var entry = entry_with("光绪三年", ["三>五", "光>同"])
+  expect entry.rule([1], "三>五").status == :pending
+  expect entry.rule([3], "光绪三>光绪六").rivals == [2]
+}
+
+test "the clan doesn't pay again for work that the printer spoiled or lost, in any new wording" {
+  var entry = entry_with("德明，配李氏。", ["李氏。>李氏。女一：淑英。"])
+  for text in [each("女一：英。", "女一：淑贞。", "女一：淑英。"), each("", "女一：英。")] {
+    _ = entry.after("德明，配李氏。{text}")
+  }
+
+  wanted = "德明，配李氏。女一：淑英。{each("", "葬东山。")}"
+  expect entry.rule([1], "{entry.printed}>{wanted}").cause == :printer_error
+}

@@ -142,3 +142,25 @@ fn Entry.close_if_printed(edit self, freed: [Int], round: Round) {
 
   @collation.close(closed(@corrections, were_done))
 }
+
+// ## New wording
+
+// Supersedes these corrections with a new one, which gets this id. Returns them.
+pub fn Entry.reword(
+  edit self,
+  ids: [Int],
+  id: Int,
+  request: Request,
+  round: Round,
+) -> List<Correction> {
+  named = @named(ids)
+  if named.any(each => each.status == :done) { fail Refusal.already_done }
+
+  var ruled = copy self
+  var superseded = ruled.set_aside(ids, round)
+  for edit each in superseded { each.supersede() }
+  if ruled.request(id, request) != id { fail Refusal.already_requested }
+
+  self = ruled
+  superseded
+}

@@ -1082,6 +1082,96 @@ test "an alteration and the mend of a misprint that it quotes are kept, with the
   })
 }
 
+// The new wording is written "old>new".
+fn reword(client: TestClient, ids: [Int], request: Str, note: Str = "两条都收") -> Reply {
+  (old_wording, replacement) = request.cut('>')
+  body = json.object()
+    .put("corrections", ids.map(id => id))
+    .put("note", note)
+    .put("old_wording", old_wording)
+    .put("replacement", replacement else panic("a request has a >"))
+  client.post("/volumes/1/rulings", body.finish())
+}
+
+const married: Str = "德明，配李氏。"
+
+fn with_two_clauses(scene: fn(TestClient, Int, Int)) {
+  with_two_sides(married, married, "李氏。>李氏。女一：淑英。", "李氏。>李氏。葬东山。", scene)
+}
+
+test "two clauses for one place give way to the editor's wording, which the clan pays for once" {
+  with_two_clauses((_, a, b) => {
+    expect is_refused(rule(editor(), [a, b]), 409, "same_place")
+    ruling = reword(editor(), [a, b], "李氏。>李氏。葬东山。女一：淑英。")
+    expect ruling.status() == 201
+      and column(ruling, "corrections", "old_wording") == "李氏。 李氏。"
+    made = ruling.int_at("new_correction")
+    expect statuses() == "superseded superseded pending"
+    expect shown(made, "requested_by") == "1" and shown(made, "payer") == `"clan"`
+    expect [a, b, made].all(id => shown(id, "rulings") == "[{ruling.int_at("id")}]")
+
+    print_round(2, "德明，配李氏。葬东山。女一：淑英。")
+    expect is_ready()
+    expect billed(2, [a, b, made]) == "not_worked_in not_worked_in alteration 5.00 10.00"
+    expect is_refused(reword(editor(), [made], "淑英>淑贞"), 409, "already_done")
+    expect is_refused(reword(editor(), [made, a], "淑英>淑贞"), 409, "already_decided")
+  })
+}
+
+test "new wording for one side frees the other, which is done if it's printed" {
+  with_two_clauses((_, a, b) => {
+    print_round(2, "德明，配李氏。女一：淑英。")
+
+    // Not even that happens if the wording is refused.
+    expect is_refused(reword(editor(), [b], "淑贞。>淑贞。葬东山。"), 409, "wording_not_found")
+    expect statuses() == "waiting waiting"
+
+    made = reword(editor(), [b], "淑英。>淑英。葬东山。").int_at("new_correction")
+    expect (status_of(a), status_of(made)) == ("done", "pending")
+    print_round(3, "德明，配李氏。女一：淑英。葬东山。")
+    expect is_ready()
+  })
+}
+
+test "a ruling that's refused leaves everything as it was" {
+  twice = "德明，生于三年，卒于三年，配李氏。"
+  with_two_sides(twice, twice, "生于三年>生于五年", "生于>诞于", (east, a, b) => {
+    c = ask_for(east, "李氏>季氏")
+    before = east.get("/volumes/1/corrections").body
+    expect is_refused(rule(editor(), [a, b]), 409, "wording_ambiguous")
+    expect is_refused(rule(editor(), [a, c]), 409, "no_conflict")
+    expect is_refused(reword(editor(), [a, b], "生于四年>诞于五年"), 409, "wording_not_found")
+    expect is_refused(reword(editor(), [a, b], "李氏>季氏"), 409, "already_requested")
+    expect is_refused(reword(editor(), [a, b], "李氏>李氏"), 400, "no_change")
+    expect reword(east, [a, b], "生于三年>诞于五年").status() == 403
+    expect reword(editor(), [a, b], "生于三年>诞于五年", note: "").status() == 400
+    for field in ["old_wording", "replacement"] {
+      body = json.object().put("corrections", [99].map(id => id)).put("note", "注").put(field, "生")
+      expect editor().post("/volumes/1/rulings", body.finish()).status() == 400
+    }
+
+    expect east.get("/volumes/1/corrections").body == before
+    expect statuses() == "waiting waiting pending"
+    expect east.get("/volumes/1/rulings").int_at("items.size") == 0
+  })
+}
+
+test "a ruling is saved whole or not at all, whatever fails" {
+  set_time_limit(5m)
+  with_volume([couple], (east, _) => {
+    ids = ["李氏。>李氏。女一。", "李氏。>李氏。葬东山。"].map(request => ask_for(east, request))
+    _ = simulate(() => reword(editor(), ids, "李氏。>李氏。女一。葬东山。"))
+    wait(10s)  // A write goes on after its client is cut off.
+    saved = east.get("/volumes/1/rulings").int_at("items.size")
+    expect (statuses(), shown(ids[0], "rulings"))
+      == if saved == 1 {
+        ("superseded superseded pending", "[{east.get("/volumes/1/rulings").int_at("items.0.id")}]")
+      } else {
+        ("waiting waiting", "[]")
+      }
+  })
+}
+
 test "a ruling has to name live corrections of one entry, and has a note" {
   with_volume(["1=王明", "2=王德"], (east, press) => {
     for (key, name, to) in [("1", "明", "鸣"), ("1", "明", "铭"), ("2", "德", "得")] {

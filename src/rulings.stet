@@ -7,8 +7,10 @@ import server/http { Created, SignedIn }
 import server/row
 import server/verbs { Verbs }
 import ./access { Editor }
-import ./book { Revision }
-import ./correction { Round }
+import ./book { Revision, Wording }
+import ./correction { Correction, Request, Round }
+import ./corrections { CorrectionRow }
+import ./entry { Refusal }
 import ./volumes { Paging }
 
 pub fn add_routes(edit router: http.Router<Text>) {
@@ -24,7 +26,16 @@ type Ids = List<Int>
 
 type Note = Text where 1 <= it.char_count() <= 1_000
 
-data NewRuling is Json { corrections: Ids, note: Note }
+data NewRuling is Json {
+  corrections: Ids,
+  note: Note,
+  old_wording: Wording? = none,
+  replacement: Wording? = none,
+} where (old_wording is none) == (replacement is none), "must have both wordings, or neither"
+
+fn NewRuling.request(self) -> Request? {
+  Request { old_wording: try @old_wording, replacement: try @replacement }
+}
 
 // A correction's wordings before a ruling.
 data Named is Json { id: Int, old_wording: Text, replacement: Text }
@@ -63,8 +74,18 @@ fn add_ruling(editor: Editor, edit tx: Tx, id: Int, new: NewRuling) -> Created<R
   volume = access.lock_volume(edit tx, id)
   key = entry_of(edit tx, id, new.corrections)
   before = book.load_one(edit tx, id, key)
-  var after = copy before
-  after.keep(new.corrections, volume.round) catch refusal { fail refusal.to_error() }
+  var after = copy before, set_aside = List<Correction>(), new_correction: Int? = none
+  {
+    if new.request() is some(request) {
+      new_id = corrections.next_id(edit tx)
+      set_aside = after.reword(new.corrections, new_id, request, volume.round)
+      new_correction = new_id
+    } else {
+      after.keep(new.corrections, volume.round)
+    }
+  } catch Refusal(refusal) {
+    fail refusal.to_error()
+  }
 
   named = before.corrections.filter(each => new.corrections.has(each.id)).map(each => Named {
     id: each.id,
@@ -79,11 +100,21 @@ fn add_ruling(editor: Editor, edit tx: Tx, id: Int, new: NewRuling) -> Created<R
     round: volume.round,
     ruled_by: access.account_of(editor),
     note: new.note,
-    new_correction: none,
+    new_correction,
     corrections: json.AsText(AllNamed(named)),
   }
 
-  book.save(edit tx, volume, [Revision { key, before, after }])
+  book.save(edit tx, volume, [Revision { key, before, after, set_aside }])
+  if new_correction is not none {
+    tx.insert(access.corrections_to_change(volume), CorrectionRow {
+      volume_id: id,
+      entry: key,
+      requested_by: ruling.ruled_by,
+      correction: after.corrections.last() else panic("one was just added"),
+      rulings: [ruling.id],
+    })
+  }
+
   tx.insert(access.rulings_to_add(editor, volume), ruling)
   tx.must_change("""
     update {access.corrections_to_change(volume)} set rulings = array_append(rulings, {ruling.id})
