@@ -15,6 +15,7 @@ import ./align { Part }
 import ./correction { Correction, Request }
 import ./doubling
 import ./misprints { Misprints }
+import ./settlement { Settlement, Stretch }
 import ./wording { Span }
 
 // `marks` has the ids of the corrections that change this passage. A correction's passages are next
@@ -31,7 +32,14 @@ data Origin {
 }
 
 // `agreed` is the part of the agreed text that the correction would have replaced then.
-data Place { id: Int, span: Span, agreed: Text }
+data Place {
+  id: Int,
+  span: Span,
+  agreed: Text,
+  // A ruling's new wording has the first until it closes, and then the agreed text that it got.
+  to_settle: Settlement? = none,
+  settled_as: Text? = none,
+}
 
 fn Origin.ids(self) -> List<Int> { @places.map(place => place.id) }
 
@@ -918,16 +926,27 @@ pub fn Collation.close(edit self, closed: [Correction]) {
   claim @agreed_text() == @printed_text() or @is_agreed_as(old self, except: closed)
 
   owed = @owed_after(closed)
-  if closed is [only] and @is_all_that_changed(only) {
+  settling = closed.filter(each => @has_places_to_settle(each.id))
+  adds_to_owed = owed is some(text)
+    and not settling.is_empty()
+    and text != @printed()
+    and not settling.any(each => @deletes_only_a_misprint(each))
+  agreed_before = if adds_to_owed { @agreed() } else { "" }
+  if closed is [only] and settling.is_empty() and @is_all_that_changed(only) {
     @agree_to_all()
   } else {
     for each in closed {
-      if @agreed() == @printed() { break }
+      if settling.has(each) and @settle(each) { continue }
+      if @agreed() == @printed() { continue }
       @adopt(each.id, each.request.old_core(), each.request.new_core())
     }
   }
 
-  if owed is some(text) { @set_owed(text) }
+  // The intended text gains what a ruling took in, but what the printer left out is still owed.
+  if owed is some(text) {
+    @set_owed(if adds_to_owed { wording.merged(agreed_before, text, @agreed()) } else { text })
+  }
+
   for each in closed {
     if not @misprints.is_empty() { @misprints.close(each, @span_of(each.id), @printed()) }
   }
@@ -980,6 +999,7 @@ fn Collation.adopted(self, id: Int, from: Str, to: Str, text: Str) -> Text {
     if place.agreed == from { return to }
 
     // It has closed before, and mustn't be made twice.
+    if place.settled_as is some(made) and text == made { return text }
     if text == adoption.carried_over(from, to, place.agreed) { return text }
   }
 

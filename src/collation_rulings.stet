@@ -65,3 +65,107 @@ pub fn Collation.move_to(edit self, id: Int, span: Span) {
   @set_printed(0, with_piece_at(pieces, @own_passage(id), span))
   @realign_if_equal()
 }
+
+// ## Corrections that give way to new wording
+
+pub fn Collation.places_of(self, named: [Correction]) -> Settlement {
+  (agreed, printed) = (@agreed(), @printed())
+  places = named.flat_map(each => [@place_of(each, agreed, printed)] + @inherited_from(each))
+  Settlement(agreed, places)
+}
+
+fn Collation.place_of(self, own: Correction, agreed: Str, printed: Str) -> Stretch {
+  // What's printed in a rival addition's passage is in this one's place too.
+  var ids = Set.of([own.id])
+  if @origin_of(own.id) is some((origin, place)) {
+    ids.extend(origin.places.filter(other => other.span == place.span).map(other => other.id))
+  }
+
+  first = @passages.find_where(each => each.marks.any(id => ids.has(id))) else panic("it has one")
+  last = @passages.find_last_where(each => each.marks.any(id => ids.has(id))) else first
+  (before, through) = (@passages[..first], @passages[..last + 1])
+  var place = Stretch {
+    agreed: Span { start: agreed_in(before).size, end: agreed_in(through).size },
+    printed: Span { start: printed_in(before).size, end: printed_in(through).size },
+  }
+
+  // A misprint beside wording that waits can draw it out of its passage.
+  wanted = own.request.new_core()
+  if own.status == :waiting and not agreed.contains(wanted) {
+    spans = wording.places(printed, wanted).map(start => Span { start, end: start + wanted.size })
+    if spans is [span] and span.touches(place.printed) {
+      place.printed = place.printed.joined(span)
+    }
+  }
+
+  place
+}
+
+// A correction that an earlier ruling made also stands for the places that it was to settle.
+fn Collation.inherited_from(self, own: Correction) -> List<Stretch> {
+  (origin, place) = @origin_of(own.id) else return []
+  earlier = place.to_settle else return []
+  in_agreed = wording.differences(earlier.agreed, @agreed())
+  in_printed = wording.differences(origin.printed, @printed())
+  earlier.quoted_by(own.request, place.span, origin.printed).map(each => Stretch {
+    agreed: wording.carried(each.agreed, in_agreed),
+    printed: wording.carried(each.printed, in_printed),
+  })
+}
+
+// Gives a correction that has just been marked the places that it's to settle when it closes.
+pub fn Collation.note_places(edit self, id: Int, places: Settlement) {
+  claim @passages == old @passages and @owed == old @owed
+
+  @change_place(id, place => place.to_settle = copy places)
+}
+
+fn Collation.change_place(edit self, id: Int, change: fn(edit Place)) {
+  claim @passages == old @passages and @owed == old @owed
+
+  for edit origin in @origins {
+    if edit origin.places.first_where(each => each.id == id) is some(place) { change(edit place) }
+  }
+}
+
+pub fn Collation.has_places_to_settle(self, id: Int) -> Bool {
+  @origin_of(id) is some((_, place)) and place.to_settle is not none
+}
+
+// Makes a ruling's new wording part of the agreed text, in the passages that it quotes. Returns
+// false if it quotes none of the places, and so is like any other correction.
+fn Collation.settle(edit self, closed: Correction) -> Bool {
+  claim @printed_text() == (old self).printed_text() and @is_cut_as(old self)
+
+  (origin, place) = @origin_of(closed.id) else return false
+  earlier = copy (place.to_settle else return false)
+  (request, requested_at) = (closed.request, place.span.start)
+  places = earlier.to_adopt(request, place.span, origin.printed)
+  @change_place(closed.id, each => each.to_settle = none)
+  if places.is_empty() { return false }
+
+  (own, spans) = (@own_passage(closed.id), @spans())
+  quote = request.quote_around(spans[own])
+  start = spans.find_where(span => span.touches(quote)) else own
+  quoted = @passages[start..1 + (spans.find_last_where(span => span.touches(quote)) else own)]
+  core = spans[own].shifted(-spans[start].start)
+  printed = printed_in(quoted)
+  agreed = earlier.made_in(
+    agreed_in(quoted),
+    from: core.replaced_in(printed, request.old_core()),
+    to: printed,
+    places: places.map(each => {
+      Stretch { ..each, printed: each.printed.shifted(core.start - requested_at) }
+    }),
+  )
+
+  parts = quoted.map(each => {
+    Part { readings: [each.printed, each.agreed], is_target: not each.marks.is_empty() }
+  })
+
+  for at, piece in align.cut(agreed, parts, :outside) { @passages[start + at].agreed = piece }
+  made = copy @passages[own].agreed
+  @change_place(closed.id, each => each.settled_as = copy made)
+  @realign_if_equal()
+  true
+}

@@ -23,6 +23,11 @@ pub fn Request.old_core(self) -> Str { @old_wording[@lead()..@old_wording.size -
 
 pub fn Request.new_core(self) -> Str { @replacement[@lead()..@replacement.size - @trail()] }
 
+// Where all that it quotes is, if its core has this span.
+pub fn Request.quote_around(self, core: Span) -> Span {
+  Span { start: core.start - @lead(), end: core.end + @trail() }
+}
+
 pub fn Request.is_core(self, text: Str) -> Bool { text == @old_core() or text == @new_core() }
 
 // Changing the core is all that it takes to turn the old wording into the replacement.

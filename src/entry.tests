@@ -1998,7 +1998,15 @@ test "kept corrections are cut as the ticket says, and are done if they're print
     ids = line.disputed(edit entry, edit rng) else continue
     made = line.print_some(edit entry, ids, edit rng)
     before = copy entry
-    if ids.any(id => not made.has(id) and line.request(id, id - 1, id + 2).old_wording.is_empty()) {
+
+    // A proof without the entry closes no deletion, unless they delete all of the agreed text.
+    if line.with_made(ids).is_empty() and entry.collation.agreed() != line.with_made([]) {
+      continue
+    }
+
+    quotes_nothing =
+      ids.any(id => not made.has(id) and line.request(id, id - 1, id + 2).old_wording.is_empty())
+    if quotes_nothing and not entry.printed.is_empty() {
       expect entry.keep(ids, 2) fails :wording_ambiguous
       expect entry == before
       continue
@@ -2069,4 +2077,244 @@ test "the clan doesn't pay again for work that the printer spoiled or lost, in a
 
   wanted = "德明，配李氏。女一：淑英。{each("", "葬东山。")}"
   expect entry.rule([1], "{entry.printed}>{wanted}").cause == :printer_error
+}
+
+// Has the printer carry out the last correction, and nothing else. Returns the changes that are
+// left.
+fn Entry.changes_once_printed(edit self) -> Text {
+  last = copy (@corrections.last() else panic("there's one"))
+  @take_proof(@printed.replace(last.request.old_wording, last.request.replacement), 1)
+  expect done_ids(@corrections).has(last.id)
+  @changes()
+}
+
+// Two clauses wait for one place, and the proof is this.
+fn two_clauses(printed: Str) -> Entry {
+  var entry =
+    in_either_order("德明，配李氏。", ["李氏。>李氏。女一：淑英。", "李氏。>李氏。葬东山。"])
+  _ = entry.after(printed)
+  entry
+}
+
+test "new wording settles only as much of a place as it quotes" {
+  var entry = two_clauses("德明，配李氏。女一：淑英。")
+  (request, left) = each(("淑英。>淑英。葬东山。", "7:>女一："), ("德明>德鸣", "7:>女一：淑英。"))
+  _ = entry.rule([0, 1], request)
+  expect entry.changes_once_printed() == left
+}
+
+test "a misprint that new wording quotes stays listed, even right beside the place or inside its change" {
+  (printed, left) = each(
+    ("德明，配李氏，女一：淑英。", "6:。>，"),
+    ("德明，配李氏女一：淑英。", "6:。>"),
+    ("德明，配李民。女一：淑英。", "5:氏>民"),
+    ("德明配李氏。女一：淑英。", "2:，>"),
+  )
+
+  var entry = two_clauses(printed)
+  _ = entry.rule([0, 1], "{printed}>{printed.replace("德", each("德", "得"))}葬东山。")
+  expect entry.changes_once_printed() == left
+}
+
+test "new wording settles a deletion that the printer had made" {
+  var entry = entry_with("德明，字子厚，配李氏。", ["字子厚，>", "字子厚，>号东山，"])
+  _ = entry.after("德明，配李氏。")
+  _ = entry.rule([1, 2], each("明，配李>明，配季", "德明，>德明，早卒，"))
+  expect entry.changes_once_printed() == ""
+}
+
+test "new wording that never closes settles nothing, unless a later ruling takes it over" {
+  var entry = two_clauses("德明，配李氏。女一：淑英。")
+  first = entry.rule([0, 1], "氏。女一：淑英。>氏。女一：淑英。葬东山。")
+  _ = entry.after(each("德明，配李氏。女一：淑英。", "德明，配李氏。女一：淑英。葬山。"))
+  wanted = "氏。女一：淑英。葬西山。"
+  request = "{entry.printed.trim_prefix("德明，配李")}>{wanted}"
+
+  var rejected = copy entry
+  _ = rejected.reject(first.id, 1)
+  _ = rejected.ask_for(request)
+  expect rejected.changes_once_printed().contains("女一：淑英")
+
+  _ = entry.rule([first.id], request)
+  expect entry.changes_once_printed() == ""
+}
+
+test "new wording that waited settles its places once it's freed, as far as it still quotes them" {
+  var entry = two_clauses("德明，配李氏。女一：淑英。")
+  made = entry.rule([0, 1], "李氏。女一：淑英。>李氏。女一：淑英。葬东山。")
+  rival = entry.ask("李", "季")
+  is_kept = each(true, false)
+  expect entry.after("德明，配{if is_kept { "季" } else { "李" }}氏。女一：淑英。葬东山。")
+    == "waiting waiting"
+  if is_kept { entry.keep([made.id, rival], 1) } else { _ = entry.uphold(made.id, 1) }
+  expect entry.collation.agreed() == entry.printed
+}
+
+test "new wording that's lost and printed again isn't made twice" {
+  var entry = two_clauses("德明，配李民。女一：淑英。")
+  right = "德明，字子厚，配李民。女一：淑英。葬东山。"
+  _ = entry.rule([0, 1], "{entry.printed}>{right}")
+  for text in [right, each("德明，配李民。女一：淑英。", "德明，配李氏。", ""), right] {
+    _ = entry.after(text)
+    expect entry.collation.agreed() == "德明，字子厚，配李氏。女一：淑英。葬东山。"
+  }
+
+  expect entry.statuses() == "done"
+}
+
+test "a ruling doesn't excuse what the printer left out, and the rest of its wording is the clan's" {
+  var entry = entry_with("德明，配李氏。", ["李氏。>李氏。女一：淑英，适张门。"])
+  _ = entry.after("德明，配李氏。女一：英，适门。")
+  _ = entry.rule([1], "女一：英，适门。>女一：淑英，适门。")
+  expect entry.changes_once_printed() == ""
+  expect entry.payer_for("德明，配李氏。女一：淑英，适张门。") == :printer
+  expect entry.payer_for("德明，配李氏。女二：淑英，适门。") == :clan
+}
+
+test "wording that a ruling took in is the clan's, though the printer owes something elsewhere" {
+  var entry = two_clauses("德明，配李氏。女一：淑英。")
+  _ = entry.ask("德明", "德明，字子厚")
+  _ = entry.after("德明，字厚，配李氏。女一：淑英。")
+  _ = entry.reject(2, 1)
+  _ = entry.rule([0, 1], "氏。女一：淑英。>氏。女一：淑英。葬东山。")
+  expect entry.changes_once_printed() == "3:>字厚，"
+  expect entry.cause_of("淑英", "淑贞") == :alteration
+  expect entry.cause_of("字厚", "字子厚") == :printer_error
+}
+
+test "ruling a misprint out doesn't make it the clan's to put back the right character" {
+  var entry = entry_with("王明德，配李氏。", ["明>鸣", "明>铭"])
+  _ = entry.after("王朋德，配李氏。")
+  expect entry.rule([1, 2], "王朋德>王德").cause == :printer_error
+  expect entry.changes_once_printed() == ""
+  expect entry.cause_of("王德", "王明德") == :printer_error
+}
+
+// No character occurs twice in these.
+fn any_words(edit rng: random.Rng, count: Int) -> List<Text> {
+  List.filled_by(count, word => {
+    Text.from_chars(List.filled_by(1 + rng.below(4), at => {
+      Char.of(u32(0x4E00 + 4 * word + at)) else panic("it's a Chinese character")
+    }))
+  })
+}
+
+test "whatever was set in a place, new wording makes it its own, and hides no misprint elsewhere" (
+  seed: Int,
+) {
+  var rng = random.new(seed)
+  for _ in 0..20 {
+    [tail, was, a, b, new, front, back] = any_words(edit rng, 7) else panic("there are seven")
+    (right, faulty) = ("甲乙丙丁", rng.choice(["甲乙丙丁", "甲某丙丁"]) else "")
+    from = rng.choice([was, ""]) else ""
+    var entry = Entry(right + from + tail)
+    var asked: List<Text> = [a, if from.is_empty() or rng.below(2) == 0 { copy b } else { "" }]
+    rng.shuffle(edit asked)
+    for to in asked.first_items(1 + rng.below(2)) {
+      _ = entry.ask(entry.printed, right + to + tail)
+    }
+
+    whole = rng.choice([copy from, a, b, a + b, a + "误"]) else ""
+    set = Text.from_chars(whole.char_list().filter(_ => rng.below(6) > 0))
+    if entry.after(faulty + set + tail) == "done" { continue }
+
+    to = rng.choice([set + new, new + set, a + b, a, new, set]) else ""
+    (start, end) = (rng.choice([front, ""]) else "", rng.choice([tail + back, tail]) else "")
+    wanted = start + faulty + to + end
+    if wanted == entry.printed { continue }
+
+    _ = entry.rule(entry.corrections.map(each => each.id), "{entry.printed}>{wanted}")
+    expect entry.collation.agreed() == right + from + tail
+    changes = entry.unrequested_changes().filter(change => change.at >= 4)
+    if rng.below(2) == 0 and rng.choice(changes) is some(change) { entry.accept(change) }
+
+    expect entry.after(wanted) == "done"
+    expect entry.collation.agreed() == start + right + to + end
+  }
+}
+
+fn Entry.rule_anything(edit self, edit rng: random.Rng, id: Int) {
+  first = rng.choice(@corrections) else return
+  ids = [first.id] + first.rivals.filter(_ => rng.below(3) > 0)
+  if rng.below(2) == 0 { return @keep(ids, 1) }
+
+  change = any_edit(edit rng, @printed)
+  whole = Request { old_wording: @printed, replacement: change.made_in(@printed) }
+  request = if rng.below(2) == 0 { whole } else { change.request_in(@printed, edit rng) }
+  _ = @reword(ids, id, request, 1)
+}
+
+test "rulings among any other steps lose no difference, and no record of work" (seed: Int) {
+  var rng = random.new(seed)
+  var entry = Entry(any_text(edit rng, 12))
+  for id in 0..60 {
+    before = copy entry
+    match rng.below(8) {
+      0 | 1 | 2 => entry.ask_anything(edit rng, id)
+      3 => entry.take_proof(entry.misprinted(edit rng), 1)
+      4 => if rng.choice(entry.corrections) is some(each) {
+        core = entry.collation.span_of(each.id)
+        entry.take_proof(core.replaced_in(entry.printed, each.request.new_core()), 1)
+      }
+      5 => if rng.choice(entry.unrequested_changes()) is some(change) {
+        entry.accept(change)
+        continue
+      }
+      else => entry.rule_anything(edit rng, id) catch _ { expect entry == before }
+    }
+
+    just_closed = closed(entry.corrections, done_ids(before.corrections))
+    expect not just_closed.is_empty() or entry.collation.agreed() == before.collation.agreed()
+    for was in before.corrections {
+      now = entry.corrections.first_where(each => each.id == was.id) else continue
+      expect now.cause == was.cause and (was.worked_in is none or now.worked_in == was.worked_in)
+    }
+
+    entry.expect_places_are_kept()
+    open = entry.corrections.filter(each => each.status.is_open)
+    claim every each in open { entry.collation.has_own_passage(each, open) }
+
+    saved = json.decode<Collation>(json.encode(entry.collation))
+    expect Entry.restore(saved, entry.corrections) == entry
+  }
+
+  for each in copy entry.corrections {
+    _ = entry.reject(each.id, 1) catch _ {}
+  }
+
+  entry.accept_all()
+  expect entry.collation.agreed() == entry.printed
+}
+
+test "the printer pays to make good its work, through any rulings that mend some of it" (
+  seed: Int,
+) {
+  var rng = random.new(seed)
+  for _ in 0..10 {
+    var slots = any_correction(edit rng)
+    var entry = Entry(text_of(slots, slot => slot.is_printed))
+    _ = entry.ask(entry.printed, text_of(slots, slot => slot.is_wanted))
+    if entry.after(set_carelessly(edit slots, edit rng)) != "partly_done" { continue }
+
+    for id in 2..5 {
+      wrong = List
+        .filled_by(slots.size, at => at)
+        .filter(at => slots[at].is_printed != slots[at].is_wanted)
+      at = rng.choice(wrong) else break
+      slots[at].is_printed = slots[at].is_wanted
+      text = text_of(slots, slot => slot.is_printed)
+      request = Request { old_wording: entry.printed, replacement: text }
+      open = entry.open_ids()
+      if open.is_empty() {
+        _ = entry.request(id, request)
+      } else {
+        _ = entry.reword(open, id, request, 1)
+      }
+
+      expect entry.corrections.last()?.cause == :printer_error
+
+      entry.take_proof(text, id)
+      for mend in mends_of(slots) { expect entry.payer_for(mend) != :clan }
+    }
+  }
 }

@@ -160,6 +160,7 @@ pub fn Entry.reword(
   var superseded = ruled.set_aside(ids, round)
   for edit each in superseded { each.supersede() }
   if ruled.request(id, request) != id { fail Refusal.already_requested }
+  ruled.collation.note_places(id, @collation.places_of(named))
 
   self = ruled
   superseded

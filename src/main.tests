@@ -1118,6 +1118,39 @@ test "two clauses for one place give way to the editor's wording, which the clan
   })
 }
 
+test "new wording takes in a clause that the printer had set, but only when it closes" {
+  with_two_clauses((east, a, b) => {
+    print_round(2, "德明，配李氏。女一：淑英。")
+    ruling = reword(editor(), [a, b], "李氏。女一：淑英。>李氏。女一：淑英。葬东山。")
+    made = ruling.int_at("new_correction")
+    expect east.get("/volumes/1/entries").text_at("items.0.agreed") == married
+
+    print_round(3, "德明，配李氏。女一：淑英。葬东山。")
+    expect status_of(made) == "done" and shown(made, "payer") == `"clan"`
+    expect is_ready() and changed_entries() == ""
+    expect whose(ask(east, "12-3", "淑英", "淑贞")) == the_clans
+  })
+}
+
+test "new wording for a spoiled addition is the printer's, and leaves a misprint elsewhere listed" {
+  with_daughter((east, _) => {
+    spoiled = "德鸣，配李氏。女一：英，适门。"
+    right = "德鸣，配李氏。女一：淑英，适张门。"
+    print_round(2, spoiled)
+    b = ask_for(add_account("west", "branch"), "：英>：淑英")
+    made = reword(editor(), [1, b], "{spoiled}>{right}").int_at("new_correction")
+    expect shown(made, "payer") == `"printer"`
+
+    print_round(3, right)
+    expect status_of(made) == "done"
+    expect east.get("/volumes/1/entries").text_at("items.0.agreed")
+      == "德明，配李氏。女一：淑英，适张门。"
+    expect east.get("/volumes/1/changes").json_at("items.0.changes")
+      == `[{"at":1,"agreed":"明","printed":"鸣"}]`
+    expect whose(ask(east, "12-3", "淑英", "淑贞")) == the_clans
+  })
+}
+
 test "new wording for one side frees the other, which is done if it's printed" {
   with_two_clauses((_, a, b) => {
     print_round(2, "德明，配李氏。女一：淑英。")

@@ -127,7 +127,7 @@ fn Misprints.follow(edit self, text: Str) {
 
   runs = if @is_empty() { [] } else { wording.differences(@text, text) }
   for edit place in @places {
-    place.span = carried(place.span, runs)
+    place.span = wording.carried(place.span, runs)
     place.wrong = place.wrong.filter_map(char => kept(char, runs))
   }
 
@@ -139,20 +139,7 @@ fn Misprints.follow(edit self, text: Str) {
 fn kept(char: Span, runs: [Difference]) -> Span? {
   passed = runs.partition_point(run => run.before.end <= char.start)
   if runs.get(passed) is some(next) and next.before.overlaps(char) { return none }
-  char.shifted(growth(runs[..passed]))
-}
-
-// Where a span is after these changes, with any that touch it.
-fn carried(span: Span, runs: [Difference]) -> Span {
-  first = runs.partition_point(run => run.before.end < span.start)
-  end = runs.partition_point(run => run.before.start <= span.end)
-  var whole = span
-  for run in runs[first..end] { whole = whole.joined(run.before) }
-  Span { start: whole.start + growth(runs[..first]), end: whole.end + growth(runs[..end]) }
-}
-
-fn growth(runs: [Difference]) -> Int {
-  if runs.last() is some(run) { run.after.end - run.before.end } else { 0 }
+  char.shifted(wording.growth(runs[..passed]))
 }
 
 fn chars_in(span: Span, text: Str) -> List<Span> {

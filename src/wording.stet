@@ -109,6 +109,20 @@ pub fn difference_at_start(before: Str, after: Str) -> Difference {
   Difference { before: Span { start: 0, end: 0 }, after: Span { start: 0, end: 0 } }
 }
 
+// Where a span is after these changes, with any that touch it.
+pub fn carried(span: Span, runs: [Difference]) -> Span {
+  first = runs.partition_point(run => run.before.end < span.start)
+  end = runs.partition_point(run => run.before.start <= span.end)
+  var whole = span
+  for run in runs[first..end] { whole = whole.joined(run.before) }
+  Span { start: whole.start + growth(runs[..first]), end: whole.end + growth(runs[..end]) }
+}
+
+// How many bytes longer these changes make a text, if they're its first.
+pub fn growth(runs: [Difference]) -> Int {
+  if runs.last() is some(run) { run.after.end - run.before.end } else { 0 }
+}
+
 // The stretch of a text from the first character that it shares with another to the last.
 pub fn shared_span(text: Str, other: Str) -> Span? {
   runs = differences(text, other)
