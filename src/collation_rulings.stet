@@ -16,6 +16,20 @@ pub fn Collation.spans_as_requested(self, id: Int, other: Int) -> (Span, Span)? 
   if origin.printed == other_origin.printed { (place.span, other_place.span) } else { none }
 }
 
+// Takes two corrections with nothing between them. Returns whether the later request is an addition
+// in the other's place, and not one beside its characters.
+pub fn Collation.was_added_in_place(self, first: Correction, second: Correction) -> Bool {
+  (earlier, later) = if first.id < second.id { (first, second) } else { (second, first) }
+  if not later.request.old_core().is_empty() { return false }
+
+  (origin, place) = @origin_of(later.id) else return earlier.request.old_core().is_empty()
+  (before, after) = (origin.printed[..place.span.start], origin.printed[place.span.end..])
+  not [earlier.request.old_core(), earlier.request.new_core()].any(core => {
+    not core.is_empty()
+      and if later == second { before.ends_with(core) } else { after.starts_with(core) }
+  })
+}
+
 // Takes corrections that share no passage, in order, and returns where each is in the latest proof.
 // Their passages can't say, since a proof is cut without looking for wording that waits.
 pub fn Collation.spans_apart(self, named: [Correction]) -> List<Span> {
@@ -70,7 +84,11 @@ pub fn Collation.move_to(edit self, id: Int, span: Span) {
 
 pub fn Collation.places_of(self, named: [Correction]) -> Settlement {
   (agreed, printed) = (@agreed(), @printed())
-  places = named.flat_map(each => [@place_of(each, agreed, printed)] + @inherited_from(each))
+  places = named.flat_map(each => {
+    [without_misprint(@place_of(each, agreed, printed), named, agreed, printed)]
+      + @inherited_from(each)
+  })
+
   Settlement(agreed, places)
 }
 
@@ -99,6 +117,33 @@ fn Collation.place_of(self, own: Correction, agreed: Str, printed: Str) -> Stret
   }
 
   place
+}
+
+// Where a place gets shorter, a misprint right beside it is as few edits if it's taken to be
+// inside. It's outside if the place then reads as one of the corrections has it.
+fn without_misprint(place: Stretch, named: [Correction], agreed: Str, printed: Str) -> Stretch {
+  Span { start, end } = place.printed
+  set = place.printed.of(printed)
+  if set.is_empty() or named.any(each => each.request.is_core(set)) { return place }
+
+  var readings = List<Span>()
+  before = agreed[..place.agreed.start].char_list().last_items(2).reversed()
+  if seems_dropped(before, printed[..start].char_list().last()) {
+    readings.push(Span { start: start + set.first_chars(1).size, end })
+  }
+
+  after = agreed[place.agreed.end..].first_chars(2).char_list()
+  if seems_dropped(after, printed[end..].first_chars(1).char_list().first()) {
+    readings.push(Span { start, end: start + set.first_chars(set.char_count() - 1).size })
+  }
+
+  exact = readings.first_where(span => named.any(each => each.request.is_core(span.of(printed))))
+  Stretch { ..place, printed: exact else place.printed }
+}
+
+// Takes the agreed characters beside a place, nearest first, and the one that's printed there.
+fn seems_dropped(agreed: [Char], printed: Char?) -> Bool {
+  not agreed.is_empty() and agreed.first() != printed and agreed.get(1) == printed
 }
 
 // A correction that an earlier ruling made also stands for the places that it was to settle.
@@ -144,14 +189,15 @@ fn Collation.settle(edit self, closed: Correction) -> Bool {
   @change_place(closed.id, each => each.to_settle = none)
   if places.is_empty() { return false }
 
-  (own, spans) = (@own_passage(closed.id), @spans())
-  quote = request.quote_around(spans[own])
-  start = spans.find_where(span => span.touches(quote)) else own
-  quoted = @passages[start..1 + (spans.find_last_where(span => span.touches(quote)) else own)]
-  core = spans[own].shifted(-spans[start].start)
+  (start, end) = @quoted_range(closed)
+  (own, quoted) = (@own_passage(closed.id), @passages[start..end])
+  core = @span_of(closed.id).shifted(-printed_in(@passages[..start]).size)
   printed = printed_in(quoted)
   agreed = earlier.made_in(
-    agreed_in(quoted),
+    @agreed(),
+    part: Span { start: 0, end: agreed_in(quoted).size }.shifted(
+      agreed_in(@passages[..start]).size
+    ),
     from: core.replaced_in(printed, request.old_core()),
     to: printed,
     places: places.map(each => {
@@ -168,4 +214,22 @@ fn Collation.settle(edit self, closed: Correction) -> Bool {
   @change_place(closed.id, each => each.settled_as = copy made)
   @realign_if_equal()
   true
+}
+
+// The range of passages that a correction quotes, with any unmarked one right at the edge.
+fn Collation.quoted_range(self, done: Correction) -> (Int, Int) {
+  (own, spans) = (@own_passage(done.id), @spans())
+  quote = done.request.quote_around(spans[own])
+  var start = own, end = own + 1
+  while start > 0 and spans[start].start > quote.start { start -= 1 }
+  while end < spans.size and spans[end].start < quote.end { end += 1 }
+  if start > 0 and spans[start].start == quote.start and @passages[start - 1].marks.is_empty() {
+    start -= 1
+  }
+
+  if end < spans.size and spans[end].start == quote.end and @passages[end].marks.is_empty() {
+    end += 1
+  }
+
+  (start, end)
 }

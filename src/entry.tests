@@ -703,6 +703,17 @@ Kept is Subject {
     @set_aside += @entry.reject(id, @round) catch refusal { panic("{refusal}") }
   }
 
+  fn keep(edit self, ids: [Int]) -> Text {
+    @entry.keep(ids, @round) catch refusal { return "{refusal}" }
+    ""
+  }
+
+  fn reword(edit self, ids: [Int], request: Request) -> Int {
+    @next_id += 1
+    @set_aside += @entry.reword(ids, @next_id, request, @round) catch refusal { panic("{refusal}") }
+    @next_id
+  }
+
   fn accept(edit self, change: Change) {
     @entry.accept(change) catch refusal { panic("{refusal}") }
   }
@@ -767,6 +778,15 @@ test "a long dispute agrees with the model" (field: Four, moves: List<(Four, Thr
     1 => :print_one(field, n)
     2 => if n == 2 { :accept(field) } else { :uphold(field, n) }
     else => if n == 2 { :bill(0) } else { :reject(field, n) }
+  }))
+}
+
+test "a long dispute with rulings agrees with the model" (field: Four, moves: List<(Four, Three)>) {
+  compare_with_model(moves.map(((kind, n)) => match kind {
+    0 => Step.ask(field, n)
+    1 => :print_one(field, n)
+    2 => :reword(field, n)
+    else => [Step.keep(field), :accept(field), :bill(0)][n]
   }))
 }
 
@@ -2000,9 +2020,8 @@ test "kept corrections are cut as the ticket says, and are done if they're print
     before = copy entry
 
     // A proof without the entry closes no deletion, unless they delete all of the agreed text.
-    if line.with_made(ids).is_empty() and entry.collation.agreed() != line.with_made([]) {
-      continue
-    }
+    is_faulty = entry.collation.agreed() != line.with_made([])
+    if is_faulty and [made, ids].any(some_ids => line.with_made(some_ids).is_empty()) { continue }
 
     quotes_nothing =
       ids.any(id => not made.has(id) and line.request(id, id - 1, id + 2).old_wording.is_empty())
@@ -2114,6 +2133,45 @@ test "a misprint that new wording quotes stays listed, even right beside the pla
   var entry = two_clauses(printed)
   _ = entry.rule([0, 1], "{printed}>{printed.replace("德", each("德", "得"))}葬东山。")
   expect entry.changes_once_printed() == left
+}
+
+test "a misprint right beside a place stays listed, though the place has become shorter" {
+  var entry = in_either_order("生于光绪廿八年，", ["廿八>五", "廿八>六"])
+  (printed, left) = each(("生于光诸五年，", "3:绪>诸"), ("生于光绪五牛，", "5:年>牛"))
+  _ = entry.after(printed)
+  _ = entry.rule([0, 1], "{printed}>{printed}卒。")
+  expect entry.changes_once_printed() == left
+}
+
+test "new wording leaves alone what has been agreed beside it since the ruling" {
+  compare_with_model(
+    each(
+      [Step.print_one(1, 2), :ask(1, 1), :ask(1, 0), :ask(2, 1), :reword(2, 1), :print_one(2, 1)],
+      [Step.ask(1, 1), :ask(2, 1), :reword(2, 1), :print_one(1, 1), :print(0, 2, 1, 0)],
+      [Step.ask(1, 1), :reword(1, 2), :print_one(0, 2), :accept(0), :print(1, 2, 0, 0)],
+    )
+  )
+}
+
+test "an addition isn't kept with a correction in whose empty place it was requested" {
+  var entry = Entry("德明，女淑英。")
+  _ = entry.ask("女淑英。", "女贞。")
+  _ = entry.after("德明，女。")
+  _ = entry.ask("女。", "女秀。")
+  _ = entry.after(each("德明，女。", "德明，女贞。", "德明，女秀。"))
+  expect entry.keep([1, 2], 1) fails :same_place
+}
+
+test "corrections side by side are kept, though they were requested in different proofs" {
+  var requests: List<Str> = ["绪三年>绪五年", each("光绪>光武", "光绪>光绪帝")]
+  if each(false, true) { requests.reverse() }
+  var entry = entry_with("德明，光绪三年", requests[..1])
+  _ = entry.after("得明，光绪三年")
+  _ = entry.ask_for(requests[1])
+  reign = if requests.has("光绪>光武") { "光武" } else { "光绪帝" }
+  _ = entry.after("德明，{each("光绪", reign)}{each("三", "五")}年")
+  entry.keep([1, 2], 1)
+  expect entry.after("德明，{reign}五年") == "done done" and entry.changes() == ""
 }
 
 test "new wording settles a deletion that the printer had made" {

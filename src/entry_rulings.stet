@@ -65,11 +65,10 @@ fn Entry.change_one_place(self, first: Correction, second: Correction) -> Bool {
     return a == b or b.start < a.end
   }
 
-  // One that waits can also stand on what's printed of a rival right beside it.
+  // Unless it's exact, one that waits also stands on what's printed of a rival right beside it.
   (a, b) = (@collation.standing_of(first).core, @collation.standing_of(second).core)
-  are_additions = first.request.old_core().is_empty() and second.request.old_core().is_empty()
   are_exact = first.request.is_core(a.of(@printed)) and second.request.is_core(b.of(@printed))
-  (a == b or a.overlaps(b)) and (are_additions or are_exact)
+  (are_exact and a.overlaps(b)) or (a.touches(b) and @collation.was_added_in_place(first, second))
 }
 
 // Returns each correction's cut wordings, and its place in the text.

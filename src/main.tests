@@ -1299,6 +1299,12 @@ Served is Subject {
     expect editor().post("/corrections/{id}/reject", "").text_at("status") == "rejected"
   }
 
+  fn keep(edit self, ids: [Int]) -> Text { rule(editor(), ids).text_at("code") }
+
+  fn reword(edit self, ids: [Int], request: Request) -> Int {
+    reword(editor(), ids, "{request.old_wording}>{request.replacement}").int_at("new_correction")
+  }
+
   fn accept(edit self, change: Change) {
     body = "\{\"entry\":\"1\",\"change\":{json.encode(change)}}"
     expect editor().post("/volumes/1/changes/accept", body).status() == 200

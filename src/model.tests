@@ -14,6 +14,8 @@ pub trait Subject {
   take_proof(edit self, text: Str, round: Int)
   uphold(edit self, id: Int)
   reject(edit self, id: Int)
+  keep(edit self, ids: [Int]) -> Text  // It returns the refusal's code.
+  reword(edit self, ids: [Int], request: Request) -> Int
   accept(edit self, change: Change)
   bill(edit self, round: Int, ids: [Int]) -> List<Payer>
   corrections(self) -> List<Seen>
@@ -164,6 +166,8 @@ pub type Step =
   | print_one(Four, Three)
   | uphold(Four, Three)
   | reject(Four, Three)
+  | keep(Four)
+  | reword(Four, Three)  // For all of a field's corrections.
   | accept(Four)
   | bill(Three)  // For the proof so many rounds ago.
 
@@ -183,17 +187,34 @@ fn Model.ask(edit self, edit subject: any Subject, at: Int, to: Str) {
   field = copy @fields[at]
   if to == field.printed or @would_stand_beside(at, to) { return }
 
-  next = if at == @fields.size - 1 { "。" } else { "" }
-  id = subject.request(Request {
-    old_wording: "{field.label}{field.printed}{next}",
-    replacement: "{field.label}{to}{next}",
-  })
-
+  id = subject.request(@request_for(at, to))
   if @followed_in(at).first_where(index => @asked[index].to == to) is some(same) {
     expect id == @asked[same].id
     return
   }
 
+  @add(edit subject, id, at, to)
+}
+
+fn Model.request_for(self, at: Int, to: Str) -> Request {
+  Field { label, printed, .. } = @fields[at]
+  next = if at == @fields.size - 1 { "。" } else { "" }
+  Request { old_wording: "{label}{printed}{next}", replacement: "{label}{to}{next}" }
+}
+
+// The corrections are superseded, and the wording is then a request like any other.
+fn Model.reword(edit self, edit subject: any Subject, at: Int, to: Str) {
+  named = @followed_in(at)
+  if named.is_empty() or named.any(index => @asked[index].status == :done) { return }
+  if to == @fields[at].printed or @would_stand_beside(at, to) { return }
+
+  id = subject.reword(named.map(index => @asked[index].id), @request_for(at, to))
+  for index in named { @asked[index].status = :superseded }
+  @add(edit subject, id, at, to)
+}
+
+fn Model.add(edit self, edit subject: any Subject, id: Int, at: Int, to: Str) {
+  field = copy @fields[at]
   expect @asked.all(each => each.id != id)
   payer = field.payer_for(to) else (subject.corrections().last() else panic("one was added")).payer
   @asked.push(Asked { id, field: at, from: field.printed, to, payer })
@@ -303,6 +324,19 @@ fn Model.take_step(edit self, edit subject: any Subject, step: Step) {
       @asked[rejected].status = :rejected
       @judge(at, false)
     }
+    :keep(at) => {
+      // A field is one place, so its corrections can't all be kept. But once it has been empty,
+      // what the printer sets there could be beside an addition or a deletion, and not in its
+      // place.
+      named = @followed_in(at).map(index => copy @asked[index])
+      may_be_beside = named.any(each => each.from.is_empty() or each.to.is_empty())
+        and named.any(each => each.from != named[0].from)
+      if named.is_empty() or may_be_beside { return }
+
+      ids = named.map(each => each.id)
+      expect subject.keep(ids) == if ids.size == 1 { "no_conflict" } else { "same_place" }
+    }
+    :reword(at, value) => @reword(edit subject, at, copy @fields[at].values[value])
     :accept(at) => @accept(edit subject, at)
     :bill(ago) => @bill(edit subject, @round - ago)
   }

@@ -94,22 +94,46 @@ pub fn Settlement.to_adopt(self, request: Request, core: Span, text: Str) -> Lis
   apart(places)
 }
 
-// Returns part of today's agreed text, once the new wording has turned the same part of the proof
+// Returns a part of today's agreed text, once the new wording has turned the same part of the proof
 // from `from` into `to`. The places' printed spans are in `from`.
-pub fn Settlement.made_in(self, agreed: Str, from: Str, to: Str, places: [Stretch]) -> Text {
+pub fn Settlement.made_in(
+  self,
+  agreed: Str,
+  part: Span,
+  from: Str,
+  to: Str,
+  places: [Stretch],
+) -> Text {
   printed = cut_at(from, places.map(each => each.printed))
-  var earlier = cut_at(@agreed, places.map(each => each.agreed))
-  earlier[0] = earlier[0].last_bytes(agreed.size)
-  earlier[earlier.size - 1] = earlier[earlier.size - 1].first_bytes(agreed.size)
-
-  // The earlier text says whether characters that the printer dropped were in a place or beside it.
-  was = align.cut(agreed, parts_for(earlier, printed), :inside)
+  was = align.cut(
+    part.of(agreed),
+    parts_for(@likely_pieces(agreed, part, places), printed),
+    :inside,
+  )
   wanted = changed_pieces(printed, Request { old_wording: from, replacement: to }, was)
   List
     .filled_by(was.size, at => {
       if at % 2 == 1 { copy wanted[at] } else { changed_beside(was[at], printed[at], wanted[at]) }
     })
     .join("")
+}
+
+// How that part was cut at the time of the ruling, with what has been replaced outside the places
+// since. This says whether characters that the printer dropped were in a place or beside it.
+fn Settlement.likely_pieces(self, agreed: Str, part: Span, places: [Stretch]) -> List<Text> {
+  var then = wording.carried(part, wording.differences(agreed, @agreed))
+  for each in places { then = then.joined(each.agreed) }
+
+  spans = places.map(each => each.agreed.shifted(-then.start))
+  var pieces = cut_at(then.of(@agreed), spans)
+  for _, run in reverse wording.differences(then.of(@agreed), part.of(agreed)) {
+    if run.before.is_empty() or spans.any(span => span.overlaps(run.before)) { continue }
+    passed = spans.count(span => span.end <= run.before.start)
+    Span { start, end } = run.before.shifted(-(spans.get(passed - 1)?.end else 0))
+    pieces[2 * passed].replace_range(start, end, run.after.of(part.of(agreed)))
+  }
+
+  pieces
 }
 
 // Returns the spans' texts as the odd pieces, and what's around them as the even ones.
