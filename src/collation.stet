@@ -922,33 +922,36 @@ pub fn Collation.close(edit self, closed: [Correction]) {
     @agreed_text() == (old self).agreed_text() and @remembered() == (old self).remembered()
   }
 
-  // Unless that makes the proof right, the agreed text changes only in their own passages.
-  claim @agreed_text() == @printed_text() or @is_agreed_as(old self, except: closed)
+  // Unless that makes the proof right, or one is a ruling's new wording, the agreed text changes
+  // only in their own passages.
+  claim @agreed_text() == @printed_text()
+    or @is_agreed_as(old self, except: closed)
+    or closed.any(each => (old self).has_places_to_settle(each.id))
 
   owed = @owed_after(closed)
   settling = closed.filter(each => @has_places_to_settle(each.id))
-  adds_to_owed = owed is some(text)
-    and not settling.is_empty()
-    and text != @printed()
-    and not settling.any(each => @deletes_only_a_misprint(each))
-  agreed_before = if adds_to_owed { @agreed() } else { "" }
-  if closed is [only] and settling.is_empty() and @is_all_that_changed(only) {
-    @agree_to_all()
+  if settling.is_empty() {
+    @adopt_all(closed)
+    if owed is some(text) { @set_owed(text) }
   } else {
-    for each in closed {
-      if settling.has(each) and @settle(each) { continue }
-      if @agreed() == @printed() { continue }
-      @adopt(each.id, each.request.old_core(), each.request.new_core())
-    }
-  }
-
-  // The intended text gains what a ruling took in, but what the printer left out is still owed.
-  if owed is some(text) {
-    @set_owed(if adds_to_owed { wording.merged(agreed_before, text, @agreed()) } else { text })
+    @close_with_rulings(closed, settling, owed)
   }
 
   for each in closed {
     if not @misprints.is_empty() { @misprints.close(each, @span_of(each.id), @printed()) }
+  }
+}
+
+fn Collation.adopt_all(edit self, closed: [Correction]) {
+  claim @printed_text() == (old self).printed_text() and @is_cut_as(old self)
+  claim if closed.is_empty() { self == old self }
+  claim @agreed_text() == @printed_text() or @is_agreed_as(old self, except: closed)
+
+  if closed is [only] and @is_all_that_changed(only) { return @agree_to_all() }
+
+  for each in closed {
+    if @agreed() == @printed() { break }
+    @adopt(each.id, each.request.old_core(), each.request.new_core())
   }
 }
 

@@ -177,8 +177,32 @@ pub fn Collation.has_places_to_settle(self, id: Int) -> Bool {
   @origin_of(id) is some((_, place)) and place.to_settle is not none
 }
 
+// Takes corrections that have just closed, those of them that have places to settle, and the
+// intended text with them all made.
+fn Collation.close_with_rulings(
+  edit self,
+  closed: [Correction],
+  settling: [Correction],
+  owed: Str?,
+) {
+  claim @printed_text() == (old self).printed_text() and @is_cut_as(old self)
+
+  agreed_before = @agreed()
+  deletes_a_misprint = settling.any(each => @deletes_only_a_misprint(each))
+  for each in closed {
+    invariant @printed_text() == (old self).printed_text() and @is_cut_as(old self)
+
+    if not @settle(each) { @adopt_all([each]) }
+  }
+
+  // The intended text gains what a ruling took in, but what the printer lost is still owed.
+  text = owed else return
+  is_as_owed = deletes_a_misprint or text == @printed()
+  @set_owed(if is_as_owed { text } else { wording.merged(agreed_before, text, @agreed()) })
+}
+
 // Makes a ruling's new wording part of the agreed text, in the passages that it quotes. Returns
-// false if it quotes none of the places, and so is like any other correction.
+// false for any other correction, and for one that quotes none of its places.
 fn Collation.settle(edit self, closed: Correction) -> Bool {
   claim @printed_text() == (old self).printed_text() and @is_cut_as(old self)
 

@@ -40,6 +40,9 @@ pub proof fn differs_only_in_its_core(request: Request) {
 
 // The same change, with no more than so many bytes quoted on each side.
 pub fn Request.cut_to(self, lead: Size, trail: Size) -> Request {
+  // A proof would need `common_prefix` to claim that it's the longest.
+  tested claim result.old_core() == @old_core() and result.new_core() == @new_core()
+
   before = @old_wording[..@lead()].last_bytes(lead)
   after = @old_wording[@old_wording.size - @trail()..].first_bytes(trail)
   Request { old_wording: before + @old_core() + after, replacement: before + @new_core() + after }
