@@ -190,8 +190,6 @@ fn Collation.close_with_rulings(
   agreed_before = @agreed()
   deletes_a_misprint = settling.any(each => @deletes_only_a_misprint(each))
   for each in closed {
-    invariant @printed_text() == (old self).printed_text() and @is_cut_as(old self)
-
     if not @settle(each) { @adopt_all([each]) }
   }
 

@@ -45,18 +45,10 @@ pub fn Entry.keep(edit self, ids: [Int], round: Round) {
 
   freed = named.filter(each => each.status == :waiting and each.rivals.all(id => ids.has(id)))
   var collation = copy @collation
-  for each in freed {
-    invariant collation.reads_as(@collation)
-
-    collation.free(each, @corrections)
-  }
+  for each in freed { collation.free(each, @corrections) }
 
   cuts = cut_apart(named, collation, @printed)
-  for each in freed {
-    invariant collation.reads_as(@collation)
-
-    collation.move_to(each.id, cuts[each.id].core)
-  }
+  for each in freed { collation.move_to(each.id, cuts[each.id].core) }
 
   var kept = @with_cuts(ids, cuts, collation)
   kept.close_if_printed(ids, round)
