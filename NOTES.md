@@ -55,6 +55,7 @@ None.
 - A correction that closes doesn't add to the agreed text what's already there: what it puts back, or what an editor accepted of it while it waited. Wording that shares less than half its characters with what's there is taken to be new, so a rival's addition that was accepted stays beside it. A rival's replacement that was accepted gives way to it.
 - A ruling that keeps corrections needs each to be the rival of another that it names, and no two to change the same place or characters. Each keeps its id, requester, cause and record of work, and its conflicts with unnamed corrections.
 - A kept correction's quotation is cut back to stop just short of the nearest other named change on each side. It then has to be at its place in the latest proof, as its replacement, or as old wording that occurs once.
+- An addition that's requested right beside another correction's characters isn't in the same place, so both can be kept.
 - A variation selector counts as part of the character before it, so a quotation stops short of a character whose form another kept correction changes, and changing that character too is `same_place`.
 - A replacement with extra characters right beside its change isn't at its place. Extra characters beside a kept correction's old wording are an unrequested change once the ruling frees it, unless they're the printer's start on an addition.
 - Corrections aren't kept if a proof with all their changes wouldn't close them all, as when two cancel out. The refusal is `wording_ambiguous`.
