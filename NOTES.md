@@ -1,7 +1,7 @@
 # Notes
 
 ## Open questions
-None.
+- Should a volume be ready before each of its entries has been in a proof? The ticket makes a partial proof a round like any other, so round 1 may be partial. The entries that it doesn't list then count as printed just as in the manuscript, and the volume can be ready though nobody has seen them in type.
 
 ## Rules that must always hold
 1. A correction is done only while the latest proof has exactly the requested characters, at the place that was asked for.
@@ -17,11 +17,15 @@ None.
 11. Corrections that a ruling keeps never work against each other: once they're open, a proof that makes all their changes, and nothing else, closes them all.
 12. A ruling takes effect whole or not at all, and changes the agreed text only by closing a correction.
 13. No ruling makes the clan pay twice for one correction, or for fixing the printer's error.
+14. A partial proof changes nothing about an entry that it doesn't list.
+15. An entry that a partial proof lists gets just the result that a whole proof with the same text for it would give.
 
 ## Other rules
+- A partial proof is a proof of just the entries that it lists. Any other keeps its printed text, which counts as the latest proof's in all of these rules. Its next proof is the next that's whole or lists it, and only a whole proof or an empty text leaves it out.
+- A partial proof's totals and findings cover only the entries that it lists. The volume's counts and readiness cover them all.
 - The clan's agreed text is the manuscript, with each correction that has closed and each change that an editor accepted.
 - An editor changes the agreed text only through corrections and acceptances.
-- A proof can't be withdrawn. The next round replaces it.
+- A proof can't be withdrawn. The next round replaces it, or if that's partial, the entries that it lists.
 - Wording that an editor has accepted is the clan's own from then on. Accepting all the changes in a spoiled correction's place also accepts what was left out or left in there.
 - A correction keeps the cause that it was given when it was requested.
 - Altering what the printer got right, inside a correction that never closed, is the printer's.
@@ -34,10 +38,10 @@ None.
 - An entry's key gives its place, and the order in a proof is ignored.
 - Nothing is normalized. Simplified, traditional and compatibility forms, variation selectors, punctuation and spaces all count.
 - The old wording has to occur exactly once in the entry's latest proof, or in the manuscript before the first.
-- An entry that a proof leaves out has an empty text. An empty old wording adds an entry, and an empty replacement deletes the wording.
+- An entry that a whole proof leaves out has an empty text. An empty old wording adds an entry, and an empty replacement deletes the wording.
 - A request for the same result as an unfinished correction gets that one back, with 200. An addition that's already printed there is refused. One that waits isn't given back once other wording is printed in its place.
 - A proof that's the agreed text with every open correction made closes them all, however the last one was spoiled, if it has what they quote.
-- Every open correction is checked by the next proof, even one that came just before it.
+- Every open correction is checked by its entry's next proof, even one that came just before it.
 - A correction is missed if the characters that it changes are as they were, or its entry is left out. Anything else that isn't exact is partly done, including an extra character right beside them.
 - A proof that leaves an entry out closes no deletion in it, unless the requests delete the whole entry. One that was done and quotes nothing stays done.
 - A deletion is missed while its old wording is anywhere in the entry, except in a copy that it was meant to leave, or that the clan has asked for or accepted. Once an editor accepts such a copy, the next proof can close it.
@@ -46,7 +50,7 @@ None.
 - Two requests conflict if they change the same place, or if one changes characters that the other quotes. Sharing unchanged characters is no conflict.
 - For that rule, a waiting request that's printed exactly counts as if it were done. Each other one that waits there counts as replacing whatever the printer has set in that place, with its quoted characters on either side. If extra characters are right beside it, even accepted ones, it isn't exact.
 - A correction that's done stays done while a later rival waits. If a proof loses it, it waits too.
-- A request that's freed from waiting, by an uphold, a ruling or the rejection of its rivals, is done at once if the latest proof has exactly what it asked for, in its place. It counts as worked in that round. Otherwise it's pending, and the next proof checks it like any other. The order and the number of its rivals make no difference.
+- A request that's freed from waiting, by an uphold, a ruling or the rejection of its rivals, is done at once if the latest proof has exactly what it asked for, in its place. It counts as worked in the volume's latest round, even a partial one that didn't list its entry. Otherwise it's pending, and the next proof checks it like any other. The order and the number of its rivals make no difference.
 - Until a request is freed, printing it is an unrequested change.
 - Extra characters right beside a freed request count against it, even a rival's, unless they were there when it was requested or an editor has accepted them.
 - Characters that the printer dropped beside a correction are still reported, unless the correction puts them back. Other wording in their very place replaces them if it has a character for each, or if it stands between two that are put back.
