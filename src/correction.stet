@@ -135,7 +135,7 @@ pub fn Evidence.allows_done(self, was_done: Bool) -> Bool {
 
 // The printer has to work on a correction while it's open.
 pub table Status | is_open: Bool {
-  pending        | true  // No proof has come since it was requested.
+  pending        | true  // No proof of its entry has come since it was requested.
   missed         | true
   partly_done    | true
   done           | false

@@ -163,5 +163,6 @@ pub Migrations is db.Schema {
         alter table correction add column rulings bigint[] not null default array[]::bigint[]
         """,
     ),
+    db.step("add_partial", "alter table proof add column partial boolean not null default false"),
   ]
 }

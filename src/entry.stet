@@ -11,7 +11,7 @@ import ./wording { Span }
 pub const max_chars = 4_000
 pub const max_corrections = 200
 
-// An entry that a proof leaves out has an empty text.
+// An entry that a whole proof leaves out has an empty text.
 pub type Entry {
   pub readonly printed: Text,
   pub readonly collation: Collation,

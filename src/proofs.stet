@@ -59,6 +59,7 @@ fn finding_of(revision: Revision) -> Finding? {
 data Summary is Json, Row {
   volume_id: Int,
   round: Round,
+  partial: Bool,
   done: Int = 0,
   partly_done: Int = 0,
   missed: Int = 0,
@@ -76,7 +77,8 @@ fn Summary.add(edit self, finding: Finding) {
   @unrequested_changes += finding.unrequested_changes.size
 }
 
-data NewProof is Json { round: Round, entries: VolumeText }
+// A partial proof has just the pages that were revised, and says nothing of the other entries.
+data NewProof is Json { round: Round, entries: VolumeText, partial: Bool = false }
 
 // Entries are checked a batch at a time. That limits how many are in memory, and how long the
 // transaction and the core's other requests have to wait.
@@ -106,12 +108,15 @@ fn add_proof(_: PrinterOrEditor, edit tx: Tx, id: Int, new: NewProof) -> Created
     fail error.conflict("the volume's next round is {next_round}", code: "wrong_round")
   }
 
-  // The entries that the proof leaves out are checked too.
+  // The entries that a whole proof leaves out are checked too.
   var texts = Map<Text, Str>()
-  for key in tx.all<Text>("select key from {access.entries(id)}") { texts[key] = "" }
+  if not new.partial {
+    for key in tx.all<Text>("select key from {access.entries(id)}") { texts[key] = "" }
+  }
+
   for each in new.entries { texts[each.key] = each.text }
 
-  var summary = Summary { volume_id: id, round: new.round }
+  var summary = Summary { volume_id: id, round: new.round, partial: new.partial }
   for keys in batches(texts) {
     for finding in check_entries(edit tx, volume, new.round, keys, texts) { summary.add(finding) }
   }
