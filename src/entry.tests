@@ -690,10 +690,12 @@ Kept is Subject {
     @entry.request(@next_id, request) catch refusal { panic("{refusal}") }
   }
 
-  fn take_proof(edit self, text: Str, round: Int) {
+  fn take_proof(edit self, text: Str, round: Int, _is_partial: Bool) {
     @round = round
     @entry.take_proof(text, round)
   }
+
+  fn take_proof_of_another(edit self, round: Int) { @round = round }
 
   fn uphold(edit self, id: Int) {
     @set_aside += @entry.uphold(id, @round) catch refusal { panic("{refusal}") }

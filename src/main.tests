@@ -1442,7 +1442,9 @@ test "a proof that an earlier build saved isn't partial" {
 
 // ## Against the model
 
-// Volume 1, whose only entry is "1".
+const bystander: Str = "2=文华"
+
+// Entry "1" of volume 1. Its other entry is always printed as it's agreed.
 data Served { east: TestClient, press: TestClient, bills: Int = 0 }
 
 fn read_list<T: Json + Owned>(reply: Reply, list: Str) -> List<T> {
@@ -1457,8 +1459,18 @@ Served is Subject {
     ask(@east, "1", request.old_wording, request.replacement).int_at("id")
   }
 
-  fn take_proof(edit self, text: Str, round: Int) {
-    expect send_proof(@press, round, ["1={text}"]).status() == 201
+  fn take_proof(edit self, text: Str, round: Int, is_partial: Bool) {
+    sent = if is_partial {
+      send_pages(@press, round, ["1={text}"])
+    } else {
+      send_proof(@press, round, ["1={text}", bystander])
+    }
+
+    expect sent.status() == 201
+  }
+
+  fn take_proof_of_another(edit self, round: Int) {
+    expect totals(send_pages(@press, round, [bystander])) == [0, 0, 0, 0, 0]
   }
 
   fn uphold(edit self, id: Int) { expect upheld(id) != "waiting" }
@@ -1513,7 +1525,7 @@ type Steps = List<Step> where it.size <= 40
 test "the server agrees with the model" (steps: Steps) {
   set_time_limit(5m)
   var model = Model.new()
-  with_volume(["1={model.printed()}"], (east, press) => {
+  with_volume(["1={model.printed()}", bystander], (east, press) => {
     var served = Served { east, press }
     model.compare(edit served, steps)
   })

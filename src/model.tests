@@ -11,7 +11,8 @@ pub data Seen { id: Int, status: Status, is_reopened: Bool, payer: Payer }
 
 pub trait Subject {
   request(edit self, request: Request) -> Int
-  take_proof(edit self, text: Str, round: Int)
+  take_proof(edit self, text: Str, round: Int, is_partial: Bool)
+  take_proof_of_another(edit self, round: Int)  // A partial one, which doesn't list the entry.
   uphold(edit self, id: Int)
   reject(edit self, id: Int)
   keep(edit self, ids: [Int]) -> Text  // It returns the refusal's code.
@@ -164,6 +165,8 @@ pub type Step =
   | ask(Four, Three)
   | print(Three, Three, Three, Three)
   | print_one(Four, Three)
+  | revise(Four, Three)  // The same, in a partial proof.
+  | revise_another
   | uphold(Four, Three)
   | reject(Four, Three)
   | keep(Four)
@@ -238,7 +241,7 @@ fn Model.accept_losses(edit self, edit subject: any Subject, at: Int, to: Str) {
   }
 }
 
-fn Model.print(edit self, edit subject: any Subject, values: [Text]) {
+fn Model.print(edit self, edit subject: any Subject, values: [Text], is_partial: Bool = false) {
   @round += 1
   for at, value in values {
     if value != @fields[at].printed { @fields[at].is_spoiled = false }
@@ -246,7 +249,7 @@ fn Model.print(edit self, edit subject: any Subject, values: [Text]) {
     @judge(at, true)
   }
 
-  subject.take_proof(@printed(), @round)
+  subject.take_proof(@printed(), @round, is_partial)
 }
 
 // An editor keeps all that's printed in one field.
@@ -299,10 +302,14 @@ fn Model.take_step(edit self, edit subject: any Subject, step: Step) {
       values = [a, b, c, d]
       @print(edit subject, List.filled_by(4, at => copy @fields[at].values[values[at]]))
     }
-    :print_one(at, value) => {
+    :print_one(at, value) | :revise(at, value) => {
       var values = @fields.map(field => copy field.printed)
       values[at] = @fields[at].values[value]
-      @print(edit subject, values)
+      @print(edit subject, values, is_partial: step is :revise(_, _))
+    }
+    :revise_another => {
+      @round += 1
+      subject.take_proof_of_another(@round)
     }
     :uphold(at, which) => {
       followed = @followed_in(at)
