@@ -12,7 +12,7 @@ import server/test_db
 import ./cause { Payer }
 import ./collation { Change }
 import ./correction { Request, Status }
-import ./model { Model, Seen, Step, Subject }
+import ./model { Four, Model, Seen, Step, Subject }
 
 with scenarios
 
@@ -1424,6 +1424,100 @@ test "a first proof may be partial, and the other entries keep the manuscript's 
   with_volume([deming, wenfu], (east, press) => {
     expect totals(send_pages(press, 1, [deming])) == [0, 0, 0, 0, 0] and is_ready()
     expect east.get("/volumes/1/entries?key=12-2").text_at("items.0.printed") == "文富，配李氏。"
+  })
+}
+
+test "of two partial proofs for one round, one is taken and the other changes nothing" {
+  with_three_entries(wenfu, (east, press) => {
+    _ = [ask_year(east), ask_wife(east)]
+    (senders, pages) = ([press, editor()], [deming_revised, wenfu_revised])
+    replies = tasks.map_index(2, at => send_pages(senders[at], 2, [pages[at]]).status())
+    expect replies.sorted() == [201, 409]
+    expect statuses() == if replies[0] == 201 { "done pending" } else { "pending done" }
+  })
+}
+
+test "a request that comes with a partial proof of another entry stays pending" {
+  with_three_entries(wenfu, (east, press) => {
+    replies = tasks.map_index(2, at => {
+      if at == 0 { ask(east, "12-1", "三年", "五年") } else { send_pages(press, 2, [wenfu]) }
+    })
+
+    expect replies.all(reply => reply.status() == 201) and statuses() == "pending"
+  })
+}
+
+// What happens to one of four entries. The manuscript lacks the last.
+type Event = ask(Four) | revise(Four) | uphold | reject
+
+const page_texts: List<Text> = ["配李氏。", "配季氏。", "配黎氏。葬东山。", ""]
+
+// Returns the next round. Some of the requests and decisions are refused.
+fn play(history: [(Four, Event)]) -> Int {
+  var round = 1
+  for (key, event) in history {
+    match event {
+      :ask(wanted) => {
+        found = editor().get("/volumes/1/entries?key={key}")
+        printed = column(found, "items", "printed")
+        _ = ask(editor(), "{key}", printed, page_texts[wanted])
+      }
+      :revise(text) => {
+        expect send_pages(editor(), round, ["{key}={page_texts[text]}"]).status() == 201
+        round += 1
+      }
+      :uphold | :reject => {
+        found = editor().get("/volumes/1/corrections?entry={key}")
+        last = found.int_at("items.size") - 1
+        if last < 0 { continue }
+        decision = if event == :uphold { "uphold" } else { "reject" }
+        _ = editor().post("/corrections/{found.int_at("items.{last}.id")}/{decision}", "")
+      }
+    }
+  }
+
+  round
+}
+
+// Every row that's saved about an entry, by its key.
+fn saved_rows() -> Map<Text, List<Text?>> {
+  var by_key = Map.of(["0", "1", "2", "3"], key => (copy key, List<Text?>()))
+  for row in test_db.rows("""
+    select key, saved::text from entry saved
+    union all select entry, saved::text from correction saved
+    union all select entry, saved::text from finding saved
+    order by 2
+    """) {
+    by_key[row[0] else panic("a key isn't null")].push(row[1])
+  }
+
+  by_key
+}
+
+type History = List<(Four, Event)> where it.size <= 30
+
+test "a partial proof saves what a whole one would for its entries, and nothing for the rest" (
+  history: History,
+  texts: [Four; 4],
+  is_listed: [Bool; 4],
+) {
+  set_time_limit(5m)
+  pages = List.filled_by(4, key => "{key}={page_texts[texts[key]]}")
+  listed = [0, 1, 2, 3].filter(key => is_listed[key])
+  var expected = Map<Text, List<Text?>>()
+  manuscript = ["0=配李氏。", "1=配李氏。", "2=配李氏。"]
+  with_volume(manuscript, (_, press) => {
+    round = play(history)
+    expected = saved_rows()
+    expect send_proof(press, round, pages.map(page => page[..])).status() == 201
+    after = saved_rows()
+    for key in listed { expected["{key}"] = after["{key}"] }
+  })
+
+  with_volume(manuscript, (_, press) => {
+    sent = send_pages(press, play(history), listed.map(key => pages[key][..]))
+    expect sent.status() == if listed.is_empty() { 400 } else { 201 }
+    expect saved_rows() == expected
   })
 }
 
