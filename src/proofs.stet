@@ -86,6 +86,12 @@ const batch_entries = 100
 const batch_bytes = 30_000
 
 fn batches(texts: Map<Text, Str>) -> List<List<Text>> {
+  claim every batch in result {
+    every key in batch { texts.has(key) }
+  }
+
+  claim every key, _ in texts { result.any(batch => batch.has(key)) }
+
   var full = List<List<Text>>(), keys = List<Text>(), bytes = 0
   for key, text in texts {
     if keys.size == batch_entries or bytes >= batch_bytes {
@@ -102,6 +108,18 @@ fn batches(texts: Map<Text, Str>) -> List<List<Text>> {
 }
 
 fn add_proof(_: PrinterOrEditor, edit tx: Tx, id: Int, new: NewProof) -> Created<Summary> {
+  // A partial proof has no entry checked that it doesn't list.
+  claim before check_entries(_, _, _, keys, _) {
+    if new.partial {
+      every key in keys { new.entries.any(each => each.key == key) }
+    }
+  }
+
+  // A listed entry is checked against its own text and round, whether or not the proof is partial.
+  claim before check_entries(_, _, round, _, texts) {
+    round == new.round and every each in new.entries { texts.get(each.key) == each.text }
+  }
+
   volume = access.lock_volume(edit tx, id)
   next_round = volume.round + 1
   if new.round != next_round {
@@ -114,7 +132,13 @@ fn add_proof(_: PrinterOrEditor, edit tx: Tx, id: Int, new: NewProof) -> Created
     for key in tx.all<Text>("select key from {access.entries(id)}") { texts[key] = "" }
   }
 
-  for each in new.entries { texts[each.key] = each.text }
+  for at, each in new.entries {
+    invariant every key, _ in texts {
+      not new.partial or new.entries[..at].any(listed => listed.key == key)
+    }
+
+    texts[each.key] = each.text
+  }
 
   var summary = Summary { volume_id: id, round: new.round, partial: new.partial }
   for keys in batches(texts) {
