@@ -1534,6 +1534,46 @@ test "a proof that an earlier build saved isn't partial" {
   })
 }
 
+// ## A deletion beside a slip
+
+const sons: Str = "生子三：文富、文贵、文华。"
+const two_sons: Str = "生子三：文富、文华。"
+const wives: Str = "配李氏，继配王氏，葬东山。"
+
+fn with_first_proof(manuscript: Str, first_proof: Str, scene: fn()) {
+  with_volume(["12-3={manuscript}"], (_, _) => {
+    send_entry(1, first_proof)
+    scene()
+  })
+}
+
+test "a deletion beside a doubling, a swap or a stray name is done only while its wording is gone" {
+  (manuscript, faulty, deleted, right) = each(
+    (sons, "生子三：文富、文富、文贵、文华。", "文贵、", two_sons),
+    (wives, "配李氏，配继王氏，葬东山。", "配李氏，", "继配王氏，葬东山。"),
+    (sons, "生子三：文富、文贵、文荣、文华。", "文贵、", two_sons),
+  )
+  with_first_proof(manuscript, faulty, () => {
+    _ = request(deleted, "")
+    send_entry(2, manuscript)
+    expect statuses() == "missed" and not is_ready()
+    expect billed(2, [1]).ends_with(" 0.00 5.00")
+
+    send_entry(3, right)
+    expect statuses() == "done" and agreed_text() == right and is_ready()
+    send_entry(4, manuscript)
+    expect statuses() == "missed" and shown(1, "reopened") == "true" and not is_ready()
+  })
+}
+
+test "deleting a clause beside a doubled one leaves none of it in the agreed text" {
+  with_first_proof(wives, "配李氏，继配王氏，继配王氏，葬东山。", () => {
+    _ = request("配李氏，", "")
+    send_entry(2, "继配王氏，葬东山。")
+    expect statuses() == "done" and agreed_text() == "继配王氏，葬东山。" and is_ready()
+  })
+}
+
 // ## Against the model
 
 const bystander: Str = "2=文华"
