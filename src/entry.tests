@@ -2378,3 +2378,97 @@ test "the printer pays to make good its work, through any rulings that mend some
     }
   }
 }
+
+// ## A slip beside a correction
+// Each entry is a list of names or clauses, with their marks, and no two are the same.
+
+fn any_family(edit rng: random.Rng) -> List<Text> {
+  if rng.below(2) == 0 {
+    var sons: List<Text> = ["文富、", "文贵、", "文华、", "文昌、", "文盛、"]
+    rng.shuffle(edit sons)
+    return ["生子："] + sons[..3 + rng.below(3)] + ["文兴。"]
+  }
+
+  var clauses: List<Text> = [
+    "字子厚，", "号东山，", "配李氏，", "继配王氏，", "生于光绪三年，", "卒于民国五年，", "早卒，",
+  ]
+  rng.shuffle(edit clauses)
+  clauses[..4 + rng.below(3)] + ["葬东山。"]
+}
+
+// Some that the family doesn't have. They may begin as its own do.
+fn newcomers(family: [Text], edit rng: random.Rng) -> List<Text> {
+  var new: List<Text> = if family[0] == "生子：" {
+    ["文荣、", "文容、", "文达、", "永康、"]
+  } else {
+    ["继配张氏，", "配陈氏，", "生于同治九年，", "无出，"]
+  }
+
+  rng.shuffle(edit new)
+  new
+}
+
+type Slip = doubled | stray | swapped | misprinted | shortened | dropped
+
+// Returns a name or a clause as the printer sets it. No slip touches its mark but the last.
+fn Slip.made_in(self, clause: Str, stray: Str, edit rng: random.Rng) -> Text {
+  var chars = clause.char_list()
+  match self {
+    :doubled => return clause + clause
+    :stray => return if rng.below(2) == 0 { stray + clause } else { clause + stray }
+    :swapped => {
+      at = rng.below(chars.size - 2)
+      chars.swap(at, at + 1)
+    }
+    :misprinted => chars[rng.below(chars.size - 1)] = '某'
+    :shortened => _ = chars.remove(rng.below(chars.size - 1))
+    :dropped => return ""
+  }
+
+  Text.from_chars(chars)
+}
+
+// Returns the family with one of these slips in a neighbor of the clause at `own`.
+fn slipped_beside(family: [Text], own: Int, slips: [Slip], edit rng: random.Rng) -> List<Text> {
+  var printed = copy family
+  at = if own == 0 or rng.below(2) == 0 { own + 1 } else { own - 1 }
+  slip = rng.choice(slips) else panic("there's one")
+  printed[at] = slip.made_in(family[at], newcomers(family, edit rng)[0], edit rng)
+  printed
+}
+
+fn with_clause(clauses: [Text], at: Int, clause: Str) -> Text {
+  clauses[..at].join("") + clause + clauses[at + 1..].join("")
+}
+
+test "no slip beside the clan's own wording makes a difference to deleting it" (seed: Int) {
+  var rng = random.new(seed)
+  for _ in 0..20 {
+    family = any_family(edit rng)
+    own = rng.below(family.size - 2) + (if family[0] == "生子：" { 1 } else { 0 })
+    slips: List<Slip> = [:doubled, :stray, :swapped]
+    faulty = slipped_beside(family, own, slips, edit rng)
+    var entry = Entry(family.join(""))
+    entry.take_proof(faulty.join(""), 1)
+    _ = entry.ask_among(edit rng, faulty, own, own + 1, "")
+    quotes_the_slip = not family.join("").contains(entry.corrections[0].request.old_wording)
+
+    for round in 2..=4 {
+      before = copy entry.corrections[0]
+      printed = rng.choice([faulty, family, slipped_beside(family, own, slips, edit rng)]) else []
+      if rng.below(2) == 0 {
+        entry.take_proof(printed.join(""), round)
+        expect entry.statuses() == "missed" and entry.corrections[0].worked_in == before.worked_in
+      } else {
+        is_as_requested = printed == faulty and before.status == :pending
+        entry.take_proof(without(printed, own), round)
+        if is_as_requested or (printed == family and not quotes_the_slip) {
+          expect entry.statuses() == "done"
+        }
+      }
+
+      expect entry.collation.agreed()
+        == if entry.corrections[0].has_closed { without(family, own) } else { family.join("") }
+    }
+  }
+}
