@@ -19,6 +19,7 @@
 13. No ruling makes the clan pay twice for one correction, or for fixing the printer's error.
 14. A partial proof changes nothing about an entry that it doesn't list.
 15. An entry that a partial proof lists gets just the result that a whole proof with the same text for it would give.
+16. A deletion is never done while its wording is still printed in its place.
 
 ## Other rules
 - A partial proof is a proof of just the entries that it lists. Any other keeps its printed text, which counts as the latest proof's in all of these rules. Its next proof is the next that's whole or lists it, and only a whole proof or an empty text leaves it out.
@@ -46,6 +47,7 @@
 - A proof that leaves an entry out closes no deletion in it, unless the requests delete the whole entry. One that was done and quotes nothing stays done.
 - A deletion is missed while its old wording is anywhere in the entry, except in a copy that it was meant to leave, or that the clan has asked for or accepted. Once an editor accepts such a copy, the next proof can close it.
 - It's missed, too, if what it takes out is still in its place and the printer changed only what it quotes, or took out a clause that looks like it.
+- A doubling, a swap or a stray name beside the clan's own wording makes no difference to deleting it. The deletion is missed while that wording is printed, takes it out of the agreed text on closing, and reopens if it comes back.
 - The characters that a replacement quotes unchanged count too. If the printer mends an error among them, the correction stays partly done, until an editor rejects it and accepts the change.
 - Two requests conflict if they change the same place, or if one changes characters that the other quotes. Sharing unchanged characters is no conflict.
 - For that rule, a waiting request that's printed exactly counts as if it were done. Each other one that waits there counts as replacing whatever the printer has set in that place, with its quoted characters on either side. If extra characters are right beside it, even accepted ones, it isn't exact.

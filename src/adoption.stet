@@ -2,6 +2,7 @@
 // That's only a question where the agreed text isn't what the correction was requested against: the
 // printer had made an error there, or an editor has accepted a change since.
 import ./align { Part, Strays }
+import ./clauses
 import ./correction { Request }
 import ./doubling
 import ./wording { Span }
@@ -12,8 +13,8 @@ pub data Site {
   from: Text,
   to: Text,
   after: Text,
-  quotes_before: Bool = true,  // If so it goes ahead of any characters that aren't printed there.
-  quotes_after: Bool = true,
+  lead: Size = 1,  // The bytes that it quotes on each side.
+  trail: Size = 1,
 }
 
 pub fn Site.new(request: Request, before: Str, after: Str) -> Site {
@@ -22,16 +23,54 @@ pub fn Site.new(request: Request, before: Str, after: Str) -> Site {
     from: request.old_core(),
     to: request.new_core(),
     after,
-    quotes_before: request.lead() > 0,
-    quotes_after: request.trail() > 0,
+    lead: request.lead(),
+    trail: request.trail(),
   }
 }
 
-// Returns the correction's part of the agreed text when it's requested.
+// A request, with just what it quotes on each side.
+pub fn Site.quoted(request: Request) -> Site {
+  was = request.old_wording
+  Site(request, was[..request.lead()], was[was.size - request.trail()..])
+}
+
+// Adding 文荣、 before 文华 has the core 荣、文, which runs on into the next name. This returns
+// that much of the name.
+pub fn Site.overhang(self) -> Text {
+  if not @from.is_empty() and not @to.is_empty() { return "" }
+
+  tail = clauses.overhang(@from + @to)
+  if tail.size <= @lead and @before.ends_with(tail) { tail } else { "" }
+}
+
+// The same change, made where that name begins.
+pub fn Site.on_clauses(self) -> Site {
+  overhang = @overhang()
+  Site {
+    before: @before[..@before.size - overhang.size],
+    from: (overhang + @from)[..@from.size],
+    to: (overhang + @to)[..@to.size],
+    after: overhang + @after,
+    lead: @lead - overhang.size,
+    trail: @trail + overhang.size,
+  }
+}
+
+// Returns the correction's part of the agreed text when it's requested. That runs on as its core
+// does, unless the name that follows is a misprint.
 pub fn Site.part_of(self, text: Str) -> Span {
-  site = doubling.undoubled(self, text)
-  own = site.piece_of(text, [site.from], :outside)
-  site.restored_in(text, rather_than: own) else site.widened(text, own)
+  (own, overhang) = (doubling.undoubled(@on_clauses(), text).found_in(text), @overhang())
+  runs_on = text[own.start..].starts_with(overhang) and text[own.end..].starts_with(overhang)
+  if runs_on { own.shifted(overhang.size) } else { own }
+}
+
+fn Site.found_in(self, text: Str) -> Span {
+  if @intact_in(text) is some(own) and not own.is_empty() {
+    return @moved_in(text, own) else @widened(text, own)
+  }
+
+  own = @piece_of(text, [@from], :outside)
+  @restored_in(text, rather_than: own) else @widened(text, own)
 }
 
 // Returns its part after it has waited, which was `earlier` before. Whatever an editor has accepted
@@ -46,17 +85,109 @@ pub fn Site.part_after_waiting(self, text: Str, earlier: Str) -> Span {
   if is_replaced and not reach.is_beside_misprint { reach.loose } else { @gathered(text, reach) }
 }
 
+// ## The clan's own wording
+// The fewest edits can't say where that is, since a slip beside it could as well reach into it.
+
+// Where the agreed text has just the characters that the correction replaces, unless they're a
+// misprint or a spare copy that happens to read the same.
+fn Site.intact_in(self, text: Str) -> Span? {
+  found = try @likeliest_in(text)
+  if found.has_landmark or @is_needed_at(text, found.own) { found.own } else { none }
+}
+
+// `whole_sides` counts the sides on which all of the text is as it's printed.
+data Candidate { own: Span, has_landmark: Bool, has_quotation: Bool, whole_sides: Int, fit: Int }
+
+fn Site.likeliest_in(self, text: Str) -> Candidate? {
+  (landmarks, agreed) = (@landmarks(text), Set.of(clauses.spans(text)))
+  candidates = wording.places(text, @from).map(start => {
+    (own, shift) = (Span { start, end: start + @from.size }, start - @before.size)
+    fit = @fit(text, own)
+    same = Span { start: @before.size - fit.before, end: @before.size + @from.size + fit.after }
+    Candidate {
+      own,
+      has_landmark: landmarks.any(each => same.holds(each) and agreed.has(each.shifted(shift))),
+      has_quotation: fit.before >= @lead and fit.after >= @trail,
+      whole_sides: [text[..own.start] == @before, text[own.end..] == @after].count(each => each),
+      fit: fit.size(),
+    }
+  })
+
+  candidates.max_by(each => (each.has_landmark, each.has_quotation, each.whole_sides, each.fit))
+}
+
+// The printed clauses that a correction is in, or else between, unless the agreed text has fewer
+// copies of them.
+fn Site.landmarks(self, text: Str) -> List<Span> {
+  printed = @before + @from + @after
+  core = Span { start: @before.size, end: @before.size + @from.size }
+  all = clauses.spans(printed)
+  var near = all.filter(each => each.overlaps(core))
+  if near.is_empty() {
+    next = all.partition_point(each => each.start < core.start)
+    near.extend(all[max(next - 1, 0)..min(next + 1, all.size)])
+  }
+
+  var spare = Map<Text, Int>()
+  for each in clauses.split(printed) { spare.increment(each) }
+  for each in clauses.split(text) { spare.get_or_insert(each, 0) -= 1 }
+  near.filter(each => spare[each.of(printed)] <= 0)
+}
+
+// Whether the texts have the most in common if the replaced characters are this span, and have less
+// without them.
+fn Site.is_needed_at(self, text: Str, own: Span) -> Bool {
+  most = wording.in_common(text, @before + @from + @after)
+  around =
+    wording.in_common(text[..own.start], @before) + wording.in_common(text[own.end..], @after)
+  around + @from.char_count() >= most
+    and (@from.is_empty() or wording.in_common(text, @before + @after) < most)
+}
+
+// ## A correction that mends a slip
+
 // Wording that the printer moved can be lined up in either of its places. This returns where the
 // agreed text already reads as the correction would leave it, if its surroundings fit better there.
 fn Site.restored_in(self, text: Str, rather_than: Span) -> Span? {
   own = @piece_of(text, [@to], :inside)
   is_exact = own.of(text) == @to and @reach(text, own).loose == own
-  if is_exact and @fit(text, own) > @fit(text, rather_than) { own } else { none }
+  if is_exact and @fit(text, own).size() > @fit(text, rather_than).size() { own } else { none }
 }
 
-// How many bytes right beside a span are as they were printed beside the correction.
-fn Site.fit(self, text: Str, own: Span) -> Int {
-  text[..own.start].common_suffix(@before).size + text[own.end..].common_prefix(@after).size
+// The same, for a correction whose old characters are at `own`. A slip beside those can make
+// another place fit better by chance, so it takes more to show that they were moved or doubled.
+fn Site.moved_in(self, text: Str, own: Span) -> Span? {
+  is_doubled = @before.ends_with(@from) or @after.starts_with(@from)
+  if (is_doubled or not @to.is_empty()) and @restored_in(text, rather_than: own) is some(place) {
+    (here, there) = (@fit(text, place), @fit(text, own))
+    is_no_worse = here.before >= there.before and here.after >= there.after
+    if is_no_worse and (is_doubled or not own.touches(place)) { return place }
+  }
+
+  place = (try @made().likeliest_in(text)).own
+  has_both_neighbors = clauses.split(text[..place.start]).last() == clauses.split(@before).last()
+    and clauses.split(text[place.end..]).first() == clauses.split(@after).first()
+  is_no_worse = @fit(text, place).size() >= @fit(text, own).size()
+  if has_both_neighbors and is_no_worse and not own.touches(place) { place } else { none }
+}
+
+// The site once its correction is made.
+fn Site.made(self) -> Site { Site { ..copy self, from: @to } }
+
+// ## Lining up the texts
+
+fn point(at: Size) -> Span { Span { start: at, end: at } }
+
+// How many bytes on each side of a span are as they were printed beside the correction.
+data Fit { before: Size, after: Size }
+
+fn Fit.size(self) -> Int { @before + @after }
+
+fn Site.fit(self, text: Str, own: Span) -> Fit {
+  Fit {
+    before: text[..own.start].common_suffix(@before).size,
+    after: text[own.end..].common_prefix(@after).size,
+  }
 }
 
 fn Site.piece_of(self, text: Str, take readings: List<Text>, strays: Strays) -> Span {
@@ -96,8 +227,7 @@ fn Site.gathered(self, text: Str, reach: Reach) -> Span {
   Reach { own, loose, is_beside_misprint } = reach
   shared = @wording_in(loose.of(text), own.of(text).char_count()) else {
     if not own.is_empty() or is_beside_misprint { return own }
-    at = if @quotes_before { loose.start } else { loose.end }
-    return Span { start: at, end: at }
+    return point(if @lead > 0 { loose.start } else { loose.end })
   }
 
   wanted = Span { start: loose.start + shared.start, end: loose.start + shared.end }
@@ -114,6 +244,8 @@ fn Site.wording_in(self, stretch: Str, taken: Int) -> Span? {
   if 2 * (size - lacking) < min(size, stretch.char_count() - taken) { return none }
   wording.shared_span(stretch, @to)
 }
+
+// ## Closing
 
 // Returns `text`, which resembles `from`, with the edits that turn `from` into `to`. Those two
 // differ at both ends.

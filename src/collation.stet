@@ -484,7 +484,7 @@ pub fn Collation.free(edit self, freed: Correction, marked: [Correction]) {
     origin = copy @origins[at]
     place = origin.places.first_where(place => place.id == freed.id) else panic("it has that id")
     was = @rewound(@own_passage(freed.id), origin.printed, place.span)
-    @reclaim(freed, place, was)
+    @reclaim(freed, place, was, origin.was_agreed)
     later = @origins[at + 1..].flat_map(each => each.ids())
     @replay(freed, place.span, origin.printed, was, marked, later)
   } else {
@@ -608,7 +608,13 @@ fn Collation.seek(edit self, freed: Correction) {
 
 // Gives a passage its own part of the agreed text. A rival may have taken the dropped characters
 // that a correction puts back, or some of its wording, which an editor then accepted.
-fn Collation.reclaim(edit self, freed: Correction, place: Place, was: Map<Int, Text>) {
+fn Collation.reclaim(
+  edit self,
+  freed: Correction,
+  place: Place,
+  was: Map<Int, Text>,
+  was_agreed: Bool,
+) {
   claim @reads_as(old self)
 
   // A deletion that still has its own wording keeps it, though the clause beside it may have gone.
@@ -617,8 +623,15 @@ fn Collation.reclaim(edit self, freed: Correction, place: Place, was: Map<Int, T
   if request.new_core().is_empty() and is_whole { return }
 
   agreed = agreed_in(@passages[at - 1..at + 2])
-  site = doubling.undoubled(Site(freed.request, was[at - 1], was[at + 1]), agreed)
-  own = site.part_after_waiting(agreed, if freed.has_closed { site.to } else { place.agreed })
+  site = Site(request, was[at - 1], was[at + 1])
+
+  // Beside a slip, it's found as it was when it was requested, unless that finds something else.
+  var own = site.part_of(agreed)
+  if was_agreed or freed.has_closed or not [place.agreed, site.from].has(own.of(agreed)) {
+    single = doubling.undoubled(site, agreed)
+    own = single.part_after_waiting(agreed, if freed.has_closed { single.to } else { place.agreed })
+  }
+
   @set_agreed(at, agreed[..own.start], own.of(agreed), agreed[own.end..])
 }
 
@@ -827,17 +840,24 @@ fn Collation.core_left_in(
   if not own.request.new_core().is_empty() or pieces[at] == own.request.old_core() { return none }
 
   text = pieces.join("")
-  core = try own.request.old_core_nearest(text, start_among(pieces, at))
+  var request = copy own.request
+
+  // A stray name can come between the wording and what it quotes.
+  if not pieces[at].is_empty() and not text.contains(request.old_wording) {
+    request = request.cut_to(Site.quoted(request).overhang().size, 0)
+  }
+
+  core = try request.old_core_nearest(text, start_among(pieces, at))
   made = marked.filter(each => each.status.is_open or each.id == own.id)
   right = @passages.map(each => each.as_wanted(made, each.agreed))
-  by_agreed = own.request.is_left_in(text, core, right.join(""), start_among(right, at))
+  by_agreed = request.is_left_in(text, core, right.join(""), start_among(right, at))
   by_origin = if @as_requested(own) is some((deleted, start)) {
-    own.request.is_left_in(text, core, deleted, start)
+    request.is_left_in(text, core, deleted, start)
   } else {
     by_agreed
   }
 
-  is_unwanted = not right.join("").contains(own.request.old_wording)
+  is_unwanted = not right.join("").contains(request.old_wording)
   if (by_agreed and by_origin) or (is_unwanted and (by_agreed or by_origin)) { core } else { none }
 }
 
@@ -951,7 +971,19 @@ fn Collation.adopt_all(edit self, closed: [Correction]) {
 
   for each in closed {
     if @agreed() == @printed() { break }
-    @adopt(each.id, each.request.old_core(), each.request.new_core())
+    @adopt(each.id, each.request.old_core(), @wording_to_agree(each))
+  }
+}
+
+// A correction's new core, as its place in the agreed text needs it. If that runs on into a name
+// that's misprinted, it's the whole clause instead.
+fn Collation.wording_to_agree(self, own: Correction) -> Text {
+  site = Site.quoted(own.request)
+  first = @passages.find_where(each => each.marks.has(own.id)) else panic("it was never marked")
+  if agreed_in(@passages[..first]).ends_with(site.overhang()) {
+    site.to
+  } else {
+    site.on_clauses().to
   }
 }
 
@@ -1065,9 +1097,11 @@ fn Collation.is_untouched(self, span: Span, own: Correction, marked: [Correction
     return false
   }
 
-  // Taking out just the end of the core also leaves a wording that starts earlier.
+  // Taking out just the end of the core also leaves a wording that starts earlier, unless that's
+  // the one which the agreed text had.
   earlier = request.old_wording[span.start..request.lead()]
-  if not earlier.is_empty() and text.ends_with(deleted + after) { return false }
+  is_own = @origin_of(own.id) is some((_, place)) and place.agreed == deleted
+  if not earlier.is_empty() and not is_own and text.ends_with(deleted + after) { return false }
   if not request.stands(text, core) { return true }
 
   start = starts.min_by(other => (other - core.start).abs()) else panic("there's a spare")
@@ -1218,7 +1252,7 @@ fn Collation.corrected(self, text: Str, corrections: [Correction]) -> Text {
     owner = runs[at][0].owner(corrections) else continue
     (from, to) = (owner.request.old_core(), owner.request.new_core())
     agreed = agreed_in(runs[at])
-    made = @adopted(owner.id, from, to, agreed)
+    made = @adopted(owner.id, from, @wording_to_agree(owner), agreed)
     piece = if owner.status == :done and @deletes_only_a_misprint(owner) {
       wording.merged(from, piece, to)
     } else if piece == agreed {

@@ -30,7 +30,7 @@ fn without_spares(site: Site, agreed: Str) -> Site? {
   })
 
   added = wording.differences(agreed, printed).map(run => run.after.of(printed)).join("")
-  spares = likely_spares(agreed, printed, edits, added, site.quotes_after)
+  spares = likely_spares(agreed, printed, edits, added, site.trail > 0)
   if spares.is_empty() { return none }
 
   var single = copy printed, made = copy corrected, head = before.size, tail = after.size

@@ -14,6 +14,8 @@ pub fn Span.overlaps(self, other: Span) -> Bool { @start < other.end and other.s
 
 pub fn Span.touches(self, other: Span) -> Bool { @start <= other.end and other.start <= @end }
 
+pub fn Span.holds(self, other: Span) -> Bool { @start <= other.start and other.end <= @end }
+
 pub fn Span.joined(self, other: Span) -> Span {
   Span { start: min(@start, other.start), end: max(@end, other.end) }
 }

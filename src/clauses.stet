@@ -1,0 +1,44 @@
+// The names and clauses of an entry, which are what stands between its punctuation marks and
+// spaces. Brothers' names usually begin alike, so comparing characters can't tell where one ends.
+import unicode
+import ./wording { Span }
+
+fn is_mark(char: Char) -> Bool {
+  char.is_space() or unicode.category(char).label.starts_with("P")
+}
+
+// The text up to its first mark.
+pub fn first(text: Str) -> Str {
+  var size = 0
+  for char in text.chars {
+    if is_mark(char) { break }
+    size += char.utf8_size()
+  }
+
+  text[..size]
+}
+
+// The text after its last mark.
+pub fn last(text: Str) -> Str {
+  var rest = text, size = 0
+  while rest.next_back() is some(char) and not is_mark(char) { size += char.utf8_size() }
+  text[text.size - size..]
+}
+
+// The same, but it's empty if the text has no mark.
+pub fn overhang(text: Str) -> Text {
+  if last(text) == text { "" } else { last(text) }
+}
+
+pub fn spans(text: Str) -> List<Span> {
+  var found = List<Span>(), start = 0
+  while text.bytes.decode_char(start) is some((_, size)) {
+    clause = first(text[start..])
+    if not clause.is_empty() { found.push(Span { start, end: start + clause.size }) }
+    start += max(clause.size, size)
+  }
+
+  found
+}
+
+pub fn split(text: Str) -> List<Text> { spans(text).map(span => copy span.of(text)) }
