@@ -1574,6 +1574,37 @@ test "deleting a clause beside a doubled one leaves none of it in the agreed tex
   })
 }
 
+// ## An addition beside a slip
+
+test "an addition beside a swap or a loss makes just its change, and the slip stays listed" {
+  (manuscript, faulty, added_to, added, listed) = each(
+    (wives, "配李氏，配继王氏，葬东山。", "配李氏，", "早卒，", 2),
+    ("明明，葬东山。", "明明葬，东山。", "明明", "早卒", 2),
+    (sons, two_sons, "文富、", "文荣、", 1),
+    ("德明，字子厚，生于光绪三年。", "德明，字子厚，于光绪三年。", "字子厚，", "行二，", 1),
+  )
+  (right, is_mended_later) = (manuscript.replace(added_to, added_to + added), each(true, false))
+  with_first_proof(manuscript, faulty, () => {
+    _ = request(added_to, added_to + added)
+    if is_mended_later {
+      send_entry(2, faulty.replace(added_to, added_to + added))
+      expect statuses() == "done" and agreed_text() == right and not is_ready()
+      expect editor().get("/volumes/1").int_at("unrequested_changes") == listed
+    }
+
+    send_entry(if is_mended_later { 3 } else { 2 }, right)
+    expect statuses() == "done" and is_ready()
+  })
+}
+
+test "an addition that quotes both sides of a gap replaces what was dropped there" {
+  with_first_proof("德明，字子厚，生于光绪三年。", "德明，字子厚，生于光绪年。", () => {
+    _ = request("光绪年", "光绪五年")
+    send_entry(2, "德明，字子厚，生于光绪五年。")
+    expect statuses() == "done" and is_ready()
+  })
+}
+
 // ## Against the model
 
 const bystander: Str = "2=文华"
