@@ -2472,3 +2472,87 @@ test "no slip beside the clan's own wording makes a difference to deleting it" (
     }
   }
 }
+
+test "closing a correction makes just its change, whatever slip is beside it" (seed: Int) {
+  var rng = random.new(seed)
+  for _ in 0..20 {
+    var family = any_family(edit rng)
+    own = 1 + rng.below(family.size - 2)
+    var to = reworded(family[own], edit rng, "鼎")
+    if rng.below(2) == 0 {
+      to = newcomers(family, edit rng)[0]
+      family.insert(own, "")
+    }
+
+    // An addition in a gap is the next test's.
+    slips = Slip.all.filter(slip => not family[own].is_empty() or slip is not :shortened | :dropped)
+    faulty = slipped_beside(family, own, slips, edit rng)
+    var entry = Entry(family.join(""))
+    entry.take_proof(faulty.join(""), 1)
+    id = entry.ask_among(edit rng, faulty, own, own + 1, to)
+    if rng.below(3) == 0 {
+      _ = entry.ask(entry.printed, "")
+      _ = entry.uphold(id, 1)
+    }
+
+    right = with_clause(family, own, to)
+    expect entry.after(with_clause(faulty, own, to)) == "done"
+    expect entry.collation.agreed() == right and entry.changes() != ""
+    _ = entry.after(right)
+    expect entry.collation.agreed() == right
+  }
+}
+
+test "a new name that quotes one side of a gap goes on that side, and replaces nothing" (
+  seed: Int,
+) {
+  var rng = random.new(seed)
+  for _ in 0..20 {
+    family = any_family(edit rng)
+    (lost, new) = (1 + rng.below(family.size - 2), newcomers(family, edit rng)[0])
+    (head, tail) = (family[..lost].join(""), family[lost + 1..].join(""))
+    var entry = Entry(family.join(""))
+    entry.take_proof(head + tail, 1)
+    right = if rng.below(2) == 0 {
+      quoted = rng.choice([head, family[lost - 1]]) else ""
+      _ = entry.ask(quoted, quoted + new)
+      head + new + family[lost] + tail
+    } else {
+      quoted = rng.choice([tail, family[lost + 1]]) else ""
+      _ = entry.ask(quoted, new + quoted)
+      head + family[lost] + new + tail
+    }
+
+    if rng.below(2) == 0 {
+      expect entry.after(head + new + tail) == "done" and entry.collation.agreed() == right
+    }
+
+    expect entry.after(right) == "done" and entry.changes() == ""
+  }
+}
+
+// The printer has made one slip at `own` and another beside it, and the first is to be mended.
+data Mend { family: List<Text>, faulty: List<Text>, own: Int }
+
+fn any_mend(slips: [Slip], edit rng: random.Rng) -> Mend {
+  family = any_family(edit rng)
+  own = 1 + rng.below(family.size - 2)
+  var faulty = slipped_beside(family, own, [:doubled, :stray, :swapped, :misprinted], edit rng)
+  faulty[own] = (rng.choice(slips) else panic("there's one")).made_in(family[own], "", edit rng)
+  Mend { family, faulty, own }
+}
+
+test "mending one slip leaves the agreed text as it is, whatever other slip is beside it" (
+  seed: Int,
+) {
+  var rng = random.new(seed)
+  for _ in 0..20 {
+    Mend { family, faulty, own } =
+      any_mend([:doubled, :swapped, :misprinted, :shortened, :dropped], edit rng)
+    var entry = Entry(family.join(""))
+    entry.take_proof(faulty.join(""), 1)
+    mended = with_clause(faulty, own, family[own])
+    _ = entry.ask(entry.printed, mended)
+    expect entry.after(mended) == "done" and entry.collation.agreed() == family.join("")
+  }
+}
