@@ -20,6 +20,7 @@
 14. A partial proof changes nothing about an entry that it doesn't list.
 15. An entry that a partial proof lists gets just the result that a whole proof with the same text for it would give.
 16. A deletion is never done while its wording is still printed in its place.
+17. Closing a correction never alters the agreed wording beside it, and a slip there stays listed.
 
 ## Other rules
 - A partial proof is a proof of just the entries that it lists. Any other keeps its printed text, which counts as the latest proof's in all of these rules. Its next proof is the next that's whole or lists it, and only a whole proof or an empty text leaves it out.
@@ -56,6 +57,8 @@
 - Until a request is freed, printing it is an unrequested change.
 - Extra characters right beside a freed request count against it, even a rival's, unless they were there when it was requested or an editor has accepted them.
 - Characters that the printer dropped beside a correction are still reported, unless the correction puts them back. Other wording in their very place replaces them if it has a character for each, or if it stands between two that are put back.
+- But a request that only adds, and puts back none of them, replaces them only if it also quotes both sides of the gap. Otherwise they stay agreed and listed, and the addition goes next to what it quotes. If the gap can be read either way, they stay.
+- A name or a clause is what stands between punctuation marks or spaces. Adding one doesn't put back another, however alike they begin, unless one of them has all of the other's characters.
 - If the printer sets wording twice running, and a correction puts new characters in one copy and keeps some of it, that copy is the clan's. On closing, the agreed text gains just that change, and the other copy is an unrequested change. Where the copies meet, a punctuation mark ends the first, and an addition starts the second unless it quotes only the first.
 - Taking out wording that the printer moved, or adding it in its right place, leaves the agreed text as it is. The other half of the move is still listed as a change.
 - A correction that closes doesn't add to the agreed text what's already there: what it puts back, or what an editor accepted of it while it waited. Wording that shares less than half its characters with what's there is taken to be new, so a rival's addition that was accepted stays beside it. A rival's replacement that was accepted gives way to it.

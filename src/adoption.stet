@@ -59,18 +59,27 @@ pub fn Site.on_clauses(self) -> Site {
 // Returns the correction's part of the agreed text when it's requested. That runs on as its core
 // does, unless the name that follows is a misprint.
 pub fn Site.part_of(self, text: Str) -> Span {
-  (own, overhang) = (doubling.undoubled(@on_clauses(), text).found_in(text), @overhang())
+  (own, overhang) = (@on_clauses().without_spares(text).found_in(text), @overhang())
   runs_on = text[own.start..].starts_with(overhang) and text[own.end..].starts_with(overhang)
   if runs_on { own.shifted(overhang.size) } else { own }
 }
 
 fn Site.found_in(self, text: Str) -> Span {
-  if @intact_in(text) is some(own) and not own.is_empty() {
-    return @moved_in(text, own) else @widened(text, own)
+  intact = @intact_in(text)
+  if intact is some(own) and not own.is_empty() {
+    return @moved_in(text, own) else @with_dropped(text, own)
   }
 
-  own = @piece_of(text, [@from], :outside)
-  @restored_in(text, rather_than: own) else @widened(text, own)
+  own = intact else @piece_of(text, [@from], :outside)
+  if @restored_in(text, rather_than: own) is some(restored) { return restored }
+
+  if @to.is_empty() and clauses.has_one(@from) {
+    if not @is_misprint_of(text, own) { return point(own.start) }
+  } else if @mended_in(text, own) is some(mended) {
+    return mended
+  }
+
+  @with_dropped(text, @between_clauses(text, own))
 }
 
 // Returns its part after it has waited, which was `earlier` before. Whatever an editor has accepted
@@ -171,8 +180,33 @@ fn Site.moved_in(self, text: Str, own: Span) -> Span? {
   if has_both_neighbors and is_no_worse and not own.touches(place) { place } else { none }
 }
 
+// A correction that makes one of the agreed clauses again alters no copy of doubled wording.
+fn Site.without_spares(self, text: Str) -> Site {
+  single = doubling.undoubled(self, text)
+  is_mend = single != self and @made().likeliest_in(text)?.has_landmark == true
+  if is_mend { self } else { single }
+}
+
 // The site once its correction is made.
 fn Site.made(self) -> Site { Site { ..copy self, from: @to } }
+
+// Where the agreed text has the clause that a correction makes, if that's right by `own`. Another
+// slip can keep the texts from lining up there.
+fn Site.mended_in(self, text: Str, own: Span) -> Span? {
+  found = try @made().likeliest_in(text)
+  if not found.has_landmark { return none }
+
+  near = clauses.around(text, @reach(text, own).loose)
+  if clauses.around(text, found.own).touches(near) { found.own } else { none }
+}
+
+// Whether the clauses that a deletion takes out stood for this part of the agreed text. A spare or
+// a stray one can be lined up with some of the next clause, or with one that's printed elsewhere.
+fn Site.is_misprint_of(self, text: Str, own: Span) -> Bool {
+  agreed = own.of(text)
+  if clauses.are_whole(text, own) { return (@before + @after).count(agreed) < text.count(agreed) }
+  2 * wording.in_common(@from, agreed) >= @from.char_count()
+}
 
 // ## Lining up the texts
 
@@ -214,10 +248,105 @@ fn Site.reach(self, text: Str, own: Span) -> Reach {
   }
 }
 
+// ## What the printer dropped beside a correction
+
+// A clause that's added between two doesn't go inside one, whatever slips they have.
+fn Site.between_clauses(self, text: Str, own: Span) -> Span {
+  is_between =
+    @from.is_empty() and clauses.last(@before).is_empty() and clauses.last(@to).is_empty()
+  if not is_between or not own.is_empty() or clauses.last(text[..own.start]).is_empty() {
+    return own
+  }
+
+  starts = [0, text.size] + clauses.spans(text).map(each => each.start)
+  point(starts.min_by(start => (start - own.start).abs()) else panic("there are two"))
+}
+
+// Returns a correction's own span, with whatever it puts back or replaces of those characters. If
+// it has several edits, the one at each end decides for that end.
+fn Site.with_dropped(self, text: Str, own: Span) -> Span {
+  sites = if own.of(text) == @from { sites_in(@from, @to) } else { [] }
+  if sites.size < 2 { return @over_gap(text, own) }
+
+  var whole = own
+  last = sites[sites.size - 1]
+  for (edge, start) in [
+    (copy sites[0], sites[0].before.size),
+    (copy last, @from.size - last.after.size - last.from.size),
+  ] {
+    end = start + edge.from.size
+    site = Site {
+      ..edge,
+      before: @before + @from[..start],
+      after: @from[end..] + @after,
+      lead: @lead + start,
+      trail: @from.size - end + @trail,
+    }
+
+    taken = site.over_gap(text, Span { start, end }.shifted(own.start))
+    if not taken.is_empty() { whole = whole.joined(taken) }
+  }
+
+  whole
+}
+
+fn Site.over_gap(self, text: Str, own: Span) -> Span {
+  var reach = @reach(text, own)
+  if @has_nearby(text, reach) { reach.is_beside_misprint = true }
+  if not @from.is_empty() or @puts_back(text, reach) { return @widened(text, reach) }
+  if reach.is_beside_misprint or not own.is_empty() or @is_in_clause(text, own) { return own }
+
+  // A new addition goes next to what it quotes, if the gap can be read as outside that.
+  (start, end) = (point(reach.loose.start), point(reach.loose.end))
+  (fits_start, fits_end) = (@fit(text, start).after >= @trail, @fit(text, end).before >= @lead)
+  if fits_start and (@lead > 0 or not fits_end) { return start }
+  if fits_end { return end }
+  if @has_room_for(reach.loose.of(text)) { reach.loose } else { start }
+}
+
+// Whether characters that seem to be dropped are printed further off, as one half of a swap is.
+fn Site.has_nearby(self, text: Str, reach: Reach) -> Bool {
+  Reach { own, loose, .. } = reach
+  (left, right) = (text[loose.start..own.start], text[own.end..loose.end])
+  (not left.is_empty() and @before.count(left) >= text[..own.start].count(left))
+    or (not right.is_empty() and @after.count(right) >= text[own.end..].count(right))
+}
+
+// Whether an addition is inside a clause that's printed just as it's agreed.
+fn Site.is_in_clause(self, text: Str, own: Span) -> Bool {
+  (head, tail) = (clauses.last(@before), clauses.first(@after))
+  not head.is_empty()
+    and not tail.is_empty()
+    and (head, tail) == (clauses.last(text[..own.start]), clauses.first(text[own.end..]))
+}
+
+// Whether an addition puts back any of what was dropped. Another name or clause doesn't, however
+// much they have in common, unless one of them has all of the other's characters.
+fn Site.puts_back(self, text: Str, reach: Reach) -> Bool {
+  dropped = reach.loose.of(text)
+  if @wording_in(dropped, reach.own.of(text).char_count()) is none { return false }
+  if not clauses.has_one(@to) { return true }
+
+  // A clause brings one mark of its own, on the side that it quotes.
+  if clauses.split(dropped).is_empty() {
+    has_another =
+      (@lead > 0 and clauses.last(@to).is_empty()) or (@trail > 0 and clauses.first(@to).is_empty())
+    return has_another and not reach.is_beside_misprint
+  }
+
+  (head, tail) = (clauses.last(@before), clauses.first(@after))
+  added = clauses.split(head + @to + tail).filter(each => each != head + tail)
+  clauses.split(clauses.around(text, reach.loose).of(text)).any(agreed => {
+    agreed != head + tail
+      and added.any(each => wording.is_within(each, agreed) or wording.is_within(agreed, each))
+  })
+}
+
+fn Site.has_room_for(self, dropped: Str) -> Bool { dropped.char_count() <= @to.char_count() }
+
 // A correction writes over what the printer dropped beside it only if it has a character for each.
-fn Site.widened(self, text: Str, own: Span) -> Span {
-  reach = @reach(text, own)
-  fits = reach.loose.of(text).char_count() <= @to.char_count()
+fn Site.widened(self, text: Str, reach: Reach) -> Span {
+  fits = @has_room_for(reach.loose.of(text))
   if fits and not reach.is_beside_misprint { reach.loose } else { @gathered(text, reach) }
 }
 
@@ -268,7 +397,7 @@ pub fn carried_over(from: Str, to: Str, text: Str) -> Text {
   for at, site in sites {
     own = Span { start: rest.size, end: rest.size + pieces[2 * at].size }
     near = "{rest}{pieces[2 * at]}{pieces.get(2 * at + 1) else ""}"
-    span = site.widened(near, own)
+    span = site.widened(near, site.reach(near, own))
     made += "{near[..span.start]}{site.made_in(span.of(near))}"
     rest = near[span.end..]
   }

@@ -30,6 +30,23 @@ pub fn overhang(text: Str) -> Text {
   if last(text) == text { "" } else { last(text) }
 }
 
+// A span, with the rest of the clauses that it starts and ends in.
+pub fn around(text: Str, span: Span) -> Span {
+  Span {
+    start: span.start - last(text[..span.start]).size,
+    end: span.end + first(text[span.end..]).size,
+  }
+}
+
+// Whether it has both a mark and something else.
+pub fn has_one(text: Str) -> Bool { first(text) != text and not spans(text).is_empty() }
+
+// Whether a span has one clause or more, and cuts through none.
+pub fn are_whole(text: Str, span: Span) -> Bool {
+  inside = spans(text).filter(each => each.overlaps(span))
+  not span.is_empty() and not inside.is_empty() and inside.all(each => span.holds(each))
+}
+
 pub fn spans(text: Str) -> List<Span> {
   var found = List<Span>(), start = 0
   while text.bytes.decode_char(start) is some((_, size)) {

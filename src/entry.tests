@@ -1670,11 +1670,15 @@ test agreed_after {
   "配李氏。葬东山", "配李氏。", "氏。>氏山" => "配李氏葬东山"
 
   // What was dropped is written over only if the correction has a character for each.
-  "名淑英。", "名。", "名>名秀贞"           => "名秀贞。"
+  "名淑英。", "名。", "名。>名秀贞。"       => "名秀贞。"
   "生于光绪", "生于宣", "宣>同治"           => "生于同治"
   "王明生于光绪", "王明", "明>明德"         => "王明德生于光绪"
   "女一，适张门。", "女一", "一>一早卒。"   => "女一早卒。，适张门。"
   "王明生于光绪", "光绪", "光>清光"         => "王明生于清光绪"
+
+  // An addition also has to quote both sides of it.
+  "名淑英。", "名。", "名>名秀贞"           => "名秀贞淑英。"
+  "名淑英。", "名。", "。>秀贞。"           => "名淑英秀贞。"
 
   // An error beside a deletion doesn't keep the deleted character.
   "王明德", "王某某明德", "某某明>某"       => "王德"

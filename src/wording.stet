@@ -148,6 +148,13 @@ pub fn in_common(a: Str, b: Str) -> Int {
   a.char_count() - differences(a, b).sum(run => run.before.of(a).char_count())
 }
 
+// Whether a text has all the characters of some wording, in order.
+pub fn is_within(wording: Str, text: Str) -> Bool {
+  var rest = text
+  for char in wording.chars { rest = rest.cut_text("{char}").1 else return false }
+  true
+}
+
 // `shorter` has had something taken out at byte `at`. This returns how many more of a text's
 // characters are accounted for if the span is what was taken out.
 pub fn gain_if_left(text: Str, span: Span, shorter: Str, at: Size) -> Int {
