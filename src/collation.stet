@@ -49,6 +49,7 @@ pub type Collation {
   owed: Text? = none,
   origins: List<Origin> = [],  // There's none for a correction that an earlier build marked.
   pub readonly misprints: Misprints = Misprints.new(),
+  is_cut_by_clauses: Bool = false,  // An earlier build went by characters alone.
 } where not passages.is_empty()
 
 pub Collation is Json { is_saved = true }
@@ -56,7 +57,10 @@ pub Collation is Json { is_saved = true }
 pub fn Collation.new(manuscript: Str) -> Collation {
   claim result.agreed_text() == manuscript and result.printed_text() == manuscript
 
-  Collation { passages: [Passage { agreed: manuscript, printed: manuscript }] }
+  Collation {
+    passages: [Passage { agreed: manuscript, printed: manuscript }],
+    is_cut_by_clauses: true,
+  }
 }
 
 spec fn agreed_of(passages: [Passage]) -> [u8] { passages.flat_map(each => each.agreed.bytes) }
@@ -466,6 +470,28 @@ pub fn Collation.unmark(edit self, ids: [Int]) {
 
 fn are_separate_runs(marks: [Int], next: [Int]) -> Bool {
   not marks.is_empty() and not next.is_empty() and not marks.any(id => next.has(id))
+}
+
+// An earlier build could give a correction the wrong part of the agreed text, beside a slip. This
+// finds that again for each one that the printer has yet to work on.
+pub fn Collation.cut_by_clauses(edit self, marked: [Correction]) {
+  if replace(edit @is_cut_by_clauses, true) { return }
+
+  for each in marked {
+    if not each.status.is_open or each.worked_in is not none { continue }
+    if @origin_of(each.id) is some((origin, _)) and origin.was_agreed { continue }
+
+    at = @own_passage(each.id)
+    agreed = agreed_in(@passages[at - 1..at + 2])
+    site = Site(each.request, @passages[at - 1].printed, @passages[at + 1].printed)
+    if @passages[at].printed != site.from or agreed == site.before + site.from + site.after {
+      continue
+    }
+
+    own = site.part_of(agreed)
+    @set_agreed(at, agreed[..own.start], own.of(agreed), agreed[own.end..])
+    @change_place(each.id, place => place.agreed = own.of(agreed))
+  }
 }
 
 // ## Freeing

@@ -43,6 +43,7 @@ spec fn Entry.has_closed_one_since(self, before: Entry) -> Bool {
 
 // Puts together an entry that was saved in parts.
 pub fn Entry.restore(take collation: Collation, take corrections: List<Correction>) -> Entry {
+  collation.cut_by_clauses(corrections)
   printed = collation.printed()
   if corrections.any(
     each => each.status == :done and not printed.contains(each.request.replacement)

@@ -1605,6 +1605,39 @@ test "an addition that quotes both sides of a gap replaces what was dropped ther
   })
 }
 
+// An earlier build saved these. It took 文贵 in one entry for a second 文富, and let the addition
+// in the other replace him.
+const older_cuts: Sql = """
+  insert into volume (title, round) values ('卷一', 1);
+  insert into entry (volume_id, key, agreed, printed, unrequested_changes, passages) values
+    (1, '1', '文富、文贵、文华。', '文富、文富、文贵、文华。', 1, '\{"passages":[
+      \{"agreed":"文富、文贵、","printed":"文富、文富、","marks":[]},
+      \{"agreed":"","printed":"文贵、","marks":[1]},
+      \{"agreed":"文华。","printed":"文华。","marks":[]}],
+      "origins":[\{"printed":"文富、文富、文贵、文华。",
+        "places":[\{"id":1,"span":\{"start":18,"end":27},"agreed":""}]}]}'),
+    (1, '2', '文富、文贵、文华。', '文富、文华。', 0, '\{"passages":[
+      \{"agreed":"文富、","printed":"文富、","marks":[]},
+      \{"agreed":"文贵、","printed":"","marks":[2]},
+      \{"agreed":"文华。","printed":"文华。","marks":[]}],
+      "origins":[\{"printed":"文富、文华。",
+        "places":[\{"id":2,"span":\{"start":9,"end":9},"agreed":"文贵、"}]}]}');
+  insert into correction (
+    volume_id, entry, requested_by, old_wording, replacement, status, rivals, has_closed, cause
+  ) values
+    (1, '1', 1, '文贵、', '', 'pending', '\{}', false, 'printer_error'),
+    (1, '2', 1, '文富、', '文富、文荣、', 'pending', '\{}', false, 'printer_error')
+  """
+
+test "corrections beside a slip that an earlier build left open close in the same way" {
+  test_db.run(main, database.Migrations.steps[..14], inserts: [older_cuts], () => {
+    _ = send_proof(editor(), 2, ["1=文富、文贵、文华。", "2=文富、文荣、文华。"])
+    expect statuses() == "missed done"
+    _ = send_proof(editor(), 3, ["1=文富、文华。", "2=文富、文荣、文贵、文华。"])
+    expect statuses() == "done done" and is_ready()
+  })
+}
+
 // ## Against the model
 
 const bystander: Str = "2=文华"
