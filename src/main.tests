@@ -1638,6 +1638,27 @@ test "corrections beside a slip that an earlier build left open close in the sam
   })
 }
 
+// ## Two spellings of one son
+
+test "two spellings of a son wait, whichever brother they quote, and can't both be kept" {
+  other = each("文华。>文容、文华。", "文富、文华>文富、文容、文华")
+  with_two_sides(two_sons, two_sons, "文富、>文富、文荣、", other, (_, a, b) => {
+    expect statuses() == "waiting waiting"
+    expect is_refused(rule(editor(), [a, b]), 409, "same_place")
+    expect upheld(a) == "pending" and status_of(b) == "superseded"
+    send_entry(2, "生子三：文富、文荣、文华。")
+    expect is_ready()
+  })
+}
+
+test "two wives for one place wait too, but sons for different places don't" {
+  (manuscript, a, b, expected) = each(
+    (wives, "配李氏，>配李氏，继配张氏，", "继配王氏>继配章氏，继配王氏", "waiting waiting"),
+    (two_sons, "文富、>文富、文荣、", "文华。>文华、文昌。", "pending pending"),
+  )
+  with_two_sides(manuscript, manuscript, a, b, (_, _, _) => { expect statuses() == expected })
+}
+
 // ## Against the model
 
 const bystander: Str = "2=文华"
