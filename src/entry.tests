@@ -2560,3 +2560,52 @@ test "mending one slip leaves the agreed text as it is, whatever other slip is b
     expect entry.after(mended) == "done" and entry.collation.agreed() == family.join("")
   }
 }
+
+test "two additions between the same two clauses wait, and can't be kept, whatever is printed" (
+  seed: Int,
+) {
+  var rng = random.new(seed)
+  for _ in 0..20 {
+    family = any_family(edit rng)
+    (at, new) = (1 + rng.below(family.size - 1), newcomers(family, edit rng))
+    var entry = Entry(family.join(""))
+    _ = entry.ask_among(edit rng, family, at, at, new[0])
+
+    // The second may be requested in a later proof.
+    printed = family + [rng.choice(["", "某"]) else ""]
+    entry.take_proof(printed.join(""), 1)
+    _ = entry.ask_among(edit rng, printed, at, at, new[1])
+    expect entry.statuses() == "waiting waiting"
+
+    set = rng.choice(["", new[0], new[1], new[0] + new[1]]) else ""
+    entry.take_proof(family[..at].join("") + set + family[at..].join(""), 2)
+    expect entry.keep([1, 2], 2) fails :same_place
+  }
+}
+
+test "additions with a clause between them don't wait, if each quotes its far neighbor" (
+  seed: Int,
+) {
+  var rng = random.new(seed)
+  for _ in 0..20 {
+    family = any_family(edit rng)
+    (at, new) = (1 + rng.below(family.size - 2), newcomers(family, edit rng))
+    var entry = Entry(family.join(""))
+    _ = entry.ask(family[at - 1], family[at - 1] + new[0])
+    _ = entry.ask(family[at + 1], new[1] + family[at + 1])
+    expect entry.statuses() == "pending pending"
+  }
+}
+
+test "an addition waits for another that comes with a second change, or across a stray name" {
+  var counted =
+    in_either_order("生子二：文富、文华。", ["二：文富、>三：文富、文荣、", "文华>文容、文华"])
+  expect counted.statuses() == "waiting waiting"
+  expect counted.keep([0, 1], 1) fails :same_place
+
+  var entry = Entry("生子三：文富、文华。")
+  _ = entry.after("生子三：文富、文贵、文华。")
+  for request in ["文富、>文富、文荣、", "文华>文容、文华"] { _ = entry.ask_for(request) }
+  expect entry.statuses() == "waiting waiting"
+  expect entry.keep([1, 2], 1) fails :same_place
+}
