@@ -52,6 +52,7 @@
 - The characters that a replacement quotes unchanged count too. If the printer mends an error among them, the correction stays partly done, until an editor rejects it and accepts the change.
 - Two requests conflict if they change the same place, or if one changes characters that the other quotes. Sharing unchanged characters is no conflict.
 - For that rule, a waiting request that's printed exactly counts as if it were done. Each other one that waits there counts as replacing whatever the printer has set in that place, with its quoted characters on either side. If extra characters are right beside it, even accepted ones, it isn't exact.
+- Two requests also conflict if they add wording between the same two names or clauses, whichever neighbor they quote and whatever they begin with. Where the texts can't tell, they wait. A ruling to keep both is refused as `same_place`.
 - A correction that's done stays done while a later rival waits. If a proof loses it, it waits too.
 - A request that's freed from waiting, by an uphold, a ruling or the rejection of its rivals, is done at once if the latest proof has exactly what it asked for, in its place. It counts as worked in the volume's latest round, even a partial one that didn't list its entry. Otherwise it's pending, and the next proof checks it like any other. The order and the number of its rivals make no difference.
 - Until a request is freed, printing it is an unrequested change.
@@ -64,7 +65,7 @@
 - A correction that closes doesn't add to the agreed text what's already there: what it puts back, or what an editor accepted of it while it waited. Wording that shares less than half its characters with what's there is taken to be new, so a rival's addition that was accepted stays beside it. A rival's replacement that was accepted gives way to it.
 - A ruling that keeps corrections needs each to be the rival of another that it names, and no two to change the same place or characters. Each keeps its id, requester, cause and record of work, and its conflicts with unnamed corrections.
 - A kept correction's quotation is cut back to stop just short of the nearest other named change on each side. It then has to be at its place in the latest proof, as its replacement, or as old wording that occurs once.
-- An addition that's requested right beside another correction's characters isn't in the same place, so both can be kept.
+- An addition that's requested right beside another correction's characters isn't in the same place, so both can be kept, unless the other also adds wording there.
 - A variation selector counts as part of the character before it, so a quotation stops short of a character whose form another kept correction changes, and changing that character too is `same_place`.
 - A replacement with extra characters right beside its change isn't at its place. Extra characters beside a kept correction's old wording are an unrequested change once the ruling frees it, unless they're the printer's start on an addition.
 - Corrections aren't kept if a proof with all their changes wouldn't close them all, as when two cancel out. The refusal is `wording_ambiguous`.

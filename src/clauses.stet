@@ -59,3 +59,24 @@ pub fn spans(text: Str) -> List<Span> {
 }
 
 pub fn split(text: Str) -> List<Text> { spans(text).map(span => copy span.of(text)) }
+
+// Returns the place of some added wording. It could as well be added wherever that gives the same
+// text. If it has a mark, and that reaches one, its place is the whole gap between two clauses.
+pub fn gap_for(added: Str, text: Str, at: Size) -> Span {
+  made = "{text[..at]}{added}{text[at..]}"
+  range = Span {
+    start: text.size - text.common_suffix(made).size,
+    end: text.common_prefix(made).size,
+  }
+
+  if first(added) == added { return range }
+
+  var gaps = List<Span>(), start = 0
+  for clause in spans(text) + [Span { start: text.size, end: text.size }] {
+    gap = Span { start, end: clause.start }
+    if gap.touches(range) and not gap.is_empty() { gaps.push(gap) }
+    start = clause.end
+  }
+
+  if gaps.is_empty() { range } else { gaps[0].joined(gaps[gaps.size - 1]) }
+}

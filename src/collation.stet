@@ -7,11 +7,12 @@
 //
 // A third text, the intended one, also has each correction that the printer has worked on but not
 // closed. It shows what the printer left out of those or left in, and only decides who pays.
-part collation_lemmas, collation_rulings
+part collation_gaps, collation_lemmas, collation_rulings
 
 import json { Json }
 import ./adoption { Site }
 import ./align { Part }
+import ./clauses
 import ./correction { Correction, Request }
 import ./doubling
 import ./misprints { Misprints }

@@ -2,7 +2,8 @@
 import json { Json }
 import sql { Row }
 import ./cause { Cause }
-import ./wording { Span }
+import ./clauses
+import ./wording { Difference, Span }
 
 // The proofs of a volume are numbered from 1. Its manuscript is round 0.
 pub type Round = Int where it >= 0
@@ -97,6 +98,21 @@ pub fn Request.is_left_in(self, text: Str, core: Span, made: Str, at: Size) -> B
   gain = wording.gain_if_left(text, core, made, at)
   if gain != 0 { return gain > 0 }
   wording.places(text, @old_wording).size > wording.places(made, @old_wording).size
+}
+
+// The wording that it adds at either end of its core, whatever it changes in between.
+pub fn Request.additions(self) -> List<Difference> {
+  (from, to) = (@old_core(), @new_core())
+  [wording.difference_at_start(from, to), wording.difference_at_end(from, to)].filter(
+    run => run.before.is_empty() and not run.after.is_empty()
+  )
+}
+
+// The place of each of those, in a text in which its old core has this span.
+pub fn Request.gaps_in(self, text: Str, core: Span) -> List<Span> {
+  @additions().map(run => {
+    clauses.gap_for(run.after.of(@new_core()), text, core.start + run.before.start)
+  })
 }
 
 // How many more copies of some wording the replacement has than the old wording.

@@ -195,13 +195,15 @@ pub fn Entry.request(edit self, id: Int, request: Request) -> Int {
   growth = others.sum(other => max(other.growth(@printed), 0))
   if wanted.char_count() + growth > max_chars { fail Refusal.entry_too_long }
 
-  why = @cause_of_change_to(wanted)
+  added = Correction(id, request, @cause_of_change_to(wanted))
   @collation.mark(id, new.core, request)
   is_rival = List.filled_by(others.size, at => {
-    @collation.share_a_passage(id, @corrections[at].id) or conflict(@printed, new, others[at])
+    @collation.share_a_passage(id, @corrections[at].id)
+      or conflict(@printed, new, others[at])
+      or @collation.add_in_one_gap(@corrections[at], added)
   })
 
-  add_among_rivals(edit @corrections, Correction(id, request, why), is_rival)
+  add_among_rivals(edit @corrections, added, is_rival)
   id
 }
 

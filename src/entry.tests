@@ -1997,6 +1997,22 @@ fn Line.disputed(self, edit entry: Entry, edit rng: random.Rng) -> List<Int>? {
   ids
 }
 
+// Whether two requests add wording that would give the same text if it were added at one point.
+fn Line.adds_twice_at_one_point(self, ids: [Int]) -> Bool {
+  text = @with_made([])
+  made = ids.map(id => @request(id, id, id + 1).additions().map(run => {
+    at = @pieces[..id].join("").size + run.before.start
+    "{text[..at]}{run.after.of(@wanted[id])}{text[at..]}"
+  }))
+
+  List.filled_by(text.size + 1, at => at).any(at => {
+    text.is_boundary(at)
+      and made.count(
+        texts => texts.any(each => each.starts_with(text[..at]) and each.ends_with(text[at..]))
+      ) > 1
+  })
+}
+
 // The manuscript may differ from the line, which is then a faulty first proof.
 fn Line.first_proof(self, edit rng: random.Rng) -> Entry {
   text = @with_made([])
@@ -2060,6 +2076,11 @@ test "a proof with all the kept changes closes them all, among any characters" (
     is_faulty = entry.changes() != ""
     ids = line.disputed(edit entry, edit rng) else continue
     _ = line.print_some(edit entry, ids, edit rng)
+    if line.adds_twice_at_one_point(ids) {
+      expect entry.keep(ids, 2) fails :same_place
+      continue
+    }
+
     entry.keep(ids, 2) catch :wording_ambiguous { continue }
     entry.expect_places_are_kept()
     entry.take_proof(line.with_made(ids), 3)
