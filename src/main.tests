@@ -1659,6 +1659,22 @@ test "two wives for one place wait too, but sons for different places don't" {
   with_two_sides(manuscript, manuscript, a, b, (_, _, _) => { expect statuses() == expected })
 }
 
+test "new wording for a disputed son leaves the next name whole" {
+  (wording, right) = each(
+    ("文荣、>文容、", "生子三：文富、文容、文华。"),
+    ("文荣>文容", "生子三：文富、文容、文华。"),
+    ("文荣、>文荣、文容、", "生子三：文富、文荣、文容、文华。"),
+  )
+  (rong, other_rong) = ("文富、文华>文富、文荣、文华", "文富、文华>文富、文容、文华")
+  with_two_sides(two_sons, two_sons, rong, other_rong, (_, a, b) => {
+    expect statuses() == "waiting waiting"
+    send_entry(2, "生子三：文富、文荣、文华。")
+    made = reword(editor(), [a, b], wording).int_at("new_correction")
+    send_entry(3, right)
+    expect status_of(made) == "done" and agreed_text() == right and is_ready()
+  })
+}
+
 // ## Against the model
 
 const bystander: Str = "2=文华"
