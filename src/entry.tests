@@ -2630,3 +2630,30 @@ test "an addition waits for another that comes with a second change, or across a
   expect entry.statuses() == "waiting waiting"
   expect entry.keep([1, 2], 1) fails :same_place
 }
+
+// Requests 1 and 2 add these at one place, each with any quotation.
+fn Entry.ask_for_both(edit self, edit rng: random.Rng, family: [Text], at: Int, new: [Text]) {
+  for each in new[..2] { _ = @ask_among(edit rng, family, at, at, each) }
+}
+
+test "new wording for a disputed name changes no other, however much of it is quoted" (seed: Int) {
+  var rng = random.new(seed)
+  for _ in 0..20 {
+    family = any_family(edit rng)
+    (at, new) = (1 + rng.below(family.size - 1), newcomers(family, edit rng))
+    var entry = Entry(family.join(""))
+    entry.ask_for_both(edit rng, family, at, new)
+    set = new[rng.below(2)]
+    printed = family[..at] + [set] + family[at..]
+    entry.take_proof(printed.join(""), 1)
+
+    // It may quote the name without its mark.
+    var to = rng.choice([new[2], set + new[2], new[2] + set]) else ""
+    right = with_clause(printed, at, to)
+    var from = copy set
+    if rng.below(2) == 0 { _ = (from.pop(), to.pop()) }
+    lead = rng.choice(["", family[at - 1]]) else ""
+    _ = entry.rule([1, 2], "{lead}{from}>{lead}{to}")
+    expect entry.after(right) == "done" and entry.collation.agreed() == right
+  }
+}
