@@ -71,7 +71,8 @@
 - Corrections aren't kept if a proof with all their changes wouldn't close them all, as when two cancel out. The refusal is `wording_ambiguous`.
 - A ruling in new wording supersedes the corrections that it names, none of which may be done. The wording is then the editor's own request, but is refused if it repeats another.
 - When that closes, whatever its replacement has in the superseded corrections' places becomes the agreed text there, even what the printer had set already. An error that it quotes anywhere else is still listed.
-- That covers only as much of a place as the new wording quotes. A superseded correction's place is where its change goes, with whatever the printer has set there. If an earlier ruling made it, that includes the places that it was to settle.
+- That covers only as much of a place as the new wording quotes, but a name or a clause there goes whole, with its mark, if the quotation has the characters that tell it from its neighbors. The next name is left whole, however it begins.
+- A superseded correction's place is where its change goes, with whatever the printer has set there. If an earlier ruling made it, that includes the places that it was to settle.
 - New wording doesn't excuse what the printer left out of a superseded correction, left in or set wrongly. Making that good is still the printer's.
 - A volume needs at least one proof to be ready, and stops being ready if a request or a proof brings more to do.
 - A bill's payers are fixed when it's added. Amounts have two decimal places, and no currency.

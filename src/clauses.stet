@@ -60,6 +60,39 @@ pub fn spans(text: Str) -> List<Span> {
 
 pub fn split(text: Str) -> List<Text> { spans(text).map(span => copy span.of(text)) }
 
+// Cuts some wording into its clauses, each with the marks after it. If it starts with a mark and
+// doesn't end with one, each has those before it instead.
+pub fn with_marks(text: Str) -> List<Span> {
+  all = spans(text)
+  if all.size < 2 { return [Span { start: 0, end: text.size }] }
+
+  has_marks_first = first(text).is_empty() and not last(text).is_empty()
+  cuts = [0]
+    + List.filled_by(all.size - 1, at => if has_marks_first {
+      all[at].end
+    } else {
+      all[at + 1].start
+    })
+    + [text.size]
+  List.filled_by(all.size, at => Span { start: cuts[at], end: cuts[at + 1] })
+}
+
+// Takes one clause of a text with its marks. Returns it without those, and without the beginning
+// and the end that it shares with the wording on either side, unless that's all of it.
+pub fn telling_part(text: Str, whole: Span) -> Span {
+  [found] = spans(whole.of(text)) else return whole
+  own = found.shifted(whole.start)
+  clause = own.of(text)
+  sides = split(text[..own.start]).last_items(1) + split(text[own.end..]).first_items(1)
+  head = sides.map(each => each.common_prefix(clause).size).max() else 0
+  tail = sides.map(each => each.common_suffix(clause).size).max() else 0
+  if head + tail < clause.size {
+    Span { start: own.start + head, end: own.end - tail }
+  } else {
+    own
+  }
+}
+
 // Returns the place of some added wording. It could as well be added wherever that gives the same
 // text. If it has a mark, and that reaches one, its place is the whole gap between two clauses.
 pub fn gap_for(added: Str, text: Str, at: Size) -> Span {

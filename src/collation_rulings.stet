@@ -85,8 +85,8 @@ pub fn Collation.move_to(edit self, id: Int, span: Span) {
 pub fn Collation.places_of(self, named: [Correction]) -> Settlement {
   (agreed, printed) = (@agreed(), @printed())
   places = named.flat_map(each => {
-    [without_misprint(@place_of(each, agreed, printed), named, agreed, printed)]
-      + @inherited_from(each)
+    place = without_misprint(@place_of(each, agreed, printed), named, agreed, printed)
+    [on_clauses(place, agreed, printed)] + @inherited_from(each)
   })
 
   Settlement(agreed, places)
@@ -144,6 +144,18 @@ fn without_misprint(place: Stretch, named: [Correction], agreed: Str, printed: S
 // Takes the agreed characters beside a place, nearest first, and the one that's printed there.
 fn seems_dropped(agreed: [Char], printed: Char?) -> Bool {
   not agreed.is_empty() and agreed.first() != printed and agreed.get(1) == printed
+}
+
+// A place that runs on into the next name is moved back, to where that name begins.
+fn on_clauses(place: Stretch, agreed: Str, printed: Str) -> Stretch {
+  overhang = clauses.overhang(place.printed.of(printed))
+  ends = [agreed[..place.agreed.start], agreed[..place.agreed.end], printed[..place.printed.start]]
+  if not ends.all(each => each.ends_with(overhang)) { return place }
+
+  Stretch {
+    agreed: place.agreed.shifted(-overhang.size),
+    printed: place.printed.shifted(-overhang.size),
+  }
 }
 
 // A correction that an earlier ruling made also stands for the places that it was to settle.
@@ -206,14 +218,20 @@ fn Collation.settle(edit self, closed: Correction) -> Bool {
 
   (origin, place) = @origin_of(closed.id) else return false
   earlier = copy (place.to_settle else return false)
-  (request, requested_at) = (closed.request, place.span.start)
+  (request, now) = (closed.request, @span_of(closed.id))
   places = earlier.to_adopt(request, place.span, origin.printed)
+
+  // A place can reach a little past the quotation, as far as this proof still has it.
+  (then, text) = (place.span, @printed())
+  whole = settlement.hull(request.quote_around(then), places)
+  lead = text[..now.start].common_suffix(origin.printed[whole.start..then.start]).size
+  trail = text[now.end..].common_prefix(origin.printed[then.end..whole.end]).size
   @change_place(closed.id, each => each.to_settle = none)
   if places.is_empty() { return false }
 
-  (start, end) = @quoted_range(closed)
+  (start, end) = @quoted_range(closed.id, Span { start: now.start - lead, end: now.end + trail })
   (own, quoted) = (@own_passage(closed.id), @passages[start..end])
-  core = @span_of(closed.id).shifted(-printed_in(@passages[..start]).size)
+  core = now.shifted(-printed_in(@passages[..start]).size)
   printed = printed_in(quoted)
   agreed = earlier.made_in(
     @agreed(),
@@ -223,7 +241,12 @@ fn Collation.settle(edit self, closed: Correction) -> Bool {
     from: core.replaced_in(printed, request.old_core()),
     to: printed,
     places: places.map(each => {
-      Stretch { ..each, printed: each.printed.shifted(core.start - requested_at) }
+      kept = Span {
+        start: max(each.printed.start, then.start - lead),
+        end: min(each.printed.end, then.end + trail),
+      }
+
+      Stretch { ..each, printed: kept.shifted(core.start - then.start) }
     }),
   )
 
@@ -238,10 +261,9 @@ fn Collation.settle(edit self, closed: Correction) -> Bool {
   true
 }
 
-// The range of passages that a correction quotes, with any unmarked one right at the edge.
-fn Collation.quoted_range(self, done: Correction) -> (Int, Int) {
-  (own, spans) = (@own_passage(done.id), @spans())
-  quote = done.request.quote_around(spans[own])
+// The range of passages under a correction's quotation, with any unmarked one right at the edge.
+fn Collation.quoted_range(self, id: Int, quote: Span) -> (Int, Int) {
+  (own, spans) = (@own_passage(id), @spans())
   var start = own, end = own + 1
   while start > 0 and spans[start].start > quote.start { start -= 1 }
   while end < spans.size and spans[end].start < quote.end { end += 1 }

@@ -4,6 +4,7 @@
 import json { Json }
 import ./adoption { Site }
 import ./align { Part }
+import ./clauses
 import ./correction { Request }
 import ./wording { Span }
 
@@ -59,7 +60,9 @@ pub fn Settlement.quoted_by(self, request: Request, core: Span, text: Str) -> Li
       }
     }
 
-    printed = Span { start: max(start, quote.start), end: min(end, quote.end) }
+    if quote.holds(place.printed) { return place }
+
+    printed = try quoted_clauses(place.printed, quote, text)
     if printed == place.printed { return place }
 
     parts = [text[start..printed.start], printed.of(text), text[printed.end..end]].map(
@@ -71,11 +74,31 @@ pub fn Settlement.quoted_by(self, request: Request, core: Span, text: Str) -> Li
   })
 }
 
+// As much of a place in a proof as a quotation covers. A clause that the quotation cuts through
+// goes whole with the characters that tell it from its neighbors, if those are all on one side.
+fn quoted_clauses(place: Span, quote: Span, text: Str) -> Span? {
+  var start = max(place.start, quote.start), end = min(place.end, quote.end)
+  for whole in clauses.with_marks(place.of(text)).map(each => each.shifted(place.start)) {
+    if not whole.overlaps(quote) or quote.holds(whole) { continue }
+
+    key = clauses.telling_part(text, whole)
+    if quote.holds(key) {
+      (start, end) = (min(start, whole.start), max(end, whole.end))
+    } else if key.end <= quote.start {
+      start = whole.end
+    } else if key.start >= quote.end {
+      end = whole.start
+    }
+  }
+
+  if start < end { Span { start, end } } else { none }
+}
+
 // The same, with the quoted characters beside each that are as they were agreed. That leaves the
 // least to line up.
 pub fn Settlement.to_adopt(self, request: Request, core: Span, text: Str) -> List<Stretch> {
-  quote = request.quote_around(core)
   var places = @quoted_by(request, core, text)
+  quote = hull(request.quote_around(core), places)
   for at in 0..places.size {
     Stretch { agreed, printed } = places[at]
     (last, next) = (places.get(at - 1), places.get(at + 1))
@@ -92,6 +115,13 @@ pub fn Settlement.to_adopt(self, request: Request, core: Span, text: Str) -> Lis
   }
 
   apart(places)
+}
+
+// The stretch of a proof that has a span and all these places.
+pub fn hull(span: Span, places: [Stretch]) -> Span {
+  var whole = span
+  for each in places { whole = whole.joined(each.printed) }
+  whole
 }
 
 // Returns a part of today's agreed text, once the new wording has turned the same part of the proof
