@@ -1675,6 +1675,35 @@ test "new wording for a disputed son leaves the next name whole" {
   })
 }
 
+// ## Putting back what the printer dropped
+
+test "the printer pays to put back a character beside a doubled clause, and the clan for the rest" {
+  with_first_proof(wives, "配李，继配王氏，继配王氏，葬东山。", () => {
+    for written in ["配李，>配李氏，", "继配王氏，继配王氏，>继配王氏，", "东山>西山"] {
+      _ = ask_for(editor(), written)
+    }
+
+    send_entry(2, "配李氏，继配王氏，葬西山。")
+    expect statuses() == "done done done" and is_ready()
+    expect agreed_text() == "配李氏，继配王氏，葬西山。"
+    expect billed(2, [1, 2, 3]) == "printer_error printer_error alteration 5.00 10.00"
+  })
+}
+
+test "putting back a character like the one before it is taken, and is the printer's" {
+  (manuscript, faulty, old_wording, replacement) = each(
+    (sons, "生子三：文富、文富、贵、文华。", "贵、", "文贵、"),
+    ("生于一九九九年。", "生于一九九年。", "九年", "九九年"),
+  )
+  with_first_proof(manuscript, faulty, () => {
+    added = request(old_wording, replacement)
+    expect added.status() == 201 and whose(added) == the_printers
+    send_entry(2, manuscript)
+    expect is_ready()
+    expect is_refused(request(old_wording, replacement), 409, "already_printed")
+  })
+}
+
 // ## Against the model
 
 const bystander: Str = "2=文华"
