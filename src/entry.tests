@@ -2657,3 +2657,33 @@ test "new wording for a disputed name changes no other, however much of it is qu
     expect entry.after(right) == "done" and entry.collation.agreed() == right
   }
 }
+
+test "the printer pays to put back what it dropped, whatever other slip is beside it" (seed: Int) {
+  var rng = random.new(seed)
+  for _ in 0..20 {
+    Mend { family, faulty, own } = any_mend([:shortened, :dropped], edit rng)
+    var entry = Entry(family.join("") + "行二。")
+    entry.take_proof(faulty.join("") + "行二。", 1)
+    mended = with_clause(faulty, own, family[own])
+    expect entry.payer_for("{mended}行二。") == :printer
+    expect entry.payer_for("{mended}行三。") == :printer
+    expect entry.payer_for(faulty.join("") + "行三。") == :clan
+  }
+}
+
+test "one of several like characters or clauses can be put back, but not added again" {
+  (repeated, copies) = (each("九", "配李氏，"), each(3, 4, 30))
+  var entry = Entry("始{repeated.repeat(copies)}终")
+  _ = entry.after("始{repeated.repeat(copies - 1)}终")
+  (old_wording, replacement) =
+    each(("始{repeated}", "始{repeated}{repeated}"), ("{repeated}终", "{repeated}{repeated}终"))
+  expect entry.cause_of(old_wording, replacement) == :printer_error
+  expect entry.after("始{repeated.repeat(copies)}终") == "done" and entry.changes() == ""
+  expect entry.ask(old_wording, replacement) fails :already_printed
+}
+
+test "the clan pays to add a character that the printer dropped somewhere else" {
+  var entry = Entry("配李氏，继配王，葬东山。")
+  _ = entry.after("配李，继配王，葬东山。")
+  expect entry.cause_of("王，", "王氏，") == :alteration
+}
