@@ -10,7 +10,7 @@
 4. A change that nobody requested is reported until the printer undoes it, a correction replaces it or an editor accepts it.
 5. The clan is never charged for fixing an error that the printer introduced, including one made while working in a correction, nor twice for one correction.
 6. A volume is ready only if its latest proof is the clan's text, with no correction open or waiting.
-7. The clan still pays, once, for wording that the printer has never worked on. Where the texts can't tell whose it is, README.md's rule spares the clan. As part of that, the printer pays for a long alteration near one of its errors.
+7. The clan still pays, once, for wording that the printer has never worked on, and for its own alterations elsewhere in an entry with slips. Where the texts can't tell whose it is, README.md's rule spares the clan. As part of that, the printer pays for a long alteration near one of its errors.
 8. Having once had a rival never keeps a correction open when the latest proof has exactly what it asked for.
 9. A deletion is never done, or charged to the clan, by a proof that left its wording untouched.
 10. The order in which rivals were requested makes no difference to a later request.
@@ -33,6 +33,7 @@
 - Altering what the printer got right, inside a correction that never closed, is the printer's.
 - Deleting a misprint also deletes the agreed characters that it stood for. The printer pays if they're put back.
 - The printer pays all of a correction that both mends and alters.
+- A request that puts back what the printer dropped is the printer's, whatever other slips the entry has. Where the texts can't tell, the printer pays.
 - The clan pays for the first round in which its alteration was worked on, even if that came out wrong.
 - Once the printer has worked on a correction, a request that makes good any of what it left out or left in is the printer's. That holds in any later round, and whether the correction is open, waiting, superseded or rejected.
 - For that rule, the printer has worked on a correction once it's done or partly done. It has also worked on a request that waits, if a proof has some but not all of it, and has no more of a rival.
@@ -41,7 +42,7 @@
 - Nothing is normalized. Simplified, traditional and compatibility forms, variation selectors, punctuation and spaces all count.
 - The old wording has to occur exactly once in the entry's latest proof, or in the manuscript before the first.
 - An entry that a whole proof leaves out has an empty text. An empty old wording adds an entry, and an empty replacement deletes the wording.
-- A request for the same result as an unfinished correction gets that one back, with 200. An addition that's already printed there is refused. One that waits isn't given back once other wording is printed in its place.
+- A request for the same result as an unfinished correction gets that one back, with 200. An addition that's already printed there is refused, unless it puts back what the printer dropped. One that waits isn't given back once other wording is printed in its place.
 - A proof that's the agreed text with every open correction made closes them all, however the last one was spoiled, if it has what they quote.
 - Every open correction is checked by its entry's next proof, even one that came just before it.
 - A correction is missed if the characters that it changes are as they were, or its entry is left out. Anything else that isn't exact is partly done, including an extra character right beside them.

@@ -100,6 +100,13 @@ pub fn Request.is_left_in(self, text: Str, core: Span, made: Str, at: Size) -> B
   wording.places(text, @old_wording).size > wording.places(made, @old_wording).size
 }
 
+// Whether it only adds to its old wording, and a text has that with the addition.
+pub fn Request.is_added_in(self, text: Str) -> Bool {
+  claim if result { text.contains(@replacement) }
+
+  @replacement.contains(@old_wording) and not wording.places(text, @replacement).is_empty()
+}
+
 // The wording that it adds at either end of its core, whatever it changes in between.
 pub fn Request.additions(self) -> List<Difference> {
   (from, to) = (@old_core(), @new_core())

@@ -5,6 +5,7 @@ import error
 import ./cause { Cause }
 import ./collation { Change, Collation, Standing }
 import ./correction { Correction, Evidence, Request, Round, Status }
+import ./mending
 import ./wording { Span }
 
 // Following an entry's corrections can take time in proportion to the square of its size.
@@ -60,6 +61,8 @@ pub fn Entry.recall(edit self, unfinished: [Correction], text: Str) {
   var earlier = Collation(text)
   for each in unfinished {
     placed = place(text, each.request) catch _ { continue }  // A proof had changed its old wording.
+    if each.request.is_added_in(text) { continue }
+
     earlier.mark(each.id, placed.core, each.request)
   }
 
@@ -71,6 +74,8 @@ pub fn Entry.recall(edit self, unfinished: [Correction], text: Str) {
 pub fn Entry.recall_misprints(edit self, spoiled: Correction, before: Str, after: Str) {
   // A proof had changed its old wording.
   placed = place(before, spoiled.request) catch _ { return }
+  if spoiled.request.is_added_in(before) { return }
+
   var earlier = Collation(before)
   earlier.mark(spoiled.id, placed.core, spoiled.request)
   earlier.reprint(after, [Correction(spoiled.id, spoiled.request, spoiled.cause)])
@@ -131,9 +136,12 @@ pub fn Entry.request(edit self, id: Int, request: Request) -> Int {
   claim if fails { self == old self }
   claim if succeeds { @corrections.any(each => each.id == result) }
 
-  // An entry's first request is taken, if it has a place and there's room for it.
+  // An entry's first request is taken, if it has a place and there's room for it, unless its
+  // replacement is there already and it mends nothing.
   claim if (old @corrections).is_empty()
       and place(@printed, request) returns placed
+      and (not request.is_added_in(@printed)
+        or (old self).is_mended_by(placed.applied_to(@printed)))
       and placed.applied_to(@printed).char_count() <= max_chars {
     succeeds and @corrections.size == 1 and @corrections[0].status == :pending
   }
@@ -180,6 +188,10 @@ pub fn Entry.request(edit self, id: Int, request: Request) -> Int {
 
   new = place(@printed, request)
   wanted = new.applied_to(@printed)
+
+  // Someone who reads an older proof would otherwise have an addition made twice.
+  if request.is_added_in(@printed) and not @is_mended_by(wanted) { fail Refusal.already_printed }
+
   others = @corrections.map(other => {
     Standing { core, lead, trail } = @collation.standing_of(other)
     Placed { request: other.request, core, lead, trail }
@@ -209,7 +221,7 @@ pub fn Entry.request(edit self, id: Int, request: Request) -> Int {
 
 fn Entry.cause_of_change_to(self, wanted: Str) -> Cause {
   claim result
-    == if @collation.misprints.are_changed_by(@printed, wanted) {
+    == if @collation.misprints.are_changed_by(@printed, wanted) or @is_mended_by(wanted) {
       Cause.printer_error
     } else {
       cause.of(
@@ -234,7 +246,9 @@ fn Entry.cause_of_change_to(self, wanted: Str) -> Cause {
 
   proof utf8_back(wanted.bytes, @printed.bytes)
 
-  if @collation.misprints.are_changed_by(@printed, wanted) { return :printer_error }
+  if @collation.misprints.are_changed_by(@printed, wanted) or @is_mended_by(wanted) {
+    return :printer_error
+  }
 
   cause.of(
     agreed: @collation.agreed().char_list(),
@@ -253,6 +267,13 @@ spec fn Entry.is_fair(self, why: Cause, wanted: Str) -> Bool {
     and every each in @corrections { each.worked_in is none or each.has_closed }
   (if wanted != @printed and wanted == @agreed() { why == :printer_error })
     and (if is_right { why == :alteration })
+}
+
+// Whether this text puts back some of what the printer dropped, or mends another slip.
+fn Entry.is_mended_by(self, wanted: Str) -> Bool {
+  (agreed, intended) = (@collation.agreed(), @intended())
+  mending.restores(agreed, @printed, wanted)
+    or (intended != agreed and mending.restores(intended, @printed, wanted))
 }
 
 fn Entry.intended(self) -> Text { @collation.intended(@unfinished_work()) }
@@ -302,10 +323,9 @@ fn place(text: Str, request: Request) -> Placed {
     result.request == request and is_its_place(text, request, result.core.start, result.core.end)
   }
 
-  // Any change to wording that occurs once has a place, unless the replacement is there already.
+  // Any change to wording that occurs once has a place.
   claim if request.old_wording != request.replacement
-      and wording.places(text, request.old_wording).size == 1
-      and not text.contains(request.replacement) {
+      and wording.places(text, request.old_wording).size == 1 {
     succeeds
   }
 
@@ -314,12 +334,6 @@ fn place(text: Str, request: Request) -> Placed {
   places = wording.places(text, request.old_wording)
   if places.is_empty() { fail Refusal.wording_not_found }
   [start] = places else fail Refusal.wording_ambiguous
-
-  // Someone who reads an older proof would otherwise have an addition made twice.
-  if request.replacement.contains(request.old_wording)
-      and not wording.places(text, request.replacement).is_empty() {
-    fail Refusal.already_printed
-  }
 
   core_start = start + request.lead()
   Placed(request, Span { start: core_start, end: core_start + request.old_core().size })
