@@ -1704,6 +1704,28 @@ test "putting back a character like the one before it is taken, and is the print
   })
 }
 
+// ## Entries that have never been in type
+
+fn unproofed(volume: Int = 1) -> Int {
+  editor().get("/volumes/{volume}").int_at("unproofed_entries")
+}
+
+test "a volume isn't ready until each of its manuscript's entries has been in a proof" {
+  with_volume([deming, wenfu, wenhua], (_, press) => {
+    _ = send_pages(press, 1, [deming])
+    expect not is_ready() and unproofed() == 2
+    if each(true, false) {
+      _ = send_pages(press, 2, [deming, wenfu])
+      expect not is_ready() and unproofed() == 1
+      _ = send_pages(press, 3, [wenhua])
+      expect is_ready() and unproofed() == 0
+    } else {
+      _ = send_proof(press, 2, [deming, wenfu])
+      expect not is_ready() and unproofed() == 0 and changed_entries() == "12-3"
+    }
+  })
+}
+
 // ## Against the model
 
 const bystander: Str = "2=文华"
