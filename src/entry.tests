@@ -682,6 +682,7 @@ data Kept {
   next_id: Int = 0,
   set_aside: List<Correction> = [],
   charged: Set<Int> = Set(),
+  proofed: Set<Text> = Set(),  // Of this entry and the other in its volume.
 }
 
 Kept is Subject {
@@ -690,12 +691,17 @@ Kept is Subject {
     @entry.request(@next_id, request) catch refusal { panic("{refusal}") }
   }
 
-  fn take_proof(edit self, text: Str, round: Int, _is_partial: Bool) {
+  fn take_proof(edit self, text: Str, round: Int, is_partial: Bool) {
     @round = round
+    @proofed.add("this")
+    if not is_partial { @proofed.add("other") }
     @entry.take_proof(text, round)
   }
 
-  fn take_proof_of_another(edit self, round: Int) { @round = round }
+  fn take_proof_of_another(edit self, round: Int) {
+    @round = round
+    @proofed.add("other")
+  }
 
   fn uphold(edit self, id: Int) {
     @set_aside += @entry.uphold(id, @round) catch refusal { panic("{refusal}") }
@@ -744,7 +750,7 @@ Kept is Subject {
   fn agreed(self) -> Text { @entry.collation.agreed() }
 
   fn is_ready(self) -> Bool {
-    @round >= 1 and @changes().is_empty() and @entry.corrections.all(each => each.status == :done)
+    @proofed.size == 2 and @changes().is_empty() and @entry.corrections.all(each => each.status == :done)
   }
 }
 

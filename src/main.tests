@@ -1726,6 +1726,44 @@ test "a volume isn't ready until each of its manuscript's entries has been in a 
   })
 }
 
+type Listing = whole | partial(Four) | partial_of_two(Four) | out_of_turn(Four)
+type Listings = List<Listing> where it.size <= 8
+
+// The manuscript has an empty entry, and lacks the last one that a proof can list.
+test "a volume counts its own entries that no proof has listed, and waits for just those" (
+  listings: Listings,
+) {
+  set_time_limit(5m)
+  pages: List<Str> = [deming, wenfu, "12-3=", "12-4="]
+  with_volume(pages[..3], (_, press) => {
+    expect post_volume("卷二", pages[..3]).int_at("id") == 2
+    var unseen = Set.of([0, 1, 2]), round = 1
+    for listing in listings {
+      listed: List<Int> = match listing {
+        :whole => [0, 1, 2]
+        :partial(key) => [Int(key)]
+        :partial_of_two(key) => [Int(key), (key + 1) % 4]
+        :out_of_turn(key) => {
+          expect send_pages(press, round + 1, [pages[key]]).status() == 409
+          continue
+        }
+      }
+
+      sent = if listing == :whole {
+        send_proof(press, round, pages[..2])
+      } else {
+        send_pages(press, round, listed.map(key => pages[key]))
+      }
+
+      expect sent.status() == 201
+      (unseen, round) = (unseen.difference(Set.of(listed)), round + 1)
+      expect is_ready() == unseen.is_empty() and unproofed() == unseen.size
+    }
+
+    expect unproofed() == unseen.size and unproofed(2) == 3
+  })
+}
+
 // ## Against the model
 
 const bystander: Str = "2=文华"

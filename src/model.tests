@@ -75,7 +75,13 @@ fn Asked.is_open(self) -> Bool { @status is :pending | :missed | :partly_done }
 
 fn Asked.is_followed(self) -> Bool { @status is not :rejected | :superseded }
 
-pub type Model { fields: List<Field>, asked: List<Asked> = [], round: Int = 0 }
+pub type Model {
+  fields: List<Field>,
+  asked: List<Asked> = [],
+  round: Int = 0,
+  is_in_type: Bool = false,
+  is_other_in_type: Bool = false,  // The volume has one other entry.
+}
 
 // The last field starts empty, so its corrections are additions and deletions.
 pub fn Model.new() -> Model {
@@ -243,6 +249,8 @@ fn Model.accept_losses(edit self, edit subject: any Subject, at: Int, to: Str) {
 
 fn Model.print(edit self, edit subject: any Subject, values: [Text], is_partial: Bool = false) {
   @round += 1
+  @is_in_type = true
+  if not is_partial { @is_other_in_type = true }
   for at, value in values {
     if value != @fields[at].printed { @fields[at].is_spoiled = false }
     @fields[at].printed = value
@@ -309,6 +317,7 @@ fn Model.take_step(edit self, edit subject: any Subject, step: Step) {
     }
     :revise_another => {
       @round += 1
+      @is_other_in_type = true
       subject.take_proof_of_another(@round)
     }
     :uphold(at, which) => {
@@ -370,6 +379,6 @@ pub fn Model.compare(edit self, edit subject: any Subject, steps: [Step]) {
     }
 
     is_settled = followed.all(each => each.status == :done) and @printed() == @agreed()
-    expect subject.is_ready() == (@round >= 1 and is_settled)
+    expect subject.is_ready() == (@is_in_type and @is_other_in_type and is_settled)
   }
 }
