@@ -1,7 +1,7 @@
 # Notes
 
 ## Open questions
-- Should a volume be ready before each of its entries has been in a proof? The ticket makes a partial proof a round like any other, so round 1 may be partial. The entries that it doesn't list then count as printed just as in the manuscript, and the volume can be ready though nobody has seen them in type.
+None.
 
 ## Rules that must always hold
 1. A correction is done only while the latest proof has exactly the requested characters, at the place that was asked for.
@@ -9,7 +9,7 @@
 3. Conflicting requests for one passage wait for an editor. No proof settles them.
 4. A change that nobody requested is reported until the printer undoes it, a correction replaces it or an editor accepts it.
 5. The clan is never charged for fixing an error that the printer introduced, including one made while working in a correction, nor twice for one correction.
-6. A volume is ready only if its latest proof is the clan's text, with no correction open or waiting.
+6. A volume is ready only if each of its manuscript's entries has been in a proof, and its latest proof is the clan's text, with no correction open or waiting.
 7. The clan still pays, once, for wording that the printer has never worked on, and for its own alterations elsewhere in an entry with slips. Where the texts can't tell whose it is, README.md's rule spares the clan. As part of that, the printer pays for a long alteration near one of its errors.
 8. Having once had a rival never keeps a correction open when the latest proof has exactly what it asked for.
 9. A deletion is never done, or charged to the clan, by a proof that left its wording untouched.
@@ -25,6 +25,7 @@
 ## Other rules
 - A partial proof is a proof of just the entries that it lists. Any other keeps its printed text, which counts as the latest proof's in all of these rules. Its next proof is the next that's whole or lists it, and only a whole proof or an empty text leaves it out.
 - A partial proof's totals and findings cover only the entries that it lists. The volume's counts and readiness cover them all.
+- A volume's unproofed entries are those of its manuscript, even empty ones, that no proof has listed. A whole proof leaves none. One that an earlier build saved with no whole proof starts with every entry that it then had, even those that a request added or a partial proof listed.
 - The clan's agreed text is the manuscript, with each correction that has closed and each change that an editor accepted.
 - An editor changes the agreed text only through corrections and acceptances.
 - A proof can't be withdrawn. The next round replaces it, or if that's partial, the entries that it lists.

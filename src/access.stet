@@ -86,6 +86,10 @@ Entries is tables.Shared {
   fixed = ["volume_id", "key"]
 }
 
+// The keys of a manuscript that no proof has listed.
+pub type UnproofedEntries {}
+UnproofedEntries is tables.Shared { name = "unproofed_entry" }
+
 pub type Corrections {}
 
 Corrections is tables.Shared {
@@ -111,6 +115,8 @@ pub fn all_entries() -> sql.Rows<Entries> { Entries.rows().read_only() }
 pub fn entries(volume_id: Int) -> sql.Rows<Entries> {
   all_entries().where("volume_id = {volume_id}")
 }
+
+pub fn unproofed_entries() -> sql.Rows<UnproofedEntries> { UnproofedEntries.rows().read_only() }
 
 pub fn corrections() -> sql.Rows<Corrections> { Corrections.rows().read_only() }
 
@@ -162,6 +168,10 @@ pub fn volume_to_change(volume: LockedVolume) -> sql.Writable<Volumes, sql.Every
 
 pub fn entries_to_change(volume: LockedVolume) -> sql.Writable<Entries, sql.Everyone> {
   Entries.rows().where("volume_id = {volume.id}")
+}
+
+pub fn unproofed_to_change(volume: LockedVolume) -> sql.Writable<UnproofedEntries, sql.Everyone> {
+  UnproofedEntries.rows().where("volume_id = {volume.id}")
 }
 
 pub fn corrections_to_change(volume: LockedVolume) -> sql.Writable<Corrections, sql.Everyone> {

@@ -164,5 +164,18 @@ pub Migrations is db.Schema {
         """,
     ),
     db.step("add_partial", "alter table proof add column partial boolean not null default false"),
+    // A volume that's already saved has no record of which entries its partial proofs listed.
+    db.step(
+      "create_unproofed_entry",
+      """
+        create table unproofed_entry (
+          volume_id bigint not null references volume,
+          key text not null,
+          primary key (volume_id, key));
+        insert into unproofed_entry
+        select volume_id, key from entry
+        where volume_id not in (select volume_id from proof where not partial)
+        """,
+    ),
   ]
 }

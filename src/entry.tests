@@ -750,7 +750,9 @@ Kept is Subject {
   fn agreed(self) -> Text { @entry.collation.agreed() }
 
   fn is_ready(self) -> Bool {
-    @proofed.size == 2 and @changes().is_empty() and @entry.corrections.all(each => each.status == :done)
+    @proofed.size == 2
+      and @changes().is_empty()
+      and @entry.corrections.all(each => each.status == :done)
   }
 }
 

@@ -1422,7 +1422,7 @@ test "a partial proof is refused as any other is, and `partial` has to be a bool
 
 test "a first proof may be partial, and the other entries keep the manuscript's text" {
   with_volume([deming, wenfu], (east, press) => {
-    expect totals(send_pages(press, 1, [deming])) == [0, 0, 0, 0, 0] and is_ready()
+    expect totals(send_pages(press, 1, [deming])) == [0, 0, 0, 0, 0] and not is_ready()
     expect east.get("/volumes/1/entries?key=12-2").text_at("items.0.printed") == "文富，配李氏。"
   })
 }
@@ -1761,6 +1761,36 @@ test "a volume counts its own entries that no proof has listed, and waits for ju
     }
 
     expect unproofed() == unseen.size and unproofed(2) == 3
+  })
+}
+
+test "an entry that a request adds isn't one of the manuscript's" {
+  with_volume([deming, wenfu], (east, press) => {
+    expect ask(east, "12-3", "", "文华，葬东山。").status() == 201 and unproofed() == 2
+    _ = send_pages(press, 1, [wenhua])
+    expect statuses() == "done" and not is_ready() and unproofed() == 2
+  })
+}
+
+// The first has had a partial proof, the second a whole one too, and the third none.
+const older_volumes: Sql = """
+  insert into volume (title, round) values ('卷一', 1), ('卷二', 2), ('卷三', 0);
+  insert into entry (volume_id, key, agreed, printed, passages)
+    select id, key, '文华', '文华', '\{"passages":[\{"agreed":"文华","printed":"文华","marks":[]}]}'
+    from volume, unnest(array['1', '2']) as key;
+  insert into proof (
+    volume_id, round, partial, done, partly_done, missed, waiting, reopened, unrequested_changes
+  ) values
+    (1, 1, true, 0, 0, 0, 0, 0, 0), (2, 1, false, 0, 0, 0, 0, 0, 0), (2, 2, true, 0, 0, 0, 0, 0, 0)
+  """
+
+test "a saved volume with no whole proof starts with every entry counted" {
+  test_db.run(main, database.Migrations.steps[..14], inserts: [older_volumes], () => {
+    expect [1, 2, 3].map(id => unproofed(id)) == [2, 0, 2]
+    expect [0, 1, 2].map(at => editor().get("/volumes").json_at("items.{at}.ready"))
+      == ["false", "true", "false"]
+    _ = send_pages(editor(), 2, ["1=文华", "2=文华"])
+    expect is_ready() and [1, 2, 3].map(id => unproofed(id)) == [0, 0, 2]
   })
 }
 

@@ -145,9 +145,21 @@ fn add_proof(_: PrinterOrEditor, edit tx: Tx, id: Int, new: NewProof) -> Created
     for finding in check_entries(edit tx, volume, new.round, keys, texts) { summary.add(finding) }
   }
 
+  note_as_proofed(edit tx, volume, new)
   tx.insert(access.proofs_to_add(volume), summary)
   tx.must_change("update {access.volume_to_change(volume)} set round = {new.round}")
   Created(summary)
+}
+
+// A whole proof covers every entry, since one that it leaves out is listed as a change.
+fn note_as_proofed(edit tx: Tx, volume: LockedVolume, new: NewProof) {
+  var proofed = access.unproofed_to_change(volume)
+  if new.partial {
+    keys = new.entries.map(each => Text(each.key))
+    proofed = proofed.where("key = any({keys})")
+  }
+
+  _ = tx.execute("delete from {proofed}")
 }
 
 data FindingRow is Row { volume_id: Int, round: Round, entry: Text, finding: json.AsText<Finding> }

@@ -34,6 +34,7 @@ data Progress is Json, Row {
   waiting_corrections: Int,
   unrequested_changes: Int,
   differing_entries: Int,  // Those whose latest proof isn't the agreed text.
+  unproofed_entries: Int,  // Those of the manuscript that no proof has listed.
 }
 
 fn progress() -> sql.Rows<Progress> {
@@ -48,7 +49,9 @@ fn progress() -> sql.Rows<Progress> {
       (select coalesce(sum(unrequested_changes), 0)::bigint from {entries}
         where volume_id = volume.id and unrequested_changes > 0) as unrequested_changes,
       (select count(*) from {entries}
-        where volume_id = volume.id and agreed <> printed) as differing_entries
+        where volume_id = volume.id and agreed <> printed) as differing_entries,
+      (select count(*) from {access.unproofed_entries()}
+        where volume_id = volume.id) as unproofed_entries
     from {access.volumes()}
     """
 }
@@ -60,7 +63,11 @@ claim every status: Status {
 
 // This compares the texts themselves, so it doesn't depend on how their differences were found.
 fn Progress.is_ready(self) -> Bool {
-  @round >= 1 and @differing_entries == 0 and @open_corrections == 0 and @waiting_corrections == 0
+  @round >= 1
+    and @unproofed_entries == 0
+    and @differing_entries == 0
+    and @open_corrections == 0
+    and @waiting_corrections == 0
 }
 
 data Volume is Json { progress: format.Flat<Progress>, ready: Bool }
@@ -69,12 +76,14 @@ fn Progress.view(self) -> Volume {
   // A volume doesn't go to press unproofed, or with anything wrong or undecided in it.
   claim if result.ready {
     @round > 0
+      and @unproofed_entries == 0
       and every left in [@differing_entries, @open_corrections, @waiting_corrections] { left == 0 }
   }
 
   // Nothing else holds it back.
   claim result.ready
     or @round == 0
+    or @unproofed_entries != 0
     or any left in [@differing_entries, @open_corrections, @waiting_corrections] { left != 0 }
 
   Volume { progress: format.Flat(self), ready: @is_ready() }
@@ -87,6 +96,8 @@ pub fn must_exist(edit tx: Tx, id: Int) {
   _ = error.found(tx.one<Int>("select id from {access.volumes()} where id = {id}"))
 }
 
+data UnproofedRow is Row { volume_id: Int, key: Text }
+
 fn add_volume(editor: Editor, edit tx: Tx, new: NewVolume) -> Created<Volume> {
   id = tx.execute_one<Int>("""
     insert into {access.volumes_to_add(editor)} (title) values ({new.title})
@@ -96,7 +107,12 @@ fn add_volume(editor: Editor, edit tx: Tx, new: NewVolume) -> Created<Volume> {
 
   revisions =
     new.entries.map(each => Revision { key: each.key, before: Entry(""), after: Entry(each.text) })
-  book.save(edit tx, access.lock_volume(edit tx, id), revisions)
+  volume = access.lock_volume(edit tx, id)
+  book.save(edit tx, volume, revisions)
+  _ = tx.insert_all(
+    access.unproofed_to_change(volume),
+    new.entries.map(each => UnproofedRow { volume_id: id, key: each.key }),
+  )
   Created(find(edit tx, id))
 }
 

@@ -20,14 +20,18 @@ def check_partial(title, count, size):
         volume = call("GET", path)
         return volume["open_corrections"], volume["differing_entries"], volume["unrequested_changes"]
 
+    def unproofed():
+        return call("GET", path)["unproofed_entries"]
+
+    assert unproofed() == count
     ruined = send(1, entries(map(garbled, texts))[1:])
     assert ruined["missed"] == 0 and ruined["unrequested_changes"] >= count - 1, ruined
-    assert left() == (1, count - 1, ruined["unrequested_changes"])
+    assert left() == (1, count - 1, ruined["unrequested_changes"]) and unproofed() == 1
 
     first = send(2, entries([wanted]))
     assert (first["done"], first["unrequested_changes"]) == (1, 0), first
     assert [each["entry"] for each in call("GET", f"{path}/proofs/2/findings")["items"]] == ["0"]
-    assert left() == (0, count - 1, ruined["unrequested_changes"])
+    assert left() == (0, count - 1, ruined["unrequested_changes"]) and unproofed() == 0
 
 
 with running_server():
