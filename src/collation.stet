@@ -476,6 +476,8 @@ fn are_separate_runs(marks: [Int], next: [Int]) -> Bool {
 // An earlier build could give a correction the wrong part of the agreed text, beside a slip. This
 // finds that again for each one that the printer has yet to work on.
 pub fn Collation.cut_by_clauses(edit self, marked: [Correction]) {
+  claim @reads_as(old self)
+
   if replace(edit @is_cut_by_clauses, true) { return }
 
   for each in marked {
