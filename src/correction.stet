@@ -115,11 +115,32 @@ pub fn Request.additions(self) -> List<Difference> {
   )
 }
 
-// The place of each of those, in a text in which its old core has this span.
+// Whether one of its edits rewrites some wording as more clauses. Then there's no telling which of
+// them is the new one.
+fn Request.multiplies(self, run: Difference) -> Bool {
+  (from, to) = (run.before.of(@old_core()), run.after.of(@new_core()))
+  not from.is_empty() and clauses.split(to).size > max(clauses.split(from).size, 1)
+}
+
+pub fn Request.adds_wording(self) -> Bool {
+  core = Span { start: @lead(), end: @old_wording.size - @trail() }
+  not @gaps_in(@old_wording, core).is_empty()
+}
+
+// The places where it adds wording, or may, in a text in which its old core has this span.
 pub fn Request.gaps_in(self, text: Str, core: Span) -> List<Span> {
-  @additions().map(run => {
+  var gaps = @additions().map(run => {
     clauses.gap_for(run.after.of(@new_core()), text, core.start + run.before.start)
   })
+
+  (from, to) = (@old_core(), @new_core())
+  Span { start, end } = clauses.around(text, core)
+  if @multiplies(wording.difference_at_start(from, to)) {
+    gaps.push(Span { start, end: core.start })
+  }
+
+  if @multiplies(wording.difference_at_end(from, to)) { gaps.push(Span { start: core.end, end }) }
+  gaps
 }
 
 // How many more copies of some wording the replacement has than the old wording.

@@ -2626,6 +2626,17 @@ test "additions with a clause between them don't wait, if each quotes its far ne
   }
 }
 
+test "a request that respells one son and adds another waits for an addition on either side" {
+  (other, expected) = each(
+    ("文华>文容、文华", "waiting waiting"),
+    ("三：>三：文容、", "waiting waiting"),
+    ("文华。>文华、文昌。", "pending pending"),
+  )
+  var entry = in_either_order("生子三：文富、文华。", ["文富>文福、文荣", other])
+  expect entry.statuses() == expected
+  if expected == "waiting waiting" { expect entry.keep([0, 1], 1) fails :same_place }
+}
+
 test "an addition waits for another that comes with a second change, or across a stray name" {
   var counted =
     in_either_order("生子二：文富、文华。", ["二：文富、>三：文富、文荣、", "文华>文容、文华"])

@@ -43,7 +43,7 @@ pub fn Entry.keep(edit self, ids: [Int], round: Round) {
     if @change_one_place(named[at - 1], named[at]) { fail Refusal.same_place }
   }
 
-  adding = named.filter(each => not each.request.additions().is_empty())
+  adding = named.filter(each => each.request.adds_wording())
   for at in 1..adding.size {
     pair = adding[at - 1..at + 1].sorted_by(each => each.id)
     if @collation.add_in_one_gap(pair[0], pair[1]) { fail Refusal.same_place }
