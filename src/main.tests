@@ -154,6 +154,20 @@ test "conflicting requests that come at once both wait, out of the printer's lis
   })
 }
 
+test "the list of corrections can have just the open ones, or just the others" {
+  with_first_proof(full_entry, full_entry, () => {
+    for written in ["德明>德鸣", "三年>五年", "李氏>季氏", "李氏>黎氏"] {
+      _ = ask_for(editor(), written)
+    }
+
+    send_entry(2, "德鸣，生于光绪三年，配李氏，葬东山。")
+    listed = ["open=true", "open=false", "open=true&status=waiting"].map(
+      query => column(editor().get("/volumes/1/corrections?{query}"), "items", "replacement")
+    )
+    expect listed == ["五年", "德鸣 季氏 黎氏", ""]
+  })
+}
+
 // ## Proofs
 
 fn send_proof(client: TestClient, round: Int, entries: [Str]) -> Reply {
@@ -188,6 +202,16 @@ test "each proof is checked against the corrections, and its findings are kept" 
     expect findings.json_at("items.3.unrequested_changes")
       == `[{"at":0,"agreed":"子二","printed":""}]`
     expect east.get("/volumes/1/proofs/3/findings").status() == 404
+  })
+}
+
+test "a compatibility form isn't the character that was requested" {
+  with_first_proof("配王氏。", "配王氏。", () => {
+    _ = request("王氏", "李氏")
+    send_entry(2, "配\u{F9E1}氏。")
+    expect statuses() == "partly_done" and not is_ready()
+    send_entry(3, "配李氏。")
+    expect statuses() == "done" and is_ready()
   })
 }
 
@@ -282,6 +306,16 @@ test "a change is listed until it's undone, accepted or covered by a correction"
     expect changed_entries() == "2"
     gone = `{"entry":"3","change":{"at":1,"agreed":"德","printed":"得"}}`
     expect is_refused(editor().post("/volumes/1/changes/accept", gone), 409, "no_such_change")
+  })
+}
+
+test "the list of changes comes in pages, which skip the entries that have none" {
+  with_volume(["1=配李氏。", "2=配李氏。", "3=配李氏。", "4=配李氏。"], (east, press) => {
+    _ = send_proof(press, 1, ["1=配季氏。", "2=配李氏。", "3=配季氏。", "4=配季氏。"])
+    first = east.get("/volumes/1/changes?limit=2")
+    expect column(first, "items", "entry") == "1 3"
+    last = east.get("/volumes/1/changes?limit=2&after={first.text_at("next")}")
+    expect column(last, "items", "entry") == "4" and not last.contains(`"next"`)
   })
 }
 
@@ -422,6 +456,23 @@ test "two bills at once charge the clan once, and deleting that one frees its co
   })
 }
 
+test "a bill's totals are exact, and one that's deleted is gone and can be sent again" {
+  with_first_proof("生于光绪三年，配李氏。", "生于光绪三年，配李氏。", () => {
+    for written in ["三年>五年", "李氏>季氏"] { _ = ask_for(editor(), written) }
+    send_entry(2, "生于光绪五年，配季氏。")
+    body = `{"number":"A-1","round":2,"lines":[`
+      + `{"correction_id":1,"amount":0.1},{"correction_id":2,"amount":0.2}]}`
+    first = editor().post("/volumes/1/bills", body)
+    expect charges_on(first) == "alteration alteration 0.30 0.00"
+
+    path = "/bills/{first.int_at("id")}"
+    expect editor().delete(path).status() == 204
+    expect editor().get(path).status() == 404 and editor().delete(path).status() == 404
+    again = editor().post("/volumes/1/bills", body)
+    expect again.status() == 201 and charges_on(again) == charges_on(first)
+  })
+}
+
 fn charge_the_clan(correction_id: Int) {
   with db.Pool = db.new_pool(), db.Db = test_db.of_scene() {
     db.transaction(tx => {
@@ -453,12 +504,14 @@ fn whose(correction: Reply) -> Text {
 const the_printers: Str = "printer_error printer"
 const the_clans: Str = "alteration clan"
 
-// Bills 5 for each correction, and gives the reasons, the clan's total and the printer's.
-fn billed(round: Int, ids: [Int]) -> Text {
-  added = bill(editor(), "{round}", round, ids, "5")
+// A bill's reasons, the clan's total and the printer's.
+fn charges_on(added: Reply) -> Text {
   totals_due = ["clan_total", "printer_total"].map(name => added.json_at(name))
   "{column(added, "lines", "reason")} {totals_due.join(" ")}"
 }
+
+// Bills 5 for each correction.
+fn billed(round: Int, ids: [Int]) -> Text { charges_on(bill(editor(), "{round}", round, ids, "5")) }
 
 // After round 1, correction 1 adds a daughter.
 fn with_daughter(scene: fn(TestClient, TestClient)) {
@@ -1651,6 +1704,27 @@ test "two spellings of a son wait, whichever brother they quote, and can't both 
   })
 }
 
+test "a son and a note on his brother wait for one place, and new wording can have both" {
+  with_two_sides(two_sons, two_sons, "文富、>文富、文荣、", "文富>文富早卒", (_, a, b) => {
+    expect statuses() == "waiting waiting"
+    expect is_refused(rule(editor(), [a, b]), 409, "same_place")
+    made = reword(editor(), [a, b], "文富、>文富早卒、文荣、").int_at("new_correction")
+    expect statuses() == "superseded superseded pending"
+    send_entry(2, "生子三：文富早卒、文荣、文华。")
+    expect status_of(made) == "done" and is_ready()
+  })
+}
+
+test "two spellings of a son wait whether a space or an ASCII comma parts the names" {
+  mark = each(" ", "\u{3000}", ",")
+  manuscript = "生子三：文富{mark}文华。"
+  (rong, other_rong) = ("文富{mark}>文富{mark}文荣{mark}", "文华。>文容{mark}文华。")
+  with_two_sides(manuscript, manuscript, rong, other_rong, (_, a, b) => {
+    expect statuses() == "waiting waiting"
+    expect is_refused(rule(editor(), [a, b]), 409, "same_place")
+  })
+}
+
 test "two wives for one place wait too, but sons for different places don't" {
   (manuscript, a, b, expected) = each(
     (wives, "配李氏，>配李氏，继配张氏，", "继配王氏>继配章氏，继配王氏", "waiting waiting"),
@@ -1761,6 +1835,16 @@ test "a volume counts its own entries that no proof has listed, and waits for ju
     }
 
     expect unproofed() == unseen.size and unproofed(2) == 3
+  })
+}
+
+test "a request in an unproofed entry is charged for the round that lists that entry" {
+  with_volume([deming, wenfu], (east, press) => {
+    _ = send_pages(press, 1, [deming])
+    id = ask_wife(east)
+    expect unproofed() == 1 and billed(1, [id]) == "not_worked_in 0.00 5.00"
+    _ = send_pages(press, 2, [wenfu_revised])
+    expect statuses() == "done" and is_ready() and billed(2, [id]) == "alteration 5.00 0.00"
   })
 }
 
