@@ -157,12 +157,21 @@ pub spec fn Collation.has_mark(self, id: Int) -> Bool {
   any passage in @passages { passage.marks.has(id) }
 }
 
+// Claims search by these, and the code by `first_passage` and `last_passage`.
+spec fn first_in(passages: [Passage], id: Int) -> Int? {
+  passages.find_where(passage => passage.marks.has(id))
+}
+
+spec fn last_in(passages: [Passage], id: Int) -> Int? {
+  passages.find_last_where(passage => passage.marks.has(id))
+}
+
 spec fn start_in(passages: [Passage], id: Int) -> Int {
-  printed_of(passages[..passages.find_where(passage => passage.marks.has(id)) else 0]).size
+  printed_of(passages[..first_in(passages, id) else 0]).size
 }
 
 spec fn end_in(passages: [Passage], id: Int) -> Int {
-  last = passages.find_last_where(passage => passage.marks.has(id)) else return 0
+  last = last_in(passages, id) else return 0
   printed_of(passages[..last + 1]).size
 }
 
@@ -170,14 +179,24 @@ pub spec fn Collation.start_of(self, id: Int) -> Int { start_in(@passages, id) }
 
 pub spec fn Collation.end_of(self, id: Int) -> Int { end_in(@passages, id) }
 
+fn Collation.first_passage(self, id: Int) -> Int {
+  claim first_in(@passages, id) == some(result)
+
+  @passages.find_where(passage => passage.marks.has(id)) else panic("it was never marked")
+}
+
+fn Collation.last_passage(self, id: Int) -> Int {
+  claim last_in(@passages, id) == some(result)
+
+  @passages.find_last_where(passage => passage.marks.has(id)) else panic("it was never marked")
+}
+
 // Where the characters that a correction changes are in the printed text.
 pub fn Collation.span_of(self, id: Int) -> Span {
   claim result.start == @start_of(id) and result.end == @end_of(id)
 
-  first = @passages.find_where(passage => passage.marks.has(id)) else panic("it was never marked")
-  last = @passages.find_last_where(passage => passage.marks.has(id)) else panic("there's a first")
   spans = @spans()
-  Span { start: spans[first].start, end: spans[last].end }
+  Span { start: spans[@first_passage(id)].start, end: spans[@last_passage(id)].end }
 }
 
 fn Collation.origin_of(self, id: Int) -> (read Origin, read Place)? {
@@ -220,8 +239,7 @@ pub fn Collation.standing_of(self, own: Correction) -> Standing {
   text = @printed()
   if @core_by_origin(own, text) is some(core) { return Standing { ..whole, core } }
 
-  first = @passages.find_where(each => each.marks.has(own.id)) else panic("it has a span")
-  last = @passages.find_last_where(each => each.marks.has(own.id)) else panic("there's a first")
+  (first, last) = (@first_passage(own.id), @last_passage(own.id))
   before = @set_beside(own, @passages[..first].reversed(), is_before: true)
   after = @set_beside(own, @passages[last + 1..], is_before: false)
   core = Span {
@@ -700,16 +718,13 @@ pub spec fn Collation.with_made(self, open: [Correction]) -> [u8] { requested_of
 
 // Where one of them starts in that.
 pub spec fn Collation.start_with_made(self, open: [Correction], id: Int) -> Int {
-  requested_of(
-    @passages[..@passages.find_where(passage => passage.marks.has(id)) else 0],
-    open,
-  ).size
+  requested_of(@passages[..first_in(@passages, id) else 0], open).size
 }
 
 // Whether a correction has one passage, which it shares with none of the others.
 pub spec fn Collation.has_own_passage(self, own: Correction, open: [Correction]) -> Bool {
-  at = @passages.find_where(passage => passage.marks.has(own.id)) else return false
-  @passages.find_last_where(passage => passage.marks.has(own.id)) == some(at)
+  at = first_in(@passages, own.id) else return false
+  last_in(@passages, own.id) == some(at)
     and open.first_where(each => @passages[at].marks.has(each.id)) == some(own)
 }
 
@@ -826,7 +841,7 @@ fn Collation.with_wording_found(
 
   if not @is_in_one_passage(own.id) { return pieces }
 
-  at = @passages.find_where(each => each.marks.has(own.id)) else panic("it's in one")
+  at = @first_passage(own.id)
   core = @core_by_origin(own, pieces.join(""))
     else @core_left_in(own, at, pieces, marked)
     else return pieces
@@ -1008,8 +1023,7 @@ fn Collation.adopt_all(edit self, closed: [Correction]) {
 // that's misprinted, it's the whole clause instead.
 fn Collation.wording_to_agree(self, own: Correction) -> Text {
   site = Site.quoted(own.request)
-  first = @passages.find_where(each => each.marks.has(own.id)) else panic("it was never marked")
-  if agreed_in(@passages[..first]).ends_with(site.overhang()) {
+  if agreed_in(@passages[..@first_passage(own.id)]).ends_with(site.overhang()) {
     site.to
   } else {
     site.on_clauses().to

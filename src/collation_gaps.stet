@@ -41,7 +41,7 @@ fn Collation.agreed_gaps(self, own: Correction) -> List<Span> {
     return []
   }
 
-  first = @passages.find_where(each => each.marks.has(own.id)) else panic("it was never marked")
+  first = @first_passage(own.id)
   if not @passages[first].agreed.is_empty() { return [] }
   [clauses.gap_for(@wording_to_agree(own), @agreed(), agreed_in(@passages[..first]).size)]
 }

@@ -116,7 +116,7 @@ proof fn placed_as_requested(now: Collation, was: Collation, open: [Correction],
   }
 
   if is_as_requested(now.passages, was.passages, open) and was.has_own_passage(own, open) {
-    at = was.passages.find_where(passage => passage.marks.has(own.id)) else return
+    at = first_in(was.passages, own.id) else return
     printed_as_requested(now.passages[..at], was.passages[..at], open)
   }
 }
@@ -132,7 +132,7 @@ pub proof fn one_made(collation: Collation, own: Correction) {
   claim collation.with_made([own]) == text[..start] + own.request.new_core().bytes + text[end..]
 
   passages = collation.passages
-  at = passages.find_where(passage => passage.marks.has(own.id)) else return
+  at = first_in(passages, own.id) else return
   printed_as_requested(passages[..at], passages[..at], [own])
   printed_as_requested(passages[at + 1..], passages[at + 1..], [own])
   splits_around(passages, at, at + 1)

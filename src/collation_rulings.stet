@@ -4,9 +4,7 @@ part of collation
 // ## Corrections that are kept
 
 pub fn Collation.in_order(self, corrections: [Correction]) -> List<Correction> {
-  corrections.sorted_by(each => {
-    @passages.find_where(passage => passage.marks.has(each.id)) else panic("it was never marked")
-  })
+  corrections.sorted_by(each => @first_passage(each.id))
 }
 
 // Where two corrections' cores were, if they were requested in the same text.
@@ -33,18 +31,17 @@ pub fn Collation.was_added_in_place(self, first: Correction, second: Correction)
 // Takes corrections that share no passage, in order, and returns where each is in the latest proof.
 // Their passages can't say, since a proof is cut without looking for wording that waits.
 pub fn Collation.spans_apart(self, named: [Correction]) -> List<Span> {
-  var parts = List<Part>(), rest = @passages[..]
+  var parts = List<Part>(), start = 0
   for at, each in named {
-    first = rest.find_where(passage => passage.marks.has(each.id)) else panic("they're in order")
-    last = rest.find_last_where(passage => passage.marks.has(each.id)) else panic("there's a first")
-    parts.push(@gap(rest[..first], named.get(at - 1)?.id, each.id))
+    (first, last) = (@first_passage(each.id), @last_passage(each.id))
+    parts.push(@gap(@passages[start..first], named.get(at - 1)?.id, each.id))
     var readings: List<Text> = [each.request.old_core(), each.request.new_core()]
-    if printed_in(rest[first..last + 1]) == readings[1] { readings.reverse() }
+    if printed_in(@passages[first..last + 1]) == readings[1] { readings.reverse() }
     parts.push(Part { readings, is_target: true })
-    rest = rest[last + 1..]
+    start = last + 1
   }
 
-  parts.push(@gap(rest, named.last()?.id, none))
+  parts.push(@gap(@passages[start..], named.last()?.id, none))
   pieces = align.cut(@printed(), parts, :inside)
   List.filled_by(named.size, at => {
     if named[at].status == :done { return @span_of(named[at].id) }
