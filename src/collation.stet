@@ -7,6 +7,7 @@
 //
 // A third text, the intended one, also has each correction that the printer has worked on but not
 // closed. It shows what the printer left out of those or left in, and only decides who pays.
+part collation_marking, collation_waiting, collation_freeing
 part collation_gaps, collation_lemmas, collation_rulings
 
 import json { Json }
@@ -135,6 +136,40 @@ fn Collation.set_printed(edit self, start: Int, pieces: [Text]) {
   proof printed_as_pieces(@passages[start..end], pieces)
 }
 
+// Cuts the agreed text of a passage and its two neighbors in other places.
+fn Collation.set_agreed(edit self, at: Int, before: Str, own: Str, after: Str) {
+  require 1 <= at < @passages.size - 1
+  proved require before.bytes + own.bytes + after.bytes == agreed_of(@passages[at - 1..at + 2])
+  claim @reads_as(old self) and @is_cut_as(old self)
+
+  @passages[at - 1].agreed = before
+  @passages[at].agreed = own
+  @passages[at + 1].agreed = after
+
+  proof same_printed(@passages, old @passages)
+  proof splits_around(old @passages, at - 1, at + 2)
+  proof splits_around(@passages, at - 1, at + 2)
+  proof same_agreed(@passages[..at - 1], (old @passages)[..at - 1])
+  proof same_agreed(@passages[at + 2..], (old @passages)[at + 2..])
+}
+
+// Equal texts could otherwise be cut in different places, and seem to differ in two passages.
+fn Collation.realign_if_equal(edit self) {
+  claim @reads_as(old self) and @is_cut_as(old self)
+  claim @agreed_text() == @printed_text() or @passages == old @passages
+
+  if @agreed() == @printed() { @agree_to_all() }
+}
+
+fn Collation.agree_to_all(edit self) {
+  claim @agreed_text() == (old self).printed_text() and @printed_text() == (old self).printed_text()
+  claim @is_cut_as(old self) and @owed == old @owed
+
+  for edit passage in @passages { passage.agreed = passage.printed }
+
+  proof same_texts(@passages)
+}
+
 // Where each passage is in the printed text.
 fn Collation.spans(self) -> List<Span> {
   claim result.size == @passages.size and every at in 0..result.size {
@@ -191,6 +226,11 @@ fn Collation.last_passage(self, id: Int) -> Int {
   @passages.find_last_where(passage => passage.marks.has(id)) else panic("it was never marked")
 }
 
+// A correction whose rivals are unmarked has one passage, between two unmarked ones.
+fn Collation.own_passage(self, id: Int) -> Int {
+  @passages.find_where(passage => passage.marks == [id]) else panic("it still has a rival")
+}
+
 // Where the characters that a correction changes are in the printed text.
 pub fn Collation.span_of(self, id: Int) -> Span {
   claim result.start == @start_of(id) and result.end == @end_of(id)
@@ -210,285 +250,6 @@ fn Collation.is_in_one_passage(self, id: Int) -> Bool {
 
 pub fn Collation.share_a_passage(self, id: Int, other: Int) -> Bool {
   @passages.any(passage => passage.marks.has(id) and passage.marks.has(other))
-}
-
-// ## A request that waits
-// A proof can give its wording to a rival's passage, and which one depends on their order. So its
-// place is worked out from all of theirs.
-
-// Where a correction's core is, and how many bytes it quotes on each side of that.
-pub data Standing { core: Span, lead: Size, trail: Size }
-
-// A waiting request that's printed exactly stands where it would if it were done. Any other has
-// whatever the printer has set in its place.
-pub fn Collation.standing_of(self, own: Correction) -> Standing {
-  claim if own.status != :waiting {
-    result.core.start == @start_of(own.id) and result.core.end == @end_of(own.id)
-  }
-
-  // It has at least its own passages, unless the proof shows it to be somewhere else.
-  claim if own.request.cores_in(@printed()).is_empty()
-      and @core_by_origin(own, @printed()) is none {
-    result.core.start <= @start_of(own.id) and @end_of(own.id) <= result.core.end
-  }
-
-  request = own.request
-  whole = Standing { core: @span_of(own.id), lead: request.lead(), trail: request.trail() }
-  if own.status != :waiting { return whole }
-
-  text = @printed()
-  if @core_by_origin(own, text) is some(core) { return Standing { ..whole, core } }
-
-  (first, last) = (@first_passage(own.id), @last_passage(own.id))
-  before = @set_beside(own, @passages[..first].reversed(), is_before: true)
-  after = @set_beside(own, @passages[last + 1..], is_before: false)
-  core = Span {
-    start: whole.core.start - printed_in(before).size,
-    end: whole.core.end + printed_in(after).size,
-  }
-
-  // It's exact only if no extra characters are beside it.
-  (replaced_before, replaced_after) = (@replaced_in(before), @replaced_in(after))
-  room = "{replaced_before}{request.new_core()}{replaced_after}".char_count()
-  for each in request.cores_in(text) {
-    if each.touches(core) and each.joined(core).of(text).char_count() <= room {
-      return Standing { ..whole, core: each }
-    }
-  }
-
-  // A rival may have replaced some of what it quotes.
-  Standing {
-    core,
-    lead: max(whole.lead - replaced_before.size, 0),
-    trail: max(whole.trail - replaced_after.size, 0),
-  }
-}
-
-// Takes the passages on one side of a request, nearest first. Returns those of its rivals in which
-// the printer has set something right beside it since.
-fn Collation.set_beside(self, own: Correction, side: [Passage], is_before: Bool) -> List<Passage> {
-  end = side.find_where(passage => {
-    if passage.is_empty() { return false }
-    if not own.rivals.any(id => @is_place_of(passage, id)) { return true }
-
-    Passage { agreed, printed, .. } = passage
-    unchanged = if is_before {
-      agreed.common_suffix(printed)
-    } else {
-      agreed.common_prefix(printed)
-    }
-
-    if not unchanged.is_empty() and not @is_addition(passage) { return true }
-
-    (origin, place) = @origin_of(own.id) else return false
-    was_there = if is_before {
-      origin.printed[..place.span.start].ends_with(printed)
-    } else {
-      origin.printed[place.span.end..].starts_with(printed)
-    }
-
-    was_there and not printed.is_empty() and not @is_place_of(passage, own.id)
-  })
-
-  side[..end else side.size]
-}
-
-// Additions that were requested at one point have a passage each, and all of those are their place.
-fn Collation.is_place_of(self, passage: Passage, id: Int) -> Bool {
-  if passage.marks.has(id) { return true }
-
-  (origin, place) = @origin_of(id) else return false
-  origin.places.any(other => other.span == place.span and passage.marks.has(other.id))
-}
-
-// Whether a passage is the place of a request that only adds to the text.
-fn Collation.is_addition(self, passage: Passage) -> Bool {
-  passage.marks.any(id => @origin_of(id) is some((_, place)) and place.span.is_empty())
-}
-
-fn Collation.replaced_in(self, passages: [Passage]) -> Text {
-  agreed_in(passages.filter(each => not each.agreed.is_empty() and not @is_addition(each)))
-}
-
-// ## Marking
-
-// Marks the printed characters that a request would replace.
-pub fn Collation.mark(edit self, id: Int, span: Span, request: Request) {
-  claim @reads_as(old self)
-  claim if not (old self).has_mark(id) and span.end <= @printed_text().size {
-    @start_of(id) == span.start and @end_of(id) == span.end
-  }
-
-  @note_origin(id, span, request)
-  spans = @spans()
-  (first, last) = @range_under(span)
-  var head = copy @passages[..first], own = List<Passage>(), tail = List<Passage>()
-  for at in first..last + 1 {
-    invariant agreed_of(head) + agreed_of(own) + agreed_of(tail) == agreed_of(@passages[..at])
-    invariant printed_of(head) + printed_of(own) + printed_of(tail) == printed_of(@passages[..at])
-    invariant own.size == at - first and (at > last or tail.is_empty())
-    invariant every passage in own { passage.marks.has(id) }
-    invariant if not @has_mark(id) { lacks(head, id) and lacks(tail, id) }
-    invariant if at > first and span.end <= @printed_text().size {
-      printed_of(head).size == span.start
-    }
-
-    invariant if at > last and span.end <= @printed_text().size {
-      printed_of(head).size + printed_of(own).size == span.end
-    }
-
-    within = Span {
-      start: max(span.start, spans[at].start) - spans[at].start,
-      end: min(span.end, spans[at].end) - spans[at].start,
-    }
-
-    var (before, inside, after) = @passages[at].split(within, request)
-    if at != first {
-      inside = before.followed_by(inside)
-    } else if not before.is_empty_end(@passages.get(at - 1)) {
-      head.push(before)
-    }
-
-    if at != last {
-      inside = inside.followed_by(after)
-    } else if not after.is_empty_end(@passages.get(at + 1)) {
-      tail.push(after)
-    }
-
-    inside.marks.push(id)
-    own.push(inside)
-  }
-
-  proof splits_at(@passages, last + 1)
-  tail.extend(@passages[last + 1..])
-  proof marked_between(head, own, tail, id)
-  @passages = head + own + tail
-}
-
-fn Collation.note_origin(edit self, id: Int, span: Span, request: Request) {
-  claim @passages == old @passages and @owed == old @owed
-
-  whole = Passage { agreed: @agreed(), printed: @printed() }
-  same = if span.is_empty() { none } else { @spans().find(span) }
-  own = if same is some(at) and not @passages[at].marks.is_empty() {
-    @passages[at].agreed[..]
-  } else {
-    whole.agreed_part(span, request).of(whole.agreed)
-  }
-
-  place = Place { id, span, agreed: own }
-  if edit @origins.last() is some(origin) and origin.printed == whole.printed {
-    origin.places.push(place)
-  } else {
-    @origins.push(Origin {
-      printed: whole.printed,
-      places: [place],
-      was_agreed: whole.agreed == whole.printed,
-    })
-  }
-}
-
-fn Passage.followed_by(take self, next: Passage) -> Passage {
-  @agreed += next.agreed
-  @printed += next.printed
-  self
-}
-
-// If this were kept, it would draw characters away from the rival's passage beside it. But it's
-// needed where another correction ends, as it would be there had they come in another order.
-fn Passage.is_empty_end(self, beyond: read Passage?) -> Bool {
-  not @marks.is_empty()
-    and @is_empty()
-    and not (beyond is some(next) and next.marks.any(id => not @marks.has(id)))
-}
-
-fn Passage.is_empty(self) -> Bool { @agreed.is_empty() and @printed.is_empty() }
-
-// Returns the first and the last passage that a span reaches into. An empty one between two
-// passages goes to the one with fewer marks. If it follows marked wording, it also goes past the
-// empty passages there, since that wording may be theirs.
-fn Collation.range_under(self, span: Span) -> (Int, Int) {
-  claim 0 <= result.0 <= result.1 < @passages.size
-  claim if span.end <= @printed_text().size {
-    printed_of(@passages[..result.0]).size <= span.start
-      and span.end <= printed_of(@passages[..result.1 + 1]).size
-  }
-
-  spans = @spans()
-  if spans.find_where(other => other.overlaps(span)) is some(first) {
-    return (first, spans.find_last_where(other => other.overlaps(span)) else first)
-  }
-
-  var beside = List
-    .filled_by(spans.size, at => at)
-    .filter(at => spans[at].start <= span.start and span.end <= spans[at].end)
-  if beside.first() is some(first) and not @passages[first].marks.is_empty() { beside.reverse() }
-  at = beside.min_by(at => @passages[at].marks.size) else panic("the span is outside the text")
-  (at, at)
-}
-
-// Agreed characters that the printer dropped beside the span stay outside it, unless they're what
-// is wanted, so that a correction can't hide their loss.
-fn Passage.agreed_part(self, span: Span, request: Request) -> Span {
-  if @agreed == @printed { return span }
-
-  // A rival for just the same place would replace all of it.
-  if not @marks.is_empty() and span.of(@printed) == @printed {
-    return Span { start: 0, end: @agreed.size }
-  }
-
-  // The span may be only part of the request's core, if a rival has the rest.
-  site = Site {
-    ..Site(request, @printed[..span.start], @printed[span.end..]),
-    from: span.of(@printed),
-  }
-
-  site.part_of(@agreed)
-}
-
-fn Passage.split(self, span: Span, request: Request) -> (Passage, Passage, Passage) {
-  claim result.0.agreed + result.1.agreed + result.2.agreed == @agreed
-  claim result.0.printed + result.1.printed + result.2.printed == @printed
-  claim result.0.printed.size == span.start and result.1.printed.size == span.end - span.start
-  claim result.0.marks == @marks and result.1.marks == @marks and result.2.marks == @marks
-
-  own = @agreed_part(span, request)
-  (
-    Passage { agreed: @agreed[..own.start], printed: @printed[..span.start], marks: @marks },
-    Passage { agreed: own.of(@agreed), printed: span.of(@printed), marks: @marks },
-    Passage { agreed: @agreed[own.end..], printed: @printed[span.end..], marks: @marks },
-  )
-}
-
-pub fn Collation.unmark(edit self, ids: [Int]) {
-  claim @reads_as(old self)
-
-  var passages = List<Passage>()
-  for at, passage in @passages {
-    invariant agreed_of(passages) == agreed_of(@passages[..at])
-    invariant printed_of(passages) == printed_of(@passages[..at])
-
-    marks = passage.marks.filter(id => not ids.has(id))
-    if edit passages.last() is some(previous) and previous.marks == marks {
-      previous.agreed += passage.agreed
-      previous.printed += passage.printed
-      continue
-    }
-
-    if passages.last() is some(previous) and are_separate_runs(previous.marks, marks) {
-      passages.push(Passage { agreed: "", printed: "" })
-    }
-
-    passages.push(Passage { ..copy passage, marks })
-  }
-
-  @passages = passages
-  for edit origin in @origins { origin.places.retain(place => not ids.has(place.id)) }
-  @origins.retain(origin => not origin.places.is_empty())
-}
-
-fn are_separate_runs(marks: [Int], next: [Int]) -> Bool {
-  not marks.is_empty() and not next.is_empty() and not marks.any(id => next.has(id))
 }
 
 // An earlier build could give a correction the wrong part of the agreed text, beside a slip. This
@@ -513,190 +274,6 @@ pub fn Collation.cut_by_clauses(edit self, marked: [Correction]) {
     @set_agreed(at, agreed[..own.start], own.of(agreed), agreed[own.end..])
     @change_place(each.id, place => place.agreed = own.of(agreed))
   }
-}
-
-// ## Freeing
-// A correction whose rivals are unmarked has one passage, between two unmarked ones.
-
-fn Collation.own_passage(self, id: Int) -> Int {
-  @passages.find_where(passage => passage.marks == [id]) else panic("it still has a rival")
-}
-
-// Gives a freed correction the characters that it would have had with no rival. `marked` has all
-// the corrections that are left.
-pub fn Collation.free(edit self, freed: Correction, marked: [Correction]) {
-  claim @reads_as(old self)
-
-  if @origins.find_where(origin => origin.ids().has(freed.id)) is some(at) {
-    origin = copy @origins[at]
-    place = origin.places.first_where(place => place.id == freed.id) else panic("it has that id")
-    was = @rewound(@own_passage(freed.id), origin.printed, place.span)
-    @reclaim(freed, place, was, origin.was_agreed)
-    later = @origins[at + 1..].flat_map(each => each.ids())
-    @replay(freed, place.span, origin.printed, was, marked, later)
-  } else {
-    @seek(freed)
-  }
-
-  pieces = @passages.map(each => copy each.printed)
-  proof printed_as_pieces(@passages, pieces)
-  @set_printed(0, @with_wording_found(pieces, freed, marked))
-  @realign_if_equal()
-}
-
-// Returns the range that has five passages with some text on each side of one. Characters don't
-// stray far, and cutting the whole entry again for each of 200 corrections would take too long.
-fn Collation.near(self, own: Int) -> (Int, Int) {
-  var start = own, last = own
-  for _ in 0..5 {
-    start = @passages[..start].find_last_where(each => not each.is_empty()) else 0
-    after = @passages[last + 1..]
-    last += 1 + (after.find_where(each => not each.is_empty()) else after.size - 1)
-  }
-
-  (start, last + 1)
-}
-
-// Cuts the latest proof again around a correction, as if it had come straight after the origin.
-// What a passage has now only counts if that can't be the correction's, or if it was marked later.
-fn Collation.replay(
-  edit self,
-  freed: Correction,
-  span: Span,
-  origin: Str,
-  was: Map<Int, Text>,
-  marked: [Correction],
-  later: [Int],
-) {
-  claim @reads_as(old self)
-
-  (own, wanted) = (@own_passage(freed.id), freed.request.new_core())
-  (start, end) = @movable_around(own, was.keys(), marked)
-  all_agreed = @agreed()
-  var parts = List<Part>()
-  for at in start..end {
-    Passage { agreed, printed, marks } = @passages[at]
-    var readings: List<Text> = [was[at], agreed]
-    if marked.first_where(each => marks == [each.id]) is some(owner) {
-      if at == own or owner.status.is_open {
-        readings.insert(1, owner.request.new_core())
-      } else if not all_agreed.contains(owner.request.replacement) {
-        // If it's accepted, it's where the agreed text has it.
-        readings.push(owner.request.new_core())
-      }
-    }
-
-    is_apart = marks.is_empty() and (at - own).abs() > 1
-    if is_apart or marks.any(id => later.has(id)) { readings.push(printed) }
-    parts.push(Part { readings, is_target: not marks.is_empty() })
-  }
-
-  // Repeated characters could otherwise explain exact wording away.
-  if @passages[own].printed == wanted or @printed() == span.replaced_in(origin, wanted) {
-    parts[own - start].readings.insert(0, wanted)
-  }
-
-  pieces = align.cut(printed_in(@passages[start..end]), parts, :inside)
-  proof splits_around(@passages, start, end)
-  @set_printed(start, pieces)
-}
-
-// Returns the range of passages near one, short of any correction that's done, which keeps its own.
-fn Collation.movable_around(self, own: Int, near: [Int], marked: [Correction]) -> (Int, Int) {
-  done = marked.filter(each => each.status == :done).map(each => each.id)
-  var start = near[0]
-  for at in near {
-    if not @passages[at].marks.any(id => done.has(id)) { continue }
-    if at < own { start = at + 1 } else { return (start, at) }
-  }
-
-  (start, near[0] + near.size)
-}
-
-// Returns what each passage near one read in an origin, where that one had the span.
-fn Collation.rewound(self, own: Int, origin: Str, span: Span) -> Map<Int, Text> {
-  (start, end) = @near(own)
-  parts = @passages.map(each => Part { readings: [each.printed, each.agreed], is_target: false })
-  reach = @passages[start..end].sum(each => each.printed.size + each.agreed.size)
-  rest = Part { readings: [""], is_target: true }
-  (before, after) = (origin[..span.start], origin[span.end..])
-  left = if start == 0 {
-    align.cut(before, parts[..own], :inside)
-  } else {
-    align.cut(before.last_bytes(reach), [rest] + parts[start..own], :inside)
-  }
-
-  right = if end == parts.size {
-    align.cut(after, parts[own + 1..], :inside)
-  } else {
-    align.cut(after.first_bytes(reach), parts[own + 1..end] + [rest], :inside)
-  }
-
-  pieces = left.last_items(own - start) + [copy span.of(origin)] + right
-  Map.of(List.filled_by(end - start, at => at), at => (start + at, pieces[at]))
-}
-
-// With no origin, a rival's characters can't be told from the printer's earlier errors. So a
-// correction only takes them if they're exactly what it wants.
-fn Collation.seek(edit self, freed: Correction) {
-  claim @reads_as(old self)
-
-  (at, wanted) = (@own_passage(freed.id), freed.request.new_core())
-  three = @passages[at - 1..at + 2]
-  var parts =
-    three.map(each => Part { readings: [each.agreed], is_target: not each.marks.is_empty() })
-  parts[1].readings.push(wanted)
-  pieces = align.cut(printed_in(three), parts, :inside)
-  if pieces[1] != wanted or wanted.is_empty() { return }
-
-  proof splits_around(@passages, at - 1, at + 2)
-  @set_printed(at - 1, pieces)
-}
-
-// Gives a passage its own part of the agreed text. A rival may have taken the dropped characters
-// that a correction puts back, or some of its wording, which an editor then accepted.
-fn Collation.reclaim(
-  edit self,
-  freed: Correction,
-  place: Place,
-  was: Map<Int, Text>,
-  was_agreed: Bool,
-) {
-  claim @reads_as(old self)
-
-  // A deletion that still has its own wording keeps it, though the clause beside it may have gone.
-  (at, request) = (@own_passage(freed.id), freed.request)
-  is_whole = place.agreed == request.old_core() and @passages[at].agreed == place.agreed
-  if request.new_core().is_empty() and is_whole { return }
-
-  agreed = agreed_in(@passages[at - 1..at + 2])
-  site = Site(request, was[at - 1], was[at + 1])
-
-  // Beside a slip, it's found as it was when it was requested, unless that finds something else.
-  var own = site.part_of(agreed)
-  if was_agreed or freed.has_closed or not [place.agreed, site.from].has(own.of(agreed)) {
-    single = doubling.undoubled(site, agreed)
-    own = single.part_after_waiting(agreed, if freed.has_closed { single.to } else { place.agreed })
-  }
-
-  @set_agreed(at, agreed[..own.start], own.of(agreed), agreed[own.end..])
-}
-
-// Cuts the agreed text of a passage and its two neighbors in other places.
-fn Collation.set_agreed(edit self, at: Int, before: Str, own: Str, after: Str) {
-  require 1 <= at < @passages.size - 1
-  proved require before.bytes + own.bytes + after.bytes == agreed_of(@passages[at - 1..at + 2])
-  claim @reads_as(old self) and @is_cut_as(old self)
-
-  @passages[at - 1].agreed = before
-  @passages[at].agreed = own
-  @passages[at + 1].agreed = after
-
-  proof same_printed(@passages, old @passages)
-  proof splits_around(old @passages, at - 1, at + 2)
-  proof splits_around(@passages, at - 1, at + 2)
-  proof same_agreed(@passages[..at - 1], (old @passages)[..at - 1])
-  proof same_agreed(@passages[at + 2..], (old @passages)[at + 2..])
 }
 
 // ## A new proof
@@ -960,23 +537,6 @@ fn Collation.all_stand(self, corrections: [Correction], pieces: [Text]) -> Bool 
 
 fn Passage.as_wanted(self, open: [Correction], otherwise: Str) -> Text {
   if @owner(open) is some(owner) { owner.request.new_core() } else { otherwise }
-}
-
-// Equal texts could otherwise be cut in different places, and seem to differ in two passages.
-fn Collation.realign_if_equal(edit self) {
-  claim @reads_as(old self) and @is_cut_as(old self)
-  claim @agreed_text() == @printed_text() or @passages == old @passages
-
-  if @agreed() == @printed() { @agree_to_all() }
-}
-
-fn Collation.agree_to_all(edit self) {
-  claim @agreed_text() == (old self).printed_text() and @printed_text() == (old self).printed_text()
-  claim @is_cut_as(old self) and @owed == old @owed
-
-  for edit passage in @passages { passage.agreed = passage.printed }
-
-  proof same_texts(@passages)
 }
 
 // Takes the corrections that have just closed.
