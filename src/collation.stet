@@ -8,6 +8,7 @@
 // A third text, the intended one, also has each correction that the printer has worked on but not
 // closed. It shows what the printer left out of those or left in, and only decides who pays.
 part collation_marking, collation_waiting, collation_freeing
+part collation_reprinting, collation_deletions, collation_closing
 part collation_gaps, collation_lemmas, collation_rulings
 
 import json { Json }
@@ -244,12 +245,37 @@ fn Collation.origin_of(self, id: Int) -> (read Origin, read Place)? {
   (origin, try origin.places.first_where(place => place.id == id))
 }
 
+// The text in which a correction was requested, with it made, and the byte at which that is.
+fn Collation.as_requested(self, own: Correction) -> (Text, Size)? {
+  (origin, place) = try @origin_of(own.id)
+  (place.span.replaced_in(origin.printed, own.request.new_core()), place.span.start)
+}
+
+// Where a correction is, if a proof is the text in which it was requested, with it made or not.
+// The agreed text keeps its own cut.
+fn Collation.core_by_origin(self, own: Correction, text: Str) -> Span? {
+  (origin, place) = try @origin_of(own.id)
+  if text == origin.printed and text != @agreed() { return place.span }
+
+  (start, wanted) = (place.span.start, own.request.new_core())
+  if text != place.span.replaced_in(origin.printed, wanted) { return none }
+  Span { start, end: start + wanted.size }
+}
+
 fn Collation.is_in_one_passage(self, id: Int) -> Bool {
   @passages.count(passage => passage.marks.has(id)) == 1
 }
 
 pub fn Collation.share_a_passage(self, id: Int, other: Int) -> Bool {
   @passages.any(passage => passage.marks.has(id) and passage.marks.has(other))
+}
+
+fn Passage.owner(self, corrections: [Correction]) -> read Correction? {
+  corrections.first_where(each => @marks.has(each.id))
+}
+
+fn Passage.as_wanted(self, open: [Correction], otherwise: Str) -> Text {
+  if @owner(open) is some(owner) { owner.request.new_core() } else { otherwise }
 }
 
 // An earlier build could give a correction the wrong part of the agreed text, beside a slip. This
@@ -274,462 +300,6 @@ pub fn Collation.cut_by_clauses(edit self, marked: [Correction]) {
     @set_agreed(at, agreed[..own.start], own.of(agreed), agreed[own.end..])
     @change_place(each.id, place => place.agreed = own.of(agreed))
   }
-}
-
-// ## A new proof
-
-spec fn Passage.requested(self, open: [Correction]) -> [u8] {
-  if open.first_where(each => @marks.has(each.id)) is some(owner) {
-    owner.request.new_core().bytes
-  } else {
-    @printed.bytes
-  }
-}
-
-spec fn requested_of(passages: [Passage], open: [Correction]) -> [u8] {
-  passages.flat_map(each => each.requested(open))
-}
-
-// The latest proof with these corrections made, and nothing else.
-pub spec fn Collation.with_made(self, open: [Correction]) -> [u8] { requested_of(@passages, open) }
-
-// Where one of them starts in that.
-pub spec fn Collation.start_with_made(self, open: [Correction], id: Int) -> Int {
-  requested_of(@passages[..first_in(@passages, id) else 0], open).size
-}
-
-// Whether a correction has one passage, which it shares with none of the others.
-pub spec fn Collation.has_own_passage(self, own: Correction, open: [Correction]) -> Bool {
-  at = first_in(@passages, own.id) else return false
-  last_in(@passages, own.id) == some(at)
-    and open.first_where(each => @passages[at].marks.has(each.id)) == some(own)
-}
-
-// Whether a proof has no text for the entry, though these corrections don't delete all of it.
-pub fn Collation.is_left_out(self, text: Str, made: [Correction]) -> Bool {
-  claim if result {
-    text.is_empty() and (text == @printed_text() or text != @with_made(made))
-  }
-
-  if not text.is_empty() { return false }
-
-  requested = @passages.map(each => each.as_wanted(made, each.printed))
-  proof requested_as_pieces(@passages, made, requested)
-  if text != @printed() and text == requested.join("") { return false }
-
-  @passages.any(each => not each.as_wanted(made, each.agreed).is_empty())
-    and not made.any(each => @deletes_its_origin(each))
-}
-
-fn Collation.deletes_its_origin(self, own: Correction) -> Bool {
-  (origin, _) = @origin_of(own.id) else return false
-  own.request == Request { old_wording: origin.printed, replacement: "" }
-}
-
-// `marked` has all of the entry's corrections.
-pub fn Collation.reprint(edit self, text: Str, marked: [Correction]) {
-  spec was = old self
-  spec open = marked.filter(each => each.status.is_open)
-  claim @printed_text() == text
-  claim @agreed_text() == was.agreed_text() and @owed == was.owed
-  claim if text == was.printed_text() { self == was }
-  claim every each in marked {
-    if text != was.printed_text()
-        and text == was.with_made(open)
-        and was.has_own_passage(each, open) {
-      @start_of(each.id) == was.start_with_made(open, each.id)
-        and @end_of(each.id) == @start_of(each.id) + each.request.new_core().size
-    }
-  } by {
-    placed_as_requested(self, was, open, each)
-  }
-
-  if text == @printed() { return }
-
-  pieces = @pieces_of(text, marked)
-  for each in marked {
-    if each.status.is_open and each.worked_in is none { @take_own_copy(each) }
-  }
-
-  @set_printed(0, pieces)
-  @realign_if_equal()
-}
-
-// An earlier build lined up the agreed text with the spare copy of wording that the printer
-// doubled.
-fn Collation.take_own_copy(edit self, open: Correction) {
-  claim @reads_as(old self) and @is_cut_as(old self)
-
-  at = @own_passage(open.id)
-  agreed = agreed_in(@passages[at - 1..at + 2])
-  site = Site(open.request, @passages[at - 1].printed, @passages[at + 1].printed)
-  if @passages[at].printed != site.from or doubling.undoubled(site, agreed) == site { return }
-
-  own = site.part_of(agreed)
-  @set_agreed(at, agreed[..own.start], own.of(agreed), agreed[own.end..])
-}
-
-// A proof with every open correction made is cut just so, whether the printer's errors are all
-// still there or all gone. Repeated characters could otherwise explain a correction away.
-fn Collation.pieces_of(self, text: Str, marked: [Correction]) -> List<Text> {
-  spec made = marked.filter(each => each.status.is_open)
-  claim result.size == @passages.size and result.join("") == text
-  claim if text == @with_made(made) {
-    every at, passage in @passages { result[at] == passage.requested(made) }
-  }
-
-  open = marked.filter(each => each.status.is_open)
-  requested = @passages.map(each => each.as_wanted(open, each.printed))
-  proof requested_as_pieces(@passages, open, requested)
-  if requested.join("") == text { return requested }
-
-  right = @passages.map(each => each.as_wanted(open, each.agreed))
-  if right.join("") == text and @all_stand(open, right) { return right }
-
-  // If a proof goes back to the old wording of one of these, that could pass for its rival's.
-  disputed = marked.filter(each => not each.rivals.is_empty() and @is_in_one_passage(each.id))
-  was_left_out = @printed().is_empty()  // That proof says nothing of how this one will read.
-  parts = @passages.map(passage => {
-    var readings: List<Text> = if was_left_out { [] } else { [passage.printed] }
-    if passage.owner(open) is some(owner) { readings.push(owner.request.new_core()) }
-    readings.push(passage.agreed)
-    if passage.owner(disputed) is some(owner) { readings.push(owner.request.old_core()) }
-    Part { readings, is_target: not passage.marks.is_empty() }
-  })
-
-  var pieces = align.cut(text, parts, :inside)
-  for each in marked {
-    if each.status != :waiting { pieces = @with_wording_found(pieces, each, marked) }
-  }
-
-  pieces
-}
-
-// The fewest edits can mislead. This moves a correction to its own wording, where it's plain that
-// the proof has that in another place.
-fn Collation.with_wording_found(
-  self,
-  pieces: [Text],
-  own: Correction,
-  marked: [Correction],
-) -> List<Text> {
-  require pieces.size == @passages.size
-  claim result.size == pieces.size and result.join("") == pieces.join("")
-
-  if not @is_in_one_passage(own.id) { return pieces }
-
-  at = @first_passage(own.id)
-  core = @core_by_origin(own, pieces.join(""))
-    else @core_left_in(own, at, pieces, marked)
-    else return pieces
-  if core.start == start_among(pieces, at) and core.end == start_among(pieces, at + 1) {
-    return pieces
-  }
-
-  moved = with_piece_at(pieces, at, core)
-  is_anothers = marked.any(each => {
-    each.id != own.id
-      and each.status == :done
-      and @all_stand([each], pieces)
-      and not @all_stand([each], moved)
-  })
-
-  if is_anothers { pieces } else { moved }
-}
-
-// Where a correction is, if a proof is the text in which it was requested, with it made or not.
-// The agreed text keeps its own cut.
-fn Collation.core_by_origin(self, own: Correction, text: Str) -> Span? {
-  (origin, place) = try @origin_of(own.id)
-  if text == origin.printed and text != @agreed() { return place.span }
-
-  (start, wanted) = (place.span.start, own.request.new_core())
-  if text != place.span.replaced_in(origin.printed, wanted) { return none }
-  Span { start, end: start + wanted.size }
-}
-
-// Where a proof still has what a deletion was to take out. If the printer took out the clause
-// beside it instead, the fewest edits can be to have it made, and that clause misprinted as this
-// one. So the agreed text is asked too, and the one in which it was requested.
-fn Collation.core_left_in(
-  self,
-  own: Correction,
-  at: Int,
-  pieces: [Text],
-  marked: [Correction],
-) -> Span? {
-  if not own.request.new_core().is_empty() or pieces[at] == own.request.old_core() { return none }
-
-  text = pieces.join("")
-  var request = copy own.request
-
-  // A stray name can come between the wording and what it quotes.
-  if not pieces[at].is_empty() and not text.contains(request.old_wording) {
-    request = request.cut_to(Site.quoted(request).overhang().size, 0)
-  }
-
-  core = try request.old_core_nearest(text, start_among(pieces, at))
-  made = marked.filter(each => each.status.is_open or each.id == own.id)
-  right = @passages.map(each => each.as_wanted(made, each.agreed))
-  by_agreed = request.is_left_in(text, core, right.join(""), start_among(right, at))
-  by_origin = if @as_requested(own) is some((deleted, start)) {
-    request.is_left_in(text, core, deleted, start)
-  } else {
-    by_agreed
-  }
-
-  is_unwanted = not right.join("").contains(request.old_wording)
-  if (by_agreed and by_origin) or (is_unwanted and (by_agreed or by_origin)) { core } else { none }
-}
-
-// The text in which a correction was requested, with it made, and the byte at which that is.
-fn Collation.as_requested(self, own: Correction) -> (Text, Size)? {
-  (origin, place) = try @origin_of(own.id)
-  (place.span.replaced_in(origin.printed, own.request.new_core()), place.span.start)
-}
-
-fn start_among(pieces: [Text], at: Int) -> Size { pieces[..at].sum(piece => piece.size) }
-
-// Cuts the same text so that one piece has this span. The others give up only what they have to.
-fn with_piece_at(pieces: [Text], own: Int, span: Span) -> List<Text> {
-  require not pieces.is_empty()
-  claim result.size == pieces.size and result.join("") == pieces.join("")
-
-  text = pieces.join("")
-  var moved = List<Text>(), start = 0, old_end = 0
-  for at, piece in pieces[..pieces.size - 1] {
-    invariant moved.size == at and 0 <= start <= text.size and moved.join("") == text.bytes[..start]
-
-    old_end += piece.size
-    end = if at == own - 1 {
-      span.start
-    } else if at == own {
-      span.end
-    } else if at < own {
-      min(old_end, span.start)
-    } else {
-      max(old_end, span.end)
-    }
-
-    moved.push(text[start..end])
-    start = end
-  }
-
-  moved.push(text[start..])
-  moved
-}
-
-// Whether each correction would have what it quotes around it, if the passages had these pieces.
-fn Collation.all_stand(self, corrections: [Correction], pieces: [Text]) -> Bool {
-  text = pieces.join("")
-  var start = 0
-  for at, piece in pieces {
-    core = Span { start, end: start + piece.size }
-    if @passages[at].owner(corrections) is some(owner) and not owner.request.stands(text, core) {
-      return false
-    }
-
-    start = core.end
-  }
-
-  true
-}
-
-fn Passage.as_wanted(self, open: [Correction], otherwise: Str) -> Text {
-  if @owner(open) is some(owner) { owner.request.new_core() } else { otherwise }
-}
-
-// Takes the corrections that have just closed.
-pub fn Collation.close(edit self, closed: [Correction]) {
-  claim @printed_text() == (old self).printed_text() and @is_cut_as(old self)
-  claim if closed.is_empty() {
-    @agreed_text() == (old self).agreed_text() and @remembered() == (old self).remembered()
-  }
-
-  // Unless that makes the proof right, or one is a ruling's new wording, the agreed text changes
-  // only in their own passages.
-  claim @agreed_text() == @printed_text()
-    or @is_agreed_as(old self, except: closed)
-    or closed.any(each => (old self).has_places_to_settle(each.id))
-
-  owed = @owed_after(closed)
-  settling = closed.filter(each => @has_places_to_settle(each.id))
-  if settling.is_empty() {
-    @adopt_all(closed)
-    if owed is some(text) { @set_owed(text) }
-  } else {
-    @close_with_rulings(closed, settling, owed)
-  }
-
-  for each in closed {
-    if not @misprints.is_empty() { @misprints.close(each, @span_of(each.id), @printed()) }
-  }
-}
-
-fn Collation.adopt_all(edit self, closed: [Correction]) {
-  claim @printed_text() == (old self).printed_text() and @is_cut_as(old self)
-  claim if closed.is_empty() { self == old self }
-  claim @agreed_text() == @printed_text() or @is_agreed_as(old self, except: closed)
-
-  if closed is [only] and @is_all_that_changed(only) { return @agree_to_all() }
-
-  for each in closed {
-    if @agreed() == @printed() { break }
-    @adopt(each.id, each.request.old_core(), @wording_to_agree(each))
-  }
-}
-
-// A correction's new core, as its place in the agreed text needs it. If that runs on into a name
-// that's misprinted, it's the whole clause instead.
-fn Collation.wording_to_agree(self, own: Correction) -> Text {
-  site = Site.quoted(own.request)
-  if agreed_in(@passages[..@first_passage(own.id)]).ends_with(site.overhang()) {
-    site.to
-  } else {
-    site.on_clauses().to
-  }
-}
-
-spec fn Collation.is_agreed_as(self, other: Collation, except: [Correction]) -> Bool {
-  @passages.size == other.passages.size and every at, was in other.passages {
-    @passages[at].agreed == was.agreed or any each in except { was.marks == [each.id] }
-  }
-}
-
-// Whether the proof is an agreed text with just this correction made, of which an editor may have
-// accepted some. Among repeated characters, what was accepted needn't be in the correction's place.
-fn Collation.is_all_that_changed(self, closed: Correction) -> Bool {
-  (origin, place) = @origin_of(closed.id) else return false
-  (agreed, printed) = (@agreed(), @printed())
-  origin.was_agreed
-    and printed == place.span.replaced_in(origin.printed, closed.request.new_core())
-    and wording.is_between(origin.printed, agreed, printed)
-}
-
-// Makes a correction part of the agreed text. It changes only the characters in which `from` and
-// `to` differ, so an error of the printer's that it happened to quote is still an error.
-fn Collation.adopt(edit self, id: Int, from: Str, to: Str) {
-  require from != to
-  claim @printed_text() == (old self).printed_text() and @is_cut_as(old self)
-  claim @agreed_text() == @printed_text()
-    or every at, was in old @passages { @passages[at].agreed == was.agreed or was.marks == [id] }
-
-  // Where the agreed text has the old wording, it gets exactly the new.
-  claim if (old @passages).find_where(each => each.marks == [id]) is some(at)
-      and (old @passages)[at].agreed == from {
-    @agreed_text()
-      == agreed_of((old @passages)[..at]) + to.bytes + agreed_of((old @passages)[at + 1..])
-  }
-
-  at = @own_passage(id)
-  @passages[at].agreed = @adopted(id, from, to, @passages[at].agreed)
-  proof one_agreed_changed(@passages, old @passages, at)
-  @realign_if_equal()
-}
-
-// If the correction was requested against the agreed text, it quotes no error. So whatever else is
-// in its place was accepted since, and gives way to it.
-fn Collation.adopted(self, id: Int, from: Str, to: Str, text: Str) -> Text {
-  claim if text == from { result == to }
-
-  if text == from { return to }
-  if @origin_of(id) is some((_, place)) {
-    if place.agreed == from { return to }
-
-    // It has closed before, and mustn't be made twice.
-    if place.settled_as is some(made) and text == made { return text }
-    if text == adoption.carried_over(from, to, place.agreed) { return text }
-  }
-
-  adoption.carried_over(from, to, text)
-}
-
-// ## Wording that a deletion left in
-// This goes by counting copies, since lining up the texts can mislead.
-
-// Whether the latest proof still has what a deletion was to take out.
-pub fn Collation.keeps_deleted(self, own: Correction, marked: [Correction]) -> Bool {
-  claim if result {
-    own.request.new_core().is_empty() and own.request.has_some_deleted(@printed())
-  }
-
-  claim if own.request.new_core().is_empty() and @has_spare(own.request.old_wording, own, marked) {
-    result
-  }
-
-  if not own.request.new_core().is_empty() { return false }
-
-  // The printer may have changed only what the request quotes.
-  @has_spare(own.request.old_wording, own, marked)
-    or own.request.deleted_spans().any(span => @is_untouched(span, own, marked))
-}
-
-// Whether the latest proof has more copies of some wording than a deletion was meant to leave, or
-// than the clan has asked for or accepted.
-pub fn Collation.has_spare(self, deleted: Str, own: Correction, marked: [Correction]) -> Bool {
-  claim if result { @printed().contains(deleted) }
-
-  text = @printed()
-  if not text.contains(deleted) { return false }
-
-  printed = wording.places(text, deleted).size
-  if @as_requested(own) is some((made, _)) and printed <= wording.places(made, deleted).size {
-    return false
-  }
-
-  (before, after) = @wanted_around(own, marked)
-  disputed = marked.filter(each => {
-    each.status == :waiting
-      and not own.rivals.has(each.id)
-      and text.contains(each.request.replacement)
-  })
-
-  asked_for = disputed.sum(each => each.request.copies_added(deleted))
-  printed > wording.places(before + after, deleted).size + asked_for
-}
-
-// Whether the proof has lost no copy of this part of the old wording, and has one in its place.
-fn Collation.is_untouched(self, span: Span, own: Correction, marked: [Correction]) -> Bool {
-  (request, deleted) = (own.request, span.of(own.request.old_wording))
-  if not @has_spare(deleted, own, marked) { return false }
-
-  (text, core) = (@printed(), @span_of(own.id))
-  (before, after) = @wanted_around(own, marked)
-  starts = wording.places(text, deleted)
-  if starts.size < wording.places(before + request.old_core() + after, deleted).size {
-    return false
-  }
-
-  // Taking out just the end of the core also leaves a wording that starts earlier, unless that's
-  // the one which the agreed text had.
-  earlier = request.old_wording[span.start..request.lead()]
-  is_own = @origin_of(own.id) is some((_, place)) and place.agreed == deleted
-  if not earlier.is_empty() and not is_own and text.ends_with(deleted + after) { return false }
-  if not request.stands(text, core) { return true }
-
-  start = starts.min_by(other => (other - core.start).abs()) else panic("there's a spare")
-  nearest = Span { start, end: start + deleted.size }
-  wording.gain_if_left(text, nearest, before + after, before.trim_suffix(earlier).size) >= 0
-    or (@as_requested(own) is some((made, at))
-      and wording.gain_if_left(text, nearest, made, at - earlier.size) >= 0)
-}
-
-// The agreed text on each side of a correction, with the open ones that the latest proof has begun.
-fn Collation.wanted_around(self, own: Correction, marked: [Correction]) -> (Text, Text) {
-  open = marked.filter(each => each.status.is_open)
-  var before = "", after = "", is_past = false
-  for passage in @passages {
-    if passage.marks.has(own.id) {
-      is_past = true
-      continue
-    }
-
-    is_begun = passage.owner(open) is some(owner) and passage.printed != owner.request.old_core()
-    wanted = if is_begun { passage.as_wanted(open, passage.agreed) } else { copy passage.agreed }
-    if is_past { after += wanted } else { before += wanted }
-  }
-
-  (before, after)
 }
 
 // ## The intended text
@@ -869,10 +439,6 @@ fn Collation.corrected(self, text: Str, corrections: [Correction]) -> Text {
   }
 
   pieces.join("")
-}
-
-fn Passage.owner(self, corrections: [Correction]) -> read Correction? {
-  corrections.first_where(each => @marks.has(each.id))
 }
 
 fn Collation.part_for(self, run: [Passage], corrections: [Correction]) -> Part {
