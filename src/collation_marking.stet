@@ -92,8 +92,6 @@ fn Passage.is_empty_end(self, beyond: read Passage?) -> Bool {
     and not (beyond is some(next) and next.marks.any(id => not @marks.has(id)))
 }
 
-fn Passage.is_empty(self) -> Bool { @agreed.is_empty() and @printed.is_empty() }
-
 // Returns the first and the last passage that a span reaches into. An empty one between two
 // passages goes to the one with fewer marks. If it follows marked wording, it also goes past the
 // empty passages there, since that wording may be theirs.
