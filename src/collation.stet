@@ -279,6 +279,28 @@ fn Collation.set_agreed(edit self, at: Int, before: Str, own: Str, after: Str) {
   proof same_agreed(@passages[at + 2..], (old @passages)[at + 2..])
 }
 
+// Finds a correction's part of the agreed text again, by what's printed around it now. That's only
+// for an open one that the printer has yet to work on, and only if `is_in_doubt` says so of its
+// site and the agreed text there. Returns the part, if it was looked for.
+fn Collation.find_agreed_again(
+  edit self,
+  own: Correction,
+  is_in_doubt: fn(Site, Str) -> Bool,
+) -> Text? {
+  claim @reads_as(old self) and @is_cut_as(old self)
+
+  if not own.status.is_open or own.worked_in is not none { return none }
+
+  at = @own_passage(own.id)
+  agreed = agreed_in(@passages[at - 1..at + 2])
+  site = Site(own.request, @passages[at - 1].printed, @passages[at + 1].printed)
+  if @passages[at].printed != site.from or not is_in_doubt(site, agreed) { return none }
+
+  part = site.part_of(agreed)
+  @set_agreed(at, agreed[..part.start], part.of(agreed), agreed[part.end..])
+  copy part.of(agreed)
+}
+
 // Equal texts could otherwise be cut in different places, and seem to differ in two passages.
 fn Collation.realign_if_equal(edit self) {
   claim @reads_as(old self) and @is_cut_as(old self)
@@ -304,18 +326,12 @@ pub fn Collation.cut_by_clauses(edit self, marked: [Correction]) {
   if replace(edit @is_cut_by_clauses, true) { return }
 
   for each in marked {
-    if not each.status.is_open or each.worked_in is not none { continue }
     if @origin_of(each.id) is some((origin, _)) and origin.was_agreed { continue }
 
-    at = @own_passage(each.id)
-    agreed = agreed_in(@passages[at - 1..at + 2])
-    site = Site(each.request, @passages[at - 1].printed, @passages[at + 1].printed)
-    if @passages[at].printed != site.from or agreed == site.before + site.from + site.after {
-      continue
-    }
-
-    own = site.part_of(agreed)
-    @set_agreed(at, agreed[..own.start], own.of(agreed), agreed[own.end..])
-    @change_place(each.id, place => place.agreed = own.of(agreed))
+    part = @find_agreed_again(
+      each,
+      (site, agreed) => agreed != site.before + site.from + site.after,
+    ) else continue
+    @change_place(each.id, place => place.agreed = copy part)
   }
 }

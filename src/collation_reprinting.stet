@@ -49,26 +49,17 @@ pub fn Collation.reprint(edit self, text: Str, marked: [Correction]) {
   if text == @printed() { return }
 
   pieces = @pieces_of(text, marked)
-  for each in marked {
-    if each.status.is_open and each.worked_in is none { @take_own_copy(each) }
-  }
-
+  for each in marked { @take_own_copy(each) }
   @set_printed(0, pieces)
   @realign_if_equal()
 }
 
-// An earlier build lined up the agreed text with the spare copy of wording that the printer
-// doubled.
-fn Collation.take_own_copy(edit self, open: Correction) {
+// If the last proof doubled the wording around a correction, the copy that it alters is the clan's.
+// This isn't only for old rows: the doubling may have come after the request, in any volume.
+fn Collation.take_own_copy(edit self, own: Correction) {
   claim @reads_as(old self) and @is_cut_as(old self)
 
-  at = @own_passage(open.id)
-  agreed = agreed_in(@passages[at - 1..at + 2])
-  site = Site(open.request, @passages[at - 1].printed, @passages[at + 1].printed)
-  if @passages[at].printed != site.from or doubling.undoubled(site, agreed) == site { return }
-
-  own = site.part_of(agreed)
-  @set_agreed(at, agreed[..own.start], own.of(agreed), agreed[own.end..])
+  _ = @find_agreed_again(own, (site, agreed) => doubling.undoubled(site, agreed) != site)
 }
 
 // A proof with every open correction made is cut just so, whether the printer's errors are all
