@@ -7,6 +7,7 @@ import ./access { LockedVolume }
 import ./collation { Collation }
 import ./correction { Correction, Status }
 import ./entry { Entry }
+import ./repairs
 
 // An entry's number or heading, which is the same in the manuscript and in every proof.
 pub type EntryKey = Text where 1 <= it.char_count() <= 100
@@ -52,7 +53,8 @@ fn row_of(volume_id: Int, key: Str, saved: Entry) -> EntryRow {
   }
 }
 
-data SavedEntry is Row {
+// Only an old row has either flag, as repairs.stet says.
+pub data SavedEntry is Row {
   key: Text,
   passages: json.AsText<Collation>,
   has_forgotten_work: Bool,
@@ -77,59 +79,12 @@ pub fn load(edit tx: Tx, volume_id: Int, keys: [Text]) -> Map<Text, Entry> {
   for saved in tx.all<SavedEntry>(
     "select * from {access.entries(volume_id)} where key = any({keys})"
   ) {
-    entries[saved.key] = Entry.restore(saved.passages.value, corrections.get(saved.key) else [])
-    if saved.has_forgotten_work {
-      recall_work(edit tx, volume_id, saved.key, edit entries[saved.key])
-    }
-
-    if saved.has_forgotten_misprints {
-      recall_misprints(edit tx, volume_id, saved.key, edit entries[saved.key])
-    }
+    marked = corrections.swap_remove(saved.key) else []
+    collation = repairs.repaired(edit tx, volume_id, saved, marked)
+    entries[saved.key] = Entry.restore(collation, marked)
   }
 
   entries
-}
-
-// A correction, and its entry before and after the proof that first worked on it.
-data EarlierWork is Row { correction: Correction, before: Text, after: Text }
-
-// Finds the corrections that an earlier build set aside unfinished. Saving the entry keeps them.
-fn recall_work(edit tx: Tx, volume_id: Int, key: Str, edit loaded: Entry) {
-  set_aside = Status.all.filter(status => not status.is_followed())
-  found = tx.all<EarlierWork>("""
-    select correction.*, finding.finding->>'before' as before, finding.finding->>'after' as after
-    from {access.corrections()} join {access.findings(volume_id)}
-      on finding.entry = correction.entry and finding.round = correction.worked_in
-    where correction.volume_id = {volume_id} and correction.entry = {key}
-      and status = any({set_aside}) and not has_closed
-    order by worked_in, id
-    """)
-
-  for round in found.chunks_by(each => each.correction.worked_in) {
-    is_accepted = round[0].after == loaded.collation.agreed()
-    if not is_accepted {
-      loaded.recall(round.map(each => each.correction), round[0].before)
-    }
-  }
-}
-
-// Finds what was wrong with each correction that an earlier build found spoiled. Here `after` is
-// the last proof that spoiled it.
-fn recall_misprints(edit tx: Tx, volume_id: Int, key: Str, edit loaded: Entry) {
-  found = tx.all<EarlierWork>("""
-    select distinct on (correction.id) correction.*, finding.finding->>'after' as after,
-      first_value(finding.finding->>'before')
-        over (partition by correction.id order by finding.round) as before
-    from {access.corrections()} join {access.findings(volume_id)}
-      on finding.entry = correction.entry and finding.finding->'corrections'
-        @> jsonb_build_array(jsonb_build_object('id', correction.id, 'status', 'partly_done'))
-    where correction.volume_id = {volume_id} and correction.entry = {key} and not has_closed
-    order by correction.id, finding.round desc
-    """)
-
-  for each in found {
-    loaded.recall_misprints(each.correction, each.before, each.after)
-  }
 }
 
 pub fn load_one(edit tx: Tx, volume_id: Int, key: Str) -> Entry {

@@ -19,6 +19,7 @@ part collation_closing     // A correction joins the agreed text.
 part collation_rulings     // An editor keeps corrections, or supersedes them.
 part collation_changes     // The differences that nobody requested.
 part collation_intended    // What the printer still owes.
+part collation_repairs     // Old saved rows.
 part collation_lemmas      // Steps that the proofs share.
 
 import json { Json }
@@ -70,9 +71,9 @@ pub type Collation {
   passages: List<Passage>,
   // The agreed text with the unfinished corrections that were remembered, if that differs from it.
   owed: Text? = none,
-  origins: List<Origin> = [],  // There's none for a correction that an earlier build marked.
+  origins: List<Origin> = [],
   pub readonly misprints: Misprints = Misprints.new(),
-  is_cut_by_clauses: Bool = false,  // An earlier build went by characters alone.
+  is_cut_by_clauses: Bool = false,  // It's false only in an old row (repairs.stet).
 } where not passages.is_empty()
 
 pub Collation is Json { is_saved = true }
@@ -218,6 +219,7 @@ pub fn Collation.share_a_passage(self, id: Int, other: Int) -> Bool {
   @passages.any(passage => passage.marks.has(id) and passage.marks.has(other))
 }
 
+// Every correction has one, except in an old row (repairs.stet).
 fn Collation.origin_of(self, id: Int) -> (read Origin, read Place)? {
   origin = try @origins.first_where(origin => origin.ids().has(id))
   (origin, try origin.places.first_where(place => place.id == id))
@@ -316,22 +318,4 @@ fn Collation.agree_to_all(edit self) {
   for edit passage in @passages { passage.agreed = passage.printed }
 
   proof same_texts(@passages)
-}
-
-// An earlier build could give a correction the wrong part of the agreed text, beside a slip. This
-// finds that again for each one that the printer has yet to work on.
-pub fn Collation.cut_by_clauses(edit self, marked: [Correction]) {
-  claim @reads_as(old self)
-
-  if replace(edit @is_cut_by_clauses, true) { return }
-
-  for each in marked {
-    if @origin_of(each.id) is some((origin, _)) and origin.was_agreed { continue }
-
-    part = @find_agreed_again(
-      each,
-      (site, agreed) => agreed != site.before + site.from + site.after,
-    ) else continue
-    @change_place(each.id, place => place.agreed = copy part)
-  }
 }

@@ -15,7 +15,7 @@ pub fn Collation.free(edit self, freed: Correction, marked: [Correction]) {
     later = @origins[at + 1..].flat_map(each => each.ids())
     @replay(freed, place.span, origin.printed, was, marked, later)
   } else {
-    @seek(freed)
+    @free_without_origin(freed)
   }
 
   pieces = @passages.map(each => copy each.printed)
@@ -114,23 +114,6 @@ fn Collation.rewound(self, own: Int, origin: Str, span: Span) -> Map<Int, Text> 
 
   pieces = left.last_items(own - start) + [copy span.of(origin)] + right
   Map.of(List.filled_by(end - start, at => at), at => (start + at, pieces[at]))
-}
-
-// With no origin, a rival's characters can't be told from the printer's earlier errors. So a
-// correction only takes them if they're exactly what it wants.
-fn Collation.seek(edit self, freed: Correction) {
-  claim @reads_as(old self)
-
-  (at, wanted) = (@own_passage(freed.id), freed.request.new_core())
-  three = @passages[at - 1..at + 2]
-  var parts =
-    three.map(each => Part { readings: [each.agreed], is_target: not each.marks.is_empty() })
-  parts[1].readings.push(wanted)
-  pieces = align.cut(printed_in(three), parts, :inside)
-  if pieces[1] != wanted or wanted.is_empty() { return }
-
-  proof splits_around(@passages, at - 1, at + 2)
-  @set_printed(at - 1, pieces)
 }
 
 // Gives a passage its own part of the agreed text. A rival may have taken the dropped characters

@@ -32,11 +32,6 @@ pub fn Collation.remember(edit self, unfinished: [Correction]) {
   if not unfinished.is_empty() { @set_owed(@intended(unfinished)) }
 }
 
-// Does the same for corrections that only an earlier collation of the entry has marks for.
-pub fn Collation.recall(edit self, unfinished: [Correction], earlier: Collation) {
-  @set_owed(earlier.corrected(@owed else @agreed(), unfinished))
-}
-
 // Takes a correction that the latest proof spoils.
 pub fn Collation.note_misprints(edit self, spoiled: Correction) {
   claim @reads_as(old self) and @is_cut_as(old self)
@@ -45,13 +40,6 @@ pub fn Collation.note_misprints(edit self, spoiled: Correction) {
   (wanted, at) =
     @as_requested(spoiled) else (core.replaced_in(text, spoiled.request.new_core()), core.start)
   @misprints.note(spoiled, wanted, at, text, core)
-}
-
-// Takes the wrong characters that only an earlier collation of the entry has noted.
-pub fn Collation.recall_misprints(edit self, earlier: Collation, intended: Str) {
-  claim @reads_as(old self)
-
-  @misprints.recall(earlier.misprints, @printed(), intended)
 }
 
 // Returns the intended text once these have closed, or none if that's just the agreed text.

@@ -220,6 +220,9 @@ pub fn Correction.is_reopened(self) -> Bool {
   @has_closed and (@status.is_open or @status == :waiting)
 }
 
+// Whether the printer has worked on it, and it has never closed.
+pub fn Correction.is_unfinished(self) -> Bool { @worked_in is not none and not @has_closed }
+
 // An addition that waits could replace what's printed in its place or go beside that, so no other
 // request is known to have the same result.
 pub fn Correction.may_go_beside(self, printed: Span) -> Bool {

@@ -44,7 +44,6 @@ spec fn Entry.has_closed_one_since(self, before: Entry) -> Bool {
 
 // Puts together an entry that was saved in parts.
 pub fn Entry.restore(take collation: Collation, take corrections: List<Correction>) -> Entry {
-  collation.cut_by_clauses(corrections)
   printed = collation.printed()
   if corrections.any(
     each => each.status == :done and not printed.contains(each.request.replacement)
@@ -53,34 +52,6 @@ pub fn Entry.restore(take collation: Collation, take corrections: List<Correctio
   }
 
   Entry { printed, collation, corrections }
-}
-
-// Takes corrections that were set aside unfinished, and the text in which the printer worked on
-// them.
-pub fn Entry.recall(edit self, unfinished: [Correction], text: Str) {
-  var earlier = Collation(text)
-  for each in unfinished {
-    placed = place(text, each.request) catch _ { continue }  // A proof had changed its old wording.
-    if each.request.is_added_in(text) { continue }
-
-    earlier.mark(each.id, placed.core, each.request)
-  }
-
-  @collation.recall(unfinished, earlier)
-}
-
-// Takes a correction that an earlier build found spoiled, the text in which the printer first
-// worked on it, and the last proof that spoiled it.
-pub fn Entry.recall_misprints(edit self, spoiled: Correction, before: Str, after: Str) {
-  // A proof had changed its old wording.
-  placed = place(before, spoiled.request) catch _ { return }
-  if spoiled.request.is_added_in(before) { return }
-
-  var earlier = Collation(before)
-  earlier.mark(spoiled.id, placed.core, spoiled.request)
-  earlier.reprint(after, [Correction(spoiled.id, spoiled.request, spoiled.cause)])
-  earlier.note_misprints(spoiled)
-  @collation.recall_misprints(earlier, @intended())
 }
 
 // ## Requests
@@ -302,9 +273,8 @@ fn add_among_rivals(edit corrections: List<Correction>, take added: Correction, 
   corrections.push(added)
 }
 
-// The corrections that the printer has worked on, and that have never closed.
 fn Entry.unfinished_work(self) -> List<Correction> {
-  @corrections.filter(each => each.worked_in is not none and not each.has_closed)
+  @corrections.filter(each => each.is_unfinished())
 }
 
 // Whether the text has the old wording just once, with its core from `start` to `end`.

@@ -943,7 +943,8 @@ test "no difference goes unreported, and only a closing correction changes the a
     claim every each in open { entry.collation.has_own_passage(each, open) }
     claim not entry.collation.has_mark(id + 1)
 
-    saved = json.decode<Collation>(json.encode(entry.collation))
+    var saved = json.decode<Collation>(json.encode(entry.collation))
+    saved.cut_by_clauses(entry.corrections)
     expect Entry.restore(saved, entry.corrections) == entry
   }
 
@@ -2367,7 +2368,8 @@ test "rulings among any other steps lose no difference, and no record of work" (
     open = entry.corrections.filter(each => each.status.is_open)
     claim every each in open { entry.collation.has_own_passage(each, open) }
 
-    saved = json.decode<Collation>(json.encode(entry.collation))
+    var saved = json.decode<Collation>(json.encode(entry.collation))
+    saved.cut_by_clauses(entry.corrections)
     expect Entry.restore(saved, entry.corrections) == entry
   }
 

@@ -67,6 +67,7 @@ fn Misprints.add(edit self, take place: Place, text: Str) {
 }
 
 // Takes those of another record that a proof still has, where it's still not as it was intended.
+// Only the repair of an old row needs this (repairs.stet).
 pub fn Misprints.recall(edit self, take earlier: Misprints, text: Str, intended: Str) {
   earlier.follow(text)
   runs = wording.differences(text, intended)
