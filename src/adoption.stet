@@ -5,6 +5,7 @@ import ./align { Part, Strays }
 import ./clauses
 import ./correction { Request }
 import ./doubling
+import ./overhang
 import ./wording { Span }
 
 // A correction replaces `from` with `to`, where `before` and `after` were printed on each side.
@@ -34,34 +35,11 @@ pub fn Site.quoted(request: Request) -> Site {
   Site(request, was[..request.lead()], was[was.size - request.trail()..])
 }
 
-// Adding 文荣、 before 文华 has the core 荣、文, which runs on into the next name. This returns
-// that much of the name.
-pub fn Site.overhang(self) -> Text {
-  if not @from.is_empty() and not @to.is_empty() { return "" }
-
-  tail = clauses.overhang(@from + @to)
-  if tail.size <= @lead and @before.ends_with(tail) { tail } else { "" }
-}
-
-// The same change, made where that name begins.
-pub fn Site.on_clauses(self) -> Site {
-  overhang = @overhang()
-  Site {
-    before: @before[..@before.size - overhang.size],
-    from: (overhang + @from)[..@from.size],
-    to: (overhang + @to)[..@to.size],
-    after: overhang + @after,
-    lead: @lead - overhang.size,
-    trail: @trail + overhang.size,
-  }
-}
-
-// Returns the correction's part of the agreed text when it's requested. That runs on as its core
-// does, unless the name that follows is a misprint.
+// Returns the correction's part of the agreed text when it's requested. It's looked for between
+// whole names, and in the clan's copy of any wording that the printer doubled.
 pub fn Site.part_of(self, text: Str) -> Span {
-  (own, overhang) = (@on_clauses().without_spares(text).found_in(text), @overhang())
-  runs_on = text[own.start..].starts_with(overhang) and text[own.end..].starts_with(overhang)
-  if runs_on { own.shifted(overhang.size) } else { own }
+  run_on = overhang.of(self)
+  run_on.moved_on(run_on.moved_back(self).without_spares(text).found_in(text), text)
 }
 
 fn Site.found_in(self, text: Str) -> Span {

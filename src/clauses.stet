@@ -25,11 +25,6 @@ pub fn last(text: Str) -> Str {
   text[text.size - size..]
 }
 
-// The same, but it's empty if the text has no mark.
-pub fn overhang(text: Str) -> Text {
-  if last(text) == text { "" } else { last(text) }
-}
-
 // A span, with the rest of the clauses that it starts and ends in.
 pub fn around(text: Str, span: Span) -> Span {
   Span {

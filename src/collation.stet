@@ -29,6 +29,7 @@ import ./clauses
 import ./correction { Correction, Request }
 import ./doubling
 import ./misprints { Misprints }
+import ./overhang
 import ./settlement { Settlement, Stretch }
 import ./wording { Span }
 

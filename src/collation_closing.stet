@@ -41,15 +41,9 @@ fn Collation.adopt_all(edit self, closed: [Correction]) {
   }
 }
 
-// A correction's new core, as its place in the agreed text needs it. If that runs on into a name
-// that's misprinted, it's the whole clause instead.
+// A correction's new core, as its place in the agreed text needs it.
 fn Collation.wording_to_agree(self, own: Correction) -> Text {
-  site = Site.quoted(own.request)
-  if agreed_in(@passages[..@first_passage(own.id)]).ends_with(site.overhang()) {
-    site.to
-  } else {
-    site.on_clauses().to
-  }
+  overhang.new_core_after(agreed_in(@passages[..@first_passage(own.id)]), own.request)
 }
 
 spec fn Collation.is_agreed_as(self, other: Collation, except: [Correction]) -> Bool {

@@ -130,7 +130,7 @@ fn Collation.core_left_in(
 
   // A stray name can come between the wording and what it quotes.
   if not pieces[at].is_empty() and not text.contains(request.old_wording) {
-    request = request.cut_to(Site.quoted(request).overhang().size, 0)
+    request = request.cut_to(overhang.of(Site.quoted(request)).size(), 0)
   }
 
   core = try request.old_core_nearest(text, start_among(pieces, at))

@@ -83,7 +83,7 @@ pub fn Collation.places_of(self, named: [Correction]) -> Settlement {
   (agreed, printed) = (@agreed(), @printed())
   places = named.flat_map(each => {
     place = without_misprint(@place_of(each, agreed, printed), named, agreed, printed)
-    [on_clauses(place, agreed, printed)] + @inherited_from(each)
+    [overhang.place_moved_back(place, agreed, printed)] + @inherited_from(each)
   })
 
   Settlement(agreed, places)
@@ -141,18 +141,6 @@ fn without_misprint(place: Stretch, named: [Correction], agreed: Str, printed: S
 // Takes the agreed characters beside a place, nearest first, and the one that's printed there.
 fn seems_dropped(agreed: [Char], printed: Char?) -> Bool {
   not agreed.is_empty() and agreed.first() != printed and agreed.get(1) == printed
-}
-
-// A place that runs on into the next name is moved back, to where that name begins.
-fn on_clauses(place: Stretch, agreed: Str, printed: Str) -> Stretch {
-  overhang = clauses.overhang(place.printed.of(printed))
-  ends = [agreed[..place.agreed.start], agreed[..place.agreed.end], printed[..place.printed.start]]
-  if not ends.all(each => each.ends_with(overhang)) { return place }
-
-  Stretch {
-    agreed: place.agreed.shifted(-overhang.size),
-    printed: place.printed.shifted(-overhang.size),
-  }
 }
 
 // A correction that an earlier ruling made also stands for the places that it was to settle.
