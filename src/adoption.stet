@@ -39,7 +39,7 @@ pub fn Site.quoted(request: Request) -> Site {
 // whole names, and in the clan's copy of any wording that the printer doubled.
 pub fn Site.part_of(self, text: Str) -> Span {
   run_on = overhang.of(self)
-  run_on.moved_on(run_on.moved_back(self).without_spares(text).found_in(text), text)
+  run_on.moved_on(run_on.moved_back(self).in_own_copy(text).found_in(text), text)
 }
 
 fn Site.found_in(self, text: Str) -> Span {
@@ -49,11 +49,11 @@ fn Site.found_in(self, text: Str) -> Span {
   }
 
   own = intact else @piece_of(text, [@from], :outside)
-  if @restored_in(text, rather_than: own) is some(restored) { return restored }
+  if @already_made_in(text, rather_than: own) is some(restored) { return restored }
 
   if @to.is_empty() and clauses.has_one(@from) {
     if not @is_misprint_of(text, own) { return point(own.start) }
-  } else if @mended_in(text, own) is some(mended) {
+  } else if @made_clause_near(text, own) is some(mended) {
     return mended
   }
 
@@ -64,7 +64,7 @@ fn Site.found_in(self, text: Str) -> Span {
 // in place of that is its part too, but not a rival's addition beside it.
 pub fn Site.part_after_waiting(self, text: Str, earlier: Str) -> Span {
   own = @piece_of(text, [earlier, @from], :outside)
-  if @restored_in(text, rather_than: own) is some(restored) { return restored }
+  if @already_made_in(text, rather_than: own) is some(restored) { return restored }
 
   reach = @reach(text, own)
   loose = reach.loose.of(text)
@@ -131,11 +131,11 @@ fn Site.is_needed_at(self, text: Str, own: Span) -> Bool {
     and (@from.is_empty() or wording.in_common(text, @before + @after) < most)
 }
 
-// ## A correction that mends a slip
+// ## A correction whose result is agreed already
 
 // Wording that the printer moved can be lined up in either of its places. This returns where the
 // agreed text already reads as the correction would leave it, if its surroundings fit better there.
-fn Site.restored_in(self, text: Str, rather_than: Span) -> Span? {
+fn Site.already_made_in(self, text: Str, rather_than: Span) -> Span? {
   own = @piece_of(text, [@to], :inside)
   is_exact = own.of(text) == @to and @reach(text, own).loose == own
   if is_exact and @fit(text, own).size() > @fit(text, rather_than).size() { own } else { none }
@@ -145,7 +145,8 @@ fn Site.restored_in(self, text: Str, rather_than: Span) -> Span? {
 // another place fit better by chance, so it takes more to show that they were moved or doubled.
 fn Site.moved_in(self, text: Str, own: Span) -> Span? {
   is_doubled = @before.ends_with(@from) or @after.starts_with(@from)
-  if (is_doubled or not @to.is_empty()) and @restored_in(text, rather_than: own) is some(place) {
+  if (is_doubled or not @to.is_empty())
+      and @already_made_in(text, rather_than: own) is some(place) {
     (here, there) = (@fit(text, place), @fit(text, own))
     is_no_worse = here.before >= there.before and here.after >= there.after
     if is_no_worse and (is_doubled or not own.touches(place)) { return place }
@@ -158,11 +159,12 @@ fn Site.moved_in(self, text: Str, own: Span) -> Span? {
   if has_both_neighbors and is_no_worse and not own.touches(place) { place } else { none }
 }
 
-// A correction that makes one of the agreed clauses again alters no copy of doubled wording.
-fn Site.without_spares(self, text: Str) -> Site {
+// The site without the spare copies of doubled wording. But a correction that makes one of the
+// agreed clauses again alters no copy, and keeps them all.
+fn Site.in_own_copy(self, text: Str) -> Site {
   single = doubling.undoubled(self, text)
-  is_mend = single != self and @made().likeliest_in(text)?.has_landmark == true
-  if is_mend { self } else { single }
+  makes_an_agreed_clause = single != self and @made().likeliest_in(text)?.has_landmark == true
+  if makes_an_agreed_clause { self } else { single }
 }
 
 // The site once its correction is made.
@@ -170,7 +172,7 @@ fn Site.made(self) -> Site { Site { ..copy self, from: @to } }
 
 // Where the agreed text has the clause that a correction makes, if that's right by `own`. Another
 // slip can keep the texts from lining up there.
-fn Site.mended_in(self, text: Str, own: Span) -> Span? {
+fn Site.made_clause_near(self, text: Str, own: Span) -> Span? {
   found = try @made().likeliest_in(text)
   if not found.has_landmark { return none }
 

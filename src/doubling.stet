@@ -8,22 +8,23 @@ import ./wording { Span }
 data Repeat { one: Span, stretch: Span }
 
 // A run of characters that a correction changes. What follows it moves by `shift` bytes.
-data Edit { span: Span, adds: Bool, shift: Int }
+data ChangedRun { span: Span, adds: Bool, shift: Int }
 
 // Returns the site without the spare copies of wording in which its correction puts new characters,
 // and of which it keeps some.
 pub fn undoubled(site: Site, agreed: Str) -> Site {
   var shortest = copy site
-  while without_spares(shortest, agreed) is some(shorter) { shortest = shorter }
+  while with_fewer_copies(shortest, agreed) is some(shorter) { shortest = shorter }
   shortest
 }
 
-fn without_spares(site: Site, agreed: Str) -> Site? {
+// Takes out some of the spares. It's none if there are no more.
+fn with_fewer_copies(site: Site, agreed: Str) -> Site? {
   Site { before, from, to, after, .. } = site
   (printed, corrected) = ("{before}{from}{after}", "{before}{to}{after}")
   if to.is_empty() or printed == agreed { return none }
 
-  edits = wording.differences(from, to).map(run => Edit {
+  edits = wording.differences(from, to).map(run => ChangedRun {
     span: run.before.shifted(before.size),
     adds: not run.after.is_empty(),
     shift: run.after.end - run.before.end,
@@ -67,14 +68,14 @@ fn without_spares(site: Site, agreed: Str) -> Site? {
 fn likely_spares(
   agreed: Str,
   printed: Str,
-  edits: [Edit],
+  edits: [ChangedRun],
   added: Str,
   quotes_after: Bool,
 ) -> List<Span> {
   var counts = Map<Char, Int>(), spares = List<Span>(), taken = 0
   for char in added.chars { counts.increment(char) }
 
-  for at, Edit { span, .. } in edits {
+  for at, ChangedRun { span, .. } in edits {
     repeats = beside(at, edits, printed, counts).filter_map(one => repeat_at(printed, one))
     repeat = repeats
         .sorted_by(each => (each.stretch.size() < 2 * each.one.size(), each.one.size()))
@@ -105,7 +106,7 @@ fn likely_spares(
 
 // Returns each unchanged wording that runs up to an edit or on from it, and that the printer's
 // added characters could spell.
-fn beside(at: Int, edits: [Edit], printed: Str, counts: Map<Char, Int>) -> List<Span> {
+fn beside(at: Int, edits: [ChangedRun], printed: Str, counts: Map<Char, Int>) -> List<Span> {
   Span { start, end } = edits[at].span
   before = printed[(edits.get(at - 1)?.span.end else 0)..start].char_list().reversed()
   after = printed[end..(edits.get(at + 1)?.span.start else printed.size)].char_list()
@@ -133,7 +134,7 @@ fn repeat_at(text: Str, one: Span) -> Repeat? {
   Repeat { one, stretch: Span { start: one.start - before, end: one.end + after } }
 }
 
-fn Repeat.is_altered_by(self, edits: [Edit]) -> Bool {
+fn Repeat.is_altered_by(self, edits: [ChangedRun]) -> Bool {
   edits.any(each => each.adds and each.span.touches(@stretch)) and edits.all(each => {
     min(each.span.end, @stretch.end) - max(each.span.start, @stretch.start) < @one.size()
   })
@@ -154,7 +155,13 @@ fn Repeat.seam(self, text: Str) -> Int {
 
 // Returns the copy that isn't edited. Where the two meet, an addition is in the second, unless it
 // quotes nothing of that.
-fn Repeat.spare_for(self, edited: Span, edits: [Edit], text: Str, quotes_after: Bool) -> Span {
+fn Repeat.spare_for(
+  self,
+  edited: Span,
+  edits: [ChangedRun],
+  text: Str,
+  quotes_after: Bool,
+) -> Span {
   (Span { start, end }, seam) = (@stretch, @seam(text))
   (first, second) =
     (Span { start, end: start + @one.size() }, Span { start: end - @one.size(), end })

@@ -19,7 +19,7 @@ pub fn restores(right: Str, printed: Str, corrected: Str) -> Bool {
   (change, backward) = (Request { old_wording: printed, replacement: corrected }, reversed(right))
   wording.differences(change.old_core(), change.new_core()).any(run => {
     span = run.before.shifted(change.lead())
-    near = Edit {
+    near = Excerpt {
       before: reversed(reversed(printed[..span.start].last_bytes(4 * reach)).first_chars(reach)),
       from: span.of(printed),
       to: run.after.of(change.new_core()),
@@ -30,12 +30,13 @@ pub fn restores(right: Str, printed: Str, corrected: Str) -> Bool {
   })
 }
 
-data Edit { before: Text, from: Text, to: Text, after: Text }
+// One edit, with the printed characters on each side of it.
+data Excerpt { before: Text, from: Text, to: Text, after: Text }
 
 fn reversed(text: Str) -> Text { Text.from_chars(text.char_list().reversed()) }
 
-fn Edit.reversed(self) -> Edit {
-  Edit {
+fn Excerpt.reversed(self) -> Excerpt {
+  Excerpt {
     before: reversed(@after),
     from: reversed(@from),
     to: reversed(@to),
@@ -45,7 +46,7 @@ fn Edit.reversed(self) -> Edit {
 
 // Whether a text has a longer stretch across the edit's start once the edit is made. Names begin
 // alike, so one that's added has to be there whole, and taking one out shows nothing.
-fn Edit.reads_on_in(self, text: Str) -> Bool {
+fn Excerpt.reads_on_in(self, text: Str) -> Bool {
   if @to.is_empty() and clauses.has_one(@from) { return false }
 
   (was, now) = (@from + @after, @to + @after)
@@ -58,7 +59,7 @@ fn Edit.reads_on_in(self, text: Str) -> Bool {
 
 // The most bytes that a text has of the end of `before` and the start of `next`, one after the
 // other. That takes some of the first, unless the entry starts there, and `needed` of the second.
-fn Edit.longest_in(self, text: Str, next: Str, needed: Size) -> Int {
+fn Excerpt.longest_in(self, text: Str, next: Str, needed: Size) -> Int {
   var longest = 0
   for at in 0..=text.size {
     if not text.is_boundary(at) { continue }

@@ -6,11 +6,11 @@ import ./correction { Correction, Request }
 import ./wording { Difference, Span }
 
 // `wrong` has a span for each character.
-data Place { id: Int, span: Span, wrong: List<Span> }
+data SpoiledPlace { id: Int, span: Span, wrong: List<Span> }
 
 // The places are in `text`, which is the last proof that changed them. So they outlast a later one
 // that leaves them out.
-pub type Misprints { text: Text = "", places: List<Place> = [] }
+pub type Misprints { text: Text = "", places: List<SpoiledPlace> = [] }
 
 pub Misprints is Json
 
@@ -38,7 +38,7 @@ pub fn Misprints.note(
     end: if request.trail() > 0 { text.size } else { core.end },
   }
 
-  var place = Place { id: spoiled.id, span: core, wrong: [] }
+  var place = SpoiledPlace { id: spoiled.id, span: core, wrong: [] }
   for run in wording.differences(wanted, text) {
     if not run.before.overlaps(quote) and not run.before.touches(own) { continue }
 
@@ -56,7 +56,7 @@ pub fn Misprints.note(
   if not place.wrong.is_empty() { @add(place, text) }
 }
 
-fn Misprints.add(edit self, take place: Place, text: Str) {
+fn Misprints.add(edit self, take place: SpoiledPlace, text: Str) {
   @follow(text)
   if edit @places.first_where(each => each.id == place.id) is some(earlier) {
     earlier.span = earlier.span.joined(place.span)
@@ -113,7 +113,7 @@ pub fn Misprints.accept(edit self, accepted: Span, others: [Span], text: Str) {
   })
 }
 
-fn Misprints.forget(edit self, is_settled: fn(Place, Span) -> Bool) {
+fn Misprints.forget(edit self, is_settled: fn(SpoiledPlace, Span) -> Bool) {
   for edit place in @places {
     place.wrong = place.wrong.filter(char => not is_settled(place, char))
   }

@@ -189,7 +189,7 @@ fn Difference.next(self, gap: Int) -> Difference {
 // adds.
 pub fn merged(base: Str, first: Str, second: Str) -> Text {
   chars = base.char_list()
-  (ours, theirs) = (edits_to(chars, first), edits_to(chars, second))
+  (ours, theirs) = (fates_in(chars, first), fates_in(chars, second))
   var text = ""
   for at in 0..=chars.size {
     if ours[at].keeps and theirs[at].keeps { text.push_char(chars[at - 1]) }
@@ -209,19 +209,19 @@ fn both_added(first: Str, second: Str) -> Text {
 }
 
 // Whether a version keeps one character of its base, and what it adds after that.
-data Edit { keeps: Bool = false, adds: Text = "" }
+data Fate { keeps: Bool = false, adds: Text = "" }
 
-// Returns an edit for the start of the base, and then one for each character.
-fn edits_to(base: [Char], version: Str) -> List<Edit> {
+// Returns a fate for the start of the base, and then one for each character.
+fn fates_in(base: [Char], version: Str) -> List<Fate> {
   chars = version.char_list()
-  var edits: List<Edit> = [Edit {}]
+  var fates: List<Fate> = [Fate {}]
   for change in diff.items(base, chars) {
     match change {
-      :same(_, _) => edits.push(Edit { keeps: true })
-      :removed(_) => edits.push(Edit {})
-      :added(at) => edits[edits.size - 1].adds.push_char(chars[at])
+      :same(_, _) => fates.push(Fate { keeps: true })
+      :removed(_) => fates.push(Fate {})
+      :added(at) => fates[fates.size - 1].adds.push_char(chars[at])
     }
   }
 
-  edits
+  fates
 }
