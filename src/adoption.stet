@@ -14,8 +14,8 @@ pub data Site {
   from: Text,
   to: Text,
   after: Text,
-  lead: Size = 1,  // The bytes that it quotes on each side.
-  trail: Size = 1,
+  lead: Size,  // The bytes that it quotes on each side.
+  trail: Size,
 }
 
 pub fn Site.new(request: Request, before: Str, after: Str) -> Site {
@@ -35,6 +35,13 @@ pub fn Site.quoted(request: Request) -> Site {
   Site(request, was[..request.lead()], was[was.size - request.trail()..])
 }
 
+// One edit within a correction, which has no quotation of its own. It counts as quoting a byte on
+// each side, since closing only asks whether a side is quoted, and not how much of it. With 0, an
+// addition would go after what the printer dropped there, and not next to the wording before it.
+fn Site.of_edit(before: Str, from: Str, to: Str, after: Str) -> Site {
+  Site { before, from, to, after, lead: 1, trail: 1 }
+}
+
 // Returns the correction's part of the agreed text when it's requested. It's looked for between
 // whole names, and in the clan's copy of any wording that the printer doubled.
 pub fn Site.part_of(self, text: Str) -> Span {
@@ -42,22 +49,32 @@ pub fn Site.part_of(self, text: Str) -> Span {
   run_on.moved_on(run_on.moved_back(self).in_own_copy(text).found_in(text), text)
 }
 
+// The guesses go from the surest evidence to the weakest, and the first that holds is taken.
 fn Site.found_in(self, text: Str) -> Span {
+  // 1. The agreed text has the very characters that are replaced. This comes first, since a slip
+  // beside them can fool each of the others. They're the clan's, unless they're shown to be moved.
   intact = @intact_in(text)
   if intact is some(own) and not own.is_empty() {
     return @moved_in(text, own) else @with_dropped(text, own)
   }
 
-  own = intact else @piece_of(text, [@from], :outside)
-  if @already_made_in(text, rather_than: own) is some(restored) { return restored }
+  // So it only adds, or what it replaces is the printer's. The rest start from roughly where it is.
+  rough = intact else @piece_of(text, [@from], :outside)
 
+  // 2. The agreed text has exactly its result, in surroundings that fit better. Any other place
+  // would have that wording added a second time.
+  if @already_made_in(text, rather_than: rough) is some(made) { return made }
+
+  // 3. Whole clauses say less than an exact match, but more than a count of edits. Deleting a stray
+  // one takes nothing from the agreed text, and nor does making one that it has close by.
   if @to.is_empty() and clauses.has_one(@from) {
-    if not @is_misprint_of(text, own) { return point(own.start) }
-  } else if @made_clause_near(text, own) is some(mended) {
-    return mended
+    if not @is_misprint_of(text, rough) { return point(rough.start) }
+  } else if @made_clause_near(text, rough) is some(made) {
+    return made
   }
 
-  @with_dropped(text, @between_clauses(text, own))
+  // 4. The rough place always gives an answer, so it comes last.
+  @with_dropped(text, @between_clauses(text, rough))
 }
 
 // Returns its part after it has waited, which was `earlier` before. Whatever an editor has accepted
@@ -361,7 +378,7 @@ fn Site.wording_in(self, stretch: Str, taken: Int) -> Span? {
 pub fn carried_over(from: Str, to: Str, text: Str) -> Text {
   if text == from or text == to { return to }
 
-  whole = doubling.undoubled(Site { before: "", from, to, after: "" }, text)
+  whole = doubling.undoubled(Site.of_edit("", from, to, ""), text)
   sites = sites_in(whole.from, whole.to)
   var parts = List<Part>()
   for at, site in sites {
@@ -390,12 +407,12 @@ fn sites_in(from: Str, to: Str) -> List<Site> {
   runs = wording.differences(from, to)
   List.filled_by(runs.size, at => {
     Span { start, end } = runs[at].before
-    Site {
+    Site.of_edit(
       before: from[(runs.get(at - 1)?.before.end else 0)..start],
       from: from[start..end],
       to: runs[at].after.of(to),
       after: from[end..(runs.get(at + 1)?.before.start else from.size)],
-    }
+    )
   })
 }
 
