@@ -5,7 +5,8 @@ import error
 import ./cause { Cause }
 import ./collation { Change, Collation, Standing }
 import ./correction { Correction, Evidence, Request, Round, Status }
-import ./mending
+import ./edit_distance
+import ./excerpts
 import ./wording { Span }
 
 // Following an entry's corrections can take time in proportion to the square of its size.
@@ -207,7 +208,7 @@ fn Entry.cause_of_change_to(self, wanted: Str) -> Cause {
   claim @is_fair(result, wanted)
   claim if wanted != @printed and wanted == @intended() { result == :printer_error }
   claim if wanted != @printed
-      and cause.is_no_further(
+      and edit_distance.is_no_further(
         @collation.agreed().char_list(),
         @printed.char_list(),
         wanted.char_list(),
@@ -243,8 +244,8 @@ spec fn Entry.is_fair(self, why: Cause, wanted: Str) -> Bool {
 // Whether this text puts back some of what the printer dropped, or mends another slip.
 fn Entry.is_mended_by(self, wanted: Str) -> Bool {
   (agreed, intended) = (@collation.agreed(), @intended())
-  mending.restores(agreed, @printed, wanted)
-    or (intended != agreed and mending.restores(intended, @printed, wanted))
+  excerpts.read_further_as(agreed, @printed, wanted)
+    or (intended != agreed and excerpts.read_further_as(intended, @printed, wanted))
 }
 
 fn Entry.intended(self) -> Text { @collation.intended(@unfinished_work()) }

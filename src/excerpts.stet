@@ -1,16 +1,19 @@
-// Whether a request mends a slip, going by just the characters near each of its edits. Counting all
-// of an entry's edits can miss that, since a dropped character and a doubled clause beside it are
-// fewer edits if they're read as one stray wording.
+// Whether a request puts wording back, going by just the characters near each of its edits. It's
+// one of the tests in cause.stet.
 import ./clauses
 import ./correction { Request }
 import ./wording
 
-// How many characters on each side of an edit are compared.
+// How many characters on each side of an edit are compared. That's two or three clauses: enough to
+// tell a place from others that read alike, while the work for each edit stays small. The spec
+// gives no such number, and another would change who pays in some entries.
 const reach = 12
+
+const max_char_bytes = 4  // In UTF-8.
 
 // Whether turning `printed` into `corrected` makes it read further as `right` does, at either end
 // of any edit, or only takes it toward that.
-pub fn restores(right: Str, printed: Str, corrected: Str) -> Bool {
+pub fn read_further_as(right: Str, printed: Str, corrected: Str) -> Bool {
   claim if printed == right { not result }
 
   if printed == right { return false }
@@ -20,7 +23,7 @@ pub fn restores(right: Str, printed: Str, corrected: Str) -> Bool {
   wording.differences(change.old_core(), change.new_core()).any(run => {
     span = run.before.shifted(change.lead())
     near = Excerpt {
-      before: reversed(reversed(printed[..span.start].last_bytes(4 * reach)).first_chars(reach)),
+      before: last_chars(printed[..span.start], reach),
       from: span.of(printed),
       to: run.after.of(change.new_core()),
       after: printed[span.end..].first_chars(reach),
@@ -34,6 +37,11 @@ pub fn restores(right: Str, printed: Str, corrected: Str) -> Bool {
 data Excerpt { before: Text, from: Text, to: Text, after: Text }
 
 fn reversed(text: Str) -> Text { Text.from_chars(text.char_list().reversed()) }
+
+// It starts from the most bytes that those could take, so that a long text isn't all reversed.
+fn last_chars(text: Str, count: Int) -> Text {
+  reversed(reversed(text.last_bytes(max_char_bytes * count)).first_chars(count))
+}
 
 fn Excerpt.reversed(self) -> Excerpt {
   Excerpt {
