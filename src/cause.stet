@@ -1,7 +1,14 @@
-// Why a correction is needed, which decides who pays for it.
+// Who pays for a correction. `of` is the whole rule, and is asked once, when it's requested. A bill
+// also has to be for the first work on it, as charges.stet says.
+//
+// The rule compares a request with two texts. The agreed one is the clan's. The intended one is how
+// that would be if the printer had finished each correction that it has worked on.
 import json { Json }
 import sql { Row }
+import ./collation { Collation }
+import ./correction { Correction }
 import ./edit_distance { edits, in_place, is_no_further, only_departs, plain, undoes_an_edit }
+import ./excerpts
 
 pub type Payer = clan | printer
 pub Payer is Json
@@ -15,10 +22,52 @@ pub table Cause | payer: Payer {
 pub Cause is Json
 pub Cause is Row
 
-// Takes an entry as the clan agreed it, as it would be if the printer had finished each correction
-// that it has worked on, as it's printed, and as a new correction would leave it. The correction is
-// the printer's if it mends the entry by either of the first two.
-pub fn of(agreed: [Char], intended: [Char], printed: [Char], corrected: [Char]) -> Cause {
+// Takes an entry's collation, the corrections that the printer hasn't finished, and the text as
+// it's printed and as a request would leave it. The printer pays if any of three tests says so.
+// Each catches what the others miss, and their order only saves time.
+pub fn of(collation: Collation, unfinished: [Correction], printed: Str, corrected: Str) -> Cause {
+  claim result
+    == if collation.misprints.are_changed_by(printed, corrected)
+        or puts_wording_back(
+          collation.agreed(),
+          collation.intended(unfinished),
+          printed,
+          corrected,
+        ) {
+          Cause.printer_error
+        } else {
+          by_distance(
+            collation.agreed().char_list(),
+            collation.intended(unfinished).char_list(),
+            printed.char_list(),
+            corrected.char_list(),
+          )
+        }
+
+  // 1. It changes a wrong character that the printer set in spoiling a correction. No text need
+  // show that, since the wrong character may be one that the place had before.
+  if collation.misprints.are_changed_by(printed, corrected) { return :printer_error }
+
+  // 2. It puts wording back where it's made. A count of edits can miss that, since a dropped
+  // character and a doubled clause beside it are fewer edits if they're read as one stray wording.
+  (agreed, intended) = (collation.agreed(), collation.intended(unfinished))
+  if puts_wording_back(agreed, intended, printed, corrected) { return :printer_error }
+
+  // 3. It undoes or overwrites any of the printer's edits, even with new wording.
+  by_distance(agreed.char_list(), intended.char_list(), printed.char_list(), corrected.char_list())
+}
+
+// Whether a request makes the entry read further as either text does, as by putting back some of
+// what the printer dropped.
+pub fn puts_wording_back(agreed: Str, intended: Str, printed: Str, corrected: Str) -> Bool {
+  claim if printed == agreed and printed == intended { not result }
+
+  excerpts.read_further_as(agreed, printed, corrected)
+    or (intended != agreed and excerpts.read_further_as(intended, printed, corrected))
+}
+
+// The cause that a count of edits gives. It's the printer's if either text shows an edit undone.
+pub fn by_distance(agreed: [Char], intended: [Char], printed: [Char], corrected: [Char]) -> Cause {
   claim (result == :alteration)
     == (only_departs(agreed, printed, corrected, plain)
       and only_departs(intended, printed, corrected, in_place))
@@ -58,7 +107,7 @@ pub proof fn a_stray_is_the_printers(
 ) {
   require 0 <= at < printed.size, corrected == printed[..at] + printed[at + 1..]
   require not agreed.has(printed[at])
-  claim of(agreed, intended, printed, corrected).payer == :printer
+  claim by_distance(agreed, intended, printed, corrected).payer == :printer
 
   edit_distance.no_further_without(agreed, printed[..at], printed[at], printed[at + 1..], plain)
 }
@@ -73,7 +122,7 @@ pub proof fn a_leftover_is_the_printers(
 ) {
   require 0 <= at < printed.size, corrected == printed[..at] + printed[at + 1..]
   require not intended.has(printed[at])
-  claim of(agreed, intended, printed, corrected).payer == :printer
+  claim by_distance(agreed, intended, printed, corrected).payer == :printer
 
   edit_distance.no_further_without(
     intended,

@@ -1,5 +1,5 @@
 fn cause(agreed: Str, printed: Str, corrected: Str) -> Cause {
-  of(agreed.char_list(), agreed.char_list(), printed.char_list(), corrected.char_list())
+  by_distance(agreed.char_list(), agreed.char_list(), printed.char_list(), corrected.char_list())
 }
 
 test "mending a printer's error is the printer's, whatever else comes with it" {
@@ -19,7 +19,7 @@ test "an alteration is the clan's, even beside a printer's error" {
 
 // The entry is agreed without an addition that the printer has worked on.
 fn cause_in_addition(printed: Str, corrected: Str) -> Cause {
-  of([], "女一：淑英，适张门。".char_list(), printed.char_list(), corrected.char_list())
+  by_distance([], "女一：淑英，适张门。".char_list(), printed.char_list(), corrected.char_list())
 }
 
 test "whatever goes in the very place of an omission is the printer's" {

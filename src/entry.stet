@@ -6,7 +6,6 @@ import ./cause { Cause }
 import ./collation { Change, Collation, Standing }
 import ./correction { Correction, Evidence, Request, Round, Status }
 import ./edit_distance
-import ./excerpts
 import ./wording { Span }
 
 // Following an entry's corrections can take time in proportion to the square of its size.
@@ -109,11 +108,11 @@ pub fn Entry.request(edit self, id: Int, request: Request) -> Int {
   claim if succeeds { @corrections.any(each => each.id == result) }
 
   // An entry's first request is taken, if it has a place and there's room for it, unless its
-  // replacement is there already and it mends nothing.
+  // replacement is there already and it puts no wording back.
   claim if (old @corrections).is_empty()
       and place(@printed, request) returns placed
       and (not request.is_added_in(@printed)
-        or (old self).is_mended_by(placed.applied_to(@printed)))
+        or (old self).puts_wording_back(placed.applied_to(@printed)))
       and placed.applied_to(@printed).char_count() <= max_chars {
     succeeds and @corrections.size == 1 and @corrections[0].status == :pending
   }
@@ -162,7 +161,9 @@ pub fn Entry.request(edit self, id: Int, request: Request) -> Int {
   wanted = new.applied_to(@printed)
 
   // Someone who reads an older proof would otherwise have an addition made twice.
-  if request.is_added_in(@printed) and not @is_mended_by(wanted) { fail Refusal.already_printed }
+  if request.is_added_in(@printed) and not @puts_wording_back(wanted) {
+    fail Refusal.already_printed
+  }
 
   others = @corrections.map(other => {
     Standing { core, lead, trail } = @collation.standing_of(other)
@@ -192,17 +193,7 @@ pub fn Entry.request(edit self, id: Int, request: Request) -> Int {
 }
 
 fn Entry.cause_of_change_to(self, wanted: Str) -> Cause {
-  claim result
-    == if @collation.misprints.are_changed_by(@printed, wanted) or @is_mended_by(wanted) {
-      Cause.printer_error
-    } else {
-      cause.of(
-        @collation.agreed().char_list(),
-        @intended().char_list(),
-        @printed.char_list(),
-        wanted.char_list(),
-      )
-    }
+  claim result == cause.of(@collation, @unfinished_work(), @printed, wanted)
 
   // These would fail if that had the texts in the wrong order.
   claim @is_fair(result, wanted)
@@ -218,16 +209,7 @@ fn Entry.cause_of_change_to(self, wanted: Str) -> Cause {
 
   proof utf8_back(wanted.bytes, @printed.bytes)
 
-  if @collation.misprints.are_changed_by(@printed, wanted) or @is_mended_by(wanted) {
-    return :printer_error
-  }
-
-  cause.of(
-    agreed: @collation.agreed().char_list(),
-    intended: @intended().char_list(),
-    printed: @printed.char_list(),
-    corrected: wanted.char_list(),
-  )
+  cause.of(@collation, @unfinished_work(), @printed, wanted)
 }
 
 // The printer pays to restore the clan's text, and the clan to change an entry that's right and has
@@ -241,11 +223,8 @@ spec fn Entry.is_fair(self, why: Cause, wanted: Str) -> Bool {
     and (if is_right { why == :alteration })
 }
 
-// Whether this text puts back some of what the printer dropped, or mends another slip.
-fn Entry.is_mended_by(self, wanted: Str) -> Bool {
-  (agreed, intended) = (@collation.agreed(), @intended())
-  excerpts.read_further_as(agreed, @printed, wanted)
-    or (intended != agreed and excerpts.read_further_as(intended, @printed, wanted))
+fn Entry.puts_wording_back(self, wanted: Str) -> Bool {
+  cause.puts_wording_back(@collation.agreed(), @intended(), @printed, wanted)
 }
 
 fn Entry.intended(self) -> Text { @collation.intended(@unfinished_work()) }

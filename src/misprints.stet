@@ -1,6 +1,6 @@
 // The wrong characters that the printer set in spoiling corrections. Comparing texts can't always
 // show them, since a wrong character may be one that the place had before, or that was asked for
-// there earlier.
+// there earlier. Changing one is the first of the tests in cause.stet.
 import json { Json }
 import ./correction { Correction, Request }
 import ./wording { Difference, Span }
