@@ -1,3 +1,9 @@
+// Tests write a request as "old>new".
+pub fn request_of(written: Str) -> Request {
+  (old_wording, replacement) = written.cut('>')
+  Request { old_wording, replacement: replacement else panic("a request has a >") }
+}
+
 fn cores(old_wording: Str, replacement: Str) -> Text {
   request = Request { old_wording, replacement }
   "{request.old_core()}>{request.new_core()}"

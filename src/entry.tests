@@ -1,6 +1,7 @@
 import json
 import random
 import ./charges
+import ./correction { request_of }
 import ./model { Four, Model, Seen, Step, Subject, Three }
 
 // Its corrections are numbered from 1.
@@ -16,10 +17,9 @@ fn Entry.after(edit self, proof_text: Str) -> Text {
   @statuses()
 }
 
-// The request is written "old>new".
-fn Entry.ask_for(edit self, request: Str) -> Int {
-  (old_wording, replacement) = request.cut('>')
-  @ask(old_wording, replacement else panic("a request has a >"))
+fn Entry.ask_for(edit self, written: Str) -> Int {
+  Request { old_wording, replacement } = request_of(written)
+  @ask(old_wording, replacement)
 }
 
 fn entry_with(manuscript: Str, requests: [Str]) -> Entry {
@@ -906,6 +906,29 @@ fn Entry.expect_places_are_kept(self) {
   }
 }
 
+// What has to hold after any step but an acceptance. Only a test's own body can try a claim, so
+// each walk has its own for `has_own_passage`.
+fn Entry.expect_sound_step_from(self, before: Entry) {
+  just_closed = closed(@corrections, done_ids(before.corrections))
+  expect not just_closed.is_empty() or @collation.agreed() == before.collation.agreed()
+
+  @expect_places_are_kept()
+
+  var saved = json.decode<Collation>(json.encode(@collation))
+  saved.cut_by_clauses(@corrections)
+  expect Entry.restore(saved, @corrections) == self
+}
+
+// With nothing open, the reported changes are the whole difference between the texts.
+fn Entry.expect_every_difference_is_listed(take self) {
+  for each in copy @corrections {
+    _ = @reject(each.id, 1) catch _ {}
+  }
+
+  @accept_all()
+  expect @collation.agreed() == @printed
+}
+
 test "no difference goes unreported, and only a closing correction changes the agreed text" (
   seed: Int,
 ) {
@@ -932,29 +955,18 @@ test "no difference goes unreported, and only a closing correction changes the a
     // The agreed text gains no more of any character than the closing corrections have.
     just_closed = closed(entry.corrections, done_ids(before.corrections))
     (was, now) = (before.collation.agreed(), entry.collation.agreed())
-    expect not just_closed.is_empty() or now == was
     for char in ["一", "二", "十", "a"] {
       gained = now.count(char) - was.count(char)
       expect gained <= just_closed.sum(each => each.request.new_core().count(char))
     }
 
-    entry.expect_places_are_kept()
+    entry.expect_sound_step_from(before)
     open = entry.corrections.filter(each => each.status.is_open)
     claim every each in open { entry.collation.has_own_passage(each, open) }
     claim not entry.collation.has_mark(id + 1)
-
-    var saved = json.decode<Collation>(json.encode(entry.collation))
-    saved.cut_by_clauses(entry.corrections)
-    expect Entry.restore(saved, entry.corrections) == entry
   }
 
-  // With nothing open, the reported changes are the whole difference between the texts.
-  for each in copy entry.corrections {
-    _ = entry.reject(each.id, 1) catch _ {}
-  }
-
-  entry.accept_all()
-  expect entry.collation.agreed() == entry.printed
+  entry.expect_every_difference_is_listed()
 }
 
 test "the printer pays to put a spoiled correction right, and then owes nothing" (seed: Int) {
@@ -1353,8 +1365,6 @@ fn any_clauses(edit rng: random.Rng) -> List<Text> {
   ["德明，"] + clauses[..2 + rng.below(4)]
 }
 
-fn without(clauses: [Text], at: Int) -> Text { (clauses[..at] + clauses[at + 1..]).join("") }
-
 // Asks to have `to` in place of the clauses from `start` to `end`, with any quotation that's
 // enough.
 fn Entry.ask_among(
@@ -1390,11 +1400,11 @@ test "a deletion is done only while its own clause is the one that's gone" (seed
 
     for round in 1..=3 {
       gone = 1 + rng.below(clauses.size - 1)
-      entry.take_proof(without(clauses, gone), round)
+      entry.take_proof(with_clause(clauses, gone, ""), round)
       entry.settle_conflicts()
       is_done = entry.statuses() == "done"
       if gone == own { expect is_done }
-      if entry.printed.count(old_wording) > without(clauses, own).count(old_wording) {
+      if entry.printed.count(old_wording) > with_clause(clauses, own, "").count(old_wording) {
         expect not is_done
       }
     }
@@ -1664,8 +1674,8 @@ test "a closing correction changes the agreed text just where it says, whatever 
 fn agreed_after(manuscript: Str, faulty: Str, request: Str) -> Text {
   var entry = Entry(manuscript)
   _ = entry.after(faulty)
-  (old_wording, replacement) = request.cut('>')
-  _ = entry.carry_out(old_wording, replacement else panic("a request has a >"))
+  Request { old_wording, replacement } = request_of(request)
+  _ = entry.carry_out(old_wording, replacement)
   expect entry.statuses() == "done"
   entry.collation.agreed()
 }
@@ -1862,14 +1872,7 @@ fn Entry.wordings(self) -> Text {
 fn in_either_order(manuscript: Str, requests: [Str]) -> Entry {
   var entry = Entry(manuscript), ids = List.filled_by(requests.size, id => id)
   if each(false, true) { ids.reverse() }
-  for id in ids {
-    (old_wording, replacement) = requests[id].cut('>')
-    _ = entry.request(id, Request {
-      old_wording,
-      replacement: replacement else panic("it has a >"),
-    })
-  }
-
+  for id in ids { _ = entry.request(id, request_of(requests[id])) }
   entry.corrections.sort_by(each => each.id)
   entry
 }
@@ -1985,8 +1988,8 @@ fn Line.request(self, at: Int, start: Int, end: Int) -> Request {
   Request { old_wording: before + @pieces[at] + after, replacement: before + @wanted[at] + after }
 }
 
-// Requests each change in any order, with its position as its id. It's none unless the ticket's
-// first two conditions for keeping them all are met.
+// Requests each change in any order, with its position as its id. It's none unless each has a
+// rival among them, and no two change the same place.
 fn Line.disputed(self, edit entry: Entry, edit rng: random.Rng) -> List<Int>? {
   ids = List.filled_by(@pieces.size / 2, at => 2 * at + 1)
   var order = copy ids
@@ -2041,7 +2044,7 @@ fn Line.print_some(self, edit entry: Entry, ids: [Int], edit rng: random.Rng) ->
   made
 }
 
-test "kept corrections are cut as the ticket says, and are done if they're printed" (seed: Int) {
+test "kept corrections are cut short of each other, and are done if they're printed" (seed: Int) {
   var rng = random.new(seed)
   for _ in 0..10 {
     line = any_line(edit rng, is_plain: true)
@@ -2107,14 +2110,8 @@ test "two changes that cancel out aren't kept, since no proof could show them" {
 
 // The new correction's id is one more than the last one's.
 fn Entry.rule(edit self, ids: [Int], request: Str) -> Correction {
-  (old_wording, replacement) = request.cut('>')
   id = (@corrections.last()?.id else 0) + 1
-  _ = @reword(
-    ids,
-    id,
-    Request { old_wording, replacement: replacement else panic("it has a >") },
-    1,
-  )
+  _ = @reword(ids, id, request_of(request), 1)
   @corrections.last() else panic("one was just added")
 }
 
@@ -2357,28 +2354,17 @@ test "rulings among any other steps lose no difference, and no record of work" (
       else => entry.rule_anything(edit rng, id) catch _ { expect entry == before }
     }
 
-    just_closed = closed(entry.corrections, done_ids(before.corrections))
-    expect not just_closed.is_empty() or entry.collation.agreed() == before.collation.agreed()
     for was in before.corrections {
       now = entry.corrections.first_where(each => each.id == was.id) else continue
       expect now.cause == was.cause and (was.worked_in is none or now.worked_in == was.worked_in)
     }
 
-    entry.expect_places_are_kept()
+    entry.expect_sound_step_from(before)
     open = entry.corrections.filter(each => each.status.is_open)
     claim every each in open { entry.collation.has_own_passage(each, open) }
-
-    var saved = json.decode<Collation>(json.encode(entry.collation))
-    saved.cut_by_clauses(entry.corrections)
-    expect Entry.restore(saved, entry.corrections) == entry
   }
 
-  for each in copy entry.corrections {
-    _ = entry.reject(each.id, 1) catch _ {}
-  }
-
-  entry.accept_all()
-  expect entry.collation.agreed() == entry.printed
+  entry.expect_every_difference_is_listed()
 }
 
 test "the printer pays to make good its work, through any rulings that mend some of it" (
@@ -2496,14 +2482,18 @@ test "no slip beside the clan's own wording makes a difference to deleting it" (
         expect entry.statuses() == "missed" and entry.corrections[0].worked_in == before.worked_in
       } else {
         is_as_requested = printed == faulty and before.status == :pending
-        entry.take_proof(without(printed, own), round)
+        entry.take_proof(with_clause(printed, own, ""), round)
         if is_as_requested or (printed == family and not quotes_the_slip) {
           expect entry.statuses() == "done"
         }
       }
 
       expect entry.collation.agreed()
-        == if entry.corrections[0].has_closed { without(family, own) } else { family.join("") }
+        == if entry.corrections[0].has_closed {
+          with_clause(family, own, "")
+        } else {
+          family.join("")
+        }
     }
   }
 }

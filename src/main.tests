@@ -11,7 +11,7 @@ import server/scenarios { Reply, TestClient, anonymous, as_user, wait }
 import server/test_db
 import ./cause { Payer }
 import ./collation { Change }
-import ./correction { Request, Status }
+import ./correction { Request, Status, request_of }
 import ./model { Four, Model, Seen, Step, Subject }
 
 with scenarios
@@ -495,7 +495,7 @@ test "the database itself refuses a wrong charge to the clan" {
 
 // ## What the printer left out of a correction, or left in
 
-const couple: Str = "12-3=德明，配李氏。"
+const couple: Str = "德明，配李氏。"
 
 fn whose(correction: Reply) -> Text {
   "{correction.text_at("cause")} {correction.text_at("payer")}"
@@ -515,8 +515,8 @@ fn billed(round: Int, ids: [Int]) -> Text { charges_on(bill(editor(), "{round}",
 
 // After round 1, correction 1 adds a daughter.
 fn with_daughter(scene: fn(TestClient, TestClient)) {
-  with_volume([couple], (east, press) => {
-    _ = send_proof(press, 1, [couple])
+  with_volume(["12-3={couple}"], (east, press) => {
+    _ = send_proof(press, 1, ["12-3={couple}"])
     expect whose(ask(east, "12-3", "李氏。", "李氏。女一：淑英，适张门。")) == the_clans
     scene(east, press)
   })
@@ -524,14 +524,14 @@ fn with_daughter(scene: fn(TestClient, TestClient)) {
 
 test "the printer pays for the characters that it dropped from an addition" {
   with_daughter((east, press) => {
-    _ = send_proof(press, 2, ["{couple}女一：英，适门。"])
+    _ = send_proof(press, 2, ["12-3={couple}女一：英，适门。"])
     expect billed(2, [1]) == "alteration 5.00 0.00"
     expect whose(ask(east, "12-3", "：英", "：淑英")) == the_printers
     expect whose(ask(east, "12-3", "适门", "适张门")) == the_printers
     expect statuses() == "waiting waiting waiting"
 
     _ = editor().post("/corrections/2/uphold", "")
-    _ = send_proof(press, 3, ["{couple}女一：淑英，适张门。"])
+    _ = send_proof(press, 3, ["12-3={couple}女一：淑英，适张门。"])
     expect statuses() == "superseded done done"
     expect billed(3, [2, 3]) == "printer_error printer_error 0.00 10.00"
   })
@@ -539,33 +539,33 @@ test "the printer pays for the characters that it dropped from an addition" {
 
 test "what's dropped from an addition is the printer's after that's superseded" {
   with_daughter((east, press) => {
-    _ = send_proof(press, 2, ["{couple}女一：英，适门。"])
+    _ = send_proof(press, 2, ["12-3={couple}女一：英，适门。"])
     _ = ask(east, "12-3", "：英", "：淑英")
     _ = editor().post("/corrections/2/uphold", "")
-    _ = send_proof(press, 3, ["{couple}女一：淑英，适门。"])
+    _ = send_proof(press, 3, ["12-3={couple}女一：淑英，适门。"])
     expect statuses() == "superseded done"
     expect whose(ask(east, "12-3", "适门", "适张门")) == the_printers
-    _ = send_proof(press, 4, ["{couple}女一：淑英，适张门。"])
+    _ = send_proof(press, 4, ["12-3={couple}女一：淑英，适张门。"])
     expect billed(4, [3]) == "printer_error 0.00 5.00"
   })
 }
 
 test "what's dropped from an addition is the printer's after that's rejected" {
   with_daughter((east, press) => {
-    _ = send_proof(press, 2, ["{couple}女一：英，适张门。"])
+    _ = send_proof(press, 2, ["12-3={couple}女一：英，适张门。"])
     expect billed(2, [1]) == "alteration 5.00 0.00"
     _ = editor().post("/corrections/1/reject", "")
     expect whose(ask(east, "12-3", "：英", "：淑英")) == the_printers
-    _ = send_proof(press, 3, ["{couple}女一：淑英，适张门。"])
+    _ = send_proof(press, 3, ["12-3={couple}女一：淑英，适张门。"])
     expect billed(3, [2]) == "printer_error 0.00 5.00"
   })
 }
 
 test "what's dropped from a new entry is the printer's" {
-  with_volume([couple], (east, press) => {
-    _ = send_proof(press, 1, [couple])
+  with_volume(["12-3={couple}"], (east, press) => {
+    _ = send_proof(press, 1, ["12-3={couple}"])
     _ = ask(east, "12-4", "", "文富，生于二〇〇三年，配陈氏。")
-    _ = send_proof(press, 2, [couple, "12-4=文，生于二〇三年，配陈氏。"])
+    _ = send_proof(press, 2, ["12-3={couple}", "12-4=文，生于二〇三年，配陈氏。"])
     expect whose(ask(east, "12-4", "文，", "文富，")) == the_printers
     expect whose(ask(east, "12-4", "二〇三", "二〇〇三")) == the_printers
   })
@@ -582,7 +582,7 @@ test "what's left over from a deletion is the printer's" {
 
 test "new wording beside a spoiled addition is the clan's" {
   with_daughter((east, press) => {
-    _ = send_proof(press, 2, ["{couple}女一：英，适门。"])
+    _ = send_proof(press, 2, ["12-3={couple}女一：英，适门。"])
     expect whose(ask(east, "12-3", "德明", "德鸣")) == the_clans
     expect whose(ask(east, "12-3", "门。", "门。生子一。")) == the_clans
   })
@@ -598,11 +598,11 @@ test "a rival to an addition that the printer hasn't worked on is the clan's" {
 
 test "the clan pays for an addition that was missed, rejected and requested again" {
   with_daughter((east, press) => {
-    _ = send_proof(press, 2, [couple])
+    _ = send_proof(press, 2, ["12-3={couple}"])
     expect statuses() == "missed"
     _ = editor().post("/corrections/1/reject", "")
     expect whose(ask(east, "12-3", "李氏。", "李氏。女一：淑英，适张门。")) == the_clans
-    _ = send_proof(press, 3, ["{couple}女一：淑英，适张门。"])
+    _ = send_proof(press, 3, ["12-3={couple}女一：淑英，适张门。"])
     expect billed(3, [2]) == "alteration 5.00 0.00"
   })
 }
@@ -685,8 +685,8 @@ fn upheld(id: Int) -> Text {
 }
 
 test "an upheld addition that the proof has is done, and reopens only if it's lost" {
-  with_rivals(couple, [daughter, burial], (press, ids) => {
-    _ = send_proof(press, 2, ["{couple}女一：淑英。"])
+  with_rivals("12-3={couple}", [daughter, burial], (press, ids) => {
+    _ = send_proof(press, 2, ["12-3={couple}女一：淑英。"])
     expect statuses() == "waiting waiting"
     expect press.get("/volumes/1/changes").json_at("items.0.changes")
       == `[{"at":7,"agreed":"","printed":"女一：淑英。"}]`
@@ -696,30 +696,34 @@ test "an upheld addition that the proof has is done, and reopens only if it's lo
     expect changed_entries() == "" and is_ready()
     expect billed(2, [ids[0]]) == "alteration 5.00 0.00"
 
-    _ = send_proof(press, 3, ["{couple}女一：淑英。"])
+    _ = send_proof(press, 3, ["12-3={couple}女一：淑英。"])
     expect status_of(ids[0]) == "done"
-    _ = send_proof(press, 4, [couple])
+    _ = send_proof(press, 4, ["12-3={couple}"])
     expect status_of(ids[0]) == "missed"
     expect press.get("/corrections/{ids[0]}").json_at("reopened") == "true"
   })
 }
 
 test "an addition that the proof has is done once its last rival is rejected" {
-  with_rivals(couple, [daughter, burial, ("12-3", "李氏。", "李氏。继配王氏。")], (press, ids) => {
-    _ = send_proof(press, 2, ["{couple}葬东山。"])
-    _ = editor().post("/corrections/{ids[0]}/reject", "")
-    expect ids.map(id => status_of(id)) == ["rejected", "waiting", "waiting"]
-    _ = editor().post("/corrections/{ids[2]}/reject", "")
-    expect status_of(ids[1]) == "done" and is_ready()
-  })
+  with_rivals(
+    "12-3={couple}",
+    [daughter, burial, ("12-3", "李氏。", "李氏。继配王氏。")],
+    (press, ids) => {
+      _ = send_proof(press, 2, ["12-3={couple}葬东山。"])
+      _ = editor().post("/corrections/{ids[0]}/reject", "")
+      expect ids.map(id => status_of(id)) == ["rejected", "waiting", "waiting"]
+      _ = editor().post("/corrections/{ids[2]}/reject", "")
+      expect status_of(ids[1]) == "done" and is_ready()
+    },
+  )
 }
 
 test "an upheld new entry that the proof has is done" {
   with_rivals(
-    couple,
+    "12-3={couple}",
     [("12-4", "", "文富，配陈氏。"), ("12-4", "", "文贵，早卒。")],
     (press, ids) => {
-      _ = send_proof(press, 2, [couple, "12-4=文富，配陈氏。"])
+      _ = send_proof(press, 2, ["12-3={couple}", "12-4=文富，配陈氏。"])
       expect upheld(ids[0]) == "done" and is_ready()
     },
   )
@@ -745,22 +749,22 @@ test "a volume is ready once a replacement is upheld, though part of it was acce
 }
 
 test "an upheld addition that's spoiled, or has its rival beside it, is checked like any other" {
-  printed = each("{couple}女一：英。", "{couple}女一：淑英。葬东山。")
-  with_rivals(couple, [daughter, burial], (press, ids) => {
+  printed = each("12-3={couple}女一：英。", "12-3={couple}女一：淑英。葬东山。")
+  with_rivals("12-3={couple}", [daughter, burial], (press, ids) => {
     _ = send_proof(press, 2, [printed])
     expect upheld(ids[0]) == "pending" and not is_ready()
     _ = send_proof(press, 3, [printed])
     expect status_of(ids[0]) == "partly_done"
-    _ = send_proof(press, 4, ["{couple}女一：淑英。"])
+    _ = send_proof(press, 4, ["12-3={couple}女一：淑英。"])
     expect status_of(ids[0]) == "done" and is_ready()
   })
 }
 
 test "an upheld addition is pending if the proof has its rival" {
-  with_rivals(couple, [daughter, burial], (press, ids) => {
-    _ = send_proof(press, 2, ["{couple}女一：淑英。"])
+  with_rivals("12-3={couple}", [daughter, burial], (press, ids) => {
+    _ = send_proof(press, 2, ["12-3={couple}女一：淑英。"])
     expect upheld(ids[1]) == "pending" and not is_ready()
-    _ = send_proof(press, 3, ["{couple}葬东山。"])
+    _ = send_proof(press, 3, ["12-3={couple}葬东山。"])
     expect status_of(ids[1]) == "done" and is_ready()
   })
 }
@@ -811,10 +815,7 @@ const altered: Str = "德明，生于光绪三年，配王氏，葬东山。"
 const second_altered: Str = "德明，生于光绪三年，配李氏，配王氏，葬东山。"
 
 fn with_doubled_wife(scene: fn()) {
-  with_volume(["12-3=德明，生于光绪三年，配李氏，葬东山。"], (_, _) => {
-    send_entry(1, "德明，生于光绪三年，配李氏，配李氏，葬东山。")
-    scene()
-  })
+  with_first_proof(full_entry, "德明，生于光绪三年，配李氏，配李氏，葬东山。", scene)
 }
 
 test "the copy that a correction changes is the clan's, and the other is an unrequested change" {
@@ -856,7 +857,7 @@ test "one copy is changed and the other taken out, in one round or two" {
 }
 
 test "a correction that keeps nothing of one copy leaves the other as the clan's" {
-  with_volume([couple], (_, _) => {
+  with_volume(["12-3={couple}"], (_, _) => {
     send_entry(1, "德明明，配李氏。")
     _ = request("明明", "明亮")
     send_entry(2, "德明亮，配李氏。")
@@ -917,7 +918,7 @@ fn spoil(steps: [(Str, Str, Str)]) {
 }
 
 test "the printer pays when a name that it spoiled is asked for again, and the clan for the rest" {
-  with_volume([couple], (_, _) => {
+  with_volume(["12-3={couple}"], (_, _) => {
     spoil([("德明", "德名", "德鸣"), ("德鸣", "德明", "德铭"), ("德铭", "德永铭", "德永明")])
     expect whose(request("德永明", "德永铭")) == the_printers
     expect whose(request("李氏", "王氏")) == the_clans
@@ -928,7 +929,7 @@ test "the printer pays when a name that it spoiled is asked for again, and the c
 }
 
 test "the printer pays to replace its misprint, though that happens to be the manuscript's name" {
-  with_volume([couple], (_, _) => {
+  with_volume(["12-3={couple}"], (_, _) => {
     spoil([("明", "铭𠮷", "德鸣"), ("鸣", "明", "德铭𠮷"), ("铭𠮷", "甲乙丙", "德明")])
     expect whose(request("明", "鸣")) == the_printers
   })
@@ -969,7 +970,7 @@ test "the printer pays for the wrong characters that it set before the service n
 fn conflicts_of(added: Reply) -> List<Int> { read_list<Int>(added, "conflicts_with").sorted() }
 
 test "a marriage that's added after a disputed daughter survives when she's upheld" {
-  with_rivals(couple, [daughter, burial], (_, ids) => {
+  with_rivals("12-3={couple}", [daughter, burial], (_, ids) => {
     send_entry(2, "德明，配李氏。女一：淑英。")
     marriage = request("淑英。", "淑英。适王。")
     expect conflicts_of(marriage) == [ids[1]]
@@ -987,7 +988,7 @@ test "a rival that's printed counts as done, and the other as replacing it" {
     ("明，配李氏。女一", "鸣，配李氏。女一", 1),
     ("德明", "德鸣", 2),
   )
-  with_rivals(couple, [daughter, burial], (_, ids) => {
+  with_rivals("12-3={couple}", [daughter, burial], (_, ids) => {
     send_entry(2, "德明，配李氏。女一：淑英。")
     expect conflicts_of(request(old_wording, replacement)) == ids[first_rival..].sorted()
   })
@@ -1007,14 +1008,9 @@ fn wordings_of(id: Int) -> Text {
   "{found.text_at("old_wording")}>{found.text_at("replacement")}"
 }
 
-// The request is written "old>new".
-fn ask_for(client: TestClient, request: Str) -> Int {
-  (old_wording, replacement) = request.cut('>')
-  ask(client, "12-3", old_wording, replacement else panic("a request has a >")).int_at("id")
-}
-
-fn print_round(round: Int, text: Str) {
-  expect send_proof(editor(), round, ["12-3={text}"]).status() == 201
+fn ask_for(client: TestClient, written: Str) -> Int {
+  Request { old_wording, replacement } = request_of(written)
+  ask(client, "12-3", old_wording, replacement).int_at("id")
 }
 
 // After round 1, account 2 requests A and account 4 requests B, in either order. The scene gets the
@@ -1028,7 +1024,7 @@ fn with_two_sides(
 ) {
   with_volume(["12-3={manuscript}"], (east, _) => {
     west = add_account("west", "branch")
-    print_round(1, first_proof)
+    send_entry(1, first_proof)
     if each(true, false) { return scene(east, ask_for(east, a), ask_for(west, b)) }
     b_id = ask_for(west, b)
     scene(east, ask_for(east, a), b_id)
@@ -1074,9 +1070,9 @@ test "two requests that quote a whole line are both kept, and go their own ways"
     expect [a, b].map(id => shown(id, "requested_by")) == ["2", "4"]
     expect [a, b].map(id => shown(id, "rulings")) == ["[1]", "[1]"]
 
-    print_round(2, with_year)
+    send_entry(2, with_year)
     expect (status_of(a), status_of(b)) == ("done", "missed")
-    print_round(3, with_both)
+    send_entry(3, with_both)
     expect is_ready() and billed(3, [a, b]) == "rework alteration 5.00 5.00"
   })
 }
@@ -1090,14 +1086,14 @@ test "kept corrections still wait for a rival that isn't named" {
     expect [a, b].all(id => shown(id, "conflicts_with") == "[{third}]")
 
     _ = editor().post("/corrections/{third}/reject", "")
-    print_round(2, with_both)
+    send_entry(2, with_both)
     expect is_ready()
   })
 }
 
 test "kept corrections that the proof has are done at once" {
   with_whole_lines((_, a, b) => {
-    print_round(2, with_both)
+    send_entry(2, with_both)
     expect rule(editor(), [a, b]).int_at("round") == 2
     expect statuses() == "done done" and is_ready()
     expect billed(2, [a, b]) == "alteration alteration 10.00 0.00"
@@ -1106,9 +1102,9 @@ test "kept corrections that the proof has are done at once" {
 
 test "a kept correction that's done stays done, and isn't charged again" {
   with_volume(["12-3={full_entry}"], (east, press) => {
-    print_round(1, full_entry)
+    send_entry(1, full_entry)
     a = ask_for(east, "{full_entry}>{with_year}")
-    print_round(2, with_year)
+    send_entry(2, with_year)
     expect billed(2, [a]) == "alteration 5.00 0.00"
     b = ask_for(add_account("west", "branch"), "李氏>季氏")
     expect statuses() == "done waiting"
@@ -1117,9 +1113,9 @@ test "a kept correction that's done stays done, and isn't charged again" {
     expect statuses() == "done pending"
     expect (wordings_of(a), wordings_of(b)) == (year_cut, "李氏>季氏")
     expect bill(press, "again", 2, [a], "5").text_at("lines.0.reason") == "already_charged"
-    print_round(3, with_both)
+    send_entry(3, with_both)
     expect is_ready()
-    print_round(4, with_wife)
+    send_entry(4, with_wife)
     expect statuses() == "missed done" and shown(a, "reopened") == "true"
   })
 }
@@ -1129,27 +1125,24 @@ test "an alteration and the mend of a misprint that it quotes are kept, with the
   with_two_sides(full_entry, misprinted, "光诸三年>光诸五年", "光诸>光绪", (_, a, b) => {
     expect rule(editor(), [a, b]).status() == 201
     expect (wordings_of(a), wordings_of(b)) == ("三年>五年", "光诸>光绪")
-    print_round(2, with_year)
+    send_entry(2, with_year)
     expect statuses() == "done done" and is_ready()
     expect billed(2, [a, b]) == "alteration printer_error 5.00 5.00"
   })
 }
 
-// The new wording is written "old>new".
-fn reword(client: TestClient, ids: [Int], request: Str, note: Str = "两条都收") -> Reply {
-  (old_wording, replacement) = request.cut('>')
+fn reword(client: TestClient, ids: [Int], written: Str, note: Str = "两条都收") -> Reply {
+  Request { old_wording, replacement } = request_of(written)
   body = json.object()
     .put("corrections", ids.map(id => id))
     .put("note", note)
     .put("old_wording", old_wording)
-    .put("replacement", replacement else panic("a request has a >"))
+    .put("replacement", replacement)
   client.post("/volumes/1/rulings", body.finish())
 }
 
-const married: Str = "德明，配李氏。"
-
 fn with_two_clauses(scene: fn(TestClient, Int, Int)) {
-  with_two_sides(married, married, "李氏。>李氏。女一：淑英。", "李氏。>李氏。葬东山。", scene)
+  with_two_sides(couple, couple, "李氏。>李氏。女一：淑英。", "李氏。>李氏。葬东山。", scene)
 }
 
 test "two clauses for one place give way to the editor's wording, which the clan pays for once" {
@@ -1163,7 +1156,7 @@ test "two clauses for one place give way to the editor's wording, which the clan
     expect shown(made, "requested_by") == "1" and shown(made, "payer") == `"clan"`
     expect [a, b, made].all(id => shown(id, "rulings") == "[{ruling.int_at("id")}]")
 
-    print_round(2, "德明，配李氏。葬东山。女一：淑英。")
+    send_entry(2, "德明，配李氏。葬东山。女一：淑英。")
     expect is_ready()
     expect billed(2, [a, b, made]) == "not_worked_in not_worked_in alteration 5.00 10.00"
     expect is_refused(reword(editor(), [made], "淑英>淑贞"), 409, "already_done")
@@ -1173,12 +1166,12 @@ test "two clauses for one place give way to the editor's wording, which the clan
 
 test "new wording takes in a clause that the printer had set, but only when it closes" {
   with_two_clauses((east, a, b) => {
-    print_round(2, "德明，配李氏。女一：淑英。")
+    send_entry(2, "德明，配李氏。女一：淑英。")
     ruling = reword(editor(), [a, b], "李氏。女一：淑英。>李氏。女一：淑英。葬东山。")
     made = ruling.int_at("new_correction")
-    expect east.get("/volumes/1/entries").text_at("items.0.agreed") == married
+    expect east.get("/volumes/1/entries").text_at("items.0.agreed") == couple
 
-    print_round(3, "德明，配李氏。女一：淑英。葬东山。")
+    send_entry(3, "德明，配李氏。女一：淑英。葬东山。")
     expect status_of(made) == "done" and shown(made, "payer") == `"clan"`
     expect is_ready() and changed_entries() == ""
     expect whose(ask(east, "12-3", "淑英", "淑贞")) == the_clans
@@ -1189,12 +1182,12 @@ test "new wording for a spoiled addition is the printer's, and leaves a misprint
   with_daughter((east, _) => {
     spoiled = "德鸣，配李氏。女一：英，适门。"
     right = "德鸣，配李氏。女一：淑英，适张门。"
-    print_round(2, spoiled)
+    send_entry(2, spoiled)
     b = ask_for(add_account("west", "branch"), "：英>：淑英")
     made = reword(editor(), [1, b], "{spoiled}>{right}").int_at("new_correction")
     expect shown(made, "payer") == `"printer"`
 
-    print_round(3, right)
+    send_entry(3, right)
     expect status_of(made) == "done"
     expect east.get("/volumes/1/entries").text_at("items.0.agreed")
       == "德明，配李氏。女一：淑英，适张门。"
@@ -1206,7 +1199,7 @@ test "new wording for a spoiled addition is the printer's, and leaves a misprint
 
 test "new wording for one side frees the other, which is done if it's printed" {
   with_two_clauses((_, a, b) => {
-    print_round(2, "德明，配李氏。女一：淑英。")
+    send_entry(2, "德明，配李氏。女一：淑英。")
 
     // Not even that happens if the wording is refused.
     expect is_refused(reword(editor(), [b], "淑贞。>淑贞。葬东山。"), 409, "wording_not_found")
@@ -1214,7 +1207,7 @@ test "new wording for one side frees the other, which is done if it's printed" {
 
     made = reword(editor(), [b], "淑英。>淑英。葬东山。").int_at("new_correction")
     expect (status_of(a), status_of(made)) == ("done", "pending")
-    print_round(3, "德明，配李氏。女一：淑英。葬东山。")
+    send_entry(3, "德明，配李氏。女一：淑英。葬东山。")
     expect is_ready()
   })
 }
@@ -1244,7 +1237,7 @@ test "a ruling that's refused leaves everything as it was" {
 
 test "a ruling is saved whole or not at all, whatever fails" {
   set_time_limit(5m)
-  with_volume([couple], (east, _) => {
+  with_volume(["12-3={couple}"], (east, _) => {
     ids = ["李氏。>李氏。女一。", "李氏。>李氏。葬东山。"].map(request => ask_for(east, request))
     _ = simulate(() => reword(editor(), ids, "李氏。>李氏。女一。葬东山。"))
     wait(10s)  // A write goes on after its client is cut off.
