@@ -5,156 +5,161 @@ import ./correction { request_of }
 import ./model { Four, Model, Seen, Step, Subject, Three }
 
 // Its corrections are numbered from 1.
-fn Entry.ask(edit self, old_wording: Str, replacement: Str) -> Int {
-  id = (@corrections.last()?.id else 0) + 1
-  @request(id, Request { old_wording, replacement })
+fn ask_in(edit entry: Entry, old_wording: Str, replacement: Str) -> Int {
+  id = (entry.corrections.last()?.id else 0) + 1
+  entry.request(id, Request { old_wording, replacement })
 }
 
-fn Entry.statuses(self) -> Text { @corrections.map(each => each.status.name).join(" ") }
+fn statuses_in(entry: Entry) -> Text { entry.corrections.map(each => each.status.name).join(" ") }
 
-fn Entry.after(edit self, proof_text: Str) -> Text {
-  @take_proof(proof_text, 1)
-  @statuses()
+fn after_proof(edit entry: Entry, proof_text: Str) -> Text {
+  entry.take_proof(proof_text, 1)
+  statuses_in(entry)
 }
 
-fn Entry.ask_for(edit self, written: Str) -> Int {
+fn ask_for(edit entry: Entry, written: Str) -> Int {
   Request { old_wording, replacement } = request_of(written)
-  @ask(old_wording, replacement)
+  ask_in(edit entry, old_wording, replacement)
 }
 
 fn entry_with(manuscript: Str, requests: [Str]) -> Entry {
   var entry = Entry(manuscript)
-  for request in requests { _ = entry.ask_for(request) }
+  for request in requests { _ = ask_for(edit entry, request) }
   entry
 }
+
+fn done_in(entry: Entry) -> List<Int> { done_ids(entry.corrections) }
+
+// It fails as the request would be refused, if that has no place in the text.
+fn applied(text: Str, request: Request) -> Text { place(text, request).applied_to(text) }
 
 // ## Requests
 
 test "a request has to name one place in the latest proof, and change it" {
   var entry = Entry("王明德，子王明，女一一一")
-  expect entry.ask("李", "季") fails :wording_not_found
-  expect entry.ask("王明", "王鸣") fails :wording_ambiguous
-  expect entry.ask("一一", "二") fails :wording_ambiguous
-  expect entry.ask("", "清") fails :wording_ambiguous
-  expect entry.ask("德", "德") fails :no_change
-  expect entry.ask("德，", "明德，") fails :already_printed
-  expect entry.ask("子王明", "子王鸣") == 1
+  expect ask_in(edit entry, "李", "季") fails :wording_not_found
+  expect ask_in(edit entry, "王明", "王鸣") fails :wording_ambiguous
+  expect ask_in(edit entry, "一一", "二") fails :wording_ambiguous
+  expect ask_in(edit entry, "", "清") fails :wording_ambiguous
+  expect ask_in(edit entry, "德", "德") fails :no_change
+  expect ask_in(edit entry, "德，", "明德，") fails :already_printed
+  expect ask_in(edit entry, "子王明", "子王鸣") == 1
 }
 
 test "an entry has room for only so much" {
   var entry = entry_with("甲乙", ["甲>{"丙".repeat(max_chars - 2)}"])
-  expect entry.ask("乙", "丁丁丁") fails :entry_too_long
-  expect entry.ask("乙", "丁丁") == 2
+  expect ask_in(edit entry, "乙", "丁丁丁") fails :entry_too_long
+  expect ask_in(edit entry, "乙", "丁丁") == 2
 
   var disputed = Entry("甲")
-  for n in 0..max_corrections { _ = disputed.ask("甲", "{n}") }
-  expect disputed.ask("甲", "乙") fails :too_many_corrections
+  for n in 0..max_corrections { _ = ask_in(edit disputed, "甲", "{n}") }
+  expect ask_in(edit disputed, "甲", "乙") fails :too_many_corrections
 }
 
 test "a request for the same result is the same correction, however it's quoted" {
   var entry = entry_with("王明生于光绪", ["王明>王鸣"])
-  expect entry.ask("明生", "鸣生") == 1
-  expect entry.after("王鸡生于光绪") == "partly_done"
-  expect entry.ask("鸡", "鸣") == 1
+  expect ask_in(edit entry, "明生", "鸣生") == 1
+  expect after_proof(edit entry, "王鸡生于光绪") == "partly_done"
+  expect ask_in(edit entry, "鸡", "鸣") == 1
 }
 
 // ## Proofs
 
 test "each of an entry's corrections gets its own status" {
   var entry = entry_with("王明生于光绪三年二月", ["明>鸣", "光绪>同治", "二月>六月"])
-  expect entry.statuses() == "pending pending pending"
-  expect entry.after("王鸣生于同绪三年二月") == "done partly_done missed"
-  expect entry.after("王明生于同治三年六月") == "missed done done"
+  expect statuses_in(entry) == "pending pending pending"
+  expect after_proof(edit entry, "王鸣生于同绪三年二月") == "done partly_done missed"
+  expect after_proof(edit entry, "王明生于同治三年六月") == "missed done done"
   expect entry.corrections.map(each => each.is_reopened()) == [true, false, false]
 }
 
 test "the old wording may be part of the replacement, or hold it" {
   var entry = entry_with("王明，配李氏女", ["王明>王明德", "李氏女>李氏"])
-  expect entry.after("王明，配李氏女") == "missed missed"
-  expect entry.after("王明德德，配李氏妇") == "partly_done partly_done"
-  expect entry.after("王明德，配李氏") == "done done"
-  expect entry.after("王明，配李氏女") == "missed missed"
+  expect after_proof(edit entry, "王明，配李氏女") == "missed missed"
+  expect after_proof(edit entry, "王明德德，配李氏妇") == "partly_done partly_done"
+  expect after_proof(edit entry, "王明德，配李氏") == "done done"
+  expect after_proof(edit entry, "王明，配李氏女") == "missed missed"
 }
 
 test "the replacement doesn't count in another place" {
   var entry = entry_with("生于三年，卒于九年", ["三年>五年"])
-  expect entry.after("生于三年，卒于五年") == "missed"
+  expect after_proof(edit entry, "生于三年，卒于五年") == "missed"
 }
 
 test "an exact mend is done, though the printer could have undone its own error instead" {
   var entry = Entry("二二a")
-  _ = entry.after("a")
-  _ = entry.ask("a", each("二a", "二二a"))
-  expect entry.after(entry.corrections[0].request.replacement) == "done"
+  entry.take_proof("a", 1)
+  _ = ask_in(edit entry, "a", each("二a", "二二a"))
+  expect after_proof(edit entry, entry.corrections[0].request.replacement) == "done"
   expect entry.collation.agreed() == "二二a"
 }
 
 test "one of two corrections is done, though the proof could nearly be read as having both" {
   var entry = Entry("一十a一十一一")
-  _ = entry.after("一十a一一一")
-  for request in ["a一一一>一一", "一十>一"] { _ = entry.ask_for(request) }
-  expect entry.after("一十一一") == "done missed"
+  entry.take_proof("一十a一一一", 1)
+  for request in ["a一一一>一一", "一十>一"] { _ = ask_for(edit entry, request) }
+  expect after_proof(edit entry, "一十一一") == "done missed"
 }
 
 test "a shorter wording doesn't draw in the next field's label" {
   var entry = entry_with("子一，女。", ["一>三四五"])
-  for text in ["子三四五，女。", "子二，女淑英。"] { _ = entry.after(text) }
-  expect entry.changes() == "4:>淑英"
+  for text in ["子三四五，女。", "子二，女淑英。"] { entry.take_proof(text, 1) }
+  expect changes_in(entry) == "4:>淑英"
 }
 
 test "an error beside a correction isn't counted against it when another is mended, or isn't" {
   var extra = Entry("德明，配李氏。")
-  _ = extra.after("得明，配某李氏。")
-  _ = extra.ask("李", "季")
-  expect extra.after("德明，配某季氏。") == "done" and extra.changes() == "4:>某"
+  extra.take_proof("得明，配某李氏。", 1)
+  _ = ask_in(edit extra, "李", "季")
+  expect after_proof(edit extra, "德明，配某季氏。") == "done" and changes_in(extra) == "4:>某"
 
   var dropped = Entry("德明，配李氏。")
-  _ = dropped.after("得明，李氏。")
-  _ = dropped.ask("李", "季")
-  expect dropped.after("得明，配季氏。") == "done" and dropped.changes() == "0:德>得"
+  dropped.take_proof("得明，李氏。", 1)
+  _ = ask_in(edit dropped, "李", "季")
+  expect after_proof(edit dropped, "得明，配季氏。") == "done" and changes_in(dropped) == "0:德>得"
 }
 
 test "a deletion is lost when its wording comes back, even if a rival asks for that" {
   var entry = entry_with("德明，字子厚，配李氏。", ["字子厚，>"])
-  _ = entry.after("德明，配李氏。")
-  _ = entry.ask("明，", "明，字子厚，")
-  expect entry.after("德明，字子厚，配李氏。") == "waiting waiting"
+  entry.take_proof("德明，配李氏。", 1)
+  _ = ask_in(edit entry, "明，", "明，字子厚，")
+  expect after_proof(edit entry, "德明，字子厚，配李氏。") == "waiting waiting"
   _ = entry.uphold(2, 1)
-  expect entry.statuses() == "done" and entry.changes() == ""
+  expect statuses_in(entry) == "done" and changes_in(entry) == ""
 }
 
 test "a deletion is missed if the printer takes out the clause beside it instead" {
   var entry = entry_with("德明，子一：文富，子二：文贵，配李氏。", [
     each("子一：文富，>", "明，子一：文富，>明，"),
   ])
-  expect entry.after("德明，子一：文富，配李氏。") == "missed"
-    and entry.changes() == "9:子二：文贵，>"
+  expect after_proof(edit entry, "德明，子一：文富，配李氏。") == "missed"
+    and changes_in(entry) == "9:子二：文贵，>"
   expect entry.corrections[0].worked_in is none
 
   // It reopens for the same slip.
-  expect entry.after("德明，子二：文贵，配李氏。") == "done"
-  expect entry.after("德明，子一：文富，配李氏。") == "missed"
+  expect after_proof(edit entry, "德明，子二：文贵，配李氏。") == "done"
+  expect after_proof(edit entry, "德明，子一：文富，配李氏。") == "missed"
 }
 
 test "deleting one of two like clauses is missed while both are there" {
   var entry = entry_with("德明，配李氏，配李氏，葬东山。", ["明，配李氏，>明，"])
-  expect entry.after("德明，配李氏，配李氏。") == "missed"
-  expect entry.after("得明，配李氏，葬东山。") == "done"
+  expect after_proof(edit entry, "德明，配李氏，配李氏。") == "missed"
+  expect after_proof(edit entry, "得明，配李氏，葬东山。") == "done"
 }
 
 test "a whole entry can be added, dropped by mistake, and deleted" {
   var entry = entry_with("", [">王明"])
-  expect entry.after("王明") == "done"
-  expect entry.after("") == "missed"
-  expect entry.after("王明") == "done"
+  expect after_proof(edit entry, "王明") == "done"
+  expect after_proof(edit entry, "") == "missed"
+  expect after_proof(edit entry, "王明") == "done"
 
   var doubled = entry_with("王明", ["王明>"])
-  expect doubled.after("王明") == "missed" and doubled.after("") == "done"
+  expect after_proof(edit doubled, "王明") == "missed" and after_proof(edit doubled, "") == "done"
 }
 
 // ## Conflicts
 
-fn statuses_of(requests: [Str]) -> Text { entry_with("王明生于光绪三年", requests).statuses() }
+fn statuses_of(requests: [Str]) -> Text { statuses_in(entry_with("王明生于光绪三年", requests)) }
 
 expect statuses_of(["王明>王鸣", "明生>铭生", "三>五"]) == "waiting waiting pending"
 expect statuses_of(["王明>王明德", "生于>义生于"]) == "waiting waiting"
@@ -164,304 +169,310 @@ expect statuses_of(["明生于>鸣生于", "生于光绪>生于同治"]) == "pen
 expect statuses_of(["光>同", "绪>治"]) == "pending pending"
 
 // The other 十 would take the deleted one's place, but only until something came between them.
-expect entry_with("二十十日", ["十日>十一日", "十十日>十日"]).statuses() == "waiting waiting"
+expect statuses_in(entry_with("二十十日", ["十日>十一日", "十十日>十日"])) == "waiting waiting"
 
 test "no proof settles a conflict" {
   var entry = entry_with("王明生", ["明>鸣", "明>铭"])
-  expect entry.after(each("王鸣生", "王铭生", "王明生", "")) == "waiting waiting"
+  expect after_proof(edit entry, each("王鸣生", "王铭生", "王明生", "")) == "waiting waiting"
   expect entry.collation.agreed() == "王明生"
 }
 
 test "a request to undo a correction waits, and so does that one once it's lost" {
   var entry = entry_with("王明生于光绪", ["王明>王鸣"])
-  expect entry.after("王鸣生于光绪") == "done"
-  _ = entry.ask("王鸣生于光绪", "王鸣生于同治")  // This leaves it alone.
-  expect entry.statuses() == "done pending"
-  expect entry.after("王鸣生于同治") == "done done"
+  expect after_proof(edit entry, "王鸣生于光绪") == "done"
+  _ = ask_in(edit entry, "王鸣生于光绪", "王鸣生于同治")  // This leaves it alone.
+  expect statuses_in(entry) == "done pending"
+  expect after_proof(edit entry, "王鸣生于同治") == "done done"
 
-  _ = entry.ask("鸣", "明")
-  expect entry.after("王鸣生于同治") == "done done waiting"
-  expect entry.after("王明生于同治") == "waiting waiting waiting"
+  _ = ask_in(edit entry, "鸣", "明")
+  expect after_proof(edit entry, "王鸣生于同治") == "done done waiting"
+  expect after_proof(edit entry, "王明生于同治") == "waiting waiting waiting"
 }
 
 test "mending a character that another request quotes isn't a conflict" {
   var entry = entry_with("生于光绪三年", ["光绪三年>光绪五年"])
-  expect entry.after("生于光诸五年") == "partly_done"
-  _ = entry.ask("诸", "绪")
-  expect entry.after("生于光绪五年") == "done done"
+  expect after_proof(edit entry, "生于光诸五年") == "partly_done"
+  _ = ask_in(edit entry, "诸", "绪")
+  expect after_proof(edit entry, "生于光绪五年") == "done done"
 }
 
 // ## An editor's decisions
 
-fn shown(corrections: [Correction]) -> Text {
+fn ids_and_statuses(corrections: [Correction]) -> Text {
   corrections.map(each => "{each.id} {each.status}").join(", ")
 }
 
 test "upholding one request supersedes its rivals, and frees those that only waited for them" {
   var entry = entry_with("生于光绪三年", ["光>同", "光绪三>宣统元", "三>五"])
-  expect shown(entry.uphold(1, 0)) == "2 superseded"
-  expect shown(entry.corrections) == "1 pending, 3 pending"
+  expect ids_and_statuses(entry.uphold(1, 0)) == "2 superseded"
+  expect ids_and_statuses(entry.corrections) == "1 pending, 3 pending"
   expect entry.uphold(1, 0) fails :no_conflict
   expect entry.uphold(2, 0) fails :already_decided
-  expect entry.after("生于同绪五年") == "done done" and entry.changes() == ""
+  expect after_proof(edit entry, "生于同绪五年") == "done done" and changes_in(entry) == ""
 }
 
 test "rejecting one of three rivals leaves two waiting" {
   var entry = entry_with("王明", ["明>鸣", "明>铭", "明>名"])
-  expect shown(entry.reject(1, 0)) == "1 rejected" and entry.statuses() == "waiting waiting"
+  expect ids_and_statuses(entry.reject(1, 0)) == "1 rejected"
+    and statuses_in(entry) == "waiting waiting"
   _ = entry.reject(2, 0)
-  expect entry.statuses() == "pending"
+  expect statuses_in(entry) == "pending"
 }
 
 test "a request that the proof already has is done once it's upheld" {
   var entry = entry_with("王明生", ["明>鸣", "明>铭"])
-  _ = entry.after("王鸣生")
+  entry.take_proof("王鸣生", 1)
   _ = entry.uphold(1, 1)
-  expect entry.statuses() == "done" and entry.changes() == ""
+  expect statuses_in(entry) == "done" and changes_in(entry) == ""
   expect entry.reject(1, 1) fails :already_done
 }
 
 test "what a superseded correction did is still the clan's wording" {
   var entry = entry_with("光绪三年", ["光绪三年>光绪五年"])
-  _ = entry.after("光绪五年")
-  _ = entry.ask("光绪", "同治")
-  expect shown(entry.uphold(2, 1)) == "1 superseded"
-  expect entry.after("同治三年") == "done" and entry.changes() == "2:五>三"
+  entry.take_proof("光绪五年", 1)
+  _ = ask_in(edit entry, "光绪", "同治")
+  expect ids_and_statuses(entry.uphold(2, 1)) == "1 superseded"
+  expect after_proof(edit entry, "同治三年") == "done" and changes_in(entry) == "2:五>三"
 }
 
 test "an upheld request takes all of the place that it shared with a rival" {
   var lost = entry_with("子一", ["一>三四五"])
-  for text in ["子三四五", "子一"] { _ = lost.after(text) }
-  _ = lost.uphold(lost.ask("一", "二"), 1)
-  expect lost.after("子二") == "done" and lost.changes() == ""
+  for text in ["子三四五", "子一"] { lost.take_proof(text, 1) }
+  _ = lost.uphold(ask_in(edit lost, "一", "二"), 1)
+  expect after_proof(edit lost, "子二") == "done" and changes_in(lost) == ""
 
   var disputed = entry_with("名铭德，", ["铭德>鸣", "铭德>明"])
-  for text in ["名明，", "名铭德，"] { _ = disputed.after(text) }
+  for text in ["名明，", "名铭德，"] { disputed.take_proof(text, 1) }
   _ = disputed.uphold(2, 1)
-  expect disputed.after("名铭德，") == "missed"
+  expect after_proof(edit disputed, "名铭德，") == "missed"
 }
 
 test "a request to put back a dropped entry leaves nothing over" {
   var entry = entry_with("王明生于光绪", ["明>鸣"])
-  for text in ["王鸣生于光绪", ""] { _ = entry.after(text) }
-  _ = entry.uphold(entry.ask("", "王鸣生于光绪"), 1)
-  expect entry.after("王鸣生于光绪") == "done" and entry.changes() == ""
+  for text in ["王鸣生于光绪", ""] { entry.take_proof(text, 1) }
+  _ = entry.uphold(ask_in(edit entry, "", "王鸣生于光绪"), 1)
+  expect after_proof(edit entry, "王鸣生于光绪") == "done" and changes_in(entry) == ""
 }
 
 // ## Unrequested changes
 
-fn Entry.changes(self) -> Text {
-  @unrequested_changes().map(each => "{each.at}:{each.agreed}>{each.printed}").join(" ")
+fn changes_in(entry: Entry) -> Text {
+  entry.unrequested_changes().map(each => "{each.at}:{each.agreed}>{each.printed}").join(" ")
 }
 
-fn Entry.accept_all(edit self) {
-  while @unrequested_changes().first() is some(change) { @accept(change) }
+fn accept_all(edit entry: Entry) {
+  while entry.unrequested_changes().first() is some(change) { entry.accept(change) }
 }
 
 test "an unrequested change is reported in every proof until it's undone" {
   var entry = entry_with("王明生于光绪三年", ["三>五"])
-  expect entry.after("玉明生于光绪五年卒") == "done" and entry.changes() == "0:王>玉 8:>卒"
-  expect entry.after("玉明生于光绪四年") == "partly_done" and entry.changes() == "0:王>玉"
-  expect entry.after("王明生于光绪五年") == "done" and entry.changes() == ""
+  expect after_proof(edit entry, "玉明生于光绪五年卒") == "done"
+    and changes_in(entry) == "0:王>玉 8:>卒"
+  expect after_proof(edit entry, "玉明生于光绪四年") == "partly_done"
+    and changes_in(entry) == "0:王>玉"
+  expect after_proof(edit entry, "王明生于光绪五年") == "done" and changes_in(entry) == ""
 }
 
 test "a change isn't reported twice once its mend is requested" {
   var entry = Entry("王明德")
-  _ = entry.after("王明")
-  expect entry.changes() == "2:德>"
-  _ = entry.ask("王明", "王明德")
-  expect entry.changes() == ""
-  expect entry.after("王明德") == "done" and entry.changes() == ""
+  entry.take_proof("王明", 1)
+  expect changes_in(entry) == "2:德>"
+  _ = ask_in(edit entry, "王明", "王明德")
+  expect changes_in(entry) == ""
+  expect after_proof(edit entry, "王明德") == "done" and changes_in(entry) == ""
 }
 
 test "quoting a printer's error doesn't make it the clan's wording" {
   var entry = Entry("光绪三年二月")
-  _ = entry.after("光绪三牛二月")
-  _ = entry.ask("光绪三牛二月", "同治三牛五月")
-  expect entry.after("同治三牛五月") == "done" and entry.changes() == "3:年>牛"
+  entry.take_proof("光绪三牛二月", 1)
+  _ = ask_in(edit entry, "光绪三牛二月", "同治三牛五月")
+  expect after_proof(edit entry, "同治三牛五月") == "done" and changes_in(entry) == "3:年>牛"
 }
 
 test "a request doesn't hide what the printer dropped beside it" {
   var entry = Entry("王明生于光绪")
-  _ = entry.after("王朋")
-  _ = entry.ask("朋", each("明", "鸣"))
-  _ = entry.after("王{entry.corrections[0].request.replacement}")
-  expect entry.statuses() == "done" and entry.collation.agreed().char_count() == 6
+  entry.take_proof("王朋", 1)
+  _ = ask_in(edit entry, "朋", each("明", "鸣"))
+  entry.take_proof("王{entry.corrections[0].request.replacement}", 1)
+  expect statuses_in(entry) == "done" and entry.collation.agreed().char_count() == 6
 }
 
 test "working in a request that waits is an unrequested change" {
   var entry = entry_with("王明生", ["明>鸣", "明>铭"])
-  _ = entry.after("王鸣生")
-  expect entry.changes() == "1:明>鸣"
+  entry.take_proof("王鸣生", 1)
+  expect changes_in(entry) == "1:明>鸣"
 }
 
 test "an editor accepts one change, and then undoing it is a change" {
   var entry = Entry("王明生于光绪")
-  _ = entry.after("玉明生於光绪")
+  entry.take_proof("玉明生於光绪", 1)
   expect entry.accept(Change { at: 3, agreed: "于", printed: "与" }) fails :no_such_change
   entry.accept(Change { at: 3, agreed: "于", printed: "於" })
-  expect entry.changes() == "0:王>玉"
-  _ = entry.after("王明生于光绪")
-  expect entry.changes() == "3:於>于"
+  expect changes_in(entry) == "0:王>玉"
+  entry.take_proof("王明生于光绪", 1)
+  expect changes_in(entry) == "3:於>于"
 }
 
 // ## Causes
 
-fn Entry.cause_of(edit self, old_wording: Str, replacement: Str) -> cause.Cause {
-  id = @ask(old_wording, replacement)
-  (@corrections.first_where(each => each.id == id) else panic("it was added")).cause
+fn cause_of(edit entry: Entry, old_wording: Str, replacement: Str) -> cause.Cause {
+  id = ask_in(edit entry, old_wording, replacement)
+  (entry.corrections.first_where(each => each.id == id) else panic("it was added")).cause
 }
 
 test "a printer's error stays the printer's, however many proofs it survives" {
   var entry = entry_with("王明生于光绪三年", ["三>五"])
-  for text in ["玉明生于光绪三年", "玉明生于光绪五年", "玉明生于光绪五年"] { _ = entry.after(text) }
-  expect entry.cause_of("玉", "王") == :printer_error
-  expect entry.cause_of("五", "三") == :alteration  // The clan changes its mind.
+  for text in ["玉明生于光绪三年", "玉明生于光绪五年", "玉明生于光绪五年"] {
+    entry.take_proof(text, 1)
+  }
+
+  expect cause_of(edit entry, "玉", "王") == :printer_error
+  expect cause_of(edit entry, "五", "三") == :alteration  // The clan changes its mind.
 }
 
 test "an error that a closed correction quoted is still the printer's" {
   var entry = Entry("光绪三年二月")
-  _ = entry.after("光绪三牛二月")
-  expect entry.cause_of("光绪三牛二月", "同治三牛五月") == :alteration
-  _ = entry.after("同治三牛五月")
-  expect entry.cause_of("牛", "年") == :printer_error
+  entry.take_proof("光绪三牛二月", 1)
+  expect cause_of(edit entry, "光绪三牛二月", "同治三牛五月") == :alteration
+  entry.take_proof("同治三牛五月", 1)
+  expect cause_of(edit entry, "牛", "年") == :printer_error
 }
 
 test "a change that an editor accepted is the clan's to undo" {
   var entry = Entry("生于")
-  _ = entry.after("生於")
+  entry.take_proof("生於", 1)
   entry.accept(Change { at: 1, agreed: "于", printed: "於" })
-  expect entry.cause_of("於", "于") == :alteration
+  expect cause_of(edit entry, "於", "于") == :alteration
 }
 
 // The printer has set `text` in place of an added daughter, and an editor has rejected that
 // request.
 fn spoiled_addition(text: Str) -> Entry {
   var entry = entry_with("德明，配李氏。", ["李氏。>李氏。女一：淑英，适张门。"])
-  _ = entry.after("德明，配李氏。{text}")
+  entry.take_proof("德明，配李氏。{text}", 1)
   _ = entry.reject(1, 1)
   entry
 }
 
 // Requests a correction, which the printer then gets right.
-fn Entry.carry_out(edit self, old_wording: Str, replacement: Str) -> cause.Cause {
-  why = @cause_of(old_wording, replacement)
-  added = @corrections.last() else panic("one was just added")
-  if added.status == :waiting { _ = @uphold(added.id, 1) }
-  @take_proof(@printed.replace(old_wording, replacement), 1)
+fn carry_out(edit entry: Entry, old_wording: Str, replacement: Str) -> cause.Cause {
+  why = cause_of(edit entry, old_wording, replacement)
+  added = entry.corrections.last() else panic("one was just added")
+  if added.status == :waiting { _ = entry.uphold(added.id, 1) }
+  entry.take_proof(entry.printed.replace(old_wording, replacement), 1)
   why
 }
 
 test "altering what the printer got right in an unclosed correction is the printer's, and stays so" {
   var entry = spoiled_addition("女一：英，适门。")
-  expect entry.cause_of("女一", "女二") == :printer_error
-  entry.accept_all()
-  expect entry.after("德明，配李氏。女二：英，适门。") == "done"
+  expect cause_of(edit entry, "女一", "女二") == :printer_error
+  accept_all(edit entry)
+  expect after_proof(edit entry, "德明，配李氏。女二：英，适门。") == "done"
   expect entry.corrections[0].cause == :printer_error
 }
 
 test "an omission outlasts other corrections, and a proof without the entry" {
   var entry = spoiled_addition("女一：淑英，")
-  expect entry.carry_out("德明", "德鸣，字子厚") == :alteration
-  _ = entry.carry_out("淑英，", "淑英，生于二〇〇三年，")
-  for text in ["", copy entry.printed] { _ = entry.after(text) }
-  expect entry.cause_of("年，", "年，适张门。") == :printer_error
-  expect entry.cause_of("英，", "英，适张门。") == :printer_error
+  expect carry_out(edit entry, "德明", "德鸣，字子厚") == :alteration
+  _ = carry_out(edit entry, "淑英，", "淑英，生于二〇〇三年，")
+  for text in ["", copy entry.printed] { entry.take_proof(text, 1) }
+  expect cause_of(edit entry, "年，", "年，适张门。") == :printer_error
+  expect cause_of(edit entry, "英，", "英，适张门。") == :printer_error
 }
 
 test "removing what the printer left in doesn't excuse what it left out there" {
   var entry = entry_with("生于光绪年间", ["光绪>同治"])
-  _ = entry.after("生于光治年间")
-  expect entry.carry_out("光", "") == :printer_error
-  expect entry.cause_of("于治", "于同治") == :printer_error
+  entry.take_proof("生于光治年间", 1)
+  expect carry_out(edit entry, "光", "") == :printer_error
+  expect cause_of(edit entry, "于治", "于同治") == :printer_error
 }
 
 test "removing what the printer left in is the printer's, in a place that had an omission too" {
   var entry = entry_with("名明，生", ["明>铭𠮷"])
-  for text in ["名朋，生", "名明，生"] { _ = entry.after(text) }
+  for text in ["名朋，生", "名明，生"] { entry.take_proof(text, 1) }
   _ = entry.reject(1, 1)
-  _ = entry.carry_out("明", "鸣")
-  _ = entry.after("名明，生")
-  _ = entry.uphold(entry.ask("明", "铭𠮷"), 1)
-  expect entry.after("名鸣，生") == "partly_done"
-  expect entry.cause_of("鸣", "明") == :printer_error
+  _ = carry_out(edit entry, "明", "鸣")
+  entry.take_proof("名明，生", 1)
+  _ = entry.uphold(ask_in(edit entry, "明", "铭𠮷"), 1)
+  expect after_proof(edit entry, "名鸣，生") == "partly_done"
+  expect cause_of(edit entry, "鸣", "明") == :printer_error
 }
 
 test "deleting a misprint doesn't make it the clan's to put back the right character" {
   var entry = Entry("王明德，配李氏。")
-  _ = entry.after("王朋德，配李氏。")
-  expect entry.carry_out("朋", "") == :printer_error and entry.changes() == ""
-  expect entry.cause_of("李", "季") == :alteration
-  expect entry.cause_of("王德", "王明德") == :printer_error
+  entry.take_proof("王朋德，配李氏。", 1)
+  expect carry_out(edit entry, "朋", "") == :printer_error and changes_in(entry) == ""
+  expect cause_of(edit entry, "李", "季") == :alteration
+  expect cause_of(edit entry, "王德", "王明德") == :printer_error
 }
 
 test "putting back part of a correction that was lost is the printer's, beside any old wording" {
   var entry = entry_with("生于光绪年间", ["光绪>同治"])
-  for text in ["生于同治年间", "生于光绪年间"] { _ = entry.after(text) }
-  expect entry.cause_of("绪年", "绪同年") == :printer_error
+  for text in ["生于同治年间", "生于光绪年间"] { entry.take_proof(text, 1) }
+  expect cause_of(edit entry, "绪年", "绪同年") == :printer_error
 }
 
 test "the clan doesn't pay again for an addition that was worked on and then taken out" {
   var entry = spoiled_addition("女一：英，适门。")
-  _ = entry.after("德明，配李氏。")
-  expect entry.cause_of("德明", "德明，字子厚") == :alteration
-  expect entry.cause_of("氏。", "氏。女一：淑英，适张门。") == :printer_error
+  entry.take_proof("德明，配李氏。", 1)
+  expect cause_of(edit entry, "德明", "德明，字子厚") == :alteration
+  expect cause_of(edit entry, "氏。", "氏。女一：淑英，适张门。") == :printer_error
 }
 
 fn disputed_addition(text: Str) -> Entry {
   var entry =
     entry_with("德明，配李氏。", ["李氏。>李氏。女一：淑英，适张门。", "李氏。>李氏。女一：淑英。"])
-  expect entry.after("德明，配李氏。{text}") == "waiting waiting"
+  expect after_proof(edit entry, "德明，配李氏。{text}") == "waiting waiting"
   entry
 }
 
 test "the printer pays for what it left out of a request that it set while that waited" {
   var entry = disputed_addition("女一：英，适门。")
-  expect entry.carry_out("：英", "：淑英") == :printer_error
-  expect entry.cause_of("适门", "适张门") == :printer_error
+  expect carry_out(edit entry, "：英", "：淑英") == :printer_error
+  expect cause_of(edit entry, "适门", "适张门") == :printer_error
 }
 
 test "a misprint isn't work on a request that waits" {
   var entry = entry_with("王明生", ["明>鸣", "明>铭"])
-  for text in ["王朋生", "王明生"] { _ = entry.after(text) }
+  for text in ["王朋生", "王明生"] { entry.take_proof(text, 1) }
   for id in [1, 2] { _ = entry.reject(id, 1) }
-  expect entry.cause_of("明", each("鸣", "铭")) == :alteration
+  expect cause_of(edit entry, "明", each("鸣", "铭")) == :alteration
 }
 
 test "setting one rival isn't work on another" {
   var entry = disputed_addition("女一：淑英。")
   _ = entry.uphold(2, 1)
-  expect entry.cause_of("英。", "英，适张门。") == :alteration
+  expect cause_of(edit entry, "英。", "英，适张门。") == :alteration
 }
 
 test "an omission that was made good is the clan's to ask for again" {
   var entry = spoiled_addition("女一：英，适门。")
-  expect entry.carry_out("：英", "：淑英") == :printer_error
-  _ = entry.carry_out("：淑英", "：英")
-  expect entry.carry_out("：英", "：淑英") == :alteration
-  expect entry.carry_out("适门", "适张门") == :printer_error
+  expect carry_out(edit entry, "：英", "：淑英") == :printer_error
+  _ = carry_out(edit entry, "：淑英", "：英")
+  expect carry_out(edit entry, "：英", "：淑英") == :alteration
+  expect carry_out(edit entry, "适门", "适张门") == :printer_error
 }
 
 test "a spoiled correction that an editor accepts is the clan's to change" {
   var added = spoiled_addition(each("女一：英，适张门。", "女一：淑英，", "淑英，适张门。"))
-  added.accept_all()
-  expect added.payer_for("德明，配李氏。女一：淑英，适张门。") == :clan
+  accept_all(edit added)
+  expect payer_for(added, "德明，配李氏。女一：淑英，适张门。") == :clan
 
   var deleted = entry_with("德明，字子厚，号东山，配李氏。", ["字子厚，号东山，>"])
-  _ = deleted.after("德明，厚，山，配李氏。")
+  deleted.take_proof("德明，厚，山，配李氏。", 1)
   _ = deleted.reject(1, 1)
-  deleted.accept_all()
-  expect deleted.cause_of("厚，", "") == :alteration
+  accept_all(edit deleted)
+  expect cause_of(edit deleted, "厚，", "") == :alteration
 }
 
 test "accepting one change excuses no omission elsewhere" {
   var entry = spoiled_addition("女一：英，适门。")
-  _ = entry.carry_out("：英", "：淑英")
-  _ = entry.after("得明，配李氏。女一：淑英，适门。")
+  _ = carry_out(edit entry, "：英", "：淑英")
+  entry.take_proof("得明，配李氏。女一：淑英，适门。", 1)
   for _ in 0..2 { entry.accept(entry.unrequested_changes()[0]) }
-  expect entry.changes() == "11:>英，适门"
-  expect entry.cause_of("得", "德") == :alteration
-  expect entry.cause_of("适门", "适张门") == :printer_error
+  expect changes_in(entry) == "11:>英，适门"
+  expect cause_of(edit entry, "得", "德") == :alteration
+  expect cause_of(edit entry, "适门", "适张门") == :printer_error
 }
 
 // ## A correction that the printer spoils
@@ -514,9 +525,9 @@ fn mends_of(slots: [Slot]) -> List<Text> {
 }
 
 // It's none if an unfinished correction already asks for this text.
-fn Entry.payer_for(self, text: Str) -> cause.Payer? {
-  var tried = copy self
-  id = tried.request(-1, Request { old_wording: @printed, replacement: text }) catch refusal {
+fn payer_for(entry: Entry, text: Str) -> cause.Payer? {
+  var tried = copy entry
+  id = tried.request(-1, Request { old_wording: entry.printed, replacement: text }) catch refusal {
     panic("{refusal}")
   }
 
@@ -531,10 +542,10 @@ test "the printer pays to make good its work, whatever follows, and the clan for
   for _ in 0..10 {
     var slots = any_correction(edit rng)
     var entry = Entry(text_of(slots, slot => slot.is_printed))
-    _ = entry.ask(entry.printed, text_of(slots, slot => slot.is_wanted))
+    _ = ask_in(edit entry, entry.printed, text_of(slots, slot => slot.is_wanted))
     while entry.corrections[0].worked_in is none {
       for text in mends_of(slots) {
-        if not entry.printed.is_empty() { expect entry.payer_for(text) != :printer }
+        if not entry.printed.is_empty() { expect payer_for(entry, text) != :printer }
       }
 
       entry.take_proof(set_carelessly(edit slots, edit rng), 1)
@@ -542,13 +553,13 @@ test "the printer pays to make good its work, whatever follows, and the clan for
 
     for id in 2..10 {
       for text in mends_of(slots) {
-        expect entry.payer_for(text) != :clan
-        expect entry.payer_for("某{text}") == :printer
+        expect payer_for(entry, text) != :clan
+        expect payer_for(entry, "某{text}") == :printer
       }
 
       if not slots[0].is_in_correction {
-        expect entry.payer_for("某{entry.printed}") == :clan
-        expect entry.payer_for(entry.printed.replace(slots[0].char, "某")) == :clan
+        expect payer_for(entry, "某{entry.printed}") == :clan
+        expect payer_for(entry, entry.printed.replace(slots[0].char, "某")) == :clan
       }
 
       chosen = rng.choice(entry.corrections.map(each => each.id)) else 0
@@ -570,8 +581,8 @@ test "that holds for a request that waited while the printer set it" (seed: Int)
     var slots = any_correction(edit rng)
     manuscript = text_of(slots, slot => slot.is_printed)
     var entry = Entry(manuscript)
-    _ = entry.ask(manuscript, text_of(slots, slot => slot.is_wanted))
-    _ = entry.ask(manuscript, "某".repeat(30))
+    _ = ask_in(edit entry, manuscript, text_of(slots, slot => slot.is_wanted))
+    _ = ask_in(edit entry, manuscript, "某".repeat(30))
     text = set_carelessly(edit slots, edit rng)
     added = slots.filter(slot => slot.is_in_correction and slot.is_wanted)
     is_begun = if added.is_empty() {
@@ -582,9 +593,9 @@ test "that holds for a request that waited while the printer set it" (seed: Int)
 
     if not is_begun or text.is_empty() { continue }
 
-    expect entry.after(text) == "waiting waiting"
+    expect after_proof(edit entry, text) == "waiting waiting"
     for id in 1..=3 {
-      for mend in mends_of(slots) { expect entry.payer_for(mend) != :clan }
+      for mend in mends_of(slots) { expect payer_for(entry, mend) != :clan }
       _ = entry.reject(id, 1) catch :already_decided {}
     }
   }
@@ -619,12 +630,12 @@ test "the printer pays to take out its wrong characters, however many wordings c
 
       for wrong in set.char_list().filter(char => not wanted.contains("{char}")) {
         for other in ["", "某", "名", "铭", "明"].filter(other => other != "{wrong}") {
-          expect entry.payer_for(named(set.replace("{wrong}", other))) != :clan
+          expect payer_for(entry, named(set.replace("{wrong}", other))) != :clan
         }
       }
 
-      expect entry.payer_for(entry.printed.replace("李", "王")) == :clan
-      expect entry.payer_for(entry.printed.replace("光", "")) == :clan
+      expect payer_for(entry, entry.printed.replace("李", "王")) == :clan
+      expect payer_for(entry, entry.printed.replace("光", "")) == :clan
     }
   }
 }
@@ -632,9 +643,9 @@ test "the printer pays to take out its wrong characters, however many wordings c
 // The printer has set 德永明 for correction 0's 德永铭, and the manuscript has 德明.
 fn spoiled_name() -> Entry {
   var entry = Entry("德明，配李氏。")
-  _ = entry.after("德铭，配李氏。")
+  entry.take_proof("德铭，配李氏。", 1)
   _ = entry.request(0, Request { old_wording: "德铭", replacement: "德永铭" })
-  _ = entry.after("德永明，配李氏。")
+  entry.take_proof("德永明，配李氏。", 1)
   entry
 }
 
@@ -642,35 +653,35 @@ test "a wrong character stays the printer's while other corrections close around
   var entry = spoiled_name()
   _ = entry.reject(0, 1)
   (old_wording, replacement) = each(("德", "王德"), ("明，", "明远，"), ("李", "王"))
-  expect entry.carry_out(old_wording, replacement) == :alteration
-  expect entry.cause_of("明", "铭") == :printer_error
+  expect carry_out(edit entry, old_wording, replacement) == :alteration
+  expect cause_of(edit entry, "明", "铭") == :printer_error
 }
 
 test "a character is the clan's again once it's accepted, or asked for and set" {
   var accepted = spoiled_name()
   _ = accepted.reject(0, 1)
-  accepted.accept_all()
-  expect accepted.cause_of("明", "铭") == :alteration
+  accept_all(edit accepted)
+  expect cause_of(edit accepted, "明", "铭") == :alteration
 
   var asked = spoiled_name()
-  _ = asked.after("德永铭，配李氏。")
-  asked.accept_all()
-  _ = asked.carry_out("永铭", "永明")
-  expect asked.cause_of("明", "铭") == :alteration
+  asked.take_proof("德永铭，配李氏。", 1)
+  accept_all(edit asked)
+  _ = carry_out(edit asked, "永铭", "永明")
+  expect cause_of(edit asked, "明", "铭") == :alteration
 }
 
 test "mending a doubled character leaves the other one the clan's" {
   var entry = Entry("德明，配李氏。")
   _ = entry.request(0, Request { old_wording: "德明", replacement: "德名" })
-  _ = entry.after("德名名，配李氏。")
+  entry.take_proof("德名名，配李氏。", 1)
   if each(false, true) {
     _ = entry.reject(0, 1)
-    _ = entry.ask_for(each("德名>德", "名，>，"))
+    _ = ask_for(edit entry, each("德名>德", "名，>，"))
   }
 
-  _ = entry.after("德名，配李氏。")
-  entry.accept_all()
-  expect entry.cause_of("名", "鸣") == :alteration
+  entry.take_proof("德名，配李氏。", 1)
+  accept_all(edit entry)
+  expect cause_of(edit entry, "名", "鸣") == :alteration
 }
 
 // ## Against the model
@@ -835,24 +846,24 @@ fn Edit.request_in(self, text: Str, edit rng: random.Rng) -> Request {
 }
 
 // Requests some edit. It may be refused.
-fn Entry.ask_anything(edit self, edit rng: random.Rng, id: Int) {
-  request = any_edit(edit rng, @printed).request_in(@printed, edit rng)
-  _ = @request(id, request) catch _ {}
+fn ask_anything(edit entry: Entry, edit rng: random.Rng, id: Int) {
+  request = any_edit(edit rng, entry.printed).request_in(entry.printed, edit rng)
+  _ = entry.request(id, request) catch _ {}
 }
 
-fn Entry.settle_conflicts(edit self) {
-  while @corrections.find_where(each => each.status == :waiting) is some(at) {
-    _ = @uphold(@corrections[at].id, 1)
+fn settle_conflicts(edit entry: Entry) {
+  while entry.corrections.find_where(each => each.status == :waiting) is some(at) {
+    _ = entry.uphold(entry.corrections[at].id, 1)
   }
 }
 
-fn Entry.with_all_worked_in(self) -> Text {
-  edits = @corrections.filter(each => each.status != :done).map(each => {
-    start = wording.places(@printed, each.request.old_wording)[0] + each.request.lead()
+fn with_worked_in(printed: Str, corrections: [Correction]) -> Text {
+  edits = corrections.filter(each => each.status != :done).map(each => {
+    start = wording.places(printed, each.request.old_wording)[0] + each.request.lead()
     Edit { start, end: start + each.request.old_core().size, text: each.request.new_core() }
   })
 
-  var text = copy @printed
+  var text = copy printed
   for each in edits.sorted_by(each => (-each.start, -each.end)) { text = each.made_in(text) }
   text
 }
@@ -862,11 +873,11 @@ test "a printer who does all that's asked is never faulted" (seed: Int) {
   for _ in 0..20 {
     var entry = Entry(any_text(edit rng, 16))
     for round in 1..=3 {
-      for n in 0..3 { entry.ask_anything(edit rng, round * 3 + n) }
-      entry.settle_conflicts()
+      for n in 0..3 { ask_anything(edit entry, edit rng, round * 3 + n) }
+      settle_conflicts(edit entry)
       expect entry.corrections.all(each => each.cause == :alteration)
 
-      text = entry.with_all_worked_in()
+      text = with_worked_in(entry.printed, entry.corrections)
       entry.take_proof(text, round)
       expect entry.corrections.all(each => each.status == :done)
       expect entry.collation.agreed() == text
@@ -878,14 +889,14 @@ test "a request is done by a proof that has just that, whatever errors came befo
   var rng = random.new(seed)
   for _ in 0..20 {
     var entry = Entry(any_text(edit rng, 12))
-    for _ in 0..=rng.below(3) { entry.take_proof(entry.misprinted(edit rng), 1) }
-    for id in 0..3 { entry.ask_anything(edit rng, id) }
-    entry.settle_conflicts()
+    for _ in 0..=rng.below(3) { entry.take_proof(misprinted(entry, edit rng), 1) }
+    for id in 0..3 { ask_anything(edit entry, edit rng, id) }
+    settle_conflicts(edit entry)
     open = entry.corrections.filter(each => each.status.is_open)
     chosen = rng.choice(open) else continue
-    alone = Entry { ..copy entry, corrections: [chosen] }.with_all_worked_in()
+    alone = with_worked_in(entry.printed, [chosen])
     entry.take_proof(alone, 2)
-    done = done_ids(entry.corrections)
+    done = done_in(entry)
 
     // By chance it can also be the agreed text with all of them made.
     is_all_right = done.size == open.size and entry.collation.agreed() == alone
@@ -894,39 +905,39 @@ test "a request is done by a proof that has just that, whatever errors came befo
 }
 
 // What the claims take for granted, or say only of a new proof.
-fn Entry.expect_places_are_kept(self) {
-  for each in @corrections {
-    core = @collation.span_of(each.id)
-    if each.status == :done { expect each.request.stands(@printed, core) }
-    for other in @corrections {
+fn expect_places_are_kept(entry: Entry) {
+  for each in entry.corrections {
+    core = entry.collation.span_of(each.id)
+    if each.status == :done { expect each.request.stands(entry.printed, core) }
+    for other in entry.corrections {
       expect each.rivals.has(other.id) == other.rivals.has(each.id)
     }
 
-    expect each.rivals.all(id => id != each.id and @corrections.any(other => other.id == id))
+    expect each.rivals.all(id => id != each.id and entry.corrections.any(other => other.id == id))
   }
 }
 
 // What has to hold after any step but an acceptance. Only a test's own body can try a claim, so
 // each walk has its own for `has_own_passage`.
-fn Entry.expect_sound_step_from(self, before: Entry) {
-  just_closed = closed(@corrections, done_ids(before.corrections))
-  expect not just_closed.is_empty() or @collation.agreed() == before.collation.agreed()
+fn expect_sound_step_from(entry: Entry, before: Entry) {
+  just_closed = closed(entry.corrections, done_ids(before.corrections))
+  expect not just_closed.is_empty() or entry.collation.agreed() == before.collation.agreed()
 
-  @expect_places_are_kept()
+  expect_places_are_kept(entry)
 
-  var saved = json.decode<Collation>(json.encode(@collation))
-  saved.cut_by_clauses(@corrections)
-  expect Entry.restore(saved, @corrections) == self
+  var saved = json.decode<Collation>(json.encode(entry.collation))
+  saved.cut_by_clauses(entry.corrections)
+  expect Entry.restore(saved, entry.corrections) == entry
 }
 
 // With nothing open, the reported changes are the whole difference between the texts.
-fn Entry.expect_every_difference_is_listed(take self) {
-  for each in copy @corrections {
-    _ = @reject(each.id, 1) catch _ {}
+fn expect_every_difference_is_listed(take entry: Entry) {
+  for each in copy entry.corrections {
+    _ = entry.reject(each.id, 1) catch _ {}
   }
 
-  @accept_all()
-  expect @collation.agreed() == @printed
+  accept_all(edit entry)
+  expect entry.collation.agreed() == entry.printed
 }
 
 test "no difference goes unreported, and only a closing correction changes the agreed text" (
@@ -937,7 +948,7 @@ test "no difference goes unreported, and only a closing correction changes the a
   for id in 0..60 {
     before = copy entry
     match rng.below(5) {
-      0 | 1 => entry.ask_anything(edit rng, id)
+      0 | 1 => ask_anything(edit entry, edit rng, id)
       2 => entry.take_proof(any_edit(edit rng, entry.printed).made_in(entry.printed), 1)
       3 => entry.take_proof(
         rng.choice([entry.collation.agreed(), any_text(edit rng, 12)]) else "",
@@ -960,33 +971,33 @@ test "no difference goes unreported, and only a closing correction changes the a
       expect gained <= just_closed.sum(each => each.request.new_core().count(char))
     }
 
-    entry.expect_sound_step_from(before)
+    expect_sound_step_from(entry, before)
     open = entry.corrections.filter(each => each.status.is_open)
     claim every each in open { entry.collation.has_own_passage(each, open) }
     claim not entry.collation.has_mark(id + 1)
   }
 
-  entry.expect_every_difference_is_listed()
+  expect_every_difference_is_listed(entry)
 }
 
 test "the printer pays to put a spoiled correction right, and then owes nothing" (seed: Int) {
   var rng = random.new(seed)
   for _ in 0..20 {
     var entry = Entry(any_text(edit rng, 16))
-    entry.ask_anything(edit rng, 1)
-    right = entry.with_all_worked_in()
+    ask_anything(edit entry, edit rng, 1)
+    right = with_worked_in(entry.printed, entry.corrections)
     entry.take_proof(any_edit(edit rng, right).made_in(right), 1)
-    if entry.statuses() != "partly_done" { continue }
+    if statuses_in(entry) != "partly_done" { continue }
 
     if rng.below(2) == 0 {
       _ = entry.reject(1, 1)
       if entry.printed == right { continue }
-      expect entry.cause_of(entry.printed, right) == :printer_error
+      expect cause_of(edit entry, entry.printed, right) == :printer_error
     }
 
-    expect entry.after(right) == "done"
-    entry.accept_all()
-    expect entry.payer_for("{right}某") == :clan and entry.payer_for("某{right}") == :clan
+    expect after_proof(edit entry, right) == "done"
+    accept_all(edit entry)
+    expect payer_for(entry, "{right}某") == :clan and payer_for(entry, "某{right}") == :clan
   }
 }
 
@@ -1002,7 +1013,7 @@ data Dispute {
 fn any_dispute(edit rng: random.Rng, is_after_misprint: Bool) -> Dispute {
   loop {
     var entry = Entry(any_text(edit rng, 8))
-    if is_after_misprint { entry.take_proof(entry.misprinted(edit rng), 1) }
+    if is_after_misprint { entry.take_proof(misprinted(entry, edit rng), 1) }
 
     change = any_edit(edit rng, entry.printed)
     request = change.request_in(entry.printed, edit rng)
@@ -1012,7 +1023,7 @@ fn any_dispute(edit rng: random.Rng, is_after_misprint: Bool) -> Dispute {
     var ids = List.filled_by(2 + rng.below(4), id => id)
     rng.shuffle(edit ids)
     for id in ids {
-      if id == 0 { _ = entry.request(0, request) } else { entry.ask_anything(edit rng, id) }
+      if id == 0 { _ = entry.request(0, request) } else { ask_anything(edit entry, edit rng, id) }
     }
 
     if entry.corrections.any(each => each.id == 0 and each.status == :waiting)
@@ -1022,19 +1033,19 @@ fn any_dispute(edit rng: random.Rng, is_after_misprint: Bool) -> Dispute {
   }
 }
 
-fn Entry.misprinted(self, edit rng: random.Rng) -> Text {
-  any_edit(edit rng, @printed).made_in(@printed)
+fn misprinted(entry: Entry, edit rng: random.Rng) -> Text {
+  any_edit(edit rng, entry.printed).made_in(entry.printed)
 }
 
-fn Entry.disputed(self) -> Correction {
-  @corrections.first_where(each => each.id == 0) else panic("it's never set aside")
+fn disputed(entry: Entry) -> Correction {
+  entry.corrections.first_where(each => each.id == 0) else panic("it's never set aside")
 }
 
 // Upholds request 0, or rejects its rivals one by one.
-fn Entry.free_disputed(edit self, edit rng: random.Rng, round: Round) {
-  while rng.choice(@disputed().rivals) is some(rival) {
-    expect @disputed().status == :waiting
-    _ = if rng.below(2) == 0 { @uphold(0, round) } else { @reject(rival, round) }
+fn free_disputed(edit entry: Entry, edit rng: random.Rng, round: Round) {
+  while rng.choice(disputed(entry).rivals) is some(rival) {
+    expect disputed(entry).status == :waiting
+    _ = if rng.below(2) == 0 { entry.uphold(0, round) } else { entry.reject(rival, round) }
   }
 }
 
@@ -1047,17 +1058,17 @@ test "a freed request is done if the proof is just what it asked for, whatever c
     Dispute { entry: waiting, right, .. } = any_dispute(edit rng, is_after_misprint)
     var entry = copy waiting
     for _ in 0..rng.below(3) {
-      entry.take_proof(if rng.below(4) == 0 { "" } else { entry.misprinted(edit rng) }, 2)
+      entry.take_proof(if rng.below(4) == 0 { "" } else { misprinted(entry, edit rng) }, 2)
     }
 
     entry.take_proof(right, 3)
-    entry.free_disputed(edit rng, 3)
-    expect entry.disputed().status == :done and entry.disputed().worked_in == 3
+    free_disputed(edit entry, edit rng, 3)
+    expect disputed(entry).status == :done and disputed(entry).worked_in == 3
     if not is_after_misprint {
-      expect entry.collation.agreed() == right and entry.changes() == ""
+      expect entry.collation.agreed() == right and changes_in(entry) == ""
     }
 
-    expect entry.after(right) == "done"
+    expect after_proof(edit entry, right) == "done"
   }
 }
 
@@ -1070,15 +1081,16 @@ test "a freed request is judged as if it had never had a rival" (seed: Int) {
       any_dispute(edit rng, is_after_misprint: false)
     var entry = copy waiting, alone = copy unopposed
     text = if rng.below(2) == 0 {
-      entry.misprinted(edit rng)
+      misprinted(entry, edit rng)
     } else {
       any_edit(edit rng, right).made_in(right)
     }
 
     entry.take_proof(text, 2)
-    entry.free_disputed(edit rng, 2)
-    expect entry.statuses() == if alone.after(text) == "done" { "done" } else { "pending" }
-    expect entry.after(text) == alone.statuses()
+    free_disputed(edit entry, edit rng, 2)
+    expect statuses_in(entry)
+      == if after_proof(edit alone, text) == "done" { "done" } else { "pending" }
+    expect after_proof(edit entry, text) == statuses_in(alone)
   }
 }
 
@@ -1090,14 +1102,14 @@ test "extra characters beside a freed request count against it, unless they were
   if each(false, true) { requests.reverse() }
   var entry = Entry("德明，配李氏。")
   is_there_first = each(false, true)
-  if is_there_first { _ = entry.after("德明，配李氏。某某") }
-  ids = requests.map(written => entry.ask_for(written))
+  if is_there_first { entry.take_proof("德明，配李氏。某某", 1) }
+  ids = requests.map(written => ask_for(edit entry, written))
 
   // Another correction closes in the meantime.
-  _ = entry.ask("德明", "德明，字子厚")
-  _ = entry.after("德明，字子厚，配李氏。女一。某某")
+  _ = ask_in(edit entry, "德明", "德明，字子厚")
+  entry.take_proof("德明，字子厚，配李氏。女一。某某", 1)
   _ = entry.uphold(ids[requests.find("李氏。>李氏。女一。") else panic("it's there")], 1)
-  expect (entry.statuses(), entry.changes())
+  expect (statuses_in(entry), changes_in(entry))
     == if is_there_first { ("done done", "14:>某某") } else { ("pending done", "") }
 }
 
@@ -1106,11 +1118,11 @@ test "a freed request gets its characters back from the correction beside it" {
   if each(false, true) { requests.reverse() }
   var entry = entry_with("光绪三年", requests)
   (text, beside) = each(("光绪廿八年", "missed"), ("光绪皇帝廿八年", "done"))
-  _ = entry.after(text)
+  entry.take_proof(text, 1)
   year = if requests[0] == "三>廿八" { 1 } else { 3 }
   _ = entry.uphold(year, 1)
   expect entry.corrections.any(each => each.id == year and each.status == :done)
-  _ = entry.after(text)
+  entry.take_proof(text, 1)
   expect entry.corrections.map(each => each.status.name).sorted() == ["done", beside]
 }
 
@@ -1120,29 +1132,29 @@ test "a freed request is done if the proof has it, whatever else is requested" (
   for _ in 0..20 {
     Dispute { entry: waiting, right, .. } = any_dispute(edit rng, is_after_misprint: false)
     var entry = copy waiting
-    for id in 10..13 { entry.ask_anything(edit rng, id) }
+    for id in 10..13 { ask_anything(edit entry, edit rng, id) }
     entry.take_proof(right, 2)
-    entry.free_disputed(edit rng, 2)
-    expect entry.disputed().status == :done or entry.corrections.any(each => each.status == :done)
+    free_disputed(edit entry, edit rng, 2)
+    expect disputed(entry).status == :done or entry.corrections.any(each => each.status == :done)
   }
 }
 
 // The daughter's request is the first or the second, and the result has its id.
 fn disputed_daughter(edit entry: Entry) -> Int {
   is_first = each(true, false)
-  if not is_first { _ = entry.ask("李氏。", "李氏。葬东山。") }
-  id = entry.ask("李氏。", "李氏。女一：淑英，适张门。")
-  if is_first { _ = entry.ask("李氏。", "李氏。葬东山。") }
+  if not is_first { _ = ask_in(edit entry, "李氏。", "李氏。葬东山。") }
+  id = ask_in(edit entry, "李氏。", "李氏。女一：淑英，适张门。")
+  if is_first { _ = ask_in(edit entry, "李氏。", "李氏。葬东山。") }
   id
 }
 
 test "wording that an editor accepted while it waited isn't added again when it's upheld" {
   var entry = Entry("德明，配李氏。")
   daughter = disputed_daughter(edit entry)
-  _ = entry.after("得明，配李氏。女一：淑英，适张门。")
+  entry.take_proof("得明，配李氏。女一：淑英，适张门。", 1)
   entry.accept(entry.unrequested_changes()[1])
   _ = entry.uphold(daughter, 1)
-  expect entry.statuses() == "done" and entry.changes() == "0:德>得"
+  expect statuses_in(entry) == "done" and changes_in(entry) == "0:德>得"
 }
 
 test "a request to change what's printed of one that waits is its rival, in either order" {
@@ -1150,27 +1162,27 @@ test "a request to change what's printed of one that waits is its rival, in eith
   daughter = disputed_daughter(edit entry)
   (printed, request) =
     each(("女一：淑英，适张门。", "女一>女二"), ("女一：英，适门。", "：英>：淑英"))
-  _ = entry.after("德明，配李氏。{printed}")
-  _ = entry.ask_for(request)
+  entry.take_proof("德明，配李氏。{printed}", 1)
+  _ = ask_for(edit entry, request)
   expect entry.corrections[2].rivals.has(daughter)
-  _ = entry.after("德明，配李氏。女一：淑英，适张门。")
+  entry.take_proof("德明，配李氏。女一：淑英，适张门。", 1)
   _ = entry.uphold(daughter, 1)
-  expect entry.statuses() == "done" and entry.changes() == ""
+  expect statuses_in(entry) == "done" and changes_in(entry) == ""
 }
 
 test "a request to change what a waiting one quotes is its rival, though another is printed there" {
   var entry = Entry("德明，配李氏。")
   daughter = disputed_daughter(edit entry)
-  _ = entry.after("德明，配李氏。葬东山。")
-  _ = entry.ask("李", "季")
+  entry.take_proof("德明，配李氏。葬东山。", 1)
+  _ = ask_in(edit entry, "李", "季")
   expect entry.corrections[2].rivals.has(daughter)
 }
 
 test "mending an error that was there before a dispute is no conflict, even right beside it" {
   var entry = Entry("生于三年")
-  _ = entry.after("生十三年")
-  for request in ["三>二十", "三>五", "十>于"] { _ = entry.ask_for(request) }
-  expect entry.statuses() == "waiting waiting pending"
+  entry.take_proof("生十三年", 1)
+  for request in ["三>二十", "三>五", "十>于"] { _ = ask_for(edit entry, request) }
+  expect statuses_in(entry) == "waiting waiting pending"
 }
 
 test "no request that comes after the proof keeps a freed one open" (seed: Int) {
@@ -1179,25 +1191,25 @@ test "no request that comes after the proof keeps a freed one open" (seed: Int) 
     Dispute { entry: waiting, right, .. } = any_dispute(edit rng, is_after_misprint: false)
     var entry = copy waiting
     entry.take_proof(right, 2)
-    if entry.disputed().rivals.size > 1 and rng.below(2) == 0 {
-      _ = entry.reject(entry.disputed().rivals[0], 2)
+    if disputed(entry).rivals.size > 1 and rng.below(2) == 0 {
+      _ = entry.reject(disputed(entry).rivals[0], 2)
     }
 
-    for id in 10..12 { entry.ask_anything(edit rng, id) }
-    entry.free_disputed(edit rng, 2)
-    expect entry.disputed().status == :done
+    for id in 10..12 { ask_anything(edit entry, edit rng, id) }
+    free_disputed(edit entry, edit rng, 2)
+    expect disputed(entry).status == :done
   }
 }
 
 test "a correction that was lost while it had a rival is done again, from its first round" {
   var entry = entry_with("德明，配李氏。", ["李氏。>李氏。女一：淑英。"])
   entry.take_proof("德明，配李氏。女一：淑英。", 1)
-  _ = entry.ask_for(each("李氏。>李氏。葬东山。", "淑英>淑贞", "。女一：淑英。>，"))
+  _ = ask_for(edit entry, each("李氏。>李氏。葬东山。", "淑英>淑贞", "。女一：淑英。>，"))
   entry.take_proof(each("德明，配李氏。", "德明，配李氏。女一：英。", ""), 2)
   entry.take_proof("德明，配李氏。女一：淑英。", 3)
-  expect entry.statuses() == "waiting waiting"
+  expect statuses_in(entry) == "waiting waiting"
   _ = entry.reject(2, 3)
-  expect entry.statuses() == "done" and entry.changes() == ""
+  expect statuses_in(entry) == "done" and changes_in(entry) == ""
   expect entry.corrections[0].worked_in == 1
 }
 
@@ -1209,13 +1221,13 @@ test "a freed mend gives the clan its own text back, whatever its rival took" {
   ]
   if each(false, true) { requests.reverse() }
   var entry = Entry("德明，女一：淑英。葬东山")
-  _ = entry.after("得明，女一：。葬东山")
-  ids = requests.map(written => entry.ask_for(written))
+  entry.take_proof("得明，女一：。葬东山", 1)
+  ids = requests.map(written => ask_for(edit entry, written))
   mend = ids[requests.find_where(written => written.contains("淑英")) else panic("one is")]
-  if each(false, true) { _ = entry.after("得明，女一：淑英。葬东山") }
+  if each(false, true) { entry.take_proof("得明，女一：淑英。葬东山", 1) }
   _ = entry.uphold(mend, 1)
-  expect entry.after("得明，女一：淑英。葬东山") == "done"
-  expect entry.collation.agreed() == "德明，女一：淑英。葬东山" and entry.changes() == "0:德>得"
+  expect after_proof(edit entry, "得明，女一：淑英。葬东山") == "done"
+  expect entry.collation.agreed() == "德明，女一：淑英。葬东山" and changes_in(entry) == "0:德>得"
 }
 
 // ## A request that comes after a dispute is printed
@@ -1234,21 +1246,21 @@ fn any_later_request(text: Str, edit rng: random.Rng) -> Request {
     change = Edit { ..any_edit(edit rng, text), text: "某".repeat(rng.below(2)) }
     whole = Request { old_wording: text, replacement: change.made_in(text) }
     for request in [change.request_in(text, edit rng), whole] {
-      _ = place(text, request) catch _ { continue }
+      _ = applied(text, request) catch _ { continue }
       return request
     }
   }
 }
 
-fn Entry.rivals_of(self, id: Int) -> List<Int> {
-  (@corrections.first_where(each => each.id == id) else panic("it's followed")).rivals.sorted()
+fn rivals_of(entry: Entry, id: Int) -> List<Int> {
+  (entry.corrections.first_where(each => each.id == id) else panic("it's followed")).rivals.sorted()
 }
 
 // It's none if the request repeats the entry's only correction.
-fn Entry.would_conflict(self, later: Request) -> Bool? {
-  var tried = copy self
+fn would_conflict(entry: Entry, later: Request) -> Bool? {
+  var tried = copy entry
   if tried.request(9, later) != 9 { return none }
-  not tried.rivals_of(9).is_empty()
+  not rivals_of(tried, 9).is_empty()
 }
 
 test "a printed rival counts as done, and each other as replacing what's there" (seed: Int) {
@@ -1276,57 +1288,60 @@ test "a printed rival counts as done, and each other as replacing what's there" 
     id = entry.request(9, later) catch _ { continue }
     for at, (lead, trail) in quotes {
       var alone = Entry(if at == printed { head + middle + tail } else { text })
-      _ = alone.ask(
+      _ = ask_in(
+        edit alone,
         lead + (if at == printed { middle } else { set }) + trail,
         requests[at].replacement,
       )
-      if at == printed { expect alone.after(text) == "done" }
-      expect id != 9 or entry.rivals_of(9).has(at) == alone.would_conflict(later)
+      if at == printed { expect after_proof(edit alone, text) == "done" }
+      expect id != 9 or rivals_of(entry, 9).has(at) == would_conflict(alone, later)
     }
 
     // If it survives the uphold of the one that's printed, the printer can carry it out.
     upheld = printed else continue
-    if id != 9 or entry.rivals_of(9).has(upheld) { continue }
+    if id != 9 or rivals_of(entry, 9).has(upheld) { continue }
     _ = entry.uphold(upheld, 1)
-    expect entry.statuses() == "done pending"
-    right = place(text, later).applied_to(text)
-    expect entry.after(right) == "done done" and entry.collation.agreed() == right
+    expect statuses_in(entry) == "done pending"
+    right = applied(text, later)
+    expect after_proof(edit entry, right) == "done done" and entry.collation.agreed() == right
   }
 }
 
 test "a printed rival is found beside its passage, and another's quotation is followed past it" {
   var sons =
     entry_with("德明，子二：文贵。", ["子二>子一：文富，子二", "明，子二>明，配李氏，子二"])
-  _ = sons.after("得明，子一：文富，子二：文贵。")
-  expect sons.rivals_of(sons.ask("文富", "文福")) == [1, 2]
+  sons.take_proof("得明，子一：文富，子二：文贵。", 1)
+  renamed = ask_in(edit sons, "文富", "文福")
+  expect rivals_of(sons, renamed) == [1, 2]
 
   var year = entry_with("生于光绪三年，配李氏。", ["三>廿八", "三年>十三年"])
-  _ = year.after(each("生于光绪廿八年，配李氏。", "生十光绪廿八年，配李氏。"))
+  year.take_proof(each("生于光绪廿八年，配李氏。", "生十光绪廿八年，配李氏。"), 1)
   (request, rivals) = each(("年>载", "[2]"), ("，>。", "[]"), ("八年，配>八年，娶", "[2]"))
-  expect "{year.rivals_of(year.ask_for(request))}" == rivals
+  later = ask_for(edit year, request)
+  expect "{rivals_of(year, later)}" == rivals
 }
 
 test "the printer's work on a rival addition counts in either order, after it has set the other" {
   var entry = Entry("德明，配李氏。")
   _ = disputed_daughter(edit entry)
-  for text in ["葬东山。", "女一：英，适门。"] { _ = entry.after("德明，配李氏。{text}") }
-  expect entry.cause_of("适门", "适张门") == :printer_error
+  for text in ["葬东山。", "女一：英，适门。"] { entry.take_proof("德明，配李氏。{text}", 1) }
+  expect cause_of(edit entry, "适门", "适张门") == :printer_error
 }
 
 test "mending all of an addition that waits is a request of the printer's, in either order" {
   var entry = Entry("德明，配李氏。")
   _ = disputed_daughter(edit entry)
-  _ = entry.after("德明，配李氏。女一：英，适张门。")
-  expect entry.cause_of("：英", "：淑英") == :printer_error and entry.rivals_of(3) == [1, 2]
+  entry.take_proof("德明，配李氏。女一：英，适张门。", 1)
+  expect cause_of(edit entry, "：英", "：淑英") == :printer_error and rivals_of(entry, 3) == [1, 2]
 }
 
 // Who pays for a later request, and what it conflicts with.
-fn Entry.outcome_of(take self, later: Request) -> Text {
-  id = @request(9, later) catch refusal { return "{refusal}" }
+fn outcome_of(take entry: Entry, later: Request) -> Text {
+  id = entry.request(9, later) catch refusal { return "{refusal}" }
   if id != 9 { return "a repeat" }
 
-  added = @corrections.last() else panic("one was just added")
-  "{added.cause} {@rivals_of(9)}"
+  added = entry.corrections.last() else panic("one was just added")
+  "{added.cause} {rivals_of(entry, 9)}"
 }
 
 test "the order of rivals makes no difference to a later request" (seed: Int) {
@@ -1344,7 +1359,7 @@ test "the order of rivals makes no difference to a later request" (seed: Int) {
     for _ in 0..3 {
       var entry = in_any_order(waiting.printed, requests, edit rng)
       for text in proofs { entry.take_proof(text, 1) }
-      outcomes.add(entry.outcome_of(later))
+      outcomes.add(outcome_of(entry, later))
     }
 
     expect outcomes.size == 1
@@ -1367,8 +1382,8 @@ fn any_clauses(edit rng: random.Rng) -> List<Text> {
 
 // Asks to have `to` in place of the clauses from `start` to `end`, with any quotation that's
 // enough.
-fn Entry.ask_among(
-  edit self,
+fn ask_among(
+  edit entry: Entry,
   edit rng: random.Rng,
   clauses: [Text],
   start: Int,
@@ -1380,7 +1395,8 @@ fn Entry.ask_among(
     before = Text.from_chars(head.char_list().last_items(rng.below(3) * rng.below(6)))
     after = tail.first_chars(rng.below(3) * rng.below(6))
     old_wording = "{before}{clauses[start..end].join("")}{after}"
-    return @ask(old_wording, "{before}{to}{after}") catch :wording_ambiguous | :already_printed {
+    return ask_in(edit entry, old_wording, "{before}{to}{after}") catch :wording_ambiguous
+        | :already_printed {
       continue
     }
   }
@@ -1392,17 +1408,17 @@ test "a deletion is done only while its own clause is the one that's gone" (seed
     clauses = any_clauses(edit rng)
     own = 1 + rng.below(clauses.size - 1)
     var entry = Entry(clauses.join(""))
-    _ = entry.ask_among(edit rng, clauses, own, own + 1, "")
+    _ = ask_among(edit entry, edit rng, clauses, own, own + 1, "")
     old_wording = copy entry.corrections[0].request.old_wording
     if rng.below(2) == 0 {
-      _ = entry.ask_among(edit rng, clauses, own, own + 1, "某某，")
+      _ = ask_among(edit entry, edit rng, clauses, own, own + 1, "某某，")
     }
 
     for round in 1..=3 {
       gone = 1 + rng.below(clauses.size - 1)
       entry.take_proof(with_clause(clauses, gone, ""), round)
-      entry.settle_conflicts()
-      is_done = entry.statuses() == "done"
+      settle_conflicts(edit entry)
+      is_done = statuses_in(entry) == "done"
       if gone == own { expect is_done }
       if entry.printed.count(old_wording) > with_clause(clauses, own, "").count(old_wording) {
         expect not is_done
@@ -1423,14 +1439,14 @@ test "no deletion is done or charged while its clause is printed, whichever othe
     var entry = Entry(clauses.join("")), deleted = Map<Int, Text>()
     for at in 1..clauses.size {
       if rng.below(2) == 0 { continue }
-      deleted[entry.ask_among(edit rng, clauses, at, at + 1, "")] = clauses[at]
+      deleted[ask_among(edit entry, edit rng, clauses, at, at + 1, "")] = clauses[at]
     }
 
     for round in 1..=2 {
       printed = clauses.filter(clause => clause == "德明，" or rng.below(2) == 0)
       before = copy entry
       entry.take_proof(printed.join(""), round)
-      entry.settle_conflicts()
+      settle_conflicts(edit entry)
       for each in entry.corrections {
         if not printed.has(deleted[each.id]) { continue }
         expect each.status is :missed | :pending
@@ -1442,31 +1458,35 @@ test "no deletion is done or charged while its clause is printed, whichever othe
 
 test "a deletion isn't done while the printer has its wording elsewhere, unless that's wanted" {
   var moved = entry_with("德明，字子厚，生于光绪三年，配李氏。", ["字子厚，>"])
-  if each(false, true) { expect moved.after("德明，生于光绪三年，配李氏。") == "done" }
+  if each(false, true) {
+    expect after_proof(edit moved, "德明，生于光绪三年，配李氏。") == "done"
+  }
+
   text = "德明，生于光绪三年，配李氏。字子厚，"
-  expect moved.after(text) == "missed" and moved.changes() == "14:>字子厚，"
-  moved.accept_all()
-  expect moved.after(text) == "done" and moved.changes() == ""
+  expect after_proof(edit moved, text) == "missed" and changes_in(moved) == "14:>字子厚，"
+  accept_all(edit moved)
+  expect after_proof(edit moved, text) == "done" and changes_in(moved) == ""
 
   var asked = entry_with("德明，字子厚，生于光绪三年，配李氏。", ["字子厚，>", "氏。>氏。字子厚，"])
   is_disputed = each(false, true)
-  if is_disputed { _ = asked.ask("氏。", "氏。葬东山。") }
-  expect asked.after(text) == if is_disputed { "done waiting waiting" } else { "done done" }
+  if is_disputed { _ = ask_in(edit asked, "氏。", "氏。葬东山。") }
+  expect after_proof(edit asked, text)
+    == if is_disputed { "done waiting waiting" } else { "done done" }
 }
 
 test "a deletion goes by its own place if what it quotes tells the copies apart" {
   var entry = entry_with("德明，字子厚，生于光绪三年，配李氏。", ["明，字子厚，生>明，生"])
-  expect entry.after("德明，字子厚生于光绪三年，配李氏。") == "partly_done"
-  expect entry.after("德明，生于光绪三年，配李氏。字子厚，") == "done"
+  expect after_proof(edit entry, "德明，字子厚生于光绪三年，配李氏。") == "partly_done"
+  expect after_proof(edit entry, "德明，生于光绪三年，配李氏。字子厚，") == "done"
 }
 
 test "a freed deletion keeps its own wording, though the clause beside it has gone" {
   var entry = entry_with("德明，号子厚，早卒，字东山，字子厚，", [
     "号子厚，早卒>早卒", "号子厚，早卒，字东山，>号子厚，字东山，", "字东山，>", "字子厚，>",
   ])
-  _ = entry.after("德明，早卒，字东山，")
+  entry.take_proof("德明，早卒，字东山，", 1)
   _ = entry.uphold(1, 1)
-  expect entry.statuses() == "done pending done" and entry.changes() == ""
+  expect statuses_in(entry) == "done pending done" and changes_in(entry) == ""
 }
 
 test "a request conflicts with the waiting ones whose quoted characters it changes, whichever is printed" (
@@ -1482,31 +1502,31 @@ test "a request conflicts with the waiting ones whose quoted characters it chang
       lead = rng.below(4)
       before = Text.from_chars(head.last_items(lead))
       after = Text.from_chars(tail.first_items(rng.below(3) + if lead == 0 { 1 } else { 0 }))
-      _ = entry.ask(before + after, before + addition + after)
+      _ = ask_in(edit entry, before + after, before + addition + after)
     }
 
     printed = rng.choice(additions) else ""
     entry.take_proof(Text.from_chars(head) + printed + Text.from_chars(tail), 1)
     changed = "{(head + tail)[rng.below(8)]}"
     quoting = entry.corrections.filter(each => each.request.old_wording.contains(changed))
-    _ = entry.ask(changed, "某")
+    _ = ask_in(edit entry, changed, "某")
     expect entry.corrections[3].rivals == quoting.map(each => each.id)
   }
 }
 
 test "the printer pays for both halves of moving a clause back" {
   var entry = Entry("德明，生于光绪三年，配李氏，葬东山。")
-  _ = entry.after("德明，配李氏，生于光绪三年，葬东山。")
-  expect entry.carry_out("生于光绪三年，", "") == :printer_error
-  expect entry.carry_out("德明，", "德明，生于光绪三年，") == :printer_error
+  entry.take_proof("德明，配李氏，生于光绪三年，葬东山。", 1)
+  expect carry_out(edit entry, "生于光绪三年，", "") == :printer_error
+  expect carry_out(edit entry, "德明，", "德明，生于光绪三年，") == :printer_error
 }
 
 test "putting two swapped clauses back leaves the agreed text as it was" {
   manuscript = "德明，子一：文富，子二：文贵，配李氏。"
   var entry = Entry(manuscript)
-  _ = entry.after("德明，子二：文贵，子一：文富，配李氏。")
-  _ = entry.carry_out("德明，", "德明，子一：文富，")
-  _ = entry.carry_out("子一：文富，配", "配")
+  entry.take_proof("德明，子二：文贵，子一：文富，配李氏。", 1)
+  _ = carry_out(edit entry, "德明，", "德明，子一：文富，")
+  _ = carry_out(edit entry, "子一：文富，配", "配")
   expect entry.printed == manuscript and entry.collation.agreed() == manuscript
 }
 
@@ -1530,11 +1550,11 @@ test "asking for the manuscript back costs the clan nothing, and never changes i
     var stray = to, home = if from < to { from } else { from + 1 }
     for is_deletion in if rng.below(2) == 0 { [true, false] } else { [false, true] } {
       if is_deletion {
-        _ = entry.ask_among(edit rng, printed, stray, stray + 1, "")
+        _ = ask_among(edit entry, edit rng, printed, stray, stray + 1, "")
         _ = printed.remove(stray)
         home = from
       } else {
-        _ = entry.ask_among(edit rng, printed, home, home, moved)
+        _ = ask_among(edit entry, edit rng, printed, home, home, moved)
         printed.insert(home, moved)
         if home <= stray { stray += 1 }
       }
@@ -1546,7 +1566,7 @@ test "asking for the manuscript back costs the clan nothing, and never changes i
       expect entry.collation.agreed() == right.join("") or is_in_doubt
     }
 
-    expect printed == right and (entry.changes() == "" or is_in_doubt)
+    expect printed == right and (changes_in(entry) == "" or is_in_doubt)
   }
 }
 
@@ -1560,13 +1580,13 @@ test "accepting part of a request that waits doesn't put that part in the agreed
   if each(false, true) { requests.reverse() }
   var entry = entry_with("德明，生于光绪三年，配李氏。", requests)
   right = "德明，生于光绪廿八年，配李氏。"
-  _ = entry.after(each(right, "{right}某"))
+  entry.take_proof(each(right, "{right}某"), 1)
   changes = entry.unrequested_changes().filter(change => change.printed != "某")
   entry.accept(changes[each(0..changes.size)])
-  if each(false, true) { _ = entry.after("德明，生于光绪三年，配李氏。") }
+  if each(false, true) { entry.take_proof("德明，生于光绪三年，配李氏。", 1) }
   _ = entry.uphold(if requests[0] == "三年>廿八年" { 1 } else { 2 }, 1)
-  expect entry.after(right) == "done"
-  expect entry.collation.agreed() == right and entry.changes() == ""
+  expect after_proof(edit entry, right) == "done"
+  expect entry.collation.agreed() == right and changes_in(entry) == ""
 }
 
 test "whatever an editor accepted of a request that waited, closing it gives what it asked for" (
@@ -1582,15 +1602,15 @@ test "whatever an editor accepted of a request that waited, closing it gives wha
       entry.accept(rng.choice(changes) else break)
     }
 
-    entry.free_disputed(edit rng, 2)
-    expect entry.disputed().status == :done
-    expect entry.collation.agreed() == right and entry.changes() == ""
+    free_disputed(edit entry, edit rng, 2)
+    expect disputed(entry).status == :done
+    expect entry.collation.agreed() == right and changes_in(entry) == ""
   }
 }
 
 test "accepting the loss of another copy of a character doesn't take it out twice" {
   var entry = entry_with("二十二", ["十二>", "二十>三十"])
-  _ = entry.after("二")
+  entry.take_proof("二", 1)
   entry.accept(Change { at: 0, agreed: "二", printed: "" })
   _ = entry.uphold(1, 1)
   expect entry.collation.agreed() == "二"
@@ -1599,29 +1619,29 @@ test "accepting the loss of another copy of a character doesn't take it out twic
 test "a rival's addition that an editor accepted stays, beside the one that's upheld" {
   var entry = Entry("德明，配李氏。")
   daughter = disputed_daughter(edit entry)
-  _ = entry.after("德明，配李氏。葬东山。")
-  entry.accept_all()
+  entry.take_proof("德明，配李氏。葬东山。", 1)
+  accept_all(edit entry)
   _ = entry.uphold(daughter, 1)
-  expect entry.after("德明，配李氏。女一：淑英，适张门。葬东山。") == "done"
-  expect entry.changes() == ""
+  expect after_proof(edit entry, "德明，配李氏。女一：淑英，适张门。葬东山。") == "done"
+  expect changes_in(entry) == ""
 }
 
 test "an upheld request replaces all of a rival's replacement that an editor accepted" {
   var entry = entry_with("光绪三年", ["三>五", "三>廿八"])
-  _ = entry.after("光绪廿八年")
-  entry.accept_all()
+  entry.take_proof("光绪廿八年", 1)
+  accept_all(edit entry)
   _ = entry.uphold(1, 1)
-  expect entry.after("光绪五年") == "done" and entry.changes() == ""
+  expect after_proof(edit entry, "光绪五年") == "done" and changes_in(entry) == ""
 }
 
 test "a deletion closes again after an editor accepted its undoing" {
   var entry = entry_with("德明，字子厚，配李氏。", ["明，字子厚，配>明，配"])
-  _ = entry.after("德明，配李氏。")
-  _ = entry.ask("明，", "明，字子厚，")
-  _ = entry.after("德明，字子厚，配李氏。")
-  entry.accept_all()
+  entry.take_proof("德明，配李氏。", 1)
+  _ = ask_in(edit entry, "明，", "明，字子厚，")
+  entry.take_proof("德明，字子厚，配李氏。", 1)
+  accept_all(edit entry)
   _ = entry.uphold(1, 1)
-  expect entry.after("德明，配李氏。") == "done" and entry.changes() == ""
+  expect after_proof(edit entry, "德明，配李氏。") == "done" and changes_in(entry) == ""
 }
 
 // No character occurs twice in these texts, and they keep to one order. This draws afresh which of
@@ -1649,7 +1669,7 @@ test "a closing correction changes the agreed text just where it says, whatever 
     var entry = Entry(manuscript)
     entry.take_proof(faulty, 1)
     _ = entry.request(1, Request { old_wording: faulty, replacement: wanted }) catch _ { continue }
-    expect entry.after(wanted) == "done"
+    expect after_proof(edit entry, wanted) == "done"
 
     agreed = entry.collation.agreed()
     (was, now) = (chars_in(manuscript), chars_in(agreed))
@@ -1673,10 +1693,10 @@ test "a closing correction changes the agreed text just where it says, whatever 
 // Returns the agreed text once the printer has carried out one request after a faulty proof.
 fn agreed_after(manuscript: Str, faulty: Str, request: Str) -> Text {
   var entry = Entry(manuscript)
-  _ = entry.after(faulty)
+  entry.take_proof(faulty, 1)
   Request { old_wording, replacement } = request_of(request)
-  _ = entry.carry_out(old_wording, replacement)
-  expect entry.statuses() == "done"
+  _ = carry_out(edit entry, old_wording, replacement)
+  expect statuses_in(entry) == "done"
   entry.collation.agreed()
 }
 
@@ -1743,10 +1763,17 @@ test "whichever copy is corrected, the agreed text gains just that change" (seed
       }
 
       if rng.below(3) == 0 {
-        _ = entry.ask_among(edit rng, printed, own, own + 1, reworded(printed[own], edit rng, "李"))
+        _ = ask_among(
+          edit entry,
+          edit rng,
+          printed,
+          own,
+          own + 1,
+          reworded(printed[own], edit rng, "李"),
+        )
       }
 
-      id = entry.ask_among(edit rng, printed, own, end, wanted[own..end].join(""))
+      id = ask_among(edit entry, edit rng, printed, own, end, wanted[own..end].join(""))
       _ = entry.uphold(id, 1) catch :no_conflict {}
       (right[doubled], printed) = (wanted[own], wanted)
       entry.take_proof(printed.join(""), 2)
@@ -1780,20 +1807,21 @@ test "a second copy that stands for what the printer dropped is no spare" {
 
 test "closing a second time doesn't hide what the printer dropped" {
   var entry = Entry("德明，字子厚，配李氏，葬东山。")
-  _ = entry.after("德明，字子厚氏，葬东山。")
-  _ = entry.ask("子厚氏，葬东山", "子和氏")
+  entry.take_proof("德明，字子厚氏，葬东山。", 1)
+  _ = ask_in(edit entry, "子厚氏，葬东山", "子和氏")
   for _ in 0..2 {
-    expect entry.after("德明，字子和氏。") == "done" and entry.changes() == "6:，配李>"
-    expect entry.after("德明，字子厚氏，葬东山。") == "missed"
+    expect after_proof(edit entry, "德明，字子和氏。") == "done"
+      and changes_in(entry) == "6:，配李>"
+    expect after_proof(edit entry, "德明，字子厚氏，葬东山。") == "missed"
   }
 }
 
 test "the proof that closed a correction closes it again, after one without the entry" {
   var entry = Entry("德明，字子厚，配李氏，葬东山。")
-  _ = entry.after("德明，葬东山。")
-  _ = entry.ask("德明", "德鸣")
-  for text in ["德鸣，葬东山。", ""] { _ = entry.after(text) }
-  expect entry.after("德鸣，葬东山。") == "done"
+  entry.take_proof("德明，葬东山。", 1)
+  _ = ask_in(edit entry, "德明", "德鸣")
+  for text in ["德鸣，葬东山。", ""] { entry.take_proof(text, 1) }
+  expect after_proof(edit entry, "德鸣，葬东山。") == "done"
 }
 
 // Drops, doubles or replaces a few characters.
@@ -1818,16 +1846,16 @@ test "whatever comes between, the same proof gives a correction the same status 
     faulty = slip_in(entry.printed, edit rng)
     entry.take_proof(faulty, 1)
     made = slip_in(slip_in(faulty, edit rng), edit rng)
-    _ = entry.ask(faulty, made) catch _ { continue }
-    expect entry.after(made) == "done"
+    _ = ask_in(edit entry, faulty, made) catch _ { continue }
+    expect after_proof(edit entry, made) == "done"
 
     agreed = entry.collation.agreed()
     for _ in 0..2 {
-      _ = entry.after(rng.choice(["", faulty, slip_in(made, edit rng)]) else "")
+      entry.take_proof(rng.choice(["", faulty, slip_in(made, edit rng)]) else "", 1)
       if entry.printed == faulty { expect entry.corrections[0].is_reopened() }
     }
 
-    expect entry.after(made) == "done" and entry.collation.agreed() == agreed
+    expect after_proof(edit entry, made) == "done" and entry.collation.agreed() == agreed
   }
 }
 
@@ -1841,12 +1869,19 @@ test "leaving an entry out is no work on any correction, unless that was asked f
     if rng.below(2) == 0 { entry.take_proof(clauses.join("") + "某", 1) }
     for _ in 0..=rng.below(3) {
       start = 1 + rng.below(clauses.size - 1)
-      _ = entry.ask_among(edit rng, clauses, start, start + 1, rng.choice(["", "某某，"]) else "")
+      _ = ask_among(
+        edit entry,
+        edit rng,
+        clauses,
+        start,
+        start + 1,
+        rng.choice(["", "某某，"]) else "",
+      )
     }
 
     for round in 2..=3 {
       entry.take_proof("", round)
-      entry.settle_conflicts()
+      settle_conflicts(edit entry)
       expect entry.corrections.all(each => each.status.is_open and each.worked_in is none)
       expect entry.collation.agreed() == clauses.join("")
     }
@@ -1857,15 +1892,15 @@ test "an entry is deleted by requests that cover all of it, as it's agreed or as
   var entry = Entry("德明，配李氏。")
   (printed, first) =
     each(("德明，配李氏。", "德明，"), ("明，配李氏。", "明，"), ("某德明，配李氏。", "德明，"))
-  _ = entry.after(printed)
-  for old_wording in [first, "配李氏。"] { _ = entry.ask(old_wording, "") }
-  for _ in 0..2 { expect entry.after("") == "done done" }
+  entry.take_proof(printed, 1)
+  for old_wording in [first, "配李氏。"] { _ = ask_in(edit entry, old_wording, "") }
+  for _ in 0..2 { expect after_proof(edit entry, "") == "done done" }
 }
 
 // ## A ruling that keeps corrections
 
-fn Entry.wordings(self) -> Text {
-  @corrections.map(each => "{each.request.old_wording}>{each.request.replacement}").join(" ")
+fn wordings_in(entry: Entry) -> Text {
+  entry.corrections.map(each => "{each.request.old_wording}>{each.request.replacement}").join(" ")
 }
 
 // Makes the requests in either order, each with its position as its id.
@@ -1882,19 +1917,24 @@ test "a kept correction's quotation stops just short of the nearest other change
     "生于光绪三年二月>卒于光绪三年二月", "于光绪三年二月>于光绪廿八年二月", "年二月>年六月",
   ])
   entry.keep([0, 1, 2], 1)
-  expect entry.wordings() == "生于光绪>卒于光绪 于光绪三年>于光绪廿八年 年二月>年六月"
-  expect entry.statuses() == "pending pending pending"
-  expect entry.after("卒于光绪廿八年六月") == "done done done" and entry.changes() == ""
+  expect wordings_in(entry) == "生于光绪>卒于光绪 于光绪三年>于光绪廿八年 年二月>年六月"
+  expect statuses_in(entry) == "pending pending pending"
+  expect after_proof(edit entry, "卒于光绪廿八年六月") == "done done done"
+    and changes_in(entry) == ""
 }
 
 test "corrections to the same place or characters can't both be kept, whatever is printed" {
   var entry = Entry("德明，配李氏。")
-  _ = entry.ask_for(each("李氏。>李氏。女一。", "配李氏。>配李氏，女一。"))
-  if each(false, true) { _ = entry.after("得明，配李氏。") }
-  _ = entry.ask_for(
-    if entry.wordings().starts_with("李") { "。>。葬东山。" } else { "李氏。>李氏，早卒。" }
+  _ = ask_for(edit entry, each("李氏。>李氏。女一。", "配李氏。>配李氏，女一。"))
+  if each(false, true) { entry.take_proof("得明，配李氏。", 1) }
+  _ = ask_for(
+    edit entry,
+    if wordings_in(entry).starts_with("李") { "。>。葬东山。" } else { "李氏。>李氏，早卒。" },
   )
-  _ = entry.after(each("德明，配李氏。", "德明，配李氏。女一。", "德明，配李氏。女一。葬东山。"))
+  entry.take_proof(
+    each("德明，配李氏。", "德明，配李氏。女一。", "德明，配李氏。女一。葬东山。"),
+    1,
+  )
   expect entry.keep([1, 2], 1) fails :same_place
 
   var overlapping = in_either_order("光绪三年", ["光绪>同治", each("绪三>武五", "光绪>光某绪")])
@@ -1903,7 +1943,7 @@ test "corrections to the same place or characters can't both be kept, whatever i
 
 test "a kept correction has to be at its own place, exactly" {
   var entry = in_either_order("生于三年，配李氏，卒于九年", ["三年，配李>五年，配李", "李>季"])
-  _ = entry.after(
+  entry.take_proof(
     each(
       "生于四年，配李氏，卒于九年",
       "生于三年，妃李氏，卒于九年",
@@ -1911,7 +1951,8 @@ test "a kept correction has to be at its own place, exactly" {
       "生于三年，配黎氏，卒于李年",
       "生于三年，配某季氏，卒于九年",
       "",
-    )
+    ),
+    1,
   )
   expect entry.keep([0, 1], 1) fails :wording_not_found
 }
@@ -1919,32 +1960,32 @@ test "a kept correction has to be at its own place, exactly" {
 test "a cut wording may occur twice once the correction is printed" {
   var entry = in_either_order("生于三年，卒于三年", ["生于三年>生于五年", "生于>诞于"])
   expect entry.keep([0, 1], 1) fails :wording_ambiguous
-  _ = entry.after("生于五年，卒于三年")
+  entry.take_proof("生于五年，卒于三年", 1)
   entry.keep([0, 1], 1)
-  expect entry.statuses() == "done pending" and entry.changes() == ""
+  expect statuses_in(entry) == "done pending" and changes_in(entry) == ""
 }
 
 test "an extra character beside a kept correction's old wording doesn't keep it open" {
   var entry = in_either_order("三年，配李氏。", ["三年，配李>五年，配李", "李氏>季氏"])
-  _ = entry.after("三年，配某李氏。")
+  entry.take_proof("三年，配某李氏。", 1)
   entry.keep([0, 1], 1)
-  expect entry.changes() == "4:>某"
-  expect entry.after(each("五年，配某季氏。", "五年，配季氏。")) == "done done"
+  expect changes_in(entry) == "4:>某"
+  expect after_proof(edit entry, each("五年，配某季氏。", "五年，配季氏。")) == "done done"
 }
 
 test "a kept addition that the printer has begun is still there to be finished" {
   var entry = in_either_order("配李氏。", ["李氏。>李氏。女一：淑英。", "李>季"])
-  _ = entry.after("配李氏。女一：英。")
+  entry.take_proof("配李氏。女一：英。", 1)
   entry.keep([0, 1], 1)
-  expect entry.changes() == "" and entry.ask("：英", "：淑英") == 0
-  expect entry.after("配季氏。女一：英。") == "partly_done done"
+  expect changes_in(entry) == "" and ask_in(edit entry, "：英", "：淑英") == 0
+  expect after_proof(edit entry, "配季氏。女一：英。") == "partly_done done"
 }
 
 test "a kept correction doesn't quote a character whose form another changes" {
   var entry = in_either_order("三年，配李氏", ["三年，配李氏>五年，配李氏", "李氏>李\u{E0100}氏"])
   entry.keep([0, 1], 1)
   expect entry.corrections[0].request.replacement == "五年，配"
-  expect entry.after("五年，配李\u{E0100}氏") == "done done"
+  expect after_proof(edit entry, "五年，配李\u{E0100}氏") == "done done"
 
   var one = in_either_order("配李氏", ["李>季", "李氏>李\u{E0100}氏"])
   expect one.keep([0, 1], 1) fails :same_place
@@ -2004,7 +2045,7 @@ fn Line.disputed(self, edit entry: Entry, edit rng: random.Rng) -> List<Int>? {
     if entry.collation.span_of(id).start != @pieces[..id].join("").size { return none }
   }
 
-  if ids.any(id => not entry.rivals_of(id).any(other => ids.has(other))) { return none }
+  if ids.any(id => not rivals_of(entry, id).any(other => ids.has(other))) { return none }
   if ids[1..].any(id => @pieces[id - 2..id + 1].join("").is_empty()) { return none }
   ids
 }
@@ -2075,8 +2116,8 @@ test "kept corrections are cut short of each other, and are done if they're prin
 
     if made.is_empty() { expect entry.collation.agreed() == before.collation.agreed() }
     entry.take_proof(line.with_made(ids), 3)
-    expect done_ids(entry.corrections).sorted() == ids
-    if before.collation.agreed() == line.with_made([]) { expect entry.changes() == "" }
+    expect done_in(entry).sorted() == ids
+    if before.collation.agreed() == line.with_made([]) { expect changes_in(entry) == "" }
   }
 }
 
@@ -2085,7 +2126,7 @@ test "a proof with all the kept changes closes them all, among any characters" (
   for _ in 0..40 {
     line = any_line(edit rng, is_plain: false)
     var entry = line.first_proof(edit rng)
-    is_faulty = entry.changes() != ""
+    is_faulty = changes_in(entry) != ""
     ids = line.disputed(edit entry, edit rng) else continue
     _ = line.print_some(edit entry, ids, edit rng)
     if line.adds_twice_at_one_point(ids) {
@@ -2094,10 +2135,10 @@ test "a proof with all the kept changes closes them all, among any characters" (
     }
 
     entry.keep(ids, 2) catch :wording_ambiguous { continue }
-    entry.expect_places_are_kept()
+    expect_places_are_kept(entry)
     entry.take_proof(line.with_made(ids), 3)
-    expect done_ids(entry.corrections).sorted() == ids
-    if not is_faulty { expect entry.changes() == "" }
+    expect done_in(entry).sorted() == ids
+    if not is_faulty { expect changes_in(entry) == "" }
   }
 }
 
@@ -2109,50 +2150,50 @@ test "two changes that cancel out aren't kept, since no proof could show them" {
 // ## A ruling in new wording
 
 // The new correction's id is one more than the last one's.
-fn Entry.rule(edit self, ids: [Int], request: Str) -> Correction {
-  id = (@corrections.last()?.id else 0) + 1
-  _ = @reword(ids, id, request_of(request), 1)
-  @corrections.last() else panic("one was just added")
+fn rule_in(edit entry: Entry, ids: [Int], request: Str) -> Correction {
+  id = (entry.corrections.last()?.id else 0) + 1
+  _ = entry.reword(ids, id, request_of(request), 1)
+  entry.corrections.last() else panic("one was just added")
 }
 
 test "new wording may replace one correction that had no rival, and conflicts as any request does" {
   var entry = entry_with("光绪三年", ["三>五", "光>同"])
-  expect entry.rule([1], "三>五").status == :pending
-  expect entry.rule([3], "光绪三>光绪六").rivals == [2]
+  expect rule_in(edit entry, [1], "三>五").status == :pending
+  expect rule_in(edit entry, [3], "光绪三>光绪六").rivals == [2]
 }
 
 test "the clan doesn't pay again for work that the printer spoiled or lost, in any new wording" {
   var entry = entry_with("德明，配李氏。", ["李氏。>李氏。女一：淑英。"])
   for text in [each("女一：英。", "女一：淑贞。", "女一：淑英。"), each("", "女一：英。")] {
-    _ = entry.after("德明，配李氏。{text}")
+    entry.take_proof("德明，配李氏。{text}", 1)
   }
 
   wanted = "德明，配李氏。女一：淑英。{each("", "葬东山。")}"
-  expect entry.rule([1], "{entry.printed}>{wanted}").cause == :printer_error
+  expect rule_in(edit entry, [1], "{entry.printed}>{wanted}").cause == :printer_error
 }
 
 // Has the printer carry out the last correction, and nothing else. Returns the changes that are
 // left.
-fn Entry.changes_once_printed(edit self) -> Text {
-  last = copy (@corrections.last() else panic("there's one"))
-  @take_proof(@printed.replace(last.request.old_wording, last.request.replacement), 1)
-  expect done_ids(@corrections).has(last.id)
-  @changes()
+fn changes_once_printed(edit entry: Entry) -> Text {
+  last = copy (entry.corrections.last() else panic("there's one"))
+  entry.take_proof(entry.printed.replace(last.request.old_wording, last.request.replacement), 1)
+  expect done_in(entry).has(last.id)
+  changes_in(entry)
 }
 
 // Two clauses wait for one place, and the proof is this.
 fn two_clauses(printed: Str) -> Entry {
   var entry =
     in_either_order("德明，配李氏。", ["李氏。>李氏。女一：淑英。", "李氏。>李氏。葬东山。"])
-  _ = entry.after(printed)
+  entry.take_proof(printed, 1)
   entry
 }
 
 test "new wording settles only as much of a place as it quotes" {
   var entry = two_clauses("德明，配李氏。女一：淑英。")
   (request, left) = each(("淑英。>淑英。葬东山。", "7:>女一："), ("德明>德鸣", "7:>女一：淑英。"))
-  _ = entry.rule([0, 1], request)
-  expect entry.changes_once_printed() == left
+  _ = rule_in(edit entry, [0, 1], request)
+  expect changes_once_printed(edit entry) == left
 }
 
 test "a misprint that new wording quotes stays listed, even right beside the place or inside its change" {
@@ -2164,16 +2205,16 @@ test "a misprint that new wording quotes stays listed, even right beside the pla
   )
 
   var entry = two_clauses(printed)
-  _ = entry.rule([0, 1], "{printed}>{printed.replace("德", each("德", "得"))}葬东山。")
-  expect entry.changes_once_printed() == left
+  _ = rule_in(edit entry, [0, 1], "{printed}>{printed.replace("德", each("德", "得"))}葬东山。")
+  expect changes_once_printed(edit entry) == left
 }
 
 test "a misprint right beside a place stays listed, though the place has become shorter" {
   var entry = in_either_order("生于光绪廿八年，", ["廿八>五", "廿八>六"])
   (printed, left) = each(("生于光诸五年，", "3:绪>诸"), ("生于光绪五牛，", "5:年>牛"))
-  _ = entry.after(printed)
-  _ = entry.rule([0, 1], "{printed}>{printed}卒。")
-  expect entry.changes_once_printed() == left
+  entry.take_proof(printed, 1)
+  _ = rule_in(edit entry, [0, 1], "{printed}>{printed}卒。")
+  expect changes_once_printed(edit entry) == left
 }
 
 test "new wording leaves alone what has been agreed beside it since the ruling" {
@@ -2188,10 +2229,10 @@ test "new wording leaves alone what has been agreed beside it since the ruling" 
 
 test "an addition isn't kept with a correction in whose empty place it was requested" {
   var entry = Entry("德明，女淑英。")
-  _ = entry.ask("女淑英。", "女贞。")
-  _ = entry.after("德明，女。")
-  _ = entry.ask("女。", "女秀。")
-  _ = entry.after(each("德明，女。", "德明，女贞。", "德明，女秀。"))
+  _ = ask_in(edit entry, "女淑英。", "女贞。")
+  entry.take_proof("德明，女。", 1)
+  _ = ask_in(edit entry, "女。", "女秀。")
+  entry.take_proof(each("德明，女。", "德明，女贞。", "德明，女秀。"), 1)
   expect entry.keep([1, 2], 1) fails :same_place
 }
 
@@ -2199,44 +2240,46 @@ test "corrections side by side are kept, though they were requested in different
   var requests: List<Str> = ["绪三年>绪五年", each("光绪>光武", "光绪>光绪帝")]
   if each(false, true) { requests.reverse() }
   var entry = entry_with("德明，光绪三年", requests[..1])
-  _ = entry.after("得明，光绪三年")
-  _ = entry.ask_for(requests[1])
+  entry.take_proof("得明，光绪三年", 1)
+  _ = ask_for(edit entry, requests[1])
   reign = if requests.has("光绪>光武") { "光武" } else { "光绪帝" }
-  _ = entry.after("德明，{each("光绪", reign)}{each("三", "五")}年")
+  entry.take_proof("德明，{each("光绪", reign)}{each("三", "五")}年", 1)
   entry.keep([1, 2], 1)
-  expect entry.after("德明，{reign}五年") == "done done" and entry.changes() == ""
+  expect after_proof(edit entry, "德明，{reign}五年") == "done done" and changes_in(entry) == ""
 }
 
 test "new wording settles a deletion that the printer had made" {
   var entry = entry_with("德明，字子厚，配李氏。", ["字子厚，>", "字子厚，>号东山，"])
-  _ = entry.after("德明，配李氏。")
-  _ = entry.rule([1, 2], each("明，配李>明，配季", "德明，>德明，早卒，"))
-  expect entry.changes_once_printed() == ""
+  entry.take_proof("德明，配李氏。", 1)
+  _ = rule_in(edit entry, [1, 2], each("明，配李>明，配季", "德明，>德明，早卒，"))
+  expect changes_once_printed(edit entry) == ""
 }
 
 test "new wording that never closes settles nothing, unless a later ruling takes it over" {
   var entry = two_clauses("德明，配李氏。女一：淑英。")
-  first = entry.rule([0, 1], "氏。女一：淑英。>氏。女一：淑英。葬东山。")
-  _ = entry.after(each("德明，配李氏。女一：淑英。", "德明，配李氏。女一：淑英。葬山。"))
+  first = rule_in(edit entry, [0, 1], "氏。女一：淑英。>氏。女一：淑英。葬东山。")
+  entry.take_proof(each("德明，配李氏。女一：淑英。", "德明，配李氏。女一：淑英。葬山。"), 1)
   wanted = "氏。女一：淑英。葬西山。"
   request = "{entry.printed.trim_prefix("德明，配李")}>{wanted}"
 
   var rejected = copy entry
   _ = rejected.reject(first.id, 1)
-  _ = rejected.ask_for(request)
-  expect rejected.changes_once_printed().contains("女一：淑英")
+  _ = ask_for(edit rejected, request)
+  expect changes_once_printed(edit rejected).contains("女一：淑英")
 
-  _ = entry.rule([first.id], request)
-  expect entry.changes_once_printed() == ""
+  _ = rule_in(edit entry, [first.id], request)
+  expect changes_once_printed(edit entry) == ""
 }
 
 test "new wording that waited settles its places once it's freed, as far as it still quotes them" {
   var entry = two_clauses("德明，配李氏。女一：淑英。")
-  made = entry.rule([0, 1], "李氏。女一：淑英。>李氏。女一：淑英。葬东山。")
-  rival = entry.ask("李", "季")
+  made = rule_in(edit entry, [0, 1], "李氏。女一：淑英。>李氏。女一：淑英。葬东山。")
+  rival = ask_in(edit entry, "李", "季")
   is_kept = each(true, false)
-  expect entry.after("德明，配{if is_kept { "季" } else { "李" }}氏。女一：淑英。葬东山。")
-    == "waiting waiting"
+  expect after_proof(
+    edit entry,
+    "德明，配{if is_kept { "季" } else { "李" }}氏。女一：淑英。葬东山。",
+  ) == "waiting waiting"
   if is_kept { entry.keep([made.id, rival], 1) } else { _ = entry.uphold(made.id, 1) }
   expect entry.collation.agreed() == entry.printed
 }
@@ -2244,41 +2287,41 @@ test "new wording that waited settles its places once it's freed, as far as it s
 test "new wording that's lost and printed again isn't made twice" {
   var entry = two_clauses("德明，配李民。女一：淑英。")
   right = "德明，字子厚，配李民。女一：淑英。葬东山。"
-  _ = entry.rule([0, 1], "{entry.printed}>{right}")
+  _ = rule_in(edit entry, [0, 1], "{entry.printed}>{right}")
   for text in [right, each("德明，配李民。女一：淑英。", "德明，配李氏。", ""), right] {
-    _ = entry.after(text)
+    entry.take_proof(text, 1)
     expect entry.collation.agreed() == "德明，字子厚，配李氏。女一：淑英。葬东山。"
   }
 
-  expect entry.statuses() == "done"
+  expect statuses_in(entry) == "done"
 }
 
 test "a ruling doesn't excuse what the printer left out, and the rest of its wording is the clan's" {
   var entry = entry_with("德明，配李氏。", ["李氏。>李氏。女一：淑英，适张门。"])
-  _ = entry.after("德明，配李氏。女一：英，适门。")
-  _ = entry.rule([1], "女一：英，适门。>女一：淑英，适门。")
-  expect entry.changes_once_printed() == ""
-  expect entry.payer_for("德明，配李氏。女一：淑英，适张门。") == :printer
-  expect entry.payer_for("德明，配李氏。女二：淑英，适门。") == :clan
+  entry.take_proof("德明，配李氏。女一：英，适门。", 1)
+  _ = rule_in(edit entry, [1], "女一：英，适门。>女一：淑英，适门。")
+  expect changes_once_printed(edit entry) == ""
+  expect payer_for(entry, "德明，配李氏。女一：淑英，适张门。") == :printer
+  expect payer_for(entry, "德明，配李氏。女二：淑英，适门。") == :clan
 }
 
 test "wording that a ruling took in is the clan's, though the printer owes something elsewhere" {
   var entry = two_clauses("德明，配李氏。女一：淑英。")
-  _ = entry.ask("德明", "德明，字子厚")
-  _ = entry.after("德明，字厚，配李氏。女一：淑英。")
+  _ = ask_in(edit entry, "德明", "德明，字子厚")
+  entry.take_proof("德明，字厚，配李氏。女一：淑英。", 1)
   _ = entry.reject(2, 1)
-  _ = entry.rule([0, 1], "氏。女一：淑英。>氏。女一：淑英。葬东山。")
-  expect entry.changes_once_printed() == "3:>字厚，"
-  expect entry.cause_of("淑英", "淑贞") == :alteration
-  expect entry.cause_of("字厚", "字子厚") == :printer_error
+  _ = rule_in(edit entry, [0, 1], "氏。女一：淑英。>氏。女一：淑英。葬东山。")
+  expect changes_once_printed(edit entry) == "3:>字厚，"
+  expect cause_of(edit entry, "淑英", "淑贞") == :alteration
+  expect cause_of(edit entry, "字厚", "字子厚") == :printer_error
 }
 
 test "ruling a misprint out doesn't make it the clan's to put back the right character" {
   var entry = entry_with("王明德，配李氏。", ["明>鸣", "明>铭"])
-  _ = entry.after("王朋德，配李氏。")
-  expect entry.rule([1, 2], "王朋德>王德").cause == :printer_error
-  expect entry.changes_once_printed() == ""
-  expect entry.cause_of("王德", "王明德") == :printer_error
+  entry.take_proof("王朋德，配李氏。", 1)
+  expect rule_in(edit entry, [1, 2], "王朋德>王德").cause == :printer_error
+  expect changes_once_printed(edit entry) == ""
+  expect cause_of(edit entry, "王德", "王明德") == :printer_error
 }
 
 // No character occurs twice in these.
@@ -2302,37 +2345,37 @@ test "whatever was set in a place, new wording makes it its own, and hides no mi
     var asked: List<Text> = [a, if from.is_empty() or rng.below(2) == 0 { copy b } else { "" }]
     rng.shuffle(edit asked)
     for to in asked.first_items(1 + rng.below(2)) {
-      _ = entry.ask(entry.printed, right + to + tail)
+      _ = ask_in(edit entry, entry.printed, right + to + tail)
     }
 
     whole = rng.choice([copy from, a, b, a + b, a + "误"]) else ""
     set = Text.from_chars(whole.char_list().filter(_ => rng.below(6) > 0))
-    if entry.after(faulty + set + tail) == "done" { continue }
+    if after_proof(edit entry, faulty + set + tail) == "done" { continue }
 
     to = rng.choice([set + new, new + set, a + b, a, new, set]) else ""
     (start, end) = (rng.choice([front, ""]) else "", rng.choice([tail + back, tail]) else "")
     wanted = start + faulty + to + end
     if wanted == entry.printed { continue }
 
-    _ = entry.rule(entry.corrections.map(each => each.id), "{entry.printed}>{wanted}")
+    _ = rule_in(edit entry, entry.corrections.map(each => each.id), "{entry.printed}>{wanted}")
     expect entry.collation.agreed() == right + from + tail
     changes = entry.unrequested_changes().filter(change => change.at >= 4)
     if rng.below(2) == 0 and rng.choice(changes) is some(change) { entry.accept(change) }
 
-    expect entry.after(wanted) == "done"
+    expect after_proof(edit entry, wanted) == "done"
     expect entry.collation.agreed() == start + right + to + end
   }
 }
 
-fn Entry.rule_anything(edit self, edit rng: random.Rng, id: Int) {
-  first = rng.choice(@corrections) else return
+fn rule_anything(edit entry: Entry, edit rng: random.Rng, id: Int) {
+  first = rng.choice(entry.corrections) else return
   ids = [first.id] + first.rivals.filter(_ => rng.below(3) > 0)
-  if rng.below(2) == 0 { return @keep(ids, 1) }
+  if rng.below(2) == 0 { return entry.keep(ids, 1) }
 
-  change = any_edit(edit rng, @printed)
-  whole = Request { old_wording: @printed, replacement: change.made_in(@printed) }
-  request = if rng.below(2) == 0 { whole } else { change.request_in(@printed, edit rng) }
-  _ = @reword(ids, id, request, 1)
+  change = any_edit(edit rng, entry.printed)
+  whole = Request { old_wording: entry.printed, replacement: change.made_in(entry.printed) }
+  request = if rng.below(2) == 0 { whole } else { change.request_in(entry.printed, edit rng) }
+  _ = entry.reword(ids, id, request, 1)
 }
 
 test "rulings among any other steps lose no difference, and no record of work" (seed: Int) {
@@ -2341,8 +2384,8 @@ test "rulings among any other steps lose no difference, and no record of work" (
   for id in 0..60 {
     before = copy entry
     match rng.below(8) {
-      0 | 1 | 2 => entry.ask_anything(edit rng, id)
-      3 => entry.take_proof(entry.misprinted(edit rng), 1)
+      0 | 1 | 2 => ask_anything(edit entry, edit rng, id)
+      3 => entry.take_proof(misprinted(entry, edit rng), 1)
       4 => if rng.choice(entry.corrections) is some(each) {
         core = entry.collation.span_of(each.id)
         entry.take_proof(core.replaced_in(entry.printed, each.request.new_core()), 1)
@@ -2351,7 +2394,7 @@ test "rulings among any other steps lose no difference, and no record of work" (
         entry.accept(change)
         continue
       }
-      else => entry.rule_anything(edit rng, id) catch _ { expect entry == before }
+      else => rule_anything(edit entry, edit rng, id) catch _ { expect entry == before }
     }
 
     for was in before.corrections {
@@ -2359,12 +2402,12 @@ test "rulings among any other steps lose no difference, and no record of work" (
       expect now.cause == was.cause and (was.worked_in is none or now.worked_in == was.worked_in)
     }
 
-    entry.expect_sound_step_from(before)
+    expect_sound_step_from(entry, before)
     open = entry.corrections.filter(each => each.status.is_open)
     claim every each in open { entry.collation.has_own_passage(each, open) }
   }
 
-  entry.expect_every_difference_is_listed()
+  expect_every_difference_is_listed(entry)
 }
 
 test "the printer pays to make good its work, through any rulings that mend some of it" (
@@ -2374,8 +2417,8 @@ test "the printer pays to make good its work, through any rulings that mend some
   for _ in 0..10 {
     var slots = any_correction(edit rng)
     var entry = Entry(text_of(slots, slot => slot.is_printed))
-    _ = entry.ask(entry.printed, text_of(slots, slot => slot.is_wanted))
-    if entry.after(set_carelessly(edit slots, edit rng)) != "partly_done" { continue }
+    _ = ask_in(edit entry, entry.printed, text_of(slots, slot => slot.is_wanted))
+    if after_proof(edit entry, set_carelessly(edit slots, edit rng)) != "partly_done" { continue }
 
     for id in 2..5 {
       wrong = List
@@ -2385,7 +2428,7 @@ test "the printer pays to make good its work, through any rulings that mend some
       slots[at].is_printed = slots[at].is_wanted
       text = text_of(slots, slot => slot.is_printed)
       request = Request { old_wording: entry.printed, replacement: text }
-      open = entry.open_ids()
+      open = entry.corrections.filter(each => each.status.is_open).map(each => each.id)
       if open.is_empty() {
         _ = entry.request(id, request)
       } else {
@@ -2395,7 +2438,7 @@ test "the printer pays to make good its work, through any rulings that mend some
       expect entry.corrections.last()?.cause == :printer_error
 
       entry.take_proof(text, id)
-      for mend in mends_of(slots) { expect entry.payer_for(mend) != :clan }
+      for mend in mends_of(slots) { expect payer_for(entry, mend) != :clan }
     }
   }
 }
@@ -2471,7 +2514,7 @@ test "no slip beside the clan's own wording makes a difference to deleting it" (
     faulty = slipped_beside(family, own, slips, edit rng)
     var entry = Entry(family.join(""))
     entry.take_proof(faulty.join(""), 1)
-    _ = entry.ask_among(edit rng, faulty, own, own + 1, "")
+    _ = ask_among(edit entry, edit rng, faulty, own, own + 1, "")
     quotes_the_slip = not family.join("").contains(entry.corrections[0].request.old_wording)
 
     for round in 2..=4 {
@@ -2479,12 +2522,12 @@ test "no slip beside the clan's own wording makes a difference to deleting it" (
       printed = rng.choice([faulty, family, slipped_beside(family, own, slips, edit rng)]) else []
       if rng.below(2) == 0 {
         entry.take_proof(printed.join(""), round)
-        expect entry.statuses() == "missed" and entry.corrections[0].worked_in == before.worked_in
+        expect statuses_in(entry) == "missed" and entry.corrections[0].worked_in == before.worked_in
       } else {
         is_as_requested = printed == faulty and before.status == :pending
         entry.take_proof(with_clause(printed, own, ""), round)
         if is_as_requested or (printed == family and not quotes_the_slip) {
-          expect entry.statuses() == "done"
+          expect statuses_in(entry) == "done"
         }
       }
 
@@ -2514,16 +2557,16 @@ test "closing a correction makes just its change, whatever slip is beside it" (s
     faulty = slipped_beside(family, own, slips, edit rng)
     var entry = Entry(family.join(""))
     entry.take_proof(faulty.join(""), 1)
-    id = entry.ask_among(edit rng, faulty, own, own + 1, to)
+    id = ask_among(edit entry, edit rng, faulty, own, own + 1, to)
     if rng.below(3) == 0 {
-      _ = entry.ask(entry.printed, "")
+      _ = ask_in(edit entry, entry.printed, "")
       _ = entry.uphold(id, 1)
     }
 
     right = with_clause(family, own, to)
-    expect entry.after(with_clause(faulty, own, to)) == "done"
-    expect entry.collation.agreed() == right and entry.changes() != ""
-    _ = entry.after(right)
+    expect after_proof(edit entry, with_clause(faulty, own, to)) == "done"
+    expect entry.collation.agreed() == right and changes_in(entry) != ""
+    entry.take_proof(right, 1)
     expect entry.collation.agreed() == right
   }
 }
@@ -2540,19 +2583,20 @@ test "a new name that quotes one side of a gap goes on that side, and replaces n
     entry.take_proof(head + tail, 1)
     right = if rng.below(2) == 0 {
       quoted = rng.choice([head, family[lost - 1]]) else ""
-      _ = entry.ask(quoted, quoted + new)
+      _ = ask_in(edit entry, quoted, quoted + new)
       head + new + family[lost] + tail
     } else {
       quoted = rng.choice([tail, family[lost + 1]]) else ""
-      _ = entry.ask(quoted, new + quoted)
+      _ = ask_in(edit entry, quoted, new + quoted)
       head + family[lost] + new + tail
     }
 
     if rng.below(2) == 0 {
-      expect entry.after(head + new + tail) == "done" and entry.collation.agreed() == right
+      expect after_proof(edit entry, head + new + tail) == "done"
+        and entry.collation.agreed() == right
     }
 
-    expect entry.after(right) == "done" and entry.changes() == ""
+    expect after_proof(edit entry, right) == "done" and changes_in(entry) == ""
   }
 }
 
@@ -2577,8 +2621,8 @@ test "mending one slip leaves the agreed text as it is, whatever other slip is b
     var entry = Entry(family.join(""))
     entry.take_proof(faulty.join(""), 1)
     mended = with_clause(faulty, own, family[own])
-    _ = entry.ask(entry.printed, mended)
-    expect entry.after(mended) == "done" and entry.collation.agreed() == family.join("")
+    _ = ask_in(edit entry, entry.printed, mended)
+    expect after_proof(edit entry, mended) == "done" and entry.collation.agreed() == family.join("")
   }
 }
 
@@ -2590,13 +2634,13 @@ test "two additions between the same two clauses wait, and can't be kept, whatev
     family = any_family(edit rng)
     (at, new) = (1 + rng.below(family.size - 1), newcomers(family, edit rng))
     var entry = Entry(family.join(""))
-    _ = entry.ask_among(edit rng, family, at, at, new[0])
+    _ = ask_among(edit entry, edit rng, family, at, at, new[0])
 
     // The second may be requested in a later proof.
     printed = family + [rng.choice(["", "某"]) else ""]
     entry.take_proof(printed.join(""), 1)
-    _ = entry.ask_among(edit rng, printed, at, at, new[1])
-    expect entry.statuses() == "waiting waiting"
+    _ = ask_among(edit entry, edit rng, printed, at, at, new[1])
+    expect statuses_in(entry) == "waiting waiting"
 
     set = rng.choice(["", new[0], new[1], new[0] + new[1]]) else ""
     entry.take_proof(family[..at].join("") + set + family[at..].join(""), 2)
@@ -2612,9 +2656,9 @@ test "additions with a clause between them don't wait, if each quotes its far ne
     family = any_family(edit rng)
     (at, new) = (1 + rng.below(family.size - 2), newcomers(family, edit rng))
     var entry = Entry(family.join(""))
-    _ = entry.ask(family[at - 1], family[at - 1] + new[0])
-    _ = entry.ask(family[at + 1], new[1] + family[at + 1])
-    expect entry.statuses() == "pending pending"
+    _ = ask_in(edit entry, family[at - 1], family[at - 1] + new[0])
+    _ = ask_in(edit entry, family[at + 1], new[1] + family[at + 1])
+    expect statuses_in(entry) == "pending pending"
   }
 }
 
@@ -2625,26 +2669,26 @@ test "a request that respells one son and adds another waits for an addition on 
     ("文华。>文华、文昌。", "pending pending"),
   )
   var entry = in_either_order("生子三：文富、文华。", ["文富>文福、文荣", other])
-  expect entry.statuses() == expected
+  expect statuses_in(entry) == expected
   if expected == "waiting waiting" { expect entry.keep([0, 1], 1) fails :same_place }
 }
 
 test "an addition waits for another that comes with a second change, or across a stray name" {
   var counted =
     in_either_order("生子二：文富、文华。", ["二：文富、>三：文富、文荣、", "文华>文容、文华"])
-  expect counted.statuses() == "waiting waiting"
+  expect statuses_in(counted) == "waiting waiting"
   expect counted.keep([0, 1], 1) fails :same_place
 
   var entry = Entry("生子三：文富、文华。")
-  _ = entry.after("生子三：文富、文贵、文华。")
-  for request in ["文富、>文富、文荣、", "文华>文容、文华"] { _ = entry.ask_for(request) }
-  expect entry.statuses() == "waiting waiting"
+  entry.take_proof("生子三：文富、文贵、文华。", 1)
+  for request in ["文富、>文富、文荣、", "文华>文容、文华"] { _ = ask_for(edit entry, request) }
+  expect statuses_in(entry) == "waiting waiting"
   expect entry.keep([1, 2], 1) fails :same_place
 }
 
 // Requests 1 and 2 add these at one place, each with any quotation.
-fn Entry.ask_for_both(edit self, edit rng: random.Rng, family: [Text], at: Int, new: [Text]) {
-  for each in new[..2] { _ = @ask_among(edit rng, family, at, at, each) }
+fn ask_for_both(edit entry: Entry, edit rng: random.Rng, family: [Text], at: Int, new: [Text]) {
+  for each in new[..2] { _ = ask_among(edit entry, edit rng, family, at, at, each) }
 }
 
 test "new wording for a disputed name changes no other, however much of it is quoted" (seed: Int) {
@@ -2653,7 +2697,7 @@ test "new wording for a disputed name changes no other, however much of it is qu
     family = any_family(edit rng)
     (at, new) = (1 + rng.below(family.size - 1), newcomers(family, edit rng))
     var entry = Entry(family.join(""))
-    entry.ask_for_both(edit rng, family, at, new)
+    ask_for_both(edit entry, edit rng, family, at, new)
     set = new[rng.below(2)]
     printed = family[..at] + [set] + family[at..]
     entry.take_proof(printed.join(""), 1)
@@ -2664,8 +2708,8 @@ test "new wording for a disputed name changes no other, however much of it is qu
     var from = copy set
     if rng.below(2) == 0 { _ = (from.pop(), to.pop()) }
     lead = rng.choice(["", family[at - 1]]) else ""
-    _ = entry.rule([1, 2], "{lead}{from}>{lead}{to}")
-    expect entry.after(right) == "done" and entry.collation.agreed() == right
+    _ = rule_in(edit entry, [1, 2], "{lead}{from}>{lead}{to}")
+    expect after_proof(edit entry, right) == "done" and entry.collation.agreed() == right
   }
 }
 
@@ -2676,25 +2720,26 @@ test "the printer pays to put back what it dropped, whatever other slip is besid
     var entry = Entry(family.join("") + "行二。")
     entry.take_proof(faulty.join("") + "行二。", 1)
     mended = with_clause(faulty, own, family[own])
-    expect entry.payer_for("{mended}行二。") == :printer
-    expect entry.payer_for("{mended}行三。") == :printer
-    expect entry.payer_for(faulty.join("") + "行三。") == :clan
+    expect payer_for(entry, "{mended}行二。") == :printer
+    expect payer_for(entry, "{mended}行三。") == :printer
+    expect payer_for(entry, faulty.join("") + "行三。") == :clan
   }
 }
 
 test "one of several like characters or clauses can be put back, but not added again" {
   (repeated, copies) = (each("九", "配李氏，"), each(3, 4, 30))
   var entry = Entry("始{repeated.repeat(copies)}终")
-  _ = entry.after("始{repeated.repeat(copies - 1)}终")
+  entry.take_proof("始{repeated.repeat(copies - 1)}终", 1)
   (old_wording, replacement) =
     each(("始{repeated}", "始{repeated}{repeated}"), ("{repeated}终", "{repeated}{repeated}终"))
-  expect entry.cause_of(old_wording, replacement) == :printer_error
-  expect entry.after("始{repeated.repeat(copies)}终") == "done" and entry.changes() == ""
-  expect entry.ask(old_wording, replacement) fails :already_printed
+  expect cause_of(edit entry, old_wording, replacement) == :printer_error
+  expect after_proof(edit entry, "始{repeated.repeat(copies)}终") == "done"
+    and changes_in(entry) == ""
+  expect ask_in(edit entry, old_wording, replacement) fails :already_printed
 }
 
 test "the clan pays to add a character that the printer dropped somewhere else" {
   var entry = Entry("配李氏，继配王，葬东山。")
-  _ = entry.after("配李，继配王，葬东山。")
-  expect entry.cause_of("王，", "王氏，") == :alteration
+  entry.take_proof("配李，继配王，葬东山。", 1)
+  expect cause_of(edit entry, "王，", "王氏，") == :alteration
 }

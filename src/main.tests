@@ -157,7 +157,7 @@ test "conflicting requests that come at once both wait, out of the printer's lis
 test "the list of corrections can have just the open ones, or just the others" {
   with_first_proof(full_entry, full_entry, () => {
     for written in ["德明>德鸣", "三年>五年", "李氏>季氏", "李氏>黎氏"] {
-      _ = ask_for(editor(), written)
+      _ = ask_as(editor(), written)
     }
 
     send_entry(2, "德鸣，生于光绪三年，配李氏，葬东山。")
@@ -458,7 +458,7 @@ test "two bills at once charge the clan once, and deleting that one frees its co
 
 test "a bill's totals are exact, and one that's deleted is gone and can be sent again" {
   with_first_proof("生于光绪三年，配李氏。", "生于光绪三年，配李氏。", () => {
-    for written in ["三年>五年", "李氏>季氏"] { _ = ask_for(editor(), written) }
+    for written in ["三年>五年", "李氏>季氏"] { _ = ask_as(editor(), written) }
     send_entry(2, "生于光绪五年，配季氏。")
     body = `{"number":"A-1","round":2,"lines":[`
       + `{"correction_id":1,"amount":0.1},{"correction_id":2,"amount":0.2}]}`
@@ -1008,7 +1008,7 @@ fn wordings_of(id: Int) -> Text {
   "{found.text_at("old_wording")}>{found.text_at("replacement")}"
 }
 
-fn ask_for(client: TestClient, written: Str) -> Int {
+fn ask_as(client: TestClient, written: Str) -> Int {
   Request { old_wording, replacement } = request_of(written)
   ask(client, "12-3", old_wording, replacement).int_at("id")
 }
@@ -1025,9 +1025,9 @@ fn with_two_sides(
   with_volume(["12-3={manuscript}"], (east, _) => {
     west = add_account("west", "branch")
     send_entry(1, first_proof)
-    if each(true, false) { return scene(east, ask_for(east, a), ask_for(west, b)) }
-    b_id = ask_for(west, b)
-    scene(east, ask_for(east, a), b_id)
+    if each(true, false) { return scene(east, ask_as(east, a), ask_as(west, b)) }
+    b_id = ask_as(west, b)
+    scene(east, ask_as(east, a), b_id)
   })
 }
 
@@ -1079,7 +1079,7 @@ test "two requests that quote a whole line are both kept, and go their own ways"
 
 test "kept corrections still wait for a rival that isn't named" {
   with_whole_lines((east, a, b) => {
-    third = ask_for(east, "李氏>黎氏")
+    third = ask_as(east, "李氏>黎氏")
     expect rule(editor(), [a, b]).status() == 201
     expect (wordings_of(a), wordings_of(b)) == (year_cut, wife_cut)
     expect statuses() == "waiting waiting waiting" and shown(third, "rulings") == "[]"
@@ -1103,10 +1103,10 @@ test "kept corrections that the proof has are done at once" {
 test "a kept correction that's done stays done, and isn't charged again" {
   with_volume(["12-3={full_entry}"], (east, press) => {
     send_entry(1, full_entry)
-    a = ask_for(east, "{full_entry}>{with_year}")
+    a = ask_as(east, "{full_entry}>{with_year}")
     send_entry(2, with_year)
     expect billed(2, [a]) == "alteration 5.00 0.00"
-    b = ask_for(add_account("west", "branch"), "李氏>季氏")
+    b = ask_as(add_account("west", "branch"), "李氏>季氏")
     expect statuses() == "done waiting"
 
     expect rule(editor(), [b, a]).status() == 201
@@ -1183,7 +1183,7 @@ test "new wording for a spoiled addition is the printer's, and leaves a misprint
     spoiled = "德鸣，配李氏。女一：英，适门。"
     right = "德鸣，配李氏。女一：淑英，适张门。"
     send_entry(2, spoiled)
-    b = ask_for(add_account("west", "branch"), "：英>：淑英")
+    b = ask_as(add_account("west", "branch"), "：英>：淑英")
     made = reword(editor(), [1, b], "{spoiled}>{right}").int_at("new_correction")
     expect shown(made, "payer") == `"printer"`
 
@@ -1215,7 +1215,7 @@ test "new wording for one side frees the other, which is done if it's printed" {
 test "a ruling that's refused leaves everything as it was" {
   twice = "德明，生于三年，卒于三年，配李氏。"
   with_two_sides(twice, twice, "生于三年>生于五年", "生于>诞于", (east, a, b) => {
-    c = ask_for(east, "李氏>季氏")
+    c = ask_as(east, "李氏>季氏")
     before = east.get("/volumes/1/corrections").body
     expect is_refused(rule(editor(), [a, b]), 409, "wording_ambiguous")
     expect is_refused(rule(editor(), [a, c]), 409, "no_conflict")
@@ -1238,7 +1238,7 @@ test "a ruling that's refused leaves everything as it was" {
 test "a ruling is saved whole or not at all, whatever fails" {
   set_time_limit(5m)
   with_volume(["12-3={couple}"], (east, _) => {
-    ids = ["李氏。>李氏。女一。", "李氏。>李氏。葬东山。"].map(request => ask_for(east, request))
+    ids = ["李氏。>李氏。女一。", "李氏。>李氏。葬东山。"].map(request => ask_as(east, request))
     _ = simulate(() => reword(editor(), ids, "李氏。>李氏。女一。葬东山。"))
     wait(10s)  // A write goes on after its client is cut off.
     saved = east.get("/volumes/1/rulings").int_at("items.size")
@@ -1747,7 +1747,7 @@ test "new wording for a disputed son leaves the next name whole" {
 test "the printer pays to put back a character beside a doubled clause, and the clan for the rest" {
   with_first_proof(wives, "配李，继配王氏，继配王氏，葬东山。", () => {
     for written in ["配李，>配李氏，", "继配王氏，继配王氏，>继配王氏，", "东山>西山"] {
-      _ = ask_for(editor(), written)
+      _ = ask_as(editor(), written)
     }
 
     send_entry(2, "配李氏，继配王氏，葬西山。")
