@@ -1,20 +1,20 @@
+// The helpers for trying one entry in memory, and the tests that mix every kind of step. Each
+// rule's own tests are in tests/.
 import json
 import random
 import ./charges
 import ./correction { request_of }
 import ./model { Four, Model, Seen, Step, Subject, Three }
-
-// Its corrections are numbered from 1.
-fn ask_in(edit entry: Entry, old_wording: Str, replacement: Str) -> Int {
-  id = (entry.corrections.last()?.id else 0) + 1
-  entry.request(id, Request { old_wording, replacement })
+import ./tests/drawn {
+  Dispute, Edit, Mend, Slip, any_clauses, any_dispute, any_edit, any_family, any_mend, any_text,
+  ask_among, ask_anything, disputed, free_disputed, like_clauses, misprinted, newcomers,
+  slipped_beside, with_clause, with_worked_in,
 }
 
-fn statuses_in(entry: Entry) -> Text { entry.corrections.map(each => each.status.name).join(" ") }
-
-fn after_proof(edit entry: Entry, proof_text: Str) -> Text {
-  entry.take_proof(proof_text, 1)
-  statuses_in(entry)
+// Its corrections are numbered from 1.
+pub fn ask_in(edit entry: Entry, old_wording: Str, replacement: Str) -> Int {
+  id = (entry.corrections.last()?.id else 0) + 1
+  entry.request(id, Request { old_wording, replacement })
 }
 
 fn ask_for(edit entry: Entry, written: Str) -> Int {
@@ -28,10 +28,108 @@ fn entry_with(manuscript: Str, requests: [Str]) -> Entry {
   entry
 }
 
+// Makes the requests in either order, each with its position as its id.
+fn in_either_order(manuscript: Str, requests: [Str]) -> Entry {
+  var entry = Entry(manuscript), ids = List.filled_by(requests.size, id => id)
+  if each(false, true) { ids.reverse() }
+  for id in ids { _ = entry.request(id, request_of(requests[id])) }
+  entry.corrections.sort_by(each => each.id)
+  entry
+}
+
+fn after_proof(edit entry: Entry, proof_text: Str) -> Text {
+  entry.take_proof(proof_text, 1)
+  statuses_in(entry)
+}
+
+// Requests a correction, which the printer then gets right.
+fn carry_out(edit entry: Entry, old_wording: Str, replacement: Str) -> cause.Cause {
+  why = cause_of(edit entry, old_wording, replacement)
+  added = entry.corrections.last() else panic("one was just added")
+  if added.status == :waiting { _ = entry.uphold(added.id, 1) }
+  entry.take_proof(entry.printed.replace(old_wording, replacement), 1)
+  why
+}
+
+fn settle_conflicts(edit entry: Entry) {
+  while entry.corrections.find_where(each => each.status == :waiting) is some(at) {
+    _ = entry.uphold(entry.corrections[at].id, 1)
+  }
+}
+
+fn accept_all(edit entry: Entry) {
+  while entry.unrequested_changes().first() is some(change) { entry.accept(change) }
+}
+
+// The new correction's id is one more than the last one's.
+fn rule_in(edit entry: Entry, ids: [Int], request: Str) -> Correction {
+  id = (entry.corrections.last()?.id else 0) + 1
+  _ = entry.reword(ids, id, request_of(request), 1)
+  entry.corrections.last() else panic("one was just added")
+}
+
+// Has the printer carry out the last correction, and nothing else. Returns the changes that are
+// left.
+fn changes_once_printed(edit entry: Entry) -> Text {
+  last = copy (entry.corrections.last() else panic("there's one"))
+  entry.take_proof(entry.printed.replace(last.request.old_wording, last.request.replacement), 1)
+  expect done_in(entry).has(last.id)
+  changes_in(entry)
+}
+
+// ## What an entry shows
+
+fn statuses_in(entry: Entry) -> Text { entry.corrections.map(each => each.status.name).join(" ") }
+
 fn done_in(entry: Entry) -> List<Int> { done_ids(entry.corrections) }
+
+fn changes_in(entry: Entry) -> Text {
+  entry.unrequested_changes().map(each => "{each.at}:{each.agreed}>{each.printed}").join(" ")
+}
+
+fn cause_of(edit entry: Entry, old_wording: Str, replacement: Str) -> cause.Cause {
+  id = ask_in(edit entry, old_wording, replacement)
+  (entry.corrections.first_where(each => each.id == id) else panic("it was added")).cause
+}
+
+fn rivals_of(entry: Entry, id: Int) -> List<Int> {
+  (entry.corrections.first_where(each => each.id == id) else panic("it's followed")).rivals.sorted()
+}
 
 // It fails as the request would be refused, if that has no place in the text.
 fn applied(text: Str, request: Request) -> Text { place(text, request).applied_to(text) }
+
+// What the claims take for granted, or say only of a new proof.
+fn expect_places_are_kept(entry: Entry) {
+  for each in entry.corrections {
+    core = entry.collation.span_of(each.id)
+    if each.status == :done { expect each.request.stands(entry.printed, core) }
+    for other in entry.corrections {
+      expect each.rivals.has(other.id) == other.rivals.has(each.id)
+    }
+
+    expect each.rivals.all(id => id != each.id and entry.corrections.any(other => other.id == id))
+  }
+}
+
+// ## Disputes that several rules are tried on
+
+// The daughter's request is the first or the second, and the result has its id.
+fn disputed_daughter(edit entry: Entry) -> Int {
+  is_first = each(true, false)
+  if not is_first { _ = ask_in(edit entry, "李氏。", "李氏。葬东山。") }
+  id = ask_in(edit entry, "李氏。", "李氏。女一：淑英，适张门。")
+  if is_first { _ = ask_in(edit entry, "李氏。", "李氏。葬东山。") }
+  id
+}
+
+// Two clauses wait for one place, and the proof is this.
+fn two_clauses(printed: Str) -> Entry {
+  var entry =
+    in_either_order("德明，配李氏。", ["李氏。>李氏。女一：淑英。", "李氏。>李氏。葬东山。"])
+  entry.take_proof(printed, 1)
+  entry
+}
 
 // ## Requests
 
@@ -256,14 +354,6 @@ test "a request to put back a dropped entry leaves nothing over" {
 
 // ## Unrequested changes
 
-fn changes_in(entry: Entry) -> Text {
-  entry.unrequested_changes().map(each => "{each.at}:{each.agreed}>{each.printed}").join(" ")
-}
-
-fn accept_all(edit entry: Entry) {
-  while entry.unrequested_changes().first() is some(change) { entry.accept(change) }
-}
-
 test "an unrequested change is reported in every proof until it's undone" {
   var entry = entry_with("王明生于光绪三年", ["三>五"])
   expect after_proof(edit entry, "玉明生于光绪五年卒") == "done"
@@ -315,11 +405,6 @@ test "an editor accepts one change, and then undoing it is a change" {
 
 // ## Causes
 
-fn cause_of(edit entry: Entry, old_wording: Str, replacement: Str) -> cause.Cause {
-  id = ask_in(edit entry, old_wording, replacement)
-  (entry.corrections.first_where(each => each.id == id) else panic("it was added")).cause
-}
-
 test "a printer's error stays the printer's, however many proofs it survives" {
   var entry = entry_with("王明生于光绪三年", ["三>五"])
   for text in ["玉明生于光绪三年", "玉明生于光绪五年", "玉明生于光绪五年"] {
@@ -352,15 +437,6 @@ fn spoiled_addition(text: Str) -> Entry {
   entry.take_proof("德明，配李氏。{text}", 1)
   _ = entry.reject(1, 1)
   entry
-}
-
-// Requests a correction, which the printer then gets right.
-fn carry_out(edit entry: Entry, old_wording: Str, replacement: Str) -> cause.Cause {
-  why = cause_of(edit entry, old_wording, replacement)
-  added = entry.corrections.last() else panic("one was just added")
-  if added.status == :waiting { _ = entry.uphold(added.id, 1) }
-  entry.take_proof(entry.printed.replace(old_wording, replacement), 1)
-  why
 }
 
 test "altering what the printer got right in an unclosed correction is the printer's, and stays so" {
@@ -478,6 +554,7 @@ test "accepting one change excuses no omission elsewhere" {
 // ## A correction that the printer spoils
 // No character occurs twice in these entries, so it's plain which were left out or left in.
 
+// No character occurs twice in these entries, so it's plain which were left out or left in.
 data Slot { char: Text, is_wanted: Bool, is_printed: Bool, is_in_correction: Bool }
 
 // An addition, a deletion or a replacement, with or without the rest of an entry around it.
@@ -814,60 +891,6 @@ test "a long dispute with rulings agrees with the model" (field: Four, moves: Li
 // ## Texts that are hard to align
 // These have only a few different characters, so nearly every place looks like another.
 
-fn any_text(edit rng: random.Rng, most: Int) -> Text {
-  var text = ""
-  for _ in 0..rng.below(most + 1) { text += ["一", "二", "十", "a"][rng.below(4)] }
-  text
-}
-
-data Edit { start: Int, end: Int, text: Text }
-
-fn any_edit(edit rng: random.Rng, text: Str) -> Edit {
-  size = text.char_count()
-  start = rng.below(size + 1)
-  end = start + rng.below(min(size - start, 2) + 1)
-  Edit {
-    start: text.first_chars(start).size,
-    end: text.first_chars(end).size,
-    text: any_text(edit rng, 2),
-  }
-}
-
-fn Edit.made_in(self, text: Str) -> Text { "{text[..@start]}{@text}{text[@end..]}" }
-
-// Asks for the edit, with a character or two quoted on each side.
-fn Edit.request_in(self, text: Str, edit rng: random.Rng) -> Request {
-  before = Text.from_chars(text[..@start].char_list().last_items(rng.below(3)))
-  after = text[@end..].first_chars(rng.below(3))
-  Request {
-    old_wording: "{before}{text[@start..@end]}{after}",
-    replacement: "{before}{@text}{after}",
-  }
-}
-
-// Requests some edit. It may be refused.
-fn ask_anything(edit entry: Entry, edit rng: random.Rng, id: Int) {
-  request = any_edit(edit rng, entry.printed).request_in(entry.printed, edit rng)
-  _ = entry.request(id, request) catch _ {}
-}
-
-fn settle_conflicts(edit entry: Entry) {
-  while entry.corrections.find_where(each => each.status == :waiting) is some(at) {
-    _ = entry.uphold(entry.corrections[at].id, 1)
-  }
-}
-
-fn with_worked_in(printed: Str, corrections: [Correction]) -> Text {
-  edits = corrections.filter(each => each.status != :done).map(each => {
-    start = wording.places(printed, each.request.old_wording)[0] + each.request.lead()
-    Edit { start, end: start + each.request.old_core().size, text: each.request.new_core() }
-  })
-
-  var text = copy printed
-  for each in edits.sorted_by(each => (-each.start, -each.end)) { text = each.made_in(text) }
-  text
-}
-
 test "a printer who does all that's asked is never faulted" (seed: Int) {
   var rng = random.new(seed)
   for _ in 0..20 {
@@ -901,19 +924,6 @@ test "a request is done by a proof that has just that, whatever errors came befo
     // By chance it can also be the agreed text with all of them made.
     is_all_right = done.size == open.size and entry.collation.agreed() == alone
     expect done == [chosen.id] or is_all_right
-  }
-}
-
-// What the claims take for granted, or say only of a new proof.
-fn expect_places_are_kept(entry: Entry) {
-  for each in entry.corrections {
-    core = entry.collation.span_of(each.id)
-    if each.status == :done { expect each.request.stands(entry.printed, core) }
-    for other in entry.corrections {
-      expect each.rivals.has(other.id) == other.rivals.has(each.id)
-    }
-
-    expect each.rivals.all(id => id != each.id and entry.corrections.any(other => other.id == id))
   }
 }
 
@@ -1002,52 +1012,6 @@ test "the printer pays to put a spoiled correction right, and then owes nothing"
 }
 
 // ## A request that's freed from waiting
-
-// An entry in which request 0 waits, among rivals that came before it or after it.
-data Dispute {
-  entry: Entry,
-  alone: Entry,  // The same entry, if that had been its only request.
-  right: Text,   // What it asks for.
-}
-
-fn any_dispute(edit rng: random.Rng, is_after_misprint: Bool) -> Dispute {
-  loop {
-    var entry = Entry(any_text(edit rng, 8))
-    if is_after_misprint { entry.take_proof(misprinted(entry, edit rng), 1) }
-
-    change = any_edit(edit rng, entry.printed)
-    request = change.request_in(entry.printed, edit rng)
-    var alone = copy entry
-    _ = alone.request(0, request) catch _ { continue }
-
-    var ids = List.filled_by(2 + rng.below(4), id => id)
-    rng.shuffle(edit ids)
-    for id in ids {
-      if id == 0 { _ = entry.request(0, request) } else { ask_anything(edit entry, edit rng, id) }
-    }
-
-    if entry.corrections.any(each => each.id == 0 and each.status == :waiting)
-        and entry.corrections.all(each => each.id == 0 or each.rivals.has(0)) {
-      return Dispute { right: change.made_in(entry.printed), entry, alone }
-    }
-  }
-}
-
-fn misprinted(entry: Entry, edit rng: random.Rng) -> Text {
-  any_edit(edit rng, entry.printed).made_in(entry.printed)
-}
-
-fn disputed(entry: Entry) -> Correction {
-  entry.corrections.first_where(each => each.id == 0) else panic("it's never set aside")
-}
-
-// Upholds request 0, or rejects its rivals one by one.
-fn free_disputed(edit entry: Entry, edit rng: random.Rng, round: Round) {
-  while rng.choice(disputed(entry).rivals) is some(rival) {
-    expect disputed(entry).status == :waiting
-    _ = if rng.below(2) == 0 { entry.uphold(0, round) } else { entry.reject(rival, round) }
-  }
-}
 
 test "a freed request is done if the proof is just what it asked for, whatever came before" (
   seed: Int,
@@ -1139,43 +1103,34 @@ test "a freed request is done if the proof has it, whatever else is requested" (
   }
 }
 
-// The daughter's request is the first or the second, and the result has its id.
-fn disputed_daughter(edit entry: Entry) -> Int {
-  is_first = each(true, false)
-  if not is_first { _ = ask_in(edit entry, "李氏。", "李氏。葬东山。") }
-  id = ask_in(edit entry, "李氏。", "李氏。女一：淑英，适张门。")
-  if is_first { _ = ask_in(edit entry, "李氏。", "李氏。葬东山。") }
-  id
-}
-
 test "wording that an editor accepted while it waited isn't added again when it's upheld" {
   var entry = Entry("德明，配李氏。")
-  daughter = disputed_daughter(edit entry)
+  daughter_id = disputed_daughter(edit entry)
   entry.take_proof("得明，配李氏。女一：淑英，适张门。", 1)
   entry.accept(entry.unrequested_changes()[1])
-  _ = entry.uphold(daughter, 1)
+  _ = entry.uphold(daughter_id, 1)
   expect statuses_in(entry) == "done" and changes_in(entry) == "0:德>得"
 }
 
 test "a request to change what's printed of one that waits is its rival, in either order" {
   var entry = Entry("德明，配李氏。")
-  daughter = disputed_daughter(edit entry)
+  daughter_id = disputed_daughter(edit entry)
   (printed, request) =
     each(("女一：淑英，适张门。", "女一>女二"), ("女一：英，适门。", "：英>：淑英"))
   entry.take_proof("德明，配李氏。{printed}", 1)
   _ = ask_for(edit entry, request)
-  expect entry.corrections[2].rivals.has(daughter)
+  expect entry.corrections[2].rivals.has(daughter_id)
   entry.take_proof("德明，配李氏。女一：淑英，适张门。", 1)
-  _ = entry.uphold(daughter, 1)
+  _ = entry.uphold(daughter_id, 1)
   expect statuses_in(entry) == "done" and changes_in(entry) == ""
 }
 
 test "a request to change what a waiting one quotes is its rival, though another is printed there" {
   var entry = Entry("德明，配李氏。")
-  daughter = disputed_daughter(edit entry)
+  daughter_id = disputed_daughter(edit entry)
   entry.take_proof("德明，配李氏。葬东山。", 1)
   _ = ask_in(edit entry, "李", "季")
-  expect entry.corrections[2].rivals.has(daughter)
+  expect entry.corrections[2].rivals.has(daughter_id)
 }
 
 test "mending an error that was there before a dispute is no conflict, even right beside it" {
@@ -1250,10 +1205,6 @@ fn any_later_request(text: Str, edit rng: random.Rng) -> Request {
       return request
     }
   }
-}
-
-fn rivals_of(entry: Entry, id: Int) -> List<Int> {
-  (entry.corrections.first_where(each => each.id == id) else panic("it's followed")).rivals.sorted()
 }
 
 // It's none if the request repeats the entry's only correction.
@@ -1367,40 +1318,6 @@ test "the order of rivals makes no difference to a later request" (seed: Int) {
 }
 
 // ## Clauses that look alike
-
-const like_clauses: List<Text> = [
-  "字子厚，", "号子厚，", "字东山，", "葬东山，", "配李氏，", "继配李氏，", "配王氏，",
-  "子一：文富，", "子二：文贵，", "女一：淑英，", "生于光绪三年，", "卒于光绪二十三年，", "早卒，",
-]
-
-// A name, and then from two to five different clauses.
-fn any_clauses(edit rng: random.Rng) -> List<Text> {
-  var clauses = copy like_clauses
-  rng.shuffle(edit clauses)
-  ["德明，"] + clauses[..2 + rng.below(4)]
-}
-
-// Asks to have `to` in place of the clauses from `start` to `end`, with any quotation that's
-// enough.
-fn ask_among(
-  edit entry: Entry,
-  edit rng: random.Rng,
-  clauses: [Text],
-  start: Int,
-  end: Int,
-  to: Str,
-) -> Int {
-  (head, tail) = (clauses[..start].join(""), clauses[end..].join(""))
-  loop {
-    before = Text.from_chars(head.char_list().last_items(rng.below(3) * rng.below(6)))
-    after = tail.first_chars(rng.below(3) * rng.below(6))
-    old_wording = "{before}{clauses[start..end].join("")}{after}"
-    return ask_in(edit entry, old_wording, "{before}{to}{after}") catch :wording_ambiguous
-        | :already_printed {
-      continue
-    }
-  }
-}
 
 test "a deletion is done only while its own clause is the one that's gone" (seed: Int) {
   var rng = random.new(seed)
@@ -1618,10 +1535,10 @@ test "accepting the loss of another copy of a character doesn't take it out twic
 
 test "a rival's addition that an editor accepted stays, beside the one that's upheld" {
   var entry = Entry("德明，配李氏。")
-  daughter = disputed_daughter(edit entry)
+  daughter_id = disputed_daughter(edit entry)
   entry.take_proof("德明，配李氏。葬东山。", 1)
   accept_all(edit entry)
-  _ = entry.uphold(daughter, 1)
+  _ = entry.uphold(daughter_id, 1)
   expect after_proof(edit entry, "德明，配李氏。女一：淑英，适张门。葬东山。") == "done"
   expect changes_in(entry) == ""
 }
@@ -1784,7 +1701,7 @@ test "whichever copy is corrected, the agreed text gains just that change" (seed
 }
 
 test "the agreed text gains just the change, whatever the copies have in common with their neighbors" {
-  sons = "子一：文富，子一：文富，子二：文贵，"
+  doubled = "子一：文富，子一：文富，子二：文贵，"
   manuscript = "德明，子一：文富，子二：文贵，"
   (request, clause) = each(
     ("，子一：文富，子二>，女一：文富，子二", "女一：文富，"),
@@ -1794,7 +1711,7 @@ test "the agreed text gains just the change, whatever the copies have in common 
     ("富，子一>富公，子一", "子一：文富公，"),
     ("明，子一：文富，>明，子一：文富，早卒，", "子一：文富，早卒，"),
   )
-  expect agreed_after(manuscript, "德明，{sons}", request) == "德明，{clause}子二：文贵，"
+  expect agreed_after(manuscript, "德明，{doubled}", request) == "德明，{clause}子二：文贵，"
 }
 
 test "a second copy that stands for what the printer dropped is no spare" {
@@ -1901,15 +1818,6 @@ test "an entry is deleted by requests that cover all of it, as it's agreed or as
 
 fn wordings_in(entry: Entry) -> Text {
   entry.corrections.map(each => "{each.request.old_wording}>{each.request.replacement}").join(" ")
-}
-
-// Makes the requests in either order, each with its position as its id.
-fn in_either_order(manuscript: Str, requests: [Str]) -> Entry {
-  var entry = Entry(manuscript), ids = List.filled_by(requests.size, id => id)
-  if each(false, true) { ids.reverse() }
-  for id in ids { _ = entry.request(id, request_of(requests[id])) }
-  entry.corrections.sort_by(each => each.id)
-  entry
 }
 
 test "a kept correction's quotation stops just short of the nearest other change on each side" {
@@ -2149,13 +2057,6 @@ test "two changes that cancel out aren't kept, since no proof could show them" {
 
 // ## A ruling in new wording
 
-// The new correction's id is one more than the last one's.
-fn rule_in(edit entry: Entry, ids: [Int], request: Str) -> Correction {
-  id = (entry.corrections.last()?.id else 0) + 1
-  _ = entry.reword(ids, id, request_of(request), 1)
-  entry.corrections.last() else panic("one was just added")
-}
-
 test "new wording may replace one correction that had no rival, and conflicts as any request does" {
   var entry = entry_with("光绪三年", ["三>五", "光>同"])
   expect rule_in(edit entry, [1], "三>五").status == :pending
@@ -2170,23 +2071,6 @@ test "the clan doesn't pay again for work that the printer spoiled or lost, in a
 
   wanted = "德明，配李氏。女一：淑英。{each("", "葬东山。")}"
   expect rule_in(edit entry, [1], "{entry.printed}>{wanted}").cause == :printer_error
-}
-
-// Has the printer carry out the last correction, and nothing else. Returns the changes that are
-// left.
-fn changes_once_printed(edit entry: Entry) -> Text {
-  last = copy (entry.corrections.last() else panic("there's one"))
-  entry.take_proof(entry.printed.replace(last.request.old_wording, last.request.replacement), 1)
-  expect done_in(entry).has(last.id)
-  changes_in(entry)
-}
-
-// Two clauses wait for one place, and the proof is this.
-fn two_clauses(printed: Str) -> Entry {
-  var entry =
-    in_either_order("德明，配李氏。", ["李氏。>李氏。女一：淑英。", "李氏。>李氏。葬东山。"])
-  entry.take_proof(printed, 1)
-  entry
 }
 
 test "new wording settles only as much of a place as it quotes" {
@@ -2446,65 +2330,6 @@ test "the printer pays to make good its work, through any rulings that mend some
 // ## A slip beside a correction
 // Each entry is a list of names or clauses, with their marks, and no two are the same.
 
-fn any_family(edit rng: random.Rng) -> List<Text> {
-  if rng.below(2) == 0 {
-    var sons: List<Text> = ["文富、", "文贵、", "文华、", "文昌、", "文盛、"]
-    rng.shuffle(edit sons)
-    return ["生子："] + sons[..3 + rng.below(3)] + ["文兴。"]
-  }
-
-  var clauses: List<Text> = [
-    "字子厚，", "号东山，", "配李氏，", "继配王氏，", "生于光绪三年，", "卒于民国五年，", "早卒，",
-  ]
-  rng.shuffle(edit clauses)
-  clauses[..4 + rng.below(3)] + ["葬东山。"]
-}
-
-// Some that the family doesn't have. They may begin as its own do.
-fn newcomers(family: [Text], edit rng: random.Rng) -> List<Text> {
-  var new: List<Text> = if family[0] == "生子：" {
-    ["文荣、", "文容、", "文达、", "永康、"]
-  } else {
-    ["继配张氏，", "配陈氏，", "生于同治九年，", "无出，"]
-  }
-
-  rng.shuffle(edit new)
-  new
-}
-
-type Slip = doubled | stray | swapped | misprinted | shortened | dropped
-
-// Returns a name or a clause as the printer sets it. No slip touches its mark but the last.
-fn Slip.made_in(self, clause: Str, stray: Str, edit rng: random.Rng) -> Text {
-  var chars = clause.char_list()
-  match self {
-    :doubled => return clause + clause
-    :stray => return if rng.below(2) == 0 { stray + clause } else { clause + stray }
-    :swapped => {
-      at = rng.below(chars.size - 2)
-      chars.swap(at, at + 1)
-    }
-    :misprinted => chars[rng.below(chars.size - 1)] = '某'
-    :shortened => _ = chars.remove(rng.below(chars.size - 1))
-    :dropped => return ""
-  }
-
-  Text.from_chars(chars)
-}
-
-// Returns the family with one of these slips in a neighbor of the clause at `own`.
-fn slipped_beside(family: [Text], own: Int, slips: [Slip], edit rng: random.Rng) -> List<Text> {
-  var printed = copy family
-  at = if own == 0 or rng.below(2) == 0 { own + 1 } else { own - 1 }
-  slip = rng.choice(slips) else panic("there's one")
-  printed[at] = slip.made_in(family[at], newcomers(family, edit rng)[0], edit rng)
-  printed
-}
-
-fn with_clause(clauses: [Text], at: Int, clause: Str) -> Text {
-  clauses[..at].join("") + clause + clauses[at + 1..].join("")
-}
-
 test "no slip beside the clan's own wording makes a difference to deleting it" (seed: Int) {
   var rng = random.new(seed)
   for _ in 0..20 {
@@ -2598,17 +2423,6 @@ test "a new name that quotes one side of a gap goes on that side, and replaces n
 
     expect after_proof(edit entry, right) == "done" and changes_in(entry) == ""
   }
-}
-
-// The printer has made one slip at `own` and another beside it, and the first is to be mended.
-data Mend { family: List<Text>, faulty: List<Text>, own: Int }
-
-fn any_mend(slips: [Slip], edit rng: random.Rng) -> Mend {
-  family = any_family(edit rng)
-  own = 1 + rng.below(family.size - 2)
-  var faulty = slipped_beside(family, own, [:doubled, :stray, :swapped, :misprinted], edit rng)
-  faulty[own] = (rng.choice(slips) else panic("there's one")).made_in(family[own], "", edit rng)
-  Mend { family, faulty, own }
 }
 
 test "mending one slip leaves the agreed text as it is, whatever other slip is beside it" (

@@ -1,4 +1,5 @@
-// These tests run the real server beside an empty database, on a simulated network and clock.
+// The helpers for running the real server beside an empty database, on a simulated network and
+// clock, and the tests that cover all of it. Each rule's own tests are in tests/.
 import error
 import json { Json }
 import keys { FakeKeys }
@@ -18,11 +19,16 @@ with scenarios
 
 const admin_token: Str = "the admin's token for tests"
 
-// The test database accepts any client, so its password is empty.
-with Keys, KeyChecks =
-  FakeKeys.with_keys([("DATABASE_URL", "".bytes), ("ADMIN_TOKEN", admin_token.bytes)])
+// Runs the server on a database that has had these migrations, and then these rows put in it. The
+// test database accepts any client, so its password is empty.
+fn with_saved(steps: [db.Step], inserts: [Sql], scene: fn()) {
+  with Keys, KeyChecks =
+      FakeKeys.with_keys([("DATABASE_URL", "".bytes), ("ADMIN_TOKEN", admin_token.bytes)]) {
+    test_db.run(main, steps, inserts: inserts, scene)
+  }
+}
 
-fn with_server(scene: fn()) { test_db.run(main, database.Migrations.steps, scene) }
+fn with_server(scene: fn()) { with_saved(database.Migrations.steps, [], scene) }
 
 fn with_token(name: Str, token: Str) -> TestClient {
   as_user(name).with_header("authorization", "Bearer {token}")
@@ -37,9 +43,231 @@ fn add_account(name: Str, role: Str) -> TestClient {
   with_token(name, editor().post("/accounts/{id}/token", "").text_at("token"))
 }
 
+// ## Reading a reply
+
 fn is_refused(reply: Reply, status: Int, code: Str) -> Bool {
   reply.status() == status and reply.text_at("code") == code
 }
+
+// The text of one field in each item of a list.
+fn column(reply: Reply, list: Str, field: Str) -> Text {
+  List.filled_by(reply.int_at("{list}.size"), at => reply.text_at("{list}.{at}.{field}")).join(" ")
+}
+
+fn read_list<T: Json + Owned>(reply: Reply, list: Str) -> List<T> {
+  json.decode<List<T>>(reply.json_at(list)) catch e { panic("{e}") }
+}
+
+fn totals(summary: Reply) -> List<Int> {
+  ["done", "partly_done", "missed", "reopened", "unrequested_changes"].map(
+    name => summary.int_at(name)
+  )
+}
+
+fn whose(correction: Reply) -> Text {
+  "{correction.text_at("cause")} {correction.text_at("payer")}"
+}
+
+const the_printers: Str = "printer_error printer"
+const the_clans: Str = "alteration clan"
+
+// A bill's reasons, the clan's total and the printer's.
+fn charges_on(added: Reply) -> Text {
+  totals_due = ["clan_total", "printer_total"].map(name => added.json_at(name))
+  "{column(added, "lines", "reason")} {totals_due.join(" ")}"
+}
+
+// ## Calls to volume 1
+
+// Each entry is written "key=text".
+fn entries_json(entries: [Str]) -> Text {
+  objects = entries.map(written => {
+    (key, text) = written.cut('=')
+    json.object().put("key", key).put("text", text else panic("an entry has an =")).finish()
+  })
+
+  "[{objects.join(",")}]"
+}
+
+fn post_volume(title: Str, entries: [Str]) -> Reply {
+  editor().post("/volumes", "\{\"title\":{json.quote(title)},\"entries\":{entries_json(entries)}}")
+}
+
+// Volume 1 has these entries, and the scene gets a branch and a printer.
+fn with_volume(entries: [Str], scene: fn(TestClient, TestClient)) {
+  with_server(() => {
+    expect post_volume("卷一", entries).status() == 201
+    scene(add_account("east", "branch"), add_account("press", "printer"))
+  })
+}
+
+fn ask(client: TestClient, key: Str, old_wording: Str, replacement: Str) -> Reply {
+  body =
+    json.object().put("entry", key).put("old_wording", old_wording).put("replacement", replacement)
+  client.post("/volumes/1/corrections", body.finish())
+}
+
+fn send_proof(client: TestClient, round: Int, entries: [Str]) -> Reply {
+  client.post("/volumes/1/proofs", "\{\"round\":{round},\"entries\":{entries_json(entries)}}")
+}
+
+// `partial` is that field's JSON.
+fn send_pages(client: TestClient, round: Int, entries: [Str], partial: Str = "true") -> Reply {
+  client.post(
+    "/volumes/1/proofs",
+    "\{\"round\":{round},\"partial\":{partial},\"entries\":{entries_json(entries)}}",
+  )
+}
+
+// Accepts the first change that's listed.
+fn accept_first(client: TestClient) -> Reply {
+  listed = editor().get("/volumes/1/changes")
+  body = "\{\"entry\":{listed.json_at("items.0.entry")},\"change\":{listed.json_at("items.0.changes.0")}}"
+  client.post("/volumes/1/changes/accept", body)
+}
+
+fn upheld(id: Int) -> Text {
+  editor().post("/corrections/{id}/uphold", "").text_at("status")
+}
+
+fn rule(client: TestClient, ids: [Int]) -> Reply {
+  body = json.object().put("corrections", ids.map(id => id)).put("note", "两房都对")
+  client.post("/volumes/1/rulings", body.finish())
+}
+
+fn reword(client: TestClient, ids: [Int], written: Str, note: Str = "两条都收") -> Reply {
+  Request { old_wording, replacement } = request_of(written)
+  body = json.object()
+    .put("corrections", ids.map(id => id))
+    .put("note", note)
+    .put("old_wording", old_wording)
+    .put("replacement", replacement)
+  client.post("/volumes/1/rulings", body.finish())
+}
+
+// Bills the same amount for each correction.
+fn bill(client: TestClient, number: Str, round: Int, ids: [Int], amount: Str = "2.50") -> Reply {
+  lines = ids.map(id => "\{\"correction_id\":{id},\"amount\":{amount}}").join(",")
+  client.post(
+    "/volumes/1/bills",
+    "\{\"number\":\"{number}\",\"round\":{round},\"lines\":[{lines}]}",
+  )
+}
+
+// Bills 5 for each correction.
+fn billed(round: Int, ids: [Int]) -> Text { charges_on(bill(editor(), "{round}", round, ids, "5")) }
+
+// ## What volume 1 shows
+
+fn statuses() -> Text {
+  column(editor().get("/volumes/1/corrections"), "items", "status")
+}
+
+fn status_of(id: Int) -> Text { editor().get("/corrections/{id}").text_at("status") }
+
+fn shown(id: Int, field: Str) -> Text { editor().get("/corrections/{id}").json_at(field) }
+
+fn agreed_text() -> Text { editor().get("/volumes/1/entries").text_at("items.0.agreed") }
+
+fn changed_entries() -> Text { column(editor().get("/volumes/1/changes"), "items", "entry") }
+
+fn is_ready() -> Bool { editor().get("/volumes/1").json_at("ready") == "true" }
+
+fn unproofed(volume: Int = 1) -> Int {
+  editor().get("/volumes/{volume}").int_at("unproofed_entries")
+}
+
+// ## A volume whose one entry is "12-3"
+
+const couple: Str = "德明，配李氏。"
+
+const sons: Str = "生子三：文富、文贵、文华。"
+const two_sons: Str = "生子三：文富、文华。"
+const wives: Str = "配李氏，继配王氏，葬东山。"
+
+const full_entry: Str = "德明，生于光绪三年，配李氏，葬东山。"
+const with_year: Str = "德明，生于光绪五年，配李氏，葬东山。"
+const with_wife: Str = "德明，生于光绪三年，配季氏，葬东山。"
+
+fn send_entry(round: Int, text: Str) {
+  expect send_proof(editor(), round, ["12-3={text}"]).status() == 201
+}
+
+fn request(old_wording: Str, replacement: Str) -> Reply {
+  ask(editor(), "12-3", old_wording, replacement)
+}
+
+fn ask_as(client: TestClient, written: Str) -> Int {
+  Request { old_wording, replacement } = request_of(written)
+  ask(client, "12-3", old_wording, replacement).int_at("id")
+}
+
+fn with_first_proof(manuscript: Str, first_proof: Str, scene: fn()) {
+  with_volume(["12-3={manuscript}"], (_, _) => {
+    send_entry(1, first_proof)
+    scene()
+  })
+}
+
+// Each is an entry's key, the old wording and the replacement.
+type Rival = (Str, Str, Str)
+
+const daughter: Rival = ("12-3", "李氏。", "李氏。女一：淑英。")
+const burial: Rival = ("12-3", "李氏。", "李氏。葬东山。")
+
+// Makes the requests after round 1, in each possible order. The scene gets their ids as they're
+// listed here.
+fn with_rivals(manuscript: Str, rivals: [Rival], scene: fn(TestClient, List<Int>)) {
+  var order = List<Int>()
+  for at in 0..rivals.size { order.insert(each(0..=at), at) }
+  with_volume([manuscript], (east, press) => {
+    _ = send_proof(press, 1, [manuscript])
+    var ids = List.filled(rivals.size, 0)
+    for at in order {
+      (key, old_wording, replacement) = rivals[at]
+      ids[at] = ask(east, key, old_wording, replacement).int_at("id")
+    }
+
+    scene(press, ids)
+  })
+}
+
+// After round 1, account 2 requests A and account 4 requests B, in either order. The scene gets the
+// first of those branches, and the two ids.
+fn with_two_sides(
+  manuscript: Str,
+  first_proof: Str,
+  a: Str,
+  b: Str,
+  scene: fn(TestClient, Int, Int),
+) {
+  with_volume(["12-3={manuscript}"], (east, _) => {
+    west = add_account("west", "branch")
+    send_entry(1, first_proof)
+    if each(true, false) { return scene(east, ask_as(east, a), ask_as(west, b)) }
+    b_id = ask_as(west, b)
+    scene(east, ask_as(east, a), b_id)
+  })
+}
+
+fn with_whole_lines(scene: fn(TestClient, Int, Int)) {
+  with_two_sides(
+    full_entry,
+    full_entry,
+    "{full_entry}>{with_year}",
+    "{full_entry}>{with_wife}",
+    scene,
+  )
+}
+
+// ## A volume of several entries
+
+const deming: Str = "12-1=德明，生于光绪三年。"
+const wenfu: Str = "12-2=文富，配李氏。"
+const wenfu_revised: Str = "12-2=文富，配季氏。"
+const wenhua: Str = "12-3=文华，葬东山。"
+
+fn ask_wife(client: TestClient) -> Int { ask(client, "12-2", "李氏", "季氏").int_at("id") }
 
 // ## Accounts
 
@@ -60,20 +288,6 @@ test "only editors hand out tokens, and a new token ends the last one" {
 }
 
 // ## Volumes
-
-// Each entry is written "key=text".
-fn entries_json(entries: [Str]) -> Text {
-  objects = entries.map(written => {
-    (key, text) = written.cut('=')
-    json.object().put("key", key).put("text", text else panic("an entry has an =")).finish()
-  })
-
-  "[{objects.join(",")}]"
-}
-
-fn post_volume(title: Str, entries: [Str]) -> Reply {
-  editor().post("/volumes", "\{\"title\":{json.quote(title)},\"entries\":{entries_json(entries)}}")
-}
 
 test "an editor adds a volume with its manuscript, which everyone can read" {
   with_server(() => {
@@ -100,29 +314,6 @@ test "a volume needs a title of its own, and entries that differ in their keys" 
 }
 
 // ## Corrections
-
-fn ask(client: TestClient, key: Str, old_wording: Str, replacement: Str) -> Reply {
-  body =
-    json.object().put("entry", key).put("old_wording", old_wording).put("replacement", replacement)
-  client.post("/volumes/1/corrections", body.finish())
-}
-
-// The text of one field in each item of a list.
-fn column(reply: Reply, list: Str, field: Str) -> Text {
-  List.filled_by(reply.int_at("{list}.size"), at => reply.text_at("{list}.{at}.{field}")).join(" ")
-}
-
-fn statuses() -> Text {
-  column(editor().get("/volumes/1/corrections"), "items", "status")
-}
-
-// Volume 1 has these entries, and the scene gets a branch and a printer.
-fn with_volume(entries: [Str], scene: fn(TestClient, TestClient)) {
-  with_server(() => {
-    expect post_volume("卷一", entries).status() == 201
-    scene(add_account("east", "branch"), add_account("press", "printer"))
-  })
-}
 
 test "a branch requests a correction, and the printer can only read it" {
   with_volume(["1=王明，子王明德"], (east, press) => {
@@ -169,16 +360,6 @@ test "the list of corrections can have just the open ones, or just the others" {
 }
 
 // ## Proofs
-
-fn send_proof(client: TestClient, round: Int, entries: [Str]) -> Reply {
-  client.post("/volumes/1/proofs", "\{\"round\":{round},\"entries\":{entries_json(entries)}}")
-}
-
-fn totals(summary: Reply) -> List<Int> {
-  ["done", "partly_done", "missed", "reopened", "unrequested_changes"].map(
-    name => summary.int_at(name)
-  )
-}
 
 test "each proof is checked against the corrections, and its findings are kept" {
   with_volume(["1=王明", "2=光绪三年二月", "3=配李氏", "4=子二", "5=女一"], (east, press) => {
@@ -281,15 +462,6 @@ test "when two editors uphold rivals at once, only one does" {
 
 // ## Unrequested changes
 
-// Accepts the first change that's listed.
-fn accept_first(client: TestClient) -> Reply {
-  listed = editor().get("/volumes/1/changes")
-  body = "\{\"entry\":{listed.json_at("items.0.entry")},\"change\":{listed.json_at("items.0.changes.0")}}"
-  client.post("/volumes/1/changes/accept", body)
-}
-
-fn changed_entries() -> Text { column(editor().get("/volumes/1/changes"), "items", "entry") }
-
 test "a change is listed until it's undone, accepted or covered by a correction" {
   with_volume(["1=生于", "2=王明", "3=王德", "4=王义"], (east, press) => {
     _ = send_proof(press, 1, ["1=生於", "2=玉明", "3=王得", "4=王义"])
@@ -320,8 +492,6 @@ test "the list of changes comes in pages, which skip the entries that have none"
 }
 
 // ## Readiness
-
-fn is_ready() -> Bool { editor().get("/volumes/1").json_at("ready") == "true" }
 
 test "a volume is ready once it has a proof with nothing left to do" {
   with_volume(["1=王明", "2=生于"], (east, press) => {
@@ -367,15 +537,6 @@ test "an error in the first proof is the printer's, and one in the manuscript th
     expect column(east.get("/volumes/1/corrections"), "items", "cause")
       == "printer_error alteration"
   })
-}
-
-// Bills the same amount for each correction.
-fn bill(client: TestClient, number: Str, round: Int, ids: [Int], amount: Str = "2.50") -> Reply {
-  lines = ids.map(id => "\{\"correction_id\":{id},\"amount\":{amount}}").join(",")
-  client.post(
-    "/volumes/1/bills",
-    "\{\"number\":\"{number}\",\"round\":{round},\"lines\":[{lines}]}",
-  )
 }
 
 // After round 2, correction 1 mends a printer's error, 2 is done, 3 is partly done and 4 is missed.
@@ -494,24 +655,6 @@ test "the database itself refuses a wrong charge to the clan" {
 }
 
 // ## What the printer left out of a correction, or left in
-
-const couple: Str = "德明，配李氏。"
-
-fn whose(correction: Reply) -> Text {
-  "{correction.text_at("cause")} {correction.text_at("payer")}"
-}
-
-const the_printers: Str = "printer_error printer"
-const the_clans: Str = "alteration clan"
-
-// A bill's reasons, the clan's total and the printer's.
-fn charges_on(added: Reply) -> Text {
-  totals_due = ["clan_total", "printer_total"].map(name => added.json_at(name))
-  "{column(added, "lines", "reason")} {totals_due.join(" ")}"
-}
-
-// Bills 5 for each correction.
-fn billed(round: Int, ids: [Int]) -> Text { charges_on(bill(editor(), "{round}", round, ids, "5")) }
 
 // After round 1, correction 1 adds a daughter.
 fn with_daughter(scene: fn(TestClient, TestClient)) {
@@ -642,7 +785,7 @@ const older_rows: Sql = """
   """
 
 test "the printer pays for what it left out before the service kept track of that" {
-  test_db.run(main, database.Migrations.steps[..10], inserts: [older_rows], () => {
+  with_saved(database.Migrations.steps[..10], [older_rows], () => {
     for key in ["open", "rejected", "superseded"] {
       expect whose(ask(editor(), key, "门", "门生子")) == the_clans
       expect whose(ask(editor(), key, "适门", "适张门")) == the_printers
@@ -654,35 +797,6 @@ test "the printer pays for what it left out before the service kept track of tha
 }
 
 // ## A request that's freed from waiting
-
-// Each is an entry's key, the old wording and the replacement.
-type Rival = (Str, Str, Str)
-
-const daughter: Rival = ("12-3", "李氏。", "李氏。女一：淑英。")
-const burial: Rival = ("12-3", "李氏。", "李氏。葬东山。")
-
-// Makes the requests after round 1, in each possible order. The scene gets their ids as they're
-// listed here.
-fn with_rivals(manuscript: Str, rivals: [Rival], scene: fn(TestClient, List<Int>)) {
-  var order = List<Int>()
-  for at in 0..rivals.size { order.insert(each(0..=at), at) }
-  with_volume([manuscript], (east, press) => {
-    _ = send_proof(press, 1, [manuscript])
-    var ids = List.filled(rivals.size, 0)
-    for at in order {
-      (key, old_wording, replacement) = rivals[at]
-      ids[at] = ask(east, key, old_wording, replacement).int_at("id")
-    }
-
-    scene(press, ids)
-  })
-}
-
-fn status_of(id: Int) -> Text { editor().get("/corrections/{id}").text_at("status") }
-
-fn upheld(id: Int) -> Text {
-  editor().post("/corrections/{id}/uphold", "").text_at("status")
-}
 
 test "an upheld addition that the proof has is done, and reopens only if it's lost" {
   with_rivals("12-3={couple}", [daughter, burial], (press, ids) => {
@@ -792,7 +906,7 @@ const older_rivals: Sql = """
   """
 
 test "a request that an earlier build left waiting is done if the proof has it exactly" {
-  test_db.run(main, database.Migrations.steps, inserts: [older_rivals], () => {
+  with_saved(database.Migrations.steps, [older_rivals], () => {
     expect upheld(1) == "done" and upheld(3) == "pending"
     expect column(editor().get("/volumes/1/entries"), "items", "agreed")
       == "配李氏。 配李氏。女一。"
@@ -800,16 +914,6 @@ test "a request that an earlier build left waiting is done if the proof has it e
 }
 
 // ## Wording that the printer doubled
-
-fn send_entry(round: Int, text: Str) {
-  expect send_proof(editor(), round, ["12-3={text}"]).status() == 201
-}
-
-fn request(old_wording: Str, replacement: Str) -> Reply {
-  ask(editor(), "12-3", old_wording, replacement)
-}
-
-fn agreed_text() -> Text { editor().get("/volumes/1/entries").text_at("items.0.agreed") }
 
 const altered: Str = "德明，生于光绪三年，配王氏，葬东山。"
 const second_altered: Str = "德明，生于光绪三年，配李氏，配王氏，葬东山。"
@@ -880,7 +984,7 @@ const older_doubling: Sql = """
 
 test "a correction to one copy that an earlier build left open closes in the same way" {
   printed = each("配李氏，配王氏，葬", "配王氏，葬")
-  test_db.run(main, database.Migrations.steps, inserts: [older_doubling], () => {
+  with_saved(database.Migrations.steps, [older_doubling], () => {
     send_entry(2, printed)
     expect statuses() == "done" and agreed_text() == "配王氏，葬"
   })
@@ -957,7 +1061,7 @@ const older_misprints: Sql = """
   """
 
 test "the printer pays for the wrong characters that it set before the service noted those" {
-  test_db.run(main, database.Migrations.steps[..11], inserts: [older_misprints], () => {
+  with_saved(database.Migrations.steps[..11], [older_misprints], () => {
     expect whose(ask(editor(), "rejected", "配", "娶")) == the_clans
     expect whose(ask(editor(), "rejected", "永明", "永铭")) == the_printers
     expect whose(ask(editor(), "accepted", "永明", "永铭")) == the_clans
@@ -996,57 +1100,14 @@ test "a rival that's printed counts as done, and the other as replacing it" {
 
 // ## Rulings
 
-fn rule(client: TestClient, ids: [Int]) -> Reply {
-  body = json.object().put("corrections", ids.map(id => id)).put("note", "两房都对")
-  client.post("/volumes/1/rulings", body.finish())
-}
-
-fn shown(id: Int, field: Str) -> Text { editor().get("/corrections/{id}").json_at(field) }
-
 fn wordings_of(id: Int) -> Text {
   found = editor().get("/corrections/{id}")
   "{found.text_at("old_wording")}>{found.text_at("replacement")}"
 }
 
-fn ask_as(client: TestClient, written: Str) -> Int {
-  Request { old_wording, replacement } = request_of(written)
-  ask(client, "12-3", old_wording, replacement).int_at("id")
-}
-
-// After round 1, account 2 requests A and account 4 requests B, in either order. The scene gets the
-// first of those branches, and the two ids.
-fn with_two_sides(
-  manuscript: Str,
-  first_proof: Str,
-  a: Str,
-  b: Str,
-  scene: fn(TestClient, Int, Int),
-) {
-  with_volume(["12-3={manuscript}"], (east, _) => {
-    west = add_account("west", "branch")
-    send_entry(1, first_proof)
-    if each(true, false) { return scene(east, ask_as(east, a), ask_as(west, b)) }
-    b_id = ask_as(west, b)
-    scene(east, ask_as(east, a), b_id)
-  })
-}
-
-const full_entry: Str = "德明，生于光绪三年，配李氏，葬东山。"
-const with_year: Str = "德明，生于光绪五年，配李氏，葬东山。"
-const with_wife: Str = "德明，生于光绪三年，配季氏，葬东山。"
 const with_both: Str = "德明，生于光绪五年，配季氏，葬东山。"
 const year_cut: Str = "德明，生于光绪三年，配>德明，生于光绪五年，配"
 const wife_cut: Str = "年，配李氏，葬东山。>年，配季氏，葬东山。"
-
-fn with_whole_lines(scene: fn(TestClient, Int, Int)) {
-  with_two_sides(
-    full_entry,
-    full_entry,
-    "{full_entry}>{with_year}",
-    "{full_entry}>{with_wife}",
-    scene,
-  )
-}
 
 test "two requests that quote a whole line are both kept, and go their own ways" {
   with_whole_lines((east, a, b) => {
@@ -1129,16 +1190,6 @@ test "an alteration and the mend of a misprint that it quotes are kept, with the
     expect statuses() == "done done" and is_ready()
     expect billed(2, [a, b]) == "alteration printer_error 5.00 5.00"
   })
-}
-
-fn reword(client: TestClient, ids: [Int], written: Str, note: Str = "两条都收") -> Reply {
-  Request { old_wording, replacement } = request_of(written)
-  body = json.object()
-    .put("corrections", ids.map(id => id))
-    .put("note", note)
-    .put("old_wording", old_wording)
-    .put("replacement", replacement)
-  client.post("/volumes/1/rulings", body.finish())
 }
 
 fn with_two_clauses(scene: fn(TestClient, Int, Int)) {
@@ -1308,7 +1359,7 @@ test "when a ruling and another decision come at once, only one takes effect" {
 }
 
 test "corrections that an earlier build left waiting can be kept" {
-  test_db.run(main, database.Migrations.steps[..12], inserts: [older_rivals], () => {
+  with_saved(database.Migrations.steps[..12], [older_rivals], () => {
     expect shown(1, "rulings") == "[]"
     expect is_refused(rule(editor(), each([1, 2], [3, 4])), 409, "same_place")
     wife = ask(editor(), "exact", "氏。女", "氏，女").int_at("id")
@@ -1320,19 +1371,7 @@ test "corrections that an earlier build left waiting can be kept" {
 
 // ## Partial proofs
 
-// `partial` is that field's JSON.
-fn send_pages(client: TestClient, round: Int, entries: [Str], partial: Str = "true") -> Reply {
-  client.post(
-    "/volumes/1/proofs",
-    "\{\"round\":{round},\"partial\":{partial},\"entries\":{entries_json(entries)}}",
-  )
-}
-
-const deming: Str = "12-1=德明，生于光绪三年。"
 const deming_revised: Str = "12-1=德明，生于光绪五年。"
-const wenfu: Str = "12-2=文富，配李氏。"
-const wenfu_revised: Str = "12-2=文富，配季氏。"
-const wenhua: Str = "12-3=文华，葬东山。"
 
 // Round 1 is a whole proof of the manuscript, with this for its second entry.
 fn with_three_entries(second: Str, scene: fn(TestClient, TestClient)) {
@@ -1343,8 +1382,6 @@ fn with_three_entries(second: Str, scene: fn(TestClient, TestClient)) {
 }
 
 fn ask_year(client: TestClient) -> Int { ask(client, "12-1", "三年", "五年").int_at("id") }
-
-fn ask_wife(client: TestClient) -> Int { ask(client, "12-2", "李氏", "季氏").int_at("id") }
 
 fn found_in(round: Int) -> Text {
   column(editor().get("/volumes/1/proofs/{round}/findings"), "items", "entry")
@@ -1575,23 +1612,12 @@ const older_proof: Sql = """
   """
 
 test "a proof that an earlier build saved isn't partial" {
-  test_db.run(main, database.Migrations.steps[..13], inserts: [older_proof], () => {
+  with_saved(database.Migrations.steps[..13], [older_proof], () => {
     expect editor().get("/volumes/1/proofs").json_at("items.0.partial") == "false"
   })
 }
 
 // ## A deletion beside a slip
-
-const sons: Str = "生子三：文富、文贵、文华。"
-const two_sons: Str = "生子三：文富、文华。"
-const wives: Str = "配李氏，继配王氏，葬东山。"
-
-fn with_first_proof(manuscript: Str, first_proof: Str, scene: fn()) {
-  with_volume(["12-3={manuscript}"], (_, _) => {
-    send_entry(1, first_proof)
-    scene()
-  })
-}
 
 test "a deletion beside a doubling, a swap or a stray name is done only while its wording is gone" {
   (manuscript, faulty, deleted, right) = each(
@@ -1676,7 +1702,7 @@ const older_cuts: Sql = """
   """
 
 test "corrections beside a slip that an earlier build left open close in the same way" {
-  test_db.run(main, database.Migrations.steps[..14], inserts: [older_cuts], () => {
+  with_saved(database.Migrations.steps[..14], [older_cuts], () => {
     _ = send_proof(editor(), 2, ["1=文富、文贵、文华。", "2=文富、文荣、文华。"])
     expect statuses() == "missed done"
     _ = send_proof(editor(), 3, ["1=文富、文华。", "2=文富、文荣、文贵、文华。"])
@@ -1773,10 +1799,6 @@ test "putting back a character like the one before it is taken, and is the print
 
 // ## Entries that have never been in type
 
-fn unproofed(volume: Int = 1) -> Int {
-  editor().get("/volumes/{volume}").int_at("unproofed_entries")
-}
-
 test "a volume isn't ready until each of its manuscript's entries has been in a proof" {
   with_volume([deming, wenfu, wenhua], (_, press) => {
     _ = send_pages(press, 1, [deming])
@@ -1862,7 +1884,7 @@ const older_volumes: Sql = """
   """
 
 test "a saved volume with no whole proof starts with every entry counted" {
-  test_db.run(main, database.Migrations.steps[..14], inserts: [older_volumes], () => {
+  with_saved(database.Migrations.steps[..14], [older_volumes], () => {
     expect [1, 2, 3].map(id => unproofed(id)) == [2, 0, 2]
     expect [0, 1, 2].map(at => editor().get("/volumes").json_at("items.{at}.ready"))
       == ["false", "true", "false"]
@@ -1877,10 +1899,6 @@ const bystander: Str = "2=文华"
 
 // Entry "1" of volume 1. Its other entry is always printed as it's agreed.
 data Served { east: TestClient, press: TestClient, bills: Int = 0 }
-
-fn read_list<T: Json + Owned>(reply: Reply, list: Str) -> List<T> {
-  json.decode<List<T>>(reply.json_at(list)) catch e { panic("{e}") }
-}
 
 data ShownCorrection is Json { id: Int, status: Status, reopened: Bool, payer: Payer }
 data ShownLine is Json { payer: Payer }
