@@ -7,8 +7,8 @@ import ./correction { request_of }
 import ./model { Four, Model, Seen, Step, Subject, Three }
 import ./tests/drawn {
   Dispute, Edit, Mend, Slip, any_clauses, any_dispute, any_edit, any_family, any_mend, any_text,
-  ask_among, ask_anything, disputed, free_disputed, like_clauses, misprinted, newcomers,
-  slipped_beside, with_clause, with_worked_in,
+  ask_among, ask_anything, disputed, free_disputed, misprinted, newcomers, slipped_beside,
+  with_clause, with_worked_in,
 }
 
 // Its corrections are numbered from 1.
@@ -22,7 +22,7 @@ fn ask_for(edit entry: Entry, written: Str) -> Int {
   ask_in(edit entry, old_wording, replacement)
 }
 
-fn entry_with(manuscript: Str, requests: [Str]) -> Entry {
+pub fn entry_with(manuscript: Str, requests: [Str]) -> Entry {
   var entry = Entry(manuscript)
   for request in requests { _ = ask_for(edit entry, request) }
   entry
@@ -37,7 +37,7 @@ fn in_either_order(manuscript: Str, requests: [Str]) -> Entry {
   entry
 }
 
-fn after_proof(edit entry: Entry, proof_text: Str) -> Text {
+pub fn after_proof(edit entry: Entry, proof_text: Str) -> Text {
   entry.take_proof(proof_text, 1)
   statuses_in(entry)
 }
@@ -51,13 +51,13 @@ fn carry_out(edit entry: Entry, old_wording: Str, replacement: Str) -> cause.Cau
   why
 }
 
-fn settle_conflicts(edit entry: Entry) {
+pub fn settle_conflicts(edit entry: Entry) {
   while entry.corrections.find_where(each => each.status == :waiting) is some(at) {
     _ = entry.uphold(entry.corrections[at].id, 1)
   }
 }
 
-fn accept_all(edit entry: Entry) {
+pub fn accept_all(edit entry: Entry) {
   while entry.unrequested_changes().first() is some(change) { entry.accept(change) }
 }
 
@@ -79,11 +79,13 @@ fn changes_once_printed(edit entry: Entry) -> Text {
 
 // ## What an entry shows
 
-fn statuses_in(entry: Entry) -> Text { entry.corrections.map(each => each.status.name).join(" ") }
+pub fn statuses_in(entry: Entry) -> Text {
+  entry.corrections.map(each => each.status.name).join(" ")
+}
 
 fn done_in(entry: Entry) -> List<Int> { done_ids(entry.corrections) }
 
-fn changes_in(entry: Entry) -> Text {
+pub fn changes_in(entry: Entry) -> Text {
   entry.unrequested_changes().map(each => "{each.at}:{each.agreed}>{each.printed}").join(" ")
 }
 
@@ -215,44 +217,6 @@ test "an error beside a correction isn't counted against it when another is mend
   dropped.take_proof("得明，李氏。", 1)
   _ = ask_in(edit dropped, "李", "季")
   expect after_proof(edit dropped, "得明，配季氏。") == "done" and changes_in(dropped) == "0:德>得"
-}
-
-test "a deletion is lost when its wording comes back, even if a rival asks for that" {
-  var entry = entry_with("德明，字子厚，配李氏。", ["字子厚，>"])
-  entry.take_proof("德明，配李氏。", 1)
-  _ = ask_in(edit entry, "明，", "明，字子厚，")
-  expect after_proof(edit entry, "德明，字子厚，配李氏。") == "waiting waiting"
-  _ = entry.uphold(2, 1)
-  expect statuses_in(entry) == "done" and changes_in(entry) == ""
-}
-
-test "a deletion is missed if the printer takes out the clause beside it instead" {
-  var entry = entry_with("德明，子一：文富，子二：文贵，配李氏。", [
-    each("子一：文富，>", "明，子一：文富，>明，"),
-  ])
-  expect after_proof(edit entry, "德明，子一：文富，配李氏。") == "missed"
-    and changes_in(entry) == "9:子二：文贵，>"
-  expect entry.corrections[0].worked_in is none
-
-  // It reopens for the same slip.
-  expect after_proof(edit entry, "德明，子二：文贵，配李氏。") == "done"
-  expect after_proof(edit entry, "德明，子一：文富，配李氏。") == "missed"
-}
-
-test "deleting one of two like clauses is missed while both are there" {
-  var entry = entry_with("德明，配李氏，配李氏，葬东山。", ["明，配李氏，>明，"])
-  expect after_proof(edit entry, "德明，配李氏，配李氏。") == "missed"
-  expect after_proof(edit entry, "得明，配李氏，葬东山。") == "done"
-}
-
-test "a whole entry can be added, dropped by mistake, and deleted" {
-  var entry = entry_with("", [">王明"])
-  expect after_proof(edit entry, "王明") == "done"
-  expect after_proof(edit entry, "") == "missed"
-  expect after_proof(edit entry, "王明") == "done"
-
-  var doubled = entry_with("王明", ["王明>"])
-  expect after_proof(edit doubled, "王明") == "missed" and after_proof(edit doubled, "") == "done"
 }
 
 // ## Conflicts
@@ -1319,93 +1283,6 @@ test "the order of rivals makes no difference to a later request" (seed: Int) {
 
 // ## Clauses that look alike
 
-test "a deletion is done only while its own clause is the one that's gone" (seed: Int) {
-  var rng = random.new(seed)
-  for _ in 0..20 {
-    clauses = any_clauses(edit rng)
-    own = 1 + rng.below(clauses.size - 1)
-    var entry = Entry(clauses.join(""))
-    _ = ask_among(edit entry, edit rng, clauses, own, own + 1, "")
-    old_wording = copy entry.corrections[0].request.old_wording
-    if rng.below(2) == 0 {
-      _ = ask_among(edit entry, edit rng, clauses, own, own + 1, "某某，")
-    }
-
-    for round in 1..=3 {
-      gone = 1 + rng.below(clauses.size - 1)
-      entry.take_proof(with_clause(clauses, gone, ""), round)
-      settle_conflicts(edit entry)
-      is_done = statuses_in(entry) == "done"
-      if gone == own { expect is_done }
-      if entry.printed.count(old_wording) > with_clause(clauses, own, "").count(old_wording) {
-        expect not is_done
-      }
-    }
-  }
-}
-
-test "no deletion is done or charged while its clause is printed, whichever others are gone" (
-  seed: Int,
-) {
-  var rng = random.new(seed)
-  for _ in 0..20 {
-    // No clause here is part of another.
-    var clauses = like_clauses.filter(clause => clause != "继配李氏，")
-    rng.shuffle(edit clauses)
-    clauses = ["德明，"] + clauses[..4 + rng.below(4)]
-    var entry = Entry(clauses.join("")), deleted = Map<Int, Text>()
-    for at in 1..clauses.size {
-      if rng.below(2) == 0 { continue }
-      deleted[ask_among(edit entry, edit rng, clauses, at, at + 1, "")] = clauses[at]
-    }
-
-    for round in 1..=2 {
-      printed = clauses.filter(clause => clause == "德明，" or rng.below(2) == 0)
-      before = copy entry
-      entry.take_proof(printed.join(""), round)
-      settle_conflicts(edit entry)
-      for each in entry.corrections {
-        if not printed.has(deleted[each.id]) { continue }
-        expect each.status is :missed | :pending
-        expect before.corrections.any(was => was.id == each.id and was.worked_in == each.worked_in)
-      }
-    }
-  }
-}
-
-test "a deletion isn't done while the printer has its wording elsewhere, unless that's wanted" {
-  var moved = entry_with("德明，字子厚，生于光绪三年，配李氏。", ["字子厚，>"])
-  if each(false, true) {
-    expect after_proof(edit moved, "德明，生于光绪三年，配李氏。") == "done"
-  }
-
-  text = "德明，生于光绪三年，配李氏。字子厚，"
-  expect after_proof(edit moved, text) == "missed" and changes_in(moved) == "14:>字子厚，"
-  accept_all(edit moved)
-  expect after_proof(edit moved, text) == "done" and changes_in(moved) == ""
-
-  var asked = entry_with("德明，字子厚，生于光绪三年，配李氏。", ["字子厚，>", "氏。>氏。字子厚，"])
-  is_disputed = each(false, true)
-  if is_disputed { _ = ask_in(edit asked, "氏。", "氏。葬东山。") }
-  expect after_proof(edit asked, text)
-    == if is_disputed { "done waiting waiting" } else { "done done" }
-}
-
-test "a deletion goes by its own place if what it quotes tells the copies apart" {
-  var entry = entry_with("德明，字子厚，生于光绪三年，配李氏。", ["明，字子厚，生>明，生"])
-  expect after_proof(edit entry, "德明，字子厚生于光绪三年，配李氏。") == "partly_done"
-  expect after_proof(edit entry, "德明，生于光绪三年，配李氏。字子厚，") == "done"
-}
-
-test "a freed deletion keeps its own wording, though the clause beside it has gone" {
-  var entry = entry_with("德明，号子厚，早卒，字东山，字子厚，", [
-    "号子厚，早卒>早卒", "号子厚，早卒，字东山，>号子厚，字东山，", "字东山，>", "字子厚，>",
-  ])
-  entry.take_proof("德明，早卒，字东山，", 1)
-  _ = entry.uphold(1, 1)
-  expect statuses_in(entry) == "done pending done" and changes_in(entry) == ""
-}
-
 test "a request conflicts with the waiting ones whose quoted characters it changes, whichever is printed" (
   seed: Int,
 ) {
@@ -1774,44 +1651,6 @@ test "whatever comes between, the same proof gives a correction the same status 
 
     expect after_proof(edit entry, made) == "done" and entry.collation.agreed() == agreed
   }
-}
-
-// ## An entry that's left out
-
-test "leaving an entry out is no work on any correction, unless that was asked for" (seed: Int) {
-  var rng = random.new(seed)
-  for _ in 0..20 {
-    clauses = any_clauses(edit rng)
-    var entry = Entry(clauses.join(""))
-    if rng.below(2) == 0 { entry.take_proof(clauses.join("") + "某", 1) }
-    for _ in 0..=rng.below(3) {
-      start = 1 + rng.below(clauses.size - 1)
-      _ = ask_among(
-        edit entry,
-        edit rng,
-        clauses,
-        start,
-        start + 1,
-        rng.choice(["", "某某，"]) else "",
-      )
-    }
-
-    for round in 2..=3 {
-      entry.take_proof("", round)
-      settle_conflicts(edit entry)
-      expect entry.corrections.all(each => each.status.is_open and each.worked_in is none)
-      expect entry.collation.agreed() == clauses.join("")
-    }
-  }
-}
-
-test "an entry is deleted by requests that cover all of it, as it's agreed or as it's printed" {
-  var entry = Entry("德明，配李氏。")
-  (printed, first) =
-    each(("德明，配李氏。", "德明，"), ("明，配李氏。", "明，"), ("某德明，配李氏。", "德明，"))
-  entry.take_proof(printed, 1)
-  for old_wording in [first, "配李氏。"] { _ = ask_in(edit entry, old_wording, "") }
-  for _ in 0..2 { expect after_proof(edit entry, "") == "done done" }
 }
 
 // ## A ruling that keeps corrections
@@ -2329,42 +2168,6 @@ test "the printer pays to make good its work, through any rulings that mend some
 
 // ## A slip beside a correction
 // Each entry is a list of names or clauses, with their marks, and no two are the same.
-
-test "no slip beside the clan's own wording makes a difference to deleting it" (seed: Int) {
-  var rng = random.new(seed)
-  for _ in 0..20 {
-    family = any_family(edit rng)
-    own = rng.below(family.size - 2) + (if family[0] == "生子：" { 1 } else { 0 })
-    slips: List<Slip> = [:doubled, :stray, :swapped]
-    faulty = slipped_beside(family, own, slips, edit rng)
-    var entry = Entry(family.join(""))
-    entry.take_proof(faulty.join(""), 1)
-    _ = ask_among(edit entry, edit rng, faulty, own, own + 1, "")
-    quotes_the_slip = not family.join("").contains(entry.corrections[0].request.old_wording)
-
-    for round in 2..=4 {
-      before = copy entry.corrections[0]
-      printed = rng.choice([faulty, family, slipped_beside(family, own, slips, edit rng)]) else []
-      if rng.below(2) == 0 {
-        entry.take_proof(printed.join(""), round)
-        expect statuses_in(entry) == "missed" and entry.corrections[0].worked_in == before.worked_in
-      } else {
-        is_as_requested = printed == faulty and before.status == :pending
-        entry.take_proof(with_clause(printed, own, ""), round)
-        if is_as_requested or (printed == family and not quotes_the_slip) {
-          expect statuses_in(entry) == "done"
-        }
-      }
-
-      expect entry.collation.agreed()
-        == if entry.corrections[0].has_closed {
-          with_clause(family, own, "")
-        } else {
-          family.join("")
-        }
-    }
-  }
-}
 
 test "closing a correction makes just its change, whatever slip is beside it" (seed: Int) {
   var rng = random.new(seed)

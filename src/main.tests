@@ -21,7 +21,7 @@ const admin_token: Str = "the admin's token for tests"
 
 // Runs the server on a database that has had these migrations, and then these rows put in it. The
 // test database accepts any client, so its password is empty.
-fn with_saved(steps: [db.Step], inserts: [Sql], scene: fn()) {
+pub fn with_saved(steps: [db.Step], inserts: [Sql], scene: fn()) {
   with Keys, KeyChecks =
       FakeKeys.with_keys([("DATABASE_URL", "".bytes), ("ADMIN_TOKEN", admin_token.bytes)]) {
     test_db.run(main, steps, inserts: inserts, scene)
@@ -34,7 +34,7 @@ fn with_token(name: Str, token: Str) -> TestClient {
   as_user(name).with_header("authorization", "Bearer {token}")
 }
 
-fn editor() -> TestClient { with_token("admin", admin_token) }
+pub fn editor() -> TestClient { with_token("admin", admin_token) }
 
 fn add_account(name: Str, role: Str) -> TestClient {
   id = editor()
@@ -45,12 +45,12 @@ fn add_account(name: Str, role: Str) -> TestClient {
 
 // ## Reading a reply
 
-fn is_refused(reply: Reply, status: Int, code: Str) -> Bool {
+pub fn is_refused(reply: Reply, status: Int, code: Str) -> Bool {
   reply.status() == status and reply.text_at("code") == code
 }
 
 // The text of one field in each item of a list.
-fn column(reply: Reply, list: Str, field: Str) -> Text {
+pub fn column(reply: Reply, list: Str, field: Str) -> Text {
   List.filled_by(reply.int_at("{list}.size"), at => reply.text_at("{list}.{at}.{field}")).join(" ")
 }
 
@@ -64,12 +64,12 @@ fn totals(summary: Reply) -> List<Int> {
   )
 }
 
-fn whose(correction: Reply) -> Text {
+pub fn whose(correction: Reply) -> Text {
   "{correction.text_at("cause")} {correction.text_at("payer")}"
 }
 
-const the_printers: Str = "printer_error printer"
-const the_clans: Str = "alteration clan"
+pub const the_printers: Str = "printer_error printer"
+pub const the_clans: Str = "alteration clan"
 
 // A bill's reasons, the clan's total and the printer's.
 fn charges_on(added: Reply) -> Text {
@@ -94,25 +94,25 @@ fn post_volume(title: Str, entries: [Str]) -> Reply {
 }
 
 // Volume 1 has these entries, and the scene gets a branch and a printer.
-fn with_volume(entries: [Str], scene: fn(TestClient, TestClient)) {
+pub fn with_volume(entries: [Str], scene: fn(TestClient, TestClient)) {
   with_server(() => {
     expect post_volume("卷一", entries).status() == 201
     scene(add_account("east", "branch"), add_account("press", "printer"))
   })
 }
 
-fn ask(client: TestClient, key: Str, old_wording: Str, replacement: Str) -> Reply {
+pub fn ask(client: TestClient, key: Str, old_wording: Str, replacement: Str) -> Reply {
   body =
     json.object().put("entry", key).put("old_wording", old_wording).put("replacement", replacement)
   client.post("/volumes/1/corrections", body.finish())
 }
 
-fn send_proof(client: TestClient, round: Int, entries: [Str]) -> Reply {
+pub fn send_proof(client: TestClient, round: Int, entries: [Str]) -> Reply {
   client.post("/volumes/1/proofs", "\{\"round\":{round},\"entries\":{entries_json(entries)}}")
 }
 
 // `partial` is that field's JSON.
-fn send_pages(client: TestClient, round: Int, entries: [Str], partial: Str = "true") -> Reply {
+pub fn send_pages(client: TestClient, round: Int, entries: [Str], partial: Str = "true") -> Reply {
   client.post(
     "/volumes/1/proofs",
     "\{\"round\":{round},\"partial\":{partial},\"entries\":{entries_json(entries)}}",
@@ -126,11 +126,11 @@ fn accept_first(client: TestClient) -> Reply {
   client.post("/volumes/1/changes/accept", body)
 }
 
-fn upheld(id: Int) -> Text {
+pub fn upheld(id: Int) -> Text {
   editor().post("/corrections/{id}/uphold", "").text_at("status")
 }
 
-fn rule(client: TestClient, ids: [Int]) -> Reply {
+pub fn rule(client: TestClient, ids: [Int]) -> Reply {
   body = json.object().put("corrections", ids.map(id => id)).put("note", "两房都对")
   client.post("/volumes/1/rulings", body.finish())
 }
@@ -155,25 +155,27 @@ fn bill(client: TestClient, number: Str, round: Int, ids: [Int], amount: Str = "
 }
 
 // Bills 5 for each correction.
-fn billed(round: Int, ids: [Int]) -> Text { charges_on(bill(editor(), "{round}", round, ids, "5")) }
+pub fn billed(round: Int, ids: [Int]) -> Text {
+  charges_on(bill(editor(), "{round}", round, ids, "5"))
+}
 
 // ## What volume 1 shows
 
-fn statuses() -> Text {
+pub fn statuses() -> Text {
   column(editor().get("/volumes/1/corrections"), "items", "status")
 }
 
-fn status_of(id: Int) -> Text { editor().get("/corrections/{id}").text_at("status") }
+pub fn status_of(id: Int) -> Text { editor().get("/corrections/{id}").text_at("status") }
 
-fn shown(id: Int, field: Str) -> Text { editor().get("/corrections/{id}").json_at(field) }
+pub fn shown(id: Int, field: Str) -> Text { editor().get("/corrections/{id}").json_at(field) }
 
-fn agreed_text() -> Text { editor().get("/volumes/1/entries").text_at("items.0.agreed") }
+pub fn agreed_text() -> Text { editor().get("/volumes/1/entries").text_at("items.0.agreed") }
 
 fn changed_entries() -> Text { column(editor().get("/volumes/1/changes"), "items", "entry") }
 
-fn is_ready() -> Bool { editor().get("/volumes/1").json_at("ready") == "true" }
+pub fn is_ready() -> Bool { editor().get("/volumes/1").json_at("ready") == "true" }
 
-fn unproofed(volume: Int = 1) -> Int {
+pub fn unproofed(volume: Int = 1) -> Int {
   editor().get("/volumes/{volume}").int_at("unproofed_entries")
 }
 
@@ -181,19 +183,19 @@ fn unproofed(volume: Int = 1) -> Int {
 
 const couple: Str = "德明，配李氏。"
 
-const sons: Str = "生子三：文富、文贵、文华。"
-const two_sons: Str = "生子三：文富、文华。"
-const wives: Str = "配李氏，继配王氏，葬东山。"
+pub const sons: Str = "生子三：文富、文贵、文华。"
+pub const two_sons: Str = "生子三：文富、文华。"
+pub const wives: Str = "配李氏，继配王氏，葬东山。"
 
 const full_entry: Str = "德明，生于光绪三年，配李氏，葬东山。"
 const with_year: Str = "德明，生于光绪五年，配李氏，葬东山。"
 const with_wife: Str = "德明，生于光绪三年，配季氏，葬东山。"
 
-fn send_entry(round: Int, text: Str) {
+pub fn send_entry(round: Int, text: Str) {
   expect send_proof(editor(), round, ["12-3={text}"]).status() == 201
 }
 
-fn request(old_wording: Str, replacement: Str) -> Reply {
+pub fn request(old_wording: Str, replacement: Str) -> Reply {
   ask(editor(), "12-3", old_wording, replacement)
 }
 
@@ -202,7 +204,7 @@ fn ask_as(client: TestClient, written: Str) -> Int {
   ask(client, "12-3", old_wording, replacement).int_at("id")
 }
 
-fn with_first_proof(manuscript: Str, first_proof: Str, scene: fn()) {
+pub fn with_first_proof(manuscript: Str, first_proof: Str, scene: fn()) {
   with_volume(["12-3={manuscript}"], (_, _) => {
     send_entry(1, first_proof)
     scene()
@@ -571,16 +573,6 @@ test "each line of a bill says who pays, and why" {
   })
 }
 
-test "the clan isn't charged for a deletion in a proof that leaves its entry out" {
-  with_volume(["1=德明，字子厚，配李氏。", "2=文富"], (east, press) => {
-    _ = ask(east, "1", "字子厚，", "")
-    _ = send_proof(press, 1, ["2=文富"])
-    expect statuses() == "missed" and billed(1, [1]) == "not_worked_in 0.00 5.00"
-    _ = send_proof(press, 2, ["1=德明，配李氏。", "2=文富"])
-    expect is_ready() and billed(2, [1]) == "alteration 5.00 0.00"
-  })
-}
-
 test "a bill has to be for the volume's own proofs and corrections" {
   with_second_proof((east, press) => {
     _ = post_volume("卷二", ["1=王明"])
@@ -750,52 +742,6 @@ test "the clan pays for an addition that was missed, rejected and requested agai
   })
 }
 
-// The rows that the build before "flag_forgotten_work" saved. In each entry the printer spoiled an
-// addition in round 1. That was then left open, rejected, superseded by a mend that closed in round
-// 2, or rejected with what was printed accepted.
-const older_rows: Sql = """
-  insert into volume (title, round) values ('卷一', 2);
-  insert into entry (volume_id, key, agreed, printed, unrequested_changes, passages) values
-    (1, 'open', '李氏。', '李氏。女英适门', 0, '\{"passages":[
-      \{"agreed":"李氏。","printed":"李氏。","marks":[]},
-      \{"agreed":"","printed":"女英适门","marks":[1]},
-      \{"agreed":"","printed":"","marks":[]}]}'),
-    (1, 'rejected', '李氏。', '李氏。女英适门', 1, '\{"passages":[
-      \{"agreed":"李氏。","printed":"李氏。女英适门","marks":[]}]}'),
-    (1, 'superseded', '李氏。淑', '李氏。女淑英适门', 2, '\{"passages":[
-      \{"agreed":"李氏。","printed":"李氏。女","marks":[]},
-      \{"agreed":"淑","printed":"淑","marks":[5]},
-      \{"agreed":"","printed":"英适门","marks":[]}]}'),
-    (1, 'accepted', '李氏。女英适门', '李氏。女英适门', 0, '\{"passages":[
-      \{"agreed":"李氏。女英适门","printed":"李氏。女英适门","marks":[]}]}');
-  insert into correction (
-    volume_id, entry, requested_by, old_wording, replacement, status, rivals, has_closed, worked_in, cause
-  ) values
-    (1, 'open', 1, '氏。', '氏。女淑英适张门', 'partly_done', '\{}', false, 1, 'alteration'),
-    (1, 'rejected', 1, '氏。', '氏。女淑英适张门', 'rejected', '\{}', false, 1, 'alteration'),
-    (1, 'superseded', 1, '氏。', '氏。女淑英适张门', 'superseded', '\{}', false, 1, 'alteration'),
-    (1, 'accepted', 1, '氏。', '氏。女淑英适张门', 'rejected', '\{}', false, 1, 'alteration'),
-    (1, 'superseded', 1, '女英', '女淑英', 'done', '\{}', true, 2, 'alteration');
-  insert into finding (volume_id, round, entry, finding)
-    select 1, 1, entry, jsonb_build_object(
-      'entry', entry, 'before', '李氏。', 'after', '李氏。女英适门', 'unrequested_changes', '[]'::jsonb,
-      'corrections', jsonb_build_array(
-        jsonb_build_object('id', id, 'status', 'partly_done', 'reopened', false)))
-    from correction where worked_in = 1
-  """
-
-test "the printer pays for what it left out before the service kept track of that" {
-  with_saved(database.Migrations.steps[..10], [older_rows], () => {
-    for key in ["open", "rejected", "superseded"] {
-      expect whose(ask(editor(), key, "门", "门生子")) == the_clans
-      expect whose(ask(editor(), key, "适门", "适张门")) == the_printers
-    }
-
-    expect whose(ask(editor(), "accepted", "适门", "适张门")) == the_clans
-    expect test_db.rows("select key from entry where has_forgotten_work").is_empty()
-  })
-}
-
 // ## A request that's freed from waiting
 
 test "an upheld addition that the proof has is done, and reopens only if it's lost" {
@@ -883,36 +829,6 @@ test "an upheld addition is pending if the proof has its rival" {
   })
 }
 
-// The build that kept no origins saved these. In each entry two additions wait, and the second
-// one's passage has what round 1 added. One entry has a misprint too.
-const older_rivals: Sql = """
-  insert into volume (title, round) values ('卷一', 1);
-  insert into entry (volume_id, key, agreed, printed, unrequested_changes, passages) values
-    (1, 'exact', '配李氏。', '妃李氏。女一。', 2, '\{"passages":[
-      \{"agreed":"配李氏。","printed":"妃李氏。","marks":[]},
-      \{"agreed":"","printed":"女一。","marks":[2]}, \{"agreed":"","printed":"","marks":[]},
-      \{"agreed":"","printed":"","marks":[1]}, \{"agreed":"","printed":"","marks":[]}]}'),
-    (1, 'both', '配李氏。', '配李氏。女一。早卒。', 1, '\{"passages":[
-      \{"agreed":"配李氏。","printed":"配李氏。","marks":[]},
-      \{"agreed":"","printed":"女一。早卒。","marks":[4]}, \{"agreed":"","printed":"","marks":[]},
-      \{"agreed":"","printed":"","marks":[3]}, \{"agreed":"","printed":"","marks":[]}]}');
-  insert into correction (
-    volume_id, entry, requested_by, old_wording, replacement, status, rivals, has_closed, cause
-  ) values
-    (1, 'exact', 1, '氏。', '氏。女一。', 'waiting', '\{2}', false, 'alteration'),
-    (1, 'exact', 1, '氏。', '氏。早卒。', 'waiting', '\{1}', false, 'alteration'),
-    (1, 'both', 1, '氏。', '氏。女一。', 'waiting', '\{4}', false, 'alteration'),
-    (1, 'both', 1, '氏。', '氏。早卒。', 'waiting', '\{3}', false, 'alteration')
-  """
-
-test "a request that an earlier build left waiting is done if the proof has it exactly" {
-  with_saved(database.Migrations.steps, [older_rivals], () => {
-    expect upheld(1) == "done" and upheld(3) == "pending"
-    expect column(editor().get("/volumes/1/entries"), "items", "agreed")
-      == "配李氏。 配李氏。女一。"
-  })
-}
-
 // ## Wording that the printer doubled
 
 const altered: Str = "德明，生于光绪三年，配王氏，葬东山。"
@@ -969,46 +885,6 @@ test "a correction that keeps nothing of one copy leaves the other as the clan's
   })
 }
 
-// The earlier build saved this for the request 李氏，葬 to 王氏，葬.
-const older_doubling: Sql = """
-  insert into volume (title, round) values ('卷一', 1);
-  insert into entry (volume_id, key, agreed, printed, unrequested_changes, passages) values
-    (1, '12-3', '配李氏，葬', '配李氏，配李氏，葬', 1, '\{"passages":[
-      \{"agreed":"配李","printed":"配李氏，配","marks":[]},
-      \{"agreed":"","printed":"李","marks":[1]},
-      \{"agreed":"氏，葬","printed":"氏，葬","marks":[]}]}');
-  insert into correction (
-    volume_id, entry, requested_by, old_wording, replacement, status, rivals, has_closed, cause
-  ) values (1, '12-3', 1, '李氏，葬', '王氏，葬', 'pending', '\{}', false, 'printer_error')
-  """
-
-test "a correction to one copy that an earlier build left open closes in the same way" {
-  printed = each("配李氏，配王氏，葬", "配王氏，葬")
-  with_saved(database.Migrations.steps, [older_doubling], () => {
-    send_entry(2, printed)
-    expect statuses() == "done" and agreed_text() == "配王氏，葬"
-  })
-}
-
-// ## A deletion whose wording is still printed
-
-test "deletions are missed, and not charged, if the printer takes out other clauses instead" {
-  manuscript = "德明，卒于光绪二十三年，早卒，字子厚，生于光绪三年，配李氏。"
-  with_volume(["12-3={manuscript}"], (_, _) => {
-    send_entry(1, manuscript)
-    for old_wording in ["卒于光绪二十三年，", "字子厚，"] { _ = request(old_wording, "") }
-    send_entry(2, "德明，卒于光绪二十三年，字子厚，配李氏。")
-    expect statuses() == "missed missed"
-    expect billed(2, [1, 2]) == "not_worked_in not_worked_in 0.00 10.00"
-    expect column(editor().get("/volumes/1/changes"), "items.0.changes", "agreed")
-      == "早卒， 生于光绪三年，"
-
-    send_entry(3, "德明，早卒，生于光绪三年，配李氏。")
-    expect statuses() == "done done" and is_ready()
-    expect billed(3, [1, 2]) == "alteration alteration 10.00 0.00"
-  })
-}
-
 // ## A place that's spoiled again and again
 
 // Each request is printed wrongly, and then rejected.
@@ -1036,36 +912,6 @@ test "the printer pays to replace its misprint, though that happens to be the ma
   with_volume(["12-3={couple}"], (_, _) => {
     spoil([("明", "铭𠮷", "德鸣"), ("鸣", "明", "德铭𠮷"), ("铭𠮷", "甲乙丙", "德明")])
     expect whose(request("明", "鸣")) == the_printers
-  })
-}
-
-// The build before "flag_forgotten_misprints" saved these. In each entry the printer set 德永铭 as
-// 德永 in round 2, and as 德永明 in round 3. That was rejected, and in one of them accepted.
-const older_misprints: Sql = """
-  insert into volume (title, round) values ('卷一', 3);
-  insert into entry (volume_id, key, agreed, printed, unrequested_changes, passages) values
-    (1, 'rejected', '德明，配', '德永明，配', 1, '\{"owed":"德名永明名，配","passages":[
-      \{"agreed":"德明，配","printed":"德永明，配","marks":[]}]}'),
-    (1, 'accepted', '德永明，配', '德永明，配', 0, '\{"passages":[
-      \{"agreed":"德永明，配","printed":"德永明，配","marks":[]}]}');
-  insert into correction (
-    volume_id, entry, requested_by, old_wording, replacement, status, rivals, has_closed, worked_in, cause
-  ) select 1, key, 1, '德铭', '德永铭', 'rejected', '\{}', false, 2, 'printer_error' from entry;
-  insert into finding (volume_id, round, entry, finding)
-    select 1, round, entry, jsonb_build_object(
-      'entry', entry, 'before', before, 'after', after, 'unrequested_changes', '[]'::jsonb,
-      'corrections', jsonb_build_array(
-        jsonb_build_object('id', id, 'status', 'partly_done', 'reopened', false)))
-    from correction,
-      (values (2, '德铭，配', '德永，配'), (3, '德永，配', '德永明，配')) as proofs (round, before, after)
-  """
-
-test "the printer pays for the wrong characters that it set before the service noted those" {
-  with_saved(database.Migrations.steps[..11], [older_misprints], () => {
-    expect whose(ask(editor(), "rejected", "配", "娶")) == the_clans
-    expect whose(ask(editor(), "rejected", "永明", "永铭")) == the_printers
-    expect whose(ask(editor(), "accepted", "永明", "永铭")) == the_clans
-    expect test_db.rows("select key from entry where has_forgotten_misprints").is_empty()
   })
 }
 
@@ -1358,17 +1204,6 @@ test "when a ruling and another decision come at once, only one takes effect" {
   })
 }
 
-test "corrections that an earlier build left waiting can be kept" {
-  with_saved(database.Migrations.steps[..12], [older_rivals], () => {
-    expect shown(1, "rulings") == "[]"
-    expect is_refused(rule(editor(), each([1, 2], [3, 4])), 409, "same_place")
-    wife = ask(editor(), "exact", "氏。女", "氏，女").int_at("id")
-    _ = editor().post("/corrections/2/reject", "")
-    expect rule(editor(), [1, wife]).status() == 201
-    expect (status_of(1), status_of(wife)) == ("done", "pending")
-  })
-}
-
 // ## Partial proofs
 
 const deming_revised: Str = "12-1=德明，生于光绪五年。"
@@ -1604,48 +1439,6 @@ test "a partial proof saves what a whole one would for its entries, and nothing 
   })
 }
 
-const older_proof: Sql = """
-  insert into volume (title, round) values ('卷一', 1);
-  insert into proof (
-    volume_id, round, done, partly_done, missed, waiting, reopened, unrequested_changes
-  ) values (1, 1, 0, 0, 0, 0, 0, 0)
-  """
-
-test "a proof that an earlier build saved isn't partial" {
-  with_saved(database.Migrations.steps[..13], [older_proof], () => {
-    expect editor().get("/volumes/1/proofs").json_at("items.0.partial") == "false"
-  })
-}
-
-// ## A deletion beside a slip
-
-test "a deletion beside a doubling, a swap or a stray name is done only while its wording is gone" {
-  (manuscript, faulty, deleted, right) = each(
-    (sons, "生子三：文富、文富、文贵、文华。", "文贵、", two_sons),
-    (wives, "配李氏，配继王氏，葬东山。", "配李氏，", "继配王氏，葬东山。"),
-    (sons, "生子三：文富、文贵、文荣、文华。", "文贵、", two_sons),
-  )
-  with_first_proof(manuscript, faulty, () => {
-    _ = request(deleted, "")
-    send_entry(2, manuscript)
-    expect statuses() == "missed" and not is_ready()
-    expect billed(2, [1]).ends_with(" 0.00 5.00")
-
-    send_entry(3, right)
-    expect statuses() == "done" and agreed_text() == right and is_ready()
-    send_entry(4, manuscript)
-    expect statuses() == "missed" and shown(1, "reopened") == "true" and not is_ready()
-  })
-}
-
-test "deleting a clause beside a doubled one leaves none of it in the agreed text" {
-  with_first_proof(wives, "配李氏，继配王氏，继配王氏，葬东山。", () => {
-    _ = request("配李氏，", "")
-    send_entry(2, "继配王氏，葬东山。")
-    expect statuses() == "done" and agreed_text() == "继配王氏，葬东山。" and is_ready()
-  })
-}
-
 // ## An addition beside a slip
 
 test "an addition beside a swap or a loss makes just its change, and the slip stays listed" {
@@ -1674,39 +1467,6 @@ test "an addition that quotes both sides of a gap replaces what was dropped ther
     _ = request("光绪年", "光绪五年")
     send_entry(2, "德明，字子厚，生于光绪五年。")
     expect statuses() == "done" and is_ready()
-  })
-}
-
-// An earlier build saved these. It took 文贵 in one entry for a second 文富, and let the addition
-// in the other replace him.
-const older_cuts: Sql = """
-  insert into volume (title, round) values ('卷一', 1);
-  insert into entry (volume_id, key, agreed, printed, unrequested_changes, passages) values
-    (1, '1', '文富、文贵、文华。', '文富、文富、文贵、文华。', 1, '\{"passages":[
-      \{"agreed":"文富、文贵、","printed":"文富、文富、","marks":[]},
-      \{"agreed":"","printed":"文贵、","marks":[1]},
-      \{"agreed":"文华。","printed":"文华。","marks":[]}],
-      "origins":[\{"printed":"文富、文富、文贵、文华。",
-        "places":[\{"id":1,"span":\{"start":18,"end":27},"agreed":""}]}]}'),
-    (1, '2', '文富、文贵、文华。', '文富、文华。', 0, '\{"passages":[
-      \{"agreed":"文富、","printed":"文富、","marks":[]},
-      \{"agreed":"文贵、","printed":"","marks":[2]},
-      \{"agreed":"文华。","printed":"文华。","marks":[]}],
-      "origins":[\{"printed":"文富、文华。",
-        "places":[\{"id":2,"span":\{"start":9,"end":9},"agreed":"文贵、"}]}]}');
-  insert into correction (
-    volume_id, entry, requested_by, old_wording, replacement, status, rivals, has_closed, cause
-  ) values
-    (1, '1', 1, '文贵、', '', 'pending', '\{}', false, 'printer_error'),
-    (1, '2', 1, '文富、', '文富、文荣、', 'pending', '\{}', false, 'printer_error')
-  """
-
-test "corrections beside a slip that an earlier build left open close in the same way" {
-  with_saved(database.Migrations.steps[..14], [older_cuts], () => {
-    _ = send_proof(editor(), 2, ["1=文富、文贵、文华。", "2=文富、文荣、文华。"])
-    expect statuses() == "missed done"
-    _ = send_proof(editor(), 3, ["1=文富、文华。", "2=文富、文荣、文贵、文华。"])
-    expect statuses() == "done done" and is_ready()
   })
 }
 
@@ -1868,28 +1628,6 @@ test "an entry that a request adds isn't one of the manuscript's" {
     expect ask(east, "12-3", "", "文华，葬东山。").status() == 201 and unproofed() == 2
     _ = send_pages(press, 1, [wenhua])
     expect statuses() == "done" and not is_ready() and unproofed() == 2
-  })
-}
-
-// The first has had a partial proof, the second a whole one too, and the third none.
-const older_volumes: Sql = """
-  insert into volume (title, round) values ('卷一', 1), ('卷二', 2), ('卷三', 0);
-  insert into entry (volume_id, key, agreed, printed, passages)
-    select id, key, '文华', '文华', '\{"passages":[\{"agreed":"文华","printed":"文华","marks":[]}]}'
-    from volume, unnest(array['1', '2']) as key;
-  insert into proof (
-    volume_id, round, partial, done, partly_done, missed, waiting, reopened, unrequested_changes
-  ) values
-    (1, 1, true, 0, 0, 0, 0, 0, 0), (2, 1, false, 0, 0, 0, 0, 0, 0), (2, 2, true, 0, 0, 0, 0, 0, 0)
-  """
-
-test "a saved volume with no whole proof starts with every entry counted" {
-  with_saved(database.Migrations.steps[..14], [older_volumes], () => {
-    expect [1, 2, 3].map(id => unproofed(id)) == [2, 0, 2]
-    expect [0, 1, 2].map(at => editor().get("/volumes").json_at("items.{at}.ready"))
-      == ["false", "true", "false"]
-    _ = send_pages(editor(), 2, ["1=文华", "2=文华"])
-    expect is_ready() and [1, 2, 3].map(id => unproofed(id)) == [0, 0, 2]
   })
 }
 
