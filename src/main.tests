@@ -1,6 +1,5 @@
 // The helpers for running the real server beside an empty database, on a simulated network and
 // clock, and the tests that cover all of it. Each rule's own tests are in tests/.
-import error
 import json { Json }
 import keys { FakeKeys }
 import sql
@@ -36,7 +35,7 @@ fn with_token(name: Str, token: Str) -> TestClient {
 
 pub fn editor() -> TestClient { with_token("admin", admin_token) }
 
-fn add_account(name: Str, role: Str) -> TestClient {
+pub fn add_account(name: Str, role: Str) -> TestClient {
   id = editor()
     .post("/accounts", json.object().put("name", name).put("role", role).finish())
     .int_at("id")
@@ -72,7 +71,7 @@ pub const the_printers: Str = "printer_error printer"
 pub const the_clans: Str = "alteration clan"
 
 // A bill's reasons, the clan's total and the printer's.
-fn charges_on(added: Reply) -> Text {
+pub fn charges_on(added: Reply) -> Text {
   totals_due = ["clan_total", "printer_total"].map(name => added.json_at(name))
   "{column(added, "lines", "reason")} {totals_due.join(" ")}"
 }
@@ -89,7 +88,7 @@ fn entries_json(entries: [Str]) -> Text {
   "[{objects.join(",")}]"
 }
 
-fn post_volume(title: Str, entries: [Str]) -> Reply {
+pub fn post_volume(title: Str, entries: [Str]) -> Reply {
   editor().post("/volumes", "\{\"title\":{json.quote(title)},\"entries\":{entries_json(entries)}}")
 }
 
@@ -135,7 +134,7 @@ pub fn rule(client: TestClient, ids: [Int]) -> Reply {
   client.post("/volumes/1/rulings", body.finish())
 }
 
-fn reword(client: TestClient, ids: [Int], written: Str, note: Str = "两条都收") -> Reply {
+pub fn reword(client: TestClient, ids: [Int], written: Str, note: Str = "两条都收") -> Reply {
   Request { old_wording, replacement } = request_of(written)
   body = json.object()
     .put("corrections", ids.map(id => id))
@@ -146,7 +145,13 @@ fn reword(client: TestClient, ids: [Int], written: Str, note: Str = "两条都�
 }
 
 // Bills the same amount for each correction.
-fn bill(client: TestClient, number: Str, round: Int, ids: [Int], amount: Str = "2.50") -> Reply {
+pub fn bill(
+  client: TestClient,
+  number: Str,
+  round: Int,
+  ids: [Int],
+  amount: Str = "2.50",
+) -> Reply {
   lines = ids.map(id => "\{\"correction_id\":{id},\"amount\":{amount}}").join(",")
   client.post(
     "/volumes/1/bills",
@@ -181,7 +186,7 @@ pub fn unproofed(volume: Int = 1) -> Int {
 
 // ## A volume whose one entry is "12-3"
 
-const couple: Str = "德明，配李氏。"
+pub const couple: Str = "德明，配李氏。"
 
 pub const sons: Str = "生子三：文富、文贵、文华。"
 pub const two_sons: Str = "生子三：文富、文华。"
@@ -199,7 +204,7 @@ pub fn request(old_wording: Str, replacement: Str) -> Reply {
   ask(editor(), "12-3", old_wording, replacement)
 }
 
-fn ask_as(client: TestClient, written: Str) -> Int {
+pub fn ask_as(client: TestClient, written: Str) -> Int {
   Request { old_wording, replacement } = request_of(written)
   ask(client, "12-3", old_wording, replacement).int_at("id")
 }
@@ -529,219 +534,6 @@ test "volumes don't affect each other" {
   })
 }
 
-// ## Who pays
-
-test "an error in the first proof is the printer's, and one in the manuscript the clan's" {
-  with_volume(["1=王明生于"], (east, press) => {
-    _ = send_proof(press, 1, ["1=玉明生于"])
-    expect ask(east, "1", "玉", "王").text_at("payer") == "printer"
-    expect ask(east, "1", "明", "鸣").text_at("payer") == "clan"
-    expect column(east.get("/volumes/1/corrections"), "items", "cause")
-      == "printer_error alteration"
-  })
-}
-
-// After round 2, correction 1 mends a printer's error, 2 is done, 3 is partly done and 4 is missed.
-fn with_second_proof(scene: fn(TestClient, TestClient)) {
-  with_volume(["1=王明生于光绪三年"], (east, press) => {
-    _ = send_proof(press, 1, ["1=玉明生于光绪三年"])
-    for (old_wording, replacement) in [("玉", "王"), ("明", "鸣"), ("光绪", "同治"), ("三", "五")] {
-      _ = ask(east, "1", old_wording, replacement)
-    }
-
-    _ = send_proof(press, 2, ["1=王鸣生于同绪三年"])
-    scene(east, press)
-  })
-}
-
-test "each line of a bill says who pays, and why" {
-  with_second_proof((east, press) => {
-    first = bill(press, "A", 2, [1, 2, 3, 4])
-    expect column(first, "lines", "reason") == "printer_error alteration alteration not_worked_in"
-    expect column(first, "lines", "payer") == "printer clan clan printer"
-    expect editor().get("/bills/{first.int_at("id")}").body == first.body
-
-    _ = send_proof(press, 3, ["1=王明生于同治五年"])
-    _ = send_proof(press, 4, ["1=王鸣生于同治五年"])
-    expect column(bill(press, "B", 3, [3, 4, 4]), "lines", "reason")
-      == "rework alteration already_charged"
-    expect column(bill(press, "C", 4, [2]), "lines", "reason") == "rework"
-
-    listed = editor().get("/volumes/1/bills")
-    expect listed.contains(`"number":"B","round":3,"clan_total":2.50,"printer_total":5.00`)
-    expect east.get("/volumes/1/bills").status() == 403 and east.get("/bills/1").status() == 403
-  })
-}
-
-test "a bill has to be for the volume's own proofs and corrections" {
-  with_second_proof((east, press) => {
-    _ = post_volume("卷二", ["1=王明"])
-    other =
-      east.post("/volumes/2/corrections", `{"entry":"1","old_wording":"明","replacement":"鸣"}`)
-    expect is_refused(bill(press, "A", 2, [2, other.int_at("id")]), 409, "no_such_correction")
-    for round in [0, 3] {
-      expect is_refused(bill(press, "A", round, [2]), 409, "wrong_round")
-    }
-
-    expect bill(east, "A", 2, [2]).status() == 403
-    for amount in ["-1", "0.001", "100000000.01"] {
-      body =
-        `{"number":"A","round":2,"lines":[{"correction_id":2,"amount":N}]}`.replace("N", amount)
-      expect press.post("/volumes/1/bills", body).status() == 400
-    }
-
-    expect bill(press, "A", 2, [2]).status() == 201
-    expect is_refused(bill(press, "A", 2, [3]), 409, "number_taken")
-  })
-}
-
-test "two bills at once charge the clan once, and deleting that one frees its corrections" {
-  with_second_proof((_, press) => {
-    senders = [copy press, editor()]
-    replies = tasks.map_index(2, at => bill(senders[at], "{at}", 2, [2]))
-    expect replies.map(reply => reply.text_at("lines.0.payer")).sorted() == ["clan", "printer"]
-
-    charged =
-      replies.first_where(reply => reply.text_at("lines.0.payer") == "clan") else panic("one is")
-    expect press.delete("/bills/{charged.int_at("id")}").status() == 403
-    expect editor().delete("/bills/{charged.int_at("id")}").status() == 204
-    expect bill(press, "again", 2, [2]).text_at("lines.0.payer") == "clan"
-  })
-}
-
-test "a bill's totals are exact, and one that's deleted is gone and can be sent again" {
-  with_first_proof("生于光绪三年，配李氏。", "生于光绪三年，配李氏。", () => {
-    for written in ["三年>五年", "李氏>季氏"] { _ = ask_as(editor(), written) }
-    send_entry(2, "生于光绪五年，配季氏。")
-    body = `{"number":"A-1","round":2,"lines":[`
-      + `{"correction_id":1,"amount":0.1},{"correction_id":2,"amount":0.2}]}`
-    first = editor().post("/volumes/1/bills", body)
-    expect charges_on(first) == "alteration alteration 0.30 0.00"
-
-    path = "/bills/{first.int_at("id")}"
-    expect editor().delete(path).status() == 204
-    expect editor().get(path).status() == 404 and editor().delete(path).status() == 404
-    again = editor().post("/volumes/1/bills", body)
-    expect again.status() == 201 and charges_on(again) == charges_on(first)
-  })
-}
-
-fn charge_the_clan(correction_id: Int) {
-  with db.Pool = db.new_pool(), db.Db = test_db.of_scene() {
-    db.transaction(tx => {
-      lines = access.bill_lines_to_add(access.lock_volume(edit tx, 1))
-      tx.execute("""
-        insert into {lines} (bill_id, position, correction_id, amount, payer, reason)
-        values (1, {correction_id}, {correction_id}, 1, 'clan', 'alteration')
-        """)
-    })
-  }
-}
-
-test "the database itself refuses a wrong charge to the clan" {
-  with_second_proof((_, press) => {
-    _ = bill(press, "A", 2, [2])
-    for id in [1, 2, 4] { expect charge_the_clan(id) fails error.Error { .. } }
-    charge_the_clan(3)
-  })
-}
-
-// ## What the printer left out of a correction, or left in
-
-// After round 1, correction 1 adds a daughter.
-fn with_daughter(scene: fn(TestClient, TestClient)) {
-  with_volume(["12-3={couple}"], (east, press) => {
-    _ = send_proof(press, 1, ["12-3={couple}"])
-    expect whose(ask(east, "12-3", "李氏。", "李氏。女一：淑英，适张门。")) == the_clans
-    scene(east, press)
-  })
-}
-
-test "the printer pays for the characters that it dropped from an addition" {
-  with_daughter((east, press) => {
-    _ = send_proof(press, 2, ["12-3={couple}女一：英，适门。"])
-    expect billed(2, [1]) == "alteration 5.00 0.00"
-    expect whose(ask(east, "12-3", "：英", "：淑英")) == the_printers
-    expect whose(ask(east, "12-3", "适门", "适张门")) == the_printers
-    expect statuses() == "waiting waiting waiting"
-
-    _ = editor().post("/corrections/2/uphold", "")
-    _ = send_proof(press, 3, ["12-3={couple}女一：淑英，适张门。"])
-    expect statuses() == "superseded done done"
-    expect billed(3, [2, 3]) == "printer_error printer_error 0.00 10.00"
-  })
-}
-
-test "what's dropped from an addition is the printer's after that's superseded" {
-  with_daughter((east, press) => {
-    _ = send_proof(press, 2, ["12-3={couple}女一：英，适门。"])
-    _ = ask(east, "12-3", "：英", "：淑英")
-    _ = editor().post("/corrections/2/uphold", "")
-    _ = send_proof(press, 3, ["12-3={couple}女一：淑英，适门。"])
-    expect statuses() == "superseded done"
-    expect whose(ask(east, "12-3", "适门", "适张门")) == the_printers
-    _ = send_proof(press, 4, ["12-3={couple}女一：淑英，适张门。"])
-    expect billed(4, [3]) == "printer_error 0.00 5.00"
-  })
-}
-
-test "what's dropped from an addition is the printer's after that's rejected" {
-  with_daughter((east, press) => {
-    _ = send_proof(press, 2, ["12-3={couple}女一：英，适张门。"])
-    expect billed(2, [1]) == "alteration 5.00 0.00"
-    _ = editor().post("/corrections/1/reject", "")
-    expect whose(ask(east, "12-3", "：英", "：淑英")) == the_printers
-    _ = send_proof(press, 3, ["12-3={couple}女一：淑英，适张门。"])
-    expect billed(3, [2]) == "printer_error 0.00 5.00"
-  })
-}
-
-test "what's dropped from a new entry is the printer's" {
-  with_volume(["12-3={couple}"], (east, press) => {
-    _ = send_proof(press, 1, ["12-3={couple}"])
-    _ = ask(east, "12-4", "", "文富，生于二〇〇三年，配陈氏。")
-    _ = send_proof(press, 2, ["12-3={couple}", "12-4=文，生于二〇三年，配陈氏。"])
-    expect whose(ask(east, "12-4", "文，", "文富，")) == the_printers
-    expect whose(ask(east, "12-4", "二〇三", "二〇〇三")) == the_printers
-  })
-}
-
-test "what's left over from a deletion is the printer's" {
-  with_volume(["12-3=德明，字子厚，号东山，配李氏。"], (east, press) => {
-    _ = send_proof(press, 1, ["12-3=德明，字子厚，号东山，配李氏。"])
-    expect whose(ask(east, "12-3", "字子厚，号东山，", "")) == the_clans
-    _ = send_proof(press, 2, ["12-3=德明，厚，山，配李氏。"])
-    expect whose(ask(east, "12-3", "厚，", "")) == the_printers
-  })
-}
-
-test "new wording beside a spoiled addition is the clan's" {
-  with_daughter((east, press) => {
-    _ = send_proof(press, 2, ["12-3={couple}女一：英，适门。"])
-    expect whose(ask(east, "12-3", "德明", "德鸣")) == the_clans
-    expect whose(ask(east, "12-3", "门。", "门。生子一。")) == the_clans
-  })
-}
-
-test "a rival to an addition that the printer hasn't worked on is the clan's" {
-  with_daughter((_, _) => {
-    expect whose(ask(add_account("west", "branch"), "12-3", "李氏。", "李氏。女一：淑英。"))
-      == the_clans
-    expect statuses() == "waiting waiting"
-  })
-}
-
-test "the clan pays for an addition that was missed, rejected and requested again" {
-  with_daughter((east, press) => {
-    _ = send_proof(press, 2, ["12-3={couple}"])
-    expect statuses() == "missed"
-    _ = editor().post("/corrections/1/reject", "")
-    expect whose(ask(east, "12-3", "李氏。", "李氏。女一：淑英，适张门。")) == the_clans
-    _ = send_proof(press, 3, ["12-3={couple}女一：淑英，适张门。"])
-    expect billed(3, [2]) == "alteration 5.00 0.00"
-  })
-}
-
 // ## A request that's freed from waiting
 
 test "an upheld addition that the proof has is done, and reopens only if it's lost" {
@@ -882,36 +674,6 @@ test "a correction that keeps nothing of one copy leaves the other as the clan's
     _ = request("明明", "明亮")
     send_entry(2, "德明亮，配李氏。")
     expect statuses() == "done" and is_ready()
-  })
-}
-
-// ## A place that's spoiled again and again
-
-// Each request is printed wrongly, and then rejected.
-fn spoil(steps: [(Str, Str, Str)]) {
-  send_entry(1, "德明，配李氏。")
-  for at, (old_wording, replacement, name) in steps {
-    id = request(old_wording, replacement).int_at("id")
-    send_entry(at + 2, "{name}，配李氏。")
-    expect editor().post("/corrections/{id}/reject", "").status() == 200
-  }
-}
-
-test "the printer pays when a name that it spoiled is asked for again, and the clan for the rest" {
-  with_volume(["12-3={couple}"], (_, _) => {
-    spoil([("德明", "德名", "德鸣"), ("德鸣", "德明", "德铭"), ("德铭", "德永铭", "德永明")])
-    expect whose(request("德永明", "德永铭")) == the_printers
-    expect whose(request("李氏", "王氏")) == the_clans
-    send_entry(5, "德永铭，配王氏。")
-    expect statuses() == "rejected rejected rejected done done"
-    expect billed(5, [4, 5]) == "printer_error alteration 5.00 5.00"
-  })
-}
-
-test "the printer pays to replace its misprint, though that happens to be the manuscript's name" {
-  with_volume(["12-3={couple}"], (_, _) => {
-    spoil([("明", "铭𠮷", "德鸣"), ("鸣", "明", "德铭𠮷"), ("铭𠮷", "甲乙丙", "德明")])
-    expect whose(request("明", "鸣")) == the_printers
   })
 }
 
@@ -1071,25 +833,6 @@ test "new wording takes in a clause that the printer had set, but only when it c
     send_entry(3, "德明，配李氏。女一：淑英。葬东山。")
     expect status_of(made) == "done" and shown(made, "payer") == `"clan"`
     expect is_ready() and changed_entries() == ""
-    expect whose(ask(east, "12-3", "淑英", "淑贞")) == the_clans
-  })
-}
-
-test "new wording for a spoiled addition is the printer's, and leaves a misprint elsewhere listed" {
-  with_daughter((east, _) => {
-    spoiled = "德鸣，配李氏。女一：英，适门。"
-    right = "德鸣，配李氏。女一：淑英，适张门。"
-    send_entry(2, spoiled)
-    b = ask_as(add_account("west", "branch"), "：英>：淑英")
-    made = reword(editor(), [1, b], "{spoiled}>{right}").int_at("new_correction")
-    expect shown(made, "payer") == `"printer"`
-
-    send_entry(3, right)
-    expect status_of(made) == "done"
-    expect east.get("/volumes/1/entries").text_at("items.0.agreed")
-      == "德明，配李氏。女一：淑英，适张门。"
-    expect east.get("/volumes/1/changes").json_at("items.0.changes")
-      == `[{"at":1,"agreed":"明","printed":"鸣"}]`
     expect whose(ask(east, "12-3", "淑英", "淑贞")) == the_clans
   })
 }
@@ -1525,35 +1268,6 @@ test "new wording for a disputed son leaves the next name whole" {
     made = reword(editor(), [a, b], wording).int_at("new_correction")
     send_entry(3, right)
     expect status_of(made) == "done" and agreed_text() == right and is_ready()
-  })
-}
-
-// ## Putting back what the printer dropped
-
-test "the printer pays to put back a character beside a doubled clause, and the clan for the rest" {
-  with_first_proof(wives, "配李，继配王氏，继配王氏，葬东山。", () => {
-    for written in ["配李，>配李氏，", "继配王氏，继配王氏，>继配王氏，", "东山>西山"] {
-      _ = ask_as(editor(), written)
-    }
-
-    send_entry(2, "配李氏，继配王氏，葬西山。")
-    expect statuses() == "done done done" and is_ready()
-    expect agreed_text() == "配李氏，继配王氏，葬西山。"
-    expect billed(2, [1, 2, 3]) == "printer_error printer_error alteration 5.00 10.00"
-  })
-}
-
-test "putting back a character like the one before it is taken, and is the printer's" {
-  (manuscript, faulty, old_wording, replacement) = each(
-    (sons, "生子三：文富、文富、贵、文华。", "贵、", "文贵、"),
-    ("生于一九九九年。", "生于一九九年。", "九年", "九九年"),
-  )
-  with_first_proof(manuscript, faulty, () => {
-    added = request(old_wording, replacement)
-    expect added.status() == 201 and whose(added) == the_printers
-    send_entry(2, manuscript)
-    expect is_ready()
-    expect is_refused(request(old_wording, replacement), 409, "already_printed")
   })
 }
 
