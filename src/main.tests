@@ -53,7 +53,7 @@ pub fn column(reply: Reply, list: Str, field: Str) -> Text {
   List.filled_by(reply.int_at("{list}.size"), at => reply.text_at("{list}.{at}.{field}")).join(" ")
 }
 
-fn read_list<T: Json + Owned>(reply: Reply, list: Str) -> List<T> {
+pub fn read_list<T: Json + Owned>(reply: Reply, list: Str) -> List<T> {
   json.decode<List<T>>(reply.json_at(list)) catch e { panic("{e}") }
 }
 
@@ -119,7 +119,7 @@ pub fn send_pages(client: TestClient, round: Int, entries: [Str], partial: Str =
 }
 
 // Accepts the first change that's listed.
-fn accept_first(client: TestClient) -> Reply {
+pub fn accept_first(client: TestClient) -> Reply {
   listed = editor().get("/volumes/1/changes")
   body = "\{\"entry\":{listed.json_at("items.0.entry")},\"change\":{listed.json_at("items.0.changes.0")}}"
   client.post("/volumes/1/changes/accept", body)
@@ -176,7 +176,7 @@ pub fn shown(id: Int, field: Str) -> Text { editor().get("/corrections/{id}").js
 
 pub fn agreed_text() -> Text { editor().get("/volumes/1/entries").text_at("items.0.agreed") }
 
-fn changed_entries() -> Text { column(editor().get("/volumes/1/changes"), "items", "entry") }
+pub fn changed_entries() -> Text { column(editor().get("/volumes/1/changes"), "items", "entry") }
 
 pub fn is_ready() -> Bool { editor().get("/volumes/1").json_at("ready") == "true" }
 
@@ -192,7 +192,7 @@ pub const sons: Str = "生子三：文富、文贵、文华。"
 pub const two_sons: Str = "生子三：文富、文华。"
 pub const wives: Str = "配李氏，继配王氏，葬东山。"
 
-const full_entry: Str = "德明，生于光绪三年，配李氏，葬东山。"
+pub const full_entry: Str = "德明，生于光绪三年，配李氏，葬东山。"
 const with_year: Str = "德明，生于光绪五年，配李氏，葬东山。"
 const with_wife: Str = "德明，生于光绪三年，配季氏，葬东山。"
 
@@ -224,7 +224,7 @@ const burial: Rival = ("12-3", "李氏。", "李氏。葬东山。")
 
 // Makes the requests after round 1, in each possible order. The scene gets their ids as they're
 // listed here.
-fn with_rivals(manuscript: Str, rivals: [Rival], scene: fn(TestClient, List<Int>)) {
+pub fn with_rivals(manuscript: Str, rivals: [Rival], scene: fn(TestClient, List<Int>)) {
   var order = List<Int>()
   for at in 0..rivals.size { order.insert(each(0..=at), at) }
   with_volume([manuscript], (east, press) => {
@@ -467,37 +467,6 @@ test "when two editors uphold rivals at once, only one does" {
   })
 }
 
-// ## Unrequested changes
-
-test "a change is listed until it's undone, accepted or covered by a correction" {
-  with_volume(["1=生于", "2=王明", "3=王德", "4=王义"], (east, press) => {
-    _ = send_proof(press, 1, ["1=生於", "2=玉明", "3=王得", "4=王义"])
-    expect changed_entries() == "1 2 3"
-    expect press.get("/volumes/1/changes").text_at("items.0.payer") == "printer"
-    expect accept_first(east).status() == 403 and accept_first(press).status() == 403
-    expect accept_first(editor()).int_at("changes.size") == 0
-    _ = ask(east, "2", "玉", "王")
-    expect changed_entries() == "3"
-    _ = editor().post("/corrections/1/reject", "")
-    expect changed_entries() == "2 3"
-
-    _ = send_proof(press, 2, ["1=生於", "2=玉明", "3=王德", "4=王义"])
-    expect changed_entries() == "2"
-    gone = `{"entry":"3","change":{"at":1,"agreed":"德","printed":"得"}}`
-    expect is_refused(editor().post("/volumes/1/changes/accept", gone), 409, "no_such_change")
-  })
-}
-
-test "the list of changes comes in pages, which skip the entries that have none" {
-  with_volume(["1=配李氏。", "2=配李氏。", "3=配李氏。", "4=配李氏。"], (east, press) => {
-    _ = send_proof(press, 1, ["1=配季氏。", "2=配李氏。", "3=配季氏。", "4=配季氏。"])
-    first = east.get("/volumes/1/changes?limit=2")
-    expect column(first, "items", "entry") == "1 3"
-    last = east.get("/volumes/1/changes?limit=2&after={first.text_at("next")}")
-    expect column(last, "items", "entry") == "4" and not last.contains(`"next"`)
-  })
-}
-
 // ## Readiness
 
 test "a volume is ready once it has a proof with nothing left to do" {
@@ -589,17 +558,6 @@ test "an upheld replacement that the proof has is done, though its rival was an 
   })
 }
 
-test "a volume is ready once a replacement is upheld, though part of it was accepted first" {
-  rivals = [("12-3", "三年", "廿八年"), ("12-3", "三年", "十三年")]
-  with_rivals("12-3=德明，生于光绪三年，配李氏。", rivals, (press, ids) => {
-    _ = send_proof(press, 2, ["12-3=德明，生于光绪廿八年，配李氏。"])
-    expect accept_first(editor()).status() == 200
-    expect upheld(ids[0]) == "done" and is_ready()
-    expect press.get("/volumes/1/entries").text_at("items.0.agreed")
-      == "德明，生于光绪廿八年，配李氏。"
-  })
-}
-
 test "an upheld addition that's spoiled, or has its rival beside it, is checked like any other" {
   printed = each("12-3={couple}女一：英。", "12-3={couple}女一：淑英。葬东山。")
   with_rivals("12-3={couple}", [daughter, burial], (press, ids) => {
@@ -618,62 +576,6 @@ test "an upheld addition is pending if the proof has its rival" {
     expect upheld(ids[1]) == "pending" and not is_ready()
     _ = send_proof(press, 3, ["12-3={couple}葬东山。"])
     expect status_of(ids[1]) == "done" and is_ready()
-  })
-}
-
-// ## Wording that the printer doubled
-
-const altered: Str = "德明，生于光绪三年，配王氏，葬东山。"
-const second_altered: Str = "德明，生于光绪三年，配李氏，配王氏，葬东山。"
-
-fn with_doubled_wife(scene: fn()) {
-  with_first_proof(full_entry, "德明，生于光绪三年，配李氏，配李氏，葬东山。", scene)
-}
-
-test "the copy that a correction changes is the clan's, and the other is an unrequested change" {
-  (old_wording, replacement, printed) = each(
-    ("配李氏，葬", "配王氏，葬", second_altered),
-    ("年，配李氏", "年，配王氏", "德明，生于光绪三年，配王氏，配李氏，葬东山。"),
-  )
-  with_doubled_wife(() => {
-    _ = request(old_wording, replacement)
-    send_entry(2, printed)
-    expect statuses() == "done" and agreed_text() == altered
-    [change] = read_list<Change>(editor().get("/volumes/1/changes"), "items.0.changes")
-      else panic("just one change is listed")
-    expect change.agreed == "" and change.printed.char_count() == 4
-
-    send_entry(3, altered)
-    expect statuses() == "done" and is_ready()
-  })
-}
-
-test "an editor can accept the other copy" {
-  with_doubled_wife(() => {
-    _ = request("配李氏，葬", "配王氏，葬")
-    send_entry(2, second_altered)
-    _ = accept_first(editor())
-    expect agreed_text() == second_altered and is_ready()
-  })
-}
-
-test "one copy is changed and the other taken out, in one round or two" {
-  is_in_two_rounds = each(false, true)
-  with_doubled_wife(() => {
-    expect whose(request("李氏，葬", "王氏，葬")) == the_printers
-    if is_in_two_rounds { send_entry(2, second_altered) }
-    expect whose(request("年，配李氏，", "年，")) == the_printers
-    send_entry(if is_in_two_rounds { 3 } else { 2 }, altered)
-    expect statuses() == "done done" and is_ready()
-  })
-}
-
-test "a correction that keeps nothing of one copy leaves the other as the clan's" {
-  with_volume(["12-3={couple}"], (_, _) => {
-    send_entry(1, "德明明，配李氏。")
-    _ = request("明明", "明亮")
-    send_entry(2, "德明亮，配李氏。")
-    expect statuses() == "done" and is_ready()
   })
 }
 
@@ -1179,37 +1081,6 @@ test "a partial proof saves what a whole one would for its entries, and nothing 
     sent = send_pages(press, play(history), listed.map(key => pages[key][..]))
     expect sent.status() == if listed.is_empty() { 400 } else { 201 }
     expect saved_rows() == expected
-  })
-}
-
-// ## An addition beside a slip
-
-test "an addition beside a swap or a loss makes just its change, and the slip stays listed" {
-  (manuscript, faulty, added_to, added, listed) = each(
-    (wives, "配李氏，配继王氏，葬东山。", "配李氏，", "早卒，", 2),
-    ("明明，葬东山。", "明明葬，东山。", "明明", "早卒", 2),
-    (sons, two_sons, "文富、", "文荣、", 1),
-    ("德明，字子厚，生于光绪三年。", "德明，字子厚，于光绪三年。", "字子厚，", "行二，", 1),
-  )
-  (right, is_mended_later) = (manuscript.replace(added_to, added_to + added), each(true, false))
-  with_first_proof(manuscript, faulty, () => {
-    _ = request(added_to, added_to + added)
-    if is_mended_later {
-      send_entry(2, faulty.replace(added_to, added_to + added))
-      expect statuses() == "done" and agreed_text() == right and not is_ready()
-      expect editor().get("/volumes/1").int_at("unrequested_changes") == listed
-    }
-
-    send_entry(if is_mended_later { 3 } else { 2 }, right)
-    expect statuses() == "done" and is_ready()
-  })
-}
-
-test "an addition that quotes both sides of a gap replaces what was dropped there" {
-  with_first_proof("德明，字子厚，生于光绪三年。", "德明，字子厚，生于光绪年。", () => {
-    _ = request("光绪年", "光绪五年")
-    send_entry(2, "德明，字子厚，生于光绪五年。")
-    expect statuses() == "done" and is_ready()
   })
 }
 
