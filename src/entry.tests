@@ -6,8 +6,8 @@ import ./charges
 import ./correction { request_of }
 import ./model { Four, Model, Seen, Step, Subject, Three }
 import ./tests/drawn {
-  Dispute, Edit, any_clauses, any_dispute, any_edit, any_family, any_text, ask_among, ask_anything,
-  disputed, free_disputed, misprinted, newcomers, with_clause, with_worked_in,
+  any_clauses, any_edit, any_family, any_text, ask_among, ask_anything, misprinted, newcomers,
+  with_clause, with_worked_in,
 }
 
 // Its corrections are numbered from 1.
@@ -28,7 +28,7 @@ pub fn entry_with(manuscript: Str, requests: [Str]) -> Entry {
 }
 
 // Makes the requests in either order, each with its position as its id.
-fn in_either_order(manuscript: Str, requests: [Str]) -> Entry {
+pub fn in_either_order(manuscript: Str, requests: [Str]) -> Entry {
   var entry = Entry(manuscript), ids = List.filled_by(requests.size, id => id)
   if each(false, true) { ids.reverse() }
   for id in ids { _ = entry.request(id, request_of(requests[id])) }
@@ -98,7 +98,7 @@ pub fn rivals_of(entry: Entry, id: Int) -> List<Int> {
 }
 
 // It fails as the request would be refused, if that has no place in the text.
-fn applied(text: Str, request: Request) -> Text { place(text, request).applied_to(text) }
+pub fn applied(text: Str, request: Request) -> Text { place(text, request).applied_to(text) }
 
 // What the claims take for granted, or say only of a new proof.
 fn expect_places_are_kept(entry: Entry) {
@@ -216,103 +216,6 @@ test "an error beside a correction isn't counted against it when another is mend
   dropped.take_proof("得明，李氏。", 1)
   _ = ask_in(edit dropped, "李", "季")
   expect after_proof(edit dropped, "得明，配季氏。") == "done" and changes_in(dropped) == "0:德>得"
-}
-
-// ## Conflicts
-
-fn statuses_of(requests: [Str]) -> Text { statuses_in(entry_with("王明生于光绪三年", requests)) }
-
-expect statuses_of(["王明>王鸣", "明生>铭生", "三>五"]) == "waiting waiting pending"
-expect statuses_of(["王明>王明德", "生于>义生于"]) == "waiting waiting"
-expect statuses_of(["光绪>同治", "绪三>绪五"]) == "waiting waiting"
-expect statuses_of(["光绪三>同治五", "光绪>光某绪"]) == "waiting waiting"
-expect statuses_of(["明生于>鸣生于", "生于光绪>生于同治"]) == "pending pending"
-expect statuses_of(["光>同", "绪>治"]) == "pending pending"
-
-// The other 十 would take the deleted one's place, but only until something came between them.
-expect statuses_in(entry_with("二十十日", ["十日>十一日", "十十日>十日"])) == "waiting waiting"
-
-test "no proof settles a conflict" {
-  var entry = entry_with("王明生", ["明>鸣", "明>铭"])
-  expect after_proof(edit entry, each("王鸣生", "王铭生", "王明生", "")) == "waiting waiting"
-  expect entry.collation.agreed() == "王明生"
-}
-
-test "a request to undo a correction waits, and so does that one once it's lost" {
-  var entry = entry_with("王明生于光绪", ["王明>王鸣"])
-  expect after_proof(edit entry, "王鸣生于光绪") == "done"
-  _ = ask_in(edit entry, "王鸣生于光绪", "王鸣生于同治")  // This leaves it alone.
-  expect statuses_in(entry) == "done pending"
-  expect after_proof(edit entry, "王鸣生于同治") == "done done"
-
-  _ = ask_in(edit entry, "鸣", "明")
-  expect after_proof(edit entry, "王鸣生于同治") == "done done waiting"
-  expect after_proof(edit entry, "王明生于同治") == "waiting waiting waiting"
-}
-
-test "mending a character that another request quotes isn't a conflict" {
-  var entry = entry_with("生于光绪三年", ["光绪三年>光绪五年"])
-  expect after_proof(edit entry, "生于光诸五年") == "partly_done"
-  _ = ask_in(edit entry, "诸", "绪")
-  expect after_proof(edit entry, "生于光绪五年") == "done done"
-}
-
-// ## An editor's decisions
-
-fn ids_and_statuses(corrections: [Correction]) -> Text {
-  corrections.map(each => "{each.id} {each.status}").join(", ")
-}
-
-test "upholding one request supersedes its rivals, and frees those that only waited for them" {
-  var entry = entry_with("生于光绪三年", ["光>同", "光绪三>宣统元", "三>五"])
-  expect ids_and_statuses(entry.uphold(1, 0)) == "2 superseded"
-  expect ids_and_statuses(entry.corrections) == "1 pending, 3 pending"
-  expect entry.uphold(1, 0) fails :no_conflict
-  expect entry.uphold(2, 0) fails :already_decided
-  expect after_proof(edit entry, "生于同绪五年") == "done done" and changes_in(entry) == ""
-}
-
-test "rejecting one of three rivals leaves two waiting" {
-  var entry = entry_with("王明", ["明>鸣", "明>铭", "明>名"])
-  expect ids_and_statuses(entry.reject(1, 0)) == "1 rejected"
-    and statuses_in(entry) == "waiting waiting"
-  _ = entry.reject(2, 0)
-  expect statuses_in(entry) == "pending"
-}
-
-test "a request that the proof already has is done once it's upheld" {
-  var entry = entry_with("王明生", ["明>鸣", "明>铭"])
-  entry.take_proof("王鸣生", 1)
-  _ = entry.uphold(1, 1)
-  expect statuses_in(entry) == "done" and changes_in(entry) == ""
-  expect entry.reject(1, 1) fails :already_done
-}
-
-test "what a superseded correction did is still the clan's wording" {
-  var entry = entry_with("光绪三年", ["光绪三年>光绪五年"])
-  entry.take_proof("光绪五年", 1)
-  _ = ask_in(edit entry, "光绪", "同治")
-  expect ids_and_statuses(entry.uphold(2, 1)) == "1 superseded"
-  expect after_proof(edit entry, "同治三年") == "done" and changes_in(entry) == "2:五>三"
-}
-
-test "an upheld request takes all of the place that it shared with a rival" {
-  var lost = entry_with("子一", ["一>三四五"])
-  for text in ["子三四五", "子一"] { lost.take_proof(text, 1) }
-  _ = lost.uphold(ask_in(edit lost, "一", "二"), 1)
-  expect after_proof(edit lost, "子二") == "done" and changes_in(lost) == ""
-
-  var disputed = entry_with("名铭德，", ["铭德>鸣", "铭德>明"])
-  for text in ["名明，", "名铭德，"] { disputed.take_proof(text, 1) }
-  _ = disputed.uphold(2, 1)
-  expect after_proof(edit disputed, "名铭德，") == "missed"
-}
-
-test "a request to put back a dropped entry leaves nothing over" {
-  var entry = entry_with("王明生于光绪", ["明>鸣"])
-  for text in ["王鸣生于光绪", ""] { entry.take_proof(text, 1) }
-  _ = entry.uphold(ask_in(edit entry, "", "王鸣生于光绪"), 1)
-  expect after_proof(edit entry, "王鸣生于光绪") == "done" and changes_in(entry) == ""
 }
 
 // ## Against the model
@@ -542,316 +445,6 @@ test "no difference goes unreported, and only a closing correction changes the a
   }
 
   expect_every_difference_is_listed(entry)
-}
-
-// ## A request that's freed from waiting
-
-test "a freed request is done if the proof is just what it asked for, whatever came before" (
-  seed: Int,
-) {
-  var rng = random.new(seed)
-  for _ in 0..20 {
-    is_after_misprint = rng.below(2) == 0
-    Dispute { entry: waiting, right, .. } = any_dispute(edit rng, is_after_misprint)
-    var entry = copy waiting
-    for _ in 0..rng.below(3) {
-      entry.take_proof(if rng.below(4) == 0 { "" } else { misprinted(entry, edit rng) }, 2)
-    }
-
-    entry.take_proof(right, 3)
-    free_disputed(edit entry, edit rng, 3)
-    expect disputed(entry).status == :done and disputed(entry).worked_in == 3
-    if not is_after_misprint {
-      expect entry.collation.agreed() == right and changes_in(entry) == ""
-    }
-
-    expect after_proof(edit entry, right) == "done"
-  }
-}
-
-// After an earlier misprint, a wrong proof can often be read in two ways that are just as good. So
-// the next test tries those on plain wording.
-test "a freed request is judged as if it had never had a rival" (seed: Int) {
-  var rng = random.new(seed)
-  for _ in 0..20 {
-    Dispute { entry: waiting, alone: unopposed, right } =
-      any_dispute(edit rng, is_after_misprint: false)
-    var entry = copy waiting, alone = copy unopposed
-    text = if rng.below(2) == 0 {
-      misprinted(entry, edit rng)
-    } else {
-      any_edit(edit rng, right).made_in(right)
-    }
-
-    entry.take_proof(text, 2)
-    free_disputed(edit entry, edit rng, 2)
-    expect statuses_in(entry)
-      == if after_proof(edit alone, text) == "done" { "done" } else { "pending" }
-    expect after_proof(edit entry, text) == statuses_in(alone)
-  }
-}
-
-test "extra characters beside a freed request count against it, unless they were there first" {
-  var requests: List<Str> = [
-    "李氏。>李氏。女一。",
-    each("李氏。>李氏。葬东山。", "。>，", "李氏。>季"),
-  ]
-  if each(false, true) { requests.reverse() }
-  var entry = Entry("德明，配李氏。")
-  is_there_first = each(false, true)
-  if is_there_first { entry.take_proof("德明，配李氏。某某", 1) }
-  ids = requests.map(written => ask_for(edit entry, written))
-
-  // Another correction closes in the meantime.
-  _ = ask_in(edit entry, "德明", "德明，字子厚")
-  entry.take_proof("德明，字子厚，配李氏。女一。某某", 1)
-  _ = entry.uphold(ids[requests.find("李氏。>李氏。女一。") else panic("it's there")], 1)
-  expect (statuses_in(entry), changes_in(entry))
-    == if is_there_first { ("done done", "14:>某某") } else { ("pending done", "") }
-}
-
-test "a freed request gets its characters back from the correction beside it" {
-  var requests: List<Str> = ["三>廿八", "三>九", "绪>绪皇帝"]
-  if each(false, true) { requests.reverse() }
-  var entry = entry_with("光绪三年", requests)
-  (text, beside) = each(("光绪廿八年", "missed"), ("光绪皇帝廿八年", "done"))
-  entry.take_proof(text, 1)
-  year = if requests[0] == "三>廿八" { 1 } else { 3 }
-  _ = entry.uphold(year, 1)
-  expect entry.corrections.any(each => each.id == year and each.status == :done)
-  entry.take_proof(text, 1)
-  expect entry.corrections.map(each => each.status.name).sorted() == ["done", beside]
-}
-
-// If one of those closes, repeated characters have made the text its own just as much.
-test "a freed request is done if the proof has it, whatever else is requested" (seed: Int) {
-  var rng = random.new(seed)
-  for _ in 0..20 {
-    Dispute { entry: waiting, right, .. } = any_dispute(edit rng, is_after_misprint: false)
-    var entry = copy waiting
-    for id in 10..13 { ask_anything(edit entry, edit rng, id) }
-    entry.take_proof(right, 2)
-    free_disputed(edit entry, edit rng, 2)
-    expect disputed(entry).status == :done or entry.corrections.any(each => each.status == :done)
-  }
-}
-
-test "a request to change what's printed of one that waits is its rival, in either order" {
-  var entry = Entry("德明，配李氏。")
-  daughter_id = disputed_daughter(edit entry)
-  (printed, request) =
-    each(("女一：淑英，适张门。", "女一>女二"), ("女一：英，适门。", "：英>：淑英"))
-  entry.take_proof("德明，配李氏。{printed}", 1)
-  _ = ask_for(edit entry, request)
-  expect entry.corrections[2].rivals.has(daughter_id)
-  entry.take_proof("德明，配李氏。女一：淑英，适张门。", 1)
-  _ = entry.uphold(daughter_id, 1)
-  expect statuses_in(entry) == "done" and changes_in(entry) == ""
-}
-
-test "a request to change what a waiting one quotes is its rival, though another is printed there" {
-  var entry = Entry("德明，配李氏。")
-  daughter_id = disputed_daughter(edit entry)
-  entry.take_proof("德明，配李氏。葬东山。", 1)
-  _ = ask_in(edit entry, "李", "季")
-  expect entry.corrections[2].rivals.has(daughter_id)
-}
-
-test "mending an error that was there before a dispute is no conflict, even right beside it" {
-  var entry = Entry("生于三年")
-  entry.take_proof("生十三年", 1)
-  for request in ["三>二十", "三>五", "十>于"] { _ = ask_for(edit entry, request) }
-  expect statuses_in(entry) == "waiting waiting pending"
-}
-
-test "no request that comes after the proof keeps a freed one open" (seed: Int) {
-  var rng = random.new(seed)
-  for _ in 0..20 {
-    Dispute { entry: waiting, right, .. } = any_dispute(edit rng, is_after_misprint: false)
-    var entry = copy waiting
-    entry.take_proof(right, 2)
-    if disputed(entry).rivals.size > 1 and rng.below(2) == 0 {
-      _ = entry.reject(disputed(entry).rivals[0], 2)
-    }
-
-    for id in 10..12 { ask_anything(edit entry, edit rng, id) }
-    free_disputed(edit entry, edit rng, 2)
-    expect disputed(entry).status == :done
-  }
-}
-
-test "a correction that was lost while it had a rival is done again, from its first round" {
-  var entry = entry_with("德明，配李氏。", ["李氏。>李氏。女一：淑英。"])
-  entry.take_proof("德明，配李氏。女一：淑英。", 1)
-  _ = ask_for(edit entry, each("李氏。>李氏。葬东山。", "淑英>淑贞", "。女一：淑英。>，"))
-  entry.take_proof(each("德明，配李氏。", "德明，配李氏。女一：英。", ""), 2)
-  entry.take_proof("德明，配李氏。女一：淑英。", 3)
-  expect statuses_in(entry) == "waiting waiting"
-  _ = entry.reject(2, 3)
-  expect statuses_in(entry) == "done" and changes_in(entry) == ""
-  expect entry.corrections[0].worked_in == 1
-}
-
-// Another error stays in the entry, so the texts aren't just equal once the mend is printed.
-test "a freed mend gives the clan its own text back, whatever its rival took" {
-  var requests: List<Str> = [
-    each("：。>：淑英。", "：>：淑英", "。葬>淑英。葬"),
-    each("：>：淑", "：>：英", "：>：淑贞", "：>：某某某", "：。>，"),
-  ]
-  if each(false, true) { requests.reverse() }
-  var entry = Entry("德明，女一：淑英。葬东山")
-  entry.take_proof("得明，女一：。葬东山", 1)
-  ids = requests.map(written => ask_for(edit entry, written))
-  mend = ids[requests.find_where(written => written.contains("淑英")) else panic("one is")]
-  if each(false, true) { entry.take_proof("得明，女一：淑英。葬东山", 1) }
-  _ = entry.uphold(mend, 1)
-  expect after_proof(edit entry, "得明，女一：淑英。葬东山") == "done"
-  expect entry.collation.agreed() == "德明，女一：淑英。葬东山" and changes_in(entry) == "0:德>得"
-}
-
-// ## A request that comes after a dispute is printed
-
-// Makes the requests in any order, each with its position as its id.
-fn in_any_order(manuscript: Str, requests: [Request], edit rng: random.Rng) -> Entry {
-  var entry = Entry(manuscript), ids = List.filled_by(requests.size, id => id)
-  rng.shuffle(edit ids)
-  for id in ids { _ = entry.request(id, requests[id]) }
-  entry
-}
-
-// Replaces, adds or removes a character or two, and quotes enough to say where.
-fn any_later_request(text: Str, edit rng: random.Rng) -> Request {
-  loop {
-    change = Edit { ..any_edit(edit rng, text), text: "某".repeat(rng.below(2)) }
-    whole = Request { old_wording: text, replacement: change.made_in(text) }
-    for request in [change.request_in(text, edit rng), whole] {
-      _ = applied(text, request) catch _ { continue }
-      return request
-    }
-  }
-}
-
-// It's none if the request repeats the entry's only correction.
-fn would_conflict(entry: Entry, later: Request) -> Bool? {
-  var tried = copy entry
-  if tried.request(9, later) != 9 { return none }
-  not rivals_of(tried, 9).is_empty()
-}
-
-test "a printed rival counts as done, and each other as replacing what's there" (seed: Int) {
-  var rng = random.new(seed)
-  for _ in 0..20 {
-    (head, tail, middle) = ("甲乙丙丁", "戊己庚辛", "壬癸".first_chars(rng.below(2) * rng.below(3)))
-    wordings = ["子", "丑寅", "卯辰巳"].first_items(2 + rng.below(2))
-    quotes = wordings.map(_ => {
-      lead = Text.from_chars(head.char_list().last_items(rng.below(4)))
-      (lead, copy tail.first_chars(rng.below(3) + if lead.is_empty() { 1 } else { 0 }))
-    })
-
-    requests = List.filled_by(wordings.size, at => {
-      (lead, trail) = quotes[at]
-      Request { old_wording: lead + middle + trail, replacement: lead + wordings[at] + trail }
-    })
-
-    set = rng.choice(wordings.map(each => copy each) + ["午未"]) else ""
-    (text, printed) = (head + set + tail, wordings.find(set))
-    var entry = in_any_order(head + middle + tail, requests, edit rng)
-    entry.take_proof(text, 1)
-
-    // Each is compared with an entry in which it's the only correction.
-    later = any_later_request(text, edit rng)
-    id = entry.request(9, later) catch _ { continue }
-    for at, (lead, trail) in quotes {
-      var alone = Entry(if at == printed { head + middle + tail } else { text })
-      _ = ask_in(
-        edit alone,
-        lead + (if at == printed { middle } else { set }) + trail,
-        requests[at].replacement,
-      )
-      if at == printed { expect after_proof(edit alone, text) == "done" }
-      expect id != 9 or rivals_of(entry, 9).has(at) == would_conflict(alone, later)
-    }
-
-    // If it survives the uphold of the one that's printed, the printer can carry it out.
-    upheld = printed else continue
-    if id != 9 or rivals_of(entry, 9).has(upheld) { continue }
-    _ = entry.uphold(upheld, 1)
-    expect statuses_in(entry) == "done pending"
-    right = applied(text, later)
-    expect after_proof(edit entry, right) == "done done" and entry.collation.agreed() == right
-  }
-}
-
-test "a printed rival is found beside its passage, and another's quotation is followed past it" {
-  var sons =
-    entry_with("德明，子二：文贵。", ["子二>子一：文富，子二", "明，子二>明，配李氏，子二"])
-  sons.take_proof("得明，子一：文富，子二：文贵。", 1)
-  renamed = ask_in(edit sons, "文富", "文福")
-  expect rivals_of(sons, renamed) == [1, 2]
-
-  var year = entry_with("生于光绪三年，配李氏。", ["三>廿八", "三年>十三年"])
-  year.take_proof(each("生于光绪廿八年，配李氏。", "生十光绪廿八年，配李氏。"), 1)
-  (request, rivals) = each(("年>载", "[2]"), ("，>。", "[]"), ("八年，配>八年，娶", "[2]"))
-  later = ask_for(edit year, request)
-  expect "{rivals_of(year, later)}" == rivals
-}
-
-// Who pays for a later request, and what it conflicts with.
-fn outcome_of(take entry: Entry, later: Request) -> Text {
-  id = entry.request(9, later) catch refusal { return "{refusal}" }
-  if id != 9 { return "a repeat" }
-
-  added = entry.corrections.last() else panic("one was just added")
-  "{added.cause} {rivals_of(entry, 9)}"
-}
-
-test "the order of rivals makes no difference to a later request" (seed: Int) {
-  var rng = random.new(seed)
-  for _ in 0..20 {
-    Dispute { entry: waiting, right, .. } = any_dispute(edit rng, is_after_misprint: false)
-    requests = waiting.corrections.map(each => copy each.request)
-    var proofs = List<Text>()
-    for _ in 0..=rng.below(2) {
-      proofs.push(if rng.below(2) == 0 { right } else { any_edit(edit rng, right).made_in(right) })
-    }
-
-    later = any_later_request(proofs[proofs.size - 1], edit rng)
-    var outcomes = Set<Text>()
-    for _ in 0..3 {
-      var entry = in_any_order(waiting.printed, requests, edit rng)
-      for text in proofs { entry.take_proof(text, 1) }
-      outcomes.add(outcome_of(entry, later))
-    }
-
-    expect outcomes.size == 1
-  }
-}
-
-// ## Clauses that look alike
-
-test "a request conflicts with the waiting ones whose quoted characters it changes, whichever is printed" (
-  seed: Int,
-) {
-  var rng = random.new(seed)
-  for _ in 0..20 {
-    (head, tail) = ("甲乙丙丁".char_list(), "戊己庚辛".char_list())
-    var entry = Entry(Text.from_chars(head + tail))
-    var additions: List<Text> = ["子", "丑寅", "卯辰巳"]
-    rng.shuffle(edit additions)
-    for addition in additions {
-      lead = rng.below(4)
-      before = Text.from_chars(head.last_items(lead))
-      after = Text.from_chars(tail.first_items(rng.below(3) + if lead == 0 { 1 } else { 0 }))
-      _ = ask_in(edit entry, before + after, before + addition + after)
-    }
-
-    printed = rng.choice(additions) else ""
-    entry.take_proof(Text.from_chars(head) + printed + Text.from_chars(tail), 1)
-    changed = "{(head + tail)[rng.below(8)]}"
-    quoting = entry.corrections.filter(each => each.request.old_wording.contains(changed))
-    _ = ask_in(edit entry, changed, "某")
-    expect entry.corrections[3].rivals == quoting.map(each => each.id)
-  }
 }
 
 // ## A correction that's lost, and printed again
@@ -1354,66 +947,6 @@ test "rulings among any other steps lose no difference, and no record of work" (
 
 // ## A slip beside a correction
 // Each entry is a list of names or clauses, with their marks, and no two are the same.
-
-test "two additions between the same two clauses wait, and can't be kept, whatever is printed" (
-  seed: Int,
-) {
-  var rng = random.new(seed)
-  for _ in 0..20 {
-    family = any_family(edit rng)
-    (at, new) = (1 + rng.below(family.size - 1), newcomers(family, edit rng))
-    var entry = Entry(family.join(""))
-    _ = ask_among(edit entry, edit rng, family, at, at, new[0])
-
-    // The second may be requested in a later proof.
-    printed = family + [rng.choice(["", "某"]) else ""]
-    entry.take_proof(printed.join(""), 1)
-    _ = ask_among(edit entry, edit rng, printed, at, at, new[1])
-    expect statuses_in(entry) == "waiting waiting"
-
-    set = rng.choice(["", new[0], new[1], new[0] + new[1]]) else ""
-    entry.take_proof(family[..at].join("") + set + family[at..].join(""), 2)
-    expect entry.keep([1, 2], 2) fails :same_place
-  }
-}
-
-test "additions with a clause between them don't wait, if each quotes its far neighbor" (
-  seed: Int,
-) {
-  var rng = random.new(seed)
-  for _ in 0..20 {
-    family = any_family(edit rng)
-    (at, new) = (1 + rng.below(family.size - 2), newcomers(family, edit rng))
-    var entry = Entry(family.join(""))
-    _ = ask_in(edit entry, family[at - 1], family[at - 1] + new[0])
-    _ = ask_in(edit entry, family[at + 1], new[1] + family[at + 1])
-    expect statuses_in(entry) == "pending pending"
-  }
-}
-
-test "a request that respells one son and adds another waits for an addition on either side" {
-  (other, expected) = each(
-    ("文华>文容、文华", "waiting waiting"),
-    ("三：>三：文容、", "waiting waiting"),
-    ("文华。>文华、文昌。", "pending pending"),
-  )
-  var entry = in_either_order("生子三：文富、文华。", ["文富>文福、文荣", other])
-  expect statuses_in(entry) == expected
-  if expected == "waiting waiting" { expect entry.keep([0, 1], 1) fails :same_place }
-}
-
-test "an addition waits for another that comes with a second change, or across a stray name" {
-  var counted =
-    in_either_order("生子二：文富、文华。", ["二：文富、>三：文富、文荣、", "文华>文容、文华"])
-  expect statuses_in(counted) == "waiting waiting"
-  expect counted.keep([0, 1], 1) fails :same_place
-
-  var entry = Entry("生子三：文富、文华。")
-  entry.take_proof("生子三：文富、文贵、文华。", 1)
-  for request in ["文富、>文富、文荣、", "文华>文容、文华"] { _ = ask_for(edit entry, request) }
-  expect statuses_in(entry) == "waiting waiting"
-  expect entry.keep([1, 2], 1) fails :same_place
-}
 
 // Requests 1 and 2 add these at one place, each with any quotation.
 fn ask_for_both(edit entry: Entry, edit rng: random.Rng, family: [Text], at: Int, new: [Text]) {

@@ -57,7 +57,7 @@ pub fn read_list<T: Json + Owned>(reply: Reply, list: Str) -> List<T> {
   json.decode<List<T>>(reply.json_at(list)) catch e { panic("{e}") }
 }
 
-fn totals(summary: Reply) -> List<Int> {
+pub fn totals(summary: Reply) -> List<Int> {
   ["done", "partly_done", "missed", "reopened", "unrequested_changes"].map(
     name => summary.int_at(name)
   )
@@ -219,8 +219,8 @@ pub fn with_first_proof(manuscript: Str, first_proof: Str, scene: fn()) {
 // Each is an entry's key, the old wording and the replacement.
 type Rival = (Str, Str, Str)
 
-const daughter: Rival = ("12-3", "李氏。", "李氏。女一：淑英。")
-const burial: Rival = ("12-3", "李氏。", "李氏。葬东山。")
+pub const daughter: Rival = ("12-3", "李氏。", "李氏。女一：淑英。")
+pub const burial: Rival = ("12-3", "李氏。", "李氏。葬东山。")
 
 // Makes the requests after round 1, in each possible order. The scene gets their ids as they're
 // listed here.
@@ -241,7 +241,7 @@ pub fn with_rivals(manuscript: Str, rivals: [Rival], scene: fn(TestClient, List<
 
 // After round 1, account 2 requests A and account 4 requests B, in either order. The scene gets the
 // first of those branches, and the two ids.
-fn with_two_sides(
+pub fn with_two_sides(
   manuscript: Str,
   first_proof: Str,
   a: Str,
@@ -341,17 +341,6 @@ test "a branch requests a correction, and the printer can only read it" {
   })
 }
 
-test "conflicting requests that come at once both wait, out of the printer's list" {
-  with_volume(["1=王明"], (east, press) => {
-    (branches, names) = ([east, add_account("west", "branch")], ["鸣", "铭"])
-    expect tasks.map_index(2, at => ask(branches[at], "1", "明", names[at]).status()) == [201, 201]
-    expect statuses() == "waiting waiting"
-    expect east.get("/corrections/1").json_at("conflicts_with") == "[2]"
-    expect press.get("/volumes/1/corrections?open=true").int_at("items.size") == 0
-    expect east.get("/volumes/1/corrections?status=waiting&entry=1").int_at("items.size") == 2
-  })
-}
-
 test "the list of corrections can have just the open ones, or just the others" {
   with_first_proof(full_entry, full_entry, () => {
     for written in ["德明>德鸣", "三年>五年", "李氏>季氏", "李氏>黎氏"] {
@@ -438,35 +427,6 @@ test "a proof is saved whole or not at all, whatever fails" {
   })
 }
 
-// ## Conflicts
-
-test "only an editor settles a conflict" {
-  with_volume(["1=王明"], (east, press) => {
-    for name in ["鸣", "铭", "名"] { _ = ask(east, "1", "明", name) }
-    expect send_proof(press, 1, ["1=王铭"]).int_at("waiting") == 3
-    for client in [east, press] {
-      expect client.post("/corrections/1/{each("uphold", "reject")}", "").status() == 403
-    }
-
-    expect editor().post("/corrections/3/reject", "").text_at("status") == "rejected"
-    expect editor().post("/corrections/1/uphold", "").text_at("status") == "pending"
-    expect is_refused(editor().post("/corrections/2/uphold", ""), 409, "already_decided")
-    expect totals(send_proof(press, 2, ["1=王鸣"])) == [1, 0, 0, 0, 0]
-    expect statuses() == "done superseded rejected"
-  })
-}
-
-test "when two editors uphold rivals at once, only one does" {
-  with_volume(["1=王明"], (east, _) => {
-    for name in ["鸣", "铭"] { _ = ask(east, "1", "明", name) }
-    editors = [editor(), add_account("wen", "editor")]
-    replies =
-      tasks.map_index(2, at => editors[at].post("/corrections/{at + 1}/uphold", "").status())
-    expect replies.sorted() == [200, 409]
-    expect statuses() == if replies[0] == 200 { "pending superseded" } else { "superseded pending" }
-  })
-}
-
 // ## Readiness
 
 test "a volume is ready once it has a proof with nothing left to do" {
@@ -500,111 +460,6 @@ test "volumes don't affect each other" {
     expect totals(clean) == [0, 0, 0, 0, 0]
     listed = east.get("/volumes")
     expect listed.json_at("items.0.ready") == "false" and listed.json_at("items.1.ready") == "true"
-  })
-}
-
-// ## A request that's freed from waiting
-
-test "an upheld addition that the proof has is done, and reopens only if it's lost" {
-  with_rivals("12-3={couple}", [daughter, burial], (press, ids) => {
-    _ = send_proof(press, 2, ["12-3={couple}女一：淑英。"])
-    expect statuses() == "waiting waiting"
-    expect press.get("/volumes/1/changes").json_at("items.0.changes")
-      == `[{"at":7,"agreed":"","printed":"女一：淑英。"}]`
-
-    expect upheld(ids[0]) == "done" and status_of(ids[1]) == "superseded"
-    expect press.get("/volumes/1/entries").text_at("items.0.agreed") == "德明，配李氏。女一：淑英。"
-    expect changed_entries() == "" and is_ready()
-    expect billed(2, [ids[0]]) == "alteration 5.00 0.00"
-
-    _ = send_proof(press, 3, ["12-3={couple}女一：淑英。"])
-    expect status_of(ids[0]) == "done"
-    _ = send_proof(press, 4, ["12-3={couple}"])
-    expect status_of(ids[0]) == "missed"
-    expect press.get("/corrections/{ids[0]}").json_at("reopened") == "true"
-  })
-}
-
-test "an addition that the proof has is done once its last rival is rejected" {
-  with_rivals(
-    "12-3={couple}",
-    [daughter, burial, ("12-3", "李氏。", "李氏。继配王氏。")],
-    (press, ids) => {
-      _ = send_proof(press, 2, ["12-3={couple}葬东山。"])
-      _ = editor().post("/corrections/{ids[0]}/reject", "")
-      expect ids.map(id => status_of(id)) == ["rejected", "waiting", "waiting"]
-      _ = editor().post("/corrections/{ids[2]}/reject", "")
-      expect status_of(ids[1]) == "done" and is_ready()
-    },
-  )
-}
-
-test "an upheld new entry that the proof has is done" {
-  with_rivals(
-    "12-3={couple}",
-    [("12-4", "", "文富，配陈氏。"), ("12-4", "", "文贵，早卒。")],
-    (press, ids) => {
-      _ = send_proof(press, 2, ["12-3={couple}", "12-4=文富，配陈氏。"])
-      expect upheld(ids[0]) == "done" and is_ready()
-    },
-  )
-}
-
-test "an upheld replacement that the proof has is done, though its rival was an addition" {
-  rivals = [("12-3", "三年", "廿八年"), ("12-3", "三年", "十三年")]
-  with_rivals("12-3=德明，生于光绪三年，配李氏。", rivals, (press, ids) => {
-    _ = send_proof(press, 2, ["12-3=德明，生于光绪廿八年，配李氏。"])
-    expect upheld(ids[0]) == "done" and changed_entries() == "" and is_ready()
-  })
-}
-
-test "an upheld addition that's spoiled, or has its rival beside it, is checked like any other" {
-  printed = each("12-3={couple}女一：英。", "12-3={couple}女一：淑英。葬东山。")
-  with_rivals("12-3={couple}", [daughter, burial], (press, ids) => {
-    _ = send_proof(press, 2, [printed])
-    expect upheld(ids[0]) == "pending" and not is_ready()
-    _ = send_proof(press, 3, [printed])
-    expect status_of(ids[0]) == "partly_done"
-    _ = send_proof(press, 4, ["12-3={couple}女一：淑英。"])
-    expect status_of(ids[0]) == "done" and is_ready()
-  })
-}
-
-test "an upheld addition is pending if the proof has its rival" {
-  with_rivals("12-3={couple}", [daughter, burial], (press, ids) => {
-    _ = send_proof(press, 2, ["12-3={couple}女一：淑英。"])
-    expect upheld(ids[1]) == "pending" and not is_ready()
-    _ = send_proof(press, 3, ["12-3={couple}葬东山。"])
-    expect status_of(ids[1]) == "done" and is_ready()
-  })
-}
-
-// ## A request that comes after one of two rivals is printed
-
-fn conflicts_of(added: Reply) -> List<Int> { read_list<Int>(added, "conflicts_with").sorted() }
-
-test "a marriage that's added after a disputed daughter survives when she's upheld" {
-  with_rivals("12-3={couple}", [daughter, burial], (_, ids) => {
-    send_entry(2, "德明，配李氏。女一：淑英。")
-    marriage = request("淑英。", "淑英。适王。")
-    expect conflicts_of(marriage) == [ids[1]]
-    expect upheld(ids[0]) == "done" and status_of(ids[1]) == "superseded"
-    expect status_of(marriage.int_at("id")) == "pending"
-
-    send_entry(3, "德明，配李氏。女一：淑英。适王。")
-    expect status_of(ids[0]) == "done" and status_of(marriage.int_at("id")) == "done" and is_ready()
-  })
-}
-
-test "a rival that's printed counts as done, and the other as replacing it" {
-  (old_wording, replacement, first_rival) = each(
-    ("李氏。", "李氏。早卒。", 0),
-    ("明，配李氏。女一", "鸣，配李氏。女一", 1),
-    ("德明", "德鸣", 2),
-  )
-  with_rivals("12-3={couple}", [daughter, burial], (_, ids) => {
-    send_entry(2, "德明，配李氏。女一：淑英。")
-    expect conflicts_of(request(old_wording, replacement)) == ids[first_rival..].sorted()
   })
 }
 
@@ -1085,46 +940,6 @@ test "a partial proof saves what a whole one would for its entries, and nothing 
 }
 
 // ## Two spellings of one son
-
-test "two spellings of a son wait, whichever brother they quote, and can't both be kept" {
-  other = each("文华。>文容、文华。", "文富、文华>文富、文容、文华")
-  with_two_sides(two_sons, two_sons, "文富、>文富、文荣、", other, (_, a, b) => {
-    expect statuses() == "waiting waiting"
-    expect is_refused(rule(editor(), [a, b]), 409, "same_place")
-    expect upheld(a) == "pending" and status_of(b) == "superseded"
-    send_entry(2, "生子三：文富、文荣、文华。")
-    expect is_ready()
-  })
-}
-
-test "a son and a note on his brother wait for one place, and new wording can have both" {
-  with_two_sides(two_sons, two_sons, "文富、>文富、文荣、", "文富>文富早卒", (_, a, b) => {
-    expect statuses() == "waiting waiting"
-    expect is_refused(rule(editor(), [a, b]), 409, "same_place")
-    made = reword(editor(), [a, b], "文富、>文富早卒、文荣、").int_at("new_correction")
-    expect statuses() == "superseded superseded pending"
-    send_entry(2, "生子三：文富早卒、文荣、文华。")
-    expect status_of(made) == "done" and is_ready()
-  })
-}
-
-test "two spellings of a son wait whether a space or an ASCII comma parts the names" {
-  mark = each(" ", "\u{3000}", ",")
-  manuscript = "生子三：文富{mark}文华。"
-  (rong, other_rong) = ("文富{mark}>文富{mark}文荣{mark}", "文华。>文容{mark}文华。")
-  with_two_sides(manuscript, manuscript, rong, other_rong, (_, a, b) => {
-    expect statuses() == "waiting waiting"
-    expect is_refused(rule(editor(), [a, b]), 409, "same_place")
-  })
-}
-
-test "two wives for one place wait too, but sons for different places don't" {
-  (manuscript, a, b, expected) = each(
-    (wives, "配李氏，>配李氏，继配张氏，", "继配王氏>继配章氏，继配王氏", "waiting waiting"),
-    (two_sons, "文富、>文富、文荣、", "文华。>文华、文昌。", "pending pending"),
-  )
-  with_two_sides(manuscript, manuscript, a, b, (_, _, _) => { expect statuses() == expected })
-}
 
 test "new wording for a disputed son leaves the next name whole" {
   (wording, right) = each(
