@@ -5,10 +5,7 @@ import random
 import ./charges
 import ./correction { request_of }
 import ./model { Four, Model, Seen, Step, Subject, Three }
-import ./tests/drawn {
-  any_clauses, any_edit, any_family, any_text, ask_among, ask_anything, misprinted, newcomers,
-  with_clause, with_worked_in,
-}
+import ./tests/drawn { any_clauses, any_edit, any_text, ask_anything, misprinted, with_worked_in }
 
 // Its corrections are numbered from 1.
 pub fn ask_in(edit entry: Entry, old_wording: Str, replacement: Str) -> Int {
@@ -82,7 +79,7 @@ pub fn statuses_in(entry: Entry) -> Text {
   entry.corrections.map(each => each.status.name).join(" ")
 }
 
-fn done_in(entry: Entry) -> List<Int> { done_ids(entry.corrections) }
+pub fn done_in(entry: Entry) -> List<Int> { done_ids(entry.corrections) }
 
 pub fn changes_in(entry: Entry) -> Text {
   entry.unrequested_changes().map(each => "{each.at}:{each.agreed}>{each.printed}").join(" ")
@@ -101,7 +98,7 @@ pub fn rivals_of(entry: Entry, id: Int) -> List<Int> {
 pub fn applied(text: Str, request: Request) -> Text { place(text, request).applied_to(text) }
 
 // What the claims take for granted, or say only of a new proof.
-fn expect_places_are_kept(entry: Entry) {
+pub fn expect_places_are_kept(entry: Entry) {
   for each in entry.corrections {
     core = entry.collation.span_of(each.id)
     if each.status == :done { expect each.request.stands(entry.printed, core) }
@@ -503,282 +500,7 @@ test "whatever comes between, the same proof gives a correction the same status 
   }
 }
 
-// ## A ruling that keeps corrections
-
-fn wordings_in(entry: Entry) -> Text {
-  entry.corrections.map(each => "{each.request.old_wording}>{each.request.replacement}").join(" ")
-}
-
-test "a kept correction's quotation stops just short of the nearest other change on each side" {
-  var entry = in_either_order("生于光绪三年二月", [
-    "生于光绪三年二月>卒于光绪三年二月", "于光绪三年二月>于光绪廿八年二月", "年二月>年六月",
-  ])
-  entry.keep([0, 1, 2], 1)
-  expect wordings_in(entry) == "生于光绪>卒于光绪 于光绪三年>于光绪廿八年 年二月>年六月"
-  expect statuses_in(entry) == "pending pending pending"
-  expect after_proof(edit entry, "卒于光绪廿八年六月") == "done done done"
-    and changes_in(entry) == ""
-}
-
-test "corrections to the same place or characters can't both be kept, whatever is printed" {
-  var entry = Entry("德明，配李氏。")
-  _ = ask_for(edit entry, each("李氏。>李氏。女一。", "配李氏。>配李氏，女一。"))
-  if each(false, true) { entry.take_proof("得明，配李氏。", 1) }
-  _ = ask_for(
-    edit entry,
-    if wordings_in(entry).starts_with("李") { "。>。葬东山。" } else { "李氏。>李氏，早卒。" },
-  )
-  entry.take_proof(
-    each("德明，配李氏。", "德明，配李氏。女一。", "德明，配李氏。女一。葬东山。"),
-    1,
-  )
-  expect entry.keep([1, 2], 1) fails :same_place
-
-  var overlapping = in_either_order("光绪三年", ["光绪>同治", each("绪三>武五", "光绪>光某绪")])
-  expect overlapping.keep([0, 1], 1) fails :same_place
-}
-
-test "a kept correction has to be at its own place, exactly" {
-  var entry = in_either_order("生于三年，配李氏，卒于九年", ["三年，配李>五年，配李", "李>季"])
-  entry.take_proof(
-    each(
-      "生于四年，配李氏，卒于九年",
-      "生于三年，妃李氏，卒于九年",
-      "生于三年，李氏，卒于九年",
-      "生于三年，配黎氏，卒于李年",
-      "生于三年，配某季氏，卒于九年",
-      "",
-    ),
-    1,
-  )
-  expect entry.keep([0, 1], 1) fails :wording_not_found
-}
-
-test "a cut wording may occur twice once the correction is printed" {
-  var entry = in_either_order("生于三年，卒于三年", ["生于三年>生于五年", "生于>诞于"])
-  expect entry.keep([0, 1], 1) fails :wording_ambiguous
-  entry.take_proof("生于五年，卒于三年", 1)
-  entry.keep([0, 1], 1)
-  expect statuses_in(entry) == "done pending" and changes_in(entry) == ""
-}
-
-test "an extra character beside a kept correction's old wording doesn't keep it open" {
-  var entry = in_either_order("三年，配李氏。", ["三年，配李>五年，配李", "李氏>季氏"])
-  entry.take_proof("三年，配某李氏。", 1)
-  entry.keep([0, 1], 1)
-  expect changes_in(entry) == "4:>某"
-  expect after_proof(edit entry, each("五年，配某季氏。", "五年，配季氏。")) == "done done"
-}
-
-test "a kept addition that the printer has begun is still there to be finished" {
-  var entry = in_either_order("配李氏。", ["李氏。>李氏。女一：淑英。", "李>季"])
-  entry.take_proof("配李氏。女一：英。", 1)
-  entry.keep([0, 1], 1)
-  expect changes_in(entry) == "" and ask_in(edit entry, "：英", "：淑英") == 0
-  expect after_proof(edit entry, "配季氏。女一：英。") == "partly_done done"
-}
-
-test "a kept correction doesn't quote a character whose form another changes" {
-  var entry = in_either_order("三年，配李氏", ["三年，配李氏>五年，配李氏", "李氏>李\u{E0100}氏"])
-  entry.keep([0, 1], 1)
-  expect entry.corrections[0].request.replacement == "五年，配"
-  expect after_proof(edit entry, "五年，配李\u{E0100}氏") == "done done"
-
-  var one = in_either_order("配李氏", ["李>季", "李氏>李\u{E0100}氏"])
-  expect one.keep([0, 1], 1) fails :same_place
-}
-
-// A text cut into pieces, in which a request changes each odd one to what's `wanted` there.
-data Line { pieces: List<Text>, wanted: List<Text>, leads: List<Int>, trails: List<Int> }
-
-// If it's plain, no character occurs twice.
-fn any_line(edit rng: random.Rng, is_plain: Bool) -> Line {
-  var unused = List.filled_by(60, at => Char.of(u32(0x4E00 + at)) else panic("it's a character"))
-  var line = Line { pieces: [], wanted: [], leads: [], trails: [] }
-  for at in 0..5 + 2 * rng.below(3) {
-    var texts = List<Text>()
-    for _ in 0..2 {
-      plain = Text.from_chars(unused.split_off(unused.size - rng.below(4)))
-      texts.push(if is_plain { plain } else { any_text(edit rng, 3) })
-    }
-
-    line.pieces.push(texts[0])
-    line.wanted.push(texts[at % 2])
-    line.leads.push(rng.below(9))
-    line.trails.push(rng.below(9))
-  }
-
-  line
-}
-
-fn Line.with_made(self, made: [Int]) -> Text {
-  List
-    .filled_by(@pieces.size, at => {
-      if made.has(at) { copy @wanted[at] } else { copy @pieces[at] }
-    })
-    .join("")
-}
-
-// The request for one piece, which quotes only the pieces from `start` to `end`.
-fn Line.request(self, at: Int, start: Int, end: Int) -> Request {
-  before = Text.from_chars(@pieces[start..at].join("").char_list().last_items(@leads[at]))
-  after = Text.from_chars(@pieces[at + 1..end].join("").char_list().first_items(@trails[at]))
-  Request { old_wording: before + @pieces[at] + after, replacement: before + @wanted[at] + after }
-}
-
-// Requests each change in any order, with its position as its id. It's none unless each has a
-// rival among them, and no two change the same place.
-fn Line.disputed(self, edit entry: Entry, edit rng: random.Rng) -> List<Int>? {
-  ids = List.filled_by(@pieces.size / 2, at => 2 * at + 1)
-  var order = copy ids
-  rng.shuffle(edit order)
-  for id in order {
-    request = @request(id, 0, @pieces.size)
-    if (request.old_core(), request.new_core()) != (@pieces[id][..], @wanted[id][..]) {
-      return none
-    }
-
-    if (entry.request(id, request) catch _ { return none }) != id { return none }
-    if entry.collation.span_of(id).start != @pieces[..id].join("").size { return none }
-  }
-
-  if ids.any(id => not rivals_of(entry, id).any(other => ids.has(other))) { return none }
-  if ids[1..].any(id => @pieces[id - 2..id + 1].join("").is_empty()) { return none }
-  ids
-}
-
-// Whether two requests add wording that would give the same text if it were added at one point.
-fn Line.adds_twice_at_one_point(self, ids: [Int]) -> Bool {
-  text = @with_made([])
-  made = ids.map(id => @request(id, id, id + 1).additions().map(run => {
-    at = @pieces[..id].join("").size + run.before.start
-    "{text[..at]}{run.after.of(@wanted[id])}{text[at..]}"
-  }))
-
-  List.filled_by(text.size + 1, at => at).any(at => {
-    text.is_boundary(at)
-      and made.count(
-        texts => texts.any(each => each.starts_with(text[..at]) and each.ends_with(text[at..]))
-      ) > 1
-  })
-}
-
-// The manuscript may differ from the line, which is then a faulty first proof.
-fn Line.first_proof(self, edit rng: random.Rng) -> Entry {
-  text = @with_made([])
-  var entry = Entry(if rng.below(2) == 0 { any_edit(edit rng, text).made_in(text) } else { text })
-  entry.take_proof(text, 1)
-  entry
-}
-
-// Sends up to two proofs, each with any of the changes made. Returns those that the last has.
-fn Line.print_some(self, edit entry: Entry, ids: [Int], edit rng: random.Rng) -> List<Int> {
-  var made = List<Int>()
-  for _ in 0..rng.below(3) {
-    made = ids.filter(_ => rng.below(2) == 0)
-    entry.take_proof(@with_made(made), 2)
-  }
-
-  made
-}
-
-test "kept corrections are cut short of each other, and are done if they're printed" (seed: Int) {
-  var rng = random.new(seed)
-  for _ in 0..10 {
-    line = any_line(edit rng, is_plain: true)
-    var entry = line.first_proof(edit rng)
-    ids = line.disputed(edit entry, edit rng) else continue
-    made = line.print_some(edit entry, ids, edit rng)
-    before = copy entry
-
-    // A proof without the entry closes no deletion, unless they delete all of the agreed text.
-    is_faulty = entry.collation.agreed() != line.with_made([])
-    if is_faulty and [made, ids].any(some_ids => line.with_made(some_ids).is_empty()) { continue }
-
-    quotes_nothing =
-      ids.any(id => not made.has(id) and line.request(id, id - 1, id + 2).old_wording.is_empty())
-    if quotes_nothing and not entry.printed.is_empty() {
-      expect entry.keep(ids, 2) fails :wording_ambiguous
-      expect entry == before
-      continue
-    }
-
-    entry.keep(ids, 2)
-    for at, each in entry.corrections {
-      expect each.request == line.request(each.id, each.id - 1, each.id + 2)
-      expect each.cause == before.corrections[at].cause
-      expect (each.status, each.worked_in)
-        == if made.has(each.id) { (Status.done, some(2)) } else { (Status.pending, none) }
-    }
-
-    if made.is_empty() { expect entry.collation.agreed() == before.collation.agreed() }
-    entry.take_proof(line.with_made(ids), 3)
-    expect done_in(entry).sorted() == ids
-    if before.collation.agreed() == line.with_made([]) { expect changes_in(entry) == "" }
-  }
-}
-
-test "a proof with all the kept changes closes them all, among any characters" (seed: Int) {
-  var rng = random.new(seed)
-  for _ in 0..40 {
-    line = any_line(edit rng, is_plain: false)
-    var entry = line.first_proof(edit rng)
-    is_faulty = changes_in(entry) != ""
-    ids = line.disputed(edit entry, edit rng) else continue
-    _ = line.print_some(edit entry, ids, edit rng)
-    if line.adds_twice_at_one_point(ids) {
-      expect entry.keep(ids, 2) fails :same_place
-      continue
-    }
-
-    entry.keep(ids, 2) catch :wording_ambiguous { continue }
-    expect_places_are_kept(entry)
-    entry.take_proof(line.with_made(ids), 3)
-    expect done_in(entry).sorted() == ids
-    if not is_faulty { expect changes_in(entry) == "" }
-  }
-}
-
-test "two changes that cancel out aren't kept, since no proof could show them" {
-  var entry = in_either_order("配李氏。", ["配李氏>配氏", "李氏。>李李氏。"])
-  expect entry.keep([0, 1], 1) fails :wording_ambiguous
-}
-
 // ## A ruling in new wording
-
-test "new wording may replace one correction that had no rival, and conflicts as any request does" {
-  var entry = entry_with("光绪三年", ["三>五", "光>同"])
-  expect rule_in(edit entry, [1], "三>五").status == :pending
-  expect rule_in(edit entry, [3], "光绪三>光绪六").rivals == [2]
-}
-
-test "new wording settles only as much of a place as it quotes" {
-  var entry = two_clauses("德明，配李氏。女一：淑英。")
-  (request, left) = each(("淑英。>淑英。葬东山。", "7:>女一："), ("德明>德鸣", "7:>女一：淑英。"))
-  _ = rule_in(edit entry, [0, 1], request)
-  expect changes_once_printed(edit entry) == left
-}
-
-test "a misprint that new wording quotes stays listed, even right beside the place or inside its change" {
-  (printed, left) = each(
-    ("德明，配李氏，女一：淑英。", "6:。>，"),
-    ("德明，配李氏女一：淑英。", "6:。>"),
-    ("德明，配李民。女一：淑英。", "5:氏>民"),
-    ("德明配李氏。女一：淑英。", "2:，>"),
-  )
-
-  var entry = two_clauses(printed)
-  _ = rule_in(edit entry, [0, 1], "{printed}>{printed.replace("德", each("德", "得"))}葬东山。")
-  expect changes_once_printed(edit entry) == left
-}
-
-test "a misprint right beside a place stays listed, though the place has become shorter" {
-  var entry = in_either_order("生于光绪廿八年，", ["廿八>五", "廿八>六"])
-  (printed, left) = each(("生于光诸五年，", "3:绪>诸"), ("生于光绪五牛，", "5:年>牛"))
-  entry.take_proof(printed, 1)
-  _ = rule_in(edit entry, [0, 1], "{printed}>{printed}卒。")
-  expect changes_once_printed(edit entry) == left
-}
 
 test "new wording leaves alone what has been agreed beside it since the ruling" {
   compare_with_model(
@@ -788,118 +510,6 @@ test "new wording leaves alone what has been agreed beside it since the ruling" 
       [Step.ask(1, 1), :reword(1, 2), :print_one(0, 2), :accept(0), :print(1, 2, 0, 0)],
     )
   )
-}
-
-test "an addition isn't kept with a correction in whose empty place it was requested" {
-  var entry = Entry("德明，女淑英。")
-  _ = ask_in(edit entry, "女淑英。", "女贞。")
-  entry.take_proof("德明，女。", 1)
-  _ = ask_in(edit entry, "女。", "女秀。")
-  entry.take_proof(each("德明，女。", "德明，女贞。", "德明，女秀。"), 1)
-  expect entry.keep([1, 2], 1) fails :same_place
-}
-
-test "corrections side by side are kept, though they were requested in different proofs" {
-  var requests: List<Str> = ["绪三年>绪五年", each("光绪>光武", "光绪>光绪帝")]
-  if each(false, true) { requests.reverse() }
-  var entry = entry_with("德明，光绪三年", requests[..1])
-  entry.take_proof("得明，光绪三年", 1)
-  _ = ask_for(edit entry, requests[1])
-  reign = if requests.has("光绪>光武") { "光武" } else { "光绪帝" }
-  entry.take_proof("德明，{each("光绪", reign)}{each("三", "五")}年", 1)
-  entry.keep([1, 2], 1)
-  expect after_proof(edit entry, "德明，{reign}五年") == "done done" and changes_in(entry) == ""
-}
-
-test "new wording settles a deletion that the printer had made" {
-  var entry = entry_with("德明，字子厚，配李氏。", ["字子厚，>", "字子厚，>号东山，"])
-  entry.take_proof("德明，配李氏。", 1)
-  _ = rule_in(edit entry, [1, 2], each("明，配李>明，配季", "德明，>德明，早卒，"))
-  expect changes_once_printed(edit entry) == ""
-}
-
-test "new wording that never closes settles nothing, unless a later ruling takes it over" {
-  var entry = two_clauses("德明，配李氏。女一：淑英。")
-  first = rule_in(edit entry, [0, 1], "氏。女一：淑英。>氏。女一：淑英。葬东山。")
-  entry.take_proof(each("德明，配李氏。女一：淑英。", "德明，配李氏。女一：淑英。葬山。"), 1)
-  wanted = "氏。女一：淑英。葬西山。"
-  request = "{entry.printed.trim_prefix("德明，配李")}>{wanted}"
-
-  var rejected = copy entry
-  _ = rejected.reject(first.id, 1)
-  _ = ask_for(edit rejected, request)
-  expect changes_once_printed(edit rejected).contains("女一：淑英")
-
-  _ = rule_in(edit entry, [first.id], request)
-  expect changes_once_printed(edit entry) == ""
-}
-
-test "new wording that waited settles its places once it's freed, as far as it still quotes them" {
-  var entry = two_clauses("德明，配李氏。女一：淑英。")
-  made = rule_in(edit entry, [0, 1], "李氏。女一：淑英。>李氏。女一：淑英。葬东山。")
-  rival = ask_in(edit entry, "李", "季")
-  is_kept = each(true, false)
-  expect after_proof(
-    edit entry,
-    "德明，配{if is_kept { "季" } else { "李" }}氏。女一：淑英。葬东山。",
-  ) == "waiting waiting"
-  if is_kept { entry.keep([made.id, rival], 1) } else { _ = entry.uphold(made.id, 1) }
-  expect entry.collation.agreed() == entry.printed
-}
-
-test "new wording that's lost and printed again isn't made twice" {
-  var entry = two_clauses("德明，配李民。女一：淑英。")
-  right = "德明，字子厚，配李民。女一：淑英。葬东山。"
-  _ = rule_in(edit entry, [0, 1], "{entry.printed}>{right}")
-  for text in [right, each("德明，配李民。女一：淑英。", "德明，配李氏。", ""), right] {
-    entry.take_proof(text, 1)
-    expect entry.collation.agreed() == "德明，字子厚，配李氏。女一：淑英。葬东山。"
-  }
-
-  expect statuses_in(entry) == "done"
-}
-
-// No character occurs twice in these.
-fn any_words(edit rng: random.Rng, count: Int) -> List<Text> {
-  List.filled_by(count, word => {
-    Text.from_chars(List.filled_by(1 + rng.below(4), at => {
-      Char.of(u32(0x4E00 + 4 * word + at)) else panic("it's a Chinese character")
-    }))
-  })
-}
-
-test "whatever was set in a place, new wording makes it its own, and hides no misprint elsewhere" (
-  seed: Int,
-) {
-  var rng = random.new(seed)
-  for _ in 0..20 {
-    [tail, was, a, b, new, front, back] = any_words(edit rng, 7) else panic("there are seven")
-    (right, faulty) = ("甲乙丙丁", rng.choice(["甲乙丙丁", "甲某丙丁"]) else "")
-    from = rng.choice([was, ""]) else ""
-    var entry = Entry(right + from + tail)
-    var asked: List<Text> = [a, if from.is_empty() or rng.below(2) == 0 { copy b } else { "" }]
-    rng.shuffle(edit asked)
-    for to in asked.first_items(1 + rng.below(2)) {
-      _ = ask_in(edit entry, entry.printed, right + to + tail)
-    }
-
-    whole = rng.choice([copy from, a, b, a + b, a + "误"]) else ""
-    set = Text.from_chars(whole.char_list().filter(_ => rng.below(6) > 0))
-    if after_proof(edit entry, faulty + set + tail) == "done" { continue }
-
-    to = rng.choice([set + new, new + set, a + b, a, new, set]) else ""
-    (start, end) = (rng.choice([front, ""]) else "", rng.choice([tail + back, tail]) else "")
-    wanted = start + faulty + to + end
-    if wanted == entry.printed { continue }
-
-    _ = rule_in(edit entry, entry.corrections.map(each => each.id), "{entry.printed}>{wanted}")
-    expect entry.collation.agreed() == right + from + tail
-    changes = entry.unrequested_changes().filter(change => change.at >= 4)
-    if rng.below(2) == 0 and rng.choice(changes) is some(change) { entry.accept(change) }
-
-    expect after_proof(edit entry, wanted) == "done"
-    expect entry.collation.agreed() == start + right + to + end
-  }
 }
 
 fn rule_anything(edit entry: Entry, edit rng: random.Rng, id: Int) {
@@ -943,34 +553,4 @@ test "rulings among any other steps lose no difference, and no record of work" (
   }
 
   expect_every_difference_is_listed(entry)
-}
-
-// ## A slip beside a correction
-// Each entry is a list of names or clauses, with their marks, and no two are the same.
-
-// Requests 1 and 2 add these at one place, each with any quotation.
-fn ask_for_both(edit entry: Entry, edit rng: random.Rng, family: [Text], at: Int, new: [Text]) {
-  for each in new[..2] { _ = ask_among(edit entry, edit rng, family, at, at, each) }
-}
-
-test "new wording for a disputed name changes no other, however much of it is quoted" (seed: Int) {
-  var rng = random.new(seed)
-  for _ in 0..20 {
-    family = any_family(edit rng)
-    (at, new) = (1 + rng.below(family.size - 1), newcomers(family, edit rng))
-    var entry = Entry(family.join(""))
-    ask_for_both(edit entry, edit rng, family, at, new)
-    set = new[rng.below(2)]
-    printed = family[..at] + [set] + family[at..]
-    entry.take_proof(printed.join(""), 1)
-
-    // It may quote the name without its mark.
-    var to = rng.choice([new[2], set + new[2], new[2] + set]) else ""
-    right = with_clause(printed, at, to)
-    var from = copy set
-    if rng.below(2) == 0 { _ = (from.pop(), to.pop()) }
-    lead = rng.choice(["", family[at - 1]]) else ""
-    _ = rule_in(edit entry, [1, 2], "{lead}{from}>{lead}{to}")
-    expect after_proof(edit entry, right) == "done" and entry.collation.agreed() == right
-  }
 }

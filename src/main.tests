@@ -193,8 +193,8 @@ pub const two_sons: Str = "生子三：文富、文华。"
 pub const wives: Str = "配李氏，继配王氏，葬东山。"
 
 pub const full_entry: Str = "德明，生于光绪三年，配李氏，葬东山。"
-const with_year: Str = "德明，生于光绪五年，配李氏，葬东山。"
-const with_wife: Str = "德明，生于光绪三年，配季氏，葬东山。"
+pub const with_year: Str = "德明，生于光绪五年，配李氏，葬东山。"
+pub const with_wife: Str = "德明，生于光绪三年，配季氏，葬东山。"
 
 pub fn send_entry(round: Int, text: Str) {
   expect send_proof(editor(), round, ["12-3={text}"]).status() == 201
@@ -257,7 +257,7 @@ pub fn with_two_sides(
   })
 }
 
-fn with_whole_lines(scene: fn(TestClient, Int, Int)) {
+pub fn with_whole_lines(scene: fn(TestClient, Int, Int)) {
   with_two_sides(
     full_entry,
     full_entry,
@@ -460,247 +460,6 @@ test "volumes don't affect each other" {
     expect totals(clean) == [0, 0, 0, 0, 0]
     listed = east.get("/volumes")
     expect listed.json_at("items.0.ready") == "false" and listed.json_at("items.1.ready") == "true"
-  })
-}
-
-// ## Rulings
-
-fn wordings_of(id: Int) -> Text {
-  found = editor().get("/corrections/{id}")
-  "{found.text_at("old_wording")}>{found.text_at("replacement")}"
-}
-
-const with_both: Str = "德明，生于光绪五年，配季氏，葬东山。"
-const year_cut: Str = "德明，生于光绪三年，配>德明，生于光绪五年，配"
-const wife_cut: Str = "年，配李氏，葬东山。>年，配季氏，葬东山。"
-
-test "two requests that quote a whole line are both kept, and go their own ways" {
-  with_whole_lines((east, a, b) => {
-    ruling = rule(editor(), [a, b])
-    named = [(a, with_year), (b, with_wife)].sorted_by(each => each.0).map(((id, replacement)) => {
-      json.object()
-        .put("id", id)
-        .put("old_wording", full_entry)
-        .put("replacement", replacement)
-        .finish()
-    })
-
-    expect ruling.status() == 201
-    expect ruling.body
-      == `{"id":1,"volume_id":1,"entry":"12-3","round":1,"ruled_by":1,"note":"两房都对",`
-        + `"new_correction":null,"corrections":[`
-        + "{named.join(",")}]}"
-    expect east.get("/volumes/1/rulings").json_at("items.0") == ruling.body
-    expect (wordings_of(a), wordings_of(b)) == (year_cut, wife_cut)
-    expect statuses() == "pending pending"
-    expect [a, b].map(id => shown(id, "requested_by")) == ["2", "4"]
-    expect [a, b].map(id => shown(id, "rulings")) == ["[1]", "[1]"]
-
-    send_entry(2, with_year)
-    expect (status_of(a), status_of(b)) == ("done", "missed")
-    send_entry(3, with_both)
-    expect is_ready() and billed(3, [a, b]) == "rework alteration 5.00 5.00"
-  })
-}
-
-test "kept corrections still wait for a rival that isn't named" {
-  with_whole_lines((east, a, b) => {
-    third = ask_as(east, "李氏>黎氏")
-    expect rule(editor(), [a, b]).status() == 201
-    expect (wordings_of(a), wordings_of(b)) == (year_cut, wife_cut)
-    expect statuses() == "waiting waiting waiting" and shown(third, "rulings") == "[]"
-    expect [a, b].all(id => shown(id, "conflicts_with") == "[{third}]")
-
-    _ = editor().post("/corrections/{third}/reject", "")
-    send_entry(2, with_both)
-    expect is_ready()
-  })
-}
-
-test "kept corrections that the proof has are done at once" {
-  with_whole_lines((_, a, b) => {
-    send_entry(2, with_both)
-    expect rule(editor(), [a, b]).int_at("round") == 2
-    expect statuses() == "done done" and is_ready()
-    expect billed(2, [a, b]) == "alteration alteration 10.00 0.00"
-  })
-}
-
-test "a kept correction that's done stays done, and isn't charged again" {
-  with_volume(["12-3={full_entry}"], (east, press) => {
-    send_entry(1, full_entry)
-    a = ask_as(east, "{full_entry}>{with_year}")
-    send_entry(2, with_year)
-    expect billed(2, [a]) == "alteration 5.00 0.00"
-    b = ask_as(add_account("west", "branch"), "李氏>季氏")
-    expect statuses() == "done waiting"
-
-    expect rule(editor(), [b, a]).status() == 201
-    expect statuses() == "done pending"
-    expect (wordings_of(a), wordings_of(b)) == (year_cut, "李氏>季氏")
-    expect bill(press, "again", 2, [a], "5").text_at("lines.0.reason") == "already_charged"
-    send_entry(3, with_both)
-    expect is_ready()
-    send_entry(4, with_wife)
-    expect statuses() == "missed done" and shown(a, "reopened") == "true"
-  })
-}
-
-test "an alteration and the mend of a misprint that it quotes are kept, with their own payers" {
-  misprinted = "德明，生于光诸三年，配李氏，葬东山。"
-  with_two_sides(full_entry, misprinted, "光诸三年>光诸五年", "光诸>光绪", (_, a, b) => {
-    expect rule(editor(), [a, b]).status() == 201
-    expect (wordings_of(a), wordings_of(b)) == ("三年>五年", "光诸>光绪")
-    send_entry(2, with_year)
-    expect statuses() == "done done" and is_ready()
-    expect billed(2, [a, b]) == "alteration printer_error 5.00 5.00"
-  })
-}
-
-fn with_two_clauses(scene: fn(TestClient, Int, Int)) {
-  with_two_sides(couple, couple, "李氏。>李氏。女一：淑英。", "李氏。>李氏。葬东山。", scene)
-}
-
-test "two clauses for one place give way to the editor's wording, which the clan pays for once" {
-  with_two_clauses((_, a, b) => {
-    expect is_refused(rule(editor(), [a, b]), 409, "same_place")
-    ruling = reword(editor(), [a, b], "李氏。>李氏。葬东山。女一：淑英。")
-    expect ruling.status() == 201
-      and column(ruling, "corrections", "old_wording") == "李氏。 李氏。"
-    made = ruling.int_at("new_correction")
-    expect statuses() == "superseded superseded pending"
-    expect shown(made, "requested_by") == "1" and shown(made, "payer") == `"clan"`
-    expect [a, b, made].all(id => shown(id, "rulings") == "[{ruling.int_at("id")}]")
-
-    send_entry(2, "德明，配李氏。葬东山。女一：淑英。")
-    expect is_ready()
-    expect billed(2, [a, b, made]) == "not_worked_in not_worked_in alteration 5.00 10.00"
-    expect is_refused(reword(editor(), [made], "淑英>淑贞"), 409, "already_done")
-    expect is_refused(reword(editor(), [made, a], "淑英>淑贞"), 409, "already_decided")
-  })
-}
-
-test "new wording takes in a clause that the printer had set, but only when it closes" {
-  with_two_clauses((east, a, b) => {
-    send_entry(2, "德明，配李氏。女一：淑英。")
-    ruling = reword(editor(), [a, b], "李氏。女一：淑英。>李氏。女一：淑英。葬东山。")
-    made = ruling.int_at("new_correction")
-    expect east.get("/volumes/1/entries").text_at("items.0.agreed") == couple
-
-    send_entry(3, "德明，配李氏。女一：淑英。葬东山。")
-    expect status_of(made) == "done" and shown(made, "payer") == `"clan"`
-    expect is_ready() and changed_entries() == ""
-    expect whose(ask(east, "12-3", "淑英", "淑贞")) == the_clans
-  })
-}
-
-test "new wording for one side frees the other, which is done if it's printed" {
-  with_two_clauses((_, a, b) => {
-    send_entry(2, "德明，配李氏。女一：淑英。")
-
-    // Not even that happens if the wording is refused.
-    expect is_refused(reword(editor(), [b], "淑贞。>淑贞。葬东山。"), 409, "wording_not_found")
-    expect statuses() == "waiting waiting"
-
-    made = reword(editor(), [b], "淑英。>淑英。葬东山。").int_at("new_correction")
-    expect (status_of(a), status_of(made)) == ("done", "pending")
-    send_entry(3, "德明，配李氏。女一：淑英。葬东山。")
-    expect is_ready()
-  })
-}
-
-test "a ruling that's refused leaves everything as it was" {
-  twice = "德明，生于三年，卒于三年，配李氏。"
-  with_two_sides(twice, twice, "生于三年>生于五年", "生于>诞于", (east, a, b) => {
-    c = ask_as(east, "李氏>季氏")
-    before = east.get("/volumes/1/corrections").body
-    expect is_refused(rule(editor(), [a, b]), 409, "wording_ambiguous")
-    expect is_refused(rule(editor(), [a, c]), 409, "no_conflict")
-    expect is_refused(reword(editor(), [a, b], "生于四年>诞于五年"), 409, "wording_not_found")
-    expect is_refused(reword(editor(), [a, b], "李氏>季氏"), 409, "already_requested")
-    expect is_refused(reword(editor(), [a, b], "李氏>李氏"), 400, "no_change")
-    expect reword(east, [a, b], "生于三年>诞于五年").status() == 403
-    expect reword(editor(), [a, b], "生于三年>诞于五年", note: "").status() == 400
-    for field in ["old_wording", "replacement"] {
-      body = json.object().put("corrections", [99].map(id => id)).put("note", "注").put(field, "生")
-      expect editor().post("/volumes/1/rulings", body.finish()).status() == 400
-    }
-
-    expect east.get("/volumes/1/corrections").body == before
-    expect statuses() == "waiting waiting pending"
-    expect east.get("/volumes/1/rulings").int_at("items.size") == 0
-  })
-}
-
-test "a ruling is saved whole or not at all, whatever fails" {
-  set_time_limit(5m)
-  with_volume(["12-3={couple}"], (east, _) => {
-    ids = ["李氏。>李氏。女一。", "李氏。>李氏。葬东山。"].map(request => ask_as(east, request))
-    _ = simulate(() => reword(editor(), ids, "李氏。>李氏。女一。葬东山。"))
-    wait(10s)  // A write goes on after its client is cut off.
-    saved = east.get("/volumes/1/rulings").int_at("items.size")
-    expect (statuses(), shown(ids[0], "rulings"))
-      == if saved == 1 {
-        ("superseded superseded pending", "[{east.get("/volumes/1/rulings").int_at("items.0.id")}]")
-      } else {
-        ("waiting waiting", "[]")
-      }
-  })
-}
-
-test "a ruling has to name live corrections of one entry, and has a note" {
-  with_volume(["1=王明", "2=王德"], (east, press) => {
-    for (key, name, to) in [("1", "明", "鸣"), ("1", "明", "铭"), ("2", "德", "得")] {
-      _ = ask(east, key, name, to)
-    }
-
-    _ = editor().post("/corrections/2/reject", "")
-    _ = post_volume("卷二", ["1=王明"])
-    _ = east.post("/volumes/2/corrections", `{"entry":"1","old_wording":"明","replacement":"鸣"}`)
-    expect [east, press].all(client => rule(client, [1]).status() == 403)
-    expect rule(editor(), []).status() == 400 and rule(editor(), [9, 9]).status() == 400
-    for note in ["", "注".repeat(1_001)] {
-      body = "\{\"corrections\":[9],\"note\":\"{note}\"}"
-      expect editor().post("/volumes/1/rulings", body).status() == 400
-    }
-
-    expect is_refused(rule(editor(), [1, 2, 3, 4]), 409, "no_such_correction")
-    expect is_refused(rule(editor(), [1, 2, 3]), 409, "different_entries")
-    expect is_refused(rule(editor(), [1, 2]), 409, "already_decided")
-    expect is_refused(rule(editor(), [1]), 409, "no_conflict")
-    expect editor().post("/volumes/3/rulings", `{"corrections":[1],"note":"注"}`).status() == 404
-    expect east.get("/volumes/3/rulings").status() == 404
-  })
-}
-
-test "rulings are listed oldest first, in pages, and by entry" {
-  with_volume(["1=王明德", "2=王明德"], (east, press) => {
-    for key in ["1", "2"] {
-      for to in ["玉明德", "王鸣德", "王明得"] { _ = ask(east, key, "王明德", to) }
-    }
-
-    for ids in [[4, 5], [1, 3], [5, 6]] { expect rule(editor(), ids).status() == 201 }
-    first = press.get("/volumes/1/rulings?limit=2")
-    expect column(first, "items", "entry") == "2 1"
-    expect press.get("/volumes/1/rulings?after={first.text_at("next")}").int_at("items.0.id") == 3
-    of_entry = press.get("/volumes/1/rulings?entry=2")
-    expect of_entry.int_at("items.size") == 2 and shown(5, "rulings") == "[1,3]"
-    expect of_entry.text_at("items.1.corrections.0.old_wording") == "明德"
-  })
-}
-
-test "when a ruling and another decision come at once, only one takes effect" {
-  with_whole_lines((_, a, b) => {
-    (wen, is_uphold) = (add_account("wen", "editor"), each(true, false))
-    replies = tasks.map_index(2, at => {
-      if at == 0 { return rule(editor(), [a, b]).status() }
-      (if is_uphold { wen.post("/corrections/{a}/uphold", "") } else { rule(wen, [b, a]) }).status()
-    })
-
-    expect replies.count(status => status == 409) == 1
-    is_ruled = replies.has(201)
-    expect editor().get("/volumes/1/rulings").int_at("items.size") == if is_ruled { 1 } else { 0 }
-    expect status_of(b) == if is_ruled { "pending" } else { "superseded" }
   })
 }
 
@@ -936,24 +695,6 @@ test "a partial proof saves what a whole one would for its entries, and nothing 
     sent = send_pages(press, play(history), listed.map(key => pages[key][..]))
     expect sent.status() == if listed.is_empty() { 400 } else { 201 }
     expect saved_rows() == expected
-  })
-}
-
-// ## Two spellings of one son
-
-test "new wording for a disputed son leaves the next name whole" {
-  (wording, right) = each(
-    ("文荣、>文容、", "生子三：文富、文容、文华。"),
-    ("文荣>文容", "生子三：文富、文容、文华。"),
-    ("文荣、>文荣、文容、", "生子三：文富、文荣、文容、文华。"),
-  )
-  (rong, other_rong) = ("文富、文华>文富、文荣、文华", "文富、文华>文富、文容、文华")
-  with_two_sides(two_sons, two_sons, rong, other_rong, (_, a, b) => {
-    expect statuses() == "waiting waiting"
-    send_entry(2, "生子三：文富、文荣、文华。")
-    made = reword(editor(), [a, b], wording).int_at("new_correction")
-    send_entry(3, right)
-    expect status_of(made) == "done" and agreed_text() == right and is_ready()
   })
 }
 
