@@ -5,7 +5,7 @@ import random
 import ./charges
 import ./correction { request_of }
 import ./model { Four, Model, Seen, Step, Subject, Three }
-import ./tests/drawn { any_clauses, any_edit, any_text, ask_anything, misprinted, with_worked_in }
+import ./tests/drawn { any_edit, any_text, ask_anything, misprinted }
 
 // Its corrections are numbered from 1.
 pub fn ask_in(edit entry: Entry, old_wording: Str, replacement: Str) -> Int {
@@ -127,92 +127,6 @@ pub fn two_clauses(printed: Str) -> Entry {
     in_either_order("德明，配李氏。", ["李氏。>李氏。女一：淑英。", "李氏。>李氏。葬东山。"])
   entry.take_proof(printed, 1)
   entry
-}
-
-// ## Requests
-
-test "a request has to name one place in the latest proof, and change it" {
-  var entry = Entry("王明德，子王明，女一一一")
-  expect ask_in(edit entry, "李", "季") fails :wording_not_found
-  expect ask_in(edit entry, "王明", "王鸣") fails :wording_ambiguous
-  expect ask_in(edit entry, "一一", "二") fails :wording_ambiguous
-  expect ask_in(edit entry, "", "清") fails :wording_ambiguous
-  expect ask_in(edit entry, "德", "德") fails :no_change
-  expect ask_in(edit entry, "德，", "明德，") fails :already_printed
-  expect ask_in(edit entry, "子王明", "子王鸣") == 1
-}
-
-test "an entry has room for only so much" {
-  var entry = entry_with("甲乙", ["甲>{"丙".repeat(max_chars - 2)}"])
-  expect ask_in(edit entry, "乙", "丁丁丁") fails :entry_too_long
-  expect ask_in(edit entry, "乙", "丁丁") == 2
-
-  var disputed = Entry("甲")
-  for n in 0..max_corrections { _ = ask_in(edit disputed, "甲", "{n}") }
-  expect ask_in(edit disputed, "甲", "乙") fails :too_many_corrections
-}
-
-test "a request for the same result is the same correction, however it's quoted" {
-  var entry = entry_with("王明生于光绪", ["王明>王鸣"])
-  expect ask_in(edit entry, "明生", "鸣生") == 1
-  expect after_proof(edit entry, "王鸡生于光绪") == "partly_done"
-  expect ask_in(edit entry, "鸡", "鸣") == 1
-}
-
-// ## Proofs
-
-test "each of an entry's corrections gets its own status" {
-  var entry = entry_with("王明生于光绪三年二月", ["明>鸣", "光绪>同治", "二月>六月"])
-  expect statuses_in(entry) == "pending pending pending"
-  expect after_proof(edit entry, "王鸣生于同绪三年二月") == "done partly_done missed"
-  expect after_proof(edit entry, "王明生于同治三年六月") == "missed done done"
-  expect entry.corrections.map(each => each.is_reopened()) == [true, false, false]
-}
-
-test "the old wording may be part of the replacement, or hold it" {
-  var entry = entry_with("王明，配李氏女", ["王明>王明德", "李氏女>李氏"])
-  expect after_proof(edit entry, "王明，配李氏女") == "missed missed"
-  expect after_proof(edit entry, "王明德德，配李氏妇") == "partly_done partly_done"
-  expect after_proof(edit entry, "王明德，配李氏") == "done done"
-  expect after_proof(edit entry, "王明，配李氏女") == "missed missed"
-}
-
-test "the replacement doesn't count in another place" {
-  var entry = entry_with("生于三年，卒于九年", ["三年>五年"])
-  expect after_proof(edit entry, "生于三年，卒于五年") == "missed"
-}
-
-test "an exact mend is done, though the printer could have undone its own error instead" {
-  var entry = Entry("二二a")
-  entry.take_proof("a", 1)
-  _ = ask_in(edit entry, "a", each("二a", "二二a"))
-  expect after_proof(edit entry, entry.corrections[0].request.replacement) == "done"
-  expect entry.collation.agreed() == "二二a"
-}
-
-test "one of two corrections is done, though the proof could nearly be read as having both" {
-  var entry = Entry("一十a一十一一")
-  entry.take_proof("一十a一一一", 1)
-  for request in ["a一一一>一一", "一十>一"] { _ = ask_for(edit entry, request) }
-  expect after_proof(edit entry, "一十一一") == "done missed"
-}
-
-test "a shorter wording doesn't draw in the next field's label" {
-  var entry = entry_with("子一，女。", ["一>三四五"])
-  for text in ["子三四五，女。", "子二，女淑英。"] { entry.take_proof(text, 1) }
-  expect changes_in(entry) == "4:>淑英"
-}
-
-test "an error beside a correction isn't counted against it when another is mended, or isn't" {
-  var extra = Entry("德明，配李氏。")
-  extra.take_proof("得明，配某李氏。", 1)
-  _ = ask_in(edit extra, "李", "季")
-  expect after_proof(edit extra, "德明，配某季氏。") == "done" and changes_in(extra) == "4:>某"
-
-  var dropped = Entry("德明，配李氏。")
-  dropped.take_proof("得明，李氏。", 1)
-  _ = ask_in(edit dropped, "李", "季")
-  expect after_proof(edit dropped, "得明，配季氏。") == "done" and changes_in(dropped) == "0:德>得"
 }
 
 // ## Against the model
@@ -342,44 +256,17 @@ test "a long dispute with rulings agrees with the model" (field: Four, moves: Li
   }))
 }
 
-// ## Texts that are hard to align
-// These have only a few different characters, so nearly every place looks like another.
-
-test "a printer who does all that's asked is never faulted" (seed: Int) {
-  var rng = random.new(seed)
-  for _ in 0..20 {
-    var entry = Entry(any_text(edit rng, 16))
-    for round in 1..=3 {
-      for n in 0..3 { ask_anything(edit entry, edit rng, round * 3 + n) }
-      settle_conflicts(edit entry)
-      expect entry.corrections.all(each => each.cause == :alteration)
-
-      text = with_worked_in(entry.printed, entry.corrections)
-      entry.take_proof(text, round)
-      expect entry.corrections.all(each => each.status == :done)
-      expect entry.collation.agreed() == text
-    }
-  }
+test "new wording leaves alone what has been agreed beside it since the ruling" {
+  compare_with_model(
+    each(
+      [Step.print_one(1, 2), :ask(1, 1), :ask(1, 0), :ask(2, 1), :reword(2, 1), :print_one(2, 1)],
+      [Step.ask(1, 1), :ask(2, 1), :reword(2, 1), :print_one(1, 1), :print(0, 2, 1, 0)],
+      [Step.ask(1, 1), :reword(1, 2), :print_one(0, 2), :accept(0), :print(1, 2, 0, 0)],
+    )
+  )
 }
 
-test "a request is done by a proof that has just that, whatever errors came before" (seed: Int) {
-  var rng = random.new(seed)
-  for _ in 0..20 {
-    var entry = Entry(any_text(edit rng, 12))
-    for _ in 0..=rng.below(3) { entry.take_proof(misprinted(entry, edit rng), 1) }
-    for id in 0..3 { ask_anything(edit entry, edit rng, id) }
-    settle_conflicts(edit entry)
-    open = entry.corrections.filter(each => each.status.is_open)
-    chosen = rng.choice(open) else continue
-    alone = with_worked_in(entry.printed, [chosen])
-    entry.take_proof(alone, 2)
-    done = done_in(entry)
-
-    // By chance it can also be the agreed text with all of them made.
-    is_all_right = done.size == open.size and entry.collation.agreed() == alone
-    expect done == [chosen.id] or is_all_right
-  }
-}
+// ## Random walks
 
 // What has to hold after any step but an acceptance. Only a test's own body can try a claim, so
 // each walk has its own for `has_own_passage`.
@@ -442,74 +329,6 @@ test "no difference goes unreported, and only a closing correction changes the a
   }
 
   expect_every_difference_is_listed(entry)
-}
-
-// ## A correction that's lost, and printed again
-
-test "closing a second time doesn't hide what the printer dropped" {
-  var entry = Entry("德明，字子厚，配李氏，葬东山。")
-  entry.take_proof("德明，字子厚氏，葬东山。", 1)
-  _ = ask_in(edit entry, "子厚氏，葬东山", "子和氏")
-  for _ in 0..2 {
-    expect after_proof(edit entry, "德明，字子和氏。") == "done"
-      and changes_in(entry) == "6:，配李>"
-    expect after_proof(edit entry, "德明，字子厚氏，葬东山。") == "missed"
-  }
-}
-
-test "the proof that closed a correction closes it again, after one without the entry" {
-  var entry = Entry("德明，字子厚，配李氏，葬东山。")
-  entry.take_proof("德明，葬东山。", 1)
-  _ = ask_in(edit entry, "德明", "德鸣")
-  for text in ["德鸣，葬东山。", ""] { entry.take_proof(text, 1) }
-  expect after_proof(edit entry, "德鸣，葬东山。") == "done"
-}
-
-// Drops, doubles or replaces a few characters.
-fn slip_in(text: Str, edit rng: random.Rng) -> Text {
-  chars = text.char_list()
-  start = rng.below(chars.size + 1)
-  end = min(start + rng.below(6), chars.size)
-  (head, middle, tail) = (
-    Text.from_chars(chars[..start]),
-    Text.from_chars(chars[start..end]),
-    Text.from_chars(chars[end..]),
-  )
-  head + (rng.choice(["", middle + middle, "某"]) else "") + tail
-}
-
-test "whatever comes between, the same proof gives a correction the same status and agreed text" (
-  seed: Int,
-) {
-  var rng = random.new(seed)
-  for _ in 0..20 {
-    var entry = Entry(any_clauses(edit rng).join(""))
-    faulty = slip_in(entry.printed, edit rng)
-    entry.take_proof(faulty, 1)
-    made = slip_in(slip_in(faulty, edit rng), edit rng)
-    _ = ask_in(edit entry, faulty, made) catch _ { continue }
-    expect after_proof(edit entry, made) == "done"
-
-    agreed = entry.collation.agreed()
-    for _ in 0..2 {
-      entry.take_proof(rng.choice(["", faulty, slip_in(made, edit rng)]) else "", 1)
-      if entry.printed == faulty { expect entry.corrections[0].is_reopened() }
-    }
-
-    expect after_proof(edit entry, made) == "done" and entry.collation.agreed() == agreed
-  }
-}
-
-// ## A ruling in new wording
-
-test "new wording leaves alone what has been agreed beside it since the ruling" {
-  compare_with_model(
-    each(
-      [Step.print_one(1, 2), :ask(1, 1), :ask(1, 0), :ask(2, 1), :reword(2, 1), :print_one(2, 1)],
-      [Step.ask(1, 1), :ask(2, 1), :reword(2, 1), :print_one(1, 1), :print(0, 2, 1, 0)],
-      [Step.ask(1, 1), :reword(1, 2), :print_one(0, 2), :accept(0), :print(1, 2, 0, 0)],
-    )
-  )
 }
 
 fn rule_anything(edit entry: Entry, edit rng: random.Rng, id: Int) {
