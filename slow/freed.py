@@ -7,7 +7,8 @@ import sys
 
 sys.dont_write_bytecode = True
 sys.path.insert(0, str(pathlib.Path(__file__).resolve().parent.parent / "test"))
-from largest import check_freed, running_server
+from client import running_server
+from disputes import check_freed
 
 with running_server():
     check_freed(misprinted=200)

@@ -6,7 +6,7 @@ import sys
 
 sys.dont_write_bytecode = True
 sys.path.insert(0, str(pathlib.Path(__file__).resolve().parent.parent / "test"))
-from largest import running_server
+from client import running_server
 from rulings import check_kept, check_many_rewordings
 
 with running_server():

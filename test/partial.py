@@ -3,34 +3,31 @@
 import sys
 
 sys.dont_write_bytecode = True
-from largest import any_text, call, entries, garbled, running_server
+from client import Volume, any_text, entries, garbled, running_server
 
 
 def check_partial(title, count, size):
     """Has the printer ruin every entry but the first, and then send the first on its own."""
     texts = [any_text(size) for _ in range(count)]
-    path = f"/volumes/{call('POST', '/volumes', {'title': title, 'entries': entries(texts)})['id']}"
+    volume = Volume(title, *texts)
     wanted = "龍" + texts[0][1:]
-    call("POST", f"{path}/corrections", {"entry": "0", "old_wording": texts[0], "replacement": wanted})
-
-    def send(round, pages):
-        return call("POST", f"{path}/proofs", {"round": round, "partial": True, "entries": pages})
+    volume.ask(texts[0], wanted)
 
     def left():
-        volume = call("GET", path)
-        return volume["open_corrections"], volume["differing_entries"], volume["unrequested_changes"]
+        counts = volume.progress()
+        return counts["open_corrections"], counts["differing_entries"], counts["unrequested_changes"]
 
     def unproofed():
-        return call("GET", path)["unproofed_entries"]
+        return volume.progress()["unproofed_entries"]
 
     assert unproofed() == count
-    ruined = send(1, entries(map(garbled, texts))[1:])
+    ruined = volume.send_pages(entries(map(garbled, texts))[1:])
     assert ruined["missed"] == 0 and ruined["unrequested_changes"] >= count - 1, ruined
     assert left() == (1, count - 1, ruined["unrequested_changes"]) and unproofed() == 1
 
-    first = send(2, entries([wanted]))
+    first = volume.send_pages(entries([wanted]))
     assert (first["done"], first["unrequested_changes"]) == (1, 0), first
-    assert [each["entry"] for each in call("GET", f"{path}/proofs/2/findings")["items"]] == ["0"]
+    assert [each["entry"] for each in volume.items("proofs/2/findings")] == ["0"]
     assert left() == (0, count - 1, ruined["unrequested_changes"]) and unproofed() == 0
 
 

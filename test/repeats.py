@@ -3,26 +3,7 @@
 import sys
 
 sys.dont_write_bytecode = True
-from largest import any_text, call, entries, garbled, running_server
-
-
-class Volume:
-    """A volume of one entry."""
-
-    def __init__(self, title, text):
-        self.path = f"/volumes/{call('POST', '/volumes', {'title': title, 'entries': entries([text])})['id']}"
-        self.round = 0
-
-    def ask(self, old_wording, replacement):
-        request = {"entry": "0", "old_wording": old_wording, "replacement": replacement}
-        return call("POST", f"{self.path}/corrections", request)
-
-    def send(self, text):
-        self.round += 1
-        return call("POST", f"{self.path}/proofs", {"round": self.round, "entries": entries([text])})
-
-    def agreed(self):
-        return call("GET", f"{self.path}/entries")["items"][0]["agreed"]
+from client import Volume, any_text, garbled, running_server
 
 
 def check_copies(size, copies, middle):

@@ -3,31 +3,7 @@
 import sys
 
 sys.dont_write_bytecode = True
-from largest import any_text, call, entries, garbled, running_server
-
-
-class Volume:
-    """A volume with one entry."""
-
-    def __init__(self, title, text):
-        self.path = f"/volumes/{call('POST', '/volumes', {'title': title, 'entries': entries([text])})['id']}"
-        self.round = 0
-
-    def post(self, route, **body):
-        return call("POST", f"{self.path}/{route}", body)
-
-    def ask(self, old_wording, replacement):
-        return self.post("corrections", entry="0", old_wording=old_wording, replacement=replacement)["id"]
-
-    def send(self, text):
-        self.round += 1
-        return self.post("proofs", round=self.round, entries=entries([text]))
-
-    def rule(self, ids, **wordings):
-        return self.post("rulings", corrections=ids, note="注" * 1_000, **wordings)
-
-    def progress(self):
-        return call("GET", self.path)
+from client import Volume, any_text, garbled, reject, running_server
 
 
 def changed(text, places):
@@ -43,14 +19,14 @@ def check_kept(title, quoted, is_faulty, named):
     volume.send(text)
     places = range(10, 4_000, 20)
     quotes = [slice(max(at - quoted, 0), at + quoted) for at in places]
-    ids = [volume.ask(text[quote], changed(text, [at])[quote]) for at, quote in zip(places, quotes)]
+    ids = [volume.ask(text[quote], changed(text, [at])[quote])["id"] for at, quote in zip(places, quotes)]
     volume.send(changed(text, places[:named:2]))
     assert len(volume.rule(ids[:named])["corrections"]) == named
     for id in ids[named:]:
-        call("POST", f"/corrections/{id}/reject", {})
+        reject(id)
     assert volume.progress()["open_corrections"] == named // 2
     assert volume.send(changed(text, places[:named]))["done"] == named // 2
-    assert len(call("GET", f"{volume.path}/rulings")["items"]) == 1
+    assert len(volume.items("rulings")) == 1
 
 
 def check_one_rewording():
@@ -58,30 +34,29 @@ def check_one_rewording():
     right, added = any_text(2_000), any_text(1_700)
     volume = Volume("one rewording", right)
     rivals = [chr(0x6000 + n) for n in range(200)]
-    ids = [volume.ask(right[-9:], right[-9:] + rival) for rival in rivals]
+    ids = [volume.ask(right[-9:], right[-9:] + rival)["id"] for rival in rivals]
     text = garbled(right[:-9]) + right[-9:] + added
     volume.send(text)
     wanted = "龍" + text[1:] + any_text(300)
     volume.rule(ids, old_wording=text, replacement=wanted)
     assert volume.send(wanted)["done"] == 1
-    agreed = call("GET", f"{volume.path}/entries")["items"][0]["agreed"]
-    assert agreed == "龍" + right[1:] + wanted[2_000:]
+    assert volume.agreed() == "龍" + right[1:] + wanted[2_000:]
 
 
 def check_many_rewordings():
     """Has 199 rulings in one entry wait for one rival, and then close at once."""
     pieces = [any_text(16) for _ in range(200)]
     volume = Volume("many rewordings", "".join(pieces))
-    ids = [volume.ask(piece[4:8], piece[4:8] + "龍龍") for piece in pieces[1:]]
+    ids = [volume.ask(piece[4:8], piece[4:8] + "龍龍")["id"] for piece in pieces[1:]]
     printed = "".join(pieces[:1] + [piece[:8] + "龍" + piece[8:] for piece in pieces[1:]])
     volume.send(printed)
     for id, piece in zip(ids, pieces[1:]):
         volume.rule([id], old_wording=piece[4:8] + "龍", replacement=piece[4:8] + "龍鳳")
     rival = volume.ask(printed, "鼎" + printed[1:-1] + "鼎")
     volume.send(printed.replace("龍", "龍鳳"))
-    call("POST", f"/corrections/{rival}/reject", {})
+    reject(rival["id"])
     assert volume.progress()["ready"]
-    assert len(call("GET", f"{volume.path}/rulings")["items"]) == 100
+    assert len(volume.items("rulings")) == 100
 
 
 if __name__ == "__main__":
