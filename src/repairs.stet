@@ -11,7 +11,8 @@
 //   `Collation.origin_of` does without it, and `Collation.free_without_origin` frees such a one.
 //
 // The first three are made each time that the entry is loaded, until a change to it is saved.
-// collation_repairs.stet has what they do to the texts.
+// collation_repairs.stet has what they do to the texts. `Collation.take_own_copy` also puts some
+// old rows right, but it isn't a repair, since a new volume's answers depend on it too.
 import sql { Row }
 import server/db { Tx }
 import ./access
