@@ -14,16 +14,18 @@ import ./correction { Request, Status, request_of }
 import ./model { Model, Seen, Step, Subject }
 
 with scenarios
+with Keys, KeyChecks = test_keys()
 
 const admin_token: Str = "the admin's token for tests"
 
-// Runs the server on a database that has had these migrations, and then these rows put in it. The
-// test database accepts any client, so its password is empty.
+// The test database accepts any client, so its password is empty.
+pub fn test_keys() -> FakeKeys {
+  FakeKeys.with_keys([("DATABASE_URL", "".bytes), ("ADMIN_TOKEN", admin_token.bytes)])
+}
+
+// Runs the server on a database that has had these migrations, and then these rows put in it.
 pub fn with_saved(steps: [db.Step], inserts: [Sql], scene: fn()) {
-  with Keys, KeyChecks =
-      FakeKeys.with_keys([("DATABASE_URL", "".bytes), ("ADMIN_TOKEN", admin_token.bytes)]) {
-    test_db.run(main, steps, inserts: inserts, scene)
-  }
+  test_db.run(main, steps, inserts: inserts, scene)
 }
 
 fn with_server(scene: fn()) { with_saved(database.Migrations.steps, [], scene) }

@@ -1,4 +1,5 @@
 // Closing a correction makes just its change in the agreed text.
+import keys
 import random
 import server/scenarios
 import ../collation { Change }
@@ -9,8 +10,8 @@ import ../entry {
 }
 import ../main {
   accept_first, agreed_text, couple, editor, full_entry, is_ready, read_list, request, send_entry,
-  send_proof, sons, statuses, the_printers, two_sons, upheld, whose, with_first_proof, with_rivals,
-  with_volume, wives,
+  send_proof, sons, statuses, test_keys, the_printers, two_sons, upheld, whose, with_first_proof,
+  with_rivals, with_volume, wives,
 }
 import ./drawn {
   Dispute, Mend, Slip, any_clauses, any_dispute, any_family, any_mend, ask_among, disputed,
@@ -18,6 +19,7 @@ import ./drawn {
 }
 
 with scenarios
+with Keys, keys.KeyChecks = test_keys()
 
 // ## Beside a slip
 

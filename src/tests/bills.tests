@@ -1,5 +1,6 @@
 // A bill charges the clan once for each alteration, in the round of its first work.
 import error
+import keys
 import tasks
 import server/db
 import server/scenarios { TestClient }
@@ -7,10 +8,11 @@ import server/test_db
 import ../access
 import ../main {
   ask, ask_as, bill, charges_on, column, editor, is_refused, post_volume, send_entry, send_proof,
-  with_first_proof, with_volume,
+  test_keys, with_first_proof, with_volume,
 }
 
 with scenarios
+with Keys, keys.KeyChecks = test_keys()
 
 // After round 2, correction 1 mends a printer's error, 2 is done, 3 is partly done and 4 is missed.
 fn with_second_proof(scene: fn(TestClient, TestClient)) {

@@ -1,12 +1,15 @@
 // A change that nobody requested is listed until it's undone, corrected or accepted.
+import keys
 import server/scenarios
 import ../collation { Change }
 import ../entry { Entry, after_proof, ask_in, changes_in, entry_with, statuses_in }
 import ../main {
-  accept_first, ask, changed_entries, column, editor, is_refused, send_proof, with_volume,
+  accept_first, ask, changed_entries, column, editor, is_refused, send_proof, test_keys,
+  with_volume,
 }
 
 with scenarios
+with Keys, keys.KeyChecks = test_keys()
 
 // ## In one entry
 

@@ -1,4 +1,5 @@
 // Conflicting requests for one passage wait for an editor.
+import keys
 import random
 import tasks
 import server/scenarios { Reply }
@@ -9,12 +10,13 @@ import ../entry {
 }
 import ../main {
   add_account, ask, burial, couple, daughter, editor, is_ready, is_refused, read_list, request,
-  reword, rule, send_entry, status_of, statuses, two_sons, upheld, with_rivals, with_two_sides,
-  with_volume, wives,
+  reword, rule, send_entry, status_of, statuses, test_keys, two_sons, upheld, with_rivals,
+  with_two_sides, with_volume, wives,
 }
 import ./drawn { Dispute, Edit, any_dispute, any_edit, any_family, ask_among, newcomers }
 
 with scenarios
+with Keys, keys.KeyChecks = test_keys()
 
 // ## Which requests conflict
 

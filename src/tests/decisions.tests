@@ -1,4 +1,5 @@
 // An editor upholds or rejects a request, and one that this frees is done if it's printed.
+import keys
 import random
 import tasks
 import server/scenarios
@@ -6,11 +7,12 @@ import ../correction { Correction }
 import ../entry { Entry, after_proof, ask_for, ask_in, changes_in, entry_with, statuses_in }
 import ../main {
   add_account, ask, billed, burial, changed_entries, couple, daughter, editor, is_ready, is_refused,
-  send_proof, status_of, statuses, totals, upheld, with_rivals, with_volume,
+  send_proof, status_of, statuses, test_keys, totals, upheld, with_rivals, with_volume,
 }
 import ./drawn { Dispute, any_dispute, any_edit, ask_anything, disputed, free_disputed, misprinted }
 
 with scenarios
+with Keys, keys.KeyChecks = test_keys()
 
 // ## Upholding and rejecting
 

@@ -1,4 +1,5 @@
 // A deletion is done only while its wording is gone, and is no work until then.
+import keys
 import random
 import server/scenarios
 import ../entry {
@@ -6,13 +7,14 @@ import ../entry {
 }
 import ../main {
   agreed_text, ask, billed, column, editor, is_ready, request, send_entry, send_proof, shown, sons,
-  statuses, two_sons, with_first_proof, with_volume, wives,
+  statuses, test_keys, two_sons, with_first_proof, with_volume, wives,
 }
 import ./drawn {
   Slip, any_clauses, any_family, ask_among, like_clauses, slipped_beside, with_clause,
 }
 
 with scenarios
+with Keys, keys.KeyChecks = test_keys()
 
 // ## Wording that comes back, or is left in
 

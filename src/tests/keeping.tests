@@ -1,5 +1,6 @@
 // A ruling that keeps corrections cuts back their quotations, so that they no longer conflict.
 import json
+import keys
 import random
 import server/scenarios
 import ../correction { Request, Status }
@@ -9,11 +10,13 @@ import ../entry {
 }
 import ../main {
   add_account, ask_as, bill, billed, editor, full_entry, is_ready, rule, send_entry, shown,
-  status_of, statuses, with_two_sides, with_volume, with_whole_lines, with_wife, with_year,
+  status_of, statuses, test_keys, with_two_sides, with_volume, with_whole_lines, with_wife,
+  with_year,
 }
 import ./drawn { any_edit, any_text }
 
 with scenarios
+with Keys, keys.KeyChecks = test_keys()
 
 // ## In one entry
 

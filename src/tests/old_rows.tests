@@ -1,4 +1,5 @@
 // Rows that earlier builds saved still give the right answers. repairs.stet says which need repair.
+import keys
 import sql
 import server/db { Schema }
 import server/scenarios
@@ -6,10 +7,12 @@ import server/test_db
 import ../database
 import ../main {
   agreed_text, ask, column, editor, is_ready, is_refused, rule, send_entry, send_pages, send_proof,
-  shown, status_of, statuses, the_clans, the_printers, unproofed, upheld, whose, with_saved,
+  shown, status_of, statuses, test_keys, the_clans, the_printers, unproofed, upheld, whose,
+  with_saved,
 }
 
 with scenarios
+with Keys, keys.KeyChecks = test_keys()
 
 // ## Who pays
 

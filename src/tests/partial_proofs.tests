@@ -1,14 +1,16 @@
 // A partial proof checks the entries that it lists, and changes no other.
+import keys
 import tasks
 import server/scenarios { TestClient }
 import server/test_db
 import ../main {
   ask, ask_wife, billed, changed_entries, column, deming, editor, is_ready, is_refused, send_pages,
-  send_proof, shown, statuses, totals, upheld, wenfu, wenfu_revised, wenhua, with_volume,
+  send_proof, shown, statuses, test_keys, totals, upheld, wenfu, wenfu_revised, wenhua, with_volume,
 }
 import ../model { Four }
 
 with scenarios
+with Keys, keys.KeyChecks = test_keys()
 
 const deming_revised: Str = "12-1=德明，生于光绪五年。"
 

@@ -1,4 +1,5 @@
 // The clan pays for its own alterations, and never to fix the printer's errors.
+import keys
 import random
 import server/scenarios { TestClient }
 import ../cause
@@ -10,12 +11,13 @@ import ../entry {
 }
 import ../main {
   add_account, agreed_text, ask, ask_as, billed, column, couple, editor, is_ready, is_refused,
-  request, reword, send_entry, send_proof, shown, sons, status_of, statuses, the_clans,
+  request, reword, send_entry, send_proof, shown, sons, status_of, statuses, test_keys, the_clans,
   the_printers, whose, with_first_proof, with_volume, wives,
 }
 import ./drawn { Mend, any_edit, any_mend, any_text, ask_anything, with_clause, with_worked_in }
 
 with scenarios
+with Keys, keys.KeyChecks = test_keys()
 
 // ## The printer's own slips
 

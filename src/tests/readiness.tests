@@ -1,12 +1,15 @@
 // A volume is ready once all of it has been in a proof, and nothing is left to do.
+import keys
 import server/scenarios
 import ../main {
   accept_first, ask, ask_wife, billed, changed_entries, deming, editor, is_ready, post_volume,
-  send_pages, send_proof, statuses, totals, unproofed, wenfu, wenfu_revised, wenhua, with_volume,
+  send_pages, send_proof, statuses, test_keys, totals, unproofed, wenfu, wenfu_revised, wenhua,
+  with_volume,
 }
 import ../model { Four }
 
 with scenarios
+with Keys, keys.KeyChecks = test_keys()
 
 test "a volume is ready once it has a proof with nothing left to do" {
   with_volume(["1=王明", "2=生于"], (east, press) => {

@@ -1,12 +1,14 @@
 // A request has to name one place in the latest proof, and isn't taken twice.
+import keys
 import server/scenarios
 import ../entry { Entry, after_proof, ask_in, entry_with, max_chars, max_corrections }
 import ../main {
-  ask, ask_as, column, editor, full_entry, is_refused, send_entry, statuses, with_first_proof,
-  with_volume,
+  ask, ask_as, column, editor, full_entry, is_refused, send_entry, statuses, test_keys,
+  with_first_proof, with_volume,
 }
 
 with scenarios
+with Keys, keys.KeyChecks = test_keys()
 
 // ## In one entry
 

@@ -1,4 +1,5 @@
 // A ruling's new wording supersedes corrections, and settles their places when it closes.
+import keys
 import random
 import server/scenarios { TestClient }
 import ../entry {
@@ -7,11 +8,13 @@ import ../entry {
 }
 import ../main {
   agreed_text, ask, billed, changed_entries, column, couple, editor, is_ready, is_refused, reword,
-  rule, send_entry, shown, status_of, statuses, the_clans, two_sons, whose, with_two_sides,
+  rule, send_entry, shown, status_of, statuses, test_keys, the_clans, two_sons, whose,
+  with_two_sides,
 }
 import ./drawn { any_family, ask_among, newcomers, with_clause }
 
 with scenarios
+with Keys, keys.KeyChecks = test_keys()
 
 // ## In one entry
 

@@ -1,13 +1,15 @@
 // A ruling of either kind takes effect whole or not at all, and is recorded.
 import json
+import keys
 import tasks
 import server/scenarios { wait }
 import ../main {
   add_account, ask, ask_as, column, couple, editor, is_refused, post_volume, reword, rule, shown,
-  status_of, statuses, with_two_sides, with_volume, with_whole_lines,
+  status_of, statuses, test_keys, with_two_sides, with_volume, with_whole_lines,
 }
 
 with scenarios
+with Keys, keys.KeyChecks = test_keys()
 
 test "a ruling that's refused leaves everything as it was" {
   twice = "德明，生于三年，卒于三年，配李氏。"

@@ -1,4 +1,5 @@
 // A correction is done only while a proof has exactly its characters, and reopens if they're lost.
+import keys
 import random
 import tasks
 import server/scenarios { wait }
@@ -7,12 +8,13 @@ import ../entry {
   statuses_in,
 }
 import ../main {
-  ask, column, editor, is_ready, is_refused, request, send_entry, send_proof, statuses, totals,
-  with_first_proof, with_volume,
+  ask, column, editor, is_ready, is_refused, request, send_entry, send_proof, statuses, test_keys,
+  totals, with_first_proof, with_volume,
 }
 import ./drawn { any_clauses, any_text, ask_anything, misprinted, with_worked_in }
 
 with scenarios
+with Keys, keys.KeyChecks = test_keys()
 
 // ## Done, partly done and missed
 
