@@ -445,6 +445,15 @@ pub fn Entry.take_proof(edit self, text: Str, round: Round) {
     evidence_for(each, @collation, @corrections, is_left_out)
   })
 
+  // This, and the step on `has_spare` below, save the claim on deletions a long search.
+  prove every at, each in @corrections {
+    if each.status != :waiting
+        and each.request.new_core().is_empty()
+        and @collation.has_spare(each.request.old_wording, each, @corrections) {
+      evidence[at] == :wording_left_in
+    }
+  }
+
   for at, edit each in @corrections {
     each.check(text, @collation.span_of(each.id), evidence[at], round)
   }
@@ -457,6 +466,13 @@ pub fn Entry.take_proof(edit self, text: Str, round: Round) {
           == (was.request.is_set(text, checked.start_of(was.id), checked.end_of(was.id))
             and evidence[at].allows_done(was.status == :done))
       }
+  }
+
+  prove every at, was in old @corrections {
+    if was.request.new_core().is_empty()
+        and checked.has_spare(was.request.old_wording, was, old @corrections) {
+      @corrections[at].status != :done and @corrections[at].worked_in == was.worked_in
+    }
   }
 
   just_closed = closed(@corrections, were_done)
